@@ -1,0 +1,95 @@
+// Sums of variables with whole coefficients of any size. An equation is a form that comes to zero.
+import big { Integer }
+
+pub type Variable = Size
+
+// This variable always stands for the number 1, so its coefficient is a form's constant term.
+pub const unit: Variable = 0
+
+pub data Term { variable: Variable, coefficient: Integer }
+
+// There's one way to write each form, so `==` compares what they mean.
+pub type Form { pub readonly terms: List<Term> }
+  where every term in terms { not term.coefficient.is_zero() },
+    every i in 1..terms.size { terms[i - 1].variable < terms[i].variable }
+
+pub fn whole(n: Int) -> Integer { Integer.from_int(n) }
+
+pub fn Form.zero() -> Form { Form { terms: [] } }
+
+pub fn Form.of(variable: Variable) -> Form {
+  Form { terms: [Term { variable, coefficient: whole(1) }] }
+}
+
+pub fn Form.is_zero(self) -> Bool { @terms.is_empty() }
+
+pub fn Form.is_constant(self) -> Bool { @terms.all(term => term.variable == unit) }
+
+pub fn Form.mentions(self, variable: Variable) -> Bool {
+  @terms.any(term => term.variable == variable)
+}
+
+pub fn Form.coefficient(self, variable: Variable) -> Integer {
+  term = @terms.first_where(each => each.variable == variable) else return whole(0)
+  term.coefficient
+}
+
+// The variables that it mentions, apart from the unit.
+pub fn Form.variables(self) -> List<Variable> {
+  @terms.map(term => term.variable).filter(variable => variable != unit)
+}
+
+// Returns `a_times * a + b_times * b`.
+pub fn combine(a_times: Integer, a: Form, b_times: Integer, b: Form) -> Form {
+  var terms = List<Term>(), i = 0, j = 0
+  while i < a.terms.size or j < b.terms.size {
+    variable = if j == b.terms.size {
+      a.terms[i].variable
+    } else if i == a.terms.size {
+      b.terms[j].variable
+    } else {
+      min(a.terms[i].variable, b.terms[j].variable)
+    }
+
+    var coefficient = whole(0)
+    if i < a.terms.size and a.terms[i].variable == variable {
+      coefficient = a_times.mul(a.terms[i].coefficient)
+      i += 1
+    }
+
+    if j < b.terms.size and b.terms[j].variable == variable {
+      coefficient = coefficient.add(b_times.mul(b.terms[j].coefficient))
+      j += 1
+    }
+
+    if not coefficient.is_zero() { terms.push(Term { variable, coefficient }) }
+  }
+
+  Form { terms }
+}
+
+pub fn Form.times(self, factor: Integer) -> Form { combine(factor, self, whole(0), Form.zero()) }
+
+// The greatest common divisor of `start` and the coefficients.
+pub fn Form.common_factor(self, start: Integer = whole(0)) -> Integer {
+  var factor = copy start.magnitude
+  for term in @terms { factor = factor.gcd(term.coefficient.magnitude) }
+  factor.to_integer()
+}
+
+pub fn exact_quotient(number: Integer, factor: Integer) -> Integer {
+  division = number.div_rem_truncated(factor) else panic("a common factor is never zero")
+  if not division.remainder.is_zero() { panic("a common factor leaves no remainder") }
+  division.quotient
+}
+
+pub fn Form.divided_by(self, factor: Integer) -> Form {
+  terms = @terms.map(term => Term { ..term, coefficient: exact_quotient(term.coefficient, factor) })
+  Form { terms }
+}
+
+// The same equation with the smallest coefficients, of which the last is positive.
+pub fn Form.in_lowest_terms(self) -> Form {
+  last = @terms.last() else return self
+  @divided_by(@common_factor().mul_int(last.coefficient.sign()))
+}

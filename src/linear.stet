@@ -1,0 +1,52 @@
+// Linear expressions with exact fractions as coefficients.
+import big { Integer }
+import ./form { Form, Variable, combine, exact_quotient, unit, whole }
+
+// The numerator and the denominator have no common factor.
+pub type Linear { pub readonly numerator: Form, pub readonly denominator: Integer }
+  where denominator.sign() > 0
+
+pub fn Linear.new(numerator: Form, denominator: Integer) -> Linear {
+  require not denominator.is_zero()
+
+  factor = numerator.common_factor(denominator).mul_int(denominator.sign())
+  Linear {
+    numerator: numerator.divided_by(factor),
+    denominator: exact_quotient(denominator, factor),
+  }
+}
+
+pub fn Linear.of(variable: Variable) -> Linear { Linear(Form.of(variable), whole(1)) }
+
+pub fn Linear.fraction(numerator: Integer, denominator: Integer) -> Linear {
+  require not denominator.is_zero()
+
+  Linear(Form.of(unit).times(numerator), denominator)
+}
+
+pub fn Linear.plus(self, other: Linear) -> Linear {
+  sum = combine(other.denominator, @numerator, @denominator, other.numerator)
+  Linear(sum, @denominator.mul(other.denominator))
+}
+
+pub fn Linear.negated(self) -> Linear { Linear(@numerator, @denominator.neg()) }
+
+pub fn Linear.minus(self, other: Linear) -> Linear { @plus(other.negated()) }
+
+// Returns none unless one of the two is a constant.
+pub fn Linear.times(self, other: Linear) -> Linear? {
+  denominator = @denominator.mul(other.denominator)
+  if other.numerator.is_constant() {
+    Linear(@numerator.times(other.numerator.coefficient(unit)), denominator)
+  } else if @numerator.is_constant() {
+    Linear(other.numerator.times(@numerator.coefficient(unit)), denominator)
+  } else {
+    none
+  }
+}
+
+// Returns none unless the divisor is a constant other than zero.
+pub fn Linear.over(self, divisor: Linear) -> Linear? {
+  if divisor.numerator.is_zero() or not divisor.numerator.is_constant() { return none }
+  @times(Linear.fraction(divisor.denominator, divisor.numerator.coefficient(unit)))
+}
