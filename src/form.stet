@@ -93,3 +93,10 @@ pub fn Form.in_lowest_terms(self) -> Form {
   last = @terms.last() else return self
   @divided_by(@common_factor().mul_int(last.coefficient.sign()))
 }
+
+// The highest variable that it mentions.
+pub fn Form.pivot(self) -> Variable {
+  require not @terms.is_empty()
+
+  @terms[@terms.size - 1].variable
+}

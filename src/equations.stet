@@ -1,0 +1,73 @@
+// A system of linear equations that all hold together, and what follows from it.
+import big { Integer }
+import ./form { Form, Variable, combine, unit, whole }
+
+// Each row is a form that comes to zero. They're in echelon form, so each gives its pivot in terms
+// of lower variables, and they can't contradict each other.
+pub type Equations { pub readonly rows: List<Form> }
+  where every row in rows { not row.terms.is_empty() and row.pivot() != unit },
+    every i in 1..rows.size { rows[i - 1].pivot() < rows[i].pivot() }
+
+pub fn Equations.empty() -> Equations { Equations { rows: [] } }
+
+// What's left of `scale` times a form, once the equations have been taken out of it.
+pub data Remainder { form: Form, scale: Integer }
+
+fn Equations.row_for(self, pivot: Variable) -> read Form? {
+  row = try @rows.get(@rows.partition_point(each => each.pivot() < pivot))
+  if row.pivot() == pivot { row } else { none }
+}
+
+pub fn Equations.remainder(self, form: Form) -> Remainder {
+  var left = copy form, scale = whole(1)
+  while left.terms.last_where(each => @row_for(each.variable) is not none) is some(term) {
+    row = @row_for(term.variable) else panic("the term was chosen for having a row")
+    lead = row.coefficient(term.variable)
+    left = combine(lead, left, term.coefficient.neg(), row)
+    scale = scale.mul(lead)
+  }
+
+  Remainder { form: left, scale }
+}
+
+// Whether `form` comes to zero wherever these equations hold.
+pub fn Equations.implies(self, form: Form) -> Bool { @remainder(form).form.is_zero() }
+
+// An equation, and how far it is from holding. The two are always scaled and added together.
+data Trial { row: Form, error: Form }
+
+// Returns all the combinations of `candidates` that have no error. The candidates have to be in
+// echelon form, and `error_of` has to be linear. If no candidate mentions another's pivot, no row
+// of the result does, so the same equations are always written the same way.
+pub fn combinations_without_error(
+  candidates: [Form],
+  error_of: fn(Form) -> Remainder,
+) -> Equations {
+  var rows = List<Form>(), failed = Map<Variable, Trial>()
+  for candidate in candidates {
+    error = error_of(candidate)
+    var trial = Trial { row: candidate.times(error.scale), error: error.form }
+    while not trial.error.is_zero() and failed.get(trial.error.pivot()) is some(earlier) {
+      trial = trial.cancel_pivot(earlier)
+    }
+
+    if trial.error.is_zero() {
+      rows.push(trial.row.in_lowest_terms())
+    } else {
+      failed[trial.error.pivot()] = trial
+    }
+  }
+
+  Equations { rows }
+}
+
+fn Trial.cancel_pivot(self, other: Trial) -> Trial {
+  own_times = other.error.coefficient(@error.pivot())
+  other_times = @error.coefficient(@error.pivot()).neg()
+  row = combine(own_times, @row, other_times, other.row)
+  error = combine(own_times, @error, other_times, other.error)
+
+  // Without this, the coefficients would double in length with each cancellation.
+  factor = row.common_factor(error.common_factor())
+  Trial { row: row.divided_by(factor), error: error.divided_by(factor) }
+}
