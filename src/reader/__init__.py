@@ -1,0 +1,1 @@
+"""Turns a tree from the ast module into the types of syntax.stet."""

@@ -1,0 +1,91 @@
+"""Expressions and the targets of assignments. Whatever isn't recognized is opaque."""
+import ast
+import math
+from fractions import Fraction
+
+from stet import Expression, Number, Operation, Operator, Target
+
+from .scopes import bound_names, children
+
+OPERATORS = {
+    ast.Add: Operator.add,
+    ast.Sub: Operator.subtract,
+    ast.Mult: Operator.multiply,
+    ast.Div: Operator.divide,
+}
+
+
+def number(value):
+    # The digits of a float are what its author meant: 0.1 is a tenth.
+    exact = Fraction(repr(value) if isinstance(value, float) else value)
+    return Expression.number(Number(exact.numerator, exact.denominator))
+
+
+def forgetting(names):
+    return [Expression.bind(name, Expression.unknown) for name in names]
+
+
+def opaque(*nodes):
+    """Runs any code, and leaves anything in each name that the nodes may bind."""
+    return Expression.opaque(forgetting(bound_names(nodes)))
+
+
+def arithmetic(node):
+    # A long sum is flattened, so that it's not as deep as it's long.
+    rest = []
+    while isinstance(node, ast.BinOp) and type(node.op) in OPERATORS:
+        rest.append(Operation(OPERATORS[type(node.op)], expression(node.right)))
+        node = node.left
+    return Expression.arithmetic(expression(node), rest[::-1])
+
+
+def expression(node):
+    match node:
+        case ast.Constant(value=bool(value)):
+            return Expression.truth(value)
+        case ast.Constant(value=int(value)):
+            return number(value)
+        case ast.Constant(value=float(value)) if math.isfinite(value):
+            return number(value)
+        case ast.Constant():
+            return Expression.unknown
+        case ast.Name():
+            return Expression.variable(node.id)
+        case ast.BinOp() if type(node.op) in OPERATORS:
+            return arithmetic(node)
+        case ast.UnaryOp(op=ast.UAdd()):
+            return arithmetic(ast.BinOp(ast.Constant(0), ast.Add(), node.operand))
+        case ast.UnaryOp(op=ast.USub()):
+            return arithmetic(ast.BinOp(ast.Constant(0), ast.Sub(), node.operand))
+        case ast.NamedExpr():
+            return Expression.bind(node.target.id, expression(node.value))
+        case ast.IfExp():
+            return Expression.choice(*map(expression, [node.test, node.body, node.orelse]))
+        case ast.Tuple() | ast.List() if not any(isinstance(item, ast.Starred) for item in node.elts):
+            return Expression.sequence(parts(node))
+        case ast.UnaryOp(op=ast.Not()):
+            return Expression.logic(parts(node))
+        case ast.Compare() if any(isinstance(op, (ast.In, ast.NotIn)) for op in node.ops):
+            return opaque(node)
+        case ast.Compare(ops=[_]):
+            return Expression.logic(parts(node))
+        # These may skip some of their parts, so a := in them may or may not happen.
+        case ast.Compare() | ast.BoolOp() if not bound_names([node]):
+            return Expression.logic(parts(node))
+        # These evaluate every part in order, so a := in them always happens.
+        case ast.Call() | ast.BinOp() | ast.Subscript() | ast.Attribute() if bound_names([node]):
+            return Expression.opaque(parts(node))
+    return opaque(node)
+
+
+def parts(node):
+    return [expression(child) for child in children(node) if isinstance(child, (ast.expr, ast.keyword))]
+
+
+def target(node):
+    match node:
+        case ast.Name():
+            return Target.variable(node.id)
+        case ast.Tuple() | ast.List():
+            return Target.unpack([target(item) for item in node.elts])
+    return Target.other(opaque(node))

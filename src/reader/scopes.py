@@ -1,0 +1,78 @@
+"""Which names each function binds and uses."""
+import ast
+
+FUNCTIONS = (ast.FunctionDef, ast.AsyncFunctionDef)
+SCOPES = (*FUNCTIONS, ast.Lambda, ast.ClassDef)
+
+
+def body_of(scope):
+    return [scope.body] if isinstance(scope, ast.Lambda) else scope.body
+
+
+def children(node):
+    """The parts of a node that run in its own scope, such as a def's defaults but not its body."""
+    if isinstance(node, ast.comprehension):
+        return [node.iter, *node.ifs]
+    inner = set(body_of(node)) if isinstance(node, SCOPES) else ()
+    return [child for child in ast.iter_child_nodes(node) if child not in inner]
+
+
+def walk(nodes):
+    """The nodes and all their parts, without entering another scope."""
+    waiting = list(reversed(nodes))
+    while waiting:
+        node = waiting.pop()
+        yield node
+        waiting.extend(reversed(children(node)))
+
+
+def name_bound_by(node):
+    match node:
+        case ast.Name(ctx=ast.Store() | ast.Del()):
+            return node.id
+        case ast.alias(name=name, asname=alias) if name != "*":
+            return alias or name.partition(".")[0]
+        case ast.MatchMapping():
+            return node.rest
+        case ast.FunctionDef() | ast.AsyncFunctionDef() | ast.ClassDef():
+            return node.name
+        case ast.ExceptHandler() | ast.MatchAs() | ast.MatchStar():
+            return node.name
+    return None
+
+
+def bound_names(nodes):
+    return list(dict.fromkeys(filter(None, map(name_bound_by, walk(nodes)))))
+
+
+class Scope:
+    """The file's top level, or a function, a lambda or a class."""
+
+    def __init__(self, node, parent=None):
+        self.node = node
+        self.parent = parent
+        self.nodes = list(walk(body_of(node)))
+        self.parameters = []
+        if hasattr(node, "args"):
+            args = node.args
+            every = [*args.posonlyargs, *args.args, args.vararg, *args.kwonlyargs, args.kwarg]
+            self.parameters = [arg.arg for arg in every if arg]
+        self.locals = {*self.parameters, *bound_names(body_of(node))}
+        self.inner = [Scope(each, self) for each in self.nodes if isinstance(each, SCOPES)]
+
+    def with_descendants(self):
+        yield self
+        for scope in self.inner:
+            yield from scope.with_descendants()
+
+    def full_name(self):
+        if self.parent.parent is None:
+            return self.node.name
+        return f"{self.parent.full_name()}.{self.node.name}"
+
+    def names(self):
+        used = (node.id if isinstance(node, ast.Name) else name_bound_by(node) for node in self.nodes)
+        return list(dict.fromkeys([*self.parameters, *filter(None, used)]))
+
+    def is_input(self, name):
+        return self.parent is not None and (name in self.parameters or name not in self.locals)

@@ -1,0 +1,59 @@
+// The parts of a Python file that matter to its counters. syntax.py and reader/ answer the port
+// with Python's own parser, and never run the file.
+import big { Integer }
+
+pub type Operator = add | subtract | multiply | divide
+pub data Operation { operator: Operator, operand: Expression }
+pub data Number { numerator: Integer, denominator: Integer } where denominator.sign() > 0
+
+// An expression's parts are evaluated in order, before it is.
+pub type Expression =
+  | number(Number)
+  | truth(Bool)
+  | unknown  // Any other literal, or a value about which nothing is known.
+  | variable(Text)
+  | arithmetic(first: Expression, rest: List<Operation>)  // This goes from left to right.
+  | bind(target: Text, value: Expression)                 // target := value
+  | choice(condition: Expression, yes: Expression, no: Expression)
+  | sequence(List<Expression>)  // A tuple or a list.
+  | logic(List<Expression>)     // A comparison, `and`, `or` or `not`.
+  | opaque(List<Expression>)    // This may run any code, as a call does.
+
+pub type Target = variable(Text) | unpack(List<Target>) | other(Expression)
+
+pub type Question = condition | next_item | pattern
+
+// A block that's entered if the test passes.
+pub data Arm { line: Int, question: Question, condition: Expression, body: List<Statement> }
+
+pub data Statement { line: Int, kind: Kind }
+
+pub type Kind =
+  | assign(targets: List<Target>, value: Expression)  // With no targets, it's only evaluated.
+  | branch(arms: List<Arm>, otherwise: List<Statement>)
+  | repeat(arm: Arm, otherwise: List<Statement>)
+  | break_loop
+  | continue_loop
+  | return_now
+
+pub data Name {
+  text: Text,
+  is_input: Bool,  // It has a value on entry, as a parameter or a global does.
+}
+
+pub data Routine {
+  name: Text,
+  is_top_level: Bool,
+  line: Int,
+  last_line: Int,
+  names: List<Name>,  // All that the body uses, in order of appearance.
+  body: List<Statement>,
+}
+
+pub data Script { lines: List<Text>, routines: List<Routine> }
+
+pub data Unreadable { line: Int?, message: Text }
+
+pub port Python {
+  parse_script(source: [u8]) readonly -> Script fails Unreadable
+}

@@ -1,0 +1,46 @@
+import ./form { whole }
+
+fn top_level(source: Str) -> List<Kind> {
+  Python.parse_script(source).routines[0].body.map(statement => statement.kind)
+}
+
+fn number(numerator: Int, denominator: Int) -> Expression {
+  :number(Number { numerator: whole(numerator), denominator: whole(denominator) })
+}
+
+test "+= is an assignment, and a decimal is an exact fraction" {
+  sum: Expression =
+    :arithmetic(:variable("x"), [Operation { operator: :add, operand: number(1, 10) }])
+  expect top_level("x += 0.1") == [:assign([:variable("x")], sum)]
+}
+
+test "a := that may be skipped gives its name an unknown value" {
+  expect top_level("a and (x := 1)") == [:assign([], :opaque([:bind("x", :unknown)]))]
+}
+
+test "functions, methods and nested functions are routines" {
+  source = """
+    class Center:
+        def tally(self, received):
+            def inner(): hidden = 1
+            counted = received - SPOILED
+    """
+  routines = Python.parse_script(source).routines
+  expect routines.map(routine => routine.name) == ["<script>", "Center.tally", "Center.tally.inner"]
+  expect routines[1].names.map(name => name.text)
+    == ["self", "received", "inner", "counted", "SPOILED"]
+  expect routines[1].names.map(name => name.is_input) == [true, true, false, false, true]
+}
+
+test "a file's own encoding and line endings are respected" {
+  source = concat(["# coding: latin-1\r\nre", [0xe7], "us = 1\r\n"])
+  expect Python.parse_script(source).lines == ["# coding: latin-1", "reçus = 1"]
+}
+
+test "what Python wouldn't run is refused" {
+  expect Python.parse_script("x = 1\nx +") fails Unreadable { line: 2, message: "invalid syntax" }
+  expect Python.parse_script("break") fails Unreadable { line: 1, message: "'break' outside loop" }
+  expect Python.parse_script(concat(["x = 1\n\n\ny = '", [0xff], "'"])) fails Unreadable { .. }
+  expect Python.parse_script(concat(["x = 1", [0]])) fails Unreadable { .. }
+  expect Python.parse_script("x = " + "-".repeat(100_000) + "1") fails Unreadable { .. }
+}
