@@ -11,6 +11,14 @@ pub type Action =
   | assign(Variable, Linear)
   | forget(Variable)  // The variable may now hold anything.
 
+// The variable that it changes.
+pub fn Action.target(self) -> Variable? {
+  match self {
+    :skip => none
+    :assign(variable, _) | :forget(variable) => variable
+  }
+}
+
 pub data Edge { from: Node, to: Node, action: Action }
 
 // A path starts at `entry` with any values, and may follow any edge from the node that it's at.

@@ -1,6 +1,7 @@
 // Linear expressions with exact fractions as coefficients.
 import big { Integer }
 import ./form { Form, Variable, combine, exact_quotient, unit, whole }
+import ./syntax { Operator }
 
 // The numerator and the denominator have no common factor.
 pub type Linear { pub readonly numerator: Form, pub readonly denominator: Integer }
@@ -49,4 +50,14 @@ pub fn Linear.times(self, other: Linear) -> Linear? {
 pub fn Linear.over(self, divisor: Linear) -> Linear? {
   if divisor.numerator.is_zero() or not divisor.numerator.is_constant() { return none }
   @times(Linear.fraction(divisor.denominator, divisor.numerator.coefficient(unit)))
+}
+
+// Returns none if the result isn't linear.
+pub fn Linear.apply(self, operator: Operator, operand: Linear) -> Linear? {
+  match operator {
+    :add => @plus(operand)
+    :subtract => @minus(operand)
+    :multiply => @times(operand)
+    :divide => @over(operand)
+  }
 }

@@ -1,0 +1,22 @@
+// What holds at each exit of a routine.
+import ./discover { discover }
+import ./equations { Equations }
+import ./form { Form }
+import ./lower { Exit, Lowered, lower }
+import ./syntax { Routine }
+
+pub data ReachedExit { exit: Exit, equations: Equations }
+
+pub data Findings { lowered: Lowered, exits: List<ReachedExit> }
+
+pub fn examine(routine: Routine) -> Findings {
+  lowered = lower(routine)
+  found = discover(lowered.flow)
+  exits = lowered.exits.filter_map(exit => ReachedExit { exit, equations: try found[exit.node] })
+  Findings { lowered, exits }
+}
+
+// The exit's equations between the routine's own names.
+pub fn Findings.equations_at(self, reached: ReachedExit) -> List<Form> {
+  reached.equations.rows.filter(row => row.pivot() < @lowered.variables.first_temporary())
+}

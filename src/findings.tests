@@ -1,0 +1,107 @@
+import ./notation { equation_text }
+import ./syntax { Python }
+
+// The equations at each exit of the function `f`, with a bar between one exit and the next.
+fn found_in(source: Str) -> Text {
+  script = Python.parse_script(source)
+  findings =
+    examine(script.routines.first_where(each => each.name == "f") else panic("there's an f"))
+  variables = findings.lowered.variables
+  exits = findings.exits.map(exit => {
+    findings.equations_at(exit)
+      .map(row => equation_text(row, each => variables.label(each)))
+      .join(", ")
+  })
+
+  exits.join(" | ")
+}
+
+// The same, for the body of a function.
+fn found(body: Str) -> Text { found_in("def f(n, items):\n " + body.replace("\n", "\n ")) }
+
+test "assignments are carried exactly" {
+  expect found("a = n + 1; b = 3 * a - n") == "a == n + 1, b == 2*n + 3"
+  expect found("a = n / 3; b = -0.5 * (n - 1)") == "3*a == n, n + 2*b == 1"
+  expect found("a: int = 0.1 + 0.2; b = a * 10") == "10*a == 3, b == 3"
+  expect found("a = 99999999999999999999; a *= 10") == "a == 999999999999999999990"
+  expect found("n += 2") == "n == old(n) + 2"
+}
+
+test "a nonlinear or unknown value loses that counter's relationships, and no others" {
+  value = each(
+    "a * a",
+    "a // 2",
+    "a % 2",
+    "a ** 2",
+    "1 / a",
+    "a / 0",
+    "len(items)",
+    "a + g()",
+    "None",
+    "a > 1",
+  )
+  expect found("a = n; b = n + 1; c = a + b; a = {value}") == "b == n + 1, c == 2*n + 1"
+}
+
+test "every other way to bind a name loses it too" {
+  statement = each(
+    "del a",
+    "import a.b",
+    "from m import b as a",
+    "def a(): pass",
+    "class a: pass",
+    "for a in items: pass",
+    "b, *a = 1, 2; del b",
+    "a, b = items",
+    "a //= 2",
+    "n and (a := 1)",
+    "0 < n < (a := 1)",
+    "[(a := 1) for b in items]",
+    "assert (a := 1)",
+    "items[(a := 1)] += 1",
+    "lambda b=(a := 1): b",
+    "match n:\n case [a, 1]: pass",
+    "match n:\n case \{**a}: pass",
+    "match n:\n case a: pass",
+  )
+  expect found("a = 0\n{statement}") == ""
+}
+
+test "a name in another scope is another name" {
+  expect found("a = 0\n[a for a in items]\nlambda a: (a := 1)\ndef g(): a = 1") == "a == 0"
+}
+
+test "an unknown value still relates the counters that are given it" {
+  expect found("a = b = 0\nfor size in items: a += size; b += 2 * size") == "b == 2*a"
+  expect found("a = g(); b = a + 1") == "b == a + 1"
+}
+
+test "values are taken before any target changes" {
+  expect found("a, b = 1, n; a, b = b, a") == "a == n, b == 1"
+  expect found("a = n; a = b = a + 1") == "a == n + 1, b == n + 1"
+  expect found("a = 1; b = a + (a := a + 10) + a") == "a == 11, b == 23"
+  expect found("a = 1; b, c = a, (a := 5)") == "a == 5, b == 1, c == 5"
+  expect found("a = 1\nif (a := a + 1) > n: print(a := a + 0)") == "a == 2"
+}
+
+test "branches keep what holds in all of them" {
+  expect found("if n: a = 1; b = 0\nelif items: a = 0; b = 1\nelse: a = b = 0.5") == "a + b == 1"
+  expect found("a = 1 if n else 0; b = 1 - a") == "a + b == 1"
+  expect found("match n:\n case 1: a = 1\n case _: a = 1") == "a == 1"
+  expect found("match n:\n case 1: a = 1\n case 2: a = 1") == ""
+  expect found("if n: a = 1") == ""
+}
+
+test "each exit has its own equations" {
+  expect found("a = 0\nif n: return\na = 1\nreturn\nreturn") == "a == 0 | a == 1"
+  expect found("a = b = 0\nwhile n:\n a += 1\n if items: return\n b += 1") == "a == b + 1 | b == a"
+}
+
+test "a loop may run any number of times, or be left early" {
+  expect found("a = 0\nwhile n: n -= 1; a += 2") == "2*old(n) == 2*n + a"
+  expect found("a = b = 0\nwhile n:\n a += 1\n if items: continue\n b += 1") == ""
+  expect found("a = b = 0\nwhile n:\n a += 1\n if items: break\n b += 1\nelse: a += 1")
+    == "a == b + 1"
+  expect found("a = 0\nwhile True:\n a = 1\n if n: break") == "a == 1"
+  expect found("a = b = c = 0\nwhile n: a = b; b = c; c = 1") == ""
+}

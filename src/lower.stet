@@ -1,0 +1,158 @@
+// Turns a routine's statements into a flow, which has a path for every way that Python could run
+// it.
+part lower_expressions
+
+import ./flow { Action, Edge, Flow, Node, entry }
+import ./form { Variable }
+import ./linear { Linear }
+import ./syntax { Arm, Expression, Operation, Routine, Statement, Target }
+import ./variables { Variables }
+
+pub type Ending = by_return | at_end
+pub data Exit { node: Node, line: Int, ending: Ending }
+
+pub data Lowered { flow: Flow, exits: List<Exit>, variables: Variables }
+
+// The nodes that `continue` and `break` go to.
+data Loop { head: Node, after: Node }
+
+// The edges that record the inputs' first values lead from the entry to here.
+const body_start: Node = 1
+
+type Builder {
+  variables: Variables,
+  next_temporary: Variable,
+  live_temporaries: List<Variable> = [],
+  node_count: Size = body_start + 1,
+  at: Node = body_start,  // Where the next edge starts.
+  edges: List<Edge> = [],
+  exits: List<Exit> = [],
+  loops: List<Loop> = [],
+}
+
+pub fn lower(routine: Routine) -> Lowered {
+  variables = Variables(routine.names)
+  var builder = Builder { variables, next_temporary: variables.first_temporary() }
+  builder.block(routine.body)
+  builder.exit(routine.last_line, :at_end)
+  builder.record_inputs()
+
+  flow = Flow { node_count: builder.node_count, edges: builder.edges }
+  Lowered { flow, exits: builder.exits, variables }
+}
+
+// Begins the flow by copying each input that the routine changes.
+fn Builder.record_inputs(edit self) {
+  body = replace(edit @edges, [])
+  changed = Set.of(body.filter_map(edge => edge.action.target()))
+  @at = entry
+  for input in @variables.those(name => name.is_input) {
+    if changed.has(input) { @act(:assign(@variables.on_entry(input), Linear.of(input))) }
+  }
+
+  @jump(body_start)
+  @edges.append(body)
+}
+
+fn Builder.new_node(edit self) -> Node {
+  @node_count += 1
+  @node_count - 1
+}
+
+fn Builder.act(edit self, action: Action) {
+  to = @new_node()
+  @edges.push(Edge { from: @at, to, action })
+  @at = to
+}
+
+// Adds a way to go to `to`, and stays here.
+fn Builder.fork(edit self, to: Node) { @edges.push(Edge { from: @at, to, action: :skip }) }
+
+// Goes to `to`, so that nothing reaches what's added next.
+fn Builder.jump(edit self, to: Node) {
+  @fork(to)
+  @at = @new_node()
+}
+
+// Goes on from `node`, which other edges may lead to.
+fn Builder.join(edit self, node: Node) {
+  @fork(node)
+  @at = node
+}
+
+fn Builder.exit(edit self, line: Int, ending: Ending) {
+  node = @new_node()
+  @exits.push(Exit { node, line, ending })
+  @jump(node)
+}
+
+fn Builder.block(edit self, statements: [Statement]) {
+  for statement in statements { @statement(statement) }
+}
+
+fn Builder.statement(edit self, statement: Statement) {
+  match statement.kind {
+    :assign(targets, value) => @assignment(targets, value)
+    :branch(arms, otherwise) => @branch(arms, otherwise)
+    :repeat(arm, otherwise) => @repeat(arm, otherwise)
+    :break_loop => @jump(@innermost_loop().after)
+    :continue_loop => @jump(@innermost_loop().head)
+    :return_now => @exit(statement.line, :by_return)
+  }
+}
+
+fn Builder.innermost_loop(self) -> Loop {
+  @loops.last() else panic("Python refuses a break or a continue outside a loop")
+}
+
+fn Builder.branch(edit self, arms: [Arm], otherwise: [Statement]) {
+  after = @new_node()
+  for arm in arms {
+    if_not = @enter(arm)
+    @block(arm.body)
+    @fork(after)
+    @at = if_not
+  }
+
+  @block(otherwise)
+  @join(after)
+}
+
+fn Builder.repeat(edit self, arm: Arm, otherwise: [Statement]) {
+  head = @new_node()
+  after = @new_node()
+  @join(head)
+  if_not = @enter(arm)
+
+  @loops.push(Loop { head, after })
+  @block(arm.body)
+  _ = @loops.pop()
+  @fork(head)
+
+  @at = if_not
+  @block(otherwise)
+  @join(after)
+}
+
+// Goes on from where the arm's test has passed, and returns the node where it has failed.
+fn Builder.enter(edit self, arm: Arm) -> Node {
+  _ = @evaluate(arm.condition)
+  @release_temporaries()
+  @split(arm.condition)
+}
+
+// Only a literal is sure to go one way.
+fn Builder.split(edit self, condition: Expression) -> Node {
+  known: Bool? = match condition {
+    :truth(value) => value
+    :number(number) => not number.numerator.is_zero()
+    else => none
+  }
+
+  if_so = @new_node()
+  if_not = @new_node()
+  if known != false { @fork(if_so) }
+  if known != true { @fork(if_not) }
+  @at = if_so
+  if_not
+}

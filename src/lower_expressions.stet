@@ -1,0 +1,131 @@
+// The edges that expressions and assignments add.
+part of lower
+
+// A linear value is in terms of what the variables hold at the builder's current node.
+type Value = linear(Linear) | items(List<Value>) | unknown
+
+fn Builder.variable(self, name: Str) -> Variable {
+  @variables.find(name) else panic("a routine lists every name that it uses")
+}
+
+fn Builder.assignment(edit self, targets: [Target], expression: Expression) {
+  var value = @evaluate(expression)
+
+  // In `a, b = b, a` and `a = b = a + 1`, one target changes what the next is given.
+  if targets.size > 1 or targets is [:unpack(_)] { value = @hold(value) }
+  for target in targets { @store(target, value) }
+  @release_temporaries()
+}
+
+fn Builder.store(edit self, target: Target, value: Value) {
+  match target {
+    :variable(name) => @set(@variable(name), value)
+    :other(expression) => { _ = @evaluate(expression) }
+    :unpack(targets) => if value is :items(items) and items.size == targets.size {
+      for i, item in items { @store(targets[i], item) }
+    } else {
+      for each in targets { @store(each, :unknown) }
+    }
+  }
+}
+
+fn Builder.set(edit self, variable: Variable, value: Value) {
+  @act(if value is :linear(linear) { :assign(variable, linear) } else { :forget(variable) })
+}
+
+fn Builder.evaluate(edit self, expression: Expression) -> Value {
+  match expression {
+    :number(number) => :linear(Linear.fraction(number.numerator, number.denominator))
+    :truth(_) | :unknown => :unknown
+    :variable(name) => :linear(Linear.of(@variable(name)))
+    :arithmetic(first, rest) => @arithmetic(first, rest)
+    :choice(condition, yes, no) => @choice(condition, yes, no)
+    :sequence(items) => :items(@evaluate_all(items))
+    :bind(name, value) => {
+      variable = @variable(name)
+      @set(variable, @evaluate(value))
+      :linear(Linear.of(variable))
+    }
+    :logic(parts) | :opaque(parts) => {
+      for each in parts { _ = @evaluate(each) }
+      :unknown
+    }
+  }
+}
+
+fn Builder.evaluate_all(edit self, expressions: [Expression]) -> List<Value> {
+  last_change = expressions.find_last_where(each => may_assign(each)) else 0
+  var values = List<Value>()
+  for i, expression in expressions {
+    value = @evaluate(expression)
+    values.push(if i < last_change { @hold(value) } else { value })
+  }
+
+  values
+}
+
+fn Builder.arithmetic(edit self, first: Expression, rest: [Operation]) -> Value {
+  var total = @evaluate(first)
+  for operation in rest {
+    if may_assign(operation.operand) { total = @hold(total) }
+    operand = @evaluate(operation.operand)
+    total = if total is :linear(left)
+        and operand is :linear(right)
+        and left.apply(operation.operator, right) is some(linear) {
+      :linear(linear)
+    } else {
+      :unknown
+    }
+  }
+
+  total
+}
+
+fn Builder.choice(edit self, condition: Expression, yes: Expression, no: Expression) -> Value {
+  chosen = @new_temporary()
+  after = @new_node()
+  _ = @evaluate(condition)
+  if_not = @split(condition)
+  @set(chosen, @evaluate(yes))
+  @fork(after)
+
+  @at = if_not
+  @set(chosen, @evaluate(no))
+  @join(after)
+  :linear(Linear.of(chosen))
+}
+
+// Whether evaluating it may change a variable that an earlier value is in terms of.
+fn may_assign(expression: Expression) -> Bool {
+  match expression {
+    :number(_) | :truth(_) | :unknown | :variable(_) => false
+    :bind(_, _) | :opaque(_) => true
+    :arithmetic(first, rest) => may_assign(first) or rest.any(each => may_assign(each.operand))
+    :choice(condition, yes, no) => may_assign(condition) or may_assign(yes) or may_assign(no)
+    :sequence(parts) | :logic(parts) => parts.any(each => may_assign(each))
+  }
+}
+
+// Returns the same value in terms of temporaries, which no assignment changes.
+fn Builder.hold(edit self, value: Value) -> Value {
+  match value {
+    :linear(linear) if not linear.numerator.is_constant() => {
+      temporary = @new_temporary()
+      @act(:assign(temporary, linear))
+      :linear(Linear.of(temporary))
+    }
+    :items(items) => :items(items.map(item => @hold(item)))
+    else => value
+  }
+}
+
+fn Builder.new_temporary(edit self) -> Variable {
+  @live_temporaries.push(@next_temporary)
+  @next_temporary += 1
+  @next_temporary - 1
+}
+
+// Their equations would otherwise be carried through the rest of the routine.
+fn Builder.release_temporaries(edit self) {
+  for temporary in replace(edit @live_temporaries, []) { @act(:forget(temporary)) }
+}

@@ -1,0 +1,32 @@
+// Numbers a routine's variables. After the unit come the values that its names had on entry, then
+// the names themselves, and last the temporaries. An equation gives a later variable in terms of
+// earlier ones, so a temporary only appears in equations that are about temporaries.
+import ./form { Variable }
+import ./syntax { Name }
+
+pub type Variables { names: List<Name>, positions: Map<Text, Size> }
+
+pub fn Variables.new(names: [Name]) -> Variables {
+  var positions = Map<Text, Size>()
+  for position, name in names { positions[name.text] = position }
+  Variables { names: copy names, positions }
+}
+
+pub fn Variables.find(self, name: Str) -> Variable? { 1 + @names.size + (try @positions.get(name)) }
+
+// The variables of the names that pass a test.
+pub fn Variables.those(self, is_wanted: fn(Name) -> Bool) -> List<Variable> {
+  @names.filter_map(name => if is_wanted(name) { @find(name.text) } else { none })
+}
+
+// The variable that keeps what a name's variable held on entry.
+pub fn Variables.on_entry(self, variable: Variable) -> Variable { variable - @names.size }
+
+pub fn Variables.first_temporary(self) -> Variable { 1 + 2 * @names.size }
+
+pub fn Variables.label(self, variable: Variable) -> Text {
+  require 0 < variable < @first_temporary()
+
+  name = @names[(variable - 1) % @names.size].text
+  if variable <= @names.size { "old({name})" } else { name }
+}
