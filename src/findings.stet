@@ -20,3 +20,7 @@ pub fn examine(routine: Routine) -> Findings {
 pub fn Findings.equations_at(self, reached: ReachedExit) -> List<Form> {
   reached.equations.rows.filter(row => row.pivot() < @lowered.variables.first_temporary())
 }
+
+pub fn Findings.does_arithmetic(self) -> Bool {
+  @lowered.flow.edges.any(edge => edge.action is :assign(_, _))
+}

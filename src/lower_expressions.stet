@@ -107,15 +107,16 @@ fn may_assign(expression: Expression) -> Bool {
 }
 
 // Returns the same value in terms of temporaries, which no assignment changes.
-fn Builder.hold(edit self, value: Value) -> Value {
-  match value {
-    :linear(linear) if not linear.numerator.is_constant() => {
+fn Builder.hold(edit self, take value: Value) -> Value {
+  match take value {
+    :linear(linear) => {
+      if linear.numerator.is_constant() { return :linear(linear) }
       temporary = @new_temporary()
       @act(:assign(temporary, linear))
       :linear(Linear.of(temporary))
     }
     :items(items) => :items(items.map(item => @hold(item)))
-    else => value
+    :unknown => :unknown
   }
 }
 

@@ -1,0 +1,77 @@
+import system { FakeDisk, FakeEnv, FakeLog, FakeStdout }
+
+with Env = FakeEnv.new(),
+  Fs, Disk = FakeDisk.new(),
+  Log = FakeLog.new(),
+  Stdout, Console = FakeStdout.new()
+
+// Runs the command on a file named tally.py, and returns its exit code.
+fn run(source: Str, options: [Str] = []) -> u8 {
+  Fs.files["tally.py"] = copy source.bytes
+  Env.arguments = ["tally.py"]
+  for option in options { Env.arguments.push(option) }
+  main()
+}
+
+const two_routines = """
+  def tally(ballots):
+      received = counted = rejected = 0
+      for ballot in ballots:
+          received += 1
+          if ballot.is_forged:
+              return None
+          if ballot.is_valid:
+              counted += 1
+          else:
+              rejected += 1
+
+  class Center:
+      def serve(self):
+          while True:
+              pass
+
+      def rest(self):
+          pass
+  """
+
+test "each routine's exits are listed with their equations" {
+  expect run(two_routines) == 0
+  expect Stdout.out == """
+    tally, line 1
+      at the return on line 6
+        received == counted + rejected + 1
+      at the end, after line 10
+        received == counted + rejected
+
+    Center.serve, line 13
+      no exit is reached
+
+    Center.rest, line 17
+      at the end, after line 18
+        no equations
+
+    """
+}
+
+test "one routine can be chosen" {
+  expect run(two_routines, ["--routine", "Center.serve"]) == 0
+  expect Stdout.out == "Center.serve, line 13\n  no exit is reached\n"
+  expect run(two_routines, ["--routine", "serve"]) == 2
+  expect Log.lines == ["tally-equations: there's no routine named serve"]
+}
+
+test "a file's top level is a routine if it counts something" {
+  expect run("import csv\n") == 0 and run("boxes = 3\n") == 0
+  expect Stdout.out == "no routines\n<script>, line 1\n  at the end, after line 1\n    boxes == 3\n"
+}
+
+test "a file that's missing or isn't Python is refused" {
+  expect run("x = 1\nx +") == 2
+  Env.arguments = ["other.py"]
+  expect main() == 2
+  expect Stdout.out == ""
+  expect Log.lines == [
+    "tally-equations: tally.py:2: invalid syntax",
+    "tally-equations: other.py: no such file or folder",
+  ]
+}
