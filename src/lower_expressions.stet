@@ -12,7 +12,7 @@ fn Builder.assignment(edit self, targets: [Target], expression: Expression) {
   var value = @evaluate(expression)
 
   // In `a, b = b, a` and `a = b = a + 1`, one target changes what the next is given.
-  if targets.size > 1 or targets is [:unpack(_)] { value = @hold(value) }
+  if targets.size > 1 or targets is [:unpack(_)] { @hold(edit value) }
   for target in targets { @store(target, value) }
   @release_temporaries()
 }
@@ -57,8 +57,8 @@ fn Builder.evaluate_all(edit self, expressions: [Expression]) -> List<Value> {
   last_change = expressions.find_last_where(each => may_assign(each)) else 0
   var values = List<Value>()
   for i, expression in expressions {
-    value = @evaluate(expression)
-    values.push(if i < last_change { @hold(value) } else { value })
+    values.push(@evaluate(expression))
+    if i < last_change { @hold(edit values[i]) }
   }
 
   values
@@ -67,7 +67,7 @@ fn Builder.evaluate_all(edit self, expressions: [Expression]) -> List<Value> {
 fn Builder.arithmetic(edit self, first: Expression, rest: [Operation]) -> Value {
   var total = @evaluate(first)
   for operation in rest {
-    if may_assign(operation.operand) { total = @hold(total) }
+    if may_assign(operation.operand) { @hold(edit total) }
     operand = @evaluate(operation.operand)
     total = if total is :linear(left)
         and operand is :linear(right)
@@ -106,17 +106,14 @@ fn may_assign(expression: Expression) -> Bool {
   }
 }
 
-// Returns the same value in terms of temporaries, which no assignment changes.
-fn Builder.hold(edit self, take value: Value) -> Value {
-  match take value {
-    :linear(linear) => {
-      if linear.numerator.is_constant() { return :linear(linear) }
-      temporary = @new_temporary()
-      @act(:assign(temporary, linear))
-      :linear(Linear.of(temporary))
-    }
-    :items(items) => :items(items.map(item => @hold(item)))
-    :unknown => :unknown
+// Puts the value in terms of temporaries, which no assignment changes.
+fn Builder.hold(edit self, edit value: Value) {
+  if edit value is :items(items) {
+    for edit item in items { @hold(edit item) }
+  } else if value is :linear(linear) and not linear.numerator.is_constant() {
+    temporary = @new_temporary()
+    @act(:assign(temporary, linear))
+    value = :linear(Linear.of(temporary))
   }
 }
 
