@@ -61,3 +61,13 @@ pub fn Linear.apply(self, operator: Operator, operand: Linear) -> Linear? {
     :divide => @over(operand)
   }
 }
+
+// Puts another variable in place of each. Several may become the same one.
+pub fn Linear.renamed(self, rename: fn(Variable) -> Variable) -> Linear {
+  var sum = Form.zero()
+  for term in @numerator.terms {
+    sum = combine(whole(1), sum, term.coefficient, Form.of(rename(term.variable)))
+  }
+
+  Linear(sum, @denominator)
+}

@@ -38,7 +38,7 @@ pub fn lower(routine: Routine) -> Lowered {
   builder.record_inputs()
 
   flow = Flow { node_count: builder.node_count, edges: builder.edges }
-  Lowered { flow, exits: builder.exits, variables }
+  Lowered { flow, exits: builder.exits, variables: builder.variables }
 }
 
 // Begins the flow by copying each input that the routine changes.
@@ -47,7 +47,9 @@ fn Builder.record_inputs(edit self) {
   changed = Set.of(body.filter_map(edge => edge.action.target()))
   @at = entry
   for input in @variables.those(name => name.is_input) {
-    if changed.has(input) { @act(:assign(@variables.on_entry(input), Linear.of(input))) }
+    if not changed.has(input) { continue }
+    on_entry = @variables.keep_on_entry(input)
+    @act(:assign(on_entry, Linear.of(input)))
   }
 
   @jump(body_start)

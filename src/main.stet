@@ -1,32 +1,47 @@
-// tally-equations [--routine NAME] FILE
+// tally-equations [--routine NAME]... [--expect EQUATION]... FILE
 import cli
 import io
 import system
-import ./report { NoSuchRoutine, report }
+import ./expectation { Expectation }
+import ./report { Report, Request, report }
 import ./syntax { Python }
 
-// Prints the linear equations that hold among the counters of each routine in a Python file.
+// Prints the linear equations that hold among the counters of each routine in a Python file,
+// and checks the ones that you expect. It exits with 1 if one of those isn't established.
 data Options {
   file: cli.File,
-  routine: Text?,  // report only on this one, such as tally, Center.tally or "<script>"
+  routines: List<Text>,  // report only on this one, such as tally, Center.tally or "<script>"
+  expected: List<Text>,  // such as "received == counted + rejected + set_aside"
 }
 
-Options is cli.Cli { file as "FILE", routine as "-r --routine NAME" }
+Options is cli.Cli {
+  file as "FILE", routines as "-r --routine NAME", expected as "-e --expect EQUATION"
+}
 
+const not_established: u8 = 1
 const bad_input: u8 = 2
 const lost_output: u8 = 3
 
 type BadInput { message: Text }
 
-fn report_for(options: Options) -> Text {
+fn report_for(options: Options) -> Report {
+  var expectations = List<Expectation>()
+  for text in options.expected {
+    expectation = Expectation.parse(text) catch e {
+      fail BadInput { message: "can't check `{text}`: {e.message}" }
+    }
+
+    expectations.push(expectation)
+  }
+
   source = io.read(options.file.path()) catch e { fail BadInput { message: e.unquoted() } }
   script = Python.parse_script(source) catch e {
     place = if e.line is some(line) { "{options.file}:{line}" } else { "{options.file}" }
     fail BadInput { message: "{place}: {e.message}" }
   }
 
-  report(script, options.routine) catch NoSuchRoutine(e) {
-    fail BadInput { message: "there's no routine named {e.name}" }
+  report(script, Request { routines: options.routines, expectations }) catch e {
+    fail BadInput { message: e.message }
   }
 }
 
@@ -36,10 +51,10 @@ fn complain(exit_code: u8, message: Str) -> u8 {
 
 fn main() -> u8 {
   options = cli.read<Options>("tally-equations") catch e { return cli.report(e) }
-  text = report_for(options) catch e { return complain(bad_input, e.message) }
-  io.write_stdout(text) catch e {
+  answer = report_for(options) catch e { return complain(bad_input, e.message) }
+  io.write_stdout(answer.text) catch e {
     return complain(lost_output, "the output is incomplete: {e}")
   }
 
-  0
+  if answer.is_all_established { 0 } else { not_established }
 }

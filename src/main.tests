@@ -75,3 +75,62 @@ test "a file that's missing or isn't Python is refused" {
     "tally-equations: other.py: no such file or folder",
   ]
 }
+
+const balance = "received == counted + rejected"
+
+test "an expected equation is judged at each exit" {
+  expect run(two_routines, ["-r", "tally", "--expect", balance]) == 1
+  expect Stdout.out == """
+    tally, line 1
+      at the return on line 6
+        received == counted + rejected + 1
+        NOT ESTABLISHED: received == counted + rejected
+      at the end, after line 10
+        received == counted + rejected
+        holds: received == counted + rejected
+
+    1 of 2 checks failed
+
+    """
+}
+
+test "an equation is checked in the routines that have all its counters" {
+  source = "def a(n): m = n\ndef b(n): pass\ndef c(): pass"
+  expect run(source, ["-e", "m = n", "-e", "n = old(n)"]) == 0
+  expect Stdout.out == """
+    a, line 1
+      at the end, after line 1
+        m == n
+        holds: m = n
+        holds: n = old(n)
+
+    b, line 2
+      not checked, as it has no counter m: m = n
+      at the end, after line 2
+        no equations
+        holds: n = old(n)
+
+    c, line 3
+      at the end, after line 3
+        no equations
+
+    3 of 3 checks passed
+
+    """
+}
+
+test "an equation that would never be checked is refused" {
+  expect run(two_routines, ["-e", "received == countd"]) == 2
+  expect run(two_routines, ["-e", "old(received) == 0"]) == 2
+  expect run(two_routines, ["-e", "self == ballots"]) == 2
+  expect run(two_routines, ["-e", "self == 0", "-r", "Center.serve"]) == 2
+  expect run(two_routines, ["-e", "received * counted == 0"]) == 2
+  expect Stdout.out == ""
+  expect Log.lines.map(line => line.trim_prefix("tally-equations: can't check ")) == [
+    "`received == countd`: no routine has a counter named countd",
+    "`old(received) == 0`: no routine has a counter named old(received)",
+    "`self == ballots`: no routine has all of its counters and an exit to check",
+    "`self == 0`: no routine has all of its counters and an exit to check",
+    "`received * counted == 0`: it has to be linear, in plain names and numbers",
+  ]
+}

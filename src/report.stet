@@ -1,47 +1,119 @@
 // The text that the command prints.
-import ./findings { Findings, examine }
+import ./expectation { Expectation }
+import ./findings { Findings, ReachedExit, examine }
 import ./lower { Exit }
 import ./notation { equation_text }
 import ./syntax { Routine, Script }
 
-pub data NoSuchRoutine { name: Text }
+// With no routines named, it's about all of them.
+pub data Request { routines: List<Text>, expectations: List<Expectation> }
 
-// Reports on the routines that have the name `only`, or on all of them.
-pub fn report(script: Script, only: Str?) -> Text {
-  var sections = List<Text>()
-  for routine in script.routines {
-    if only is some(name) and name != routine.name { continue }
-    findings = examine(routine)
+pub data Report { text: Text, is_all_established: Bool }
 
-    // A file's top level is often nothing but imports and definitions.
-    if only is none and routine.is_top_level and not findings.does_arithmetic() { continue }
-    sections.push(section(routine, findings))
-  }
+pub data BadRequest { message: Text }
 
-  if not sections.is_empty() { return sections.join("\n") }
-  if only is some(name) { fail NoSuchRoutine { name } }
-  "no routines\n"
+type Writer { text: Text = "", check_count: Int = 0, failed_count: Int = 0 }
+
+pub fn report(script: Script, request: Request) -> Report {
+  examined = examine_chosen(script, request.routines)
+  for expectation in request.expectations { refuse_if_unchecked(expectation, examined) }
+
+  var writer = Writer {}
+  for (routine, findings) in examined { writer.section(routine, findings, request.expectations) }
+  if examined.is_empty() { writer.line(0, "no routines") }
+  writer.summary()
+  Report { text: writer.text, is_all_established: writer.failed_count == 0 }
 }
 
-fn section(routine: Routine, findings: Findings) -> Text {
-  variables = findings.lowered.variables
-  var text = "{routine.name}, line {routine.line}\n"
-  if findings.exits.is_empty() { text.add("  no exit is reached\n") }
-  for reached in findings.exits {
-    text.add("  {exit_title(reached.exit)}\n")
-    rows = findings.equations_at(reached)
-    if rows.is_empty() { text.add("    no equations\n") }
-    for row in rows {
-      text.add("    {equation_text(row, each => variables.label(each))}\n")
+fn examine_chosen(script: Script, names: [Text]) -> List<(Routine, Findings)> {
+  for name in names {
+    if not script.routines.any(routine => routine.name == name) {
+      fail BadRequest { message: "there's no routine named {name}" }
     }
   }
 
-  text
+  var examined = List<(Routine, Findings)>()
+  for routine in script.routines {
+    if not names.is_empty() and not names.has(routine.name) { continue }
+    findings = examine(routine)
+
+    // A file's top level is often nothing but imports and definitions.
+    if names.is_empty() and routine.is_top_level and not findings.does_arithmetic() { continue }
+    examined.push((routine, findings))
+  }
+
+  examined
+}
+
+// A misspelled counter mustn't look like success.
+fn refuse_if_unchecked(expectation: Expectation, examined: [(Routine, Findings)]) {
+  var nowhere = copy expectation.names
+  for (_, findings) in examined {
+    missing = expectation.missing_from(findings.lowered.variables)
+    if missing.is_empty() and not findings.exits.is_empty() { return }
+    nowhere.retain(name => missing.has(name))
+  }
+
+  reason = match nowhere.first() {
+    some(name) => "no routine has a counter named {name}"
+    none => "no routine has all of its counters and an exit to check"
+  }
+
+  fail BadRequest { message: "can't check `{expectation.text}`: {reason}" }
+}
+
+fn Writer.line(edit self, depth: Size, text: Str) { @text.add("{"  ".repeat(depth)}{text}\n") }
+
+fn Writer.section(edit self, routine: Routine, findings: Findings, expectations: [Expectation]) {
+  if not @text.is_empty() { @line(0, "") }
+  @line(0, "{routine.name}, line {routine.line}")
+  for expectation in expectations {
+    // A routine with none of the counters has nothing to do with the equation.
+    missing = expectation.missing_from(findings.lowered.variables)
+    if 0 < missing.size < expectation.names.size {
+      @line(1, "not checked, as it has no counter {missing[0]}: {expectation.text}")
+    }
+  }
+
+  if findings.exits.is_empty() { @line(1, "no exit is reached") }
+  for reached in findings.exits {
+    @equations(findings, reached)
+    for expectation in expectations { @verdict(findings, reached, expectation) }
+  }
+}
+
+fn Writer.equations(edit self, findings: Findings, reached: ReachedExit) {
+  @line(1, exit_title(reached.exit))
+  rows = findings.equations_at(reached)
+  if rows.is_empty() { @line(2, "no equations") }
+  for row in rows {
+    @line(2, equation_text(row, each => findings.lowered.variables.label(each)))
+  }
 }
 
 fn exit_title(exit: Exit) -> Text {
   match exit.ending {
     :by_return => "at the return on line {exit.line}"
     :at_end => "at the end, after line {exit.line}"
+  }
+}
+
+fn Writer.verdict(edit self, findings: Findings, reached: ReachedExit, expectation: Expectation) {
+  gap = expectation.gap_in(findings.lowered.variables) else return
+  @check_count += 1
+  if reached.equations.implies(gap.numerator) { return @line(2, "holds: {expectation.text}") }
+
+  @failed_count += 1
+  @line(2, "NOT ESTABLISHED: {expectation.text}")
+}
+
+fn Writer.summary(edit self) {
+  if @check_count == 0 { return }
+  checks = @check_count.with_noun("check", "checks")
+  @line(0, "")
+  if @failed_count == 0 {
+    @line(0, "{@check_count.with_commas()} of {checks} passed")
+  } else {
+    @line(0, "{@failed_count.with_commas()} of {checks} failed")
   }
 }

@@ -52,8 +52,12 @@ pub data Routine {
 
 pub data Script { lines: List<Text>, routines: List<Routine> }
 
+// In an equation, `old(x)` is a variable whose name is just that.
+pub data Sides { left: Expression, right: Expression }
+
 pub data Unreadable { line: Int?, message: Text }
 
 pub port Python {
   parse_script(source: [u8]) readonly -> Script fails Unreadable
+  parse_equation(text: Str) readonly -> Sides fails Unreadable
 }

@@ -4,7 +4,7 @@
 import ./form { Variable }
 import ./syntax { Name }
 
-pub type Variables { names: List<Name>, positions: Map<Text, Size> }
+pub type Variables { names: List<Name>, positions: Map<Text, Size>, kept: Set<Variable> = Set() }
 
 pub fn Variables.new(names: [Name]) -> Variables {
   var positions = Map<Text, Size>()
@@ -19,8 +19,21 @@ pub fn Variables.those(self, is_wanted: fn(Name) -> Bool) -> List<Variable> {
   @names.filter_map(name => if is_wanted(name) { @find(name.text) } else { none })
 }
 
-// The variable that keeps what a name's variable held on entry.
-pub fn Variables.on_entry(self, variable: Variable) -> Variable { variable - @names.size }
+// Sets aside a variable for what an input held on entry, and returns it.
+pub fn Variables.keep_on_entry(edit self, input: Variable) -> Variable {
+  @kept.add(input)
+  input - @names.size
+}
+
+// Finds a variable by how an equation writes it, which is `x` or, for an input, `old(x)`.
+pub fn Variables.find_label(self, label: Str) -> Variable? {
+  name = label.strip_prefix("old(")?.trim_suffix(")") else return @find(label)
+  if not @names[try @positions.get(name)].is_input { return none }
+  input = try @find(name)
+
+  // An input that never changes is its own old value.
+  if @kept.has(input) { input - @names.size } else { input }
+}
 
 pub fn Variables.first_temporary(self) -> Variable { 1 + 2 * @names.size }
 
