@@ -1,5 +1,5 @@
 // An equation that the user expects to hold.
-import ./form { Variable, unit }
+import ./form { Variable }
 import ./linear { Linear }
 import ./syntax { Expression, Python, Unreadable }
 import ./variables { Variables }
@@ -45,7 +45,7 @@ pub fn Expectation.missing_from(self, variables: Variables) -> List<Text> {
 
 // The left side minus the right, in a routine's variables, or none if the routine lacks a counter.
 pub fn Expectation.gap_in(self, variables: Variables) -> Linear? {
-  var renamed: List<Variable> = [unit]
-  for name in @names { renamed.push(try variables.find_label(name)) }
-  @gap.renamed(variable => renamed[variable])
+  var counters = Map<Variable, Linear>()
+  for i, name in @names { counters[i + 1] = Linear.of(try variables.find_label(name)) }
+  @gap.given(counters)
 }

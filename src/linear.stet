@@ -62,12 +62,13 @@ pub fn Linear.apply(self, operator: Operator, operand: Linear) -> Linear? {
   }
 }
 
-// Puts another variable in place of each. Several may become the same one.
-pub fn Linear.renamed(self, rename: fn(Variable) -> Variable) -> Linear {
-  var sum = Form.zero()
+// Puts each of `values` in place of its variable, all at once.
+pub fn Linear.given(self, values: Map<Variable, Linear>) -> Linear {
+  var sum = Linear(Form.zero(), whole(1))
   for term in @numerator.terms {
-    sum = combine(whole(1), sum, term.coefficient, Form.of(rename(term.variable)))
+    value = values.get(term.variable) else Linear.of(term.variable)
+    sum = sum.plus(Linear(value.numerator.times(term.coefficient), value.denominator))
   }
 
-  Linear(sum, @denominator)
+  Linear(sum.numerator, sum.denominator.mul(@denominator))
 }

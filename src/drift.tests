@@ -1,0 +1,44 @@
+import ./discover { discover }
+import ./form { whole }
+import ./samples { Small, SmallEdge, SmallNode, flow_of, form_of, linear_of }
+
+// The search and the discovery share no reasoning, so each checks the other.
+test "there's a drift exactly if the equation doesn't follow" (
+  edges: List<SmallEdge>,
+  node: SmallNode,
+  terms: [Small; 4],
+) {
+  flow = flow_of(edges)
+  end = node + 3
+  known = discover(flow)[end] else return
+  for gap in [linear_of(terms)] + known.rows.map(row => Linear(row, whole(1))) {
+    drift = find_drift(flow, end, gap.numerator)
+    expect (drift is none) == known.implies(gap.numerator)
+    path = drift else continue
+    expect path[0].from == entry and path[path.size - 1].to == end
+    expect every i in 1..path.size { path[i - 1].to == path[i].from }
+    expect path.all(edge => flow.edges.has(edge))
+    expect not gaps_along(path, gap)[path.size - 1].numerator.is_zero()
+  }
+}
+
+test "two unknown values don't cancel" {
+  edges: List<Edge> = [
+    Edge { from: 0, to: 1, action: :forget(1) },
+    Edge { from: 1, to: 2, action: :forget(2) },
+  ]
+  expect find_drift(Flow { node_count: 3, edges }, 2, form_of([0, 1, -1])) == edges
+  expect gaps_along(edges, linear_of([0, 1, -1]))[1]
+    == Linear.of(unknown_at(0)).minus(Linear.of(unknown_at(1)))
+}
+
+test "a drift that takes several turns of a loop is found" {
+  edges: List<SmallEdge> = [
+    SmallEdge { from: 0, to: 1, action: :assign(1, [-1, 0, 1, 0], 1) },
+    SmallEdge { from: 1, to: 2, action: :assign(2, [-1, 0, 0, 1], 1) },
+    SmallEdge { from: 2, to: 0, action: :assign(3, [3, 0, 0, 0], 2) },
+  ]
+  path = find_drift(flow_of(edges), 3, form_of([-1, 1])) else panic("the first variable changes")
+  expect path.size == 3 + 3 * 3
+  expect gaps_along(path, linear_of([-1, 1])).last() == linear_of([-3], 2)
+}
