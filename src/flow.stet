@@ -1,6 +1,7 @@
 // A routine as a graph. Its nodes are points between statements, and each edge does one thing.
 import ./form { Form, Variable, combine, unit, whole }
 import ./linear { Linear }
+import ./syntax { Question }
 
 pub type Node = Size
 
@@ -19,7 +20,11 @@ pub fn Action.target(self) -> Variable? {
   }
 }
 
-pub data Edge { from: Node, to: Node, action: Action }
+// Why a path takes an edge, when it's not just going on to the next statement.
+pub type Event = passes(Question) | misses(Question) | jumps
+
+// An edge has no line if it's only bookkeeping.
+pub data Edge { from: Node, to: Node, action: Action, line: Int? = none, event: Event? = none }
 
 // A path starts at `entry` with any values, and may follow any edge from the node that it's at.
 pub data Flow { node_count: Size, edges: List<Edge> }

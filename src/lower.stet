@@ -2,10 +2,10 @@
 // it.
 part lower_expressions
 
-import ./flow { Action, Edge, Flow, Node, entry }
+import ./flow { Action, Edge, Event, Flow, Node, entry }
 import ./form { Variable }
 import ./linear { Linear }
-import ./syntax { Arm, Expression, Operation, Routine, Statement, Target }
+import ./syntax { Arm, Expression, Operation, Question, Routine, Statement, Target }
 import ./variables { Variables }
 
 pub type Ending = by_return | at_end
@@ -25,6 +25,7 @@ type Builder {
   live_temporaries: List<Variable> = [],
   node_count: Size = body_start + 1,
   at: Node = body_start,  // Where the next edge starts.
+  line: Int? = none,      // The line that it comes from.
   edges: List<Edge> = [],
   exits: List<Exit> = [],
   loops: List<Loop> = [],
@@ -46,6 +47,7 @@ fn Builder.record_inputs(edit self) {
   body = replace(edit @edges, [])
   changed = Set.of(body.filter_map(edge => edge.action.target()))
   @at = entry
+  @line = none
   for input in @variables.those(name => name.is_input) {
     if not changed.has(input) { continue }
     on_entry = @variables.keep_on_entry(input)
@@ -63,16 +65,18 @@ fn Builder.new_node(edit self) -> Node {
 
 fn Builder.act(edit self, action: Action) {
   to = @new_node()
-  @edges.push(Edge { from: @at, to, action })
+  @edges.push(Edge { from: @at, to, action, line: @line })
   @at = to
 }
 
 // Adds a way to go to `to`, and stays here.
-fn Builder.fork(edit self, to: Node) { @edges.push(Edge { from: @at, to, action: :skip }) }
+fn Builder.fork(edit self, to: Node, event: Event? = none) {
+  @edges.push(Edge { from: @at, to, action: :skip, line: @line, event })
+}
 
 // Goes to `to`, so that nothing reaches what's added next.
-fn Builder.jump(edit self, to: Node) {
-  @fork(to)
+fn Builder.jump(edit self, to: Node, event: Event? = none) {
+  @fork(to, event)
   @at = @new_node()
 }
 
@@ -85,7 +89,7 @@ fn Builder.join(edit self, node: Node) {
 fn Builder.exit(edit self, line: Int, ending: Ending) {
   node = @new_node()
   @exits.push(Exit { node, line, ending })
-  @jump(node)
+  @jump(node, if ending is :at_end { none } else { :jumps })
 }
 
 fn Builder.block(edit self, statements: [Statement]) {
@@ -93,12 +97,13 @@ fn Builder.block(edit self, statements: [Statement]) {
 }
 
 fn Builder.statement(edit self, statement: Statement) {
+  @line = statement.line
   match statement.kind {
     :assign(targets, value) => @assignment(targets, value)
     :branch(arms, otherwise) => @branch(arms, otherwise)
     :repeat(arm, otherwise) => @repeat(arm, otherwise)
-    :break_loop => @jump(@innermost_loop().after)
-    :continue_loop => @jump(@innermost_loop().head)
+    :break_loop => @jump(@innermost_loop().after, :jumps)
+    :continue_loop => @jump(@innermost_loop().head, :jumps)
     :return_now => @exit(statement.line, :by_return)
   }
 }
@@ -138,13 +143,14 @@ fn Builder.repeat(edit self, arm: Arm, otherwise: [Statement]) {
 
 // Goes on from where the arm's test has passed, and returns the node where it has failed.
 fn Builder.enter(edit self, arm: Arm) -> Node {
+  @line = arm.line
   _ = @evaluate(arm.condition)
   @release_temporaries()
-  @split(arm.condition)
+  @split(arm.question, arm.condition)
 }
 
 // Only a literal is sure to go one way.
-fn Builder.split(edit self, condition: Expression) -> Node {
+fn Builder.split(edit self, question: Question, condition: Expression) -> Node {
   known: Bool? = match condition {
     :truth(value) => value
     :number(number) => not number.numerator.is_zero()
@@ -153,8 +159,8 @@ fn Builder.split(edit self, condition: Expression) -> Node {
 
   if_so = @new_node()
   if_not = @new_node()
-  if known != false { @fork(if_so) }
-  if known != true { @fork(if_not) }
+  if known != false { @fork(if_so, :passes(question)) }
+  if known != true { @fork(if_not, :misses(question)) }
   @at = if_so
   if_not
 }

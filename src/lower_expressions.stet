@@ -85,7 +85,7 @@ fn Builder.choice(edit self, condition: Expression, yes: Expression, no: Express
   chosen = @new_temporary()
   after = @new_node()
   _ = @evaluate(condition)
-  if_not = @split(condition)
+  if_not = @split(:condition, condition)
   @set(chosen, @evaluate(yes))
   @fork(after)
 

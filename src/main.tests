@@ -85,6 +85,13 @@ test "an expected equation is judged at each exit" {
       at the return on line 6
         received == counted + rejected + 1
         NOT ESTABLISHED: received == counted + rejected
+          on this path, the left side ends 1 more than the right
+          line  code                               way        left - right
+             2  received = counted = rejected = 0             0
+             3  for ballot in ballots:             next item
+             4  received += 1                                 1
+             5  if ballot.is_forged:               true
+             6  return None
       at the end, after line 10
         received == counted + rejected
         holds: received == counted + rejected

@@ -1,5 +1,7 @@
 // The text that the command prints.
+import ./drift { find_drift }
 import ./expectation { Expectation }
+import ./explain { explain }
 import ./findings { Findings, ReachedExit, examine }
 import ./lower { Exit }
 import ./notation { equation_text }
@@ -12,13 +14,13 @@ pub data Report { text: Text, is_all_established: Bool }
 
 pub data BadRequest { message: Text }
 
-type Writer { text: Text = "", check_count: Int = 0, failed_count: Int = 0 }
+type Writer { source: [Text], text: Text = "", check_count: Int = 0, failed_count: Int = 0 }
 
 pub fn report(script: Script, request: Request) -> Report {
   examined = examine_chosen(script, request.routines)
   for expectation in request.expectations { refuse_if_unchecked(expectation, examined) }
 
-  var writer = Writer {}
+  var writer = Writer { source: script.lines }
   for (routine, findings) in examined { writer.section(routine, findings, request.expectations) }
   if examined.is_empty() { writer.line(0, "no routines") }
   writer.summary()
@@ -105,6 +107,9 @@ fn Writer.verdict(edit self, findings: Findings, reached: ReachedExit, expectati
 
   @failed_count += 1
   @line(2, "NOT ESTABLISHED: {expectation.text}")
+  path = find_drift(findings.lowered.flow, reached.exit.node, gap.numerator)
+    else panic("an equation that doesn't follow fails on some path")
+  for line in explain(path, gap, findings.lowered.variables, @source) { @line(3, line) }
 }
 
 fn Writer.summary(edit self) {

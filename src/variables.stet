@@ -14,6 +14,11 @@ pub fn Variables.new(names: [Name]) -> Variables {
 
 pub fn Variables.find(self, name: Str) -> Variable? { 1 + @names.size + (try @positions.get(name)) }
 
+// Returns none for a variable that isn't a name's current value.
+pub fn Variables.name_of(self, variable: Variable) -> read Name? {
+  @names.get(variable - 1 - @names.size)
+}
+
 // The variables of the names that pass a test.
 pub fn Variables.those(self, is_wanted: fn(Name) -> Bool) -> List<Variable> {
   @names.filter_map(name => if is_wanted(name) { @find(name.text) } else { none })
@@ -22,17 +27,19 @@ pub fn Variables.those(self, is_wanted: fn(Name) -> Bool) -> List<Variable> {
 // Sets aside a variable for what an input held on entry, and returns it.
 pub fn Variables.keep_on_entry(edit self, input: Variable) -> Variable {
   @kept.add(input)
-  input - @names.size
+  @on_entry(input)
+}
+
+// The variable that holds what an input held on entry. One that never changes is its own.
+pub fn Variables.on_entry(self, input: Variable) -> Variable {
+  if @kept.has(input) { input - @names.size } else { input }
 }
 
 // Finds a variable by how an equation writes it, which is `x` or, for an input, `old(x)`.
 pub fn Variables.find_label(self, label: Str) -> Variable? {
   name = label.strip_prefix("old(")?.trim_suffix(")") else return @find(label)
   if not @names[try @positions.get(name)].is_input { return none }
-  input = try @find(name)
-
-  // An input that never changes is its own old value.
-  if @kept.has(input) { input - @names.size } else { input }
+  @on_entry(try @find(name))
 }
 
 pub fn Variables.first_temporary(self) -> Variable { 1 + 2 * @names.size }

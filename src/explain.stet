@@ -1,0 +1,103 @@
+// Shows a drift as the lines of the script that lead to it, with the gap after each.
+import unicode
+import ./drift { edges_that_matter, gaps_along, position_of_unknown }
+import ./flow { Edge, Event }
+import ./form { Variable, unit }
+import ./linear { Linear }
+import ./notation { linear_text }
+import ./variables { Variables }
+
+data Row { line: Int, note: Text, gap: Linear }
+
+// The gap is the equation's left side minus its right, and the path is one on which it isn't zero.
+pub fn explain(path: [Edge], gap: Linear, variables: Variables, source: [Text]) -> List<Text> {
+  gaps = gaps_along(path, gap)
+  labels = Labels(path, variables)
+  var cells: List<List<Text>> = [["line", "code", "way", "left - right"]], shown = ""
+  for row in rows_of(path, gap, gaps) {
+    amount = if unset_in(row.gap, variables).is_empty() { labels.text(row.gap) } else { "" }
+    code = source[row.line - 1].trim().replace("\t", " ")
+    cells.push(["{row.line}", code, row.note, if amount == shown { "" } else { amount }])
+    shown = amount
+  }
+
+  [headline(gaps[gaps.size - 1], labels)]
+    + unicode.format_table(cells, [:right]).lines().map(line => "{line}")
+}
+
+// There's a row for each turn that the path takes, and for each other line that affects the gap.
+fn rows_of(path: [Edge], gap: Linear, gaps: [Linear]) -> List<Row> {
+  matters = edges_that_matter(path, gap.numerator)
+  var rows = List<Row>()
+  for position, edge in path {
+    line = edge.line else continue
+    if edge.event is some(event) {
+      rows.push(Row { line, note: note(event), gap: gaps[position] })
+    } else if matters[position] {
+      if rows.last()?.line != line { rows.push(Row { line, note: "", gap }) }
+      rows[rows.size - 1].gap = gaps[position]
+    }
+  }
+
+  rows
+}
+
+table note(event: Event) -> Str {
+  :passes(:condition) => "true"
+  :misses(:condition) => "false"
+  :passes(:next_item) => "next item"
+  :misses(:next_item) => "no more items"
+  :passes(:pattern)   => "matches"
+  :misses(:pattern)   => "doesn't match"
+  :jumps              => ""
+}
+
+// The names in a gap that had no value when they were read.
+fn unset_in(gap: Linear, variables: Variables) -> List<Variable> {
+  gap.numerator.variables()
+    .filter(each => variables.name_of(each) is some(name) and not name.is_input)
+}
+
+fn headline(gap: Linear, labels: Labels) -> Text {
+  unset = unset_in(gap, labels.variables).map(each => labels.variables.label(each))
+  if not unset.is_empty() {
+    return "on this path, no value is given to {unset.join(", ")}"
+  }
+
+  if not gap.numerator.is_constant() {
+    return "on this path, left - right ends as {labels.text(gap)}"
+  }
+
+  if gap.numerator.coefficient(unit).sign() > 0 {
+    "on this path, the left side ends {labels.text(gap)} more than the right"
+  } else {
+    "on this path, the left side ends {labels.text(gap.negated())} less than the right"
+  }
+}
+
+// Names the values that a path's gaps are in terms of. `unknowns` is keyed by position in the path.
+type Labels { variables: read Variables, unknowns: Map<Int, Text> }
+
+fn Labels.new(path: [Edge], variables: Variables) -> Labels {
+  var unknowns = Map<Int, Text>(), uses_of = Map<Text, Int>()
+  for position, edge in path {
+    :forget(variable) = edge.action else continue
+    line = edge.line else continue
+    label = "{variables.name_of(variable)?.text else "value"} from line {line}"
+    uses_of.increment(label)
+    unknowns[position] = if uses_of[label] == 1 {
+      "<{label}>"
+    } else {
+      "<{label}, #{uses_of[label]}>"
+    }
+  }
+
+  Labels { variables, unknowns }
+}
+
+fn Labels.text(self, gap: Linear) -> Text {
+  linear_text(gap, variable => match @unknowns.get(position_of_unknown(variable)) {
+    some(label) => label
+    none => @variables.label(@variables.on_entry(variable))
+  })
+}

@@ -1,0 +1,65 @@
+import ./expectation { Expectation }
+import ./report { Request, report }
+import ./syntax { Python }
+
+// What's printed below the refusal of an equation, in a function with this body.
+fn explanation(body: Str, equation: Str) -> List<Text> {
+  script = Python.parse_script("def f(n, items):\n " + body.replace("\n", "\n "))
+  request = Request { routines: ["f"], expectations: [Expectation.parse(equation)] }
+  report(script, request).text.lines().filter_map(line => "{try line.strip_prefix("      ")}")
+}
+
+test "the path has each turn, and only the assignments that matter" {
+  body = """
+    a = b = pages = 0
+    for item in items:
+        step = 1.5
+        pages += 2
+        a += step
+        if item.is_valid:
+            b += step
+        elif item.is_late:
+            b += 2
+            continue
+        else:
+            b += step
+    """
+  expect explanation(body, "a == b").join("\n") == """
+    on this path, the left side ends 1/2 less than the right
+    line  code                way            left - right
+       2  a = b = pages = 0                  0
+       3  for item in items:  next item
+       4  step = 1.5
+       6  a += step                          3/2
+       7  if item.is_valid:   false
+       9  elif item.is_late:  true
+      10  b += 2                             -1/2
+      11  continue
+       3  for item in items:  no more items
+    """
+}
+
+test "the amount is in the terms of the equation as it's written" {
+  expect explanation("a = 1", "3 * a == 0")[0]
+    == "on this path, the left side ends 3 more than the right"
+  expect explanation("a = 1", "0 == a / 3")[0]
+    == "on this path, the left side ends 1/3 less than the right"
+}
+
+test "an amount may depend on inputs and unknown values" {
+  expect explanation("a = 1 - 2 * n / 3", "a == 0")[0]
+    == "on this path, left - right ends as -2*n/3 + 1"
+  expect explanation("n *= 2", "n == old(n)")[0] == "on this path, left - right ends as old(n)"
+  expect explanation("a = n * n\nb = a + 1", "b == 1")[0]
+    == "on this path, left - right ends as <a from line 2>"
+  expect explanation("a = g(); b = a; a = g()", "a == b")[0]
+    == "on this path, left - right ends as <a from line 2, #2> - <a from line 2>"
+}
+
+test "a counter that's never given a value is named" {
+  expect explanation("a = 0\nif n: b = 0", "a == b")[0] == "on this path, no value is given to b"
+}
+
+test "a script can't send control characters to the terminal" {
+  expect not explanation("a = 1\t# \u{1b}[2J", "a == 0").join("").bytes.any(byte => byte < ' ')
+}
