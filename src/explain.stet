@@ -50,6 +50,9 @@ table note(event: Event) -> Str {
   :passes(:pattern)   => "matches"
   :misses(:pattern)   => "doesn't match"
   :jumps              => ""
+  :raises             => "raises"
+  :catches            => "catches it"
+  :swallows           => "swallows it"
 }
 
 // The names in a gap that had no value when they were read.

@@ -63,3 +63,17 @@ test "a counter that's never given a value is named" {
 test "a script can't send control characters to the terminal" {
   expect not explanation("a = 1\t# \u{1b}[2J", "a == 0").join("").bytes.any(byte => byte < ' ')
 }
+
+test "an exception is shown where it's raised and where it's caught" {
+  expect explanation(
+    "a = b = 0\ntry:\n a += 1\n check(n)\n b += 1\nexcept ValueError:\n pass",
+    "a == b",
+  ).join("\n") == """
+    on this path, the left side ends 1 more than the right
+    line  code                way         left - right
+       2  a = b = 0                       0
+       4  a += 1                          1
+       5  check(n)            raises
+       7  except ValueError:  catches it
+    """
+}

@@ -105,3 +105,48 @@ test "a loop may run any number of times, or be left early" {
   expect found("a = 0\nwhile True:\n a = 1\n if n: break") == "a == 1"
   expect found("a = b = c = 0\nwhile n: a = b; b = c; c = 1") == ""
 }
+
+test "a handler starts from wherever the body may have raised" {
+  expect found("a = b = 0\ntry: g(); a = 1; g(); b = 1\nexcept E: b = a") == "b == a"
+  expect found("a = b = 0\ntry: a = 1; g(); b = 1\nexcept E: pass") == "a == 1"
+  expect found("a = 0\ntry: g()\nexcept E: pass\nelse: a = 1; g(); a = 0") == "a == 0"
+  expect found("a = 0\ntry:\n try: a = 1; g()\n except E: a = 0\n else: a = 0\nexcept F: pass")
+    == ""
+  expect found("a = 0\ntry:\n try: a = 1; g()\n except: a = 0\n else: a = 0\nexcept F: pass")
+    == "a == 0"
+  expect found("try: g(); e = 0\nexcept E as e: e = 0") == ""
+}
+
+test "arithmetic can raise too, but only some exceptions" {
+  body = "a = 0\ntry: a = 1; b = n + 1; a = 0\nexcept "
+  expect found(body + each("TypeError", "(KeyError, NameError)", "Exception", "ERRORS") + ": pass")
+    == ""
+  expect found(body + "ValueError: pass") == "a == 0, b == n + 1"
+}
+
+test "a finally block runs on each way out, and keeps them apart" {
+  expect found("a = 0\ntry:\n if n: return\n a = 5\nfinally: a += 1") == "a == 1 | a == 6"
+  expect found(
+    "a = b = 0\nwhile n:\n try:\n  a += 1\n  if n: continue\n  if n: break\n finally: b += 1"
+  ) == "b == a"
+  expect found("a = 0\ntry: g(); a = 1\nfinally: return") == ""
+}
+
+test "a raise is an exit unless it's caught" {
+  expect found("a = 0\ntry:\n if n: raise E\n a = 5\nfinally: a += 1") == "a == 1 | a == 6"
+  expect found("a = 0\ntry: raise KeyError(1)\nexcept LookupError: a = 1") == "a == 1"
+  expect found("a = 0\ntry: raise Spoiled()\nexcept Spoiled: a = 1") == "a == 1"
+  expect found("a = 0\ntry: raise Spoiled()\nexcept KeyError: a = 1") == "a == 0 | a == 1"
+  expect found("import sys\na = 0\ntry: sys.exit(1)\nexcept Exception: a = 1") == "a == 0 | a == 1"
+}
+
+test "a with may swallow an exception, unless it opens a file" {
+  expect found("a = 0\nwith suppress(E): g(); a = 1") == ""
+  expect found("a = 0\nwith open(n) as file: g(); a = 1") == "a == 1"
+  expect found("open = suppress(E)\na = 0\nwith open(n): g(); a = 1") == ""
+  expect found("a = 0\nwith open(n) as a: pass") == ""
+}
+
+test "several except* clauses may run" {
+  expect found("a = b = 0\ntry: g(); a = 1\nexcept* E: a += 1\nexcept* F: b += 1") == ""
+}

@@ -21,7 +21,7 @@ pub fn Action.target(self) -> Variable? {
 }
 
 // Why a path takes an edge, when it's not just going on to the next statement.
-pub type Event = passes(Question) | misses(Question) | jumps
+pub type Event = passes(Question) | misses(Question) | jumps | raises | catches | swallows
 
 // An edge has no line if it's only bookkeeping.
 pub data Edge { from: Node, to: Node, action: Action, line: Int? = none, event: Event? = none }

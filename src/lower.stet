@@ -1,20 +1,19 @@
 // Turns a routine's statements into a flow, which has a path for every way that Python could run
 // it.
-part lower_expressions
+part lower_expressions, lower_jumps
 
 import ./flow { Action, Edge, Event, Flow, Node, entry }
 import ./form { Variable }
 import ./linear { Linear }
-import ./syntax { Arm, Expression, Operation, Question, Routine, Statement, Target }
+import ./syntax {
+  Arm, Attempt, Expression, Handler, Operation, Question, Routine, Statement, Target,
+}
 import ./variables { Variables }
 
-pub type Ending = by_return | at_end
+pub type Ending = by_return | by_raise | at_end
 pub data Exit { node: Node, line: Int, ending: Ending }
 
 pub data Lowered { flow: Flow, exits: List<Exit>, variables: Variables }
-
-// The nodes that `continue` and `break` go to.
-data Loop { head: Node, after: Node }
 
 // The edges that record the inputs' first values lead from the entry to here.
 const body_start: Node = 1
@@ -27,19 +26,21 @@ type Builder {
   at: Node = body_start,  // Where the next edge starts.
   line: Int? = none,      // The line that it comes from.
   edges: List<Edge> = [],
-  exits: List<Exit> = [],
-  loops: List<Loop> = [],
+  exits: Map<(Int, Ending), Node> = Map(),
+  frames: List<Frame> = [],
 }
 
 pub fn lower(routine: Routine) -> Lowered {
   variables = Variables(routine.names)
   var builder = Builder { variables, next_temporary: variables.first_temporary() }
   builder.block(routine.body)
-  builder.exit(routine.last_line, :at_end)
+  builder.jump(:leave(routine.last_line, :at_end))
   builder.record_inputs()
 
   flow = Flow { node_count: builder.node_count, edges: builder.edges }
-  Lowered { flow, exits: builder.exits, variables: builder.variables }
+  var exits = builder.exits.map(((line, ending), node) => Exit { node, line, ending })
+  exits.sort_by(exit => (exit.line, Int(exit.ending)))
+  Lowered { flow, exits, variables: builder.variables }
 }
 
 // Begins the flow by copying each input that the routine changes.
@@ -54,7 +55,7 @@ fn Builder.record_inputs(edit self) {
     @act(:assign(on_entry, Linear.of(input)))
   }
 
-  @jump(body_start)
+  @fork(body_start)
   @edges.append(body)
 }
 
@@ -74,22 +75,10 @@ fn Builder.fork(edit self, to: Node, event: Event? = none) {
   @edges.push(Edge { from: @at, to, action: :skip, line: @line, event })
 }
 
-// Goes to `to`, so that nothing reaches what's added next.
-fn Builder.jump(edit self, to: Node, event: Event? = none) {
-  @fork(to, event)
-  @at = @new_node()
-}
-
 // Goes on from `node`, which other edges may lead to.
 fn Builder.join(edit self, node: Node) {
   @fork(node)
   @at = node
-}
-
-fn Builder.exit(edit self, line: Int, ending: Ending) {
-  node = @new_node()
-  @exits.push(Exit { node, line, ending })
-  @jump(node, if ending is :at_end { none } else { :jumps })
 }
 
 fn Builder.block(edit self, statements: [Statement]) {
@@ -102,14 +91,13 @@ fn Builder.statement(edit self, statement: Statement) {
     :assign(targets, value) => @assignment(targets, value)
     :branch(arms, otherwise) => @branch(arms, otherwise)
     :repeat(arm, otherwise) => @repeat(arm, otherwise)
-    :break_loop => @jump(@innermost_loop().after, :jumps)
-    :continue_loop => @jump(@innermost_loop().head, :jumps)
-    :return_now => @exit(statement.line, :by_return)
+    :attempt(attempt) => @attempt(attempt)
+    :protect(body, cleanup) => @protect(body, cleanup)
+    :break_loop => @jump(:break_loop, :jumps)
+    :continue_loop => @jump(:continue_loop, :jumps)
+    :return_now => @jump(:leave(statement.line, :by_return), :jumps)
+    :raise_now(classes) => @jump(:raise(statement.line, classes), :raises)
   }
-}
-
-fn Builder.innermost_loop(self) -> Loop {
-  @loops.last() else panic("Python refuses a break or a continue outside a loop")
 }
 
 fn Builder.branch(edit self, arms: [Arm], otherwise: [Statement]) {
@@ -131,9 +119,9 @@ fn Builder.repeat(edit self, arm: Arm, otherwise: [Statement]) {
   @join(head)
   if_not = @enter(arm)
 
-  @loops.push(Loop { head, after })
+  @frames.push(:repeat(head, after))
   @block(arm.body)
-  _ = @loops.pop()
+  _ = @frames.pop()
   @fork(head)
 
   @at = if_not
@@ -144,7 +132,7 @@ fn Builder.repeat(edit self, arm: Arm, otherwise: [Statement]) {
 // Goes on from where the arm's test has passed, and returns the node where it has failed.
 fn Builder.enter(edit self, arm: Arm) -> Node {
   @line = arm.line
-  _ = @evaluate(arm.condition)
+  @operate_on(@evaluate(arm.condition))
   @release_temporaries()
   @split(arm.question, arm.condition)
 }

@@ -2,7 +2,7 @@
 part of lower
 
 // A linear value is in terms of what the variables hold at the builder's current node.
-type Value = linear(Linear) | items(List<Value>) | unknown
+type Value = linear(Linear) | items(List<Value>) | truth | unknown
 
 fn Builder.variable(self, name: Str) -> Variable {
   @variables.find(name) else panic("a routine lists every name that it uses")
@@ -24,6 +24,7 @@ fn Builder.store(edit self, target: Target, value: Value) {
     :unpack(targets) => if value is :items(items) and items.size == targets.size {
       for i, item in items { @store(targets[i], item) }
     } else {
+      @run_other_code()
       for each in targets { @store(each, :unknown) }
     }
   }
@@ -36,8 +37,13 @@ fn Builder.set(edit self, variable: Variable, value: Value) {
 fn Builder.evaluate(edit self, expression: Expression) -> Value {
   match expression {
     :number(number) => :linear(Linear.fraction(number.numerator, number.denominator))
-    :truth(_) | :unknown => :unknown
-    :variable(name) => :linear(Linear.of(@variable(name)))
+    :truth(_) => :truth
+    :unknown => :unknown
+    :variable(name) => {
+      value: Value = :linear(Linear.of(@variable(name)))
+      @operate_on(value)
+      value
+    }
     :arithmetic(first, rest) => @arithmetic(first, rest)
     :choice(condition, yes, no) => @choice(condition, yes, no)
     :sequence(items) => :items(@evaluate_all(items))
@@ -46,10 +52,26 @@ fn Builder.evaluate(edit self, expression: Expression) -> Value {
       @set(variable, @evaluate(value))
       :linear(Linear.of(variable))
     }
-    :logic(parts) | :opaque(parts) => {
+    :logic(parts) => {
+      for value in @evaluate_all(parts) { @operate_on(value) }
+      :truth
+    }
+    :opaque(parts) => {
       for each in parts { _ = @evaluate(each) }
+      @run_other_code()
       :unknown
     }
+  }
+}
+
+fn Builder.run_other_code(edit self) { @may_raise() }
+
+// Reads, tests or computes with a value, which fails if it's not the number that it should be.
+fn Builder.operate_on(edit self, value: Value) {
+  match value {
+    :linear(linear) => if not linear.numerator.is_constant() { @may_slip() }
+    :truth => {}
+    :items(_) | :unknown => @may_slip()
   }
 }
 
@@ -69,11 +91,14 @@ fn Builder.arithmetic(edit self, first: Expression, rest: [Operation]) -> Value 
   for operation in rest {
     if may_assign(operation.operand) { @hold(edit total) }
     operand = @evaluate(operation.operand)
+    @operate_on(total)
+    @operate_on(operand)
     total = if total is :linear(left)
         and operand is :linear(right)
         and left.apply(operation.operator, right) is some(linear) {
       :linear(linear)
     } else {
+      @may_slip()  // It may be a division by zero.
       :unknown
     }
   }
@@ -84,7 +109,7 @@ fn Builder.arithmetic(edit self, first: Expression, rest: [Operation]) -> Value 
 fn Builder.choice(edit self, condition: Expression, yes: Expression, no: Expression) -> Value {
   chosen = @new_temporary()
   after = @new_node()
-  _ = @evaluate(condition)
+  @operate_on(@evaluate(condition))
   if_not = @split(:condition, condition)
   @set(chosen, @evaluate(yes))
   @fork(after)

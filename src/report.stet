@@ -96,6 +96,7 @@ fn Writer.equations(edit self, findings: Findings, reached: ReachedExit) {
 fn exit_title(exit: Exit) -> Text {
   match exit.ending {
     :by_return => "at the return on line {exit.line}"
+    :by_raise => "at the raise on line {exit.line}"
     :at_end => "at the end, after line {exit.line}"
   }
 }

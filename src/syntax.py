@@ -8,6 +8,7 @@ from importlib.util import decode_source
 from stet import Name, Routine, Script, Sides, Unreadable
 
 from reader.expressions import expression
+from reader.meanings import mark_meanings
 from reader.scopes import FUNCTIONS, Scope
 from reader.statements import block
 
@@ -35,6 +36,7 @@ def parse_script(source):
         # The parser alone accepts a break outside a loop, and the like. The code is thrown away.
         compile(text, "script", "exec", dont_inherit=True)
 
+        mark_meanings(tree)
         scopes = Scope(tree).with_descendants()
         lines = text.removesuffix("\n").split("\n")
         routines = [routine(scope, len(lines)) for scope in scopes if is_routine(scope)]

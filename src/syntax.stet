@@ -26,15 +26,31 @@ pub type Question = condition | next_item | pattern
 // A block that's entered if the test passes.
 pub data Arm { line: Int, question: Question, condition: Expression, body: List<Statement> }
 
+// An `except` clause, or a `with` whose object may swallow an exception.
+pub data Handler {
+  line: Int,
+  filter: Expression,   // What's evaluated to see if it matches.
+  classes: List<Text>,  // The names of what it catches.
+  is_bare: Bool,
+  is_with: Bool,
+  may_catch_slips: Bool,  // It might catch an error from arithmetic or from reading a name.
+  body: List<Statement>,
+}
+
+pub data Attempt { body: List<Statement>, handlers: List<Handler>, otherwise: List<Statement> }
+
 pub data Statement { line: Int, kind: Kind }
 
 pub type Kind =
   | assign(targets: List<Target>, value: Expression)  // With no targets, it's only evaluated.
   | branch(arms: List<Arm>, otherwise: List<Statement>)
   | repeat(arm: Arm, otherwise: List<Statement>)
+  | attempt(Attempt)
+  | protect(body: List<Statement>, cleanup: List<Statement>)  // try and finally
   | break_loop
   | continue_loop
   | return_now
+  | raise_now(classes: List<Text>)  // The names of the exception's class and its bases.
 
 pub data Name {
   text: Text,

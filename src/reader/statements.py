@@ -1,10 +1,14 @@
 """Statements, of which Python's many kinds become a few."""
 import ast
 
-from stet import Arm, Expression, Kind, Question, Statement, Unreadable
+from stet import Arm, Attempt, Expression, Handler, Kind, Question, Statement, Unreadable
 
 from .expressions import expression, forgetting, opaque, target
+from .meanings import builtin_exception, is_call_of
 from .scopes import bound_names
+
+# What Python's own types raise from arithmetic, a comparison or the reading of a name.
+SLIPS = (TypeError, UnboundLocalError, ZeroDivisionError, OverflowError)
 
 
 def block(nodes):
@@ -13,6 +17,10 @@ def block(nodes):
 
 def evaluate(value):
     return Kind.assign([], value)
+
+
+def forget(line, names):
+    return [Statement(line, evaluate(each)) for each in forgetting(names)]
 
 
 def steps(node):
@@ -25,6 +33,8 @@ def steps(node):
         case ast.AnnAssign():
             assigned = [Kind.assign([target(node.target)], expression(node.value))] if node.value else []
             return assigned + annotation(node)
+        case ast.Expr() if is_call_of(node.value, "sys.exit", "builtins.exit", "builtins.quit"):
+            return [evaluate(expression(node.value)), Kind.raise_now(class_names(SystemExit))]
         case ast.Expr():
             return [evaluate(expression(node.value))]
         case ast.If():
@@ -48,7 +58,13 @@ def steps(node):
             return [evaluate(expression(node.value)), Kind.return_now]
         case ast.Pass():
             return []
-        case ast.Try() | ast.TryStar() | ast.With() | ast.AsyncWith() | ast.Raise() | ast.Global() | ast.Nonlocal():
+        case ast.Raise():
+            return [evaluate(opaque(node)), Kind.raise_now(raised_classes(node.exc))]
+        case ast.Try() | ast.TryStar():
+            return [try_statement(node)]
+        case ast.With() | ast.AsyncWith():
+            return [statement.kind for statement in with_items(node.lineno, node.items, block(node.body))]
+        case ast.Global() | ast.Nonlocal():
             raise Unreadable(node.lineno, "this statement isn't supported yet")
     # What's left doesn't branch: def, class, import, del, assert, and += on an attribute or an item.
     return [evaluate(opaque(node))]
@@ -73,7 +89,72 @@ def if_chain(node):
 def case_arm(case):
     line = case.pattern.lineno
     if isinstance(case.pattern, ast.MatchAs) and not case.pattern.pattern and not case.guard:
-        capture = [Statement(line, evaluate(each)) for each in forgetting(bound_names([case.pattern]))]
+        capture = forget(line, bound_names([case.pattern]))
         return Arm(line, Question.pattern, Expression.truth(True), capture + block(case.body))
     # A case may capture names even if it doesn't match in the end.
     return Arm(line, Question.pattern, opaque(*filter(None, [case.pattern, case.guard])), block(case.body))
+
+
+def class_names(exception):
+    return [base.__name__ for base in exception.__mro__]
+
+
+def raised_classes(raised):
+    named = raised.func if isinstance(raised, ast.Call) else raised
+    if known := builtin_exception(named):
+        return class_names(known)
+    return ([ast.unparse(named)] if named else []) + class_names(Exception)
+
+
+def try_statement(node):
+    handlers = [except_clause(each) for each in node.handlers]
+    if isinstance(node, ast.TryStar):
+        handlers = [group_handler(handlers)]
+    attempt = Kind.attempt(Attempt(block(node.body), handlers, block(node.orelse)))
+    return Kind.protect([Statement(node.lineno, attempt)], block(node.finalbody)) if node.finalbody else attempt
+
+
+def except_clause(node):
+    body = block(node.body)
+    if node.name:
+        # Python deletes the name as the clause ends.
+        unbind = forget(node.lineno, [node.name])
+        body = [*unbind, Statement(node.lineno, Kind.protect(body, unbind))]
+    if not node.type:
+        return any_handler(node.lineno, body)._replace(is_bare=True)
+
+    named = node.type.elts if isinstance(node.type, ast.Tuple) else [node.type]
+    known = tuple(map(builtin_exception, named))
+    handler = any_handler(node.lineno, body)._replace(classes=[ast.unparse(each) for each in named])
+    if all(known):
+        return handler._replace(may_catch_slips=any(issubclass(slip, known) for slip in SLIPS))
+    return handler._replace(filter=opaque(node.type))
+
+
+def any_handler(line, body):
+    """A handler that may catch any exception, and may not."""
+    return Handler(line, Expression.unknown, [], is_bare=False, is_with=False, may_catch_slips=True, body=body)
+
+
+def group_handler(handlers):
+    """Any of the except* clauses may run, in order, even after one has raised. Then the rest may be raised."""
+    body = []
+    for each in handlers:
+        clause = Statement(each.line, Kind.attempt(Attempt(each.body, [any_handler(each.line, [])], [])))
+        body.append(Statement(each.line, Kind.branch([Arm(each.line, Question.pattern, each.filter, [clause])], [])))
+    body.append(Statement(handlers[-1].line, evaluate(opaque())))
+    return any_handler(handlers[0].line, body)._replace(classes=[name for each in handlers for name in each.classes])
+
+
+def with_items(line, items, body):
+    hook = Statement(line, evaluate(opaque()))  # __enter__ or __exit__
+    for item in reversed(items):
+        if item.optional_vars:
+            body = [Statement(line, Kind.assign([target(item.optional_vars)], Expression.unknown)), *body]
+        # Only a file is known never to swallow an exception.
+        if not is_call_of(item.context_expr, "builtins.open"):
+            swallow = any_handler(line, [])._replace(is_with=True)
+            body = [Statement(line, Kind.attempt(Attempt(body, [swallow], [])))]
+        manager = Statement(line, evaluate(expression(item.context_expr)))
+        body = [manager, hook, Statement(line, Kind.protect(body, [hook]))]
+    return body
