@@ -150,3 +150,15 @@ test "a with may swallow an exception, unless it opens a file" {
 test "several except* clauses may run" {
   expect found("a = b = 0\ntry: g(); a = 1\nexcept* E: a += 1\nexcept* F: b += 1") == ""
 }
+
+test "arithmetic on what's surely a number doesn't raise" {
+  start = "a = b = 0\nfor item in items:\n try: "
+  end = "\n except Exception: pass"
+  expect found(start + "g(); a += 1; b += 1" + end) == "b == a"
+  expect found(start + "size = g(); a += size; b += size" + end) == "b == a"
+  expect found(start + "\n  a += 1\n  if a > 9 and not b: pass\n  b += 1" + end) == "b == a"
+  expect found(start + "a += 1; c = b + item; b += 1" + end) == ""
+  expect found(start + "a += 1; c = b + None; b += 1" + end) == ""
+  expect found(start + "a += 1; c = 1 / b; b += 1" + end) == ""
+  expect found(start + "\n  if n: c = 0\n  a += 1; d = c; b += 1" + end) == ""
+}

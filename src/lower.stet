@@ -5,6 +5,7 @@ part lower_expressions, lower_jumps
 import ./flow { Action, Edge, Event, Flow, Node, entry }
 import ./form { Variable }
 import ./linear { Linear }
+import ./slips { Slips, remove_impossible_slips }
 import ./syntax {
   Arm, Attempt, Expression, Handler, Operation, Question, Routine, Statement, Target,
 }
@@ -26,6 +27,7 @@ type Builder {
   at: Node = body_start,  // Where the next edge starts.
   line: Int? = none,      // The line that it comes from.
   edges: List<Edge> = [],
+  slips: Slips = Map(),
   exits: Map<(Int, Ending), Node> = Map(),
   frames: List<Frame> = [],
 }
@@ -37,7 +39,8 @@ pub fn lower(routine: Routine) -> Lowered {
   builder.jump(:leave(routine.last_line, :at_end))
   builder.record_inputs()
 
-  flow = Flow { node_count: builder.node_count, edges: builder.edges }
+  var flow = Flow { node_count: builder.node_count, edges: builder.edges }
+  remove_impossible_slips(edit flow, builder.slips)
   var exits = builder.exits.map(((line, ending), node) => Exit { node, line, ending })
   exits.sort_by(exit => (exit.line, Int(exit.ending)))
   Lowered { flow, exits, variables: builder.variables }
@@ -45,8 +48,7 @@ pub fn lower(routine: Routine) -> Lowered {
 
 // Begins the flow by copying each input that the routine changes.
 fn Builder.record_inputs(edit self) {
-  body = replace(edit @edges, [])
-  changed = Set.of(body.filter_map(edge => edge.action.target()))
+  changed = Set.of(@edges.filter_map(edge => edge.action.target()))
   @at = entry
   @line = none
   for input in @variables.those(name => name.is_input) {
@@ -56,7 +58,6 @@ fn Builder.record_inputs(edit self) {
   }
 
   @fork(body_start)
-  @edges.append(body)
 }
 
 fn Builder.new_node(edit self) -> Node {

@@ -69,7 +69,7 @@ fn Builder.run_other_code(edit self) { @may_raise() }
 // Reads, tests or computes with a value, which fails if it's not the number that it should be.
 fn Builder.operate_on(edit self, value: Value) {
   match value {
-    :linear(linear) => if not linear.numerator.is_constant() { @may_slip() }
+    :linear(linear) => @may_slip_unless_numbers(linear.numerator.variables())
     :truth => {}
     :items(_) | :unknown => @may_slip()
   }

@@ -67,6 +67,12 @@ fn Builder.may_raise(edit self) { @may_jump(:exception, :raises) }
 
 fn Builder.may_slip(edit self) { @may_jump(:slip, :raises) }
 
+fn Builder.may_slip_unless_numbers(edit self, variables: [Variable]) {
+  node = @destination(:slip) else return
+  @slips[@edges.size] = copy variables
+  @fork(node, :raises)
+}
+
 fn Builder.pop_waiting(edit self) -> Waiting {
   match @frames.pop() {
     some(:handlers(waiting) | :cleanup(waiting)) => waiting

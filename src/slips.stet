@@ -1,0 +1,62 @@
+// Arithmetic only raises if a name is unset or isn't a number. Without knowing where that can't be,
+// `counted += 1` and `received += 1` in a `try` would always seem able to part company.
+import ./flow { Action, Edge, Flow, entry }
+import ./form { Variable, unit }
+
+// The edges that are only taken if one of some variables isn't a number, by their positions.
+pub type Slips = Map<Size, List<Variable>>
+
+pub fn remove_impossible_slips(edit flow: Flow, slips: Slips) {
+  if slips.is_empty() { return }
+  numbers = sure_numbers(flow, slips)
+  var kept = List<Edge>()
+  for index, edge in flow.edges {
+    if numbers[edge.from] is some(sure) and is_possible(slips, index, sure) { kept.push(edge) }
+  }
+
+  flow.edges = kept
+}
+
+fn is_possible(slips: Slips, index: Size, sure: Set<Variable>) -> Bool {
+  suspects = slips.get(index) else return true
+  suspects.any(variable => not sure.has(variable))
+}
+
+// The variables that hold a number at each node, on every path to it.
+fn sure_numbers(flow: Flow, slips: Slips) -> List<Set<Variable>?> {
+  var numbers = List<Set<Variable>?>.filled(flow.node_count, none)
+  numbers[entry] = Set<Variable>()
+  loop {
+    var is_finished = true
+    for index, edge in flow.edges {
+      before = numbers[edge.from] else continue
+      if not is_possible(slips, index, before) { continue }
+      var sure = numbers_after(edge.action, before)
+      if numbers[edge.to] is some(known) {
+        if sure.has_all(known) { continue }
+        sure = sure.intersection(known)
+      }
+
+      numbers[edge.to] = sure
+      is_finished = false
+    }
+
+    if is_finished { return numbers }
+  }
+}
+
+fn numbers_after(action: Action, take sure: Set<Variable>) -> Set<Variable> {
+  target = action.target() else return sure
+
+  // Whatever was added to a number without raising is a number too.
+  if action is :assign(_, value)
+      and (value.numerator.is_zero()
+        or value.numerator.terms.any(term => term.variable == unit or sure.has(term.variable))) {
+    sure.extend(value.numerator.variables())
+    sure.add(target)
+  } else {
+    _ = sure.swap_remove(target)
+  }
+
+  sure
+}
