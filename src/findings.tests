@@ -162,3 +162,47 @@ test "arithmetic on what's surely a number doesn't raise" {
   expect found(start + "a += 1; c = 1 / b; b += 1" + end) == ""
   expect found(start + "\n  if n: c = 0\n  a += 1; d = c; b += 1" + end) == ""
 }
+
+test "a global keeps its equations across calls that can't assign it" {
+  source = """
+    def reset():
+        global a
+        a = 0
+    def f(ballot):
+        global a
+        a += SIZE
+        check(ballot)
+    def check(ballot): print(ballot)
+    def main():
+        reset()
+        f(1)
+    """
+  expect found_in(source) == "a == old(a) + SIZE"
+}
+
+test "a global loses them at a call that might" {
+  other_code = each(
+    "def g():\n global a; a += 1",
+    "def g(): h()\ndef h():\n global a; a += 1",
+    "def g(): f()",
+    "def h():\n global a; a += 1\ng = h",
+    "def h():\n global a; a += 1\ng = lambda: h()",
+    "@register\ndef h():\n global a; a += 1",
+    "class C:\n def h(self):\n  global a; a += 1",
+    "g = ((a := n) for n in range(9)).__next__",
+    "def g(): globals()['a'] = 7",
+  )
+  expect found_in("def f():\n global a\n a = b = 1\n g()\n{other_code}") == "b == 1"
+}
+
+test "anything may happen to a global while a routine is paused" {
+  expect found("global a\na = b = 1\nyield") == "b == 1"
+  expect found_in("async def f():\n global a\n a = b = 1\n await g()") == "b == 1"
+}
+
+test "a closure may assign a local" {
+  expect found("def bump():\n nonlocal a; a += 1\na = b = 1\nbump()") == "b == 1"
+  expect found("later = ((a := each) for each in items)\na = b = 1\nnext(later)") == "b == 1"
+  expect found("def bump():\n nonlocal a; a += 1\na = 1\nb, c = a, bump()") == "b == 1"
+  expect found_in("def f():\n a = 1\n g()\ndef g():\n global a; a = 2") == "a == 1"
+}

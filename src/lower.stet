@@ -21,6 +21,7 @@ const body_start: Node = 1
 
 type Builder {
   variables: Variables,
+  shared_variables: List<Variable>,
   next_temporary: Variable,
   live_temporaries: List<Variable> = [],
   node_count: Size = body_start + 1,
@@ -34,7 +35,12 @@ type Builder {
 
 pub fn lower(routine: Routine) -> Lowered {
   variables = Variables(routine.names)
-  var builder = Builder { variables, next_temporary: variables.first_temporary() }
+  var builder = Builder {
+    variables,
+    shared_variables: variables.those(name => name.is_shared),
+    next_temporary: variables.first_temporary(),
+  }
+
   builder.block(routine.body)
   builder.jump(:leave(routine.last_line, :at_end))
   builder.record_inputs()

@@ -64,7 +64,10 @@ fn Builder.evaluate(edit self, expression: Expression) -> Value {
   }
 }
 
-fn Builder.run_other_code(edit self) { @may_raise() }
+fn Builder.run_other_code(edit self) {
+  for variable in copy @shared_variables { @act(:forget(variable)) }
+  @may_raise()
+}
 
 // Reads, tests or computes with a value, which fails if it's not the number that it should be.
 fn Builder.operate_on(edit self, value: Value) {

@@ -10,6 +10,7 @@ from stet import Name, Routine, Script, Sides, Unreadable
 from reader.expressions import expression
 from reader.meanings import mark_meanings
 from reader.scopes import FUNCTIONS, Scope
+from reader.sharing import Sharing
 from reader.statements import block
 
 # What Python thinks of the script's style is no part of our report.
@@ -37,9 +38,10 @@ def parse_script(source):
         compile(text, "script", "exec", dont_inherit=True)
 
         mark_meanings(tree)
-        scopes = Scope(tree).with_descendants()
+        top = Scope(tree)
+        sharing = Sharing(top)
         lines = text.removesuffix("\n").split("\n")
-        routines = [routine(scope, len(lines)) for scope in scopes if is_routine(scope)]
+        routines = [routine(scope, sharing, len(lines)) for scope in top.with_descendants() if is_routine(scope)]
         return Script(lines, routines)
 
 
@@ -54,9 +56,10 @@ def is_routine(scope):
     return scope.parent is None or isinstance(scope.node, FUNCTIONS)
 
 
-def routine(scope, line_count):
+def routine(scope, sharing, line_count):
     node = scope.node
-    names = [Name(name, scope.is_input(name)) for name in scope.names()]
+    shared = sharing.shared_names(scope)
+    names = [Name(name, scope.is_input(name), name in shared) for name in scope.names()]
     if scope.parent is None:
         return Routine("<script>", True, 1, line_count, names, block(node.body))
     return Routine(scope.full_name(), False, node.lineno, node.end_lineno, names, block(node.body))

@@ -54,7 +54,8 @@ pub type Kind =
 
 pub data Name {
   text: Text,
-  is_input: Bool,  // It has a value on entry, as a parameter or a global does.
+  is_input: Bool,   // It has a value on entry, as a parameter or a global does.
+  is_shared: Bool,  // Other code may assign it while the routine is running.
 }
 
 pub data Routine {

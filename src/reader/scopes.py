@@ -51,14 +51,23 @@ class Scope:
     def __init__(self, node, parent=None):
         self.node = node
         self.parent = parent
-        self.nodes = list(walk(body_of(node)))
+        self.body = body_of(node)
+        self.nodes = list(walk(self.body))
         self.parameters = []
         if hasattr(node, "args"):
             args = node.args
             every = [*args.posonlyargs, *args.args, args.vararg, *args.kwonlyargs, args.kwarg]
             self.parameters = [arg.arg for arg in every if arg]
-        self.locals = {*self.parameters, *bound_names(body_of(node))}
+        self.nonlocals = self.declared_by(ast.Nonlocal)
+        self.declared = self.nonlocals | self.declared_by(ast.Global)
+        self.locals = {*self.parameters, *bound_names(self.body)} - self.declared
         self.inner = [Scope(each, self) for each in self.nodes if isinstance(each, SCOPES)]
+
+    def declared_by(self, statement):
+        return {name for node in self.nodes if isinstance(node, statement) for name in node.names}
+
+    def with_ancestors(self):
+        return [self, *self.parent.with_ancestors()] if self.parent else [self]
 
     def with_descendants(self):
         yield self

@@ -1,7 +1,7 @@
 """Statements, of which Python's many kinds become a few."""
 import ast
 
-from stet import Arm, Attempt, Expression, Handler, Kind, Question, Statement, Unreadable
+from stet import Arm, Attempt, Expression, Handler, Kind, Question, Statement
 
 from .expressions import expression, forgetting, opaque, target
 from .meanings import builtin_exception, is_call_of
@@ -56,7 +56,7 @@ def steps(node):
             return [Kind.return_now]
         case ast.Return():
             return [evaluate(expression(node.value)), Kind.return_now]
-        case ast.Pass():
+        case ast.Pass() | ast.Global() | ast.Nonlocal():
             return []
         case ast.Raise():
             return [evaluate(opaque(node)), Kind.raise_now(raised_classes(node.exc))]
@@ -64,8 +64,6 @@ def steps(node):
             return [try_statement(node)]
         case ast.With() | ast.AsyncWith():
             return [statement.kind for statement in with_items(node.lineno, node.items, block(node.body))]
-        case ast.Global() | ast.Nonlocal():
-            raise Unreadable(node.lineno, "this statement isn't supported yet")
     # What's left doesn't branch: def, class, import, del, assert, and += on an attribute or an item.
     return [evaluate(opaque(node))]
 
