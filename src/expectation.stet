@@ -40,12 +40,15 @@ fn linear_of(expression: Expression, edit names: List<Text>) -> Linear? {
 
 // The names in it that a routine has no counter for.
 pub fn Expectation.missing_from(self, variables: Variables) -> List<Text> {
-  @names.filter(name => variables.find_label(name) is none)
+  @names.filter(name => variables.find_counter(name) is none)
 }
 
 // The left side minus the right, in a routine's variables, or none if the routine lacks a counter.
 pub fn Expectation.gap_in(self, variables: Variables) -> Linear? {
   var counters = Map<Variable, Linear>()
-  for i, name in @names { counters[i + 1] = Linear.of(try variables.find_label(name)) }
+  for i, name in @names {
+    counters[i + 1] = Linear.of(try variables.find_counter(name))
+  }
+
   @gap.given(counters)
 }

@@ -206,3 +206,15 @@ test "a closure may assign a local" {
   expect found("def bump():\n nonlocal a; a += 1\na = 1\nb, c = a, bump()") == "b == 1"
   expect found_in("def f():\n a = 1\n g()\ndef g():\n global a; a = 2") == "a == 1"
 }
+
+test "lists and strings aren't counters" {
+  expect found("both = n + items\nboth.append(1)") == ""
+  expect found("a = []; b = a; b += a") == ""
+  expect found("a = n + items; b = items + n; c = len(b)") == ""
+  expect found("if n: return\nitems = sorted(items)") == " | "
+}
+
+test "a name that starts as text can still become a counter" {
+  expect found("a = b = 0\nfor line in items: line = int(line.strip()); a += line; b += line")
+    == "b == a"
+}

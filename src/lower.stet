@@ -5,6 +5,7 @@ part lower_expressions, lower_jumps
 import ./flow { Action, Edge, Event, Flow, Node, entry }
 import ./form { Variable }
 import ./linear { Linear }
+import ./objects { find_objects, forget_objects }
 import ./slips { Slips, remove_impossible_slips }
 import ./syntax {
   Arm, Attempt, Expression, Handler, Operation, Question, Routine, Statement, Target,
@@ -43,6 +44,7 @@ pub fn lower(routine: Routine) -> Lowered {
 
   builder.block(routine.body)
   builder.jump(:leave(routine.last_line, :at_end))
+  builder.set_objects_aside()
   builder.record_inputs()
 
   var flow = Flow { node_count: builder.node_count, edges: builder.edges }
@@ -52,13 +54,18 @@ pub fn lower(routine: Routine) -> Lowered {
   Lowered { flow, exits, variables: builder.variables }
 }
 
+fn Builder.set_objects_aside(edit self) {
+  @variables.objects = find_objects(@edges, @variables.those(name => name.seems_object))
+  forget_objects(edit @edges, @variables.objects)
+}
+
 // Begins the flow by copying each input that the routine changes.
 fn Builder.record_inputs(edit self) {
   changed = Set.of(@edges.filter_map(edge => edge.action.target()))
   @at = entry
   @line = none
   for input in @variables.those(name => name.is_input) {
-    if not changed.has(input) { continue }
+    if not changed.has(input) or @variables.objects.has(input) { continue }
     on_entry = @variables.keep_on_entry(input)
     @act(:assign(on_entry, Linear.of(input)))
   }

@@ -129,14 +129,16 @@ test "an equation is checked in the routines that have all its counters" {
 test "an equation that would never be checked is refused" {
   expect run(two_routines, ["-e", "received == countd"]) == 2
   expect run(two_routines, ["-e", "old(received) == 0"]) == 2
-  expect run(two_routines, ["-e", "self == ballots"]) == 2
+  expect run(two_routines, ["-e", "ballots == 0"]) == 2
+  expect run(two_routines, ["-e", "self == counted"]) == 2
   expect run(two_routines, ["-e", "self == 0", "-r", "Center.serve"]) == 2
   expect run(two_routines, ["-e", "received * counted == 0"]) == 2
   expect Stdout.out == ""
   expect Log.lines.map(line => line.trim_prefix("tally-equations: can't check ")) == [
     "`received == countd`: no routine has a counter named countd",
     "`old(received) == 0`: no routine has a counter named old(received)",
-    "`self == ballots`: no routine has all of its counters and an exit to check",
+    "`ballots == 0`: no routine has a counter named ballots",
+    "`self == counted`: no routine has all of its counters and an exit to check",
     "`self == 0`: no routine has all of its counters and an exit to check",
     "`received * counted == 0`: it has to be linear, in plain names and numbers",
   ]

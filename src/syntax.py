@@ -9,6 +9,7 @@ from stet import Name, Routine, Script, Sides, Unreadable
 
 from reader.expressions import expression
 from reader.meanings import mark_meanings
+from reader.objects import object_names
 from reader.scopes import FUNCTIONS, Scope
 from reader.sharing import Sharing
 from reader.statements import block
@@ -59,7 +60,8 @@ def is_routine(scope):
 def routine(scope, sharing, line_count):
     node = scope.node
     shared = sharing.shared_names(scope)
-    names = [Name(name, scope.is_input(name), name in shared) for name in scope.names()]
+    objects = object_names(scope)
+    names = [Name(name, scope.is_input(name), name in shared, name in objects) for name in scope.names()]
     if scope.parent is None:
         return Routine("<script>", True, 1, line_count, names, block(node.body))
     return Routine(scope.full_name(), False, node.lineno, node.end_lineno, names, block(node.body))

@@ -54,8 +54,9 @@ pub type Kind =
 
 pub data Name {
   text: Text,
-  is_input: Bool,   // It has a value on entry, as a parameter or a global does.
-  is_shared: Bool,  // Other code may assign it while the routine is running.
+  is_input: Bool,      // It has a value on entry, as a parameter or a global does.
+  is_shared: Bool,     // Other code may assign it while the routine is running.
+  seems_object: Bool,  // Somewhere it's used as a list, a string or the like.
 }
 
 pub data Routine {

@@ -4,7 +4,12 @@
 import ./form { Variable }
 import ./syntax { Name }
 
-pub type Variables { names: List<Name>, positions: Map<Text, Size>, kept: Set<Variable> = Set() }
+pub type Variables {
+  names: List<Name>,
+  positions: Map<Text, Size>,
+  kept: Set<Variable> = Set(),
+  pub objects: Set<Variable> = Set(),
+}
 
 pub fn Variables.new(names: [Name]) -> Variables {
   var positions = Map<Text, Size>()
@@ -35,11 +40,13 @@ pub fn Variables.on_entry(self, input: Variable) -> Variable {
   if @kept.has(input) { input - @names.size } else { input }
 }
 
-// Finds a variable by how an equation writes it, which is `x` or, for an input, `old(x)`.
-pub fn Variables.find_label(self, label: Str) -> Variable? {
-  name = label.strip_prefix("old(")?.trim_suffix(")") else return @find(label)
-  if not @names[try @positions.get(name)].is_input { return none }
-  @on_entry(try @find(name))
+// Finds a counter by how an equation writes it, which is `x` or, for an input, `old(x)`.
+pub fn Variables.find_counter(self, label: Str) -> Variable? {
+  old_name = label.strip_prefix("old(")?.trim_suffix(")")
+  variable = try @find(old_name else label)
+  if @objects.has(variable) { return none }
+  if old_name is none { return variable }
+  if (try @name_of(variable)).is_input { @on_entry(variable) } else { none }
 }
 
 pub fn Variables.first_temporary(self) -> Variable { 1 + 2 * @names.size }

@@ -1,0 +1,33 @@
+// Tells counters from lists, strings and other objects. `both = early + late` looks like a sum, but
+// if those are lists, it stops being true at `both.append(x)`.
+import graph
+import ./flow { Edge }
+import ./form { Variable, unit }
+
+// Names that are assigned from each other hold the same kind of value. They're objects if one of
+// them is among `suspects`, unless one is given a number, as by `x = 0` or `x += 1`.
+pub fn find_objects(edges: [Edge], suspects: [Variable]) -> Set<Variable> {
+  var links = Map<Variable, List<Variable>>(), numbers = List<Variable>()
+  for edge in edges {
+    :assign(target, value) = edge.action else continue
+    if value.numerator.is_zero() or value.numerator.mentions(unit) { numbers.push(target) }
+    for source in value.numerator.variables() {
+      links.get_or_insert(target, []).push(source)
+      links.get_or_insert(source, []).push(target)
+    }
+  }
+
+  linked_to(suspects, links).difference(linked_to(numbers, links))
+}
+
+fn linked_to(starts: [Variable], links: Map<Variable, List<Variable>>) -> Set<Variable> {
+  graph.reachable(starts, variable => links.get(variable) else [])
+}
+
+pub fn forget_objects(edit edges: [Edge], objects: Set<Variable>) {
+  for edit edge in edges {
+    if edge.action.target() is some(target) and objects.has(target) {
+      edge.action = :forget(target)
+    }
+  }
+}

@@ -1,0 +1,36 @@
+"""Which names a routine uses in a way that a number wouldn't be."""
+import ast
+
+from .meanings import is_call_of
+
+DISPLAYS = (ast.List, ast.Tuple, ast.Set, ast.Dict, ast.ListComp, ast.SetComp, ast.DictComp, ast.JoinedStr)
+MAKERS = [f"builtins.{name}" for name in ["list", "tuple", "set", "dict", "str", "sorted"]]
+
+
+def is_object(node):
+    if isinstance(node, ast.Constant):
+        return isinstance(node.value, (str, bytes))
+    return isinstance(node, DISPLAYS) or is_call_of(node, *MAKERS)
+
+
+def used_as_objects(node):
+    match node:
+        case ast.Attribute() | ast.Subscript() | ast.Starred():
+            return [node.value]
+        case ast.For() | ast.AsyncFor() | ast.comprehension():
+            return [node.iter]
+        case ast.Call():
+            return node.args if is_call_of(node, "builtins.len") else [node.func]
+        case ast.Compare(ops=[ast.In() | ast.NotIn()]):
+            return node.comparators
+        case ast.Assign() if is_object(node.value):
+            return node.targets
+        case ast.AnnAssign() | ast.NamedExpr() | ast.AugAssign(op=ast.Add()) if is_object(node.value):
+            return [node.target]
+        case ast.BinOp(op=ast.Add()) if is_object(node.left) or is_object(node.right):
+            return [node.left, node.right]
+    return []
+
+
+def object_names(scope):
+    return {each.id for node in scope.nodes for each in used_as_objects(node) if isinstance(each, ast.Name)}
