@@ -218,3 +218,11 @@ test "a name that starts as text can still become a counter" {
   expect found("a = b = 0\nfor line in items: line = int(line.strip()); a += line; b += line")
     == "b == a"
 }
+
+test "a Fraction and a power of literals are constants" {
+  expect found("from fractions import Fraction\na = Fraction(1, 3) * n + Fraction(2)")
+    == "3*a == n + 6"
+  expect found("import fractions as exact\na = exact.Fraction(n, 10**3)") == "1000*a == n"
+  expect found("from mine import Fraction\na = Fraction(1, 3)") == ""
+  expect found("a = 9 ** 9999999999") == ""
+}

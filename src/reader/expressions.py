@@ -5,6 +5,7 @@ from fractions import Fraction
 
 from stet import Expression, Number, Operation, Operator, Target
 
+from .meanings import is_call_of
 from .scopes import bound_names, children
 
 OPERATORS = {
@@ -13,6 +14,9 @@ OPERATORS = {
     ast.Mult: Operator.multiply,
     ast.Div: Operator.divide,
 }
+
+# A larger power is left unknown, since 9 ** 9999999999 would fill the memory.
+MAX_EXPONENT = 1000
 
 
 def number(value):
@@ -53,6 +57,12 @@ def expression(node):
             return Expression.variable(node.id)
         case ast.BinOp() if type(node.op) in OPERATORS:
             return arithmetic(node)
+        case ast.BinOp(ast.Constant(int(base)), ast.Pow(), ast.Constant(int(power))) if power <= MAX_EXPONENT:
+            return number(base**power)
+        case ast.Call(args=[ast.Constant(int(value))], keywords=[]) if is_call_of(node, "fractions.Fraction"):
+            return number(int(value))
+        case ast.Call(args=[above, below], keywords=[]) if is_call_of(node, "fractions.Fraction"):
+            return arithmetic(ast.BinOp(above, ast.Div(), below))
         case ast.UnaryOp(op=ast.UAdd()):
             return arithmetic(ast.BinOp(ast.Constant(0), ast.Add(), node.operand))
         case ast.UnaryOp(op=ast.USub()):
