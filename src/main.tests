@@ -143,3 +143,7 @@ test "an equation that would never be checked is refused" {
     "`received * counted == 0`: it has to be linear, in plain names and numbers",
   ]
 }
+
+test "the top level is taken to run as a script" {
+  expect run("if __name__ == '__main__':\n  boxes = 3", ["-e", "boxes == 3"]) == 0
+}

@@ -12,7 +12,7 @@ from reader.meanings import mark_meanings
 from reader.objects import object_names
 from reader.scopes import FUNCTIONS, Scope
 from reader.sharing import Sharing
-from reader.statements import block
+from reader.statements import block, top_level_block
 
 # What Python thinks of the script's style is no part of our report.
 warnings.simplefilter("ignore")
@@ -63,7 +63,7 @@ def routine(scope, sharing, line_count):
     objects = object_names(scope)
     names = [Name(name, scope.is_input(name), name in shared, name in objects) for name in scope.names()]
     if scope.parent is None:
-        return Routine("<script>", True, 1, line_count, names, block(node.body))
+        return Routine("<script>", True, 1, line_count, names, top_level_block(node.body))
     return Routine(scope.full_name(), False, node.lineno, node.end_lineno, names, block(node.body))
 
 

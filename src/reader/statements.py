@@ -4,7 +4,7 @@ import ast
 from stet import Arm, Attempt, Expression, Handler, Kind, Question, Statement
 
 from .expressions import expression, forgetting, opaque, target
-from .meanings import builtin_exception, is_call_of
+from .meanings import builtin_exception, is_call_of, meaning
 from .scopes import bound_names
 
 # What Python's own types raise from arithmetic, a comparison or the reading of a name.
@@ -13,6 +13,16 @@ SLIPS = (TypeError, UnboundLocalError, ZeroDivisionError, OverflowError)
 
 def block(nodes):
     return [Statement(node.lineno, kind) for node in nodes for kind in steps(node)]
+
+
+def top_level_block(nodes):
+    """The file as it goes when it's run as a script, and not imported."""
+    for node in nodes:
+        match node:
+            case ast.If(ast.Compare(name, [ast.Eq()], [ast.Constant("__main__")])):
+                if meaning(name) == "builtins.__name__":
+                    node.test = ast.Constant(True)
+    return block(nodes)
 
 
 def evaluate(value):
