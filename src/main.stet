@@ -1,4 +1,4 @@
-// tally-equations [--routine NAME]... [--expect EQUATION]... FILE
+// tally-equations [--routine NAME]... [--expect EQUATION]... [--skip-raises] FILE
 import cli
 import io
 import system
@@ -12,6 +12,7 @@ data Options {
   file: cli.File,
   routines: List<Text>,  // report only on this one, such as tally, Center.tally or "<script>"
   expected: List<Text>,  // such as "received == counted + rejected + set_aside"
+  skip_raises: Bool,     // leave out the exits by raise and sys.exit
 }
 
 Options is cli.Cli {
@@ -40,9 +41,8 @@ fn report_for(options: Options) -> Report {
     fail BadInput { message: "{place}: {e.message}" }
   }
 
-  report(script, Request { routines: options.routines, expectations }) catch e {
-    fail BadInput { message: e.message }
-  }
+  request = Request { routines: options.routines, expectations, skips_raises: options.skip_raises }
+  report(script, request) catch e { fail BadInput { message: e.message } }
 }
 
 fn complain(exit_code: u8, message: Str) -> u8 {

@@ -147,3 +147,11 @@ test "an equation that would never be checked is refused" {
 test "the top level is taken to run as a script" {
   expect run("if __name__ == '__main__':\n  boxes = 3", ["-e", "boxes == 3"]) == 0
 }
+
+test "a raise is checked like any exit, unless raises are skipped" {
+  source = "def f(n):\n if n < 0: raise ValueError\n m = n"
+  expect run(source, ["-e", "m == n", "--skip-raises"]) == 0
+  expect not Stdout.out.contains("raise")
+  expect run(source, ["-e", "m == n"]) == 1
+  expect Stdout.out.contains("at the raise on line 2\n    no equations\n    NOT ESTABLISHED")
+}

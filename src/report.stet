@@ -8,7 +8,11 @@ import ./notation { equation_text }
 import ./syntax { Routine, Script }
 
 // With no routines named, it's about all of them.
-pub data Request { routines: List<Text>, expectations: List<Expectation> }
+pub data Request {
+  routines: List<Text>,
+  expectations: List<Expectation>,
+  skips_raises: Bool = false,
+}
 
 pub data Report { text: Text, is_all_established: Bool }
 
@@ -17,7 +21,7 @@ pub data BadRequest { message: Text }
 type Writer { source: [Text], text: Text = "", check_count: Int = 0, failed_count: Int = 0 }
 
 pub fn report(script: Script, request: Request) -> Report {
-  examined = examine_chosen(script, request.routines)
+  examined = examine_chosen(script, request)
   for expectation in request.expectations { refuse_if_unchecked(expectation, examined) }
 
   var writer = Writer { source: script.lines }
@@ -27,7 +31,8 @@ pub fn report(script: Script, request: Request) -> Report {
   Report { text: writer.text, is_all_established: writer.failed_count == 0 }
 }
 
-fn examine_chosen(script: Script, names: [Text]) -> List<(Routine, Findings)> {
+fn examine_chosen(script: Script, request: Request) -> List<(Routine, Findings)> {
+  names = request.routines
   for name in names {
     if not script.routines.any(routine => routine.name == name) {
       fail BadRequest { message: "there's no routine named {name}" }
@@ -37,7 +42,10 @@ fn examine_chosen(script: Script, names: [Text]) -> List<(Routine, Findings)> {
   var examined = List<(Routine, Findings)>()
   for routine in script.routines {
     if not names.is_empty() and not names.has(routine.name) { continue }
-    findings = examine(routine)
+    var findings = examine(routine)
+    if request.skips_raises {
+      findings.exits.retain(each => each.exit.ending is not :by_raise)
+    }
 
     // A file's top level is often nothing but imports and definitions.
     if names.is_empty() and routine.is_top_level and not findings.does_arithmetic() { continue }
