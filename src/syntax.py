@@ -17,6 +17,9 @@ from reader.statements import block, top_level_block
 # What Python thinks of the script's style is no part of our report.
 warnings.simplefilter("ignore")
 
+# Stet takes a value that's up to 256 records and cases deep, which is about 80 nested ifs.
+MAX_DEPTH = 250
+
 
 @contextmanager
 def refusing_bad_input():
@@ -28,6 +31,17 @@ def refusing_bad_input():
         raise Unreadable(None, str(error)) from None
     except (RecursionError, MemoryError):  # Python's parser raises either one.
         raise Unreadable(None, "it's nested too deeply") from None
+
+
+def shallow(value):
+    """Returns the value, if it's not too deep to pass to Stet."""
+    level = [value]
+    for _ in range(MAX_DEPTH):
+        fields = [getattr(each, name) for each in level for name in getattr(each, "__match_args__", ())]
+        level = [item for field in fields for item in (field if isinstance(field, list) else [field])]
+    if level:
+        raise RecursionError
+    return value
 
 
 def parse_script(source):
@@ -43,7 +57,7 @@ def parse_script(source):
         sharing = Sharing(top)
         lines = text.removesuffix("\n").split("\n")
         routines = [routine(scope, sharing, len(lines)) for scope in top.with_descendants() if is_routine(scope)]
-        return Script(lines, routines)
+        return shallow(Script(lines, routines))
 
 
 def decode(source):
@@ -72,13 +86,15 @@ def parse_equation(text):
         doubled = re.sub(r"(?<![=<>!:])=(?!=)", "==", text.strip())
         match ast.parse(doubled, mode="eval").body:
             case ast.Compare(left=left, ops=[ast.Eq()], comparators=[right]):
-                return Sides(*(expression(OldValues().visit(side)) for side in [left, right]))
+                return shallow(Sides(with_old_values(left), with_old_values(right)))
         raise Unreadable(None, "it needs two sides, with == between them")
 
 
-class OldValues(ast.NodeTransformer):
-    def visit_Call(self, node):
-        match node:
-            case ast.Call(func=ast.Name(id="old"), args=[ast.Name(id=name)], keywords=[]):
-                return ast.Name(f"old({name})", ast.Load())
-        return node
+def with_old_values(side):
+    holder = ast.Expression(side)
+    for node in ast.walk(holder):
+        for field, child in ast.iter_fields(node):
+            match child:
+                case ast.Call(func=ast.Name(id="old"), args=[ast.Name(id=name)], keywords=[]):
+                    setattr(node, field, ast.Name(f"old({name})", ast.Load()))
+    return expression(holder.body)

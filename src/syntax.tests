@@ -44,3 +44,28 @@ test "what Python wouldn't run is refused" {
   expect Python.parse_script(concat(["x = 1", [0]])) fails Unreadable { .. }
   expect Python.parse_script("x = " + "-".repeat(100_000) + "1") fails Unreadable { .. }
 }
+
+fn nested_ifs(depth: Size) -> Text {
+  var source = ""
+  for level in 0..depth { source.add("{" ".repeat(level)}if n:\n") }
+  source + " ".repeat(depth) + "a = 1"
+}
+
+test "what's nested too deeply to pass to Stet is refused" {
+  expect Python.parse_script(nested_ifs(80)) succeeds
+  expect Python.parse_script(nested_ifs(97)) fails Unreadable {
+    message: "it's nested too deeply",
+    ..,
+  }
+
+  for depth in 115..135 {
+    sum = "(1 + ".repeat(depth) + "n" + ")".repeat(depth)
+    _ = Python.parse_script("a = {sum}") catch e { expect e.message == "it's nested too deeply" }
+    _ = Python.parse_equation("a == {sum}") catch e { expect e.message == "it's nested too deeply" }
+  }
+}
+
+test "a long sum isn't deep" {
+  expect Python.parse_script("a = n" + " + n".repeat(1500)) succeeds
+  expect Python.parse_equation("a == n" + " + old(n)".repeat(1500)) succeeds
+}
