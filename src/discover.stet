@@ -1,18 +1,36 @@
 // Finds every linear equation that holds at each node of a flow, on all paths to it. This is Karr's
 // analysis: a node starts with all that its first edge allows, and loses what another edge breaks.
+part proofs/discover
+
 import ./equations { Equations, combinations_without_error }
-import ./flow { Action, Edge, Flow, entry }
-import ./form { Form, Variable, unit }
+import ./flow { Action, Edge, Flow, Run, entry }
+import ./form { Form, State, Variable, change_one, unit, weight_is_coefficient }
 
 // Returns the equations at each node, or none for a node that no path reaches.
 pub fn discover(flow: Flow) -> List<Equations?> {
+  // Wherever a path leads, with any inputs and any unknown values, the equations there are true.
+  claim every run: Run {
+    if flow.has_run(run) {
+      result.get(run.node()) is some(some(known)) and known.hold_in(run.state())
+    }
+  } by {
+    holds_on_run(flow, result, run)
+  }
+
   var found = List<Equations?>.filled(flow.node_count, none)
   found[entry] = Equations.empty()
 
   // Each change reaches a new node or leaves one with fewer equations, so this ends.
   loop {
+    invariant starts_empty(found)
+
     var is_finished = true
-    for edge in flow.edges {
+    for at, edge in flow.edges {
+      invariant starts_empty(found)
+      invariant if is_finished {
+        every done in flow.edges[..at] { is_sound(found, done) }
+      }
+
       if not is_settled(found, edge) {
         found[edge.to] = narrowed(found, edge)
         is_finished = false
@@ -25,12 +43,18 @@ pub fn discover(flow: Flow) -> List<Equations?> {
 
 // Whether all the equations at the edge's end follow from those at its start.
 fn is_settled(found: [Equations?], edge: Edge) -> Bool {
+  claim if result { is_sound(found, edge) }
+
   before = found[edge.from] else return true
   after = found[edge.to] else return false
   after.rows.all(row => establishes(before, edge.action, row))
 }
 
 fn establishes(before: Equations, action: Action, row: Form) -> Bool {
+  claim if result { carries(before, action, row) } by {
+    if action is :forget(variable) { unmentioned_is_unchanged(row, variable) }
+  }
+
   if action is :forget(variable) {
     not row.mentions(variable) and before.implies(row)
   } else {

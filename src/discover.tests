@@ -21,9 +21,9 @@ test "a loop keeps what all its branches keep" {
 
 // The model works from the other side: it runs the edges on actual states, and keeps each state
 // that isn't a mix of those it has. A state is three numerators, after their common denominator.
-type State = List<Integer>
+type Values = List<Integer>
 
-fn rank(states: [State]) -> Int {
+fn rank(states: [Values]) -> Int {
   var rows = copy states, count = 0
   for column in 0..4 {
     at = rows.find_where(row => not row[column].is_zero()) else continue
@@ -37,7 +37,7 @@ fn rank(states: [State]) -> Int {
   count
 }
 
-fn outcomes(state: State, action: SmallAction) -> List<State> {
+fn outcomes(state: Values, action: SmallAction) -> List<Values> {
   match action {
     :skip => [state]
     :forget(variable) => [0, 1].map(value => {
@@ -54,7 +54,7 @@ fn outcomes(state: State, action: SmallAction) -> List<State> {
   }
 }
 
-fn visit(edit reached: [List<State>], edges: [SmallEdge], node: Int, state: State) {
+fn visit(edit reached: [List<Values>], edges: [SmallEdge], node: Int, state: Values) {
   if rank(reached[node] + [state]) == reached[node].size { return }
   reached[node].push(state)
   for edge in edges {
@@ -63,7 +63,7 @@ fn visit(edit reached: [List<State>], edges: [SmallEdge], node: Int, state: Stat
   }
 }
 
-fn satisfies(state: State, row: Form) -> Bool {
+fn satisfies(state: Values, row: Form) -> Bool {
   var sum = whole(0)
   for term in row.terms { sum = sum.add(term.coefficient.mul(state[term.variable])) }
   sum.is_zero()
@@ -72,7 +72,7 @@ fn satisfies(state: State, row: Form) -> Bool {
 test "it finds all the equations that the reachable states satisfy, and no others" (
   edges: List<SmallEdge>,
 ) {
-  var reached = List.filled(4, List<State>())
+  var reached = List.filled(4, List<Values>())
   visit(edit reached, edges, 0, [1, 1, 2, 3].map(n => whole(n)))
   found = discover(flow_of(edges))
   for node, states in reached {

@@ -1,6 +1,6 @@
 // A system of linear equations that all hold together, and what follows from it.
 import big { Integer }
-import ./form { Form, Variable, combine, unit, whole }
+import ./form { Form, State, Variable, combine, unit, whole }
 
 // Each row is a form that comes to zero. They're in echelon form, so each gives its pivot in terms
 // of lower variables, and they can't contradict each other.
@@ -8,19 +8,37 @@ pub type Equations { pub readonly rows: List<Form> }
   where every row in rows { not row.terms.is_empty() and row.pivot() != unit },
     every i in 1..rows.size { rows[i - 1].pivot() < rows[i].pivot() }
 
+pub spec fn Equations.hold_in(self, state: State) -> Bool {
+  every row in @rows { row.at(state) == 0 }
+}
+
 pub fn Equations.empty() -> Equations { Equations { rows: [] } }
 
 // What's left of `scale` times a form, once the equations have been taken out of it.
 pub data Remainder { form: Form, scale: Integer }
 
 fn Equations.row_for(self, pivot: Variable) -> read Form? {
+  claim if result is some(found) { @rows.has(found) and found.pivot() == pivot }
+
   row = try @rows.get(@rows.partition_point(each => each.pivot() < pivot))
   if row.pivot() == pivot { row } else { none }
 }
 
 pub fn Equations.remainder(self, form: Form) -> Remainder {
+  claim result.scale.value() != 0
+  claim every state: State {
+    if @hold_in(state) {
+      result.form.at(state) == result.scale.value() * form.at(state)
+    }
+  }
+
   var left = copy form, scale = whole(1)
   while left.terms.last_where(each => @row_for(each.variable) is not none) is some(term) {
+    invariant scale.value() != 0
+    invariant every state: State {
+      if @hold_in(state) { left.at(state) == scale.value() * form.at(state) }
+    }
+
     row = @row_for(term.variable) else panic("the term was chosen for having a row")
     lead = row.coefficient(term.variable)
     left = combine(lead, left, term.coefficient.neg(), row)
@@ -31,7 +49,15 @@ pub fn Equations.remainder(self, form: Form) -> Remainder {
 }
 
 // Whether `form` comes to zero wherever these equations hold.
-pub fn Equations.implies(self, form: Form) -> Bool { @remainder(form).form.is_zero() }
+pub fn Equations.implies(self, form: Form) -> Bool {
+  claim if result {
+    every state: State {
+      if @hold_in(state) { form.at(state) == 0 }
+    }
+  }
+
+  @remainder(form).form.is_zero()
+}
 
 // An equation, and how far it is from holding. The two are always scaled and added together.
 data Trial { row: Form, error: Form }

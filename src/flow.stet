@@ -1,5 +1,5 @@
 // A routine as a graph. Its nodes are points between statements, and each edge does one thing.
-import ./form { Form, Variable, combine, unit, whole }
+import ./form { Form, State, Variable, change_one, combine, unit, weight, whole }
 import ./linear { Linear }
 import ./syntax { Question }
 
@@ -27,22 +27,91 @@ pub type Event = passes(Question) | misses(Question) | jumps | raises | catches 
 pub data Edge { from: Node, to: Node, action: Action, line: Int? = none, event: Event? = none }
 
 // A path starts at `entry` with any values, and may follow any edge from the node that it's at.
-pub data Flow { node_count: Size, edges: List<Edge> }
+pub data Flow { node_count: Size, edges: List<Edge> } where every edge in edges { edge.to != entry }
+
+// What an action means.
+pub spec fn Action.allows(self, before: State, after: State) -> Bool {
+  match self {
+    :skip => after == before
+    :forget(variable) => after.differs_only_at(before, variable)
+    :assign(variable, value) => after.differs_only_at(before, variable)
+      and after.of(variable) * value.denominator.value() == value.numerator.at(before)
+  }
+}
+
+// A path from the entry, with the values at each point of it.
+pub spec data Run { start: State, moves: List<Move> }
+pub spec data Move { edge: Edge, after: State }
+
+pub spec fn Run.node(self) -> Node {
+  if @moves.last() is some(move) { move.edge.to } else { entry }
+}
+
+pub spec fn Run.state(self) -> State {
+  if @moves.last() is some(move) { move.after } else { @start }
+}
+
+pub spec fn Flow.has_run(self, run: Run) -> Bool {
+  decreases run.moves.size
+
+  move = run.moves.last() else return true
+  earlier = Run { start: run.start, moves: run.moves[..run.moves.size - 1] }
+  @has_run(earlier)
+    and @edges.has(move.edge)
+    and move.edge.from == earlier.node()
+    and move.edge.action.allows(earlier.state(), move.after)
+}
 
 // Stands for the value that `forget` gives. No routine has so many variables as to reach it.
 pub const anything: Variable = 1 << 56
 
 // Returns `form` with `value` in place of `variable`, multiplied by the value's denominator.
 pub fn substitute(form: Form, variable: Variable, value: Linear) -> Form {
+  claim every state: State {
+    result.at(state)
+      == value.denominator.value() * form.at(state) + weight(form.terms, variable) * (
+        value.numerator.at(state) - value.denominator.value() * state.of(variable)
+      )
+  }
+
   change = combine(whole(1), value.numerator, value.denominator.neg(), Form.of(variable))
   combine(value.denominator, form, form.coefficient(variable), change)
 }
 
 // Returns what has to be zero before the action, for `form` to be zero after it.
 pub fn Action.needs(self, form: Form) -> Form {
+  claim if self is not :forget(_) {
+    every before: State {
+      every after: State {
+        if @allows(before, after) and result.at(before) == 0 { form.at(after) == 0 }
+      }
+    }
+  } by {
+    if self is :assign(variable, value) { substitution_looks_ahead(form, variable, value, result) }
+  }
+
   match self {
     :skip => form
     :assign(variable, value) => substitute(form, variable, value)
     :forget(variable) => substitute(form, variable, Linear.of(anything))
+  }
+}
+
+proof fn substitution_looks_ahead(form: Form, variable: Variable, value: Linear, needed: Form) {
+  require every state: State {
+    needed.at(state)
+      == value.denominator.value() * form.at(state) + weight(form.terms, variable) * (
+        value.numerator.at(state) - value.denominator.value() * state.of(variable)
+      )
+  }
+
+  claim every before: State {
+    every after: State {
+      if Action.assign(variable, value).allows(before, after) and needed.at(before) == 0 {
+        form.at(after) == 0
+      }
+    }
+  } by {
+    change_one(form.terms, before, after, variable)
   }
 }

@@ -1,4 +1,6 @@
 // Sums of variables with whole coefficients of any size. An equation is a form that comes to zero.
+part proofs/form
+
 import big { Integer }
 
 pub type Variable = Size
@@ -13,11 +15,34 @@ pub type Form { pub readonly terms: List<Term> }
   where every term in terms { not term.coefficient.is_zero() },
     every i in 1..terms.size { terms[i - 1].variable < terms[i].variable }
 
+// A value for each variable, for claims. To stand for fractions, the values are all multiplied by a
+// common denominator, which is then the unit's value.
+pub spec data State { values: List<Int> }
+
+pub spec fn State.of(self, variable: Int) -> Int { @values.get(variable) else 0 }
+
+pub spec fn State.differs_only_at(self, other: State, variable: Variable) -> Bool {
+  every each: Variable { each == variable or @of(each) == other.of(each) }
+}
+
+pub spec fn total(terms: [Term], state: State) -> Int {
+  terms.sum(term => term.coefficient.value() * state.of(term.variable))
+}
+
+pub spec fn Form.at(self, state: State) -> Int { total(@terms, state) }
+
+// How many of a variable there are in some terms.
+pub spec fn weight(terms: [Term], variable: Variable) -> Int {
+  terms.sum(term => if term.variable == variable { term.coefficient.value() } else { 0 })
+}
+
 pub fn whole(n: Int) -> Integer { Integer.from_int(n) }
 
 pub fn Form.zero() -> Form { Form { terms: [] } }
 
 pub fn Form.of(variable: Variable) -> Form {
+  claim every state: State { result.at(state) == state.of(variable) }
+
   Form { terms: [Term { variable, coefficient: whole(1) }] }
 }
 
@@ -30,6 +55,8 @@ pub fn Form.mentions(self, variable: Variable) -> Bool {
 }
 
 pub fn Form.coefficient(self, variable: Variable) -> Integer {
+  claim result.value() == weight(@terms, variable) by { weight_is_coefficient(@terms, variable) }
+
   term = @terms.first_where(each => each.variable == variable) else return whole(0)
   term.coefficient
 }
@@ -41,8 +68,16 @@ pub fn Form.variables(self) -> List<Variable> {
 
 // Returns `a_times * a + b_times * b`.
 pub fn combine(a_times: Integer, a: Form, b_times: Integer, b: Form) -> Form {
+  claim every state: State {
+    result.at(state) == a_times.value() * a.at(state) + b_times.value() * b.at(state)
+  }
+
   var terms = List<Term>(), i = 0, j = 0
   while i < a.terms.size or j < b.terms.size {
+    invariant 0 <= i <= a.terms.size and 0 <= j <= b.terms.size
+    invariant is_combination(terms, a_times.value(), a.terms[..i], b_times.value(), b.terms[..j])
+
+    spec before = (terms, a.terms[..i], b.terms[..j])
     variable = if j == b.terms.size {
       a.terms[i].variable
     } else if i == a.terms.size {
@@ -52,17 +87,38 @@ pub fn combine(a_times: Integer, a: Form, b_times: Integer, b: Form) -> Form {
     }
 
     var coefficient = whole(0)
+    spec var from_a = 0
+    spec var from_b = 0
     if i < a.terms.size and a.terms[i].variable == variable {
       coefficient = a_times.mul(a.terms[i].coefficient)
+      spec from_a = a.terms[i].coefficient.value()
       i += 1
     }
 
     if j < b.terms.size and b.terms[j].variable == variable {
       coefficient = coefficient.add(b_times.mul(b.terms[j].coefficient))
+      spec from_b = b.terms[j].coefficient.value()
       j += 1
     }
 
+    spec amount = coefficient.value()
     if not coefficient.is_zero() { terms.push(Term { variable, coefficient }) }
+    prove adds(before.1, a.terms[..i], from_a, variable)
+    prove adds(before.2, b.terms[..j], from_b, variable)
+    prove adds(before.0, terms, amount, variable)
+    proof combination_grows(
+      before.0,
+      terms,
+      a_times.value(),
+      before.1,
+      a.terms[..i],
+      from_a,
+      b_times.value(),
+      before.2,
+      b.terms[..j],
+      from_b,
+      variable,
+    )
   }
 
   Form { terms }

@@ -1,0 +1,64 @@
+part of form
+
+spec fn is_ascending(terms: [Term]) -> Bool {
+  every i in 1..terms.size { terms[i - 1].variable < terms[i].variable }
+}
+
+pub proof fn last_is_highest(terms: [Term]) {
+  require is_ascending(terms)
+  claim every i in 0..terms.size - 1 { terms[i].variable < terms[terms.size - 1].variable }
+
+  if terms.size > 1 { last_is_highest(terms[..terms.size - 1]) }
+}
+
+pub proof fn weight_is_coefficient(terms: [Term], variable: Variable) {
+  require is_ascending(terms)
+  claim if every term in terms { term.variable != variable } { weight(terms, variable) == 0 }
+  claim every term in terms {
+    if term.variable == variable { weight(terms, variable) == term.coefficient.value() }
+  }
+
+  if terms.size > 0 {
+    last_is_highest(terms)
+    weight_is_coefficient(terms[..terms.size - 1], variable)
+  }
+}
+
+pub proof fn change_one(terms: [Term], before: State, after: State, variable: Variable) {
+  require after.differs_only_at(before, variable)
+  claim total(terms, after)
+    == total(terms, before) + weight(terms, variable) * (after.of(variable) - before.of(variable))
+
+  if terms.size > 0 { change_one(terms[..terms.size - 1], before, after, variable) }
+}
+
+spec fn is_combination(terms: [Term], p: Int, a: [Term], q: Int, b: [Term]) -> Bool {
+  every state: State {
+    total(terms, state) == p * total(a, state) + q * total(b, state)
+  }
+}
+
+spec fn adds(before: [Term], after: [Term], amount: Int, variable: Variable) -> Bool {
+  every state: State {
+    total(after, state) == total(before, state) + amount * state.of(variable)
+  }
+}
+
+proof fn combination_grows(
+  terms: [Term],
+  more_terms: [Term],
+  p: Int,
+  a: [Term],
+  more_a: [Term],
+  from_a: Int,
+  q: Int,
+  b: [Term],
+  more_b: [Term],
+  from_b: Int,
+  variable: Variable,
+) {
+  require is_combination(terms, p, a, q, b)
+  require adds(a, more_a, from_a, variable), adds(b, more_b, from_b, variable)
+  require adds(terms, more_terms, p * from_a + q * from_b, variable)
+  claim is_combination(more_terms, p, more_a, q, more_b)
+}
