@@ -1,6 +1,11 @@
 // A system of linear equations that all hold together, and what follows from it.
+part proofs/equations
+
 import big { Integer }
-import ./form { Form, State, Variable, combine, unit, whole }
+import ./form {
+  Form, State, Term, Variable, combine, last_is_highest, total, unit, weight, weight_is_coefficient,
+  whole,
+}
 
 // Each row is a form that comes to zero. They're in echelon form, so each gives its pivot in terms
 // of lower variables, and they can't contradict each other.
@@ -12,6 +17,12 @@ pub spec fn Equations.hold_in(self, state: State) -> Bool {
   every row in @rows { row.at(state) == 0 }
 }
 
+pub spec fn Equations.entails(self, form: Form) -> Bool {
+  every state: State {
+    if state.of(unit) != 0 and @hold_in(state) { form.at(state) == 0 }
+  }
+}
+
 pub fn Equations.empty() -> Equations { Equations { rows: [] } }
 
 // What's left of `scale` times a form, once the equations have been taken out of it.
@@ -19,6 +30,11 @@ pub data Remainder { form: Form, scale: Integer }
 
 fn Equations.row_for(self, pivot: Variable) -> read Form? {
   claim if result is some(found) { @rows.has(found) and found.pivot() == pivot }
+  claim if result is none {
+    every each in @rows { each.pivot() != pivot }
+  } by {
+    pivots_ascend(@rows)
+  }
 
   row = try @rows.get(@rows.partition_point(each => each.pivot() < pivot))
   if row.pivot() == pivot { row } else { none }
@@ -26,6 +42,7 @@ fn Equations.row_for(self, pivot: Variable) -> read Form? {
 
 pub fn Equations.remainder(self, form: Form) -> Remainder {
   claim result.scale.value() != 0
+  claim has_no_pivot(result.form.terms, @rows)
   claim every state: State {
     if @hold_in(state) {
       result.form.at(state) == result.scale.value() * form.at(state)
@@ -50,6 +67,8 @@ pub fn Equations.remainder(self, form: Form) -> Remainder {
 
 // Whether `form` comes to zero wherever these equations hold.
 pub fn Equations.implies(self, form: Form) -> Bool {
+  // The claim is about what the form comes to, so it can't matter how an equation was arranged.
+  claim result == @entails(form) by { remainder_decides(self, form, @remainder(form)) }
   claim if result {
     every state: State {
       if @hold_in(state) { form.at(state) == 0 }

@@ -1,0 +1,123 @@
+// A remainder that isn't zero has a counterexample. Choose values that make it nonzero, and then
+// solve each row in turn for its pivot, which neither the remainder nor an earlier row mentions.
+part of equations
+
+spec fn is_echelon(rows: [Form]) -> Bool {
+  (every row in rows { not row.terms.is_empty() and row.pivot() != unit })
+    and every i in 1..rows.size { rows[i - 1].pivot() < rows[i].pivot() }
+}
+
+spec fn has_no_pivot(terms: [Term], rows: [Form]) -> Bool {
+  every row in rows {
+    every term in terms { not row.terms.is_empty() and term.variable != row.pivot() }
+  }
+}
+
+proof fn pivots_ascend(rows: [Form]) {
+  require is_echelon(rows)
+  claim every j in 0..rows.size {
+    every i in 0..j { rows[i].pivot() < rows[j].pivot() }
+  }
+
+  if rows.size > 0 { pivots_ascend(rows[..rows.size - 1]) }
+}
+
+// Multiplies every value by `scale`, and then takes `amount` from one of them.
+spec fn adjusted(state: State, scale: Int, variable: Variable, amount: Int) -> State {
+  opaque
+
+  claim every each: Variable {
+    result.of(each) == scale * state.of(each) - if each == variable { amount } else { 0 }
+  }
+
+  size = max(state.values.size, variable + 1)
+  State {
+    values: range_list(0, size)
+      .map(each => scale * state.of(each) - if each == variable { amount } else { 0 }),
+  }
+}
+
+proof fn adjusted_total(terms: [Term], state: State, scale: Int, variable: Variable, amount: Int) {
+  claim total(terms, adjusted(state, scale, variable, amount))
+    == scale * total(terms, state) - weight(terms, variable) * amount
+
+  if terms.size > 0 {
+    adjusted_total(terms[..terms.size - 1], state, scale, variable, amount)
+  }
+}
+
+spec fn solved_for(row: Form, state: State) -> State {
+  require not row.terms.is_empty()
+
+  adjusted(state, weight(row.terms, row.pivot()), row.pivot(), row.at(state))
+}
+
+proof fn solving_satisfies(row: Form, state: State) {
+  require not row.terms.is_empty(), row.pivot() != unit, state.of(unit) != 0
+  claim row.at(solved_for(row, state)) == 0 and solved_for(row, state).of(unit) != 0
+
+  weight_is_coefficient(row.terms, row.pivot())
+  adjusted_total(row.terms, state, weight(row.terms, row.pivot()), row.pivot(), row.at(state))
+}
+
+proof fn solving_spares(other: Form, row: Form, state: State) {
+  require not row.terms.is_empty(), every term in other.terms { term.variable != row.pivot() }
+  claim (other.at(solved_for(row, state)) == 0) == (other.at(state) == 0)
+
+  weight_is_coefficient(row.terms, row.pivot())
+  weight_is_coefficient(other.terms, row.pivot())
+  adjusted_total(other.terms, state, weight(row.terms, row.pivot()), row.pivot(), row.at(state))
+}
+
+spec fn breaks(state: State, rows: [Form], form: Form) -> Bool {
+  state.of(unit) != 0 and form.at(state) != 0 and every row in rows { row.at(state) == 0 }
+}
+
+spec fn counterexample(rows: [Form], form: Form) -> State {
+  require is_echelon(rows), not form.terms.is_empty()
+
+  if rows.last() is some(row) {
+    return solved_for(row, counterexample(rows[..rows.size - 1], form))
+  }
+
+  zeros = State { values: [1] }
+  if form.at(zeros) != 0 { zeros } else { adjusted(zeros, 1, form.pivot(), -1) }
+}
+
+proof fn counterexample_breaks(rows: [Form], form: Form) {
+  require is_echelon(rows), not form.terms.is_empty(), has_no_pivot(form.terms, rows)
+  claim breaks(counterexample(rows, form), rows, form)
+
+  if rows.last() is some(row) {
+    earlier = rows[..rows.size - 1]
+    state = counterexample(earlier, form)
+    counterexample_breaks(earlier, form)
+    pivots_ascend(rows)
+    solving_satisfies(row, state)
+    solving_spares(form, row, state)
+    prove every each in earlier { each.at(solved_for(row, state)) == 0 } by {
+      last_is_highest(each.terms)
+      solving_spares(each, row, state)
+    }
+  } else {
+    weight_is_coefficient(form.terms, form.pivot())
+    adjusted_total(form.terms, State { values: [1] }, 1, form.pivot(), -1)
+  }
+}
+
+proof fn remainder_decides(known: Equations, form: Form, remainder: Remainder) {
+  require remainder.scale.value() != 0, has_no_pivot(remainder.form.terms, known.rows)
+  require every state: State {
+    if known.hold_in(state) {
+      remainder.form.at(state) == remainder.scale.value() * form.at(state)
+    }
+  }
+
+  claim remainder.form.terms.is_empty() == known.entails(form)
+
+  if not remainder.form.terms.is_empty() {
+    counterexample_breaks(known.rows, remainder.form)
+    prove known.hold_in(counterexample(known.rows, remainder.form))
+    prove form.at(counterexample(known.rows, remainder.form)) != 0
+  }
+}
