@@ -17,6 +17,13 @@ pub fn discover(flow: Flow) -> List<Equations?> {
     holds_on_run(flow, result, run)
   }
 
+  // A variable that may hold anything is in no equation.
+  claim every edge in flow.edges {
+    if edge.action is :forget(variable) and result[edge.from] is not none {
+      result[edge.to] is some(known) and known.rows.all(row => not row.mentions(variable))
+    }
+  }
+
   var found = List<Equations?>.filled(flow.node_count, none)
   found[entry] = Equations.empty()
 
@@ -28,7 +35,7 @@ pub fn discover(flow: Flow) -> List<Equations?> {
     for at, edge in flow.edges {
       invariant starts_empty(found)
       invariant if is_finished {
-        every done in flow.edges[..at] { is_sound(found, done) }
+        every done in flow.edges[..at] { is_sound(found, done) and is_settled(found, done) }
       }
 
       if not is_settled(found, edge) {

@@ -134,12 +134,18 @@ pub fn Form.common_factor(self, start: Integer = whole(0)) -> Integer {
 }
 
 pub fn exact_quotient(number: Integer, factor: Integer) -> Integer {
+  claim result.value() * factor.value() == number.value() and factor.value() != 0
+
   division = number.div_rem_truncated(factor) else panic("a common factor is never zero")
   if not division.remainder.is_zero() { panic("a common factor leaves no remainder") }
   division.quotient
 }
 
 pub fn Form.divided_by(self, factor: Integer) -> Form {
+  claim every state: State { result.at(state) * factor.value() == @at(state) } by {
+    scaled_total(result.terms, @terms, factor.value(), state)
+  }
+
   terms = @terms.map(term => Term { ..term, coefficient: exact_quotient(term.coefficient, factor) })
   Form { terms }
 }

@@ -62,3 +62,27 @@ proof fn combination_grows(
   require adds(terms, more_terms, p * from_a + q * from_b, variable)
   claim is_combination(more_terms, p, more_a, q, more_b)
 }
+
+proof fn scaled_total(small: [Term], large: [Term], factor: Int, state: State) {
+  require small.size == large.size
+  require every i in 0..small.size {
+    small[i].variable == large[i].variable
+      and small[i].coefficient.value() * factor == large[i].coefficient.value()
+  }
+
+  claim total(small, state) * factor == total(large, state)
+
+  if small.size > 0 {
+    scaled_total(small[..small.size - 1], large[..large.size - 1], factor, state)
+  }
+}
+
+pub proof fn constant_total(terms: [Term]) {
+  claim every state: State {
+    if terms.all(term => term.variable == unit) {
+      total(terms, state) == weight(terms, unit) * state.of(unit)
+    }
+  }
+
+  if terms.size > 0 { constant_total(terms[..terms.size - 1]) }
+}
