@@ -4,7 +4,7 @@ part proofs/discover
 
 import ./equations { Equations, combinations_without_error }
 import ./flow { Action, Edge, Flow, Run, entry }
-import ./form { Form, State, Variable, change_one, unit, weight_is_coefficient }
+import ./form { Form, State, Variable, unit }
 
 // Returns the equations at each node, or none for a node that no path reaches.
 pub fn discover(flow: Flow) -> List<Equations?> {
@@ -29,11 +29,8 @@ pub fn discover(flow: Flow) -> List<Equations?> {
 
   // Each change reaches a new node or leaves one with fewer equations, so this ends.
   loop {
-    invariant starts_empty(found)
-
     var is_finished = true
     for at, edge in flow.edges {
-      invariant starts_empty(found)
       invariant if is_finished {
         every done in flow.edges[..at] { is_sound(found, done) and is_settled(found, done) }
       }
@@ -58,9 +55,7 @@ fn is_settled(found: [Equations?], edge: Edge) -> Bool {
 }
 
 fn establishes(before: Equations, action: Action, row: Form) -> Bool {
-  claim if result { carries(before, action, row) } by {
-    if action is :forget(variable) { unmentioned_is_unchanged(row, variable) }
-  }
+  claim if result { carries(before, action, row) }
 
   if action is :forget(variable) {
     not row.mentions(variable) and before.implies(row)

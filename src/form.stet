@@ -55,7 +55,7 @@ pub fn Form.mentions(self, variable: Variable) -> Bool {
 }
 
 pub fn Form.coefficient(self, variable: Variable) -> Integer {
-  claim result.value() == weight(@terms, variable) by { weight_is_coefficient(@terms, variable) }
+  claim result.value() == weight(@terms, variable)
 
   term = @terms.first_where(each => each.variable == variable) else return whole(0)
   term.coefficient
@@ -74,7 +74,6 @@ pub fn combine(a_times: Integer, a: Form, b_times: Integer, b: Form) -> Form {
 
   var terms = List<Term>(), i = 0, j = 0
   while i < a.terms.size or j < b.terms.size {
-    invariant 0 <= i <= a.terms.size and 0 <= j <= b.terms.size
     invariant is_combination(terms, a_times.value(), a.terms[..i], b_times.value(), b.terms[..j])
 
     spec before = (terms, a.terms[..i], b.terms[..j])
@@ -103,6 +102,8 @@ pub fn combine(a_times: Integer, a: Form, b_times: Integer, b: Form) -> Form {
 
     spec amount = coefficient.value()
     if not coefficient.is_zero() { terms.push(Term { variable, coefficient }) }
+
+    // Each of the three lists has grown by some amount of this one variable.
     prove adds(before.1, a.terms[..i], from_a, variable)
     prove adds(before.2, b.terms[..j], from_b, variable)
     prove adds(before.0, terms, amount, variable)

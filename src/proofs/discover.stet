@@ -19,20 +19,6 @@ spec fn is_sound(found: [Equations?], edge: Edge) -> Bool {
     and every row in after.rows { carries(before, edge.action, row) }
 }
 
-proof fn unmentioned_is_unchanged(row: Form, variable: Variable) {
-  claim every before: State {
-    every after: State {
-      if not row.terms.any(term => term.variable == variable)
-          and after.differs_only_at(before, variable) {
-        row.at(after) == row.at(before)
-      }
-    }
-  } by {
-    weight_is_coefficient(row.terms, variable)
-    change_one(row.terms, before, after, variable)
-  }
-}
-
 proof fn holds_on_run(flow: Flow, found: [Equations?], run: Run) {
   require starts_empty(found), every edge in flow.edges { is_sound(found, edge) }
   decreases run.moves.size

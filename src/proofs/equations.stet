@@ -96,6 +96,7 @@ proof fn counterexample_breaks(rows: [Form], form: Form) {
     solving_satisfies(row, state)
     solving_spares(form, row, state)
     prove every each in earlier { each.at(solved_for(row, state)) == 0 } by {
+      // An earlier row stays solved, since all its variables are below this pivot.
       last_is_highest(each.terms)
       solving_spares(each, row, state)
     }
@@ -115,9 +116,5 @@ proof fn remainder_decides(known: Equations, form: Form, remainder: Remainder) {
 
   claim remainder.form.terms.is_empty() == known.entails(form)
 
-  if not remainder.form.terms.is_empty() {
-    counterexample_breaks(known.rows, remainder.form)
-    prove known.hold_in(counterexample(known.rows, remainder.form))
-    prove form.at(counterexample(known.rows, remainder.form)) != 0
-  }
+  if not remainder.form.terms.is_empty() { counterexample_breaks(known.rows, remainder.form) }
 }
