@@ -1,3 +1,4 @@
+import big { Integer }
 import ./discover { discover }
 import ./form { whole }
 import ./samples { Small, SmallEdge, SmallNode, flow_of, form_of, linear_of }
@@ -41,4 +42,33 @@ test "a drift that takes several turns of a loop is found" {
   path = find_drift(flow_of(edges), 3, form_of([-1, 1])) else panic("the first variable changes")
   expect path.size == 3 + 3 * 3
   expect gaps_along(path, linear_of([-1, 1])).last() == linear_of([-3], 2)
+}
+
+// The model runs the path on plain numbers, over one denominator, with 7 for each unknown value.
+test "the gap is what running the path gives" (edges: List<SmallEdge>, terms: [Small; 4]) {
+  path = flow_of(edges).edges
+  gaps = gaps_along(path, linear_of(terms))
+  var values: List<Integer> = [1, 0, 0, 0].map(n => whole(n))
+  for position, edge in path {
+    if edge.action is :forget(variable) { values[variable] = values[0].mul_int(7) }
+    if edge.action is :assign(variable, value) {
+      assigned = dot(value.numerator, each => values[each])
+      for edit each in values { each = each.mul(value.denominator) }
+      values[variable] = assigned
+    }
+
+    real = dot(form_of(terms), each => values[each])
+    shown = dot(gaps[position].numerator, each => whole(if each == unit { 1 } else { 7 }))
+
+    // The first three edges give the variables their values.
+    if position >= 2 {
+      expect real.mul(gaps[position].denominator) == shown.mul(values[0])
+    }
+  }
+}
+
+fn dot(form: Form, value_of: fn(Variable) -> Integer) -> Integer {
+  var sum = whole(0)
+  for term in form.terms { sum = sum.add(term.coefficient.mul(value_of(term.variable))) }
+  sum
 }

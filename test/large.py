@@ -1,0 +1,28 @@
+#!/usr/bin/env python3
+"""Runs the built program on routines far larger than anyone writes, each with and without a leak."""
+import os
+import subprocess
+
+
+def check(lines, equation, exit_code, wanted):
+    with open("large.py", "w") as file:
+        file.write("def tally(ballots):\n" + "".join(f"    {line}\n" for line in lines))
+    command = [os.environ["PROGRAM"], "large.py", "--expect", equation]
+    answer = subprocess.run(command, capture_output=True, text=True)
+    assert answer.returncode == exit_code and wanted in answer.stdout, answer.stderr or answer.stdout[:2000]
+
+
+def check_both_ways(lines, equation):
+    """The last line counts a ballot, so one is lost without it."""
+    check(lines, equation, 0, f"holds: {equation}")
+    check([*lines[:-1], "    else: pass"], equation, 1, "the left side ends 1 more than the right")
+
+
+candidates = [f"votes_{number}" for number in range(200)]
+wide = [f"{name} = 0" for name in ["received", *candidates]]
+wide += ["for ballot in ballots:", "    received += 1", "    if ballot.choice == 1: votes_1 += 1"]
+wide += [f"    elif ballot.choice == {number}: votes_{number} += 1" for number in range(2, 200)]
+check_both_ways([*wide, "    else: votes_0 += 1"], "received == " + " + ".join(candidates))
+
+loop = ["for ballot in ballots:", "    received += 1", "    if ballot: counted += 1", "    else: rejected += 1"]
+check_both_ways(["received = counted = rejected = 0", *loop * 2500], "received == counted + rejected")
