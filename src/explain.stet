@@ -21,8 +21,12 @@ pub fn explain(path: [Edge], gap: Linear, variables: Variables, source: [Text]) 
     shown = amount
   }
 
-  [headline(gaps[gaps.size - 1], labels)]
-    + unicode.format_table(cells, [:right]).lines().map(line => "{line}")
+  var lines: List<Text> = [headline(gaps[gaps.size - 1], labels)]
+  if cells.size > 1 {
+    for line in unicode.format_table(cells, [:right]).lines() { lines.push(line) }
+  }
+
+  lines
 }
 
 // There's a row for each turn that the path takes, and for each other line that affects the gap.

@@ -77,3 +77,7 @@ test "an exception is shown where it's raised and where it's caught" {
        7  except ValueError:  catches it
     """
 }
+
+test "there's no table if no line bears on the gap" {
+  expect explanation("pass", "n == 0") == ["on this path, left - right ends as n"]
+}

@@ -121,7 +121,7 @@ test "an equation is checked in the routines that have all its counters" {
       at the end, after line 3
         no equations
 
-    3 of 3 checks passed
+    3 of 3 checks passed, and 1 more couldn't be made
 
     """
 }

@@ -18,7 +18,13 @@ pub data Report { text: Text, is_all_established: Bool }
 
 pub data BadRequest { message: Text }
 
-type Writer { source: [Text], text: Text = "", check_count: Int = 0, failed_count: Int = 0 }
+type Writer {
+  source: [Text],
+  text: Text = "",
+  check_count: Int = 0,
+  failed_count: Int = 0,
+  skipped_count: Int = 0,
+}
 
 pub fn report(script: Script, request: Request) -> Report {
   examined = examine_chosen(script, request)
@@ -81,6 +87,7 @@ fn Writer.section(edit self, routine: Routine, findings: Findings, expectations:
     // A routine with none of the counters has nothing to do with the equation.
     missing = expectation.missing_from(findings.lowered.variables)
     if 0 < missing.size < expectation.names.size {
+      @skipped_count += 1
       @line(1, "not checked, as it has no counter {missing[0]}: {expectation.text}")
     }
   }
@@ -125,9 +132,10 @@ fn Writer.summary(edit self) {
   if @check_count == 0 { return }
   checks = @check_count.with_noun("check", "checks")
   @line(0, "")
+  skipped = if @skipped_count == 0 { "" } else { ", and {@skipped_count} more couldn't be made" }
   if @failed_count == 0 {
-    @line(0, "{@check_count.with_commas()} of {checks} passed")
+    @line(0, "{@check_count.with_commas()} of {checks} passed{skipped}")
   } else {
-    @line(0, "{@failed_count.with_commas()} of {checks} failed")
+    @line(0, "{@failed_count.with_commas()} of {checks} failed{skipped}")
   }
 }
