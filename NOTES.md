@@ -12,3 +12,15 @@
 4. When my equation is refused, I'm shown a path to that exit on which its sides differ, and the amount is right.
 5. No number is ever rounded or overflows.
 6. My script is read, and never run.
+
+## Other rules
+- The equations at an exit are a basis: all others follow from them. They're printed with whole coefficients in lowest terms.
+- The path that's shown is one with the fewest steps. It lists every turn, but only the assignments that affect the equation.
+- An unknown value in an amount is written as `<size from line 5>`. A counter that may be unset at an exit is in no equation there.
+- A routine that has only some of an equation's counters is marked "not checked", which doesn't change the exit code. An equation that's checked nowhere, or isn't linear, is refused with exit code 2.
+- Every function and method is a routine. The top level is one if it's asked for or makes a linear assignment, and there `__name__ == "__main__"` is true.
+- A name that's used as a list, a string or another object isn't a counter, and nor are those that are assigned to or from it, unless one of them is given a number.
+- `True` and `False` aren't numbers. `Fraction(a, b)` is `a / b`, and a power of whole literals is a constant if its exponent is at most 1,000.
+- A global or a captured local that other code in the file may assign meanwhile loses its relationships at every call, attribute, item and turn of a `for`. So do all the outer names of a generator or an async function, and of any routine in a file that uses `globals`, `locals`, `vars`, `exec`, `eval` or `import *`.
+- Inside a `try`, any call may raise, and so may arithmetic on a name that might be unset or not a number. Any `with` but `with open(…)` may swallow an exception.
+- A file that's nested more deeply than about 80 `if`s is refused with exit code 2. A chain of `elif`s or a long sum isn't nesting.
