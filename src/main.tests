@@ -155,3 +155,163 @@ test "a raise is checked like any exit, unless raises are skipped" {
   expect run(source, ["-e", "m == n"]) == 1
   expect Stdout.out.contains("at the raise on line 2\n    no equations\n    NOT ESTABLISHED")
 }
+
+const one_start = """
+  def tally(ballots):
+      received = pending = len(ballots)
+      counted = rejected = 0
+      for ballot in ballots:
+          pending -= 1
+          if ballot.is_valid:
+              counted += 1
+          else:
+              rejected += 1
+      return counted
+  """
+
+const all_placed = "received == pending + counted + rejected"
+
+test "counters that start from one unknown value are equal" {
+  expect run(one_start, ["--expect", all_placed]) == 0
+  expect Stdout.out == """
+    tally, line 1
+      at the return on line 10
+        received == pending + counted + rejected
+        holds: received == pending + counted + rejected
+
+    1 of 1 check passed
+
+    """
+}
+
+test "a real leak after such a start is shown by its own amount" {
+  source = """
+    def tally(ballots):
+        received = pending = len(ballots)
+        counted = rejected = 0
+        for ballot in ballots:
+            pending -= 1
+            if ballot.is_valid:
+                counted += 1
+            elif ballot.is_late:
+                continue
+            else:
+                rejected += 1
+        return counted
+    """
+  expect run(source, ["--expect", all_placed]) == 1
+  expect Stdout.out == """
+    tally, line 1
+      at the return on line 12
+        no equations
+        NOT ESTABLISHED: received == pending + counted + rejected
+          on this path, the left side ends 1 more than the right
+          line  code                               way            left - right
+             2  received = pending = len(ballots)
+             3  counted = rejected = 0                            0
+             4  for ballot in ballots:             next item
+             5  pending -= 1                                      1
+             6  if ballot.is_valid:                false
+             8  elif ballot.is_late:               true
+             9  continue
+             4  for ballot in ballots:             no more items
+            12  return counted
+
+    1 of 1 check failed
+
+    """
+}
+
+test "a drift names a shared value after its leftmost counter" {
+  expect run(one_start, ["--expect", "pending == counted + rejected"]) == 1
+  expect Stdout.out == """
+    tally, line 1
+      at the return on line 10
+        received == pending + counted + rejected
+        NOT ESTABLISHED: pending == counted + rejected
+          on this path, left - right ends as <received from line 2>
+          line  code                               way            left - right
+             2  received = pending = len(ballots)
+             3  counted = rejected = 0                            <received from line 2>
+             4  for ballot in ballots:             no more items
+            10  return counted
+
+    1 of 1 check failed
+
+    """
+}
+
+test "counters that share a nonlinear value lose their earlier relationships" {
+  source = """
+    def square(n):
+        a = n
+        b = n + 1
+        c = 2 * n
+        a = b = c = a * b
+        c += 1
+        return c
+    """
+  expect run(source) == 0
+  expect Stdout.out == """
+    square, line 1
+      at the return on line 7
+        b == a
+        c == a + 1
+
+    """
+}
+
+test "a value can be shared on each turn of a loop" {
+  source = """
+    def tally(boxes):
+        received = counted = 0
+        for box in boxes:
+            size = moved = box.count()
+            received += size
+            counted += moved
+        return counted
+    """
+  expect run(source, ["-e", "received == counted"]) == 0
+  expect Stdout.out == """
+    tally, line 1
+      at the return on line 7
+        counted == received
+        holds: received == counted
+
+    1 of 1 check passed
+
+    """
+}
+
+test "two calls give unrelated values, even if they're written alike" {
+  source = """
+    def tally():
+        received, pending = read_count(), read_count()
+        counted = 0
+        return counted
+    """
+  expect run(source) == 0
+  expect Stdout.out == """
+    tally, line 1
+      at the return on line 4
+        counted == 0
+
+    """
+}
+
+test "names that start from one list aren't counters" {
+  source = """
+    def tally(more):
+        early = late = []
+        early += more
+        counted = 0
+        return counted
+    """
+  expect run(source) == 0
+  expect Stdout.out == """
+    tally, line 1
+      at the return on line 5
+        counted == 0
+
+    """
+}
