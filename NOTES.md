@@ -4,6 +4,7 @@
 - **Does "every path" include paths that the conditions rule out?** We take it that it does: a test may go either way, unless it's a literal such as `while True`. So the path shown for a drift may be one that no input takes.
 - **Are Python's floats exact?** The spec asks for exact fractions, so `0.1` is one tenth and `x / 3` is a third of x. A routine that really computes in floats may miss a printed equation by its rounding.
 - **Is a `raise` an exit?** We take it that it is, if nothing in the routine is sure to catch it. An exception from a call that leaves the routine isn't listed as one.
+- **Does `a, b = c, d = totals()` give `a` and `c` the same value?** We take it that it may not, since Python unpacks the result twice, and an iterable may give other items the second time. They're only known to be equal if the right side is written out with an item for each target, as in `a, b = c, d = g(), h()`. Likewise, each name that a `case` captures is an unknown of its own.
 
 ## Rules that must always hold
 1. An equation that's printed at an exit is true there, whichever way the routine went.
@@ -12,14 +13,17 @@
 4. When my equation is refused, I'm shown a path to that exit on which its sides differ, and the amount is right.
 5. No number is ever rounded or overflows.
 6. My script is read, and never run.
+7. Counters that one statement gives the same value are known to be equal. Two calls give unrelated values, even if they're written alike.
+8. A drift never counts one value as two different unknowns.
 
 ## Other rules
 - The equations at an exit are a basis: all others follow from them. They're printed with whole coefficients in lowest terms.
 - The path that's shown is one with the fewest steps. It lists every turn, but only the assignments that affect the equation.
-- An unknown value in an amount is written as `<size from line 5>`. A counter that may be unset at an exit is in no equation there.
+- An unknown value in an amount is written as `<size from line 5>`. One that a statement gives to several counters is named after the leftmost. A counter that may be unset at an exit is in no equation there.
 - A routine that has only some of an equation's counters is marked "not checked", which doesn't change the exit code. An equation that's checked nowhere, or isn't linear, is refused with exit code 2.
 - Every function and method is a routine. The top level is one if it's asked for or makes a linear assignment, and there `__name__ == "__main__"` is true.
-- A name that's used as a list, a string or another object isn't a counter, and nor are those that are assigned to or from it, unless one of them is given a number.
+- A name that's used as a list, a string or another object isn't a counter, and nor are those that are assigned to or from it, unless one of them is given a number. Names that share an unknown value count as assigned from each other, but names that share `None` don't.
+- Names that share what's plainly a list, a string or the like, such as `[]`, `[0] * n` or `rows[:]`, aren't made equal.
 - `True` and `False` aren't numbers. `Fraction(a, b)` is `a / b`, and a power of whole literals is a constant if its exponent is at most 1,000.
 - A global or a captured local that other code in the file may assign meanwhile loses its relationships at every call, attribute, item and turn of a `for`. So do all the outer names of a generator or an async function, and of any routine in a file that uses `globals`, `locals`, `vars`, `exec`, `eval` or `import *`.
 - Inside a `try`, any call may raise, and so may arithmetic on a name that might be unset or not a number. Any `with` but `with open(…)` may swallow an exception.

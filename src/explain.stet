@@ -90,7 +90,8 @@ fn Labels.new(path: [Edge], variables: Variables) -> Labels {
   for position, edge in path {
     :forget(variable) = edge.action else continue
     line = edge.line else continue
-    label = "{variables.name_of(variable)?.text else "value"} from line {line}"
+    owner = edge.given_to.first_where(each => not variables.objects.has(each)) else variable
+    label = "{variables.name_of(owner)?.text else "value"} from line {line}"
     uses_of.increment(label)
     unknowns[position] = if uses_of[label] == 1 {
       "<{label}>"

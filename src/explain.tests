@@ -81,3 +81,14 @@ test "an exception is shown where it's raised and where it's caught" {
 test "there's no table if no line bears on the gap" {
   expect explanation("pass", "n == 0") == ["on this path, left - right ends as n"]
 }
+
+test "a shared value is named after a counter, and not after a list" {
+  expect explanation("rows = a = b = None\nrows = []", "b == 0")[0]
+    == "on this path, left - right ends as <a from line 2>"
+}
+
+test "two shared values from one line are told apart" {
+  share = each("a = b = g()", "items.total = a = b = g()")
+  expect explanation("{share}; c = b; {share}", "b == c")[0]
+    == "on this path, left - right ends as <a from line 2, #2> - <a from line 2>"
+}

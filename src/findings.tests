@@ -226,3 +226,32 @@ test "a Fraction and a power of literals are constants" {
   expect found("from mine import Fraction\na = Fraction(1, 3)") == ""
   expect found("a = 9 ** 9999999999") == ""
 }
+
+test "counters stay equal whatever happens between the targets of one assignment" {
+  bump = "def bump():\n nonlocal a; a += 1\n"
+  expect found(bump + "a = items.total = b = c = g()") == "c == b"
+  expect found("a = items[(a := 1)] = b = c = g()") == "c == b"
+  expect found("a = b = 0\ntry: a = items.total = b = g()\nexcept E: pass") == ""
+}
+
+test "an unknown value may give other items each time that it's unpacked" {
+  expect found("a, b = c, d = g()") == ""
+}
+
+test "names that share a list or a string aren't made equal" {
+  value = each("[]", "list(n)", "\{}", "''", "[0] * n", "n * [0]", "'%d' % n", "items[:]")
+  expect found("a = b = {value}; a += n") == ""
+  expect found("a, c = b, d = {value}, g(); a += n") == "d == c"
+  expect found("a = b = {value}; a += n\nif n: return\na = b = 0") == " | a == 0, b == 0"
+}
+
+test "names that share an unknown value are the same kind of thing" {
+  expect found("a = b = c = g(); a.append(1); b += n") == ""
+  expect found("a = items.rows = b = c = g(); a.append(1); b += n") == ""
+}
+
+test "names that start from None needn't be the same kind of thing" {
+  expect found("rows = a = None; a = 0; rows = []; seen = rows; rows += n") == "a == 0"
+  expect found("best = a = None; best = g(); a = best.votes; b = a + n") == "b == n + a"
+  expect found("rows = a = b = None\nif n: rows = []") == "b == a"
+}

@@ -24,7 +24,15 @@ pub fn Action.target(self) -> Variable? {
 pub type Event = passes(Question) | misses(Question) | jumps | raises | catches | swallows
 
 // An edge has no line if it's only bookkeeping.
-pub data Edge { from: Node, to: Node, action: Action, line: Int? = none, event: Event? = none }
+pub data Edge {
+  from: Node,
+  to: Node,
+  action: Action,
+  line: Int? = none,
+  event: Event? = none,
+  // If it makes an unknown value that's given to several names, those names from left to right.
+  given_to: List<Variable> = [],
+}
 
 // A path starts at `entry` with any values, and may follow any edge from the node that it's at.
 pub data Flow { node_count: Size, edges: List<Edge> } where every edge in edges { edge.to != entry }

@@ -25,6 +25,7 @@ type Builder {
   shared_variables: List<Variable>,
   next_temporary: Variable,
   live_temporaries: List<Variable> = [],
+  nones: Set<Variable> = Set(),  // The temporaries that hold None.
   node_count: Size = body_start + 1,
   at: Node = body_start,  // Where the next edge starts.
   line: Int? = none,      // The line that it comes from.
@@ -55,7 +56,7 @@ pub fn lower(routine: Routine) -> Lowered {
 }
 
 fn Builder.set_objects_aside(edit self) {
-  @variables.objects = find_objects(@edges, @variables.those(name => name.seems_object))
+  @variables.objects = find_objects(@edges, @variables.those(name => name.seems_object), @nones)
   forget_objects(edit @edges, @variables.objects)
 }
 
@@ -78,9 +79,9 @@ fn Builder.new_node(edit self) -> Node {
   @node_count - 1
 }
 
-fn Builder.act(edit self, action: Action) {
+fn Builder.act(edit self, action: Action, given_to: [Variable] = []) {
   to = @new_node()
-  @edges.push(Edge { from: @at, to, action, line: @line })
+  @edges.push(Edge { from: @at, to, action, line: @line, given_to })
   @at = to
 }
 

@@ -2,19 +2,38 @@
 part of lower
 
 // A linear value is in terms of what the variables hold at the builder's current node.
-type Value = linear(Linear) | items(List<Value>) | truth | unknown
+type Value = linear(Linear) | items(List<Value>) | truth | nothing | object | unknown
 
 fn Builder.variable(self, name: Str) -> Variable {
   @variables.find(name) else panic("a routine lists every name that it uses")
 }
 
 fn Builder.assignment(edit self, targets: [Target], expression: Expression) {
-  var value = @evaluate(expression)
+  var value = @evaluate(expression, targets)
+  if value is :truth | :unknown and targets.all(target => target is :variable(_)) {
+    // Nothing can come between plain names, so each one copies the one before.
+    for variable in @variables_among(targets) {
+      @set(variable, value)
+      value = :linear(Linear.of(variable))
+    }
+  } else {
+    // In `a, b = b, a` and `a = b = a + 1`, one target changes what the next is given.
+    if targets.size > 1 or targets is [:unpack(_)] { @hold(edit value, targets) }
+    for target in targets { @store(target, value) }
+  }
 
-  // In `a, b = b, a` and `a = b = a + 1`, one target changes what the next is given.
-  if targets.size > 1 or targets is [:unpack(_)] { @hold(edit value) }
-  for target in targets { @store(target, value) }
   @release_temporaries()
+}
+
+fn Builder.variables_among(self, targets: [Target]) -> List<Variable> {
+  targets.filter_map(target => if target is :variable(name) { @variable(name) } else { none })
+}
+
+// The targets that one item goes to, when `targets` are given a sequence of this size.
+fn targets_of_item(targets: [Target], index: Size, size: Size) -> List<Target> {
+  targets.filter_map(target => {
+    if target is :unpack(parts) and parts.size == size { parts[index] } else { none }
+  })
 }
 
 fn Builder.store(edit self, target: Target, value: Value) {
@@ -30,14 +49,19 @@ fn Builder.store(edit self, target: Target, value: Value) {
   }
 }
 
-fn Builder.set(edit self, variable: Variable, value: Value) {
-  @act(if value is :linear(linear) { :assign(variable, linear) } else { :forget(variable) })
+// If the value is on its way to several targets, a drift names it after those.
+fn Builder.set(edit self, variable: Variable, value: Value, targets: [Target] = []) {
+  if value is :linear(linear) { return @act(:assign(variable, linear)) }
+  given_to = @variables_among(targets)
+  if given_to.size > 1 { @act(:forget(variable), given_to) } else { @act(:forget(variable)) }
 }
 
-fn Builder.evaluate(edit self, expression: Expression) -> Value {
+// `targets` are the ones that will be given the value, from left to right.
+fn Builder.evaluate(edit self, expression: Expression, targets: [Target] = []) -> Value {
   match expression {
     :number(number) => :linear(Linear.fraction(number.numerator, number.denominator))
     :truth(_) => :truth
+    :nothing => :nothing
     :unknown => :unknown
     :variable(name) => {
       value: Value = :linear(Linear.of(@variable(name)))
@@ -45,11 +69,16 @@ fn Builder.evaluate(edit self, expression: Expression) -> Value {
       value
     }
     :arithmetic(first, rest) => @arithmetic(first, rest)
-    :choice(condition, yes, no) => @choice(condition, yes, no)
-    :sequence(items) => :items(@evaluate_all(items))
+    :choice(condition, yes, no) => @choice(condition, yes, no, targets)
+    :sequence(items) => :items(@evaluate_all(items, targets))
+    :object(inner) => {
+      _ = @evaluate(inner)
+      :object
+    }
     :bind(name, value) => {
       variable = @variable(name)
-      @set(variable, @evaluate(value))
+      all_targets = targets + [Target.variable(name)]
+      @set(variable, @evaluate(value, all_targets), all_targets)
       :linear(Linear.of(variable))
     }
     :logic(parts) => {
@@ -74,15 +103,19 @@ fn Builder.operate_on(edit self, value: Value) {
   match value {
     :linear(linear) => @may_slip_unless_numbers(linear.numerator.variables())
     :truth => {}
-    :items(_) | :unknown => @may_slip()
+    :items(_) | :nothing | :object | :unknown => @may_slip()
   }
 }
 
-fn Builder.evaluate_all(edit self, expressions: [Expression]) -> List<Value> {
+fn Builder.evaluate_all(
+  edit self,
+  expressions: [Expression],
+  targets: [Target] = [],
+) -> List<Value> {
   last_change = expressions.find_last_where(each => may_assign(each)) else 0
   var values = List<Value>()
   for i, expression in expressions {
-    values.push(@evaluate(expression))
+    values.push(@evaluate(expression, targets_of_item(targets, i, expressions.size)))
     if i < last_change { @hold(edit values[i]) }
   }
 
@@ -109,16 +142,22 @@ fn Builder.arithmetic(edit self, first: Expression, rest: [Operation]) -> Value 
   total
 }
 
-fn Builder.choice(edit self, condition: Expression, yes: Expression, no: Expression) -> Value {
+fn Builder.choice(
+  edit self,
+  condition: Expression,
+  yes: Expression,
+  no: Expression,
+  targets: [Target],
+) -> Value {
   chosen = @new_temporary()
   after = @new_node()
   @operate_on(@evaluate(condition))
   if_not = @split(:condition, condition)
-  @set(chosen, @evaluate(yes))
+  @set(chosen, @evaluate(yes, targets), targets)
   @fork(after)
 
   @at = if_not
-  @set(chosen, @evaluate(no))
+  @set(chosen, @evaluate(no, targets), targets)
   @join(after)
   :linear(Linear.of(chosen))
 }
@@ -126,23 +165,37 @@ fn Builder.choice(edit self, condition: Expression, yes: Expression, no: Express
 // Whether evaluating it may change a variable that an earlier value is in terms of.
 fn may_assign(expression: Expression) -> Bool {
   match expression {
-    :number(_) | :truth(_) | :unknown | :variable(_) => false
+    :number(_) | :truth(_) | :nothing | :unknown | :variable(_) => false
     :bind(_, _) | :opaque(_) => true
     :arithmetic(first, rest) => may_assign(first) or rest.any(each => may_assign(each.operand))
     :choice(condition, yes, no) => may_assign(condition) or may_assign(yes) or may_assign(no)
+    :object(inner) => may_assign(inner)
     :sequence(parts) | :logic(parts) => parts.any(each => may_assign(each))
   }
 }
 
-// Puts the value in terms of temporaries, which no assignment changes.
-fn Builder.hold(edit self, edit value: Value) {
+// Puts the value in terms of temporaries, which no assignment changes. An unknown value needs one
+// if it goes to several names, or each of them would get an unknown of its own.
+fn Builder.hold(edit self, edit value: Value, targets: [Target] = []) {
   if edit value is :items(items) {
-    for edit item in items { @hold(edit item) }
-  } else if value is :linear(linear) and not linear.numerator.is_constant() {
-    temporary = @new_temporary()
-    @act(:assign(temporary, linear))
-    value = :linear(Linear.of(temporary))
+    for i in 0..items.size {
+      @hold(edit items[i], targets_of_item(targets, i, items.size))
+    }
+
+    return
   }
+
+  needs_temporary = match value {
+    :linear(linear) => not linear.numerator.is_constant()
+    :truth | :nothing | :unknown => @variables_among(targets).size > 1
+    :items(_) | :object => false
+  }
+
+  if not needs_temporary { return }
+  temporary = @new_temporary()
+  if value is :nothing { @nones.add(temporary) }
+  @set(temporary, value, targets)
+  value = :linear(Linear.of(temporary))
 }
 
 fn Builder.new_temporary(edit self) -> Variable {

@@ -10,12 +10,14 @@ pub data Number { numerator: Integer, denominator: Integer } where denominator.s
 pub type Expression =
   | number(Number)
   | truth(Bool)
+  | nothing  // None
   | unknown  // Any other literal, or a value about which nothing is known.
   | variable(Text)
   | arithmetic(first: Expression, rest: List<Operation>)  // This goes from left to right.
   | bind(target: Text, value: Expression)                 // target := value
   | choice(condition: Expression, yes: Expression, no: Expression)
   | sequence(List<Expression>)  // A tuple or a list.
+  | object(Expression)          // An assigned value that's plainly a string, a list or the like.
   | logic(List<Expression>)     // A comparison, `and`, `or` or `not`.
   | opaque(List<Expression>)    // This may run any code, as a call does.
 

@@ -6,6 +6,7 @@ from fractions import Fraction
 from stet import Expression, Number, Operation, Operator, Target
 
 from .meanings import is_call_of
+from .objects import makes_object
 from .scopes import bound_names, children
 
 OPERATORS = {
@@ -51,6 +52,8 @@ def expression(node):
             return number(value)
         case ast.Constant(value=float(value)) if math.isfinite(value):
             return number(value)
+        case ast.Constant(value=None):
+            return Expression.nothing
         case ast.Constant():
             return Expression.unknown
         case ast.Name():
@@ -71,7 +74,7 @@ def expression(node):
             return Expression.bind(node.target.id, expression(node.value))
         case ast.IfExp():
             return Expression.choice(*map(expression, [node.test, node.body, node.orelse]))
-        case ast.Tuple() | ast.List() if not any(isinstance(item, ast.Starred) for item in node.elts):
+        case ast.Tuple() | ast.List() if is_sequence(node):
             return Expression.sequence(parts(node))
         case ast.UnaryOp(op=ast.Not()):
             return Expression.logic(parts(node))
@@ -86,6 +89,17 @@ def expression(node):
         case ast.Call() | ast.BinOp() | ast.Subscript() | ast.Attribute() if bound_names([node]):
             return Expression.opaque(parts(node))
     return opaque(node)
+
+
+def is_sequence(node):
+    return isinstance(node, (ast.Tuple, ast.List)) and not any(isinstance(item, ast.Starred) for item in node.elts)
+
+
+def assigned_value(node):
+    """The right side of an assignment, with its strings, lists and the like marked."""
+    if is_sequence(node):
+        return Expression.sequence([assigned_value(item) for item in node.elts])
+    return Expression.object(expression(node)) if makes_object(node) else expression(node)
 
 
 def parts(node):

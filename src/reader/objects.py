@@ -13,6 +13,15 @@ def is_object(node):
     return isinstance(node, DISPLAYS) or is_call_of(node, *MAKERS)
 
 
+def makes_object(node):
+    """Whether it's an object, a slice, or computed from one as `[0] * n` is."""
+    while isinstance(node, ast.BinOp):
+        if makes_object(node.right):
+            return True
+        node = node.left
+    return is_object(node) or isinstance(node, ast.Subscript) and isinstance(node.slice, ast.Slice)
+
+
 def used_as_objects(node):
     match node:
         case ast.Attribute() | ast.Subscript() | ast.Starred():

@@ -3,7 +3,7 @@ import ast
 
 from stet import Arm, Attempt, Expression, Handler, Kind, Question, Statement
 
-from .expressions import expression, forgetting, opaque, target
+from .expressions import assigned_value, expression, forgetting, opaque, target
 from .meanings import builtin_exception, is_call_of, meaning
 from .scopes import bound_names
 
@@ -36,7 +36,7 @@ def forget(line, names):
 def steps(node):
     match node:
         case ast.Assign():
-            return [Kind.assign([target(each) for each in node.targets], expression(node.value))]
+            return [Kind.assign([target(each) for each in node.targets], assigned_value(node.value))]
         case ast.AugAssign(target=ast.Name()):
             value = ast.BinOp(node.target, node.op, node.value)
             return [Kind.assign([target(node.target)], expression(value))]
