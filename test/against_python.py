@@ -42,6 +42,21 @@ def condition():
     return rng.choice(6 * ["coin()"] + [f"{counter()} > 1", f"coin() and {walrus}", f"{walrus} > 1"])
 
 
+def chain():
+    """One value for several targets, some of which change a counter or raise as they're given it."""
+    def place():
+        return rng.choice([counter(), counter(), counter(), "box.total", f"cells[({counter()} := {value(0)})]"])
+
+    def source():
+        return rng.choice(["unknown()", "(a * b % 7)", value(1)])
+
+    count = rng.randint(2, 4)
+    if rng.random() < 0.6:
+        return " = ".join([*(place() for _ in range(count)), source()])
+    pair = rng.choice(2 * [f"{source()}, {source()}"] + ["Stream()"])
+    return " = ".join([*(f"{place()}, {place()}" for _ in range(count)), pair])
+
+
 def simple(in_loop):
     x, y = rng.sample(COUNTERS, 2)
     usual = [f"a += 1; {rng.choice('bc')} += 1", "a += 1; risky(); b += 1", "b += 1; c -= 1", "risky()"]
@@ -50,6 +65,7 @@ def simple(in_loop):
         f"{x} += {value(1)}",
         f"{x}, {y} = {value(1)}, {value(1)}",
         f"{x} = {y} = {value(1)}",
+        chain(),
         "d = unknown(); a += d; c += d",
         "a += 1; d = maybe_none() + d; b += 1",
         "bump()",
@@ -88,6 +104,7 @@ def statement(depth, in_loop):
 
 def script():
     lines = ["from fractions import Fraction", "def bump():", "    global shared", "    shared += 1"]
+    lines += ["class Box:", "    def __setattr__(self, name, value): bump(); risky()", "box, cells = Box(), {}"]
     for number in range(ROUTINES):
         lines += [f"def f{number}(n):", "    global shared", "    a = b = c = d = 0"]
         lines += block(3, False) + ["    line = LINE; return"]
@@ -107,6 +124,13 @@ def read_report(text):
 
 class Spoiled(Exception):
     pass
+
+
+class Stream:
+    """Gives other items each time that it's unpacked."""
+
+    def __iter__(self):
+        return iter([rng.randint(0, 9), rng.randint(0, 9)])
 
 
 def risky():
@@ -152,6 +176,7 @@ def main():
         "risky": risky,
         "suppress": suppress,
         "Spoiled": Spoiled,
+        "Stream": Stream,
     }
     exec(source, world)
 

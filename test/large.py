@@ -26,3 +26,8 @@ check_both_ways([*wide, "    else: votes_0 += 1"], "received == " + " + ".join(c
 
 loop = ["for ballot in ballots:", "    received += 1", "    if ballot: counted += 1", "    else: rejected += 1"]
 check_both_ways(["received = counted = rejected = 0", *loop * 2500], "received == counted + rejected")
+
+start = ["received = box.size = pending = len(ballots)", "counted = rejected = 0"]
+moves = ["for ballot in ballots:", "    size = moved = ballot.count()", "    received += size", "    pending += moved - 1"]
+moves += ["    if ballot: counted += 1", "    else: rejected += 1"]
+check_both_ways([*start, *moves * 1700], "received == pending + counted + rejected")
