@@ -1,10 +1,7 @@
 # Notes
 
 ## Open questions about the spec
-- **Does "every path" include paths that the conditions rule out?** We take it that it does: a test may go either way, unless it's a literal such as `while True`. So the path shown for a drift may be one that no input takes.
-- **Are Python's floats exact?** The spec asks for exact fractions, so `0.1` is one tenth and `x / 3` is a third of x. A routine that really computes in floats may miss a printed equation by its rounding.
-- **Is a `raise` an exit?** We take it that it is, if nothing in the routine is sure to catch it. An exception from a call that leaves the routine isn't listed as one.
-- **Does `a, b = c, d = totals()` give `a` and `c` the same value?** We take it that it may not, since Python unpacks the result twice, and an iterable may give other items the second time. They're only known to be equal if the right side is written out with an item for each target, as in `a, b = c, d = g(), h()`. Likewise, each name that a `case` captures is an unknown of its own.
+- **Does `a, b = c, d = totals()` give `a` and `c` the same value?** We take it that it may not, since Python unpacks the result twice, and an iterable may give other items the second time. They're only known to be equal if the right side is written out with an item for each target, as in `a, b = c, d = g(), h()`. Likewise, each name that's captured by a `case`, or bound by a `:=` that may be skipped, gets an unknown of its own.
 
 ## Rules that must always hold
 1. An equation that's printed at an exit is true there, whichever way the routine went.
@@ -17,6 +14,9 @@
 8. A drift never counts one value as two different unknowns.
 
 ## Other rules
+- A test may go either way, unless it's a literal such as `while True`. So the path shown for a drift may be one that no input takes.
+- Floats count as exact fractions: `0.1` is one tenth, and `x / 3` is a third of x. A routine that really computes in floats may miss a printed equation by its rounding.
+- An uncaught `raise` is an exit: one that nothing in the routine is sure to catch. An exception from a call that leaves the routine isn't listed as one.
 - The equations at an exit are a basis: all others follow from them. They're printed with whole coefficients in lowest terms.
 - The path that's shown is one with the fewest steps. It lists every turn, but only the assignments that affect the equation.
 - An unknown value in an amount is written as `<size from line 5>`. One that a statement gives to several counters is named after the leftmost. A counter that may be unset at an exit is in no equation there.

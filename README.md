@@ -46,23 +46,25 @@ prints
 It exits with 0 if every check passed, 1 if one failed, 2 for a bad file, option or equation, and 3 if its output was lost.
 
 ## What it follows
-Counters are plain names, so `self.counted` and `totals["counted"]` aren't. Sums, and products and quotients by constants, are carried exactly. Any other value is unknown, including `len(ballots)` and `x // 2`. It follows branches, loops, `match`, `try` and `with`, and takes it that any test may go either way. So an equation that holds only because of what the conditions say isn't established.
+Counters are plain names, so `self.counted` and `totals["counted"]` aren't. Sums, and products and quotients by constants, are carried exactly. Any other value is unknown, including `len(ballots)` and `x // 2`. Counters that one statement gives the same unknown value are equal, as after `received = pending = len(ballots)`, and a drift calls that value `<received from line 2>`, after the leftmost. It follows branches, loops, `match`, `try` and `with`, and takes it that any test may go either way. So an equation that holds only because of what the conditions say isn't established.
 
 It assumes that:
 - Counters hold exact numbers. The rounding of floats is ignored.
 - Operators act as they do on Python's own types, and don't assign counters.
+- A list isn't changed by the targets of the statement that unpacks it, as in `t = t[0] = a, b = [1, 2]`.
 - No other module or thread assigns this file's variables, or calls a function of the file's that it wasn't handed, while a routine is running.
 - Ctrl-C and running out of memory don't strike between two plain statements.
 
 ## What's proved, and what's tested
 A routine is first turned into a graph of assignments. These are proved, for any such graph and any numbers:
 - Every equation found at an exit is true on every path of the graph to it, whatever the inputs and the unknown values are. No exit that a path reaches is missed.
-- Just after a counter is given an unknown value, it's in no equation.
+- Just after a counter is given an unknown value, it's in no equation. A value that several counters share is one unknown value and then copies of it.
 - The test for an expected equation says yes exactly when the equation is true for all values that satisfy the discovered ones.
 - Adding, subtracting, multiplying and dividing linear expressions is exact.
 
 These are only tested:
 - That the graph has a path for everything that Python can do, and that each nonlinear value becomes an unknown one. One test makes up 600 routines, runs them in Python, and checks each printed equation against the real values.
+- That counters which one statement gives the same value are equal, and that the value has one name in a drift. Made-up assignments are compared with a model.
 - That no equation which holds on all paths is missed, and that the search ends. The equations are compared with a model's on generated graphs.
 - The path and the amount of a drift.
 - Reading your equation, printing the report, and that your script is never run. The parser is also in a sandbox, with no access to your files or the network.
