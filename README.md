@@ -58,13 +58,13 @@ It assumes that:
 ## What's proved, and what's tested
 A routine is first turned into a graph of assignments. These are proved, for any such graph and any numbers:
 - Every equation found at an exit is true on every path of the graph to it, whatever the inputs and the unknown values are. No exit that a path reaches is missed.
-- Just after a counter is given an unknown value, it's in no equation. A value that several counters share is one unknown value and then copies of it.
+- Just after a counter is given an unknown value, it's in no equation.
 - The test for an expected equation says yes exactly when the equation is true for all values that satisfy the discovered ones.
 - Adding, subtracting, multiplying and dividing linear expressions is exact.
 
 These are only tested:
 - That the graph has a path for everything that Python can do, and that each nonlinear value becomes an unknown one. One test makes up 600 routines, runs them in Python, and checks each printed equation against the real values.
-- That counters which one statement gives the same value are equal, and that the value has one name in a drift. Made-up assignments are compared with a model.
+- That a value which one statement gives to several counters becomes one unknown value and copies of it, so that they are equal and it has one name in a drift. Made-up assignments are compared with a model.
 - That no equation which holds on all paths is missed, and that the search ends. The equations are compared with a model's on generated graphs.
 - The path and the amount of a drift.
 - Reading your equation, printing the report, and that your script is never run. The parser is also in a sandbox, with no access to your files or the network.
