@@ -2,6 +2,7 @@
 
 ## Open questions about the spec
 - **Does `a, b = c, d = totals()` give `a` and `c` the same value?** We take it that it may not, since Python unpacks the result twice, and an iterable may give other items the second time. They're only known to be equal if the right side is written out with an item for each target, as in `a, b = c, d = g(), h()`. Likewise, each name that's captured by a `case`, or bound by a `:=` that may be skipped, gets an unknown of its own.
+- **What if `early = late = load()` gives a list?** We treat it just as `early = load(); late = early`. So both are taken to be counters if nothing shows that it's a list, or if either name is given a number somewhere in the routine. A printed sum such as `early == late + more` is then only true of numbers.
 
 ## Rules that must always hold
 1. An equation that's printed at an exit is true there, whichever way the routine went.
