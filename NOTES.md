@@ -16,7 +16,7 @@
 
 ## Other rules
 - A test may go either way, unless it's a literal such as `while True`. So the path shown for a drift may be one that no input takes.
-- Floats count as exact fractions: `0.1` is one tenth, and `x / 3` is a third of x. A routine that really computes in floats may miss a printed equation by its rounding.
+- Floats count as exact fractions: `0.1` is one tenth, with every digit as it's written, and `x / 3` is a third of x. One whose exponent is beyond 1,000, or that's infinite to Python, is unknown. A routine that really computes in floats may miss a printed equation by its rounding.
 - An uncaught `raise` is an exit: one that nothing in the routine is sure to catch. An exception from a call that leaves the routine isn't listed as one.
 - The equations at an exit are a basis: all others follow from them. They're printed with whole coefficients in lowest terms.
 - The path that's shown is one with the fewest steps. It lists every turn, but only the assignments that affect the equation.

@@ -40,6 +40,8 @@ test "one that doesn't follow isn't" {
     each(
       "received == counted",
       "received == counted + rejected + 1e-300",
+      "received == counted + rejected + 1e-400",
+      "received == counted + 1.00000000000000000001 * rejected",
       "received / 3 == (counted + rejected) * 0.3333333333333333",
       "old(spare) == spare",
       "1 == 2",
@@ -57,6 +59,8 @@ test "only a linear equation is read" {
     "a ==",
     "a * b == 1",
     "a / 0 == 1",
+    "a == 1e999",
+    "a == 1e-1001",
     "a.b == 1",
     "f(a) == 1",
     "(a := 1) == 1",

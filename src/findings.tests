@@ -27,6 +27,14 @@ test "assignments are carried exactly" {
   expect found("n += 2") == "n == old(n) + 2"
 }
 
+test "a decimal keeps the digits that a float would lose" {
+  expect found("a = 9007199254740993.0") == "a == 9007199254740993"
+  expect found("a = 0.10000000000000000001 * 10**20") == "a == 10000000000000000001"
+  expect found("a = 1e-1000 * 10**1000") == "a == 1"
+  expect found("reçus = (1_0.5E+0_1 +\r\n.5 - 2.)") == "2*reçus == 207"
+  expect found("a = " + each("1e999", "1e-1001", "1e-99999999999999999999")) == ""
+}
+
 test "a nonlinear or unknown value loses that counter's relationships, and no others" {
   value = each(
     "a * a",

@@ -7,6 +7,7 @@ from importlib.util import decode_source
 
 from stet import Name, Routine, Script, Sides, Unreadable
 
+from reader.decimals import parse_keeping_digits
 from reader.expressions import expression
 from reader.meanings import mark_meanings
 from reader.objects import object_names
@@ -47,7 +48,7 @@ def shallow(value):
 def parse_script(source):
     with refusing_bad_input():
         text = decode(source)
-        tree = ast.parse(text)
+        tree = parse_keeping_digits(text, "exec")
 
         # The parser alone accepts a break outside a loop, and the like. The code is thrown away.
         compile(text, "script", "exec", dont_inherit=True)
@@ -84,7 +85,7 @@ def routine(scope, sharing, line_count):
 def parse_equation(text):
     with refusing_bad_input():
         doubled = re.sub(r"(?<![=<>!:])=(?!=)", "==", text.strip())
-        match ast.parse(doubled, mode="eval").body:
+        match parse_keeping_digits(doubled, "eval").body:
             case ast.Compare(left=left, ops=[ast.Eq()], comparators=[right]):
                 return shallow(Sides(with_old_values(left), with_old_values(right)))
         raise Unreadable(None, "it needs two sides, with == between them")

@@ -1,10 +1,10 @@
 """Expressions and the targets of assignments. Whatever isn't recognized is opaque."""
 import ast
-import math
 from fractions import Fraction
 
 from stet import Expression, Number, Operation, Operator, Target
 
+from .decimals import MAX_EXPONENT, exact_value
 from .meanings import is_call_of
 from .objects import makes_object
 from .scopes import bound_names, children
@@ -16,13 +16,9 @@ OPERATORS = {
     ast.Div: Operator.divide,
 }
 
-# A larger power is left unknown, since 9 ** 9999999999 would fill the memory.
-MAX_EXPONENT = 1000
-
 
 def number(value):
-    # The digits of a float are what its author meant: 0.1 is a tenth.
-    exact = Fraction(repr(value) if isinstance(value, float) else value)
+    exact = Fraction(value)
     return Expression.number(Number(exact.numerator, exact.denominator))
 
 
@@ -50,8 +46,8 @@ def expression(node):
             return Expression.truth(value)
         case ast.Constant(value=int(value)):
             return number(value)
-        case ast.Constant(value=float(value)) if math.isfinite(value):
-            return number(value)
+        case ast.Constant(value=float()) if (exact := exact_value(node)) is not None:
+            return number(exact)
         case ast.Constant(value=None):
             return Expression.nothing
         case ast.Constant():
