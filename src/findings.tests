@@ -159,6 +159,13 @@ test "several except* clauses may run" {
   expect found("a = b = 0\ntry: g(); a = 1\nexcept* E: a += 1\nexcept* F: b += 1") == ""
 }
 
+test "what's left of an exception group is raised after the except* clauses have run" {
+  group = "a = b = 0\ntry: raise ExceptionGroup('', [E(), F()])\n"
+  expect found(group + "except* E: a += 1; b += 1") == "b == a | b == a"
+  expect found(group + "except* E: raise G\nexcept* F: a += 1; b += 1")
+    == "b == a | b == a | b == a"
+}
+
 test "arithmetic on what's surely a number doesn't raise" {
   start = "a = b = 0\nfor item in items:\n try: "
   end = "\n except Exception: pass"

@@ -118,6 +118,8 @@ fn Builder.dispatch(edit self, jump: Jump, handlers: [Handler], starts: [Node]) 
       // Classes are only compared by name, so the outer handlers still get their chance.
       return @dispatch(:exception, handlers[i + 1..], starts[i + 1..])
     }
+
+    if jump is :raise(_, _) { @block(handler.if_missed) }
   }
 
   @may_jump(jump)

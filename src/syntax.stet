@@ -37,6 +37,7 @@ pub data Handler {
   is_with: Bool,
   may_catch_slips: Bool,  // It might catch an error from arithmetic or from reading a name.
   body: List<Statement>,
+  if_missed: List<Statement>,  // What runs before a raise that it doesn't catch goes on.
 }
 
 pub data Attempt { body: List<Statement>, handlers: List<Handler>, otherwise: List<Statement> }

@@ -141,17 +141,24 @@ def except_clause(node):
 
 def any_handler(line, body):
     """A handler that may catch any exception, and may not."""
-    return Handler(line, Expression.unknown, [], is_bare=False, is_with=False, may_catch_slips=True, body=body)
+    return Handler(
+        line, Expression.unknown, [], is_bare=False, is_with=False, may_catch_slips=True, body=body, if_missed=[]
+    )
 
 
 def group_handler(handlers):
     """Any of the except* clauses may run, in order, even after one has raised. Then the rest may be raised."""
-    body = []
-    for each in handlers:
-        clause = Statement(each.line, Kind.attempt(Attempt(each.body, [any_handler(each.line, [])], [])))
-        body.append(Statement(each.line, Kind.branch([Arm(each.line, Question.pattern, each.filter, [clause])], [])))
+    body = [group_clause(each, later=handlers[at + 1 :]) for at, each in enumerate(handlers)]
     body.append(Statement(handlers[-1].line, evaluate(opaque())))
-    return any_handler(handlers[0].line, body)._replace(classes=[name for each in handlers for name in each.classes])
+    classes = [name for each in handlers for name in each.classes]
+    return any_handler(handlers[0].line, body)._replace(classes=classes, if_missed=list(map(group_clause, handlers)))
+
+
+def group_clause(handler, later=()):
+    """An except* clause that may run. A raise in it only leaves once the later ones have had their turn."""
+    holder = any_handler(handler.line, [])._replace(if_missed=list(map(group_clause, later)))
+    clause = Statement(handler.line, Kind.attempt(Attempt(handler.body, [holder], [])))
+    return Statement(handler.line, Kind.branch([Arm(handler.line, Question.pattern, handler.filter, [clause])], []))
 
 
 def with_items(line, items, body):
