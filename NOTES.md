@@ -25,6 +25,7 @@
 - Every function and method is a routine. The top level is one if it's asked for or makes a linear assignment, and there `__name__ == "__main__"` is true.
 - A name that's used as a list, a string or another object isn't a counter, and nor are those that are assigned to or from it, unless one of them is given a number. Names that share an unknown value count as assigned from each other, but names that share `None` don't.
 - Names that share what's plainly a list, a string or the like, such as `[]`, `[0] * n` or `rows[:]`, aren't made equal.
+- In class `C`, `__x` is written `_C__x` if the file also spells it that way.
 - `True` and `False` aren't numbers. `Fraction(a, b)` is `a / b`, and a power of whole literals is a constant if its exponent is at most 1,000.
 - A global or a captured local that other code in the file may assign meanwhile loses its relationships at every call, attribute, item and turn of a `for`. So do all the outer names of a generator or an async function, and of any routine in a file that uses `globals`, `locals`, `vars`, `exec`, `eval` or `import *`.
 - Inside a `try`, any call may raise, and so may arithmetic on a name that might be unset or not a number. Any `with` but `with open(…)` may swallow an exception.

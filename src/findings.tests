@@ -210,6 +210,12 @@ test "a global loses them at a call that might" {
   expect found_in("def f():\n global a\n a = b = 1\n g()\n{other_code}") == "b == 1"
 }
 
+test "a class's private name is the same variable as its long spelling" {
+  method = "\nclass C:\n def h(self):\n  global __a; __a = 2"
+  expect found_in("def f():\n global _C__a\n _C__a = b = 1\n g()" + method) == "b == 1"
+  expect found_in("def f():\n global _D__a\n _D__a = 1\n g()" + method) == "_D__a == 1"
+}
+
 test "anything may happen to a global while a routine is paused" {
   expect found("global a\na = b = 1\nyield") == "b == 1"
   expect found_in("async def f():\n global a\n a = b = 1\n await g()") == "b == 1"

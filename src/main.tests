@@ -148,6 +148,11 @@ test "the top level is taken to run as a script" {
   expect run("if __name__ == '__main__':\n  boxes = 3", ["-e", "boxes == 3"]) == 0
 }
 
+test "a private name keeps its short spelling, unless the file has the long one too" {
+  expect run("class C:\n def f(self): __a = __b = 1; _C__a = 2") == 0
+  expect Stdout.out.lines()[2..] == ["    _C__a == 2", "    __b == 1"]
+}
+
 test "a raise is checked like any exit, unless raises are skipped" {
   source = "def f(n):\n if n < 0: raise ValueError\n m = n"
   expect run(source, ["-e", "m == n", "--skip-raises"]) == 0

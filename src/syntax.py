@@ -11,6 +11,7 @@ from reader.decimals import parse_keeping_digits
 from reader.expressions import expression
 from reader.meanings import mark_meanings
 from reader.objects import object_names
+from reader.private import spell_out_private_names
 from reader.scopes import FUNCTIONS, Scope
 from reader.sharing import Sharing
 from reader.statements import block, top_level_block
@@ -53,6 +54,7 @@ def parse_script(source):
         # The parser alone accepts a break outside a loop, and the like. The code is thrown away.
         compile(text, "script", "exec", dont_inherit=True)
 
+        spell_out_private_names(tree)
         mark_meanings(tree)
         top = Scope(tree)
         sharing = Sharing(top)
