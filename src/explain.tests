@@ -92,3 +92,8 @@ test "two shared values from one line are told apart" {
   expect explanation("{share}; c = b; {share}", "b == c")[0]
     == "on this path, left - right ends as <a from line 2, #2> - <a from line 2>"
 }
+
+test "a line's second unknown value is numbered 2" {
+  expect explanation("a = g() if n else 0; b = g() if n else a", "a == b")[0]
+    == "on this path, left - right ends as -<value from line 2, #2> + <value from line 2>"
+}

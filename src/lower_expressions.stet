@@ -206,5 +206,8 @@ fn Builder.new_temporary(edit self) -> Variable {
 
 // Their equations would otherwise be carried through the rest of the routine.
 fn Builder.release_temporaries(edit self) {
+  // With a line, a drift would count these among that line's unknown values.
+  line = replace(edit @line, none)
   for temporary in replace(edit @live_temporaries, []) { @act(:forget(temporary)) }
+  @line = line
 }
