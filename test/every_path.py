@@ -2,7 +2,7 @@
 """Steers made-up routines down their paths in Python, and checks that the report is exactly right.
 
 It has to list just the exits that are reached, print a basis of all that's true at each, and accept an
-equation just where it's true.
+equation just where it's true. A drift's path has to reach its exit, with the amounts that it shows.
 
 Usage: every_path.py [SEED [FILES]]
 """
@@ -13,7 +13,9 @@ import re
 import sys
 from collections import Counter, defaultdict
 from fractions import Fraction
+from functools import partial
 
+from drifts import check_drift
 from free_routines import script
 from reports import report_on
 from steering import Run, explore
@@ -131,13 +133,21 @@ def check_basis(printed, states, changes_n):
     checked["printed equations"] += len(printed)
 
 
-def check_exit(function, reported, states, expected):
+def gap_in(equation, state):
+    values = {**state, "1": 1}
+    terms = [(times, values.get(term)) for term, times in zip(TERMS, equation) if times]
+    return None if any(value is None for _, value in terms) else sum(times * value for times, value in terms)
+
+
+def check_exit(function, source, title, reported, states, expected):
     changes_n = any("STORE" in each.opname and "n" in each.argval for each in dis.get_instructions(function))
     check_basis(reported.printed, states, changes_n)
     assert reported.accepted == [text for text in expected if states.satisfies(expected[text])]
     assert list(reported.refused) == [text for text in expected if text not in reported.accepted]
     checked["accepted equations"] += len(reported.accepted)
-    checked["refused equations"] += len(reported.refused)
+    for text, drift in reported.refused.items():
+        check_drift(function, source.splitlines(), title, drift, partial(gap_in, expected[text]), rng)
+    checked["drifts"] += len(reported.refused)
 
 
 def check_file():
@@ -153,7 +163,7 @@ def check_file():
         assert set(report[name]) == set(reached), f"{name} has the exits {list(reached)}, in\n{source}"
         for title, states in reached.items():
             try:
-                check_exit(world[name], report[name][title], states, expected)
+                check_exit(world[name], source, title, report[name][title], states, expected)
             except AssertionError as error:
                 error.add_note(f"That's at the {title} of {name}, in\n{source}")
                 raise
