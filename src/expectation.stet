@@ -1,25 +1,84 @@
 // An equation that the user expects to hold.
-import ./form { Variable }
-import ./linear { Linear }
-import ./syntax { Expression, Python, Unreadable }
+part proofs/expectation
+
+import ./form { State, Term, Variable, unit }
+import ./linear { Linear, Ratio, apply_to_equals, equals_passes_on, is_given }
+import ./syntax { Expression, Operation, Operator, Python, Sides, Unreadable }
 import ./variables { Variables }
 
 // The gap is the left side minus the right. Its variable i + 1 stands for `names[i]`.
-pub type Expectation { pub readonly text: Text, pub readonly names: List<Text>, gap: Linear }
+pub type Expectation {
+  pub readonly text: Text,
+  pub readonly names: List<Text>,
+  pub readonly sides: ProofOnly<Sides>,
+  gap: Linear,
+}
+  claim is_gap_of(@gap, @sides, @names)
+
+// What an expression comes to in a state of a routine. It's 0/0 unless it's arithmetic on numbers
+// and the routine's counters.
+pub spec fn value_of(expression: Expression, variables: Variables, state: State) -> Ratio {
+  match expression {
+    :number(number) => Ratio { above: number.numerator.value(), below: number.denominator.value() }
+    :variable(name) if variables.find_counter(name) is some(counter) => Ratio {
+      above: state.of(counter),
+      below: state.of(unit),
+    }
+    :arithmetic(first, rest) =>
+      value_after(value_of(first, variables, state), rest, rest.size, variables, state)
+    else => Ratio { above: 0, below: 0 }
+  }
+}
+
+// Applies the first `count` operations, from left to right.
+spec fn value_after(
+  start: Ratio,
+  operations: [Operation],
+  count: Int,
+  variables: Variables,
+  state: State,
+) -> Ratio {
+  if count <= 0 or count > operations.size { return start }
+  last = operations[count - 1]
+  value_after(start, operations, count - 1, variables, state)
+    .apply(last.operator, value_of(last.operand, variables, state))
+}
+
+pub spec fn difference(sides: Sides, variables: Variables, state: State) -> Ratio {
+  value_of(sides.left, variables, state).apply(:subtract, value_of(sides.right, variables, state))
+}
 
 pub fn Expectation.parse(text: Str) -> Expectation {
+  claim if succeeds {
+    any Python.parse_equation(asked) returned parsed { asked == text and result.sides == parsed }
+  }
+
   sides = Python.parse_equation(text)
   var names = List<Text>()
-  left = linear_of(sides.left, edit names) else fail not_linear()
-  right = linear_of(sides.right, edit names) else fail not_linear()
-  Expectation { text: text.words().list().join(" "), names, gap: left.minus(right) }
+  gap = gap_of(sides, edit names) else fail not_linear()
+  Expectation { text: text.words().list().join(" "), names, sides: proof_only(sides), gap }
 }
 
 fn not_linear() -> Unreadable {
   Unreadable { line: none, message: "it has to be linear, in plain names and numbers" }
 }
 
+fn gap_of(sides: Sides, edit names: List<Text>) -> Linear? {
+  claim if result is some(gap) { is_gap_of(gap, sides, names) }
+
+  left = try linear_of(sides.left, edit names)
+  spec earlier = names
+  right = try linear_of(sides.right, edit names)
+  gap = try left.apply(:subtract, right)
+  proof fewer_names_line_up(earlier, names)
+  proof sides_subtract(gap, left, right, sides, names)
+  gap
+}
+
 fn linear_of(expression: Expression, edit names: List<Text>) -> Linear? {
+  claim (old names).is_prefix_of(names)
+  claim if result is some(linear) { stands_for(linear, expression, names) }
+
   match expression {
     :number(number) => Linear.fraction(number.numerator, number.denominator)
     :variable(name) => {
@@ -28,8 +87,15 @@ fn linear_of(expression: Expression, edit names: List<Text>) -> Linear? {
     }
     :arithmetic(first, rest) => {
       var total = try linear_of(first, edit names)
-      for each in rest {
-        total = try total.apply(each.operator, try linear_of(each.operand, edit names))
+      for at, each in rest {
+        invariant (old names).is_prefix_of(names)
+        invariant stands_for_part(total, first, rest, at, names)
+
+        spec earlier = (total, names)
+        operand = try linear_of(each.operand, edit names)
+        total = try total.apply(each.operator, operand)
+        proof fewer_names_line_up(earlier.1, names)
+        proof one_more_operation(total, earlier.0, operand, first, rest, at, names)
       }
 
       total
@@ -45,10 +111,28 @@ pub fn Expectation.missing_from(self, variables: Variables) -> List<Text> {
 
 // The left side minus the right, in a routine's variables, or none if the routine lacks a counter.
 pub fn Expectation.gap_in(self, variables: Variables) -> Linear? {
+  claim (result is not none) == every name in @names { variables.find_counter(name) is not none }
+  claim every state: State {
+    if result is some(gap) and state.of(unit) != 0 {
+      gap.value_in(state).equals(difference(@sides, variables, state))
+    }
+  }
+
   var counters = Map<Variable, Linear>()
   for i, name in @names {
+    invariant are_counters(counters, @names[..i], variables)
+
     counters[i + 1] = Linear.of(try variables.find_counter(name))
   }
 
-  @gap.given(counters)
+  gap = @gap.given(counters)
+  prove every state: State {
+    if state.of(unit) != 0 {
+      gap.value_in(state).equals(difference(@sides, variables, state))
+    }
+  } by {
+    renaming_keeps_value(gap, self, counters, variables, state)
+  }
+
+  gap
 }

@@ -10,6 +10,9 @@ pub type Variables {
   kept: Set<Variable> = Set(),
   pub objects: Set<Variable> = Set(),
 }
+  claim every text, position in @positions {
+    @names.get(position) is some(name) and name.text == text
+  }
 
 pub fn Variables.new(names: [Name]) -> Variables {
   var positions = Map<Text, Size>()
@@ -42,7 +45,14 @@ pub fn Variables.on_entry(self, input: Variable) -> Variable {
 
 // Finds a counter by how an equation writes it, which is `x` or, for an input, `old(x)`.
 pub fn Variables.find_counter(self, label: Str) -> Variable? {
-  old_name = label.strip_prefix("old(")?.trim_suffix(")")
+  // It's the variable that the report writes that way. An input that never changes has both labels.
+  claim if result is some(counter) {
+    0 < counter < @first_temporary()
+      and (label == @label(counter)
+        or (label == "old({@label(counter)})" and not @kept.has(counter)))
+  }
+
+  old_name = label.strip_prefix("old(")?.strip_suffix(")")
   variable = try @find(old_name else label)
   if @objects.has(variable) { return none }
   if old_name is none { return variable }
@@ -54,6 +64,5 @@ pub fn Variables.first_temporary(self) -> Variable { 1 + 2 * @names.size }
 pub fn Variables.label(self, variable: Variable) -> Text {
   require 0 < variable < @first_temporary()
 
-  name = @names[(variable - 1) % @names.size].text
-  if variable <= @names.size { "old({name})" } else { name }
+  if @name_of(variable) is some(name) { name.text } else { "old({@names[variable - 1].text})" }
 }
