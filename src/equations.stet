@@ -1,10 +1,10 @@
 // A system of linear equations that all hold together, and what follows from it.
-part proofs/equations
+part proofs/combinations, proofs/equations
 
 import big { Integer }
 import ./form {
-  Form, State, Term, Variable, combine, last_is_highest, total, unit, weight, weight_is_coefficient,
-  whole,
+  Form, State, Term, Variable, adjusted, adjusted_total, combine, multiplied_total, last_is_highest,
+  total, unit, weight, weight_is_coefficient, whole,
 }
 
 // Each row is a form that comes to zero. They're in echelon form, so each gives its pivot in terms
@@ -79,35 +79,91 @@ pub fn Equations.implies(self, form: Form) -> Bool {
 }
 
 // An equation, and how far it is from holding. The two are always scaled and added together.
-data Trial { row: Form, error: Form }
+pub data Trial { row: Form, error: Form }
 
-// Returns all the combinations of `candidates` that have no error. The candidates have to be in
-// echelon form, and `error_of` has to be linear. If no candidate mentions another's pivot, no row
-// of the result does, so the same equations are always written the same way.
-pub fn combinations_without_error(
-  candidates: [Form],
-  error_of: fn(Form) -> Remainder,
-) -> Equations {
+// The row is as far from zero in one state as the error is in another.
+pub spec fn Trial.is_explained(self, state: State, cause: State) -> Bool {
+  @row.at(state) == @error.at(cause)
+}
+
+// Multiplying a state by `scale` stands in for dividing the cause.
+pub spec data Cause { state: State, scale: Int }
+
+pub spec fn Cause.explains(self, trials: [Trial], state: State) -> Bool {
+  @scale != 0 and every trial in trials { trial.is_explained(state.times(@scale), @state) }
+}
+
+pub spec fn errors_explain(trials: [Trial], state: State) -> Bool {
+  any cause: Cause { cause.explains(trials, state) }
+}
+
+// Returns all the combinations of the candidates' rows that have no error. The rows have to be in
+// echelon form. If none mentions another's pivot, no row of the result does, so the same equations
+// are always written the same way.
+pub fn combinations_without_error(take candidates: List<Trial>) -> Equations {
+  // None is missed: where the result holds, the errors explain all that the candidates come to.
+  claim every state: State {
+    if result.hold_in(state) { errors_explain(old candidates, state) }
+  }
+
   var rows = List<Form>(), failed = Map<Variable, Trial>()
-  for candidate in candidates {
-    error = error_of(candidate)
-    var trial = Trial { row: candidate.times(error.scale), error: error.form }
-    while not trial.error.is_zero() and failed.get(trial.error.pivot()) is some(earlier) {
-      trial = trial.cancel_pivot(earlier)
-    }
+  for at, candidate in take candidates {
+    invariant is_by_pivot(failed)
+      and every done in (old candidates)[..at] { is_covered(done, rows, failed) }
 
+    spec earlier = (rows, failed, candidate)
+    trial = candidate.reduced(failed)
+    spec added = trial
     if trial.error.is_zero() {
       rows.push(trial.row.in_lowest_terms())
     } else {
       failed[trial.error.pivot()] = trial
     }
+
+    prove covers_more(rows, failed, earlier.0, earlier.1, added)
+    prove is_covered(earlier.2, rows, failed)
+  }
+
+  prove every state: State {
+    if every row in rows { row.at(state) == 0 } { errors_explain(old candidates, state) }
+  } by {
+    failures_have_a_cause(old candidates, rows, failed, state)
   }
 
   Equations { rows }
 }
 
+// Cancels as much of the error as the failed trials can.
+fn Trial.reduced(take self, failed: Map<Variable, Trial>) -> Trial {
+  proved require is_by_pivot(failed)
+  claim result.error.is_zero() or not failed.has(result.error.pivot())
+  claim stands_in(result, old self, failed)
+
+  var trial = self
+  while not trial.error.is_zero() and failed.get(trial.error.pivot()) is some(earlier) {
+    invariant stands_in(trial, old self, failed)
+
+    trial = trial.cancel_pivot(earlier)
+  }
+
+  trial
+}
+
 fn Trial.cancel_pivot(self, other: Trial) -> Trial {
+  proved require not @error.is_zero()
+    and not other.error.is_zero()
+    and @error.pivot() == other.error.pivot()
+  claim every state: State {
+    every cause: State {
+      if result.is_explained(state, cause) and other.is_explained(state, cause) {
+        @is_explained(state, cause)
+      }
+    }
+  }
+
+  proof weight_is_coefficient(other.error.terms, other.error.pivot())
   own_times = other.error.coefficient(@error.pivot())
+  prove own_times.value() != 0
   other_times = @error.coefficient(@error.pivot()).neg()
   row = combine(own_times, @row, other_times, other.row)
   error = combine(own_times, @error, other_times, other.error)

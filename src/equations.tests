@@ -2,11 +2,10 @@ import ./samples { Small, form_of }
 
 // Every equation among three variables that all of these points satisfy.
 fn through(points: [[Small; 3]]) -> Equations {
-  combinations_without_error([0, 1, 2, 3].map(variable => Form.of(variable)), candidate => {
-    errors =
-      points.map(point => if candidate.pivot() == unit { 1 } else { point[candidate.pivot() - 1] })
-    Remainder { form: form_of(errors), scale: whole(1) }
-  })
+  combinations_without_error([0, 1, 2, 3].map(variable => {
+    errors = points.map(point => if variable == unit { 1 } else { point[variable - 1] })
+    Trial { row: Form.of(variable), error: form_of(errors) }
+  }))
 }
 
 test "two points leave the equations of a line" {

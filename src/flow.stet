@@ -1,5 +1,10 @@
 // A routine as a graph. Its nodes are points between statements, and each edge does one thing.
-import ./form { Form, State, Variable, change_one, combine, unit, weight, whole }
+part proofs/flow
+
+import ./form {
+  Form, State, Variable, adjusted, adjusted_total, multiplied_total, change_one, combine, unit,
+  weight, whole,
+}
 import ./linear { Linear }
 import ./syntax { Question }
 
@@ -35,7 +40,8 @@ pub data Edge {
 }
 
 // A path starts at `entry` with any values, and may follow any edge from the node that it's at.
-pub data Flow { node_count: Size, edges: List<Edge> } where every edge in edges { edge.to != entry }
+pub data Flow { node_count: Size, edges: List<Edge> }
+  where every edge in edges { edge.to != entry and edge.action.target() != unit }
 
 // What an action means.
 pub spec fn Action.allows(self, before: State, after: State) -> Bool {
@@ -70,6 +76,17 @@ pub spec fn Flow.has_run(self, run: Run) -> Bool {
     and move.edge.action.allows(earlier.state(), move.after)
 }
 
+// The run ends at the node, and its values are real fractions: their denominator isn't zero.
+pub spec fn Flow.leads_to(self, node: Node, run: Run) -> Bool {
+  @has_run(run) and run.node() == node and run.state().of(unit) != 0
+}
+
+pub spec fn Flow.always_balances(self, node: Node, form: Form) -> Bool {
+  every run: Run {
+    if @leads_to(node, run) { form.at(run.state()) == 0 }
+  }
+}
+
 // Stands for the value that `forget` gives. No routine has so many variables as to reach it.
 pub const anything: Variable = 1 << 56
 
@@ -98,28 +115,13 @@ pub fn Action.needs(self, form: Form) -> Form {
     if self is :assign(variable, value) { substitution_looks_ahead(form, variable, value, result) }
   }
 
+  claim every state: State { result.at(state) == form.at(@outcome(state)) } by {
+    outcome_total(self, form, state)
+  }
+
   match self {
     :skip => form
     :assign(variable, value) => substitute(form, variable, value)
     :forget(variable) => substitute(form, variable, Linear.of(anything))
-  }
-}
-
-proof fn substitution_looks_ahead(form: Form, variable: Variable, value: Linear, needed: Form) {
-  require every state: State {
-    needed.at(state)
-      == value.denominator.value() * form.at(state) + weight(form.terms, variable) * (
-        value.numerator.at(state) - value.denominator.value() * state.of(variable)
-      )
-  }
-
-  claim every before: State {
-    every after: State {
-      if Action.assign(variable, value).allows(before, after) and needed.at(before) == 0 {
-        form.at(after) == 0
-      }
-    }
-  } by {
-    change_one(form.terms, before, after, variable)
   }
 }

@@ -63,6 +63,8 @@ pub fn Form.coefficient(self, variable: Variable) -> Integer {
 
 // The variables that it mentions, apart from the unit.
 pub fn Form.variables(self) -> List<Variable> {
+  claim every term in @terms { term.variable == unit or result.has(term.variable) }
+
   @terms.map(term => term.variable).filter(variable => variable != unit)
 }
 
@@ -143,6 +145,7 @@ pub fn exact_quotient(number: Integer, factor: Integer) -> Integer {
 }
 
 pub fn Form.divided_by(self, factor: Integer) -> Form {
+  claim @is_zero() or factor.value() != 0
   claim every state: State { result.at(state) * factor.value() == @at(state) } by {
     scaled_total(result.terms, @terms, factor.value(), state)
   }
@@ -153,6 +156,8 @@ pub fn Form.divided_by(self, factor: Integer) -> Form {
 
 // The same equation with the smallest coefficients, of which the last is positive.
 pub fn Form.in_lowest_terms(self) -> Form {
+  claim every state: State { (result.at(state) == 0) == (@at(state) == 0) }
+
   last = @terms.last() else return self
   @divided_by(@common_factor().mul_int(last.coefficient.sign()))
 }

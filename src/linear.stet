@@ -53,8 +53,9 @@ pub fn Linear.new(numerator: Form, denominator: Integer) -> Linear {
 
 pub fn Linear.of(variable: Variable) -> Linear {
   claim every state: State { result.comes_to(state, state.of(variable), 1) }
+  claim result.denominator.value() == 1
 
-  Linear(Form.of(variable), whole(1))
+  Linear { numerator: Form.of(variable), denominator: whole(1) }
 }
 
 pub fn Linear.fraction(numerator: Integer, denominator: Integer) -> Linear {

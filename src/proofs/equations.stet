@@ -7,7 +7,7 @@ spec fn is_echelon(rows: [Form]) -> Bool {
     and every i in 1..rows.size { rows[i - 1].pivot() < rows[i].pivot() }
 }
 
-spec fn has_no_pivot(terms: [Term], rows: [Form]) -> Bool {
+pub spec fn has_no_pivot(terms: [Term], rows: [Form]) -> Bool {
   every row in rows {
     every term in terms { not row.terms.is_empty() and term.variable != row.pivot() }
   }
@@ -20,30 +20,6 @@ proof fn pivots_ascend(rows: [Form]) {
   }
 
   if rows.size > 0 { pivots_ascend(rows[..rows.size - 1]) }
-}
-
-// Multiplies every value by `scale`, and then takes `amount` from one of them.
-spec fn adjusted(state: State, scale: Int, variable: Variable, amount: Int) -> State {
-  opaque
-
-  claim every each: Variable {
-    result.of(each) == scale * state.of(each) - if each == variable { amount } else { 0 }
-  }
-
-  size = max(state.values.size, variable + 1)
-  State {
-    values: range_list(0, size)
-      .map(each => scale * state.of(each) - if each == variable { amount } else { 0 }),
-  }
-}
-
-proof fn adjusted_total(terms: [Term], state: State, scale: Int, variable: Variable, amount: Int) {
-  claim total(terms, adjusted(state, scale, variable, amount))
-    == scale * total(terms, state) - weight(terms, variable) * amount
-
-  if terms.size > 0 {
-    adjusted_total(terms[..terms.size - 1], state, scale, variable, amount)
-  }
 }
 
 spec fn solved_for(row: Form, state: State) -> State {
@@ -117,4 +93,47 @@ proof fn remainder_decides(known: Equations, form: Form, remainder: Remainder) {
   claim remainder.form.terms.is_empty() == known.entails(form)
 
   if not remainder.form.terms.is_empty() { counterexample_breaks(known.rows, remainder.form) }
+}
+
+// Solves each row in turn for its pivot. That only scales a form which mentions no pivot.
+pub spec fn solution(rows: [Form], start: State) -> Cause {
+  require is_echelon(rows)
+
+  row = rows.last() else return Cause { state: start, scale: 1 }
+  earlier = solution(rows[..rows.size - 1], start)
+  Cause {
+    state: solved_for(row, earlier.state),
+    scale: weight(row.terms, row.pivot()) * earlier.scale,
+  }
+}
+
+pub proof fn solution_satisfies(rows: [Form], start: State) {
+  require is_echelon(rows)
+  claim solution(rows, start).scale != 0
+  claim every row in rows { row.at(solution(rows, start).state) == 0 }
+
+  if rows.last() is some(row) {
+    earlier = rows[..rows.size - 1]
+    state = solution(earlier, start).state
+    solution_satisfies(earlier, start)
+    pivots_ascend(rows)
+    weight_is_coefficient(row.terms, row.pivot())
+    adjusted_total(row.terms, state, weight(row.terms, row.pivot()), row.pivot(), row.at(state))
+    prove every each in earlier { each.at(solved_for(row, state)) == 0 } by {
+      last_is_highest(each.terms)
+      solving_spares(each, row, state)
+    }
+  }
+}
+
+pub proof fn solution_scales(rows: [Form], start: State, form: Form) {
+  require is_echelon(rows), has_no_pivot(form.terms, rows)
+  claim form.at(solution(rows, start).state) == solution(rows, start).scale * form.at(start)
+
+  if rows.last() is some(row) {
+    state = solution(rows[..rows.size - 1], start).state
+    solution_scales(rows[..rows.size - 1], start, form)
+    weight_is_coefficient(form.terms, row.pivot())
+    adjusted_total(form.terms, state, weight(row.terms, row.pivot()), row.pivot(), row.at(state))
+  }
 }

@@ -86,3 +86,67 @@ pub proof fn constant_total(terms: [Term]) {
 
   if terms.size > 0 { constant_total(terms[..terms.size - 1]) }
 }
+
+// Multiplies every value by `scale`, and then takes `amount` from one of them.
+pub spec fn adjusted(state: State, scale: Int, variable: Variable, amount: Int) -> State {
+  opaque
+
+  claim every each: Variable {
+    result.of(each) == scale * state.of(each) - if each == variable { amount } else { 0 }
+  }
+
+  size = max(state.values.size, variable + 1)
+  State {
+    values: range_list(0, size)
+      .map(each => scale * state.of(each) - if each == variable { amount } else { 0 }),
+  }
+}
+
+pub proof fn adjusted_total(
+  terms: [Term],
+  state: State,
+  scale: Int,
+  variable: Variable,
+  amount: Int,
+) {
+  claim total(terms, adjusted(state, scale, variable, amount))
+    == scale * total(terms, state) - weight(terms, variable) * amount
+
+  if terms.size > 0 {
+    adjusted_total(terms[..terms.size - 1], state, scale, variable, amount)
+  }
+}
+
+pub spec fn State.times(self, scale: Int) -> State { adjusted(self, scale, unit, 0) }
+
+pub proof fn multiplied_total(form: Form, state: State, scale: Int) {
+  claim form.at(state.times(scale)) == scale * form.at(state)
+
+  adjusted_total(form.terms, state, scale, unit, 0)
+}
+
+pub spec fn is_mix(state: State, p: Int, a: State, q: Int, b: State) -> Bool {
+  every each: Variable { state.of(each) == p * a.of(each) + q * b.of(each) }
+}
+
+pub spec fn mixed(p: Int, a: State, q: Int, b: State) -> State {
+  opaque
+
+  claim is_mix(result, p, a, q, b)
+
+  size = max(a.values.size, b.values.size)
+  State { values: range_list(0, size).map(each => p * a.of(each) + q * b.of(each)) }
+}
+
+pub proof fn mixed_total(terms: [Term], state: State, p: Int, a: State, q: Int, b: State) {
+  require is_mix(state, p, a, q, b)
+  claim total(terms, state) == p * total(terms, a) + q * total(terms, b)
+
+  if terms.size > 0 { mixed_total(terms[..terms.size - 1], state, p, a, q, b) }
+}
+
+pub proof fn zero_total(terms: [Term], state: State) {
+  claim if every term in terms { state.of(term.variable) == 0 } { total(terms, state) == 0 }
+
+  if terms.size > 0 { zero_total(terms[..terms.size - 1], state) }
+}
