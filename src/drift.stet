@@ -1,12 +1,26 @@
 // Finds a path on which an equation fails, and follows the gap between its sides along that path.
-import ./flow { Edge, Flow, Node, anything, entry }
-import ./form { Form, Variable, combine, unit }
+part proofs/drift
+
+import ./equations { counterexample, counterexample_breaks }
+import ./flow { Action, Edge, Flow, Node, Run, anything, edge_can_be_taken, entry, run_goes_on }
+import ./form {
+  Form, State, Variable, adjusted, adjusted_total, change_one, combine, unit, weight_is_coefficient,
+}
 import ./linear { Linear }
 
 // If `form` isn't zero at `node`, the gap isn't zero at the end of the path that leads on from
 // there.
 data Lead { node: Node, form: Form, onward: Onward? }
 data Onward { edge: Size, lead: Size }
+
+// The path goes from the entry to `end`, and some values along it leave a gap there.
+pub spec fn is_drift(flow: Flow, end: Node, gap: Form, path: [Edge]) -> Bool {
+  any run: Run { shows_drift(flow, end, gap, path, run) }
+}
+
+spec fn shows_drift(flow: Flow, end: Node, gap: Form, path: [Edge], run: Run) -> Bool {
+  flow.leads_to(end, run) and run.path() == path and gap.at(run.state()) != 0
+}
 
 // Returns a shortest path from the entry to `end` on which `gap` may not come to zero, if there is
 // one.
@@ -15,35 +29,106 @@ data Onward { edge: Size, lead: Size }
 // of forms also breaks one of them. So a node has at most one for each variable, and the search
 // ends.
 pub fn find_drift(flow: Flow, end: Node, gap: Form) -> List<Edge>? {
-  var incoming = List.filled(flow.node_count, List<Size>())
-  for index, edge in flow.edges { incoming[edge.to].push(index) }
+  claim if result is some(path) { is_drift(flow, end, gap, path) }
+  claim if result is none { flow.always_balances(end, gap) }
 
+  incoming = incoming_edges(flow)
   var spans = List.filled(flow.node_count, Span {})
   if not spans[end].extend(gap) { return none }
 
   var leads: List<Lead> = [Lead { node: end, form: gap, onward: none }], next = 0
   while next < leads.size {
-    if leads[next].node == entry { return path_from(leads, next, flow) }
-    for index in incoming[leads[next].node] {
-      edge = flow.edges[index]
-      var form = edge.action.needs(leads[next].form)
+    invariant 0 <= next <= leads.size
+      and are_linked(leads, flow, end, gap)
+      and are_spanned(leads, spans)
+    invariant are_followed(leads, next, flow)
 
-      // An unknown value can break it whatever came before, just as 1 = 0 is always broken.
-      if form.mentions(anything) { form = Form.of(unit) }
+    if leads[next].node == entry { return path_from(leads, next, flow) }
+    spec lead = leads[next]
+    for at, index in incoming[leads[next].node] {
+      invariant next < leads.size and leads[next] == lead
+      invariant are_linked(leads, flow, end, gap) and are_spanned(leads, spans)
+      invariant are_followed(leads, next, flow)
+      invariant every done in incoming[lead.node][..at] {
+        is_followed(leads, flow.edges[done], lead.form)
+      }
+
+      edge = flow.edges[index]
+      form = lead_before(edge.action, leads[next].form)
+      spec earlier = leads
+      spec needed = form
       if spans[edge.from].extend(form) {
         leads.push(Lead { node: edge.from, form, onward: Onward { edge: index, lead: next } })
       }
+
+      proof more_leads_say_more(earlier, leads, next, flow)
+      prove every state: State {
+        if are_zero_at(leads, edge.from, state) { needed.at(state) == 0 }
+      }
+
+      prove is_followed(leads, edge, lead.form)
+    }
+
+    prove every edge in flow.edges {
+      if edge.to == lead.node { is_followed(leads, edge, lead.form) }
     }
 
     next += 1
   }
 
+  prove every run: Run {
+    if flow.leads_to(end, run) { gap.at(run.state()) == 0 }
+  } by {
+    leads_stay_zero(leads, flow, run)
+  }
+
   none
 }
 
+// The positions of the edges that lead to each node.
+fn incoming_edges(flow: Flow) -> List<List<Size>> {
+  claim lists_incoming(result, flow.edges, flow.edges.size)
+
+  var incoming = List.filled(flow.node_count, List<Size>())
+  for index, edge in flow.edges {
+    invariant lists_incoming(incoming, flow.edges, index)
+
+    incoming[edge.to].push(index)
+  }
+
+  incoming
+}
+
+fn lead_before(action: Action, form: Form) -> Form {
+  claim can_break(result, action, form) and guards(result, action, form)
+
+  // An unknown value can break it whatever came before, just as 1 = 0 is always broken.
+  if action is :forget(variable) and form.mentions(variable) { return Form.of(unit) }
+  needed = action.needs(form)
+  proof needed_guards(needed, action, form)
+  needed
+}
+
 fn path_from(leads: [Lead], start: Size, flow: Flow) -> List<Edge> {
+  proved require start < leads.size and leads[start].node == entry
+  proved require are_linked(leads, flow, leads[0].node, leads[0].form)
+  claim is_drift(flow, leads[0].node, leads[0].form, result)
+
   var path = List<Edge>(), at = start
+  spec var run = Run { start: counterexample([], leads[start].form), moves: [] }
+  proof counterexample_breaks([], leads[start].form)
   while leads[at].onward is some(onward) {
+    invariant at < leads.size and shows_drift(flow, leads[at].node, leads[at].form, path, run)
+
+    proof drift_goes_on(
+      flow,
+      run,
+      flow.edges[onward.edge],
+      leads[at].form,
+      leads[onward.lead].form,
+      path,
+    )
+    spec run = run_breaking(run, flow.edges[onward.edge], leads[onward.lead].form)
     path.push(flow.edges[onward.edge])
     at = onward.lead
   }
@@ -53,16 +138,30 @@ fn path_from(leads: [Lead], start: Size, flow: Flow) -> List<Edge> {
 
 // All the combinations of some forms, which are kept by their pivots.
 type Span { forms: Map<Variable, Form> = Map() }
+  claim every pivot, form in @forms { not form.is_zero() and form.pivot() == pivot }
 
 // Returns false if the form was in the span already.
 fn Span.extend(edit self, take form: Form) -> Bool {
+  claim if result { not (old form).is_zero() }
+  claim every state: State {
+    if (old self).is_zero_in(state) {
+      @is_zero_in(state) == ((old form).at(state) == 0) and (result or @is_zero_in(state))
+    }
+  }
+
   while not form.is_zero() {
+    invariant form.is_zero() or not (old form).is_zero()
+    invariant every state: State {
+      if @is_zero_in(state) { (form.at(state) == 0) == ((old form).at(state) == 0) }
+    }
+
     pivot = form.pivot()
     known = @forms.get(pivot) else {
       @forms[pivot] = form
       return true
     }
 
+    proof weight_is_coefficient(known.terms, pivot)
     form = combine(known.coefficient(pivot), form, form.coefficient(pivot).neg(), known)
       .in_lowest_terms()
   }

@@ -65,6 +65,8 @@ pub spec fn Run.state(self) -> State {
   if @moves.last() is some(move) { move.after } else { @start }
 }
 
+pub spec fn Run.path(self) -> [Edge] { @moves.map(move => move.edge) }
+
 pub spec fn Flow.has_run(self, run: Run) -> Bool {
   decreases run.moves.size
 

@@ -49,7 +49,7 @@ spec fn breaks(state: State, rows: [Form], form: Form) -> Bool {
   state.of(unit) != 0 and form.at(state) != 0 and every row in rows { row.at(state) == 0 }
 }
 
-spec fn counterexample(rows: [Form], form: Form) -> State {
+pub spec fn counterexample(rows: [Form], form: Form) -> State {
   require is_echelon(rows), not form.terms.is_empty()
 
   if rows.last() is some(row) {
@@ -60,7 +60,7 @@ spec fn counterexample(rows: [Form], form: Form) -> State {
   if form.at(zeros) != 0 { zeros } else { adjusted(zeros, 1, form.pivot(), -1) }
 }
 
-proof fn counterexample_breaks(rows: [Form], form: Form) {
+pub proof fn counterexample_breaks(rows: [Form], form: Form) {
   require is_echelon(rows), not form.terms.is_empty(), has_no_pivot(form.terms, rows)
   claim breaks(counterexample(rows, form), rows, form)
 

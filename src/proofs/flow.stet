@@ -65,6 +65,7 @@ pub proof fn run_goes_on(flow: Flow, run: Run, edge: Edge, after: State) {
     edge.action.allows(run.state(), after)
   claim flow.has_run(run.then(edge, after))
   claim run.then(edge, after).node() == edge.to and run.then(edge, after).state() == after
+  claim run.then(edge, after).path() == run.path() + [edge]
 
   prove run.then(edge, after).moves[..run.moves.size] == run.moves
 }
@@ -88,7 +89,7 @@ proof fn action_scales(action: Action, before: State, after: State, scale: Int) 
 proof fn run_scales(flow: Flow, run: Run, scale: Int) {
   require flow.has_run(run)
   decreases run.moves.size
-  claim flow.has_run(run.times(scale))
+  claim flow.has_run(run.times(scale)) and run.times(scale).path() == run.path()
   claim run.times(scale).node() == run.node()
     and run.times(scale).state() == run.state().times(scale)
 
@@ -114,7 +115,7 @@ proof fn outcome_is_allowed(action: Action, state: State) {
 // A run can take any edge from where it is.
 pub proof fn edge_can_be_taken(flow: Flow, run: Run, edge: Edge) {
   require flow.leads_to(edge.from, run), flow.edges.has(edge)
-  claim flow.leads_to(edge.to, run.along(edge))
+  claim flow.leads_to(edge.to, run.along(edge)) and run.along(edge).path() == run.path() + [edge]
   claim run.along(edge).state() == edge.action.outcome(run.state())
 
   run_scales(flow, run, edge.action.scale())
