@@ -6,7 +6,7 @@ import ./flow { Action, Edge, Flow, Node, Run, anything, edge_can_be_taken, entr
 import ./form {
   Form, State, Variable, adjusted, adjusted_total, change_one, combine, unit, weight_is_coefficient,
 }
-import ./linear { Linear }
+import ./linear { Linear, cancel, is_given }
 
 // If `form` isn't zero at `node`, the gap isn't zero at the end of the path that leads on from
 // there.
@@ -175,21 +175,68 @@ pub fn unknown_at(position: Size) -> Variable { anything - 1 - position }
 
 pub fn position_of_unknown(variable: Variable) -> Int { anything - 1 - variable }
 
+// These are the values before, between and after the path's edges. The first state also has each
+// unknown value that's to come, under `unknown_at`, which is beyond any routine's own variables.
+spec data History { states: List<State> }
+
+spec fn History.follows(self, path: [Edge]) -> Bool {
+  @states.size == path.size + 1 and every position, edge in path {
+    edge.action.allows(@states[position], @states[position + 1])
+      and if edge.action is :forget(variable) {
+        @states[position + 1].of(variable) == @states[0].of(anything - 1 - position)
+      } else {
+        true
+      }
+  }
+}
+
+// The amount, in terms of the first state, is what the gap comes to before the edge at this
+// position.
+spec fn is_amount_before(amount: Linear, gap: Linear, path: [Edge], position: Int) -> Bool {
+  0 <= position <= path.size and every history: History {
+    if history.follows(path) {
+      amount.comes_to(
+        history.states[0],
+        gap.numerator.at(history.states[position]),
+        gap.denominator.value(),
+      )
+    }
+  }
+}
+
 // Returns the gap after each edge of the path. In those, a routine's variable stands for what it
 // held on entry, and `unknown_at` gives the others.
 pub fn gaps_along(path: [Edge], gap: Linear) -> List<Linear> {
-  var values = Map<Variable, Linear>(), gaps = List<Linear>()
-  for position, edge in path {
-    match edge.action {
-      :skip => {}
-      :assign(variable, value) => values[variable] = value.given(values)
-      :forget(variable) => values[variable] = Linear.of(unknown_at(position))
-    }
+  claim result.size == path.size
+  claim every position, amount in result { is_amount_before(amount, gap, path, position + 1) }
 
+  var values = Map<Variable, Linear>(), gaps = List<Linear>()
+  for position in 0..path.size {
+    invariant gaps.size == position and are_values_before(values, path, position)
+    invariant every at, amount in gaps { is_amount_before(amount, gap, path, at + 1) }
+
+    take_edge(edit values, path, position)
     gaps.push(gap.given(values))
+    prove is_amount_before(gaps[position], gap, path, position + 1)
   }
 
   gaps
+}
+
+fn take_edge(edit values: Map<Variable, Linear>, path: [Edge], position: Size) {
+  proved require are_values_before(values, path, position)
+  claim are_values_before(values, path, position + 1)
+
+  match path[position].action {
+    :skip => {}
+    :assign(variable, value) => {
+      assigned = value.given(values)
+      prove is_amount_before(assigned, value, path, position)
+      proof assignment_gives(assigned, variable, value, path, position)
+      values[variable] = assigned
+    }
+    :forget(variable) => values[variable] = Linear.of(unknown_at(position))
+  }
 }
 
 // Says for each edge of the path whether it changes one of the gap's variables, or one that's

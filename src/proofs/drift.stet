@@ -153,3 +153,37 @@ proof fn leads_stay_zero(leads: [Lead], flow: Flow, run: Run) {
     leads_stay_zero(leads, flow, Run { start: run.start, moves: run.moves[..run.moves.size - 1] })
   }
 }
+
+spec fn are_values_before(values: Map<Variable, Linear>, path: [Edge], position: Int) -> Bool {
+  0 <= position <= path.size and every history: History {
+    every variable: Variable {
+      if history.follows(path) {
+        is_given(values, variable, history.states[0], history.states[position])
+      }
+    }
+  }
+}
+
+proof fn assignment_gives(
+  assigned: Linear,
+  variable: Variable,
+  value: Linear,
+  path: [Edge],
+  position: Int,
+) {
+  require 0 <= position < path.size, path[position].action == :assign(variable, value)
+  require is_amount_before(assigned, value, path, position)
+  claim every history: History {
+    if history.follows(path) {
+      assigned.comes_to(history.states[0], history.states[position + 1].of(variable), 1)
+    }
+  } by {
+    after = history.states[position + 1]
+    prove path[position].action.allows(history.states[position], after)
+    cancel(
+      value.denominator.value(),
+      assigned.numerator.at(history.states[0]),
+      after.of(variable) * assigned.denominator.value(),
+    )
+  }
+}

@@ -78,7 +78,7 @@ proof fn whole_sum(sum: Linear, a: Linear, b: Linear, times: Int, state: State, 
   )
 }
 
-proof fn cancel(factor: Int, a: Int, b: Int) {
+pub proof fn cancel(factor: Int, a: Int, b: Int) {
   claim if factor != 0 and a * factor == b * factor { a == b }
 }
 
