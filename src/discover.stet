@@ -3,8 +3,8 @@
 part proofs/completeness, proofs/discover
 
 import ./equations {
-  Cause, Equations, Trial, combinations_without_error, errors_explain, has_no_pivot, solution,
-  solution_satisfies, solution_scales,
+  Cause, Equations, Trial, are_zero, combinations_without_error, errors_explain, has_no_pivot,
+  solution, solution_satisfies, solution_scales,
 }
 import ./flow { Action, Edge, Flow, Node, Run, edge_can_be_taken, entry, run_goes_on }
 import ./form {

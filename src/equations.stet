@@ -13,15 +13,19 @@ pub type Equations { pub readonly rows: List<Form> }
   where every row in rows { not row.terms.is_empty() and row.pivot() != unit },
     every i in 1..rows.size { rows[i - 1].pivot() < rows[i].pivot() }
 
-pub spec fn Equations.hold_in(self, state: State) -> Bool {
-  every row in @rows { row.at(state) == 0 }
+pub spec fn are_zero(rows: [Form], state: State) -> Bool {
+  every row in rows { row.at(state) == 0 }
 }
 
-pub spec fn Equations.entails(self, form: Form) -> Bool {
+pub spec fn Equations.hold_in(self, state: State) -> Bool { are_zero(@rows, state) }
+
+pub spec fn follows_from(rows: [Form], form: Form) -> Bool {
   every state: State {
-    if state.of(unit) != 0 and @hold_in(state) { form.at(state) == 0 }
+    if state.of(unit) != 0 and are_zero(rows, state) { form.at(state) == 0 }
   }
 }
+
+pub spec fn Equations.entails(self, form: Form) -> Bool { follows_from(@rows, form) }
 
 pub fn Equations.empty() -> Equations { Equations { rows: [] } }
 
@@ -76,6 +80,22 @@ pub fn Equations.implies(self, form: Form) -> Bool {
   }
 
   @remainder(form).form.is_zero()
+}
+
+// The rows that are only about variables below the limit. They say all that's known of those.
+pub fn Equations.rows_below(self, limit: Variable) -> List<Form> {
+  claim every row in result { @rows.has(row) and row.is_below(limit) }
+  claim every form: Form {
+    if form.is_below(limit) { follows_from(result, form) == @entails(form) }
+  } by {
+    low_rows_decide(@rows, result, limit, form)
+  }
+
+  prove every row in @rows { row.is_below(limit) == (row.pivot() < limit) } by {
+    last_is_highest(row.terms)
+  }
+
+  @rows.filter(row => row.pivot() < limit)
 }
 
 // An equation, and how far it is from holding. The two are always scaled and added together.

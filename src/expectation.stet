@@ -1,8 +1,10 @@
 // An equation that the user expects to hold.
 part proofs/expectation
 
-import ./form { State, Term, Variable, unit }
-import ./linear { Linear, Ratio, apply_to_equals, equals_passes_on, is_given }
+import ./form { State, Term, Variable, adjusted, adjusted_total, unit, weight_is_coefficient }
+import ./linear {
+  Linear, Ratio, apply_to_equals, cancel, equals_passes_on, is_given, zero_difference,
+}
 import ./syntax { Expression, Operation, Operator, Python, Sides, Unreadable }
 import ./variables { Variables }
 
@@ -46,6 +48,10 @@ spec fn value_after(
 
 pub spec fn difference(sides: Sides, variables: Variables, state: State) -> Ratio {
   value_of(sides.left, variables, state).apply(:subtract, value_of(sides.right, variables, state))
+}
+
+pub spec fn Expectation.is_true_in(self, variables: Variables, state: State) -> Bool {
+  value_of(@sides.left, variables, state).equals(value_of(@sides.right, variables, state))
 }
 
 pub fn Expectation.parse(text: Str) -> Expectation {
@@ -112,9 +118,24 @@ pub fn Expectation.missing_from(self, variables: Variables) -> List<Text> {
 // The left side minus the right, in a routine's variables, or none if the routine lacks a counter.
 pub fn Expectation.gap_in(self, variables: Variables) -> Linear? {
   claim (result is not none) == every name in @names { variables.find_counter(name) is not none }
+  claim if result is some(gap) { gap.numerator.is_below(variables.first_temporary()) }
   claim every state: State {
     if result is some(gap) and state.of(unit) != 0 {
       gap.value_in(state).equals(difference(@sides, variables, state))
+    }
+  }
+
+  claim every state: State {
+    if result is some(gap) and state.of(unit) != 0 {
+      (gap.numerator.at(state) == 0) == @is_true_in(variables, state)
+    }
+  } by {
+    if result is some(gap) {
+      zero_difference(
+        gap.value_in(state),
+        value_of(@sides.left, variables, state),
+        value_of(@sides.right, variables, state),
+      )
     }
   }
 
@@ -134,5 +155,6 @@ pub fn Expectation.gap_in(self, variables: Variables) -> Linear? {
     renaming_keeps_value(gap, self, counters, variables, state)
   }
 
+  proof gap_has_no_temporary(gap, @sides, variables)
   gap
 }

@@ -1,24 +1,30 @@
 // What holds at each exit of a routine.
 import ./discover { discover }
-import ./equations { Equations }
-import ./flow { Run }
-import ./form { Form }
+import ./drift { find_drift, is_drift }
+import ./equations { Equations, are_zero, follows_from }
+import ./expectation { Expectation }
+import ./flow { Edge, Flow, Run }
+import ./form { Form, State, unit }
+import ./linear { Linear }
 import ./lower { Exit, Lowered, lower }
 import ./syntax { Routine }
 
 pub data ReachedExit { exit: Exit, equations: Equations }
 
-pub data Findings { lowered: Lowered, exits: List<ReachedExit> }
+// Its equations are true on every path to it, and any other that is follows from them.
+spec fn ReachedExit.is_exact(self, flow: Flow) -> Bool {
+  (every run: Run {
+    if flow.has_run(run) and run.node() == @exit.node { @equations.hold_in(run.state()) }
+  })
+    and every form: Form {
+      if flow.always_balances(@exit.node, form) { @equations.entails(form) }
+    }
+}
+
+pub type Findings { pub readonly lowered: Lowered, pub readonly exits: List<ReachedExit> }
+  claim every reached in @exits { reached.is_exact(@lowered.flow) }
 
 pub fn examine(routine: Routine) -> Findings {
-  claim every reached in result.exits {
-    every run: Run {
-      if result.lowered.flow.has_run(run) and run.node() == reached.exit.node {
-        reached.equations.hold_in(run.state())
-      }
-    }
-  }
-
   // No exit that a path reaches is left out.
   claim every exit in result.lowered.exits {
     every run: Run {
@@ -34,9 +40,75 @@ pub fn examine(routine: Routine) -> Findings {
   Findings { lowered, exits }
 }
 
-// The exit's equations between the routine's own names.
+pub fn Findings.skip_raises(edit self) {
+  claim @exits == (old @exits).filter(each => each.exit.ending is :by_return | :at_end)
+
+  @exits.retain(each => each.exit.ending is not :by_raise)
+}
+
+// The exit's equations between the routine's own names, which are the ones to print.
 pub fn Findings.equations_at(self, reached: ReachedExit) -> List<Form> {
-  reached.equations.rows.filter(row => row.pivot() < @lowered.variables.first_temporary())
+  proved require @exits.has(reached)
+
+  // Each is true on every path, and has nothing in it but the routine's names.
+  claim every row in result {
+    @lowered.flow.always_balances(reached.exit.node, row)
+      and row.is_below(@lowered.variables.first_temporary())
+  }
+
+  // Any equation between those names follows from them just if it's true on every path.
+  claim every form: Form {
+    if form.is_below(@lowered.variables.first_temporary()) {
+      follows_from(result, form) == @lowered.flow.always_balances(reached.exit.node, form)
+    }
+  }
+
+  reached.equations.rows_below(@lowered.variables.first_temporary())
+}
+
+pub type Verdict = lacks_counter | holds | drifts(gap: Linear, path: List<Edge>)
+
+pub fn Findings.judge(self, reached: ReachedExit, expected: Expectation) -> Verdict {
+  proved require @exits.has(reached)
+  claim (result is :lacks_counter)
+    == any name in expected.names { @lowered.variables.find_counter(name) is none }
+
+  // It's accepted just if its sides are equal for all values that satisfy the printed equations.
+  claim if result is not :lacks_counter {
+    (result is :holds) == every state: State {
+      if state.of(unit) != 0 and are_zero(@equations_at(reached), state) {
+        expected.is_true_in(@lowered.variables, state)
+      }
+    }
+  }
+
+  // Nobody is told that an equation holds when some path breaks it.
+  claim every run: Run {
+    if result is :holds and @lowered.flow.leads_to(reached.exit.node, run) {
+      expected.is_true_in(@lowered.variables, run.state())
+    }
+  }
+
+  // A refusal comes with a path to this exit on which the sides can differ.
+  claim if result is :drifts(gap, path) {
+    expected.gap_in(@lowered.variables) == gap
+      and is_drift(@lowered.flow, reached.exit.node, gap.numerator, path)
+  }
+
+  gap = expected.gap_in(@lowered.variables) else return :lacks_counter
+  prove reached.equations.entails(gap.numerator)
+    == @lowered.flow.always_balances(reached.exit.node, gap.numerator)
+  if reached.equations.implies(gap.numerator) { return :holds }
+
+  path = find_drift(@lowered.flow, reached.exit.node, gap.numerator) else no_drift_found()
+  :drifts(gap, path)
+}
+
+// Each caller has to prove that it never gets here.
+fn no_drift_found() -> never {
+  proved require false
+
+  panic("an equation that doesn't follow fails on some path")
 }
 
 pub fn Findings.does_arithmetic(self) -> Bool {

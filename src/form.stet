@@ -31,6 +31,10 @@ pub spec fn total(terms: [Term], state: State) -> Int {
 
 pub spec fn Form.at(self, state: State) -> Int { total(@terms, state) }
 
+pub spec fn Form.is_below(self, limit: Variable) -> Bool {
+  every term in @terms { term.variable < limit }
+}
+
 // How many of a variable there are in some terms.
 pub spec fn weight(terms: [Term], variable: Variable) -> Int {
   terms.sum(term => if term.variable == variable { term.coefficient.value() } else { 0 })

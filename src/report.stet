@@ -1,5 +1,4 @@
 // The text that the command prints.
-import ./drift { find_drift }
 import ./expectation { Expectation }
 import ./explain { explain }
 import ./findings { Findings, ReachedExit, examine }
@@ -49,9 +48,7 @@ fn examine_chosen(script: Script, request: Request) -> List<(Routine, Findings)>
   for routine in script.routines {
     if not names.is_empty() and not names.has(routine.name) { continue }
     var findings = examine(routine)
-    if request.skips_raises {
-      findings.exits.retain(each => each.exit.ending is not :by_raise)
-    }
+    if request.skips_raises { findings.skip_raises() }
 
     // A file's top level is often nothing but imports and definitions.
     if names.is_empty() and routine.is_top_level and not findings.does_arithmetic() { continue }
@@ -100,6 +97,8 @@ fn Writer.section(edit self, routine: Routine, findings: Findings, expectations:
 }
 
 fn Writer.equations(edit self, findings: Findings, reached: ReachedExit) {
+  proved require findings.exits.has(reached)
+
   @line(1, exit_title(reached.exit))
   rows = findings.equations_at(reached)
   if rows.is_empty() { @line(2, "no equations") }
@@ -117,15 +116,19 @@ fn exit_title(exit: Exit) -> Text {
 }
 
 fn Writer.verdict(edit self, findings: Findings, reached: ReachedExit, expectation: Expectation) {
-  gap = expectation.gap_in(findings.lowered.variables) else return
-  @check_count += 1
-  if reached.equations.implies(gap.numerator) { return @line(2, "holds: {expectation.text}") }
+  proved require findings.exits.has(reached)
 
-  @failed_count += 1
-  @line(2, "NOT ESTABLISHED: {expectation.text}")
-  path = find_drift(findings.lowered.flow, reached.exit.node, gap.numerator)
-    else panic("an equation that doesn't follow fails on some path")
-  for line in explain(path, gap, findings.lowered.variables, @source) { @line(3, line) }
+  match findings.judge(reached, expectation) {
+    :lacks_counter => return
+    :holds => @line(2, "holds: {expectation.text}")
+    :drifts(gap, path) => {
+      @failed_count += 1
+      @line(2, "NOT ESTABLISHED: {expectation.text}")
+      for line in explain(path, gap, findings.lowered.variables, @source) { @line(3, line) }
+    }
+  }
+
+  @check_count += 1
 }
 
 fn Writer.summary(edit self) {

@@ -18,10 +18,6 @@ spec fn is_always_zero(flow: Flow, node: Node, measure: Measure) -> Bool {
   }
 }
 
-spec fn are_zero(rows: [Form], state: State) -> Bool {
-  every row in rows { row.at(state) == 0 }
-}
-
 spec fn misses_nothing(flow: Flow, node: Node, rows: [Form]) -> Bool {
   every measure: Measure {
     every state: State {

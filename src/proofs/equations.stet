@@ -49,6 +49,22 @@ spec fn breaks(state: State, rows: [Form], form: Form) -> Bool {
   state.of(unit) != 0 and form.at(state) != 0 and every row in rows { row.at(state) == 0 }
 }
 
+proof fn solving_last_breaks(rows: [Form], form: Form, state: State) {
+  require is_echelon(rows), rows.size > 0, breaks(state, rows[..rows.size - 1], form)
+  require every term in form.terms { term.variable != rows[rows.size - 1].pivot() }
+  claim breaks(solved_for(rows[rows.size - 1], state), rows, form)
+
+  row = rows[rows.size - 1]
+  pivots_ascend(rows)
+  solving_satisfies(row, state)
+  solving_spares(form, row, state)
+  prove every each in rows[..rows.size - 1] { each.at(solved_for(row, state)) == 0 } by {
+    // An earlier row stays solved, since all its variables are below this pivot.
+    last_is_highest(each.terms)
+    solving_spares(each, row, state)
+  }
+}
+
 pub spec fn counterexample(rows: [Form], form: Form) -> State {
   require is_echelon(rows), not form.terms.is_empty()
 
@@ -66,16 +82,8 @@ pub proof fn counterexample_breaks(rows: [Form], form: Form) {
 
   if rows.last() is some(row) {
     earlier = rows[..rows.size - 1]
-    state = counterexample(earlier, form)
     counterexample_breaks(earlier, form)
-    pivots_ascend(rows)
-    solving_satisfies(row, state)
-    solving_spares(form, row, state)
-    prove every each in earlier { each.at(solved_for(row, state)) == 0 } by {
-      // An earlier row stays solved, since all its variables are below this pivot.
-      last_is_highest(each.terms)
-      solving_spares(each, row, state)
-    }
+    solving_last_breaks(rows, form, counterexample(earlier, form))
   } else {
     weight_is_coefficient(form.terms, form.pivot())
     adjusted_total(form.terms, State { values: [1] }, 1, form.pivot(), -1)
@@ -135,5 +143,48 @@ pub proof fn solution_scales(rows: [Form], start: State, form: Form) {
     solution_scales(rows[..rows.size - 1], start, form)
     weight_is_coefficient(form.terms, row.pivot())
     adjusted_total(form.terms, state, weight(row.terms, row.pivot()), row.pivot(), row.at(state))
+  }
+}
+
+// Solves each row whose pivot isn't below the limit, which only scales the variables that are.
+spec fn solved_above(limit: Variable, rows: [Form], state: State) -> State {
+  require is_echelon(rows)
+
+  row = rows.last() else return state
+  if row.pivot() < limit {
+    state
+  } else {
+    solved_for(row, solved_above(limit, rows[..rows.size - 1], state))
+  }
+}
+
+proof fn solved_above_breaks(limit: Variable, rows: [Form], form: Form, state: State) {
+  require is_echelon(rows), form.is_below(limit), state.of(unit) != 0, form.at(state) != 0
+  require every row in rows {
+    if row.pivot() < limit { row.at(state) == 0 }
+  }
+
+  claim breaks(solved_above(limit, rows, state), rows, form)
+
+  pivots_ascend(rows)
+  if rows.last() is some(row) and row.pivot() >= limit {
+    earlier = rows[..rows.size - 1]
+    solved_above_breaks(limit, earlier, form, state)
+    solving_last_breaks(rows, form, solved_above(limit, earlier, state))
+  }
+}
+
+proof fn low_rows_decide(rows: [Form], low: [Form], limit: Variable, form: Form) {
+  require is_echelon(rows), form.is_below(limit), every row in low { rows.has(row) }
+  require every row in rows {
+    if row.pivot() < limit { low.has(row) }
+  }
+
+  claim follows_from(low, form) == follows_from(rows, form)
+
+  prove every state: State {
+    if breaks(state, low, form) { not follows_from(rows, form) }
+  } by {
+    solved_above_breaks(limit, rows, form, state)
   }
 }

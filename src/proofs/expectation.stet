@@ -173,3 +173,66 @@ proof fn renaming_keeps_value(
     difference(expected.sides, variables, state),
   )
 }
+
+proof fn value_ignores(
+  expression: Expression,
+  variables: Variables,
+  a: State,
+  b: State,
+  temporary: Variable,
+) {
+  require temporary >= variables.first_temporary(), a.differs_only_at(b, temporary)
+  claim value_of(expression, variables, a) == value_of(expression, variables, b)
+
+  if expression is :arithmetic(first, rest) {
+    value_ignores(first, variables, a, b, temporary)
+    operations_ignore(value_of(first, variables, a), rest, rest.size, variables, a, b, temporary)
+  }
+}
+
+proof fn operations_ignore(
+  start: Ratio,
+  operations: [Operation],
+  count: Int,
+  variables: Variables,
+  a: State,
+  b: State,
+  temporary: Variable,
+) {
+  require temporary >= variables.first_temporary(), a.differs_only_at(b, temporary)
+  claim value_after(start, operations, count, variables, a)
+    == value_after(start, operations, count, variables, b)
+
+  if 0 < count <= operations.size {
+    operations_ignore(start, operations, count - 1, variables, a, b, temporary)
+    value_ignores(operations[count - 1].operand, variables, a, b, temporary)
+  }
+}
+
+// Changing a temporary changes neither side, so the gap can't mention one.
+proof fn gap_has_no_temporary(gap: Linear, sides: Sides, variables: Variables) {
+  require every state: State {
+    if state.of(unit) != 0 {
+      gap.value_in(state).equals(difference(sides, variables, state))
+    }
+  }
+
+  claim gap.numerator.is_below(variables.first_temporary())
+
+  prove every term in gap.numerator.terms { term.variable < variables.first_temporary() } by {
+    if term.variable >= variables.first_temporary() {
+      zeros = State { values: [1] }
+      changed = adjusted(zeros, 1, term.variable, 1)
+      value_ignores(sides.left, variables, changed, zeros, term.variable)
+      value_ignores(sides.right, variables, changed, zeros, term.variable)
+      equals_passes_on(
+        gap.value_in(zeros),
+        difference(sides, variables, zeros),
+        gap.value_in(changed),
+      )
+      cancel(gap.denominator.value(), gap.numerator.at(zeros), gap.numerator.at(changed))
+      weight_is_coefficient(gap.numerator.terms, term.variable)
+      adjusted_total(gap.numerator.terms, zeros, 1, term.variable, 1)
+    }
+  }
+}

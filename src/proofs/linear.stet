@@ -141,3 +141,7 @@ pub proof fn apply_to_equals(
     equals_passes_on(answer, a.apply(operator, b), c.apply(operator, d))
   }
 }
+
+pub proof fn zero_difference(gap: Ratio, left: Ratio, right: Ratio) {
+  claim if gap.equals(left.apply(:subtract, right)) { (gap.above == 0) == left.equals(right) }
+}
