@@ -8,9 +8,7 @@ fn found_in(source: Str) -> Text {
     examine(script.routines.first_where(each => each.name == "f") else panic("there's an f"))
   variables = findings.lowered.variables
   exits = findings.exits.map(exit => {
-    findings.equations_at(exit)
-      .map(row => equation_text(row, each => variables.label(each)))
-      .join(", ")
+    findings.equations_at(exit).map(row => equation_text(row, variables)).join(", ")
   })
 
   exits.join(" | ")

@@ -102,9 +102,7 @@ fn Writer.equations(edit self, findings: Findings, reached: ReachedExit) {
   @line(1, exit_title(reached.exit))
   rows = findings.equations_at(reached)
   if rows.is_empty() { @line(2, "no equations") }
-  for row in rows {
-    @line(2, equation_text(row, each => findings.lowered.variables.label(each)))
-  }
+  for row in rows { @line(2, equation_text(row, findings.lowered.variables)) }
 }
 
 fn exit_title(exit: Exit) -> Text {

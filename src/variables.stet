@@ -61,8 +61,15 @@ pub fn Variables.find_counter(self, label: Str) -> Variable? {
 
 pub fn Variables.first_temporary(self) -> Variable { 1 + 2 * @names.size }
 
+// How the report writes a variable: by its name, or as old(name) for what that held on entry.
+pub spec fn Variables.spelling(self, variable: Variable) -> [u8] {
+  (@names.map(name => "old(" + name.text + ")") + @names.map(name => name.text)).get(variable - 1)
+    else ""
+}
+
 pub fn Variables.label(self, variable: Variable) -> Text {
   require 0 < variable < @first_temporary()
+  claim result == @spelling(variable)
 
   if @name_of(variable) is some(name) { name.text } else { "old({@names[variable - 1].text})" }
 }
