@@ -23,6 +23,28 @@ test "there's a drift exactly if the equation doesn't follow" (
   }
 }
 
+// Tries every way to go on from `path` that has fewer than `limit` edges in all.
+fn has_shorter_drift(flow: Flow, path: [Edge], end: Node, gap: Linear, limit: Int) -> Bool {
+  if path.size >= limit { return false }
+  node = path.last()?.to else entry
+  if node == end and not gaps_along(path, gap)[path.size - 1].numerator.is_zero() { return true }
+  flow.edges.any(
+    edge => edge.from == node and has_shorter_drift(flow, path + [edge], end, gap, limit)
+  )
+}
+
+test "no path with fewer steps breaks the equation" (edges: [SmallEdge; 7]) {
+  flow = flow_of(edges)
+  for end in 3..7 {
+    // Each of these holds on the way in, so it takes some edges to break it.
+    for gap in [linear_of([-1, 1]), linear_of([0, -2, 1]), linear_of([0, 1, 1, -1])] {
+      path = find_drift(flow, end, gap.numerator) else continue
+      expect has_shorter_drift(flow, [], end, gap, path.size + 1)
+      expect not has_shorter_drift(flow, [], end, gap, path.size)
+    }
+  }
+}
+
 test "two unknown values don't cancel" {
   edges: List<Edge> = [
     Edge { from: 0, to: 1, action: :forget(1) },
