@@ -46,11 +46,11 @@ pub fn discover(flow: Flow) -> List<Equations?> {
 
   // Each change reaches a new node or leaves one with fewer equations, so this ends.
   loop {
+    // Nothing has been dropped that holds on every path.
     invariant is_complete(flow, found)
 
     var is_finished = true
     for at, edge in flow.edges {
-      invariant is_complete(flow, found)
       invariant if is_finished {
         every done in flow.edges[..at] { is_sound(found, done) and is_settled(found, done) }
       }
@@ -95,7 +95,6 @@ fn narrowed(flow: ProofOnly<Flow>, found: [Equations?], edge: Edge) -> Equations
     none => first_candidates(flow, before, edge)
   }
 
-  prove misses_nothing(flow, edge.to, candidates)
   trials = candidates.map(row => trial_of(row, before, edge.action))
   spec tried = trials
   kept = combinations_without_error(trials)
@@ -137,7 +136,6 @@ fn related_variables(before: Equations, action: Action) -> List<Variable> {
   }
 
   spec unsorted = variables
-  prove lists_related(unsorted, before, action)
   variables.sort()
   variables.dedup()
   prove every each in unsorted { variables.has(each) }

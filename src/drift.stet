@@ -48,7 +48,6 @@ pub fn find_drift(flow: Flow, end: Node, gap: Form) -> List<Edge>? {
     for at, index in incoming[leads[next].node] {
       invariant next < leads.size and leads[next] == lead
       invariant are_linked(leads, flow, end, gap) and are_spanned(leads, spans)
-      invariant are_followed(leads, next, flow)
       invariant every done in incoming[lead.node][..at] {
         is_followed(leads, flow.edges[done], lead.form)
       }
@@ -69,10 +68,6 @@ pub fn find_drift(flow: Flow, end: Node, gap: Form) -> List<Edge>? {
       prove is_followed(leads, edge, lead.form)
     }
 
-    prove every edge in flow.edges {
-      if edge.to == lead.node { is_followed(leads, edge, lead.form) }
-    }
-
     next += 1
   }
 
@@ -90,11 +85,7 @@ fn incoming_edges(flow: Flow) -> List<List<Size>> {
   claim lists_incoming(result, flow.edges, flow.edges.size)
 
   var incoming = List.filled(flow.node_count, List<Size>())
-  for index, edge in flow.edges {
-    invariant lists_incoming(incoming, flow.edges, index)
-
-    incoming[edge.to].push(index)
-  }
+  for index, edge in flow.edges { incoming[edge.to].push(index) }
 
   incoming
 }
@@ -150,7 +141,6 @@ fn Span.extend(edit self, take form: Form) -> Bool {
   }
 
   while not form.is_zero() {
-    invariant form.is_zero() or not (old form).is_zero()
     invariant every state: State {
       if @is_zero_in(state) { (form.at(state) == 0) == ((old form).at(state) == 0) }
     }
@@ -213,11 +203,9 @@ pub fn gaps_along(path: [Edge], gap: Linear) -> List<Linear> {
   var values = Map<Variable, Linear>(), gaps = List<Linear>()
   for position in 0..path.size {
     invariant gaps.size == position and are_values_before(values, path, position)
-    invariant every at, amount in gaps { is_amount_before(amount, gap, path, at + 1) }
 
     take_edge(edit values, path, position)
     gaps.push(gap.given(values))
-    prove is_amount_before(gaps[position], gap, path, position + 1)
   }
 
   gaps

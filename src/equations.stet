@@ -91,10 +91,6 @@ pub fn Equations.rows_below(self, limit: Variable) -> List<Form> {
     low_rows_decide(@rows, result, limit, form)
   }
 
-  prove every row in @rows { row.is_below(limit) == (row.pivot() < limit) } by {
-    last_is_highest(row.terms)
-  }
-
   @rows.filter(row => row.pivot() < limit)
 }
 
@@ -106,7 +102,7 @@ pub spec fn Trial.is_explained(self, state: State, cause: State) -> Bool {
   @row.at(state) == @error.at(cause)
 }
 
-// Multiplying a state by `scale` stands in for dividing the cause.
+// Values for the variables in some errors. They're multiplied by `scale`, so that they're whole.
 pub spec data Cause { state: State, scale: Int }
 
 pub spec fn Cause.explains(self, trials: [Trial], state: State) -> Bool {
@@ -131,7 +127,7 @@ pub fn combinations_without_error(take candidates: List<Trial>) -> Equations {
     invariant is_by_pivot(failed)
       and every done in (old candidates)[..at] { is_covered(done, rows, failed) }
 
-    spec earlier = (rows, failed, candidate)
+    spec earlier = (rows, failed)
     trial = candidate.reduced(failed)
     spec added = trial
     if trial.error.is_zero() {
@@ -141,7 +137,6 @@ pub fn combinations_without_error(take candidates: List<Trial>) -> Equations {
     }
 
     prove covers_more(rows, failed, earlier.0, earlier.1, added)
-    prove is_covered(earlier.2, rows, failed)
   }
 
   prove every state: State {
@@ -161,8 +156,6 @@ fn Trial.reduced(take self, failed: Map<Variable, Trial>) -> Trial {
 
   var trial = self
   while not trial.error.is_zero() and failed.get(trial.error.pivot()) is some(earlier) {
-    invariant stands_in(trial, old self, failed)
-
     trial = trial.cancel_pivot(earlier)
   }
 

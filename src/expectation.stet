@@ -73,10 +73,8 @@ fn gap_of(sides: Sides, edit names: List<Text>) -> Linear? {
   claim if result is some(gap) { is_gap_of(gap, sides, names) }
 
   left = try linear_of(sides.left, edit names)
-  spec earlier = names
   right = try linear_of(sides.right, edit names)
   gap = try left.apply(:subtract, right)
-  proof fewer_names_line_up(earlier, names)
   proof sides_subtract(gap, left, right, sides, names)
   gap
 }
@@ -94,14 +92,12 @@ fn linear_of(expression: Expression, edit names: List<Text>) -> Linear? {
     :arithmetic(first, rest) => {
       var total = try linear_of(first, edit names)
       for at, each in rest {
-        invariant (old names).is_prefix_of(names)
         invariant stands_for_part(total, first, rest, at, names)
 
-        spec earlier = (total, names)
+        spec earlier = total
         operand = try linear_of(each.operand, edit names)
         total = try total.apply(each.operator, operand)
-        proof fewer_names_line_up(earlier.1, names)
-        proof one_more_operation(total, earlier.0, operand, first, rest, at, names)
+        proof one_more_operation(total, earlier, operand, first, rest, at, names)
       }
 
       total

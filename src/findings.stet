@@ -96,8 +96,6 @@ pub fn Findings.judge(self, reached: ReachedExit, expected: Expectation) -> Verd
   }
 
   gap = expected.gap_in(@lowered.variables) else return :lacks_counter
-  prove reached.equations.entails(gap.numerator)
-    == @lowered.flow.always_balances(reached.exit.node, gap.numerator)
   if reached.equations.implies(gap.numerator) { return :holds }
 
   path = find_drift(@lowered.flow, reached.exit.node, gap.numerator) else no_drift_found()

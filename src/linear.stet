@@ -194,13 +194,13 @@ pub fn Linear.given(self, values: Map<Variable, Linear>) -> Linear {
 
   var sum = Linear(Form.zero(), whole(1))
   for at, term in @numerator.terms {
+    // The sum is what the terms so far come to, once the values are put in.
     invariant is_total_given(sum, @numerator.terms[..at], values)
 
     value = values.get(term.variable) else Linear.of(term.variable)
     spec earlier = sum
     sum = sum.plus_multiple(value, term.coefficient)
     proof total_given_grows(earlier, sum, @numerator.terms[..at], term, value, values)
-    prove @numerator.terms[..at] + [term] == @numerator.terms[..at + 1]
   }
 
   Linear(sum.numerator, sum.denominator.mul(@denominator))

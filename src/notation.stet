@@ -96,7 +96,6 @@ pub fn equation_text(row: Form, variables: Variables) -> Text {
 fn side_text(terms: [Term], variables: Variables) -> Text {
   claim is_sum_of(result, terms, variables)
 
-  proof zero_reads_back()
   if terms.is_empty() { return "0" }
   ordered = constant_last(terms)
   var text = ""
@@ -111,14 +110,12 @@ fn side_text(terms: [Term], variables: Variables) -> Text {
     if at > 0 { text.add(" + ") }
     text.add(word)
     proof sum_grows(text, earlier, word, ordered[..at], term, variables)
-    prove ordered[..at] + [term] == ordered[..at + 1]
   }
 
   prove every state: State {
     unsigned_total(ordered, state) == unsigned_total(terms, state)
   }
 
-  prove every term in ordered { terms.has(term) }
   text
 }
 

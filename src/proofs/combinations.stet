@@ -81,7 +81,6 @@ proof fn cause_fits(limit: Int, failed: Map<Variable, Trial>, state: State, pivo
   if Variable.of(limit - 1) is some(highest) {
     cause_fits(limit - 1, failed, state, pivot)
     if failed.get(highest) is some(solved) {
-      weight_is_coefficient(solved.error.terms, highest)
       lead = weight(solved.error.terms, highest)
       prove lead != 0
       cause = cause_below(limit - 1, failed, state)
@@ -89,7 +88,6 @@ proof fn cause_fits(limit: Int, failed: Map<Variable, Trial>, state: State, pivo
       if pivot < limit and failed.get(pivot) is some(trial) {
         last_is_highest(trial.error.terms)
         weight_is_coefficient(trial.error.terms, highest)
-        prove pivot == highest or weight(trial.error.terms, highest) == 0
         adjusted_total(trial.error.terms, cause.state, lead, highest, excess)
       }
     }
@@ -115,9 +113,5 @@ proof fn failures_have_a_cause(
     if failed.get(pivot) is some(trial) { trial.is_explained(scaled, cause.state) }
   } by {
     cause_fits(limit, failed, state, pivot)
-    multiplied_total(failed[pivot].row, state, cause.scale)
   }
-
-  prove accounts(rows, failed, scaled, cause.state)
-  prove cause.explains(candidates, state)
 }

@@ -39,7 +39,6 @@ proof fn nothing_is_missed(flow: Flow, found: [Equations?], node: Node, form: Fo
   }
 
   prove every state: State { Measure.plain(form).at(state) == form.at(state) }
-  prove if flow.always_balances(node, form) { is_always_zero(flow, node, :plain(form)) }
 }
 
 proof fn outcome_is_linear(action: Action, state: State, p: Int, a: State, q: Int, b: State) {
@@ -95,7 +94,6 @@ proof fn zero_before_edge(flow: Flow, edge: Edge, measure: Measure) {
     }
   } by {
     run_goes_on(flow, run, edge, run.state())
-    prove flow.leads_to(edge.to, run.then(edge, run.state()))
   }
 }
 
@@ -128,7 +126,6 @@ proof fn zero_without_related(
   claim measure.at(state) == 0
 
   prove every row in before.rows { row.at(state) == 0 } by { zero_total(row.terms, state) }
-  prove are_zero(before.rows, state)
 
   zero_before_edge(flow, edge, measure)
   if edge.action is :assign(_, value) {
@@ -162,7 +159,6 @@ proof fn others_are_free(
       }
     }
   } by {
-    prove every i in 0..forms.size { forms[i].at(state) == 0 and state.of(variables[i]) == 0 }
     zero_without_related(flow, edge, before, variables, measure, state)
   }
 }
@@ -206,12 +202,10 @@ proof fn zero_where_explained(
     solution_scales(before.rows, cause.state, trials[i].error)
     multiplied_total(trials[i].row, state, cause.scale)
     mixed_total(trials[i].row.terms, apart, scale, state, -1, reached)
-    prove trials[i].error.at(cause.state) == cause.scale * trials[i].row.at(state)
     prove trials[i].row.at(reached) == trials[i].error.at(solved.state)
     prove trials[i].row.at(apart) == 0
   }
 
-  prove are_zero(candidates, apart)
   prove measure.at(apart) == 0 and scale != 0
   measure_is_linear(measure, apart, scale, state, -1, reached)
 }
@@ -252,7 +246,6 @@ proof fn narrowing_misses_nothing(
       }
     }
   } by {
-    prove kept.hold_in(state) and errors_explain(trials, state)
     prove every cause: Cause {
       if cause.explains(trials, state) { measure.at(state) == 0 }
     } by {

@@ -26,7 +26,6 @@ proof fn needed_guards(needed: Form, action: Action, form: Form) {
   }
 
   if action is :forget(variable) and not form.mentions(variable) {
-    weight_is_coefficient(form.terms, variable)
     prove every before: State {
       every after: State {
         if action.allows(before, after) { form.at(after) == needed.at(before) }
@@ -179,7 +178,6 @@ proof fn assignment_gives(
     }
   } by {
     after = history.states[position + 1]
-    prove path[position].action.allows(history.states[position], after)
     cancel(
       value.denominator.value(),
       assigned.numerator.at(history.states[0]),

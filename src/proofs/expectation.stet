@@ -54,13 +54,6 @@ spec fn is_applied(answer: Linear, a: Linear, operator: Operator, b: Linear) -> 
   }
 }
 
-proof fn fewer_names_line_up(fewer: [Text], names: [Text]) {
-  require fewer.is_prefix_of(names)
-  claim every pair: Pairing {
-    if pair.lines_up(names) { pair.lines_up(fewer) }
-  }
-}
-
 proof fn one_more_operation(
   total: Linear,
   earlier: Linear,
@@ -167,11 +160,6 @@ proof fn renaming_keeps_value(
   prove Pairing { variables, state, own }.lines_up(expected.names)
   prove every each: Variable { is_given(counters, each, state, own) }
   prove gap.value_in(state).equals(expected.gap.value_in(own))
-  equals_passes_on(
-    gap.value_in(state),
-    expected.gap.value_in(own),
-    difference(expected.sides, variables, state),
-  )
 }
 
 proof fn value_ignores(

@@ -66,8 +66,6 @@ pub proof fn run_goes_on(flow: Flow, run: Run, edge: Edge, after: State) {
   claim flow.has_run(run.then(edge, after))
   claim run.then(edge, after).node() == edge.to and run.then(edge, after).state() == after
   claim run.then(edge, after).path() == run.path() + [edge]
-
-  prove run.then(edge, after).moves[..run.moves.size] == run.moves
 }
 
 // The same run, with its fractions written over another denominator.
@@ -97,7 +95,6 @@ proof fn run_scales(flow: Flow, run: Run, scale: Int) {
     earlier = Run { start: run.start, moves: run.moves[..run.moves.size - 1] }
     run_scales(flow, earlier, scale)
     action_scales(move.edge.action, earlier.state(), move.after, scale)
-    run_goes_on(flow, earlier.times(scale), move.edge, move.after.times(scale))
   }
 }
 
@@ -120,5 +117,4 @@ pub proof fn edge_can_be_taken(flow: Flow, run: Run, edge: Edge) {
 
   run_scales(flow, run, edge.action.scale())
   outcome_is_allowed(edge.action, run.state())
-  run_goes_on(flow, run.times(edge.action.scale()), edge, edge.action.outcome(run.state()))
 }

@@ -88,9 +88,6 @@ proof fn nonzero_constant(form: Form) {
   claim every state: State {
     if form.is_constant() and not form.is_zero() and state.of(unit) != 0 { form.at(state) != 0 }
   }
-
-  constant_total(form.terms)
-  weight_is_coefficient(form.terms, unit)
 }
 
 // What each operation claims of its result.
@@ -108,8 +105,6 @@ spec fn is_result(answer: Linear, a: Linear, operator: Operator, b: Linear, stat
 proof fn exact_result(answer: Linear, a: Linear, operator: Operator, b: Linear, state: State) {
   claim if state.of(unit) != 0 and is_result(answer, a, operator, b, state) {
     answer.value_in(state).equals(a.value_in(state).apply(operator, b.value_in(state)))
-  } by {
-    cases operator
   }
 
   nonzero_product(answer.denominator.value(), state.of(unit))

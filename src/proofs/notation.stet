@@ -52,44 +52,19 @@ proof fn product_reads_back(reader: Reader, times: Int, has_name: Bool, name: [u
   }
 
   claim reader.reads_word(product_spelling(times, has_name, name), times * value)
-
-  decimal_back(times)
-  prove is_number(decimal(times))
-  parts_join(decimal(times), '*', name)
-}
-
-proof fn word_is_a_side(reader: Reader, word: [u8], value: Int) {
-  require reader.reads_word(word, value)
-  claim reader.reads_side(word, value)
-
-  parts_one(word, ' ')
-}
-
-proof fn zero_reads_back() {
-  claim every reader: Reader { reader.reads_side("0", 0) } by {
-    product_reads_back(reader, 0, false, "", reader.one)
-    word_is_a_side(reader, "0", 0)
-  }
 }
 
 proof fn side_grows(reader: Reader, side: [u8], sum: Int, word: [u8], value: Int) {
   require reader.reads_side(side, sum), reader.reads_word(word, value)
   claim reader.reads_side(side + " + " + word, sum + value)
 
-  parts_one(word, ' ')
   words_around(side, "+", word)
-  prove side + " + " + word == side + [' '] + "+" + [' '] + word
-  words = (side + " + " + word).parts(' ')
-  prove words[..words.size - 2] == side.parts(' ')
 }
 
 proof fn words_around(left: [u8], sign: [u8], right: [u8]) {
   require not sign.has(' ')
   claim (left + [' '] + sign + [' '] + right).parts(' ')
     == left.parts(' ') + [sign] + right.parts(' ')
-
-  parts_join(left, ' ', sign)
-  parts_join(left + [' '] + sign, ' ', right)
 }
 
 proof fn sum_grows(
@@ -129,10 +104,7 @@ proof fn sum_grows(
       variables.spelling(term.variable),
       value,
     )
-    if done.size == 0 {
-      word_is_a_side(reader, word, times * value)
-    } else {
-      prove reader.knows(done, variables, state)
+    if done.size > 0 {
       side_grows(reader, earlier, unsigned_total(done, state), word, times * value)
     }
   }
@@ -143,8 +115,4 @@ proof fn sides_read_back(reader: Reader, text: [u8], left: [u8], right: [u8], a:
   claim reader.equation(text) == some(a == b)
 
   words_around(left, "==", right)
-  prove text == left + [' '] + "==" + [' '] + right
-  at = left.parts(' ').size
-  prove text.parts(' ').find_where(word => word == "==") == at
-  prove text.parts(' ')[..at] == left.parts(' ') and text.parts(' ')[at + 1..] == right.parts(' ')
 }
