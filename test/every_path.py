@@ -71,7 +71,7 @@ class Survey(Run):
     def before_line(self):
         if self.is_dead_end or len(self.made) < len(self.given):
             return
-        if not dis.opname[self.frame.f_code.co_code[self.frame.f_lasti]].startswith(("LOAD", "FOR", "JUMP")):
+        if not self.next_instruction().startswith(("LOAD", "FOR", "JUMP")):
             return  # An exception may be on its way, where it can't be seen.
         point, pending = [self.frame.f_lasti], sys.exception()
         while pending:

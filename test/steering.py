@@ -1,4 +1,5 @@
 """Runs one of free_routines.py's routines in Python, down each path in turn."""
+import dis
 import sys
 from collections import Counter
 
@@ -82,12 +83,17 @@ class Run:
         self.risky()
         return raised and self.decide(None, "swallows it")
 
+    def next_instruction(self):
+        return dis.opname[self.frame.f_code.co_code[self.frame.f_lasti]]
+
     def trace(self, frame, event, _):
         if frame.f_code is not self.function.__code__:
             return None
         self.frame = frame
         self.state = {**frame.f_locals, "old(n)": self.inputs[0]}
-        if event == "line":
+
+        # Python gives the end of a finally block the number of its last line, even if that didn't run.
+        if event == "line" and self.next_instruction() != "RERAISE":
             self.before_line()
         return self.trace
 
