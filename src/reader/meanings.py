@@ -7,14 +7,14 @@ from .scopes import name_bound_by
 
 def mark_meanings(tree):
     # Scopes are ignored here: a name that's bound two ways anywhere in the file has no sure meaning.
-    bindings = {}
-    for node in ast.walk(tree):
+    nodes, bindings = list(ast.walk(tree)), {}
+    for node in nodes:
         for name, origin in bindings_by(node):
             bindings.setdefault(name, set()).add(origin)
     if "*" in bindings:
         return
 
-    for node in ast.walk(tree):
+    for node in nodes:
         if isinstance(node, ast.Name):
             origins = bindings.get(node.id, {f"builtins.{node.id}"})
             node.meaning = next(iter(origins)) if len(origins) == 1 else None
