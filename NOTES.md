@@ -15,12 +15,12 @@
 8. A drift never counts one value as two different unknowns.
 
 ## Other rules
-- A test may go either way, unless it's a literal such as `while True`. So the path shown for a drift may be one that no input takes.
+- A test may go either way, unless it's `True`, `False` or a number. So the path shown for a drift may be one that no input takes. It may also go on past the reading of an unset name, where Python would raise.
 - Floats count as exact fractions: `0.1` is one tenth, with every digit as it's written, and `x / 3` is a third of x. One whose exponent is beyond 1,000, or that's infinite to Python, is unknown. A routine that really computes in floats may miss a printed equation by its rounding.
 - An uncaught `raise` is an exit: one that nothing in the routine is sure to catch. An exception from a call that leaves the routine isn't listed as one.
 - The equations at an exit are a basis: all others follow from them. They're printed with whole coefficients in lowest terms.
 - The path that's shown is one with the fewest steps. It lists every turn, but only the assignments that affect the equation.
-- An unknown value in an amount is written as `<size from line 5>`. One that a statement gives to several counters is named after the leftmost. A counter that may be unset at an exit is in no equation there.
+- An unknown value in an amount is written as `<size from line 5>`. One that a statement gives to several counters is named after the leftmost. `del x` counts as giving x an unknown value. A counter that may be unset at an exit is in no equation there.
 - A routine that has only some of an equation's counters is marked "not checked", which doesn't change the exit code. An equation that's checked nowhere, or isn't linear, is refused with exit code 2.
 - Every function and method is a routine. The top level is one if it's asked for or makes a linear assignment, and there `__name__ == "__main__"` is true.
 - A name that's used as a list, a string or another object isn't a counter, and nor are those that are assigned to or from it, unless one of them is given a number. Names that share an unknown value count as assigned from each other, but names that share `None` don't.
@@ -28,5 +28,5 @@
 - In class `C`, `__x` is written `_C__x` if the file also spells it that way.
 - `True` and `False` aren't numbers. `Fraction(a, b)` is `a / b`, and a power of whole literals is a constant if its exponent is at most 1,000.
 - A global or a captured local that other code in the file may assign meanwhile loses its relationships at every call, attribute, item and turn of a `for`. So do all the outer names of a generator or an async function, and of any routine in a file that uses `globals`, `locals`, `vars`, `exec`, `eval` or `import *`.
-- Inside a `try`, any call may raise, and so may arithmetic on a name that might be unset or not a number. Any `with` but `with open(…)` may swallow an exception.
+- Inside a `try`, any call may raise, and so may arithmetic on a name that might be unset or not a number. Any handler that a `raise` reaches may catch it, even one that names another class. Any `with` but `with open(…)` may swallow an exception.
 - A file that's nested more deeply than about 80 `if`s is refused with exit code 2. A chain of `elif`s or a long sum isn't nesting.

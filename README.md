@@ -56,20 +56,28 @@ It assumes that:
 - Ctrl-C and running out of memory don't strike between two plain statements.
 
 ## What's proved, and what's tested
-A routine is first turned into a graph of assignments. These are proved, for any such graph and any numbers:
-- Every equation found at an exit is true on every path of the graph to it, whatever the inputs and the unknown values are. No exit that a path reaches is missed.
+A routine is first turned into a graph of assignments, in which any test may go either way. These are proved, for any such graph and any numbers:
+- Every equation that's chosen for printing at an exit is true on every path of the graph to it, whatever the inputs and the unknown values are. No exit that a path reaches is missed.
+- No equation is missed: one between the routine's names that's true on every path to an exit follows from those chosen there.
+- An equation's text is true just when the equation is, if each name is read as the variable that it was written for.
 - Just after a counter is given an unknown value, it's in no equation.
-- The test for an expected equation says yes exactly when the equation is true for all values that satisfy the discovered ones.
-- Adding, subtracting, multiplying and dividing linear expressions is exact.
+- Once your equation has been parsed and found to be linear, and a routine has its counters, it's accepted just if its two sides are equal for all values that satisfy the chosen equations. So it's never accepted if a path breaks it.
+- Otherwise a path from the entry to that exit is always found, and some values along it make the sides differ. The amount that's worked out after each step is exactly the left side minus the right.
+- Adding, subtracting, multiplying, dividing and substituting linear expressions is exact.
 
-These are only tested:
-- That the graph has a path for everything that Python can do, and that each nonlinear value becomes an unknown one. One test makes up 600 routines, runs them in Python, and checks each printed equation against the real values.
+The proofs begin at the graph and at your equation's syntax tree. They end at an equation's text, a verdict, and a drift's steps and amounts. These are only tested:
+- Python's side, which reads the script, your equation and their numbers. So is that the script is never run, though the parser is also in a sandbox, with no access to your files or the network.
+- That the graph has a path for everything that Python can do, that each nonlinear value becomes an unknown one, and which names are counters. test/against_python.py makes up 600 routines, runs them in Python, and checks each printed equation against the real values.
+- That the graph has no needless paths. test/every_path.py makes up 300 routines whose tests can really go either way, and steers Python down their paths. The report has to list just the exits that are reached, print a basis of all that's true at each, and accept a rearranged equation just where it's true.
+- A drift's text: its lines, its amounts and the names of its unknown values. The same script runs each drift in Python, and checks every row.
 - That a value which one statement gives to several counters becomes one unknown value and copies of it, so that they are equal and it has one name in a drift. Made-up assignments are compared with a model.
-- That no equation which holds on all paths is missed, and that the search ends. The equations are compared with a model's on generated graphs.
-- The path and the amount of a drift.
-- Reading your equation, printing the report, and that your script is never run. The parser is also in a sandbox, with no access to your files or the network.
+- That a linear equation isn't turned away as nonlinear, or for lack of a counter that the routine has.
+- That the searches end, and that a drift's path is a shortest one.
+- Putting the equations and verdicts together as a report, and the exit code.
+
+A few facts about the algebra are checked on every call, such as that rows stay in order and that a common factor divides exactly. If one failed, the command would stop without a report.
 
 A routine of 10,000 lines, or one with 200 counters, takes a second or two.
 
 ## The code
-src/syntax.py and src/reader/ reduce Python's syntax tree to the types in src/syntax.stet. From there, `lower` builds the graph, `discover` finds its equations (Karr's analysis), `drift` finds a path that breaks one, and `report` and `explain` write the text.
+src/syntax.py and src/reader/ reduce Python's syntax tree to the types in src/syntax.stet. From there, `lower` builds the graph, `discover` finds its equations (Karr's analysis), `drift` finds a path that breaks one, `findings` gives the verdicts, and `notation`, `explain` and `report` write the text. The lemmas are in src/proofs/.
