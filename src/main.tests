@@ -320,3 +320,9 @@ test "names that start from one list aren't counters" {
 
     """
 }
+
+test "an equation may begin with a minus" {
+  option = each("-e", "--expect")
+  expect run(one_start, [option, "-pending == counted + rejected - received"]) == 0
+  expect run(one_start, [option, "-(pending + counted) == -received"]) == 1
+}
