@@ -11,8 +11,8 @@ import ./syntax { Python }
 data Options {
   file: cli.File,
   routines: List<Text>,  // report only on this one, such as tally, Center.tally or "<script>"
-  expected: List<Text>,  // such as "received == counted + rejected + set_aside"
-  skip_raises: Bool,     // leave out the exits by raise and sys.exit
+  expected: List<cli.AnyText>,  // such as "received == counted + rejected + set_aside"
+  skip_raises: Bool,  // leave out the exits by raise and sys.exit
 }
 
 Options is cli.Cli {
@@ -27,7 +27,7 @@ type BadInput { message: Text }
 
 fn report_for(options: Options) -> Report {
   var expectations = List<Expectation>()
-  for text in options.expected {
+  for text in options.expected.map(each => each.text()) {
     expectation = Expectation.parse(text) catch e {
       fail BadInput { message: "can't check `{text}`: {e.message}" }
     }
