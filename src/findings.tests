@@ -274,3 +274,11 @@ test "names that start from None needn't be the same kind of thing" {
   expect found("best = a = None; best = g(); a = best.votes; b = a + n") == "b == n + a"
   expect found("rows = a = b = None\nif n: rows = []") == "b == a"
 }
+
+test "a parameter or a method elsewhere in the file doesn't hide a builtin" {
+  by_kind = "def f(kind):\n global a\n a = b = 1\n globals()[kind] += 1\n"
+  expect found_in(by_kind + "def render(page, globals): pass") == "b == 1"
+
+  from_file = "def f(path):\n a = 0\n with open(path): g(); a = 1\n"
+  expect found_in(from_file + "class Box:\n def open(self): pass") == "a == 1"
+}
