@@ -282,3 +282,39 @@ test "a parameter or a method elsewhere in the file doesn't hide a builtin" {
   from_file = "def f(path):\n a = 0\n with open(path): g(); a = 1\n"
   expect found_in(from_file + "class Box:\n def open(self): pass") == "a == 1"
 }
+
+test "a name that another scope binds makes no difference to a routine" {
+  start = "import sys\nfrom fractions import Fraction\ndef f(n, more):\n global a\n a = b = 1\n "
+  (name, line) = each(
+    ("globals", "globals()[n] = 2"),
+    ("exec", "exec(n)"),
+    ("eval", "eval(n)"),
+    ("open", "with open(n): g(); b = 2"),
+    ("sys", "if n: b = 2; sys.exit()"),
+    ("Fraction", "b = Fraction(n, 3)"),
+    ("list", "b = list(n); c = b; b += more"),
+    ("len", "len(n); c = more + n"),
+    ("KeyError", "try: raise KeyError\n except LookupError: b = 2"),
+  )
+  elsewhere = each(
+    "def other({name}): pass",
+    "def other(): {name} = 1",
+    "def other(): import mine as {name}",
+    "def other():\n def {name}(): pass",
+    "class Other:\n def {name}(self): pass",
+    "class Other: {name} = 1",
+    "other = lambda {name}: 1",
+  )
+  expect found_in("{start}{line}\n{elsewhere}") == found_in(start + line)
+}
+
+test "a builtin is only hidden where Python would find another name first" {
+  body = "def f():\n  global a\n  a = b = 1\n  vars()\n"
+  expect found_in("vars = vars\n" + body) == "b == 1"
+  expect found_in("if n:\n def vars(): pass\n" + body) == "b == 1"
+  expect found_in("def vars(): pass\n" + body) == "a == 1, b == 1"
+  expect found_in("vars = []\n" + body.replace("vars()", "g(vars)")) == "a == 1, b == 1"
+  expect found_in(body + "  vars = g") == "a == 1, b == 1"
+  expect found_in("def f():\n a = 0\n with open(n): g(); a = 1\ndef h():\n global open; open = g")
+    == ""
+}
