@@ -55,8 +55,8 @@ def parse_script(source):
         compile(text, "script", "exec", dont_inherit=True)
 
         spell_out_private_names(tree)
-        mark_meanings(tree)
         top = Scope(tree)
+        mark_meanings(top)
         sharing = Sharing(top)
         lines = text.removesuffix("\n").split("\n")
         routines = [routine(scope, sharing, len(lines)) for scope in top.with_descendants() if is_routine(scope)]

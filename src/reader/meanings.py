@@ -1,23 +1,29 @@
-"""Which names are sure to mean a builtin or something imported, such as open or sys.exit."""
+"""What a name may mean: a builtin or an import such as "sys.exit", a def or a class, or None for anything else."""
 import ast
 import builtins
+from collections import defaultdict
 
-from .scopes import name_bound_by
+from .scopes import FUNCTIONS, name_bound_by
 
 
-def mark_meanings(tree):
-    # Scopes are ignored here: a name that's bound two ways anywhere in the file has no sure meaning.
-    nodes, bindings = list(ast.walk(tree)), {}
-    for node in nodes:
-        for name, origin in bindings_by(node):
-            bindings.setdefault(name, set()).add(origin)
-    if "*" in bindings:
-        return
+def mark_meanings(top):
+    scopes, bound = list(top.with_descendants()), defaultdict(set)
+    for scope in scopes:
+        for name in scope.parameters:
+            bound[scope, name].add(None)
+        for node in scope.nodes:
+            for name, origin in bindings_by(node):
+                bound[scope.owner_of(name), name].add(origin)
 
-    for node in nodes:
-        if isinstance(node, ast.Name):
-            origins = bindings.get(node.id, {f"builtins.{node.id}"})
-            node.meaning = next(iter(origins)) if len(origins) == 1 else None
+    for (owner, name), origins in bound.items():
+        if hasattr(builtins, name) and may_leave_builtin(owner, origins):
+            origins.add(f"builtins.{name}")
+
+    imported = {None} if (top, "*") in bound else set()
+    for scope in scopes:
+        for node in scope.nodes:
+            if isinstance(node, ast.Name):
+                node.meanings = bound.get((scope.owner_of(node.id), node.id), {f"builtins.{node.id}"}) | imported
 
 
 def bindings_by(node):
@@ -29,24 +35,40 @@ def bindings_by(node):
             return [(each.asname or each.name, f"{module}.{each.name}") for each in node.names]
         case ast.alias():
             return []
-        case ast.arg():
-            return [(node.arg, None)]
+        case ast.FunctionDef() | ast.AsyncFunctionDef() | ast.ClassDef():
+            return [(node.name, node)]
     return [(name, None)] if (name := name_bound_by(node)) else []
 
 
-def meaning(node):
-    """A dotted name such as "builtins.open", or None."""
+def may_leave_builtin(owner, origins):
+    """Outside a function, a name is the builtin until it's bound, as by `vars = vars()` or a def in an `if`."""
+    if isinstance(owner.node, (*FUNCTIONS, ast.Lambda)):
+        return False
+    return not any(isinstance(origin, str) or origin in owner.body for origin in origins)
+
+
+def meanings(node):
     if isinstance(node, ast.Attribute):
-        owner = getattr(node.value, "meaning", None)
-        return owner and f"{owner}.{node.attr}"
-    return getattr(node, "meaning", None)
+        owners = getattr(node.value, "meanings", {None})
+        return {f"{owner}.{node.attr}" if isinstance(owner, str) else None for owner in owners}
+    return getattr(node, "meanings", {None})
 
 
-def is_call_of(node, *meanings):
-    return isinstance(node, ast.Call) and meaning(node.func) in meanings
+def meaning(node):
+    """What it's sure to mean, or None."""
+    first, *others = meanings(node)
+    return None if others else first
+
+
+def is_call_of(node, *wanted):
+    return isinstance(node, ast.Call) and meaning(node.func) in wanted
+
+
+def may_be_call_of(node, *wanted):
+    return isinstance(node, ast.Call) and not meanings(node.func).isdisjoint(wanted)
 
 
 def builtin_exception(node):
-    module, _, name = (meaning(node) or "").partition(".")
+    module, _, name = str(meaning(node)).partition(".")
     found = getattr(builtins, name, None) if module == "builtins" else None
     return found if isinstance(found, type) and issubclass(found, BaseException) else None

@@ -1,7 +1,7 @@
 """Which names a routine uses in a way that a number wouldn't be."""
 import ast
 
-from .meanings import is_call_of
+from .meanings import may_be_call_of
 
 DISPLAYS = (ast.List, ast.Tuple, ast.Set, ast.Dict, ast.ListComp, ast.SetComp, ast.DictComp, ast.JoinedStr)
 MAKERS = [f"builtins.{name}" for name in ["list", "tuple", "set", "dict", "str", "sorted"]]
@@ -10,7 +10,7 @@ MAKERS = [f"builtins.{name}" for name in ["list", "tuple", "set", "dict", "str",
 def is_object(node):
     if isinstance(node, ast.Constant):
         return isinstance(node.value, (str, bytes))
-    return isinstance(node, DISPLAYS) or is_call_of(node, *MAKERS)
+    return isinstance(node, DISPLAYS) or may_be_call_of(node, *MAKERS)
 
 
 def makes_object(node):
@@ -29,7 +29,7 @@ def used_as_objects(node):
         case ast.For() | ast.AsyncFor() | ast.comprehension():
             return [node.iter]
         case ast.Call():
-            return node.args if is_call_of(node, "builtins.len") else [node.func]
+            return node.args if may_be_call_of(node, "builtins.len") else [node.func]
         case ast.Compare(ops=[ast.In() | ast.NotIn()]):
             return node.comparators
         case ast.Assign() if is_object(node.value):

@@ -59,7 +59,8 @@ class Scope:
             every = [*args.posonlyargs, *args.args, args.vararg, *args.kwonlyargs, args.kwarg]
             self.parameters = [arg.arg for arg in every if arg]
         self.nonlocals = self.declared_by(ast.Nonlocal)
-        self.declared = self.nonlocals | self.declared_by(ast.Global)
+        self.globals = self.declared_by(ast.Global)
+        self.declared = self.nonlocals | self.globals
         self.locals = {*self.parameters, *bound_names(self.body)} - self.declared
         self.inner = [Scope(each, self) for each in self.nodes if isinstance(each, SCOPES)]
 
@@ -73,6 +74,17 @@ class Scope:
         yield self
         for scope in self.inner:
             yield from scope.with_descendants()
+
+    def owner_of(self, name):
+        """The scope whose variable it is. A class's names can't be seen from the scopes inside it."""
+        scopes = self.with_ancestors()
+        for scope in scopes:
+            if scope is self or not isinstance(scope.node, ast.ClassDef):
+                if name in scope.locals:
+                    return scope
+                if name in scope.globals:
+                    break
+        return scopes[-1]
 
     def full_name(self):
         if self.parent.parent is None:

@@ -1,11 +1,17 @@
 """Which of a routine's names other code in the file may assign while the routine is running."""
 import ast
 
-from .meanings import meaning
+from .meanings import may_be_call_of, meaning
 from .scopes import FUNCTIONS, bound_names
 
 # With any of these, code can assign a global without naming it.
 REFLECTION = {f"builtins.{name}" for name in ["globals", "locals", "vars", "exec", "eval"]}
+
+
+def reflects(node):
+    if isinstance(node, ast.alias):
+        return node.name == "*"
+    return meaning(node) in REFLECTION or may_be_call_of(node, *REFLECTION)
 
 
 def pauses(scope):
@@ -44,11 +50,7 @@ class Sharing:
         scopes = list(top.with_descendants())
         self.mentions = {scope: mentions(scope.nodes) for scope in scopes}
         self.writes = {scope: scope.declared.intersection(bound_names(scope.body)) for scope in scopes}
-        self.is_reflective = any(
-            meaning(node) in REFLECTION or isinstance(node, ast.alias) and node.name == "*"
-            for scope in scopes
-            for node in scope.nodes
-        )
+        self.is_reflective = any(reflects(node) for scope in scopes for node in scope.nodes)
 
         # Any call may lead to a method, a callback or the like.
         escaped = set().union(*map(handed_on, scopes))
