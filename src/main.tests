@@ -326,3 +326,13 @@ test "an equation may begin with a minus" {
   expect run(one_start, [option, "-pending == counted + rejected - received"]) == 0
   expect run(one_start, [option, "-(pending + counted) == -received"]) == 1
 }
+
+test "a comprehension's variable isn't the counter of the same name" {
+  source = """
+    def tally(boxes, pending):
+        waiting = pending
+        return [waiting.name for waiting in boxes], [box for box in boxes]
+    """
+  expect run(source, ["-e", "waiting == pending"]) == 0
+  expect run(source, ["-e", "waiting == box"]) == 2
+}
