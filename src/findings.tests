@@ -318,3 +318,22 @@ test "a builtin is only hidden where Python would find another name first" {
   expect found_in("def f():\n a = 0\n with open(n): g(); a = 1\ndef h():\n global open; open = g")
     == ""
 }
+
+test "it makes no difference what a comprehension's variable is called" {
+  start = "global a\na = b = n\nrows = "
+  comprehension = each(
+    "[X.size for X in items]",
+    "\{X[0] for _, X in items}",
+    "\{1: len(X) for *X, _ in items}",
+    "(X() for X in items)",
+    "[1 for X in items if 0 in X]",
+    "[y for X in items for y in X]",
+    "[[X.size for y in items] for X in items]",
+  )
+  expect found(start + comprehension.replace("X", each("a", "b", "n", "vars", "f")))
+    == found(start + comprehension)
+}
+
+test "a comprehension's first iterable is the routine's own" {
+  expect found("a = n\nrows = [a for a in a]") == ""
+}
