@@ -42,4 +42,5 @@ def used_as_objects(node):
 
 
 def object_names(scope):
-    return {each.id for node in scope.nodes for each in used_as_objects(node) if isinstance(each, ast.Name)}
+    used = {each for node in scope.nodes for each in used_as_objects(node)}
+    return {node.id for node in scope.nodes if node in used and isinstance(node, ast.Name)}

@@ -3,6 +3,7 @@ import ast
 
 FUNCTIONS = (ast.FunctionDef, ast.AsyncFunctionDef)
 SCOPES = (*FUNCTIONS, ast.Lambda, ast.ClassDef)
+COMPREHENSIONS = (ast.ListComp, ast.SetComp, ast.DictComp, ast.GeneratorExp)
 
 
 def body_of(scope):
@@ -45,6 +46,19 @@ def bound_names(nodes):
     return list(dict.fromkeys(filter(None, map(name_bound_by, walk(nodes)))))
 
 
+def own_variables(comprehension):
+    """The nodes in it that name its own variables. Its first iterable is evaluated outside it."""
+    names = bound_names([each.target for each in comprehension.generators])
+    inside = set(walk([comprehension])) - set(walk([comprehension.generators[0].iter]))
+    return {node for node in inside if isinstance(node, ast.Name) and node.id in names}
+
+
+def own_nodes(body):
+    nodes = list(walk(body))
+    hidden = set().union(*(own_variables(node) for node in nodes if isinstance(node, COMPREHENSIONS)))
+    return [node for node in nodes if node not in hidden]
+
+
 class Scope:
     """The file's top level, or a function, a lambda or a class."""
 
@@ -52,7 +66,7 @@ class Scope:
         self.node = node
         self.parent = parent
         self.body = body_of(node)
-        self.nodes = list(walk(self.body))
+        self.nodes = own_nodes(self.body)
         self.parameters = []
         if hasattr(node, "args"):
             args = node.args

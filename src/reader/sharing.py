@@ -2,7 +2,7 @@
 import ast
 
 from .meanings import may_be_call_of, meaning
-from .scopes import FUNCTIONS, bound_names
+from .scopes import FUNCTIONS, bound_names, walk
 
 # With any of these, code can assign a global without naming it.
 REFLECTION = {f"builtins.{name}" for name in ["globals", "locals", "vars", "exec", "eval"]}
@@ -41,8 +41,8 @@ def mentions(nodes):
 def handed_on(scope):
     """The names that it uses for anything but a call that's made at once."""
     called = {node.func for node in scope.nodes if isinstance(node, ast.Call)}
-    later = [node for generator in generators(scope) for node in ast.walk(generator)]
-    return mentions(node for node in scope.nodes if node not in called) | mentions(later)
+    at_once = called - set(walk(generators(scope)))
+    return mentions(node for node in scope.nodes if node not in at_once)
 
 
 class Sharing:
