@@ -337,3 +337,9 @@ test "it makes no difference what a comprehension's variable is called" {
 test "a comprehension's first iterable is the routine's own" {
   expect found("a = n\nrows = [a for a in a]") == ""
 }
+
+test "a global can be assigned through its module" {
+  source =
+    "import sys\ndef f(kind):\n global a\n a = b = 1\n setattr(sys.modules[__name__], kind, 2)"
+  expect found_in(source) == "b == 1"
+}
