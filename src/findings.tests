@@ -343,3 +343,24 @@ test "a global can be assigned through its module" {
     "import sys\ndef f(kind):\n global a\n a = b = 1\n setattr(sys.modules[__name__], kind, 2)"
   expect found_in(source) == "b == 1"
 }
+
+test "a global loses its equations in a file that gets hold of its own namespace" {
+  imports =
+    "import builtins, importlib, inspect, sys, __main__\nfrom sys import modules as loaded\n"
+  namespace = each(
+    "globals()",
+    "builtins.globals()",
+    "sys.modules[__name__].__dict__",
+    "loaded['__main__'].__dict__",
+    "__main__.__dict__",
+    "__import__(__name__).__dict__",
+    "importlib.import_module(__name__).__dict__",
+    "inspect.getmodule(g).__dict__",
+    "g.__globals__",
+    "sys._getframe().f_globals",
+    "inspect.currentframe().f_back.f_back.f_locals",
+  )
+  routine = "def f():\n global a\n a = b = 1\n g()\n"
+  expect found_in(imports + routine + "def g(): {namespace}['a'] = 2") == "b == 1"
+  expect found_in(imports + routine + "def g(): sys.stats['a'] = 2") == "a == 1, b == 1"
+}
