@@ -5,12 +5,16 @@ from .meanings import may_be_call_of, meaning
 from .scopes import FUNCTIONS, bound_names, walk
 
 # With any of these, code can assign a global without naming it.
-REFLECTION = {f"builtins.{name}" for name in ["globals", "locals", "vars", "exec", "eval"]}
+REFLECTION = {f"builtins.{name}" for name in ["globals", "locals", "vars", "exec", "eval", "__import__"]}
+REFLECTION |= {"__main__", "sys.modules", "importlib.import_module", "inspect.getmodule"}
+NAMESPACE_ATTRIBUTES = {"__globals__", "f_globals", "f_locals"}
 
 
 def reflects(node):
     if isinstance(node, ast.alias):
         return node.name == "*"
+    if isinstance(node, ast.Attribute) and node.attr in NAMESPACE_ATTRIBUTES:
+        return True
     return meaning(node) in REFLECTION or may_be_call_of(node, *REFLECTION)
 
 
