@@ -364,3 +364,18 @@ test "a global loses its equations in a file that gets hold of its own namespace
   expect found_in(imports + routine + "def g(): {namespace}['a'] = 2") == "b == 1"
   expect found_in(imports + routine + "def g(): sys.stats['a'] = 2") == "a == 1, b == 1"
 }
+
+test "except Exception doesn't catch a raise of something that isn't one" {
+  handled =
+    "a = 0\ntry:\n try: g()\n except KeyboardInterrupt: a = 1; raise\nexcept Exception: pass"
+  expect found(handled).starts_with("a == 1 | ")
+
+  halted = "def f():\n a = 0\n try: raise Halt\n except Exception: a = 1\n"
+  expect found_in(halted + "class Halt(BaseException): pass") == "a == 0 | a == 1"
+}
+
+test "a raise is caught under another name for its class, or by the name of a base" {
+  expect found("a = 0\ntry: raise IOError\nexcept IOError: a = 1") == "a == 1"
+  expect found("class Torn(ValueError): pass\na = 0\ntry: raise Torn\nexcept ValueError: a = 1")
+    == "a == 1"
+}
