@@ -17,7 +17,7 @@
 ## Other rules
 - A test may go either way, unless it's `True`, `False` or a number. So the path shown for a drift may be one that no input takes. It may also go on past the reading of an unset name, where Python would raise.
 - Floats count as exact fractions: `0.1` is one tenth, with every digit as it's written, and `x / 3` is a third of x. One whose exponent is beyond 1,000, or that's infinite to Python, is unknown. A routine that really computes in floats may miss a printed equation by its rounding.
-- An uncaught `raise` is an exit: one that nothing in the routine is sure to catch. An exception from a call that leaves the routine isn't listed as one.
+- An uncaught `raise` is an exit: one that nothing in the routine is sure to catch. An exception from a call that leaves the routine isn't listed as one. A re-raise has the class that its handler names, and a raise in an `except*` clause may leave as part of a group.
 - The equations at an exit are a basis: all others follow from them. They're printed with whole coefficients in lowest terms.
 - The path that's shown is one with the fewest steps. It lists every turn, but only the assignments that affect the equation.
 - An unknown value in an amount is written as `<size from line 5>`. One that a statement gives to several counters is named after the leftmost. `del x` counts as giving x an unknown value. A counter that may be unset at an exit is in no equation there.

@@ -8,6 +8,7 @@ from importlib.util import decode_source
 from stet import Name, Routine, Script, Sides, Unreadable
 
 from reader.decimals import parse_keeping_digits
+from reader.exceptions import mark_raises
 from reader.expressions import expression
 from reader.meanings import mark_meanings
 from reader.objects import object_names
@@ -76,6 +77,7 @@ def is_routine(scope):
 
 def routine(scope, sharing, line_count):
     node = scope.node
+    mark_raises(scope)
     shared = sharing.shared_names(scope)
     objects = object_names(scope)
     names = [Name(name, scope.is_input(name), name in shared, name in objects) for name in scope.names()]

@@ -66,9 +66,3 @@ def is_call_of(node, *wanted):
 
 def may_be_call_of(node, *wanted):
     return isinstance(node, ast.Call) and not meanings(node.func).isdisjoint(wanted)
-
-
-def builtin_exception(node):
-    module, _, name = str(meaning(node)).partition(".")
-    found = getattr(builtins, name, None) if module == "builtins" else None
-    return found if isinstance(found, type) and issubclass(found, BaseException) else None

@@ -3,8 +3,9 @@ import ast
 
 from stet import Arm, Attempt, Expression, Handler, Kind, Question, Statement
 
+from .exceptions import builtin_exception, class_name, class_names, named_by, raised_classes
 from .expressions import assigned_value, expression, forgetting, opaque, target
-from .meanings import builtin_exception, is_call_of, meaning
+from .meanings import is_call_of, meaning
 from .scopes import bound_names
 
 # What Python's own types raise from arithmetic, a comparison or the reading of a name.
@@ -44,7 +45,7 @@ def steps(node):
             assigned = [Kind.assign([target(node.target)], expression(node.value))] if node.value else []
             return assigned + annotation(node)
         case ast.Expr() if is_call_of(node.value, "sys.exit", "builtins.exit", "builtins.quit"):
-            return [evaluate(expression(node.value)), Kind.raise_now(class_names(SystemExit))]
+            return [evaluate(expression(node.value)), Kind.raise_now(class_names("builtins.SystemExit"))]
         case ast.Expr():
             return [evaluate(expression(node.value))]
         case ast.If():
@@ -69,7 +70,7 @@ def steps(node):
         case ast.Pass() | ast.Global() | ast.Nonlocal():
             return []
         case ast.Raise():
-            return [evaluate(opaque(node)), Kind.raise_now(raised_classes(node.exc))]
+            return [evaluate(opaque(node)), Kind.raise_now(raised_classes(node))]
         case ast.Try() | ast.TryStar():
             return [try_statement(node)]
         case ast.With() | ast.AsyncWith():
@@ -103,17 +104,6 @@ def case_arm(case):
     return Arm(line, Question.pattern, opaque(*filter(None, [case.pattern, case.guard])), block(case.body))
 
 
-def class_names(exception):
-    return [base.__name__ for base in exception.__mro__]
-
-
-def raised_classes(raised):
-    named = raised.func if isinstance(raised, ast.Call) else raised
-    if known := builtin_exception(named):
-        return class_names(known)
-    return ([ast.unparse(named)] if named else []) + class_names(Exception)
-
-
 def try_statement(node):
     handlers = [except_clause(each) for each in node.handlers]
     if isinstance(node, ast.TryStar):
@@ -131,9 +121,9 @@ def except_clause(node):
     if not node.type:
         return any_handler(node.lineno, body)._replace(is_bare=True)
 
-    named = node.type.elts if isinstance(node.type, ast.Tuple) else [node.type]
-    known = tuple(map(builtin_exception, named))
-    handler = any_handler(node.lineno, body)._replace(classes=[ast.unparse(each) for each in named])
+    named = named_by(node)
+    known = tuple(builtin_exception(meaning(each)) for each in named)
+    handler = any_handler(node.lineno, body)._replace(classes=list(map(class_name, named)))
     if all(known):
         return handler._replace(may_catch_slips=any(issubclass(slip, known) for slip in SLIPS))
     return handler._replace(filter=opaque(node.type))

@@ -1,0 +1,92 @@
+"""The classes that a raise is sure to belong to, under names that are the same however a class is spelled."""
+import ast
+import builtins
+
+from .meanings import meaning, meanings
+from .scopes import bound_names, walk
+
+EXCEPTION, BASE_EXCEPTION = "builtins.Exception", "builtins.BaseException"
+
+# Apart from some builtins, this is the only one in common use that isn't an Exception.
+CANCELLED = ("asyncio.CancelledError", "asyncio.exceptions.CancelledError")
+
+
+def builtin_exception(origin):
+    is_builtin = isinstance(origin, str) and origin.startswith("builtins.")
+    found = getattr(builtins, origin.removeprefix("builtins."), None) if is_builtin else None
+    return found if isinstance(found, type) and issubclass(found, BaseException) else None
+
+
+def class_names(origin):
+    """Its own name comes first, and then a builtin's bases."""
+    if known := builtin_exception(origin):
+        return [f"builtins.{base.__name__}" for base in known.__mro__]
+    return [origin if isinstance(origin, str) else f"{origin.name} on line {origin.lineno}"]
+
+
+def class_name(node):
+    origin = meaning(node)
+    return class_names(origin)[0] if origin else ast.dump(node)
+
+
+def ancestors(node, meanings_of):
+    """What it means, and what the bases of the file's own classes do."""
+    found, waiting = set(), [node]
+    for each in waiting:
+        for origin in meanings_of(each) - found - {None}:
+            found.add(origin)
+            waiting += origin.bases if isinstance(origin, ast.ClassDef) else []
+    return found
+
+
+def is_outside_exception(origin):
+    return origin in CANCELLED or builtin_exception(origin) and EXCEPTION not in class_names(origin)
+
+
+def classes_of(node):
+    """A class is taken to be an Exception, unless something shows that it may not be."""
+    sure = {name for origin in ancestors(node, lambda each: {meaning(each)}) for name in class_names(origin)}
+    assumed = [] if any(map(is_outside_exception, ancestors(node, meanings))) else [EXCEPTION]
+    return {class_name(node), *sure, *assumed, BASE_EXCEPTION}
+
+
+def named_by(handler):
+    return handler.type.elts if isinstance(handler.type, ast.Tuple) else [handler.type]
+
+
+def caught_by(handler):
+    if not handler or not handler.type or not named_by(handler):
+        return {BASE_EXCEPTION}
+    return set.intersection(*map(classes_of, named_by(handler)))
+
+
+def mark_raises(scope):
+    """Tells each raise which except clauses are around it. A finally block counts as None."""
+    for node in scope.nodes:
+        if isinstance(node, ast.Raise):
+            node.handlers, node.may_join_group = [], False
+    for node in scope.nodes:
+        if isinstance(node, (ast.Try, ast.TryStar)):
+            for handler, body in [*((each, each.body) for each in node.handlers), (None, node.finalbody)]:
+                for inner in walk(body):
+                    if isinstance(inner, ast.Raise):
+                        inner.handlers.insert(0, handler)
+                        inner.may_join_group |= handler is not None and isinstance(node, ast.TryStar)
+
+
+def raised_classes(node):
+    # What an except* clause raises is put in a group with whatever else is left over.
+    return [BASE_EXCEPTION] if node.may_join_group else sorted(classes_raised_alone(node))
+
+
+def classes_raised_alone(node):
+    match node.exc:
+        case None:
+            return caught_by(next(iter(node.handlers), None))
+        case ast.Name(id=name):
+            handler = next((each for each in node.handlers if each and each.name == name), None)
+            if handler and name not in bound_names(handler.body):
+                return caught_by(handler)
+        case ast.Call():
+            return classes_of(node.exc.func)
+    return classes_of(node.exc)
