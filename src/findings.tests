@@ -379,3 +379,8 @@ test "a raise is caught under another name for its class, or by the name of a ba
   expect found("class Torn(ValueError): pass\na = 0\ntry: raise Torn\nexcept ValueError: a = 1")
     == "a == 1"
 }
+
+test "a builtin exception isn't caught by a handler for another one" {
+  expect found("a = 0\ntry: raise KeyError\nexcept ValueError: a = 2\nexcept KeyError: a = 1")
+    == "a == 1"
+}
