@@ -1,5 +1,5 @@
 #!/usr/bin/env python3
-"""Puts each way to raise each class under each handler, and asks Python whether the raise is an exit."""
+"""Puts each way to raise each class under each handler, and asks Python where it goes."""
 from itertools import product
 
 from reports import report_on
@@ -67,6 +67,34 @@ def check_exits(raises, prelude=PRELUDE, is_exact=True):
         assert is_exit or not is_listed or not is_exact, f"the raise is listed, but is always caught, in\n{text}"
 
 
+def check_handlers():
+    """Among builtins, a raise goes just where Python sends it: to one of three handlers, or out of the routine."""
+    template = """\
+def f{0}():
+ a = 0
+ try:
+  try: raise {2}{1}
+  except {3}: a = 1
+  except (EOFError, {4}): a = 2
+ except LookupError: a = 3
+ return a
+"""
+    cases = product(["", "()", "('x') from None"], BUILTINS, BUILTINS, BUILTINS)
+    routines = [template.format(number, *case) for number, case in enumerate(cases)]
+    source, world = PRELUDE + "".join(routines), {}
+    report = report_on(source)
+    exec(source, world)
+
+    for number, text in enumerate(routines):
+        try:
+            wanted = ("return", [f"a == {world[f'f{number}']()}"])
+        except BaseException:
+            wanted = ("raise", ["a == 0"])
+        exits = [(title.split()[0], each.printed) for title, each in report[f"f{number}"].items()]
+        assert exits == [wanted], f"it has the exits {exits}, in\n{text}"
+
+
+check_handlers()
 check_exits(RAISES)
 check_exits(GROUP_RAISES, is_exact=False)
 check_exits(RAISES, "from math import *\n" + PRELUDE, is_exact=False)
