@@ -384,3 +384,17 @@ test "a builtin exception isn't caught by a handler for another one" {
   expect found("a = 0\ntry: raise KeyError\nexcept ValueError: a = 2\nexcept KeyError: a = 1")
     == "a == 1"
 }
+
+test "making an exception may raise another one" {
+  raised = each(
+    "OSError(2, 'x')",
+    "OSError(*items)",
+    "OSError(g())",
+    "OSError(code=2)",
+    "OSError from n",
+    "UnicodeDecodeError",
+    "Spoiled",
+  )
+  handlers = "except (FileNotFoundError, TypeError): a = 1\nexcept: a = 2"
+  expect found("a = 0\ntry: raise {raised}\n{handlers}") == ""
+}

@@ -8,7 +8,7 @@ import ./linear { Linear }
 import ./objects { find_objects, forget_objects }
 import ./slips { Slips, remove_impossible_slips }
 import ./syntax {
-  Arm, Attempt, Expression, Handler, Operation, Question, Routine, Statement, Target,
+  Arm, Attempt, Expression, Handler, Operation, Question, Raised, Routine, Statement, Target,
 }
 import ./variables { Variables }
 
@@ -111,7 +111,7 @@ fn Builder.statement(edit self, statement: Statement) {
     :break_loop => @jump(:break_loop, :jumps)
     :continue_loop => @jump(:continue_loop, :jumps)
     :return_now => @jump(:leave(statement.line, :by_return), :jumps)
-    :raise_now(classes) => @jump(:raise(statement.line, classes), :raises)
+    :raise_now(raised) => @jump(:raise(statement.line, raised), :raises)
   }
 }
 

@@ -7,7 +7,7 @@ type Jump =
   | continue_loop
   | leave(line: Int, ending: Ending)
   // A raise statement, which is an exit unless it's caught.
-  | raise(line: Int, classes: List<Text>)
+  | raise(line: Int, raised: Raised)
   | exception  // Any exception, from code that we can't see.
   | slip       // A TypeError, a NameError or the like, from arithmetic or from reading a name.
 
@@ -103,22 +103,30 @@ fn Builder.attempt(edit self, attempt: Attempt) {
   @at = after
 }
 
+type Catching = impossible | possible | sure
+
+fn catching_of(handler: Handler, jump: Jump) -> Catching {
+  match jump {
+    _ if handler.is_bare => :sure
+    :raise(_, raised) if raised.classes.any(class => handler.classes.has(class)) => :sure
+    :raise(_, raised) if raised.is_exact and handler.is_exact => :impossible
+    :slip if not handler.may_catch_slips => :impossible
+    else => :possible
+  }
+}
+
 // Sends an exception to each handler that might catch it, and on outward unless one surely does.
 fn Builder.dispatch(edit self, jump: Jump, handlers: [Handler], starts: [Node]) {
   for i, handler in handlers {
     @line = handler.line
     _ = @evaluate(handler.filter)
     @release_temporaries()
-    if jump is not :slip or handler.may_catch_slips {
+    catching = catching_of(handler, jump)
+    if catching != :impossible {
       @fork(starts[i], if handler.is_with { :swallows } else { :catches })
     }
 
-    if handler.is_bare { return }
-    if jump is :raise(_, classes) and classes.any(class => handler.classes.has(class)) {
-      // Classes are only compared by name, so the outer handlers still get their chance.
-      return @dispatch(:exception, handlers[i + 1..], starts[i + 1..])
-    }
-
+    if catching == :sure { return }
     if jump is :raise(_, _) { @block(handler.if_missed) }
   }
 

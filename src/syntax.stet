@@ -33,12 +33,17 @@ pub data Handler {
   line: Int,
   filter: Expression,   // What's evaluated to see if it matches.
   classes: List<Text>,  // The names of what it catches.
+  is_exact: Bool,       // Those are all builtins, so it catches nothing under another name.
   is_bare: Bool,
   is_with: Bool,
   may_catch_slips: Bool,  // It might catch an error from arithmetic or from reading a name.
   body: List<Statement>,
   if_missed: List<Statement>,  // What runs before a raise that it doesn't catch goes on.
 }
+
+// The names of an exception's class and its bases. If it isn't exact, there may be others, and the
+// statement also runs code that may raise anything.
+pub data Raised { classes: List<Text>, is_exact: Bool }
 
 pub data Attempt { body: List<Statement>, handlers: List<Handler>, otherwise: List<Statement> }
 
@@ -53,7 +58,7 @@ pub type Kind =
   | break_loop
   | continue_loop
   | return_now
-  | raise_now(classes: List<Text>)  // The names of the exception's class and its bases.
+  | raise_now(Raised)
 
 pub data Name {
   text: Text,

@@ -10,6 +10,9 @@ EXCEPTION, BASE_EXCEPTION = "builtins.Exception", "builtins.BaseException"
 # Apart from some builtins, this is the only one in common use that isn't an Exception.
 CANCELLED = ("asyncio.CancelledError", "asyncio.exceptions.CancelledError")
 
+# Making one of these fails, unless it's given several arguments.
+NEED_ARGUMENTS = (UnicodeEncodeError, UnicodeDecodeError, UnicodeTranslateError, BaseExceptionGroup)
+
 
 def builtin_exception(origin):
     is_builtin = isinstance(origin, str) and origin.startswith("builtins.")
@@ -90,3 +93,14 @@ def classes_raised_alone(node):
         case ast.Call():
             return classes_of(node.exc.func)
     return classes_of(node.exc)
+
+
+def is_plain_raise(node):
+    """Whether it's sure to make just the builtin that it names. `OSError(2, "x")` makes another."""
+    match node.exc:
+        case ast.Call(args=[] | [_], keywords=[]):
+            known = builtin_exception(meaning(node.exc.func))
+        case _:
+            known = builtin_exception(meaning(node.exc))
+    has_cause = node.cause and not (isinstance(node.cause, ast.Constant) and node.cause.value is None)
+    return known and not issubclass(known, NEED_ARGUMENTS) and not has_cause and not node.may_join_group

@@ -1,9 +1,9 @@
 """Statements, of which Python's many kinds become a few."""
 import ast
 
-from stet import Arm, Attempt, Expression, Handler, Kind, Question, Statement
+from stet import Arm, Attempt, Expression, Handler, Kind, Question, Raised, Statement
 
-from .exceptions import builtin_exception, class_name, class_names, named_by, raised_classes
+from .exceptions import builtin_exception, class_name, class_names, is_plain_raise, named_by, raised_classes
 from .expressions import assigned_value, expression, forgetting, opaque, target
 from .meanings import is_call_of, meaning
 from .scopes import bound_names
@@ -45,7 +45,8 @@ def steps(node):
             assigned = [Kind.assign([target(node.target)], expression(node.value))] if node.value else []
             return assigned + annotation(node)
         case ast.Expr() if is_call_of(node.value, "sys.exit", "builtins.exit", "builtins.quit"):
-            return [evaluate(expression(node.value)), Kind.raise_now(class_names("builtins.SystemExit"))]
+            raised = Raised(class_names("builtins.SystemExit"), is_exact=False)
+            return [evaluate(expression(node.value)), Kind.raise_now(raised)]
         case ast.Expr():
             return [evaluate(expression(node.value))]
         case ast.If():
@@ -69,8 +70,11 @@ def steps(node):
             return [evaluate(expression(node.value)), Kind.return_now]
         case ast.Pass() | ast.Global() | ast.Nonlocal():
             return []
+        case ast.Raise() if is_plain_raise(node):
+            arguments = [evaluate(expression(each)) for each in getattr(node.exc, "args", [])]
+            return [*arguments, Kind.raise_now(Raised(raised_classes(node), is_exact=True))]
         case ast.Raise():
-            return [evaluate(opaque(node)), Kind.raise_now(raised_classes(node))]
+            return [evaluate(opaque(node)), Kind.raise_now(Raised(raised_classes(node), is_exact=False))]
         case ast.Try() | ast.TryStar():
             return [try_statement(node)]
         case ast.With() | ast.AsyncWith():
@@ -125,15 +129,14 @@ def except_clause(node):
     known = tuple(builtin_exception(meaning(each)) for each in named)
     handler = any_handler(node.lineno, body)._replace(classes=list(map(class_name, named)))
     if all(known):
-        return handler._replace(may_catch_slips=any(issubclass(slip, known) for slip in SLIPS))
+        return handler._replace(is_exact=True, may_catch_slips=any(issubclass(slip, known) for slip in SLIPS))
     return handler._replace(filter=opaque(node.type))
 
 
 def any_handler(line, body):
     """A handler that may catch any exception, and may not."""
-    return Handler(
-        line, Expression.unknown, [], is_bare=False, is_with=False, may_catch_slips=True, body=body, if_missed=[]
-    )
+    flags = dict(is_exact=False, is_bare=False, is_with=False, may_catch_slips=True)
+    return Handler(line, Expression.unknown, [], body=body, if_missed=[], **flags)
 
 
 def group_handler(handlers):
