@@ -398,3 +398,8 @@ test "making an exception may raise another one" {
   handlers = "except (FileNotFoundError, TypeError): a = 1\nexcept: a = 2"
   expect found("a = 0\ntry: raise {raised}\n{handlers}") == ""
 }
+
+test "a list that's made by repeating, or declared as one, isn't a counter" {
+  expect found("rows = [0] * n; seen = rows; rows += items") == ""
+  expect found_in("def f(early: list, late: list): both = late + early") == ""
+}
