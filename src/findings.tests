@@ -403,3 +403,10 @@ test "a list that's made by repeating, or declared as one, isn't a counter" {
   expect found("rows = [0] * n; seen = rows; rows += items") == ""
   expect found_in("def f(early: list, late: list): both = late + early") == ""
 }
+
+test "a number that comes from a list is still a counter" {
+  value = each("len(items) * 2", "sum([1, 2])", "items[0]", "items and g()", "g() if [] else h()")
+  expect found("a, rows = {value}, []; b = a + n") == "b == n + a"
+  expect found_in("def f(a: int | None, rows=[], *, n=1): b = a + n") == "b == a + n"
+  expect found_in("a = g(); a.bit_length()\ndef h(): n = []\ndef f(): b = a + n") == "b == a + n"
+}

@@ -11,7 +11,7 @@ from reader.decimals import parse_keeping_digits
 from reader.exceptions import mark_raises
 from reader.expressions import expression
 from reader.meanings import mark_meanings
-from reader.objects import object_names
+from reader.objects import object_names, object_variables
 from reader.private import spell_out_private_names
 from reader.scopes import FUNCTIONS, Scope
 from reader.sharing import Sharing
@@ -58,10 +58,10 @@ def parse_script(source):
         spell_out_private_names(tree)
         top = Scope(tree)
         mark_meanings(top)
-        sharing = Sharing(top)
+        sharing, objects = Sharing(top), object_variables(top)
         lines = text.removesuffix("\n").split("\n")
-        routines = [routine(scope, sharing, len(lines)) for scope in top.with_descendants() if is_routine(scope)]
-        return shallow(Script(lines, routines))
+        scopes = filter(is_routine, top.with_descendants())
+        return shallow(Script(lines, [routine(scope, sharing, objects, len(lines)) for scope in scopes]))
 
 
 def decode(source):
@@ -75,11 +75,11 @@ def is_routine(scope):
     return scope.parent is None or isinstance(scope.node, FUNCTIONS)
 
 
-def routine(scope, sharing, line_count):
+def routine(scope, sharing, all_objects, line_count):
     node = scope.node
     mark_raises(scope)
     shared = sharing.shared_names(scope)
-    objects = object_names(scope)
+    objects = object_names(scope, all_objects)
     names = [Name(name, scope.is_input(name), name in shared, name in objects) for name in scope.names()]
     if scope.parent is None:
         return Routine("<script>", True, 1, line_count, names, top_level_block(node.body))

@@ -1,10 +1,13 @@
 """Which names a routine uses in a way that a number wouldn't be."""
 import ast
 
-from .meanings import may_be_call_of
+from .meanings import may_be_call_of, meanings
 
 DISPLAYS = (ast.List, ast.Tuple, ast.Set, ast.Dict, ast.ListComp, ast.SetComp, ast.DictComp, ast.JoinedStr)
-MAKERS = [f"builtins.{name}" for name in ["list", "tuple", "set", "dict", "str", "sorted"]]
+MAKERS = [f"builtins.{name}" for name in "list tuple set frozenset dict str bytes bytearray sorted".split()]
+MAKERS += [f"collections.{name}" for name in "Counter deque defaultdict OrderedDict".split()]
+TYPES = MAKERS + [f"typing.{name}" for name in "List Tuple Set FrozenSet Dict Counter Deque Sequence".split()]
+TYPES += ["collections.abc.Sequence"]
 
 
 def is_object(node):
@@ -14,12 +17,42 @@ def is_object(node):
 
 
 def makes_object(node):
-    """Whether it's an object, a slice, or computed from one as `[0] * n` is."""
+    """Whether it may be an object, a slice, or computed from one as `[0] * n` is."""
     while isinstance(node, ast.BinOp):
         if makes_object(node.right):
             return True
         node = node.left
-    return is_object(node) or isinstance(node, ast.Subscript) and isinstance(node.slice, ast.Slice)
+    match node:
+        case ast.BoolOp():
+            return any(map(makes_object, node.values))
+        case ast.IfExp():
+            return makes_object(node.body) or makes_object(node.orelse)
+        case ast.Subscript(slice=ast.Slice()):
+            return True
+    return is_object(node)
+
+
+def is_object_type(annotation):
+    return annotation and any(not meanings(node).isdisjoint(TYPES) for node in ast.walk(annotation))
+
+
+def given_objects(target, value):
+    """The parts of a target that this value gives an object to."""
+    match target, value:
+        case (ast.Tuple() | ast.List(), ast.Tuple() | ast.List()) if len(target.elts) == len(value.elts):
+            return [part for pair in zip(target.elts, value.elts) for part in given_objects(*pair)]
+    return [target] if makes_object(value) else []
+
+
+def made_objects(node):
+    match node:
+        case ast.Assign():
+            return [part for target in node.targets for part in given_objects(target, node.value)]
+        case ast.AnnAssign() if is_object_type(node.annotation):
+            return [node.target]
+        case ast.AnnAssign() | ast.NamedExpr() | ast.AugAssign(op=ast.Add()):
+            return given_objects(node.target, node.value)
+    return []
 
 
 def used_as_objects(node):
@@ -32,15 +65,33 @@ def used_as_objects(node):
             return node.args if may_be_call_of(node, "builtins.len") else [node.func]
         case ast.Compare(ops=[ast.In() | ast.NotIn()]):
             return node.comparators
-        case ast.Assign() if is_object(node.value):
-            return node.targets
-        case ast.AnnAssign() | ast.NamedExpr() | ast.AugAssign(op=ast.Add()) if is_object(node.value):
-            return [node.target]
         case ast.BinOp(op=ast.Add()) if is_object(node.left) or is_object(node.right):
             return [node.left, node.right]
     return []
 
 
-def object_names(scope):
-    used = {each for node in scope.nodes for each in used_as_objects(node)}
-    return {node.id for node in scope.nodes if node in used and isinstance(node, ast.Name)}
+def object_parameters(args):
+    positional = [*args.posonlyargs, *args.args]
+    defaults = [None] * (len(positional) - len(args.defaults)) + args.defaults + args.kw_defaults
+    pairs = zip(positional + args.kwonlyargs, defaults)
+    shown = [arg for arg, default in pairs if is_object_type(arg.annotation) or makes_object(default)]
+    return {arg.arg for arg in [*shown, args.vararg, args.kwarg] if arg}
+
+
+def names_found_by(find, scope):
+    found = {each for node in scope.nodes for each in find(node)}
+    return {node.id for node in scope.nodes if node in found and isinstance(node, ast.Name)}
+
+
+def object_variables(top):
+    """The variables that any part of the file makes an object, each as its scope and its name."""
+    variables = set()
+    for scope in top.with_descendants():
+        parameters = object_parameters(scope.node.args) if scope.parameters else set()
+        variables |= {(scope.owner_of(name), name) for name in parameters | names_found_by(made_objects, scope)}
+    return variables
+
+
+def object_names(scope, variables):
+    made = {name for name in scope.names() if (scope.owner_of(name), name) in variables}
+    return made | names_found_by(used_as_objects, scope)
