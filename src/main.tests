@@ -336,3 +336,8 @@ test "a comprehension's variable isn't the counter of the same name" {
   expect run(source, ["-e", "waiting == pending"]) == 0
   expect run(source, ["-e", "waiting == box"]) == 2
 }
+
+test "a top level with nothing but unknown values is still checked" {
+  expect run("received = len(ballots)\ncounted = count()", ["-e", "received == counted"]) == 1
+  expect Stdout.out.contains("ends as <received from line 1> - <counted from line 2>")
+}
