@@ -341,3 +341,16 @@ test "a top level with nothing but unknown values is still checked" {
   expect run("received = len(ballots)\ncounted = count()", ["-e", "received == counted"]) == 1
   expect Stdout.out.contains("ends as <received from line 1> - <counted from line 2>")
 }
+
+test "an equation is only turned away if no routine could check it by name" {
+  top = each("", "a = g()", "a, b = g()", "a = b = g()", "a = 1", "a = 1; b = g()")
+  function =
+    each("def f(): pass", "def f(a): pass", "def f(a): b = a", "def f(a, b):\n while 1: pass")
+  source = "{top}\n{function}"
+  is_checkable = ["<script>", "f"].any(name => run(source, ["-e", "a == b", "-r", name]) != 2)
+  expect (run(source, ["-e", "a == b"]) != 2) == is_checkable
+}
+
+test "a top level that only takes a routine's results isn't checked beside it" {
+  expect run("def f(a): b = a\na, b = f(1)", ["-e", "a == b"]) == 0
+}
