@@ -22,7 +22,7 @@
 - The path that's shown is one with the fewest steps. It lists every turn, but only the assignments that affect the equation.
 - An unknown value in an amount is written as `<size from line 5>`. One that a statement gives to several counters is named after the leftmost. `del x` counts as giving x an unknown value. A counter that may be unset at an exit is in no equation there.
 - A routine that has only some of an equation's counters is marked "not checked", which doesn't change the exit code. An equation that's checked nowhere, or isn't linear, is refused with exit code 2.
-- Every function and method is a routine. The top level is one if it's asked for or makes a linear assignment, and there `__name__ == "__main__"` is true.
+- Every function and method is a routine. The top level is one if it's asked for, makes a linear assignment, or is the only place to check an equation. There `__name__ == "__main__"` is true.
 - A name that's used as a list, a string or another object isn't a counter. Nor is one that's annotated as one, or is given one by a default or anywhere in the file. Nor are those that are assigned to or from it, unless one of them is given a number. Names that share an unknown value count as assigned from each other, but names that share `None` don't.
 - Names that share what's plainly a list, a string or the like, such as `[]`, `[0] * n` or `rows[:]`, aren't made equal.
 - In class `C`, `__x` is written `_C__x` if the file also spells it that way.

@@ -339,7 +339,7 @@ test "a comprehension's variable isn't the counter of the same name" {
 
 test "a top level with nothing but unknown values is still checked" {
   expect run("received = len(ballots)\ncounted = count()", ["-e", "received == counted"]) == 1
-  expect Stdout.out.contains("ends as <received from line 1> - <counted from line 2>")
+  expect Stdout.out.contains("ends as -<counted from line 2> + <received from line 1>")
 }
 
 test "an equation is only turned away if no routine could check it by name" {

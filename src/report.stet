@@ -49,21 +49,35 @@ fn examine_chosen(script: Script, request: Request) -> List<(Routine, Findings)>
     if not names.is_empty() and not names.has(routine.name) { continue }
     var findings = examine(routine)
     if request.skips_raises { findings.skip_raises() }
-
-    // A file's top level is often nothing but imports and definitions.
-    if names.is_empty() and routine.is_top_level and not findings.does_arithmetic() { continue }
     examined.push((routine, findings))
   }
 
+  // A file's top level is often nothing but imports, definitions and calls.
+  if names.is_empty() and functions_check_all(examined, request.expectations) {
+    examined.retain(((routine, findings)) => not routine.is_top_level or findings.does_arithmetic())
+  }
+
   examined
+}
+
+fn functions_check_all(examined: [(Routine, Findings)], expectations: [Expectation]) -> Bool {
+  expectations.all(expectation => {
+    examined.any(
+      ((routine, findings)) => not routine.is_top_level and can_check(findings, expectation)
+    )
+  })
+}
+
+fn can_check(findings: Findings, expectation: Expectation) -> Bool {
+  expectation.missing_from(findings.lowered.variables).is_empty() and not findings.exits.is_empty()
 }
 
 // A misspelled counter mustn't look like success.
 fn refuse_if_unchecked(expectation: Expectation, examined: [(Routine, Findings)]) {
   var nowhere = copy expectation.names
   for (_, findings) in examined {
+    if can_check(findings, expectation) { return }
     missing = expectation.missing_from(findings.lowered.variables)
-    if missing.is_empty() and not findings.exits.is_empty() { return }
     nowhere.retain(name => missing.has(name))
   }
 
