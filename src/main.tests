@@ -354,3 +354,8 @@ test "an equation is only turned away if no routine could check it by name" {
 test "a top level that only takes a routine's results isn't checked beside it" {
   expect run("def f(a): b = a\na, b = f(1)", ["-e", "a == b"]) == 0
 }
+
+test "an annotation at the top level may raise" {
+  source = "a = 0\ntry:\n a: Count = 1\n a = 0\nexcept NameError: pass"
+  expect run(source, ["-e", "a == 0"]) == 1
+}
