@@ -359,3 +359,12 @@ test "an annotation at the top level may raise" {
   source = "a = 0\ntry:\n a: Count = 1\n a = 0\nexcept NameError: pass"
   expect run(source, ["-e", "a == 0"]) == 1
 }
+
+test "an annotation can raise just where Python evaluates it" {
+  (annotation, may_raise) =
+    each(("Count", true), ("kinds.Count", true), ("g()", true), ("int", false), ("'Count'", false))
+  statement = each("b: {annotation} = 1", "b: {annotation}", "(b): {annotation} = 1")
+  body = "a = 0\ntry:\n a = 1\n {statement}\n a = 0\nexcept Exception: pass"
+  expect run(body, ["-e", "a == 0"]) == if may_raise { 1 } else { 0 }
+  expect run("def f():\n " + body.replace("\n", "\n "), ["-e", "a == 0"]) == 0
+}
