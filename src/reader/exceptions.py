@@ -1,8 +1,7 @@
 """The classes that a raise is sure to belong to, under names that are the same however a class is spelled."""
 import ast
-import builtins
 
-from .meanings import meaning, meanings
+from .meanings import builtin, meaning, meanings
 from .scopes import bound_names, walk
 
 EXCEPTION, BASE_EXCEPTION = "builtins.Exception", "builtins.BaseException"
@@ -15,8 +14,7 @@ NEED_ARGUMENTS = (UnicodeEncodeError, UnicodeDecodeError, UnicodeTranslateError,
 
 
 def builtin_exception(origin):
-    is_builtin = isinstance(origin, str) and origin.startswith("builtins.")
-    found = getattr(builtins, origin.removeprefix("builtins."), None) if is_builtin else None
+    found = builtin(origin)
     return found if isinstance(found, type) and issubclass(found, BaseException) else None
 
 

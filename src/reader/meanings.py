@@ -66,3 +66,9 @@ def is_call_of(node, *wanted):
 
 def may_be_call_of(node, *wanted):
     return isinstance(node, ast.Call) and not meanings(node.func).isdisjoint(wanted)
+
+
+def builtin(origin):
+    """The builtin itself, or None. A name that nothing binds has a meaning such as "builtins.x" too."""
+    is_builtin = isinstance(origin, str) and origin.startswith("builtins.")
+    return getattr(builtins, origin.removeprefix("builtins."), None) if is_builtin else None

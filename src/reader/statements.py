@@ -5,8 +5,8 @@ from stet import Arm, Attempt, Expression, Handler, Kind, Question, Raised, Stat
 
 from .exceptions import builtin_exception, class_name, class_names, is_plain_raise, named_by, raised_classes
 from .expressions import assigned_value, expression, forgetting, opaque, target
-from .meanings import is_call_of, meaning
-from .scopes import bound_names
+from .meanings import builtin, is_call_of, meaning
+from .scopes import bound_names, walk
 
 # What Python's own types raise from arithmetic, a comparison or the reading of a name.
 SLIPS = (TypeError, UnboundLocalError, ZeroDivisionError, OverflowError)
@@ -18,6 +18,9 @@ def block(nodes):
 
 def top_level_block(nodes):
     """The file as it goes when it's run as a script, and not imported."""
+    for node in walk(nodes):
+        if isinstance(node, ast.AnnAssign):
+            node.is_at_top_level = True  # Only there is its annotation evaluated.
     for node in nodes:
         match node:
             case ast.If(ast.Compare(name, [ast.Eq()], [ast.Constant("__main__")])):
@@ -85,9 +88,10 @@ def steps(node):
 
 def annotation(node):
     """What an annotated assignment evaluates apart from its value, if that could matter."""
-    others = [node.annotation] if node.simple else [node.target, node.annotation]
-    is_plain = all(isinstance(other, (ast.Name, ast.Constant)) for other in others)
-    return [] if is_plain else [evaluate(opaque(*others))]
+    others = [] if isinstance(node.target, ast.Name) else [opaque(node.target)]
+    if getattr(node, "is_at_top_level", False) and not builtin(meaning(node.annotation)):
+        others.append(expression(node.annotation))
+    return list(map(evaluate, others))
 
 
 def if_chain(node):
