@@ -53,6 +53,8 @@ It assumes that:
 - Operators act as they do on Python's own types, and don't assign counters.
 - A list isn't changed by the targets of the statement that unpacks it, as in `t = t[0] = a, b = [1, 2]`.
 - No other module or thread assigns this file's variables, or calls a function of the file's that it wasn't handed, while a routine is running.
+- Nor does a signal handler, a `__del__`, or the `finally` of a generator that's dropped, as at a `break`.
+- The file doesn't assign its own variables by a roundabout way other than those in NOTES.md, such as importing itself by name.
 - Ctrl-C and running out of memory don't strike between two plain statements.
 
 ## What's proved, and what's tested
@@ -67,7 +69,8 @@ A routine is first turned into a graph of assignments, in which any test may go 
 
 The proofs begin at the graph and at your equation's syntax tree. They end at an equation's text, a verdict, and a drift's steps and amounts. These are only tested:
 - Python's side, which reads the script, your equation and their numbers. So is that the script is never run, though the parser is also in a sandbox, with no access to your files or the network.
-- That the graph has a path for everything that Python can do, that each nonlinear value becomes an unknown one, and which names are counters. test/against_python.py makes up 600 routines, runs them in Python, and checks each printed equation against the real values.
+- That the graph has a path for everything that Python can do, that each nonlinear value becomes an unknown one, and which names are counters. test/against_python.py makes up 600 routines, runs them in Python, and checks each printed equation against the real values. test/lists.py does so for sums of lists and strings.
+- Which raises are exits, and which handler gets one. test/raises.py compares them with Python.
 - That the graph has no needless paths. test/every_path.py makes up 300 routines whose tests can really go either way, and steers Python down their paths. The report has to list just the exits that are reached, print a basis of all that's true at each, and accept a rearranged equation just where it's true.
 - A drift's text: its lines, its amounts and the names of its unknown values. The same script runs each drift in Python, and checks every row.
 - That a value which one statement gives to several counters becomes one unknown value and copies of it, so that they are equal and it has one name in a drift. Made-up assignments are compared with a model.
@@ -77,7 +80,7 @@ The proofs begin at the graph and at your equation's syntax tree. They end at an
 
 A few facts about the algebra are checked on every call, such as that rows stay in order and that a common factor divides exactly. If one failed, the command would stop without a report.
 
-A routine of 10,000 lines, or one with 200 counters, takes a second or two.
+A routine of 10,000 lines, or one with 200 counters, takes a second or two. A `finally` inside a `finally` multiplies the work, so that ten levels take seconds and over a gigabyte.
 
 ## The code
 src/syntax.py and src/reader/ reduce Python's syntax tree to the types in src/syntax.stet. From there, `lower` builds the graph, `discover` finds its equations (Karr's analysis), `drift` finds a path that breaks one, `findings` gives the verdicts, and `notation`, `explain` and `report` write the text. The lemmas are in src/proofs/.
