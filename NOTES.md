@@ -1,12 +1,7 @@
 # Notes
 
 ## Open questions about the spec
-- **Does `a, b = c, d = totals()` give `a` and `c` the same value?** We take it that it may not, since Python unpacks the result twice, and an iterable may give other items the second time. They're only known to be equal if the right side is written out with an item for each target, as in `a, b = c, d = g(), h()`. Likewise, each name that's captured by a `case`, or bound by a `:=` that may be skipped, gets an unknown of its own.
 - **What if `early = late = load()` gives a list?** We treat it just as `early = load(); late = early`. So both are taken to be counters if nothing shows that it's a list, or if either name is given a number somewhere in the routine. A printed sum such as `early == late + more` is then only true of numbers. That goes even for `rows = 0; rows = []; seen = rows; rows += more`. The alternative is to follow lists line by line, which would lose true equations after `size = ""` on a branch that never adds it.
-- **Is an imported exception class an `Exception`?** We take it that it is, apart from `asyncio.CancelledError`, and likewise one that's stored or that a call returns. So a raise of one under `except Exception` isn't an exit. The alternative lists them all, and fails checks at exits that are hardly ever real.
-- **Should a path stop where Python would raise without a `raise`?** It goes on past `assert False`, and past the reading of an unset name, where the drift says "no value is given to x". The alternatives are to end it there, which would accept more equations, or to list an exit there.
-- **Should a drift say that a deleted counter has no value?** After `del x` it shows an unknown one, `<x from line 5>`. The verdict would be the same.
-- **May an expected equation use `Fraction(1, 3)` or `10**-2`?** It's refused with exit code 2, and has to say `1/3` or `0.01`.
 
 ## Rules that must always hold
 1. An equation that's printed at an exit is true there, whichever way the routine went.
@@ -20,12 +15,16 @@
 
 ## Other rules
 - A test may go either way, unless it's `True`, `False` or a number. So the path shown for a drift may be one that no input takes.
+- A path goes on past the reading of an unset name, and a drift then says "no value is given to x". After `del x`, a drift shows an unknown value, `<x from line 5>`.
 - Floats count as exact fractions: `0.1` is one tenth, with every digit as it's written, and `x / 3` is a third of x. One whose exponent is beyond 1,000, or that's infinite to Python, is unknown. A routine that really computes in floats may miss a printed equation by its rounding.
 - An uncaught `raise` is an exit: one that nothing in the routine is sure to catch. An exception from a call that leaves the routine isn't listed as one. A re-raise has the class that its handler names, and a raise in an `except*` clause may leave as part of a group.
+- An imported exception class is taken to be an `Exception`, apart from `asyncio.CancelledError`. So is one that's stored, or that a call returns.
 - The equations at an exit are a basis: all others follow from them. They're printed with whole coefficients in lowest terms.
 - The path that's shown is one with the fewest steps. It lists every turn, but only the assignments that affect the equation.
 - An unknown value in an amount is written as `<size from line 5>`. One that a statement gives to several counters is named after the leftmost. A counter that may be unset at an exit is in no equation there.
+- `a, b = c, d = totals()` leaves `a` and `c` unrelated, since Python unpacks the result twice. They're only known to be equal if the right side has an item for each target, as in `a, b = c, d = g(), h()`. Each name that's captured by a `case`, or bound by a `:=` that may be skipped, gets an unknown of its own too.
 - A routine that has only some of an equation's counters is marked "not checked", which doesn't change the exit code. An equation that's checked nowhere, or isn't linear, is refused with exit code 2.
+- An expected equation can't use `Fraction(1, 3)` or `10**-2`. It's refused with exit code 2, and has to say `1/3` or `0.01`.
 - Every function and method is a routine. The top level is one if it's asked for, makes a linear assignment, or is the only place to check an equation. There `__name__ == "__main__"` is true.
 - A name that's used as a list, a string or another object isn't a counter. Nor is one that's annotated as one, or is given one by a default or anywhere in the file. Nor are those that are assigned to or from it, unless one of them is given a number. Names that share an unknown value count as assigned from each other, but names that share `None` don't.
 - Names that share what's plainly a list, a string or the like, such as `[]`, `[0] * n` or `rows[:]`, aren't made equal.
