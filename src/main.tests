@@ -368,3 +368,112 @@ test "an annotation can raise just where Python evaluates it" {
   expect run(body, ["-e", "a == 0"]) == if may_raise { 1 } else { 0 }
   expect run("def f():\n " + body.replace("\n", "\n "), ["-e", "a == 0"]) == 0
 }
+
+test "a branch that ends in assert False loses no ballot" {
+  source = """
+    def tally(ballots):
+        received = counted = rejected = 0
+        for ballot in ballots:
+            received += 1
+            if ballot.kind == "valid":
+                counted += 1
+            elif ballot.kind == "spoiled":
+                rejected += 1
+            else:
+                assert False, "unknown kind"
+        return counted
+    """
+  expect run(source, ["-e", balance]) == 0
+  expect Stdout.out == """
+    tally, line 1
+      at the return on line 11
+        received == counted + rejected
+        holds: received == counted + rejected
+
+    1 of 1 check passed
+
+    """
+}
+
+test "assert 0 in a try only goes to the handler" {
+  source = """
+    def tally(ballots):
+        received = counted = rejected = 0
+        for ballot in ballots:
+            received += 1
+            try:
+                if ballot.is_valid:
+                    counted += 1
+                else:
+                    assert 0
+            except AssertionError:
+                rejected += 1
+        return counted
+    """
+  expect run(source, ["-e", balance]) == 0
+  expect Stdout.out == """
+    tally, line 1
+      at the return on line 12
+        received == counted + rejected
+        holds: received == counted + rejected
+
+    1 of 1 check passed
+
+    """
+}
+
+test "the lines after assert False aren't run" {
+  source = """
+    def tally(closed):
+        counted = 0
+        try:
+            counted += 1
+            assert False
+            counted += 10
+        except AssertionError:
+            counted += 2
+        return counted
+    """
+  expect run(source) == 0
+  expect Stdout.out == """
+    tally, line 1
+      at the return on line 9
+        counted == 3
+
+    """
+}
+
+test "any other assert may pass" {
+  source = """
+    def tally(ballots):
+        received = counted = rejected = 0
+        for ballot in ballots:
+            received += 1
+            if ballot.kind == "valid":
+                counted += 1
+            elif ballot.kind == "spoiled":
+                rejected += 1
+            else:
+                assert ballot.is_blank
+        return counted
+    """
+  expect run(source, ["-e", balance]) == 1
+  expect Stdout.out == """
+    tally, line 1
+      at the return on line 11
+        no equations
+        NOT ESTABLISHED: received == counted + rejected
+          on this path, the left side ends 1 more than the right
+          line  code                               way            left - right
+             2  received = counted = rejected = 0                 0
+             3  for ballot in ballots:             next item
+             4  received += 1                                     1
+             5  if ballot.kind == "valid":         false
+             7  elif ballot.kind == "spoiled":     false
+             3  for ballot in ballots:             no more items
+            11  return counted
+
+    1 of 1 check failed
+
+    """
+}
