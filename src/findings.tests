@@ -410,3 +410,17 @@ test "a number that comes from a list is still a counter" {
   expect found_in("def f(a: int | None, rows=[], *, n=1): b = a + n") == "b == a + n"
   expect found_in("a = g(); a.bit_length()\ndef h(): n = []\ndef f(): b = a + n") == "b == a + n"
 }
+
+test "no path goes on past an assert of False or zero, and it isn't an exit" {
+  failure = "assert " + each("False", "0", "0.0", "0j", "0x0", "(False)") + each("", ", 'why'")
+  expect found("a = 0\nif n: a = 1; {failure}; return\nreturn") == "a == 0"
+  expect found("a = 0\nwith suppress(E): a = 1; {failure}; a = 2") == "a == 1"
+  expect found("a = 0\ntry: a = 1; {failure}; a = 2\nexcept KeyError: a += 2") == "a == 3"
+  expect found("a = 0\ntry: a = 1; {failure}; a = 2\nfinally: return") == "a == 1"
+}
+
+test "any other assert may pass or fail, and teaches no equation" {
+  other = "assert " + each("True", "1", "None", "''", "not True", "a == n", "n, False")
+  expect found("a = 0\n{other}\nb = 1") == "a == 0, b == 1"
+  expect found("a = 0\ntry: {other}; a = 1\nexcept AssertionError: pass") == ""
+}

@@ -45,6 +45,7 @@ class Maker:
             f"{x} = {x} + ({y} := {self.value()})",
             f"{x} = {self.value()} if coin() else {self.value()}",
             "risky()",
+            "assert not risky()",
         ]
         if self.has_unknowns:
             # The argument is what a drift should call the value.
@@ -58,7 +59,9 @@ class Maker:
         if self.rng.random() < 0.8:
             return [self.rng.choice(choices)]
 
-        jumps = ["return LINE", "raise trouble(LINE)"] + 2 * in_loop * ["break", "continue"]
+        # The command lets any handler catch a failed assert, so its message has to be able to raise anything.
+        failure = f"assert {self.rng.choice(['False', '0', '0.0'])}, complaint()"
+        jumps = ["return LINE", "raise trouble(LINE)", failure] + 2 * in_loop * ["break", "continue"]
         return ["if coin():", "    " + self.rng.choice(jumps)]
 
     def statement(self, depth, in_loop):

@@ -49,6 +49,10 @@ class Run:
         self.turn("raises")
         return raised(line)
 
+    def complaint(self):
+        self.risky()
+        self.turn("raises")
+
     def coin(self):
         self.risky()
         return self.decide("false", "true")
@@ -99,7 +103,7 @@ class Run:
 
     def go(self):
         """Sets `exit` to the exit's title in the report, or to None if a call's exception left the routine."""
-        for name in ["risky", "trouble", "coin", "fits", "unknown", "items", "manager"]:
+        for name in ["risky", "trouble", "complaint", "coin", "fits", "unknown", "items", "manager"]:
             self.function.__globals__[name] = getattr(self, name)
         self.inputs = [self.number("n"), self.number("m")]
         sys.settrace(self.trace)
