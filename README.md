@@ -50,6 +50,7 @@ Counters are plain names, so `self.counted` and `totals["counted"]` aren't. Sums
 
 It assumes that:
 - Counters hold exact numbers. The rounding of floats is ignored.
+- The script runs with its asserts on, and not under `python -O`. So no path goes on past `assert False`.
 - Operators act as they do on Python's own types, and don't assign counters.
 - A list isn't changed by the targets of the statement that unpacks it, as in `t = t[0] = a, b = [1, 2]`.
 - No other module or thread assigns this file's variables, or calls a function of the file's that it wasn't handed, while a routine is running.

@@ -112,6 +112,7 @@ fn Builder.statement(edit self, statement: Statement) {
     :continue_loop => @jump(:continue_loop, :jumps)
     :return_now => @jump(:leave(statement.line, :by_return), :jumps)
     :raise_now(raised) => @jump(:raise(statement.line, raised), :raises)
+    :dead_end => @at = @new_node()
   }
 }
 

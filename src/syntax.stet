@@ -59,6 +59,7 @@ pub type Kind =
   | continue_loop
   | return_now
   | raise_now(Raised)
+  | dead_end  // The statement before it is sure to have raised.
 
 pub data Name {
   text: Text,

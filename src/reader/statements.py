@@ -78,11 +78,13 @@ def steps(node):
             return [*arguments, Kind.raise_now(Raised(raised_classes(node), is_exact=True))]
         case ast.Raise():
             return [evaluate(opaque(node)), Kind.raise_now(Raised(raised_classes(node), is_exact=False))]
+        case ast.Assert(test=ast.Constant(value=0)):  # False is equal to 0 too.
+            return [evaluate(opaque(node)), Kind.dead_end]
         case ast.Try() | ast.TryStar():
             return [try_statement(node)]
         case ast.With() | ast.AsyncWith():
             return [statement.kind for statement in with_items(node.lineno, node.items, block(node.body))]
-    # What's left doesn't branch: def, class, import, del, assert, and += on an attribute or an item.
+    # What's left doesn't branch: def, class, import, del, any other assert, and += on an attribute or an item.
     return [evaluate(opaque(node))]
 
 
