@@ -477,3 +477,96 @@ test "any other assert may pass" {
 
     """
 }
+
+test "a name that was a number is in no equation once it's a list" {
+  source = """
+    def merge(more):
+        rows = 0
+        rows = []
+        seen = rows
+        rows += more
+        counted = 0
+        return counted
+    """
+  expect run(source) == 0
+  expect Stdout.out == """
+    merge, line 1
+      at the return on line 7
+        counted == 0
+
+    """
+}
+
+test "a number on a branch that has returned doesn't make a list a counter" {
+  source = """
+    def merge(late, closed):
+        if closed:
+            rows = 0
+            return rows
+        rows = []
+        seen = rows
+        rows += late
+        return rows
+    """
+  expect run(source) == 0
+  expect Stdout.out == """
+    merge, line 1
+      at the return on line 4
+        rows == 0
+      at the return on line 8
+        no equations
+
+    """
+}
+
+test "a list's name is a counter again once it's given something else" {
+  source = """
+    def tally(ballots):
+        rejected = []
+        counted = 0
+        for ballot in ballots:
+            if ballot.is_valid:
+                counted += 1
+            else:
+                rejected.append(ballot)
+        rejected = len(rejected)
+        received = counted + rejected
+        return received
+    """
+  expect run(source, ["-e", balance]) == 0
+  expect Stdout.out == """
+    tally, line 1
+      at the return on line 11
+        received == rejected + counted
+        holds: received == counted + rejected
+
+    1 of 1 check passed
+
+    """
+}
+
+test "a counter stays a number when what's added to it might have been text" {
+  source = """
+    def tally(boxes):
+        received = counted = 0
+        for box in boxes:
+            if box.is_blank:
+                size = ""
+            else:
+                size = box.count()
+            if size != "":
+                received += size
+                counted += size
+        return counted
+    """
+  expect run(source, ["-e", "received == counted"]) == 0
+  expect Stdout.out == """
+    tally, line 1
+      at the return on line 11
+        counted == received
+        holds: received == counted
+
+    1 of 1 check passed
+
+    """
+}
