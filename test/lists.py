@@ -29,6 +29,9 @@ STARTS += [(f"*, x={value}", "pass", value) for value in ["[1]", "'t'"]]
 STARTS += [("*x", "pass", "(1,)"), ("", "_, *x = 0, 1", "[1]"), ("", "x = ROWS", "[1]"), ("", "x = TITLE", "'t'")]
 SUMS = ["both = x + more", "both = more + x", "seen = x; x += more", "both = x + more; x += more"]
 
+# Python never enters this loop, but it shows the name being given a number too.
+NUMBERS = ["pass", "while not n: x = 0"]
+
 
 def other_than(sample):
     if isinstance(sample, (str, Counter)):
@@ -37,14 +40,14 @@ def other_than(sample):
 
 
 def main():
-    cases = list(product(STARTS, SUMS))
+    cases = list(product(STARTS, SUMS, NUMBERS))
     routines = [
-        f"def f{number}(more, n, {parameters}):\n {start}\n {sums}\n return state()\n"
-        for number, ((parameters, start, _), sums) in enumerate(cases)
+        f"def f{number}(more, n, {parameters}):\n {number_given}\n {start}\n {sums}\n return state()\n"
+        for number, ((parameters, start, _), sums, number_given) in enumerate(cases)
     ]
     report = report_on(PRELUDE + "".join(routines))
 
-    for number, ((parameters, _, sample), _) in enumerate(cases):
+    for number, ((parameters, _, sample), _, _) in enumerate(cases):
         world = {"load": lambda: [1], "n": 1, "state": lambda: sys._getframe(1).f_locals}
         exec(PRELUDE, world)
         more = other_than(eval(sample, world))
