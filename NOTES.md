@@ -1,10 +1,10 @@
 # Notes
 
 ## Open questions about the spec
-- **What if `early = late = load()` gives a list?** We treat it just as `early = load(); late = early`. So both are taken to be counters if nothing shows that it's a list, or if either name is given a number somewhere in the routine. A printed sum such as `early == late + more` is then only true of numbers. That goes even for `rows = 0; rows = []; seen = rows; rows += more`. The alternative is to follow lists line by line, which would lose true equations after `size = ""` on a branch that never adds it.
+- **Should using a name as a list show that it holds one at that point?** Only a statement that plainly gives it one does. So after `rows = 0; rows = load(); rows.sort(); seen = rows; rows += more`, the names are taken for numbers, and `rows == more + seen` is printed, which is false of lists. The alternative would drop a name's equations after any such use, and so lose true ones, as after `total.bit_length()`.
 
 ## Rules that must always hold
-1. An equation that's printed at an exit is true there, whichever way the routine went.
+1. An equation that's printed at an exit is true there, whichever way the routine went, and even if it uses one name for a list and for a number.
 2. A counter that was given a nonlinear or unknown value keeps none of its old relationships.
 3. My equation is accepted whenever it follows from the printed ones, however I arrange its terms, and never otherwise.
 4. When my equation is refused, I'm shown a path to that exit on which its sides differ, and the amount is right.
@@ -30,6 +30,10 @@
 - Every function and method is a routine. The top level is one if it's asked for, makes a linear assignment, or is the only place to check an equation. There `__name__ == "__main__"` is true.
 - A name that's used as a list, a string or another object isn't a counter. Nor is one that's annotated as one, or is given one by a default or anywhere in the file. Nor are those that are assigned to or from it, unless one of them is given a number. Names that share an unknown value count as assigned from each other, but names that share `None` don't.
 - Names that share what's plainly a list, a string or the like, such as `[]`, `[0] * n` or `rows[:]`, aren't made equal.
+- A counter that's plainly given a list, a string or the like is in no printed equation until it's given something else. One path to the exit is enough. Nor is one that's copied from it meanwhile, or made from it by `+`, `-`, `*`, `%`, `|`, `&`, `^`, `and`, `or` or `if`. An annotation, a default and `*rest` plainly give one too.
+- A sum is a number if any of its terms surely is, so a counter stays one whatever is added to it. A literal number surely is, and so is a quotient, a power, the result of `len`, `int`, `float`, `round`, `abs` or `Fraction`, and an unknown value that has been added to a number.
+- A name that may hold a list still may after a binding that might not happen: a `:=` that may be skipped, a capture by a `case` that may not match, an `import`, a `def` or a `class`.
+- An equation isn't established at an exit where one of its counters may hold a list. I'm shown a path on which its sides would differ even as numbers, or else one that gives the list. On it, each name that may be given a list gets an unknown value of its own. If those cancel out, the drift says "size may be a list, a string or the like".
 - `open`, `sys.exit`, `Fraction` and the builtin exceptions are only recognized where their names can't mean anything else, so never in a file that uses `import *`. There, `sys.exit()` is an ordinary call, and not an exit.
 - A comprehension's own variables aren't counters.
 - In class `C`, `__x` is written `_C__x` if the file also spells it that way.

@@ -81,7 +81,7 @@ pub fn find_drift(flow: Flow, end: Node, gap: Form) -> List<Edge>? {
 }
 
 // The positions of the edges that lead to each node.
-fn incoming_edges(flow: Flow) -> List<List<Size>> {
+pub fn incoming_edges(flow: Flow) -> List<List<Size>> {
   claim lists_incoming(result, flow.edges, flow.edges.size)
 
   var incoming = List.filled(flow.node_count, List<Size>())

@@ -9,8 +9,15 @@ import ./variables { Variables }
 
 data Row { line: Int, note: Text, gap: Linear }
 
-// The gap is the equation's left side minus its right, and the path is one on which it isn't zero.
-pub fn explain(path: [Edge], gap: Linear, variables: Variables, source: [Text]) -> List<Text> {
+// The gap is the equation's left side minus its right, and the path is one on which it isn't zero,
+// or on which `object` may be a list or the like.
+pub fn explain(
+  path: [Edge],
+  gap: Linear,
+  variables: Variables,
+  source: [Text],
+  object: Variable? = none,
+) -> List<Text> {
   gaps = gaps_along(path, gap)
   labels = Labels(path, variables)
   var cells: List<List<Text>> = [["line", "code", "way", "left - right"]], shown = ""
@@ -21,7 +28,7 @@ pub fn explain(path: [Edge], gap: Linear, variables: Variables, source: [Text]) 
     shown = amount
   }
 
-  var lines: List<Text> = [headline(gaps[gaps.size - 1], labels)]
+  var lines: List<Text> = [headline(gaps[gaps.size - 1], labels, object)]
   if cells.size > 1 {
     for line in unicode.format_table(cells, [:right]).lines() { lines.push(line) }
   }
@@ -65,7 +72,11 @@ fn unset_in(gap: Linear, variables: Variables) -> List<Variable> {
     .filter(each => variables.name_of(each) is some(name) and not name.is_input)
 }
 
-fn headline(gap: Linear, labels: Labels) -> Text {
+fn headline(gap: Linear, labels: Labels, object: Variable?) -> Text {
+  if object is some(variable) and gap.numerator.is_zero() {
+    return "on this path, {labels.variables.label(variable)} may be a list, a string or the like"
+  }
+
   unset = unset_in(gap, labels.variables).map(each => labels.variables.label(each))
   if not unset.is_empty() {
     return "on this path, no value is given to {unset.join(", ")}"

@@ -97,3 +97,32 @@ test "a line's second unknown value is numbered 2" {
   expect explanation("a = g() if n else 0; b = g() if n else a", "a == b")[0]
     == "on this path, left - right ends as -<value from line 2, #2> + <value from line 2>"
 }
+
+test "each name that may be given a list gets an unknown value" {
+  body = "rows = 0\nif n: rows = []\nseen = rows\nrows += items"
+  expect explanation(body, "rows == seen + items").join("\n") == """
+    on this path, left - right ends as -items + <rows from line 5> - <seen from line 4>
+    line  code             way   left - right
+       2  rows = 0
+       3  if n: rows = []  true
+       4  seen = rows            -items - <seen from line 4> + <rows from line 3>
+       5  rows += items          -items + <rows from line 5> - <seen from line 4>
+    """
+}
+
+test "an equation that's only refused for naming a list is shown a path that gives it one" {
+  body = "a = size = 0\nif n:\n blank = ''\n size, blank = blank, size\na += size"
+  expect explanation(body, "a == size").join("\n") == """
+    on this path, size may be a list, a string or the like
+    line  code                       way   left - right
+       2  a = size = 0                     0
+       3  if n:                      true
+       5  size, blank = blank, size        -<size from line 5>
+       6  a += size                        0
+    """
+}
+
+test "a drift of numbers is shown first, even if the name may be a list on another path" {
+  expect explanation("a = 1\nif n: a = []; a += items\nb = a", "b == 0")[0]
+    == "on this path, the left side ends 1 more than the right"
+}

@@ -4,7 +4,7 @@ import ./drift { find_drift, is_drift }
 import ./equations { Equations, are_zero, follows_from }
 import ./expectation { Expectation }
 import ./flow { Edge, Flow, Run }
-import ./form { Form, State, unit }
+import ./form { Form, State, Variable, unit }
 import ./linear { Linear }
 import ./lower { Exit, Lowered, lower }
 import ./syntax { Routine }
@@ -66,7 +66,12 @@ pub fn Findings.equations_at(self, reached: ReachedExit) -> List<Form> {
   reached.equations.rows_below(@lowered.variables.first_temporary())
 }
 
-pub type Verdict = lacks_counter | holds | drifts(gap: Linear, path: List<Edge>)
+pub type Verdict =
+  | lacks_counter
+  | holds
+  | drifts(gap: Linear, path: List<Edge>)
+  // The equation has a counter that may hold a list or the like at this exit.
+  | names_object(object: Variable, gap: Linear, path: List<Edge>)
 
 pub fn Findings.judge(self, reached: ReachedExit, expected: Expectation) -> Verdict {
   proved require @exits.has(reached)
@@ -95,11 +100,29 @@ pub fn Findings.judge(self, reached: ReachedExit, expected: Expectation) -> Verd
       and is_drift(@lowered.flow, reached.exit.node, gap.numerator, path)
   }
 
+  // It's only refused for naming an object if it does name one.
+  claim if result is :names_object(object, gap, _) {
+    expected.gap_in(@lowered.variables) == gap
+      and gap.numerator.mentions(object)
+      and reached.exit.objects.has(object)
+  }
+
   gap = expected.gap_in(@lowered.variables) else return :lacks_counter
   if reached.equations.implies(gap.numerator) { return :holds }
+  if reached.exit.objects.first_where(each => gap.numerator.mentions(each)) is some(object) {
+    return :names_object(object, gap, @path_against_object(reached.exit, gap, object))
+  }
 
   path = find_drift(@lowered.flow, reached.exit.node, gap.numerator) else no_drift_found()
   :drifts(gap, path)
+}
+
+// Where the sides would differ even as numbers, that's shown. Otherwise the object is the reason.
+fn Findings.path_against_object(self, exit: Exit, gap: Linear, object: Variable) -> List<Edge> {
+  path = find_drift(@lowered.flow, exit.arrival, gap.numerator)
+    else @lowered.sorts.path_to_object(@lowered.flow, exit.arrival, object)
+    else panic("an object at an exit was given on some path to it")
+  @lowered.sorts.with_objects_unknown(path)
 }
 
 // Each caller has to prove that it never gets here.

@@ -424,3 +424,70 @@ test "any other assert may pass or fail, and teaches no equation" {
   expect found("a = 0\n{other}\nb = 1") == "a == 0, b == 1"
   expect found("a = 0\ntry: {other}; a = 1\nexcept AssertionError: pass") == ""
 }
+
+test "a name is in no equation while it may hold a list, however it got one" {
+  given = each(
+    "rows = []",
+    "if n: rows = ''",
+    "while n: rows = kept; kept = []",
+    "rows: list = g()",
+    "_, *rows = g()",
+    "kept = []; rows, kept = kept, 0",
+    "kept = []; rows, _ = kept, (kept := 0)",
+    "_, rows = (kept := []), kept",
+    "n and (rows := [])",
+    "rows = []; n and (rows := 0)",
+    "rows = []\nmatch n:\n case [rows]: rows = 0",
+    "rows = []\ntry: rows = len(g())\nexcept E: pass",
+    "rows = g(); rows += [1]",
+  )
+  after = found("rows = kept = 0\n{given}\nseen = rows; rows += items")
+  expect not after.contains("rows") and not after.contains("seen")
+}
+
+test "what's made from a list may be one too" {
+  made = each(
+    "rows",
+    "rows + n",
+    "n + rows",
+    "rows * 2",
+    "rows * 0",
+    "n * rows",
+    "rows - rows",
+    "rows | n",
+    "rows % n",
+    "n or rows",
+    "0 if n else rows",
+    "-rows",
+  )
+  expect found("a = rows = 0; rows = []; a = {made}; b = a; a += items") == ""
+}
+
+test "a name that held a list has its equations again once it's given something else" {
+  given = each("rows = len(rows)", "rows = g(rows)", "rows //= 2", "with open(n) as rows: pass")
+  expect found("rows = []\n{given}\na = rows + 1; b = rows") == "a == rows + 1, b == rows"
+  expect found("rows = 0\nif n: return\nrows = []\nif n: return\nrows = n")
+    == "rows == 0 |  | rows == n"
+  expect found("size: int | str = 0") == "size == 0"
+}
+
+test "what might be text is in no equation, but the numbers that it's added to keep theirs" {
+  start = "a = b = 0; size = g()\nif n: size = ''\n"
+  expect found(start + "a += size; b += size") == "b == a"
+  expect found(start + "same = size; a += size; b += same") == "b == a"
+  expect found(start + "a = size + 1; b = size / 2") == "a == 2*b + 1"
+  expect found(start + "a = b = size % 2 * n; a += 1") == ""
+  expect found(start + "a = b = n % size; a += 1") == "a == b + 1"
+}
+
+test "a number of unknown size stays a number too" {
+  number = each("len(items)", "int(n)", "n // 2", "g() + 1", "len(items) * 2", "1 if n else 2")
+  expect found("size = g() or ''; a = b = {number}; a += size; b += size + 1") == "b == a + 1"
+  expect found("size = g() or ''; a = n + 1; n += size; a += size") == "a == n + 1"
+}
+
+test "a parameter that's plainly a list is in no equation until it's given something else" {
+  source = "def f({each("rows: list", "rows=[]", "*rows")}):\n if g(): return\n rows = 0"
+  expect found_in(source) == " | rows == 0"
+  expect found_in("def f(n=''): n += 1") == "n == old(n) + 1"
+}

@@ -7,22 +7,27 @@ import ./form { Variable }
 import ./linear { Linear }
 import ./objects { find_objects, forget_objects }
 import ./slips { Slips, remove_impossible_slips }
+import ./sorts { Giving, Givings, Sorts }
 import ./syntax {
-  Arm, Attempt, Expression, Handler, Operation, Question, Raised, Routine, Statement, Target,
+  Arm, Attempt, Expression, Handler, Name, Operation, Origin, Question, Raised, Routine, Statement,
+  Target,
 }
 import ./variables { Variables }
 
 pub type Ending = by_return | by_raise | at_end
-pub data Exit { node: Node, line: Int, ending: Ending }
 
-pub data Lowered { flow: Flow, exits: List<Exit>, variables: Variables }
+// The routine's own edges end at `arrival`. Those from there to `node` forget `objects`, the
+// counters that may hold a list or the like, so that they're in no equation.
+pub data Exit { arrival: Node, node: Node, objects: List<Variable>, line: Int, ending: Ending }
+
+pub data Lowered { flow: Flow, exits: List<Exit>, variables: Variables, sorts: Sorts }
 
 // The edges that record the inputs' first values lead from the entry to here.
 const body_start: Node = 1
 
 type Builder {
   variables: Variables,
-  shared_variables: List<Variable>,
+  shared_names: List<Name>,
   next_temporary: Variable,
   live_temporaries: List<Variable> = [],
   nones: Set<Variable> = Set(),  // The temporaries that hold None.
@@ -31,6 +36,7 @@ type Builder {
   line: Int? = none,      // The line that it comes from.
   edges: List<Edge> = [],
   slips: Slips = Map(),
+  givings: Givings = Map(),
   exits: Map<(Int, Ending), Node> = Map(),
   frames: List<Frame> = [],
 }
@@ -39,7 +45,7 @@ pub fn lower(routine: Routine) -> Lowered {
   variables = Variables(routine.names)
   var builder = Builder {
     variables,
-    shared_variables: variables.those(name => name.is_shared),
+    shared_names: routine.names.filter(name => name.is_shared),
     next_temporary: variables.first_temporary(),
   }
 
@@ -48,11 +54,34 @@ pub fn lower(routine: Routine) -> Lowered {
   builder.set_objects_aside()
   builder.record_inputs()
 
-  var flow = Flow { node_count: builder.node_count, edges: builder.edges }
+  var flow = builder.flow()
   remove_impossible_slips(edit flow, builder.slips)
-  var exits = builder.exits.map(((line, ending), node) => Exit { node, line, ending })
+  sorts = Sorts(flow, builder.givings, builder.variables)
+  builder.edges = flow.edges
+  var exits = List<Exit>()
+  for (line, ending), arrival in copy builder.exits {
+    objects = sorts.objects_at(arrival)
+    exits.push(Exit {
+      arrival,
+      node: builder.forget_after(arrival, objects),
+      objects,
+      line,
+      ending,
+    })
+  }
+
   exits.sort_by(exit => (exit.line, Int(exit.ending)))
-  Lowered { flow, exits, variables: builder.variables }
+  Lowered { flow: builder.flow(), exits, variables: builder.variables, sorts }
+}
+
+fn Builder.flow(self) -> Flow { Flow { node_count: @node_count, edges: @edges } }
+
+// Returns the node where they've all been forgotten.
+fn Builder.forget_after(edit self, node: Node, variables: [Variable]) -> Node {
+  @at = node
+  @line = none
+  for variable in variables { @act(:forget(variable)) }
+  @at
 }
 
 fn Builder.set_objects_aside(edit self) {

@@ -4,29 +4,31 @@ part of lower
 // A linear value is in terms of what the variables hold at the builder's current node.
 type Value = linear(Linear) | items(List<Value>) | truth | nothing | object | unknown
 
-fn Builder.variable(self, name: Str) -> Variable {
-  @variables.find(name) else panic("a routine lists every name that it uses")
-}
-
 fn Builder.assignment(edit self, targets: [Target], expression: Expression) {
+  start = @at
   var value = @evaluate(expression, targets)
-  if value is :truth | :unknown and targets.all(target => target is :variable(_)) {
+  read_at = [start, @at]
+  if value is :truth | :unknown and targets.all(target => target is :variable(_, _)) {
     // Nothing can come between plain names, so each one copies the one before.
-    for variable in @variables_among(targets) {
-      @set(variable, value)
+    for i, variable in @variables_among(targets) {
+      @store(targets[i], value, read_at)
       value = :linear(Linear.of(variable))
     }
   } else {
     // In `a, b = b, a` and `a = b = a + 1`, one target changes what the next is given.
     if targets.size > 1 or targets is [:unpack(_)] { @hold(edit value, targets) }
-    for target in targets { @store(target, value) }
+    for target in targets { @store(target, value, read_at) }
   }
 
   @release_temporaries()
 }
 
 fn Builder.variables_among(self, targets: [Target]) -> List<Variable> {
-  targets.filter_map(target => if target is :variable(name) { @variable(name) } else { none })
+  targets.filter_map(target => if target is :variable(name, _) {
+    @variables.named(name)
+  } else {
+    none
+  })
 }
 
 // The targets that one item goes to, when `targets` are given a sequence of this size.
@@ -36,15 +38,18 @@ fn targets_of_item(targets: [Target], index: Size, size: Size) -> List<Target> {
   })
 }
 
-fn Builder.store(edit self, target: Target, value: Value) {
+fn Builder.store(edit self, target: Target, value: Value, read_at: [Node; 2]) {
   match target {
-    :variable(name) => @set(@variable(name), value)
+    :variable(name, origin) => {
+      @set(@variables.named(name), value)
+      @givings[@at] = Giving { origin, read_at }
+    }
     :other(expression) => { _ = @evaluate(expression) }
     :unpack(targets) => if value is :items(items) and items.size == targets.size {
-      for i, item in items { @store(targets[i], item) }
+      for i, item in items { @store(targets[i], item, read_at) }
     } else {
       @run_other_code()
-      for each in targets { @store(each, :unknown) }
+      for each in targets { @store(each, :unknown, read_at) }
     }
   }
 }
@@ -64,7 +69,7 @@ fn Builder.evaluate(edit self, expression: Expression, targets: [Target] = []) -
     :nothing => :nothing
     :unknown => :unknown
     :variable(name) => {
-      value: Value = :linear(Linear.of(@variable(name)))
+      value: Value = :linear(Linear.of(@variables.named(name)))
       @operate_on(value)
       value
     }
@@ -75,10 +80,14 @@ fn Builder.evaluate(edit self, expression: Expression, targets: [Target] = []) -
       _ = @evaluate(inner)
       :object
     }
-    :bind(name, value) => {
-      variable = @variable(name)
-      all_targets = targets + [Target.variable(name)]
-      @set(variable, @evaluate(value, all_targets), all_targets)
+    :bind(name, value, origin) => {
+      variable = @variables.named(name)
+      all_targets = targets + [Target.variable(name, origin)]
+      start = @at
+      given = @evaluate(value, all_targets)
+      read_at = [start, @at]
+      @set(variable, given, all_targets)
+      @givings[@at] = Giving { origin, read_at }
       :linear(Linear.of(variable))
     }
     :logic(parts) => {
@@ -94,7 +103,11 @@ fn Builder.evaluate(edit self, expression: Expression, targets: [Target] = []) -
 }
 
 fn Builder.run_other_code(edit self) {
-  for variable in copy @shared_variables { @act(:forget(variable)) }
+  for name in copy @shared_names {
+    origin = Origin.either([:variable(name.text), :known(name.after_call)])
+    @store(:variable(name.text, origin), :unknown, [@at, @at])
+  }
+
   @may_raise()
 }
 
@@ -166,7 +179,7 @@ fn Builder.choice(
 fn may_assign(expression: Expression) -> Bool {
   match expression {
     :number(_) | :truth(_) | :nothing | :unknown | :variable(_) => false
-    :bind(_, _) | :opaque(_) => true
+    :bind(_, _, _) | :opaque(_) => true
     :arithmetic(first, rest) => may_assign(first) or rest.any(each => may_assign(each.operand))
     :choice(condition, yes, no) => may_assign(condition) or may_assign(yes) or may_assign(no)
     :object(inner) => may_assign(inner)

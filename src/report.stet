@@ -130,17 +130,22 @@ fn exit_title(exit: Exit) -> Text {
 fn Writer.verdict(edit self, findings: Findings, reached: ReachedExit, expectation: Expectation) {
   proved require findings.exits.has(reached)
 
+  variables = findings.lowered.variables
   match findings.judge(reached, expectation) {
     :lacks_counter => return
     :holds => @line(2, "holds: {expectation.text}")
-    :drifts(gap, path) => {
-      @failed_count += 1
-      @line(2, "NOT ESTABLISHED: {expectation.text}")
-      for line in explain(path, gap, findings.lowered.variables, @source) { @line(3, line) }
-    }
+    :drifts(gap, path) => @refusal(expectation, explain(path, gap, variables, @source))
+    :names_object(object, gap, path) =>
+      @refusal(expectation, explain(path, gap, variables, @source, object))
   }
 
   @check_count += 1
+}
+
+fn Writer.refusal(edit self, expectation: Expectation, explanation: [Text]) {
+  @failed_count += 1
+  @line(2, "NOT ESTABLISHED: {expectation.text}")
+  for line in explanation { @line(3, line) }
 }
 
 fn Writer.summary(edit self) {

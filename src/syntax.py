@@ -5,13 +5,14 @@ import warnings
 from contextlib import contextmanager
 from importlib.util import decode_source
 
-from stet import Name, Routine, Script, Sides, Unreadable
+from stet import Name, Routine, Script, Sides, Sort, Unreadable
 
 from reader.decimals import parse_keeping_digits
 from reader.exceptions import mark_raises
 from reader.expressions import expression
 from reader.meanings import mark_meanings
-from reader.objects import object_names, object_variables
+from reader.objects import object_names, object_parameters, object_variables
+from reader.origins import mark_origins
 from reader.private import spell_out_private_names
 from reader.scopes import FUNCTIONS, Scope
 from reader.sharing import Sharing
@@ -78,9 +79,15 @@ def is_routine(scope):
 def routine(scope, sharing, all_objects, line_count):
     node = scope.node
     mark_raises(scope)
+    mark_origins(scope)
     shared = sharing.shared_names(scope)
     objects = object_names(scope, all_objects)
-    names = [Name(name, scope.is_input(name), name in shared, name in objects) for name in scope.names()]
+    names = []
+    for name in scope.names():
+        anywhere = Sort.object if (scope.owner_of(name), name) in all_objects else Sort.unknown
+        is_given = name in object_parameters(node.args) if name in scope.parameters else scope.is_input(name)
+        on_entry = anywhere if is_given else Sort.unknown
+        names.append(Name(name, scope.is_input(name), name in shared, name in objects, on_entry, anywhere))
     if scope.parent is None:
         return Routine("<script>", True, 1, line_count, names, top_level_block(node.body))
     return Routine(scope.full_name(), False, node.lineno, node.end_lineno, names, block(node.body))

@@ -6,6 +6,17 @@ pub type Operator = add | subtract | multiply | divide
 pub data Operation { operator: Operator, operand: Expression }
 pub data Number { numerator: Integer, denominator: Integer } where denominator.sign() > 0
 
+// What a value is known to be. An object is a list, a string or the like, or may be one. Where two
+// paths meet, the sort that comes later here is the one that counts.
+pub type Sort = number | unknown | object
+
+// How the sort of a value that a name is given follows from those of the routine's names.
+pub type Origin =
+  | known(Sort)
+  | variable(Text)
+  | sum(List<Origin>)     // If one part is a number, the others have to be, or it raises.
+  | either(List<Origin>)  // It may be like any of its parts, as `a or b` and `a * b` may.
+
 // An expression's parts are evaluated in order, before it is.
 pub type Expression =
   | number(Number)
@@ -13,15 +24,15 @@ pub type Expression =
   | nothing  // None
   | unknown  // Any other literal, or a value about which nothing is known.
   | variable(Text)
-  | arithmetic(first: Expression, rest: List<Operation>)  // This goes from left to right.
-  | bind(target: Text, value: Expression)                 // target := value
+  | arithmetic(first: Expression, rest: List<Operation>)   // This goes from left to right.
+  | bind(target: Text, value: Expression, origin: Origin)  // target := value
   | choice(condition: Expression, yes: Expression, no: Expression)
   | sequence(List<Expression>)  // A tuple or a list.
   | object(Expression)          // An assigned value that's plainly a string, a list or the like.
   | logic(List<Expression>)     // A comparison, `and`, `or` or `not`.
   | opaque(List<Expression>)    // This may run any code, as a call does.
 
-pub type Target = variable(Text) | unpack(List<Target>) | other(Expression)
+pub type Target = variable(Text, Origin) | unpack(List<Target>) | other(Expression)
 
 pub type Question = condition | next_item | pattern
 
@@ -66,6 +77,8 @@ pub data Name {
   is_input: Bool,      // It has a value on entry, as a parameter or a global does.
   is_shared: Bool,     // Other code may assign it while the routine is running.
   seems_object: Bool,  // Somewhere it's used as a list, a string or the like.
+  on_entry: Sort,
+  after_call: Sort,  // What other code may give it, if it's shared.
 }
 
 pub data Routine {

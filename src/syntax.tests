@@ -11,11 +11,13 @@ fn number(numerator: Int, denominator: Int) -> Expression {
 test "+= is an assignment, and a decimal is an exact fraction" {
   sum: Expression =
     :arithmetic(:variable("x"), [Operation { operator: :add, operand: number(1, 10) }])
-  expect top_level("x += 0.1") == [:assign([:variable("x")], sum)]
+  origin: Origin = :sum([:variable("x"), :known(:number)])
+  expect top_level("x += 0.1") == [:assign([:variable("x", origin)], sum)]
 }
 
 test "a := that may be skipped gives its name an unknown value" {
-  expect top_level("a and (x := 1)") == [:assign([], :opaque([:bind("x", :unknown)]))]
+  origin: Origin = :either([:variable("x"), :known(:number)])
+  expect top_level("a and (x := 1)") == [:assign([], :opaque([:bind("x", :unknown, origin)]))]
 }
 
 test "functions, methods and nested functions are routines" {

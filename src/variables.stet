@@ -2,7 +2,7 @@
 // the names themselves, and last the temporaries. An equation gives a later variable in terms of
 // earlier ones, so a temporary only appears in equations that are about temporaries.
 import ./form { Variable }
-import ./syntax { Name }
+import ./syntax { Name, Sort }
 
 pub type Variables {
   names: List<Name>,
@@ -21,6 +21,17 @@ pub fn Variables.new(names: [Name]) -> Variables {
 }
 
 pub fn Variables.find(self, name: Str) -> Variable? { 1 + @names.size + (try @positions.get(name)) }
+
+pub fn Variables.named(self, name: Str) -> Variable {
+  @find(name) else panic("a routine lists every name that it uses")
+}
+
+// Where its name is among the routine's, or none if it isn't a name's current value.
+pub fn Variables.position(self, variable: Variable) -> Size? {
+  if @name_of(variable) is none { none } else { variable - 1 - @names.size }
+}
+
+pub fn Variables.sorts_on_entry(self) -> List<Sort> { @names.map(name => name.on_entry) }
 
 // Returns none for a variable that isn't a name's current value.
 pub fn Variables.name_of(self, variable: Variable) -> read Name? {

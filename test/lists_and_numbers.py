@@ -29,7 +29,7 @@ checked = Counter()
 def simple():
     x, y, z = rng.sample(MIXED, 3)
     lists = [f"{x} = LIST", f"{x} += LIST", f"{x} = {y} + LIST", f"{x}, {y} = LIST, 1", f"if ({x} := LIST): pass"]
-    numbers = [f"{x} = 0", f"{x} = unknown()", f"{x} += 1", f"{x} = len({y})", f"for {x} in [unknown()]: pass"]
+    numbers = [f"{x} = 0", f"{x} = unknown()", f"{x} += 1", f"{x} = len({y})", f"for {x} in items(): pass"]
     copies = [f"{x} = {y}", f"{x} = {z} = {y}", f"{x}, {y} = {y}, {x}", f"{x} = ({z} := {y})", f"{x} = {y} or {z}"]
     sums = [f"{x} += {y}", f"{x} += more", f"{x} = more + {y}", f"{x} = {y} + {z}"]
     products = [f"{x} = {y} * 2", f"{x} *= 0", f"{x} = {y} * times"]
@@ -62,7 +62,14 @@ def run(function, coin):
     def state():
         return f"return on line {sys._getframe(1).f_lineno}", sys._getframe(1).f_locals
 
-    function.__globals__.update(coin=coin, state=state, unknown=lambda: rng.randrange(1, 10**9))
+    def unknown():
+        return rng.randrange(1, 10**9)
+
+    def items():
+        while coin():
+            yield unknown()
+
+    function.__globals__.update(coin=coin, state=state, unknown=unknown, items=items)
     try:
         return function([7, 8], 1)
     except TypeError:
@@ -84,7 +91,8 @@ def check_equations(function, exits):
 
 
 def check_drift(function, title, equation, drift):
-    turns = [row.way == "true" for row in read_rows(drift[1:]) if row.way and "coin()" in row.code]
+    ways = [row.way for row in read_rows(drift[1:]) if re.search("coin|items", row.code)]
+    turns = [way in ["true", "next item"] for way in ways if way]
     if ending := run(function, lambda: turns.pop(0)):
         assert ending[0] == title and not turns, f"the drift of {equation} doesn't lead to the {title}"
         # The command doesn't know what a product or an `or` comes to, or how long a list is.

@@ -2,12 +2,13 @@
 import ast
 from fractions import Fraction
 
-from stet import Expression, Number, Operation, Operator, Target
+from stet import Expression, Number, Operation, Operator, Origin, Target
 
 from .decimals import MAX_EXPONENT, exact_value
 from .meanings import is_call_of
 from .objects import makes_object
-from .scopes import bound_names, children
+from .origins import origin_given_to
+from .scopes import bound_names, children, name_bound_by, walk
 
 OPERATORS = {
     ast.Add: Operator.add,
@@ -22,13 +23,14 @@ def number(value):
     return Expression.number(Number(exact.numerator, exact.denominator))
 
 
-def forgetting(names):
-    return [Expression.bind(name, Expression.unknown) for name in names]
-
-
 def opaque(*nodes):
-    """Runs any code, and leaves anything in each name that the nodes may bind."""
-    return Expression.opaque(forgetting(bound_names(nodes)))
+    """Runs any code, and leaves anything in each name that the nodes may bind, which includes what it held."""
+    origins = {}
+    for node in walk(nodes):
+        if name := name_bound_by(node):
+            origins.setdefault(name, [Origin.variable(name)]).append(origin_given_to(node))
+    binds = [Expression.bind(name, Expression.unknown, Origin.either(given)) for name, given in origins.items()]
+    return Expression.opaque(binds)
 
 
 def arithmetic(node):
@@ -67,7 +69,7 @@ def expression(node):
         case ast.UnaryOp(op=ast.USub()):
             return arithmetic(ast.BinOp(ast.Constant(0), ast.Sub(), node.operand))
         case ast.NamedExpr():
-            return Expression.bind(node.target.id, expression(node.value))
+            return Expression.bind(node.target.id, expression(node.value), origin_given_to(node.target))
         case ast.IfExp():
             return Expression.choice(*map(expression, [node.test, node.body, node.orelse]))
         case ast.Tuple() | ast.List() if is_sequence(node):
@@ -105,7 +107,7 @@ def parts(node):
 def target(node):
     match node:
         case ast.Name():
-            return Target.variable(node.id)
+            return Target.variable(node.id, origin_given_to(node))
         case ast.Tuple() | ast.List():
             return Target.unpack([target(item) for item in node.elts])
     return Target.other(opaque(node))

@@ -36,12 +36,16 @@ def is_object_type(annotation):
     return annotation and any(not meanings(node).isdisjoint(TYPES) for node in ast.walk(annotation))
 
 
-def given_objects(target, value):
-    """The parts of a target that this value gives an object to."""
+def paired(target, value):
+    """Each part of a target, with the part of the value that it's given."""
     match target, value:
         case (ast.Tuple() | ast.List(), ast.Tuple() | ast.List()) if len(target.elts) == len(value.elts):
-            return [part for pair in zip(target.elts, value.elts) for part in given_objects(*pair)]
-    return [target] if makes_object(value) else []
+            return [part for pair in zip(target.elts, value.elts) for part in paired(*pair)]
+    return [(target, value)]
+
+
+def given_objects(target, value):
+    return [part for part, given in paired(target, value) if makes_object(given)]
 
 
 def made_objects(node):

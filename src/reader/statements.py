@@ -4,8 +4,9 @@ import ast
 from stet import Arm, Attempt, Expression, Handler, Kind, Question, Raised, Statement
 
 from .exceptions import builtin_exception, class_name, class_names, is_plain_raise, named_by, raised_classes
-from .expressions import assigned_value, expression, forgetting, opaque, target
+from .expressions import assigned_value, expression, opaque, target
 from .meanings import builtin, is_call_of, meaning
+from .origins import UNKNOWN
 from .scopes import bound_names, walk
 
 # What Python's own types raise from arithmetic, a comparison or the reading of a name.
@@ -34,7 +35,7 @@ def evaluate(value):
 
 
 def forget(line, names):
-    return [Statement(line, evaluate(each)) for each in forgetting(names)]
+    return [Statement(line, evaluate(Expression.bind(name, Expression.unknown, UNKNOWN))) for name in names]
 
 
 def steps(node):

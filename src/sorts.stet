@@ -1,0 +1,156 @@
+// Follows, line by line, which names may hold a list, a string or another object. The flow treats
+// those as numbers, which is true to any number that they're added to, but not to the objects
+// themselves: their sums depend on the order, and `+=` changes every name for a list.
+import ./drift { incoming_edges }
+import ./flow { Edge, Flow, Node, entry }
+import ./form { Variable }
+import ./syntax { Origin, Sort }
+import ./variables { Variables }
+
+// Where the value that an edge gives to a name comes from. The origin's names are read between two
+// nodes, which may be before other targets of the same statement are changed.
+pub data Giving { origin: Origin, read_at: [Node; 2] }
+
+// By the node that the edge leads to, which no other edge does.
+pub type Givings = Map<Node, Giving>
+
+// At each node that's reached, there's a sort for each name, which allows for every path there.
+pub type Sorts { variables: Variables, givings: Givings, at_nodes: List<List<Sort>?> }
+
+pub fn Sorts.new(flow: Flow, take givings: Givings, take variables: Variables) -> Sorts {
+  var at_nodes = List<List<Sort>?>.filled(flow.node_count, none)
+  at_nodes[entry] = variables.sorts_on_entry()
+  var sorts = Sorts { variables, givings, at_nodes }
+  loop {
+    var is_finished = true
+    for edge in flow.edges {
+      var after = sorts.after(edge) else continue
+      if sorts.at_nodes[edge.to] is some(known) {
+        for position, sort in known { after[position] = later(after[position], sort) }
+        if after == known { continue }
+      }
+
+      sorts.at_nodes[edge.to] = after
+      is_finished = false
+    }
+
+    if is_finished { return sorts }
+  }
+}
+
+fn later(a: Sort, b: Sort) -> Sort {
+  if Int(a) > Int(b) { a } else { b }
+}
+
+fn Sorts.after(self, edge: Edge) -> List<Sort>? {
+  var sorts = copy (try @at_nodes[edge.from])
+  giving = @givings.get(edge.to) else return sorts
+  sort = @sort_of(giving.origin, giving.read_at)
+
+  // Whatever has gone into a number was one. An object stays one until it's given something else.
+  if sort is :number and edge.action is :assign(_, value) {
+    for position in value.numerator.variables().filter_map(each => @variables.position(each)) {
+      if sorts[position] is :unknown { sorts[position] = :number }
+    }
+  }
+
+  target = @variables.position(try edge.action.target()) else panic("only a name has a giving")
+  sorts[target] = sort
+  sorts
+}
+
+fn Sorts.sort_at(self, node: Node, variable: Variable) -> Sort? {
+  (try @at_nodes[node])[try @variables.position(variable)]
+}
+
+fn Sorts.sort_of(self, origin: Origin, read_at: [Node]) -> Sort {
+  parts = match origin {
+    :known(sort) => return sort
+    :variable(name) => read_at.filter_map(node => @sort_at(node, @variables.named(name)))
+    :sum(origins) | :either(origins) => origins.map(each => @sort_of(each, read_at))
+  }
+
+  if origin is :sum(_) and parts.has(:number) { return :number }
+  parts.max_by(sort => Int(sort)) else panic("an origin has parts, and is read before it's given")
+}
+
+// The counters that may hold an object there.
+pub fn Sorts.objects_at(self, node: Node) -> List<Variable> {
+  @variables
+    .those(_ => true)
+    .filter(each => @sort_at(node, each) == :object and not @variables.objects.has(each))
+}
+
+// The same path, but each name that it may give an object gets an unknown value of its own.
+pub fn Sorts.with_objects_unknown(self, take path: List<Edge>) -> List<Edge> {
+  var on_path = copy self
+  for edit edge in path {
+    on_path.at_nodes[edge.to] = on_path.after(edge)
+    if edge.action is :assign(target, _) and on_path.sort_at(edge.to, target) == :object {
+      edge.action = :forget(target)
+    }
+  }
+
+  path
+}
+
+// A point in a search backward. The path up to it has to make `wanted` true, if that's still
+// needed.
+data Lead { node: Node, wanted: Holding? }
+
+// The variable holds an object when the path is at the node.
+data Holding { variable: Variable, node: Node }
+
+// A shortest path from the entry to `end` that leaves an object in a variable, if there is one.
+pub fn Sorts.path_to_object(self, flow: Flow, end: Node, variable: Variable) -> List<Edge>? {
+  incoming = incoming_edges(flow)
+  first = Lead { node: end, wanted: Holding { variable, node: end } }
+  var onward = Map<Lead, (Size, Lead)>(), waiting = Deque<Lead>(), lead = first
+  while lead.node != entry {
+    for index in incoming[lead.node] {
+      for wanted in @wanted_before(flow.edges[index], lead.wanted) {
+        earlier = Lead { node: flow.edges[index].from, wanted }
+        if earlier == first or onward.has(earlier) { continue }
+        onward[earlier] = (index, lead)
+        waiting.push_back(earlier)
+      }
+    }
+
+    lead = try waiting.pop_front()
+  }
+
+  var path = List<Edge>()
+  while onward.get(lead) is some((index, next)) {
+    path.push(flow.edges[index])
+    lead = next
+  }
+
+  path
+}
+
+// Any one of these is enough for a path that goes on by this edge.
+fn Sorts.wanted_before(self, edge: Edge, wanted: Holding?) -> List<Holding?> {
+  holding = wanted else return [none]
+  if holding.node != edge.to { return [holding] }
+  if @givings.get(edge.to) is some(giving) and edge.action.target() == holding.variable {
+    return @causes(giving.origin, giving.read_at)
+  }
+
+  @holdings(holding.variable, [edge.from])
+}
+
+// Each reason why a value may be an object. None says that it plainly is one.
+fn Sorts.causes(self, origin: Origin, read_at: [Node]) -> List<Holding?> {
+  if @sort_of(origin, read_at) is not :object { return [] }
+  match origin {
+    :known(_) => [none]
+    :variable(name) => @holdings(@variables.named(name), read_at)
+    :sum(origins) | :either(origins) => origins.flat_map(each => @causes(each, read_at))
+  }
+}
+
+fn Sorts.holdings(self, variable: Variable, nodes: [Node]) -> List<Holding?> {
+  nodes
+    .filter(node => @sort_at(node, variable) == :object)
+    .map(node => some(Holding { variable, node }))
+}
