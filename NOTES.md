@@ -31,7 +31,8 @@
 - A name that's used as a list, a string or another object isn't a counter. Nor is one that's annotated as one, or is given one by a default or anywhere in the file. Nor are those that are assigned to or from it, unless one of them is given a number. Names that share an unknown value count as assigned from each other, but names that share `None` don't.
 - Names that share what's plainly a list, a string or the like, such as `[]`, `[0] * n` or `rows[:]`, aren't made equal.
 - A counter that's plainly given a list, a string or the like is in no printed equation until it's given something else. One path to the exit is enough. Nor is one that's copied from it meanwhile, or made from it by `+`, `-`, `*`, `%`, `|`, `&`, `^`, `and`, `or` or `if`. An annotation, a default and `*rest` plainly give one too.
-- A sum is a number if any of its terms surely is, so a counter stays one whatever is added to it. A literal number surely is, and so is a quotient, a power, the result of `len`, `int`, `float`, `round`, `abs` or `Fraction`, and an unknown value that has been added to a number.
+- A sum is a number if any of its terms surely is, so a counter stays one whatever is added to it. A literal number surely is, and so is a quotient, a power, and the result of `len`, `int`, `float`, `round`, `abs` or `Fraction`. So is an unknown value that's annotated as `int`, `float` or `Fraction`, or has been added to a number.
+- On entry, a global or a captured name may hold a list if any part of the file may give it one, whatever the order of those lines. It's surely a number if the file only gives it numbers. A call that may assign it may give it a list if other code may.
 - A name that may hold a list still may after a binding that might not happen: a `:=` that may be skipped, a capture by a `case` that may not match, an `import`, a `def` or a `class`.
 - An equation isn't established at an exit where one of its counters may hold a list. I'm shown a path on which its sides would differ even as numbers, or else one that gives the list. On it, each name that may be given a list gets an unknown value of its own. If those cancel out, the drift says "size may be a list, a string or the like".
 - `open`, `sys.exit`, `Fraction` and the builtin exceptions are only recognized where their names can't mean anything else, so never in a file that uses `import *`. There, `sys.exit()` is an ordinary call, and not an exit.

@@ -491,3 +491,33 @@ test "a parameter that's plainly a list is in no equation until it's given somet
   expect found_in(source) == " | rows == 0"
   expect found_in("def f(n=''): n += 1") == "n == old(n) + 1"
 }
+
+test "a global may hold a list on entry if any part of the file gives it one" {
+  elsewhere = each(
+    "rows = []",
+    "EMPTY = []; rows = EMPTY",
+    "def h():\n global rows; fresh = []; rows = fresh + more",
+  )
+  routine = "def f(more):\n global rows\n seen = rows; rows += more\n if more: return\n rows = 0\n"
+  expect found_in(routine + elsewhere) == " | rows == 0"
+}
+
+test "a call may only give a shared name a list if other code can" {
+  start = "rows = []; rows = len(rows)\ndef h():\n nonlocal rows; "
+  end = "\nh(); a = rows + n; b = 0; b += a"
+  expect found(start + "rows += 1" + end) == "a == n + rows, b == n + rows"
+  expect found(start + "rows = []" + end) == ""
+  expect found(start + "rows = []\nseen = g() + rows; rows += n; rows = 0") == "rows == 0"
+  expect found("later = ((rows := []) for _ in items); rows = 0\nnext(later); seen = rows") == ""
+
+  paused = "def f(n):\n global rows\n rows = 0; yield\n seen = rows; rows += n\nrows = []"
+  expect found_in(paused) == ""
+}
+
+test "a counter that's declared as a number, or is a global that's only given numbers, stays one" {
+  body = "\n size = g() or ''\n a += size; b += size\n c = 0; c += a - b\n"
+  wanted = "old(a) + b == old(b) + a, old(a) == old(b) + c"
+  expect found_in("def f(a: int, b: float):" + body) == wanted
+  expect found_in("a = b = 0\ndef f():\n global a, b" + body) == wanted
+  expect found("size = g() or ''; a: int = g(); b = a; a += size; b += size + 1") == "b == a + 1"
+}

@@ -5,17 +5,18 @@ import warnings
 from contextlib import contextmanager
 from importlib.util import decode_source
 
-from stet import Name, Routine, Script, Sides, Sort, Unreadable
+from stet import Name, Routine, Script, Sides, Unreadable
 
 from reader.decimals import parse_keeping_digits
 from reader.exceptions import mark_raises
 from reader.expressions import expression
 from reader.meanings import mark_meanings
-from reader.objects import object_names, object_parameters, object_variables
+from reader.objects import object_names, object_variables
 from reader.origins import mark_origins
 from reader.private import spell_out_private_names
 from reader.scopes import FUNCTIONS, Scope
 from reader.sharing import Sharing
+from reader.sorts import FileSorts
 from reader.statements import block, top_level_block
 
 # What Python thinks of the script's style is no part of our report.
@@ -59,10 +60,12 @@ def parse_script(source):
         spell_out_private_names(tree)
         top = Scope(tree)
         mark_meanings(top)
+        mark_origins(top)
         sharing, objects = Sharing(top), object_variables(top)
+        sorts = FileSorts(top, sharing.is_reflective)
         lines = text.removesuffix("\n").split("\n")
         scopes = filter(is_routine, top.with_descendants())
-        return shallow(Script(lines, [routine(scope, sharing, objects, len(lines)) for scope in scopes]))
+        return shallow(Script(lines, [routine(scope, sharing, objects, sorts, len(lines)) for scope in scopes]))
 
 
 def decode(source):
@@ -76,18 +79,13 @@ def is_routine(scope):
     return scope.parent is None or isinstance(scope.node, FUNCTIONS)
 
 
-def routine(scope, sharing, all_objects, line_count):
+def routine(scope, sharing, all_objects, file_sorts, line_count):
     node = scope.node
     mark_raises(scope)
-    mark_origins(scope)
     shared = sharing.shared_names(scope)
     objects = object_names(scope, all_objects)
-    names = []
-    for name in scope.names():
-        anywhere = Sort.object if (scope.owner_of(name), name) in all_objects else Sort.unknown
-        is_given = name in object_parameters(node.args) if name in scope.parameters else scope.is_input(name)
-        on_entry = anywhere if is_given else Sort.unknown
-        names.append(Name(name, scope.is_input(name), name in shared, name in objects, on_entry, anywhere))
+    sorts = file_sorts.of_names(scope)
+    names = [Name(name, scope.is_input(name), name in shared, name in objects, *sorts[name]) for name in scope.names()]
     if scope.parent is None:
         return Routine("<script>", True, 1, line_count, names, top_level_block(node.body))
     return Routine(scope.full_name(), False, node.lineno, node.end_lineno, names, block(node.body))

@@ -3,11 +3,12 @@ import ast
 
 from stet import Origin, Sort
 
-from .meanings import is_call_of
-from .objects import is_object_type, makes_object, paired
+from .meanings import is_call_of, meaning
+from .objects import is_object_type, makes_object, object_parameters, paired
 
 NUMBER, UNKNOWN, OBJECT = map(Origin.known, [Sort.number, Sort.unknown, Sort.object])
-NUMBER_MAKERS = ["fractions.Fraction", *(f"builtins.{name}" for name in "int float len round abs".split())]
+NUMBER_TYPES = ["builtins.int", "builtins.float", "fractions.Fraction"]
+NUMBER_MAKERS = [*NUMBER_TYPES, "builtins.len", "builtins.round", "builtins.abs"]
 
 # These take two numbers or two objects.
 SUMS = (ast.Add, ast.Sub, ast.BitOr, ast.BitAnd, ast.BitXor)
@@ -58,6 +59,8 @@ def origins_given_by(node, own_nodes):
         case ast.AnnAssign() if is_object_type(node.annotation):
             # It's still a number after `size: int | str = 0`.
             return [(node.target, Origin.sum([OBJECT, origin(node.value, own_nodes)]))]
+        case ast.AnnAssign() if meaning(node.annotation) in NUMBER_TYPES and origin(node.value, own_nodes) == UNKNOWN:
+            return [(node.target, NUMBER)]
         case ast.AnnAssign() | ast.NamedExpr():
             return [(node.target, origin(node.value, own_nodes))]
         case ast.AugAssign():
@@ -67,13 +70,23 @@ def origins_given_by(node, own_nodes):
     return []
 
 
-def mark_origins(scope):
-    own_nodes = set(scope.nodes)
-    for node in scope.nodes:
-        for target, given in origins_given_by(node, own_nodes):
-            target.origin = given
+def mark_origins(top):
+    for scope in top.with_descendants():
+        own_nodes = set(scope.nodes)
+        for node in scope.nodes:
+            for target, given in origins_given_by(node, own_nodes):
+                target.origin = given
 
 
 def origin_given_to(node):
     """The origin of what a node that binds a name gives it."""
     return getattr(node, "origin", UNKNOWN)
+
+
+def parameter_sorts(scope):
+    if not scope.parameters:
+        return {}
+    args = scope.node.args
+    plain = [*args.posonlyargs, *args.args, *args.kwonlyargs]
+    sorts = {arg.arg: Sort.number if meaning(arg.annotation) in NUMBER_TYPES else Sort.unknown for arg in plain}
+    return sorts | dict.fromkeys(object_parameters(args), Sort.object)
