@@ -521,3 +521,9 @@ test "a counter that's declared as a number, or is a global that's only given nu
   expect found_in("a = b = 0\ndef f():\n global a, b" + body) == wanted
   expect found("size = g() or ''; a: int = g(); b = a; a += size; b += size + 1") == "b == a + 1"
 }
+
+test "a list that's multiplied by zero can still make a sum raise" {
+  end = "; rows *= 0\ntry: a = 1; rows += 1; a = 0\nexcept TypeError: pass"
+  expect found("rows = [1]" + end) == ""
+  expect found("rows = n" + end) == "rows == 1, a == 0"
+}
