@@ -52,9 +52,14 @@ def statement(depth):
     ])()
 
 
-def routine(name):
+def routine(name, ending):
     start = "    a = b = 0; x, y, z = 0, 1, unknown()"
-    return "\n".join([f"def {name}(more, times):", start, *block(2), *block(2), "    return state()\n"])
+    return "\n".join([f"def {name}(more, times):", start, *block(2), *block(2), *ending, "    return state()\n"])
+
+
+def caught_slip():
+    """Tells whether a name can be added to, as only a number can."""
+    return [f"    try: a = 1; {rng.choice(MIXED)} += 1; a = 0", "    except TypeError: pass"]
 
 
 def run(function, coin):
@@ -110,7 +115,8 @@ def check_counters(exits, without_lists):
 
 
 def main():
-    routines = {f"f{number}": routine(f"f{number}") for number in range(ROUTINES)}
+    routines = {f"f{number}": routine(f"f{number}", []) for number in range(ROUTINES)}
+    routines |= {f"g{number}": routine(f"g{number}", caught_slip()) for number in range(ROUTINES // 2)}
     source, world = "".join(routines.values()), {}
     report = report_on(source.replace("LIST", "[1]"), OF_COUNTERS + OF_MIXED)
     without_lists = report_on(source.replace("LIST", "unknown()"), OF_COUNTERS)
@@ -119,6 +125,8 @@ def main():
     for name, text in routines.items():
         try:
             check_equations(world[name], report[name])
+            if "try:" in text:
+                continue  # There a list can change the counters, and the path that Python takes.
             check_counters(report[name], without_lists[name])
             for title, reported in report[name].items():
                 for equation, drift in reported.refused.items():
