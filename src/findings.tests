@@ -475,6 +475,7 @@ test "what might be text is in no equation, but the numbers that it's added to k
   start = "a = b = 0; size = g()\nif n: size = ''\n"
   expect found(start + "a += size; b += size") == "b == a"
   expect found(start + "same = size; a += size; b += same") == "b == a"
+  expect found(start + "try: a += size; same = size; b += same\nexcept Exception: pass") == "b == a"
   expect found(start + "a = size + 1; b = size / 2") == "a == 2*b + 1"
   expect found(start + "a = b = size % 2 * n; a += 1") == ""
   expect found(start + "a = b = n % size; a += 1") == "a == b + 1"
@@ -525,5 +526,6 @@ test "a counter that's declared as a number, or is a global that's only given nu
 test "a list that's multiplied by zero can still make a sum raise" {
   end = "; rows *= 0\ntry: a = 1; rows += 1; a = 0\nexcept TypeError: pass"
   expect found("rows = [1]" + end) == ""
+  expect found("rows = [1]" + end.replace("*= 0", "= rows * 0 if n else 0")) == ""
   expect found("rows = n" + end) == "rows == 1, a == 0"
 }

@@ -55,8 +55,12 @@ pub fn lower(routine: Routine) -> Lowered {
   builder.record_inputs()
 
   var flow = builder.flow()
-  remove_impossible_slips(edit flow, builder.slips)
-  sorts = Sorts(flow, builder.givings, builder.variables)
+  var sorts = Sorts(flow, builder.givings, builder.variables)
+  if not builder.slips.is_empty() {
+    remove_impossible_slips(edit flow, builder.slips, sorts)
+    sorts = Sorts(flow, builder.givings, builder.variables)  // There are fewer paths now.
+  }
+
   builder.edges = flow.edges
   var exits = List<Exit>()
   for (line, ending), arrival in copy builder.exits {

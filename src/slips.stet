@@ -1,14 +1,14 @@
 // Arithmetic only raises if a name is unset or isn't a number. Without knowing where that can't be,
 // `counted += 1` and `received += 1` in a `try` would always seem able to part company.
-import ./flow { Action, Edge, Flow, entry }
+import ./flow { Edge, Flow, entry }
 import ./form { Variable, unit }
+import ./sorts { Sorts }
 
 // The edges that are only taken if one of some variables isn't a number, by their positions.
 pub type Slips = Map<Size, List<Variable>>
 
-pub fn remove_impossible_slips(edit flow: Flow, slips: Slips) {
-  if slips.is_empty() { return }
-  numbers = sure_numbers(flow, slips)
+pub fn remove_impossible_slips(edit flow: Flow, slips: Slips, sorts: Sorts) {
+  numbers = sure_numbers(flow, slips, sorts)
   var kept = List<Edge>()
   for index, edge in flow.edges {
     if numbers[edge.from] is some(sure) and is_possible(slips, index, sure) { kept.push(edge) }
@@ -23,7 +23,7 @@ fn is_possible(slips: Slips, index: Size, sure: Set<Variable>) -> Bool {
 }
 
 // The variables that hold a number at each node, on every path to it.
-fn sure_numbers(flow: Flow, slips: Slips) -> List<Set<Variable>?> {
+fn sure_numbers(flow: Flow, slips: Slips, sorts: Sorts) -> List<Set<Variable>?> {
   var numbers = List<Set<Variable>?>.filled(flow.node_count, none)
   numbers[entry] = Set<Variable>()
   loop {
@@ -31,7 +31,7 @@ fn sure_numbers(flow: Flow, slips: Slips) -> List<Set<Variable>?> {
     for index, edge in flow.edges {
       before = numbers[edge.from] else continue
       if not is_possible(slips, index, before) { continue }
-      var sure = numbers_after(edge.action, before)
+      var sure = numbers_after(edge, before, sorts)
       if numbers[edge.to] is some(known) {
         if sure.has_all(known) { continue }
         sure = sure.intersection(known)
@@ -45,11 +45,12 @@ fn sure_numbers(flow: Flow, slips: Slips) -> List<Set<Variable>?> {
   }
 }
 
-fn numbers_after(action: Action, take sure: Set<Variable>) -> Set<Variable> {
-  target = action.target() else return sure
+fn numbers_after(edge: Edge, take sure: Set<Variable>, sorts: Sorts) -> Set<Variable> {
+  target = edge.action.target() else return sure
 
   // Whatever was added to a number without raising is a number too.
-  if action is :assign(_, value)
+  if edge.action is :assign(_, value)
+      and not sorts.disguises_object(edge)
       and (value.numerator.is_zero()
         or value.numerator.terms.any(term => term.variable == unit or sure.has(term.variable))) {
     sure.extend(value.numerator.variables())

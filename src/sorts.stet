@@ -81,6 +81,13 @@ pub fn Sorts.objects_at(self, node: Node) -> List<Variable> {
     .filter(each => @sort_at(node, each) == :object and not @variables.objects.has(each))
 }
 
+// Whether the edge may give an object that has cancelled out of its value, as in `rows *= 0`.
+pub fn Sorts.disguises_object(self, edge: Edge) -> Bool {
+  edge.action is :assign(target, value)
+    and @sort_at(edge.to, target) == :object
+    and value.numerator.variables().all(each => @variables.position(each) is none)
+}
+
 // The same path, but each name that it may give an object gets an unknown value of its own.
 pub fn Sorts.with_objects_unknown(self, take path: List<Edge>) -> List<Edge> {
   var on_path = copy self
