@@ -31,3 +31,10 @@ start = ["received = box.size = pending = len(ballots)", "counted = rejected = 0
 moves = ["for ballot in ballots:", "    size = moved = ballot.count()", "    received += size", "    pending += moved - 1"]
 moves += ["    if ballot: counted += 1", "    else: rejected += 1"]
 check_both_ways([*start, *moves * 1700], "received == pending + counted + rejected")
+
+sizes = ["for box in ballots:", "    size = box.count()", "    if box.is_blank: size = ''", "    received += size + 1"]
+sizes += ["    counted += size", "    if box: counted += 1", "    else: counted += 1"]
+check_both_ways(["received = counted = 0", *sizes * 1400], "received == counted")
+
+copies = ["if ballots: size, kept = kept, size", "if ballots: same = size"]
+check(["size = kept = 0", "if ballots: kept = ''", *copies * 5000, "same = size"], "same == size", 1, "<same from line")
