@@ -16,7 +16,7 @@
 
 ## Other rules
 - A test may go either way, unless it's `True`, `False` or a number. So the path shown for a drift may be one that no input takes.
-- An `assert` always fails if its test is `False` or a literal zero. Any other may pass, and teaches no equation. A failed one isn't an exit, and any handler may catch it. An exit that can only be reached by passing one that always fails isn't listed.
+- An `assert` always fails if its test is `False` or a literal zero. Any other may pass, and teaches no equation. A failed one isn't an exit, and any handler may catch it. An exit that can only be reached by passing one that always fails isn't listed. One in a class's body or in another function is part of a call, which may return.
 - A path goes on past the reading of an unset name, and a drift then says "no value is given to x". After `del x`, a drift shows an unknown value, `<x from line 5>`.
 - Floats count as exact fractions: `0.1` is one tenth, with every digit as it's written, and `x / 3` is a third of x. One whose exponent is beyond 1,000, or that's infinite to Python, is unknown. A routine that really computes in floats may miss a printed equation by its rounding.
 - An uncaught `raise` is an exit: one that nothing in the routine is sure to catch. An exception from a call that leaves the routine isn't listed as one. A re-raise has the class that its handler names, and a raise in an `except*` clause may leave as part of a group.

@@ -48,6 +48,10 @@ It exits with 0 if every check passed, 1 if one failed, 2 for a bad file, option
 ## What it follows
 Counters are plain names, so `self.counted` and `totals["counted"]` aren't. Sums, and products and quotients by constants, are carried exactly. Any other value is unknown, including `len(ballots)` and `x // 2`. Counters that one statement gives the same unknown value are equal, as after `received = pending = len(ballots)`, and a drift calls that value `<received from line 2>`, after the leftmost. It follows branches, loops, `match`, `try` and `with`, and takes it that any test may go either way. So an equation that holds only because of what the conditions say isn't established.
 
+A name may hold a list or a string at one point, and a number at another. From a line that plainly gives it a list, such as `rejected = []`, until it's given something else, as by `rejected = len(rejected)`, it's in no equation. Nor are its copies, or sums that may be lists too.
+
+Where nothing in the script shows a list, the names are taken for numbers. So after `early = late = load(); early += more` you're told `early == more + late`, which is false if `load` returns a list. Write `early = late = list(load())` to show it. If a name is also given a number, only a line that plainly gives it a list shows one, and a use such as `early.sort()` doesn't.
+
 It assumes that:
 - Counters hold exact numbers. The rounding of floats is ignored.
 - The script runs with its asserts on, and not under `python -O`. So no path goes on past `assert False`.
@@ -59,20 +63,21 @@ It assumes that:
 - Ctrl-C and running out of memory don't strike between two plain statements.
 
 ## What's proved, and what's tested
-A routine is first turned into a graph of assignments, in which any test may go either way. These are proved, for any such graph and any numbers:
+A routine is first turned into a graph of assignments, in which any test may go either way, and a counter that may hold a list at an exit is given an unknown value there. These are proved, for any such graph and any numbers:
 - Every equation that's chosen for printing at an exit is true on every path of the graph to it, whatever the inputs and the unknown values are. No exit that a path reaches is missed.
 - No equation is missed: one between the routine's names that's true on every path to an exit follows from those chosen there.
 - An equation's text is true just when the equation is, if each name is read as the variable that it was written for.
 - Just after a counter is given an unknown value, it's in no equation.
 - Once your equation has been parsed and found to be linear, and a routine has its counters, it's accepted just if its two sides are equal for all values that satisfy the chosen equations. So it's never accepted if a path breaks it.
-- Otherwise a path from the entry to that exit is always found, and some values along it make the sides differ. The amount that's worked out after each step is exactly the left side minus the right.
+- Otherwise, unless it names a counter that may hold a list there, a path from the entry to that exit is always found, and some values along it make the sides differ. The amount that's worked out after each step is exactly the left side minus the right.
 - Adding, subtracting, multiplying, dividing and substituting linear expressions is exact.
 
 The proofs begin at the graph and at your equation's syntax tree. They end at an equation's text, a verdict, and a drift's steps and amounts. These are only tested:
 - Python's side, which reads the script, your equation and their numbers. So is that the script is never run, though the parser is also in a sandbox, with no access to your files or the network.
 - That the graph has a path for everything that Python can do, that each nonlinear value becomes an unknown one, and which names are counters. test/against_python.py makes up 600 routines, runs them in Python, and checks each printed equation against the real values. test/lists.py does so for sums of lists and strings.
+- Which counters may hold a list at an exit, and the path that's shown for an equation that names one. test/lists_and_numbers.py makes up 1,500 routines that use the same names for both, and runs them in Python.
 - Which raises are exits, and which handler gets one. test/raises.py compares them with Python.
-- That the graph has no needless paths. test/every_path.py makes up 300 routines whose tests can really go either way, and steers Python down their paths. The report has to list just the exits that are reached, print a basis of all that's true at each, and accept a rearranged equation just where it's true.
+- That the graph has no needless paths, such as one past `assert False`. test/every_path.py makes up 300 routines whose tests can really go either way, and steers Python down their paths. The report has to list just the exits that are reached, print a basis of all that's true at each, and accept a rearranged equation just where it's true.
 - A drift's text: its lines, its amounts and the names of its unknown values. The same script runs each drift in Python, and checks every row.
 - That a value which one statement gives to several counters becomes one unknown value and copies of it, so that they are equal and it has one name in a drift. Made-up assignments are compared with a model.
 - That a linear equation isn't turned away as nonlinear, or for lack of a counter that the routine has.
@@ -84,4 +89,4 @@ A few facts about the algebra are checked on every call, such as that rows stay 
 A routine of 10,000 lines, or one with 200 counters, takes a second or two. A `finally` inside a `finally` multiplies the work, so that ten levels take seconds and over a gigabyte.
 
 ## The code
-src/syntax.py and src/reader/ reduce Python's syntax tree to the types in src/syntax.stet. From there, `lower` builds the graph, `discover` finds its equations (Karr's analysis), `drift` finds a path that breaks one, `findings` gives the verdicts, and `notation`, `explain` and `report` write the text. The lemmas are in src/proofs/.
+src/syntax.py and src/reader/ reduce Python's syntax tree to the types in src/syntax.stet. From there, `lower` builds the graph, `sorts` follows the lists in it, `discover` finds its equations (Karr's analysis), `drift` finds a path that breaks one, `findings` gives the verdicts, and `notation`, `explain` and `report` write the text. The lemmas are in src/proofs/.
