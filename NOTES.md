@@ -2,6 +2,7 @@
 
 ## Open questions about the spec
 - **Should using a name as a list show that it holds one at that point?** Only a statement that plainly gives it one does. So after `rows = 0; rows = load(); rows.sort(); seen = rows; rows += more`, the names are taken for numbers, and `rows == more + seen` is printed, which is false of lists. The alternative would drop a name's equations after any such use, and so lose true ones, as after `total.bit_length()`.
+- **How do rules 4 and 8 apply to lists?** We take them to be about numbers. After `rows = 0; rows = []; seen = rows`, `seen == rows` isn't printed, so it's refused, though Python finds the two equal. Its drift gives each name an unknown value of its own. The alternative is to mark it "not checked" at that exit, which wouldn't fail the run.
 
 ## Rules that must always hold
 1. An equation that's printed at an exit is true there, whichever way the routine went, and even if it uses one name for a list and for a number.
