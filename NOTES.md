@@ -1,19 +1,21 @@
 # Notes
 
 ## Open questions about the spec
-- **Should using a name as a list show that it holds one at that point?** Only a statement that plainly gives it one does. So after `rows = 0; rows = load(); rows.sort(); seen = rows; rows += more`, the names are taken for numbers, and `rows == more + seen` is printed, which is false of lists. The alternative would drop a name's equations after any such use, and so lose true ones, as after `total.bit_length()`.
-- **How do rules 4 and 8 apply to lists?** We take them to be about numbers. After `rows = 0; rows = []; seen = rows`, `seen == rows` isn't printed, so it's refused, though Python finds the two equal. Its drift gives each name an unknown value of its own. The alternative is to mark it "not checked" at that exit, which wouldn't fail the run.
+- **Can a name that's no holder be the same object as one?** We take it that it can't, unless the file copies or passes one to the other. So `self.received` keeps its equations across `log(ballot)`, which would be wrong if a caller in another file passed `self` as the ballot and `log` changed it. The alternative loses every field at nearly every call.
+- **Does a routine assign a counter if it only makes it unknown?** We take it that it doesn't. So `--keep` doesn't check one that only has `totals[kind] += 1`, `totals = load()` or a call of a helper. The alternative refuses every routine that calls a balanced method.
 
 ## Rules that must always hold
-1. An equation that's printed at an exit is true there, whichever way the routine went, and even if it uses one name for a list and for a number.
+1. An equation that's printed at an exit is true there, whichever way the routine went, and even if it uses one name for a list and for a number, two names hold one object, or a helper changes it.
 2. A counter that was given a nonlinear or unknown value keeps none of its old relationships.
 3. My equation is accepted whenever it follows from the printed ones, however I arrange its terms, and never otherwise.
-4. When my equation is refused, I'm shown a path to that exit on which its sides differ, and the amount is right.
+4. When my equation is refused, I'm shown a path to that exit on which its sides differ, and the amount is right. If it's only refused for naming a possible list, the path gives that list, and has no amounts.
 5. No number is ever rounded or overflows.
 6. My script is read, and never run.
 7. Counters that one statement gives the same value are known to be equal. Two calls give unrelated values, even if they're written alike.
 8. A drift never counts one value as two different unknowns.
 9. No path that I'm shown goes on past an `assert False`.
+10. An equation is kept only if every run that starts from what was taken to be true ends with it true. Otherwise I'm shown a path from such a start, with the right amount.
+11. The printed equations and the verdicts of `--expect` are the same with and without `--keep`.
 
 ## Other rules
 - A test may go either way, unless it's `True`, `False` or a number. So the path shown for a drift may be one that no input takes.
@@ -35,7 +37,7 @@
 - A sum is a number if any of its terms surely is, so a counter stays one whatever is added to it. A literal number surely is, and so is a quotient, a power, and the result of `len`, `int`, `float`, `round`, `abs` or `Fraction`. So is an unknown value that's annotated as `int`, `float` or `Fraction`, or has been added to a number.
 - On entry, a global or a captured name may hold a list if any part of the file may give it one, whatever the order of those lines. It's surely a number if the file only gives it numbers. A call that may assign it may give it a list if other code may.
 - A name that may hold a list still may after a binding that might not happen: a `:=` that may be skipped, a capture by a `case` that may not match, an `import`, a `def` or a `class`.
-- An equation isn't established at an exit where one of its counters may hold a list. I'm shown a path on which its sides would differ even as numbers, or else one that gives the list. On it, each name that may be given a list gets an unknown value of its own. If those cancel out, the drift says "size may be a list, a string or the like".
+- An equation isn't established at an exit where one of its counters may hold a list. If its sides would differ even as numbers, I'm shown that drift. Otherwise I'm told "size may be a list, a string or the like", with a path that gives the list, and no amounts.
 - `open`, `sys.exit`, `Fraction` and the builtin exceptions are only recognized where their names can't mean anything else, so never in a file that uses `import *`. There, `sys.exit()` is an ordinary call, and not an exit.
 - A comprehension's own variables aren't counters.
 - In class `C`, `__x` is written `_C__x` if the file also spells it that way.
@@ -43,3 +45,17 @@
 - A global or a captured local that other code in the file may assign meanwhile loses its relationships at every call, attribute, item and turn of a `for`. So do all the outer names of a generator or an async function, and of any routine in a file that can reach its own namespace: by `globals`, `locals`, `vars`, `exec`, `eval`, `import *`, `sys.modules`, `__main__`, `__import__`, `import_module`, `getmodule`, `__globals__`, `f_globals` or `f_locals`.
 - Inside a `try`, any call may raise, and so may arithmetic on a name that might be unset or not a number. A `raise` of a builtin with at most one argument passes by the handlers that name only other builtins. Making any other exception is a call, so any handler may catch it. Any `with` but `with open(…)` may swallow an exception.
 - A file that's nested more deeply than about 80 `if`s is refused with exit code 2. A chain of `elif`s or a long sum isn't nesting.
+
+### Fields
+- A field is a name, its holder, with one attribute or one literal string key. It's a counter if the file somewhere gives a field of that name a literal number, or uses `+=` or `-=` on one. Deeper ones, and the file's properties, aren't.
+- The rules for counters and lists apply. Fields are ordered among the names by first appearance, and a key is printed in double quotes. If the holder has a value on entry, so has the field.
+- Giving the holder `{"counted": 0}` or the like sets those keys. `Counter()` and `defaultdict(int)` set every key to 0. Any other value makes its fields unknown.
+- Assigning `a.n` makes `b.n` unknown, and assigning `a[key]` makes all keys unknown. But a dictionary that the routine made, and hasn't yet copied, stored or handed on, is no other holder. By rule 7, both are 0 after `a.n = b.n = 0`.
+- A field becomes unknown wherever code in the file that assigns one of that name may run: in a call, however indirect, a property, a `yield` or an `await`.
+- All of a holder's fields become unknown when it, or a copy, is handed to code outside the file. `print`, `len`, `.get`, `.items`, `.keys` and `.values` change none.
+
+### --keep
+- An equation is checked at every exit of each routine that assigns one of its counters. A field that the routine doesn't mention still counts, if it has the holder. Any other missing counter means "not checked".
+- On entry, every such equation whose counters all have values is taken to be true. In `__init__`, none is.
+- Its verdicts follow those of `--expect`, and count alike in the summary and the exit code.
+- The exit code is 2 if one uses `old` or names a counter that no routine has, if none is checked, or if they contradict each other.
