@@ -29,7 +29,7 @@ spec fn shows_drift(flow: Flow, end: Node, gap: Form, path: [Edge], run: Run) ->
 // of forms also breaks one of them. So a node has at most one for each variable, and the search
 // ends.
 pub fn find_drift(flow: Flow, end: Node, gap: Form) -> List<Edge>? {
-  claim if result is some(path) { is_drift(flow, end, gap, path) }
+  claim if result is some(path) { flow.has_path(path, end) and is_drift(flow, end, gap, path) }
   claim if result is none { flow.always_balances(end, gap) }
 
   incoming = incoming_edges(flow)
@@ -103,13 +103,15 @@ fn lead_before(action: Action, form: Form) -> Form {
 fn path_from(leads: [Lead], start: Size, flow: Flow) -> List<Edge> {
   proved require start < leads.size and leads[start].node == entry
   proved require are_linked(leads, flow, leads[0].node, leads[0].form)
-  claim is_drift(flow, leads[0].node, leads[0].form, result)
+  claim flow.has_path(result, leads[0].node)
+    and is_drift(flow, leads[0].node, leads[0].form, result)
 
   var path = List<Edge>(), at = start
   spec var run = Run { start: counterexample([], leads[start].form), moves: [] }
   proof counterexample_breaks([], leads[start].form)
   while leads[at].onward is some(onward) {
     invariant at < leads.size and shows_drift(flow, leads[at].node, leads[at].form, path, run)
+    invariant flow.has_path(path, leads[at].node)
 
     proof drift_goes_on(
       flow,

@@ -7,46 +7,50 @@ import ./linear { Linear }
 import ./notation { linear_text }
 import ./variables { Variables }
 
-data Row { line: Int, note: Text, gap: Linear }
+// Its amount is the gap after the path's edge at this position.
+data Row { line: Int, note: Text, position: Size }
 
-// The gap is the equation's left side minus its right, and the path is one on which it isn't zero,
-// or on which `object` may be a list or the like.
-pub fn explain(
-  path: [Edge],
-  gap: Linear,
-  variables: Variables,
-  source: [Text],
-  object: Variable? = none,
-) -> List<Text> {
+// The gap is the equation's left side minus its right, and the path is one on which it isn't zero.
+pub fn explain(path: [Edge], gap: Linear, variables: Variables, source: [Text]) -> List<Text> {
   gaps = gaps_along(path, gap)
   labels = Labels(path, variables)
+  rows = table_of(rows_of(path, gap), source, position => {
+    if unset_in(gaps[position], variables).is_empty() { labels.text(gaps[position]) } else { "" }
+  })
+
+  [headline(gaps[gaps.size - 1], labels)] + rows
+}
+
+// The path is one that gives a list or the like to a counter, so it has no amounts.
+pub fn explain_object(path: [Edge], gap: Linear, counter: Str, source: [Text]) -> List<Text> {
+  ["on this path, {counter} may be a list, a string or the like"]
+    + table_of(rows_of(path, gap), source, _ => "")
+}
+
+fn table_of(rows: [Row], source: [Text], amount_after: fn(Size) -> Text) -> List<Text> {
+  if rows.is_empty() { return [] }
   var cells: List<List<Text>> = [["line", "code", "way", "left - right"]], shown = ""
-  for row in rows_of(path, gap, gaps) {
-    amount = if unset_in(row.gap, variables).is_empty() { labels.text(row.gap) } else { "" }
+  for row in rows {
+    amount = amount_after(row.position)
     code = source[row.line - 1].trim().replace("\t", " ")
     cells.push(["{row.line}", code, row.note, if amount == shown { "" } else { amount }])
     shown = amount
   }
 
-  var lines: List<Text> = [headline(gaps[gaps.size - 1], labels, object)]
-  if cells.size > 1 {
-    for line in unicode.format_table(cells, [:right]).lines() { lines.push(line) }
-  }
-
-  lines
+  unicode.format_table(cells, [:right]).lines().map(line => "{line}")
 }
 
 // There's a row for each turn that the path takes, and for each other line that affects the gap.
-fn rows_of(path: [Edge], gap: Linear, gaps: [Linear]) -> List<Row> {
+fn rows_of(path: [Edge], gap: Linear) -> List<Row> {
   matters = edges_that_matter(path, gap.numerator)
   var rows = List<Row>()
   for position, edge in path {
     line = edge.line else continue
     if edge.event is some(event) {
-      rows.push(Row { line, note: note(event), gap: gaps[position] })
+      rows.push(Row { line, note: note(event), position })
     } else if matters[position] {
-      if rows.last()?.line != line { rows.push(Row { line, note: "", gap }) }
-      rows[rows.size - 1].gap = gaps[position]
+      if rows.last()?.line != line { rows.push(Row { line, note: "", position }) }
+      rows[rows.size - 1].position = position
     }
   }
 
@@ -72,11 +76,7 @@ fn unset_in(gap: Linear, variables: Variables) -> List<Variable> {
     .filter(each => variables.name_of(each) is some(name) and not name.is_input)
 }
 
-fn headline(gap: Linear, labels: Labels, object: Variable?) -> Text {
-  if object is some(variable) and gap.numerator.is_zero() {
-    return "on this path, {labels.variables.label(variable)} may be a list, a string or the like"
-  }
-
+fn headline(gap: Linear, labels: Labels) -> Text {
   unset = unset_in(gap, labels.variables).map(each => labels.variables.label(each))
   if not unset.is_empty() {
     return "on this path, no value is given to {unset.join(", ")}"

@@ -98,15 +98,32 @@ test "a line's second unknown value is numbered 2" {
     == "on this path, left - right ends as -<value from line 2, #2> + <value from line 2>"
 }
 
-test "each name that may be given a list gets an unknown value" {
+test "a list and its copy aren't shown as two unknown values" {
+  expect explanation("rows = 0\nrows = []\nseen = rows", "seen == rows").join("\n") == """
+    on this path, rows may be a list, a string or the like
+    line  code         way  left - right
+       2  rows = 0
+       3  rows = []
+       4  seen = rows
+    """
   body = "rows = 0\nif n: rows = []\nseen = rows\nrows += items"
   expect explanation(body, "rows == seen + items").join("\n") == """
-    on this path, left - right ends as -items + <rows from line 5> - <seen from line 4>
+    on this path, rows may be a list, a string or the like
     line  code             way   left - right
        2  rows = 0
        3  if n: rows = []  true
-       4  seen = rows            -items - <seen from line 4> + <rows from line 3>
-       5  rows += items          -items + <rows from line 5> - <seen from line 4>
+       4  seen = rows
+       5  rows += items
+    """
+}
+
+test "sides that differ even as numbers have their amounts, with one name for the list" {
+  expect explanation("rows = 0\nrows = []\nseen = rows", "seen == 2 * rows").join("\n") == """
+    on this path, left - right ends as -<rows from line 3>
+    line  code         way  left - right
+       2  rows = 0
+       3  rows = []
+       4  seen = rows       -<rows from line 3>
     """
 }
 
@@ -115,10 +132,11 @@ test "an equation that's only refused for naming a list is shown a path that giv
   expect explanation(body, "a == size").join("\n") == """
     on this path, size may be a list, a string or the like
     line  code                       way   left - right
-       2  a = size = 0                     0
+       2  a = size = 0
        3  if n:                      true
-       5  size, blank = blank, size        -<size from line 5>
-       6  a += size                        0
+       4  blank = ''
+       5  size, blank = blank, size
+       6  a += size
     """
 }
 

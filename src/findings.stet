@@ -70,7 +70,7 @@ pub type Verdict =
   | lacks_counter
   | holds
   | drifts(gap: Linear, path: List<Edge>)
-  // The equation has a counter that may hold a list or the like at this exit.
+  // Its sides would be equal as numbers, but the path gives this counter a list or the like.
   | names_object(object: Variable, gap: Linear, path: List<Edge>)
 
 pub fn Findings.judge(self, reached: ReachedExit, expected: Expectation) -> Verdict {
@@ -94,35 +94,56 @@ pub fn Findings.judge(self, reached: ReachedExit, expected: Expectation) -> Verd
     }
   }
 
-  // A refusal comes with a path to this exit on which the sides can differ.
-  claim if result is :drifts(gap, path) {
-    expected.gap_in(@lowered.variables) == gap
-      and is_drift(@lowered.flow, reached.exit.node, gap.numerator, path)
-  }
-
-  // It's only refused for naming an object if it does name one.
-  claim if result is :names_object(object, gap, _) {
-    expected.gap_in(@lowered.variables) == gap
-      and gap.numerator.mentions(object)
-      and reached.exit.objects.has(object)
+  // A refusal comes with a path to this exit, and a true reason.
+  claim if result is :drifts(gap, _) | :names_object(_, gap, _) {
+    expected.gap_in(@lowered.variables) == gap and result.is_justified(@lowered.flow, reached.exit)
   }
 
   gap = expected.gap_in(@lowered.variables) else return :lacks_counter
   if reached.equations.implies(gap.numerator) { return :holds }
-  if reached.exit.objects.first_where(each => gap.numerator.mentions(each)) is some(object) {
-    return :names_object(object, gap, @path_against_object(reached.exit, gap, object))
-  }
-
-  path = find_drift(@lowered.flow, reached.exit.node, gap.numerator) else no_drift_found()
-  :drifts(gap, path)
+  refusal(@lowered, reached.exit, gap) else no_drift_found()
 }
 
-// Where the sides would differ even as numbers, that's shown. Otherwise the object is the reason.
-fn Findings.path_against_object(self, exit: Exit, gap: Linear, object: Variable) -> List<Edge> {
-  path = find_drift(@lowered.flow, exit.arrival, gap.numerator)
-    else @lowered.sorts.path_to_object(@lowered.flow, exit.arrival, object)
+// The path leads from the entry to the exit. Either the sides can differ on it, or else the
+// equation names a possible object, and no path makes them differ as numbers.
+spec fn Verdict.is_justified(self, flow: Flow, exit: Exit) -> Bool {
+  match self {
+    :lacks_counter | :holds => false
+    :drifts(gap, path) => {
+      end = if object_in(gap, exit) is none { exit.node } else { exit.arrival }
+      flow.has_path(path, end) and is_drift(flow, end, gap.numerator, path)
+    }
+    :names_object(object, gap, path) => flow.has_path(path, exit.arrival)
+      and gap.numerator.mentions(object)
+      and exit.objects.has(object)
+      and flow.always_balances(exit.arrival, gap.numerator)
+  }
+}
+
+fn object_in(gap: Linear, exit: Exit) -> Variable? {
+  exit.objects.first_where(each => gap.numerator.mentions(each))
+}
+
+// Why the gap may not be zero at the exit, or none if it always is.
+fn refusal(lowered: Lowered, exit: Exit, gap: Linear) -> Verdict? {
+  claim if result is none { lowered.flow.always_balances(exit.node, gap.numerator) }
+  claim if result is some(verdict) {
+    verdict.is_justified(lowered.flow, exit)
+      and verdict is :drifts(shown, _) | :names_object(_, shown, _)
+      and shown == gap
+  }
+
+  object = object_in(gap, exit)
+    else return :drifts(gap, try find_drift(lowered.flow, exit.node, gap.numerator))
+
+  // Up to the arrival, an object is followed as if it were a number.
+  if find_drift(lowered.flow, exit.arrival, gap.numerator) is some(path) {
+    return :drifts(gap, path)
+  }
+
+  path = lowered.sorts.path_to_object(lowered.flow, exit.arrival, object)
     else panic("an object at an exit was given on some path to it")
-  @lowered.sorts.with_objects_unknown(path)
+  :names_object(object, gap, path)
 }
 
 // Each caller has to prove that it never gets here.

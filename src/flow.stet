@@ -43,6 +43,14 @@ pub data Edge {
 pub data Flow { node_count: Size, edges: List<Edge> }
   where every edge in edges { edge.to != entry and edge.action.target() != unit }
 
+// The flow has these edges, and they lead one after another from the entry to `end`.
+pub spec fn Flow.has_path(self, path: [Edge], end: Node) -> Bool {
+  decreases path.size
+
+  last = path.last() else return end == entry
+  @edges.has(last) and last.to == end and @has_path(path[..path.size - 1], last.from)
+}
+
 // What an action means.
 pub spec fn Action.allows(self, before: State, after: State) -> Bool {
   match self {

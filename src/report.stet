@@ -1,6 +1,6 @@
 // The text that the command prints.
 import ./expectation { Expectation }
-import ./explain { explain }
+import ./explain { explain, explain_object }
 import ./findings { Findings, ReachedExit, examine }
 import ./lower { Exit }
 import ./notation { equation_text }
@@ -136,7 +136,7 @@ fn Writer.verdict(edit self, findings: Findings, reached: ReachedExit, expectati
     :holds => @line(2, "holds: {expectation.text}")
     :drifts(gap, path) => @refusal(expectation, explain(path, gap, variables, @source))
     :names_object(object, gap, path) =>
-      @refusal(expectation, explain(path, gap, variables, @source, object))
+      @refusal(expectation, explain_object(path, gap, variables.label(object), @source))
   }
 
   @check_count += 1

@@ -88,48 +88,80 @@ pub fn Sorts.disguises_object(self, edge: Edge) -> Bool {
     and value.numerator.variables().all(each => @variables.position(each) is none)
 }
 
-// The same path, but each name that it may give an object gets an unknown value of its own.
-pub fn Sorts.with_objects_unknown(self, take path: List<Edge>) -> List<Edge> {
-  var on_path = copy self
-  for edit edge in path {
-    on_path.at_nodes[edge.to] = on_path.after(edge)
-    if edge.action is :assign(target, _) and on_path.sort_at(edge.to, target) == :object {
-      edge.action = :forget(target)
-    }
-  }
-
-  path
-}
-
 // A point in a search backward. The path up to it has to make `wanted` true, if that's still
 // needed.
 data Lead { node: Node, wanted: Holding? }
+
+// From the lead, this edge goes to the node of the step at this position. The first step has none.
+data Step { lead: Lead, onward: (Edge, Size)? }
+
+spec fn lead_to(steps: [Step], flow: Flow, end: Node) -> Bool {
+  every step in steps {
+    match step.onward {
+      none => step.lead.node == end
+      some((edge, next)) => flow.edges.has(edge)
+        and edge.from == step.lead.node
+        and steps.get(next) is some(later)
+        and edge.to == later.lead.node
+    }
+  }
+}
 
 // The variable holds an object when the path is at the node.
 data Holding { variable: Variable, node: Node }
 
 // A shortest path from the entry to `end` that leaves an object in a variable, if there is one.
 pub fn Sorts.path_to_object(self, flow: Flow, end: Node, variable: Variable) -> List<Edge>? {
+  claim if result is some(path) { flow.has_path(path, end) }
+
   incoming = incoming_edges(flow)
   first = Lead { node: end, wanted: Holding { variable, node: end } }
-  var onward = Map<Lead, (Size, Lead)>(), waiting = Deque<Lead>(), lead = first
-  while lead.node != entry {
+  var steps: List<Step> = [Step { lead: first, onward: none }], seen = Set.of([first]), next = 0
+  while next < steps.size {
+    invariant 0 <= next and lead_to(steps, flow, end)
+
+    lead = copy steps[next].lead
+    if lead.node == entry {
+      return path_from(steps, next, proof_only(flow), proof_only(end))
+    }
+
     for index in incoming[lead.node] {
-      for wanted in @wanted_before(flow.edges[index], lead.wanted) {
-        earlier = Lead { node: flow.edges[index].from, wanted }
-        if earlier == first or onward.has(earlier) { continue }
-        onward[earlier] = (index, lead)
-        waiting.push_back(earlier)
+      invariant next < steps.size and steps[next].lead == lead and lead_to(steps, flow, end)
+
+      edge = flow.edges[index]
+      for wanted in @wanted_before(edge, lead.wanted) {
+        invariant next < steps.size and steps[next].lead == lead and lead_to(steps, flow, end)
+
+        earlier = Lead { node: edge.from, wanted }
+        if seen.has(earlier) { continue }
+        seen.add(earlier)
+        steps.push(Step { lead: earlier, onward: (edge, next) })
       }
     }
 
-    lead = try waiting.pop_front()
+    next += 1
   }
 
-  var path = List<Edge>()
-  while onward.get(lead) is some((index, next)) {
-    path.push(flow.edges[index])
-    lead = next
+  none
+}
+
+fn path_from(
+  steps: [Step],
+  start: Size,
+  flow: ProofOnly<Flow>,
+  end: ProofOnly<Node>,
+) -> List<Edge> {
+  proved require start < steps.size
+    and steps[start].lead.node == entry
+    and lead_to(steps, flow, end)
+  claim flow.has_path(result, end)
+
+  var path = List<Edge>(), at = start
+  while steps[at].onward is some((edge, next)) {
+    invariant at < steps.size and flow.has_path(path, steps[at].lead.node)
+
+    path.push(edge)
+    at = next
   }
 
   path

@@ -37,4 +37,4 @@ sizes += ["    counted += size", "    if box: counted += 1", "    else: counted 
 check_both_ways(["received = counted = 0", *sizes * 1400], "received == counted")
 
 copies = ["if ballots: size, kept = kept, size", "if ballots: same = size"]
-check(["size = kept = 0", "if ballots: kept = ''", *copies * 5000, "same = size"], "same == size", 1, "<same from line")
+check(["size = kept = 0", "if ballots: kept = ''", *copies * 5000, "same = size"], "same == size", 1, "size may be a list")

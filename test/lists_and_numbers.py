@@ -96,13 +96,17 @@ def check_equations(function, exits):
 
 
 def check_drift(function, title, equation, drift):
-    ways = [row.way for row in read_rows(drift[1:]) if re.search("coin|items", row.code)]
+    rows = read_rows(drift[1:])
+    is_for_list = "may be a list" in drift[0]
+    assert not (is_for_list and any(row.amount for row in rows)), f"the path to a list in {equation} has amounts"
+    ways = [row.way for row in rows if re.search("coin|items", row.code)]
     turns = [way in ["true", "next item"] for way in ways if way]
     if ending := run(function, lambda: turns.pop(0)):
         assert ending[0] == title and not turns, f"the drift of {equation} doesn't lead to the {title}"
         # The command doesn't know what a product or an `or` comes to, or how long a list is.
-        is_unknown = "<" in drift[0] and re.search(r"\* times| or |len\(|\*= 0", "".join(drift))
-        is_broken = has_list(equation, ending[1]) or not eval(equation, {}, ending[1])
+        code = "".join(row.code for row in rows)
+        is_unknown = " or " in code if is_for_list else "<" in drift[0] and re.search(r"\* times| or |len\(|\*= 0", code)
+        is_broken = has_list(equation, ending[1]) or not (is_for_list or eval(equation, {}, ending[1]))
         assert is_broken or is_unknown, f"{equation} is true on its drift to the {title}"
         checked["drifts"] += 1
 
