@@ -32,7 +32,7 @@
 - An expected equation can't use `Fraction(1, 3)` or `10**-2`. It's refused with exit code 2, and has to say `1/3` or `0.01`.
 - Every function and method is a routine. The top level is one if it's asked for, makes a linear assignment, or is the only place to check an equation. There `__name__ == "__main__"` is true.
 - A name that's used as a list, a string or another object isn't a counter. Nor is one that's annotated as one, or is given one by a default or anywhere in the file. Nor are those that are assigned to or from it, unless one of them is given a number. Names that share an unknown value count as assigned from each other, but names that share `None` don't.
-- Names that share what's plainly a list, a string or the like, such as `[]`, `[0] * n` or `rows[:]`, aren't made equal.
+- Names that share what's plainly a list, a string or the like, such as `[]`, `[0] * n` or `rows[:]`, are in no equation, but a drift counts it as one value.
 - A counter that's plainly given a list, a string or the like is in no printed equation until it's given something else. One path to the exit is enough. Nor is one that's copied from it meanwhile, or made from it by `+`, `-`, `*`, `%`, `|`, `&`, `^`, `and`, `or` or `if`. An annotation, a default and `*rest` plainly give one too.
 - A sum is a number if any of its terms surely is, so a counter stays one whatever is added to it. A literal number surely is, and so is a quotient, a power, and the result of `len`, `int`, `float`, `round`, `abs` or `Fraction`. So is an unknown value that's annotated as `int`, `float` or `Fraction`, or has been added to a number.
 - On entry, a global or a captured name may hold a list if any part of the file may give it one, whatever the order of those lines. It's surely a number if the file only gives it numbers. A call that may assign it may give it a list if other code may.

@@ -144,3 +144,11 @@ test "a drift of numbers is shown first, even if the name may be a list on anoth
   expect explanation("a = 1\nif n: a = []; a += items\nb = a", "b == 0")[0]
     == "on this path, the left side ends 1 more than the right"
 }
+
+test "a list that one statement gives to two names is one value" {
+  given = each("rows = seen = []", "rows = seen = n * [0]", "rows = a, b = seen = 1, 2")
+  expect explanation("rows = seen = 0\n{given}", "seen == rows")[0]
+    == "on this path, rows may be a list, a string or the like"
+  expect explanation("rows = seen = 0\n{given}", "seen == 0")[0]
+    == "on this path, left - right ends as <rows from line 3>"
+}

@@ -30,7 +30,7 @@ type Builder {
   shared_names: List<Name>,
   next_temporary: Variable,
   live_temporaries: List<Variable> = [],
-  nones: Set<Variable> = Set(),  // The temporaries that hold None.
+  non_numbers: Set<Variable> = Set(),  // The temporaries that hold None, a list or the like.
   node_count: Size = body_start + 1,
   at: Node = body_start,  // Where the next edge starts.
   line: Int? = none,      // The line that it comes from.
@@ -89,7 +89,8 @@ fn Builder.forget_after(edit self, node: Node, variables: [Variable]) -> Node {
 }
 
 fn Builder.set_objects_aside(edit self) {
-  @variables.objects = find_objects(@edges, @variables.those(name => name.seems_object), @nones)
+  @variables.objects =
+    find_objects(@edges, @variables.those(name => name.seems_object), @non_numbers)
   forget_objects(edit @edges, @variables.objects)
 }
 

@@ -2,7 +2,13 @@
 part of lower
 
 // A linear value is in terms of what the variables hold at the builder's current node.
-type Value = linear(Linear) | items(List<Value>) | truth | nothing | object | unknown
+type Value =
+  | linear(Linear)
+  | items(List<Value>, whole: Variable?)  // A temporary may stand for the tuple or list itself.
+  | truth
+  | nothing
+  | object
+  | unknown
 
 fn Builder.assignment(edit self, targets: [Target], expression: Expression) {
   start = @at
@@ -45,7 +51,7 @@ fn Builder.store(edit self, target: Target, value: Value, read_at: [Node; 2]) {
       @givings[@at] = Giving { origin, read_at }
     }
     :other(expression) => { _ = @evaluate(expression) }
-    :unpack(targets) => if value is :items(items) and items.size == targets.size {
+    :unpack(targets) => if value is :items(items, _) and items.size == targets.size {
       for i, item in items { @store(targets[i], item, read_at) }
     } else {
       @run_other_code()
@@ -57,6 +63,7 @@ fn Builder.store(edit self, target: Target, value: Value, read_at: [Node; 2]) {
 // If the value is on its way to several targets, a drift names it after those.
 fn Builder.set(edit self, variable: Variable, value: Value, targets: [Target] = []) {
   if value is :linear(linear) { return @act(:assign(variable, linear)) }
+  if value is :items(_, some(whole)) { return @act(:assign(variable, Linear.of(whole))) }
   given_to = @variables_among(targets)
   if given_to.size > 1 { @act(:forget(variable), given_to) } else { @act(:forget(variable)) }
 }
@@ -75,7 +82,7 @@ fn Builder.evaluate(edit self, expression: Expression, targets: [Target] = []) -
     }
     :arithmetic(first, rest) => @arithmetic(first, rest)
     :choice(condition, yes, no) => @choice(condition, yes, no, targets)
-    :sequence(items) => :items(@evaluate_all(items, targets))
+    :sequence(items) => :items(@evaluate_all(items, targets), none)
     :object(inner) => {
       _ = @evaluate(inner)
       :object
@@ -116,7 +123,7 @@ fn Builder.operate_on(edit self, value: Value) {
   match value {
     :linear(linear) => @may_slip_unless_numbers(linear.numerator.variables())
     :truth => {}
-    :items(_) | :nothing | :object | :unknown => @may_slip()
+    :items(_, _) | :nothing | :object | :unknown => @may_slip()
   }
 }
 
@@ -190,25 +197,26 @@ fn may_assign(expression: Expression) -> Bool {
 // Puts the value in terms of temporaries, which no assignment changes. An unknown value needs one
 // if it goes to several names, or each of them would get an unknown of its own.
 fn Builder.hold(edit self, edit value: Value, targets: [Target] = []) {
-  if edit value is :items(items) {
+  if edit value is :items(items, _) {
     for i in 0..items.size {
       @hold(edit items[i], targets_of_item(targets, i, items.size))
     }
-
-    return
   }
 
   needs_temporary = match value {
     :linear(linear) => not linear.numerator.is_constant()
-    :truth | :nothing | :unknown => @variables_among(targets).size > 1
-    :items(_) | :object => false
+    :truth | :nothing | :unknown | :object | :items(_, _) => @variables_among(targets).size > 1
   }
 
   if not needs_temporary { return }
   temporary = @new_temporary()
-  if value is :nothing { @nones.add(temporary) }
+  if value is :nothing | :object | :items(_, _) { @non_numbers.add(temporary) }
   @set(temporary, value, targets)
-  value = :linear(Linear.of(temporary))
+  value = if value is :items(items, _) {
+    :items(items, temporary)
+  } else {
+    :linear(Linear.of(temporary))
+  }
 }
 
 fn Builder.new_temporary(edit self) -> Variable {

@@ -6,14 +6,19 @@ import ./form { Variable, unit }
 
 // Names that are assigned from each other hold the same kind of value. They're objects if one of
 // them is among `suspects`, unless one is given a number, as by `x = 0` or `x += 1`. The variables
-// in `nones` only hold None, which any kind of name may start from, as in `rows = total = None`.
-pub fn find_objects(edges: [Edge], suspects: [Variable], nones: Set<Variable>) -> Set<Variable> {
+// in `non_numbers` link no names: any kind of name may start from None, as in
+// `rows = total = None`, and names that share a list are all suspects already.
+pub fn find_objects(
+  edges: [Edge],
+  suspects: [Variable],
+  non_numbers: Set<Variable>,
+) -> Set<Variable> {
   var links = Map<Variable, List<Variable>>(), numbers = List<Variable>()
   for edge in edges {
     :assign(target, value) = edge.action else continue
     if value.numerator.is_zero() or value.numerator.mentions(unit) { numbers.push(target) }
     for source in value.numerator.variables() {
-      if nones.has(source) { continue }
+      if non_numbers.has(source) { continue }
       links.get_or_insert(target, []).push(source)
       links.get_or_insert(source, []).push(target)
     }
