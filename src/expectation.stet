@@ -66,7 +66,10 @@ pub fn Expectation.parse(text: Str) -> Expectation {
 }
 
 fn not_linear() -> Unreadable {
-  Unreadable { line: none, message: "it has to be linear, in plain names and numbers" }
+  Unreadable {
+    line: none,
+    message: "it has to be linear, in plain names and numbers, or in fields such as self.counted",
+  }
 }
 
 fn gap_of(sides: Sides, edit names: List<Text>) -> Linear? {

@@ -61,7 +61,10 @@ test "only a linear equation is read" {
     "a / 0 == 1",
     "a == 1e999",
     "a == 1e-1001",
-    "a.b == 1",
+    "a.b.c == 1",
+    "a[b] == 1",
+    "a[0] == 1",
+    "old(a).b == 1",
     "f(a) == 1",
     "(a := 1) == 1",
   )

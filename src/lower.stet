@@ -9,8 +9,8 @@ import ./objects { find_objects, forget_objects }
 import ./slips { Slips, remove_impossible_slips }
 import ./sorts { Giving, Givings, Sorts }
 import ./syntax {
-  Arm, Attempt, Expression, Handler, Name, Operation, Origin, Question, Raised, Routine, Statement,
-  Target,
+  Arm, Attempt, Effect, Expression, Handler, Name, Operation, Origin, Question, Raised, Routine,
+  Statement, Target,
 }
 import ./variables { Variables }
 
@@ -57,7 +57,7 @@ pub fn lower(routine: Routine) -> Lowered {
   var flow = builder.flow()
   var sorts = Sorts(flow, builder.givings, builder.variables)
   if not builder.slips.is_empty() {
-    remove_impossible_slips(edit flow, builder.slips, sorts)
+    remove_impossible_slips(edit flow, builder.slips, sorts, builder.variables)
     sorts = Sorts(flow, builder.givings, builder.variables)  // There are fewer paths now.
   }
 

@@ -22,15 +22,23 @@ fn Builder.assignment(edit self, targets: [Target], expression: Expression) {
     }
   } else {
     // In `a, b = b, a` and `a = b = a + 1`, one target changes what the next is given.
-    if targets.size > 1 or targets is [:unpack(_)] { @hold(edit value, targets) }
+    if targets.size > 1 or (targets is [only] and bare(only) is :unpack(_)) {
+      @hold(edit value, targets)
+    }
+
     for target in targets { @store(target, value, read_at) }
   }
 
   @release_temporaries()
 }
 
+// The target without what happens before and after it.
+fn bare(target: Target) -> Target {
+  if target is :around(_, inner, _) { inner } else { target }
+}
+
 fn Builder.variables_among(self, targets: [Target]) -> List<Variable> {
-  targets.filter_map(target => if target is :variable(name, _) {
+  targets.filter_map(target => if bare(target) is :variable(name, _) {
     @variables.named(name)
   } else {
     none
@@ -40,7 +48,7 @@ fn Builder.variables_among(self, targets: [Target]) -> List<Variable> {
 // The targets that one item goes to, when `targets` are given a sequence of this size.
 fn targets_of_item(targets: [Target], index: Size, size: Size) -> List<Target> {
   targets.filter_map(target => {
-    if target is :unpack(parts) and parts.size == size { parts[index] } else { none }
+    if bare(target) is :unpack(parts) and parts.size == size { parts[index] } else { none }
   })
 }
 
@@ -51,6 +59,11 @@ fn Builder.store(edit self, target: Target, value: Value, read_at: [Node; 2]) {
       @givings[@at] = Giving { origin, read_at }
     }
     :other(expression) => { _ = @evaluate(expression) }
+    :around(before, inner, after) => {
+      _ = @evaluate(before)
+      @store(inner, value, read_at)
+      @affect(after)
+    }
     :unpack(targets) => if value is :items(items, _) and items.size == targets.size {
       for i, item in items { @store(targets[i], item, read_at) }
     } else {
@@ -78,6 +91,17 @@ fn Builder.evaluate(edit self, expression: Expression, targets: [Target] = []) -
     :variable(name) => {
       value: Value = :linear(Linear.of(@variables.named(name)))
       @operate_on(value)
+      value
+    }
+    :field(name, is_key) => {
+      variable = @variables.named(name)
+      @may_slip_unless_numbers([variable])
+      @may_slip_unless_numbers([variable], :missing(is_key))
+      :linear(Linear.of(variable))
+    }
+    :affecting(inner, effects) => {
+      value = @evaluate(inner, targets)
+      @affect(effects)
       value
     }
     :arithmetic(first, rest) => @arithmetic(first, rest)
@@ -110,12 +134,22 @@ fn Builder.evaluate(edit self, expression: Expression, targets: [Target] = []) -
 }
 
 fn Builder.run_other_code(edit self) {
-  for name in copy @shared_names {
-    origin = Origin.either([:variable(name.text), :known(name.after_call)])
-    @store(:variable(name.text, origin), :unknown, [@at, @at])
-  }
-
+  for name in copy @shared_names { @lose(name) }
   @may_raise()
+}
+
+// Other code may have assigned it.
+fn Builder.lose(edit self, name: Name) {
+  origin = Origin.either([:variable(name.text), :known(name.after_call)])
+  @store(:variable(name.text, origin), :unknown, [@at, @at])
+}
+
+fn Builder.affect(edit self, effects: [Effect]) {
+  for effect in effects {
+    match effect {
+      :loses(field) => @lose(@variables.details(field))
+    }
+  }
 }
 
 // Reads, tests or computes with a value, which fails if it's not the number that it should be.
@@ -185,8 +219,8 @@ fn Builder.choice(
 // Whether evaluating it may change a variable that an earlier value is in terms of.
 fn may_assign(expression: Expression) -> Bool {
   match expression {
-    :number(_) | :truth(_) | :nothing | :unknown | :variable(_) => false
-    :bind(_, _, _) | :opaque(_) => true
+    :number(_) | :truth(_) | :nothing | :unknown | :variable(_) | :field(_, _) => false
+    :bind(_, _, _) | :affecting(_, _) | :opaque(_) => true
     :arithmetic(first, rest) => may_assign(first) or rest.any(each => may_assign(each.operand))
     :choice(condition, yes, no) => may_assign(condition) or may_assign(yes) or may_assign(no)
     :object(inner) => may_assign(inner)

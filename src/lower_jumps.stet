@@ -9,7 +9,8 @@ type Jump =
   // A raise statement, which is an exit unless it's caught.
   | raise(line: Int, raised: Raised)
   | exception  // Any exception, from code that we can't see.
-  | slip       // A TypeError, a NameError or the like, from arithmetic or from reading a name.
+  | slip  // A TypeError, a NameError or the like, from arithmetic or from reading a name.
+  | missing(is_key: Bool)  // A KeyError or an AttributeError, from a field.
 
 // The jumps that have reached the edge of a `try`, each with the node where it waits. They're sent
 // on once the whole body has been added.
@@ -20,7 +21,7 @@ type Frame = repeat(head: Node, after: Node) | handlers(Waiting) | cleanup(Waiti
 
 // Returns none for an exception that leaves the routine, since that isn't followed.
 fn Builder.destination(edit self, jump: Jump) -> Node? {
-  is_exception = jump is :raise(_, _) | :exception | :slip
+  is_exception = jump is :raise(_, _) | :exception | :slip | :missing(_)
   for edit frame in reverse @frames {
     match edit frame {
       :repeat(head, after) => {
@@ -42,7 +43,7 @@ fn Builder.destination(edit self, jump: Jump) -> Node? {
   match jump {
     :leave(line, ending) => @exit_node(line, ending)
     :raise(line, _) => @exit_node(line, :by_raise)
-    :exception | :slip => none
+    :exception | :slip | :missing(_) => none
     :break_loop | :continue_loop => panic("Python refuses these outside a loop")
   }
 }
@@ -67,8 +68,8 @@ fn Builder.may_raise(edit self) { @may_jump(:exception, :raises) }
 
 fn Builder.may_slip(edit self) { @may_jump(:slip, :raises) }
 
-fn Builder.may_slip_unless_numbers(edit self, variables: [Variable]) {
-  node = @destination(:slip) else return
+fn Builder.may_slip_unless_numbers(edit self, variables: [Variable], jump: Jump = :slip) {
+  node = @destination(jump) else return
   @slips[@edges.size] = copy variables
   @fork(node, :raises)
 }
@@ -111,8 +112,17 @@ fn catching_of(handler: Handler, jump: Jump) -> Catching {
     :raise(_, raised) if raised.classes.any(class => handler.classes.has(class)) => :sure
     :raise(_, raised) if raised.is_exact and handler.is_exact => :impossible
     :slip if not handler.may_catch_slips => :impossible
+    :missing(is_key)
+      if handler.is_exact
+        and not classes_of_missing(is_key).any(class => handler.classes.has("builtins.{class}")) =>
+          :impossible
     else => :possible
   }
+}
+
+fn classes_of_missing(is_key: Bool) -> List<Text> {
+  own: List<Text> = if is_key { ["KeyError", "LookupError"] } else { ["AttributeError"] }
+  own + ["Exception", "BaseException"]
 }
 
 // Sends an exception to each handler that might catch it, and on outward unless one surely does.

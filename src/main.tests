@@ -140,7 +140,7 @@ test "an equation that would never be checked is refused" {
     "`ballots == 0`: no routine has a counter named ballots",
     "`self == counted`: no routine has all of its counters and an exit to check",
     "`self == 0`: no routine has all of its counters and an exit to check",
-    "`received * counted == 0`: it has to be linear, in plain names and numbers",
+    "`received * counted == 0`: it has to be linear, in plain names and numbers, or in fields such as self.counted",
   ]
 }
 

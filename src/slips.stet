@@ -3,12 +3,13 @@
 import ./flow { Edge, Flow, entry }
 import ./form { Variable, unit }
 import ./sorts { Sorts }
+import ./variables { Variables }
 
 // The edges that are only taken if one of some variables isn't a number, by their positions.
 pub type Slips = Map<Size, List<Variable>>
 
-pub fn remove_impossible_slips(edit flow: Flow, slips: Slips, sorts: Sorts) {
-  numbers = sure_numbers(flow, slips, sorts)
+pub fn remove_impossible_slips(edit flow: Flow, slips: Slips, sorts: Sorts, variables: Variables) {
+  numbers = sure_numbers(flow, slips, sorts, Set.of(variables.those(name => name.is_field)))
   var kept = List<Edge>()
   for index, edge in flow.edges {
     if numbers[edge.from] is some(sure) and is_possible(slips, index, sure) { kept.push(edge) }
@@ -23,7 +24,12 @@ fn is_possible(slips: Slips, index: Size, sure: Set<Variable>) -> Bool {
 }
 
 // The variables that hold a number at each node, on every path to it.
-fn sure_numbers(flow: Flow, slips: Slips, sorts: Sorts) -> List<Set<Variable>?> {
+fn sure_numbers(
+  flow: Flow,
+  slips: Slips,
+  sorts: Sorts,
+  fields: Set<Variable>,
+) -> List<Set<Variable>?> {
   var numbers = List<Set<Variable>?>.filled(flow.node_count, none)
   numbers[entry] = Set<Variable>()
   loop {
@@ -31,7 +37,7 @@ fn sure_numbers(flow: Flow, slips: Slips, sorts: Sorts) -> List<Set<Variable>?> 
     for index, edge in flow.edges {
       before = numbers[edge.from] else continue
       if not is_possible(slips, index, before) { continue }
-      var sure = numbers_after(edge, before, sorts)
+      var sure = numbers_after(edge, before, sorts, fields)
       if numbers[edge.to] is some(known) {
         if sure.has_all(known) { continue }
         sure = sure.intersection(known)
@@ -45,15 +51,21 @@ fn sure_numbers(flow: Flow, slips: Slips, sorts: Sorts) -> List<Set<Variable>?> 
   }
 }
 
-fn numbers_after(edge: Edge, take sure: Set<Variable>, sorts: Sorts) -> Set<Variable> {
+fn numbers_after(
+  edge: Edge,
+  take sure: Set<Variable>,
+  sorts: Sorts,
+  fields: Set<Variable>,
+) -> Set<Variable> {
   target = edge.action.target() else return sure
 
-  // Whatever was added to a number without raising is a number too.
+  // Whatever was added to a number without raising is a number too. But a field that has only been
+  // read may still refuse to be assigned.
   if edge.action is :assign(_, value)
       and not sorts.disguises_object(edge)
       and (value.numerator.is_zero()
         or value.numerator.terms.any(term => term.variable == unit or sure.has(term.variable))) {
-    sure.extend(value.numerator.variables())
+    sure.extend(value.numerator.variables().filter(each => not fields.has(each)))
     sure.add(target)
   } else {
     _ = sure.swap_remove(target)

@@ -8,9 +8,12 @@ from importlib.util import decode_source
 from stet import Name, Routine, Script, Sides, Unreadable
 
 from reader.decimals import parse_keeping_digits
+from reader.effects import mark_effects
 from reader.exceptions import mark_raises
 from reader.expressions import expression
+from reader.fields import mark_fields, names_and_fields
 from reader.meanings import mark_meanings
+from reader.members import counter_members, field_of
 from reader.objects import object_names, object_variables
 from reader.origins import mark_origins
 from reader.private import spell_out_private_names
@@ -24,6 +27,8 @@ warnings.simplefilter("ignore")
 
 # Stet takes a value that's up to 256 records and cases deep, which is about 80 nested ifs.
 MAX_DEPTH = 250
+
+STRING_OR_LONE_EQUALS = re.compile(r"""("(?:\\.|[^"\\])*"|'(?:\\.|[^'\\])*')|(?<![=<>!:])=(?!=)""")
 
 
 @contextmanager
@@ -60,6 +65,10 @@ def parse_script(source):
         spell_out_private_names(tree)
         top = Scope(tree)
         mark_meanings(top)
+        counters = counter_members(top)
+        for scope in top.with_descendants() if counters else []:
+            mark_fields(scope, counters)
+            mark_effects(scope)
         mark_origins(top)
         sharing, objects = Sharing(top), object_variables(top)
         sorts = FileSorts(top, sharing.is_reflective)
@@ -85,7 +94,10 @@ def routine(scope, sharing, all_objects, file_sorts, line_count):
     shared = sharing.shared_names(scope)
     objects = object_names(scope, all_objects)
     sorts = file_sorts.of_names(scope)
-    names = [Name(name, scope.is_input(name), name in shared, name in objects, *sorts[name]) for name in scope.names()]
+    names = [
+        Name(name, name in scope.fields, scope.is_input(name), name in shared, name in objects, *sorts[name])
+        for name in names_and_fields(scope)
+    ]
     if scope.parent is None:
         return Routine("<script>", True, 1, line_count, names, top_level_block(node.body))
     return Routine(scope.full_name(), False, node.lineno, node.end_lineno, names, block(node.body))
@@ -93,18 +105,27 @@ def routine(scope, sharing, all_objects, file_sorts, line_count):
 
 def parse_equation(text):
     with refusing_bad_input():
-        doubled = re.sub(r"(?<![=<>!:])=(?!=)", "==", text.strip())
+        doubled = STRING_OR_LONE_EQUALS.sub(lambda found: found[1] or "==", text.strip())
         match parse_keeping_digits(doubled, "eval").body:
             case ast.Compare(left=left, ops=[ast.Eq()], comparators=[right]):
-                return shallow(Sides(with_old_values(left), with_old_values(right)))
+                return shallow(Sides(with_counters_named(left), with_counters_named(right)))
         raise Unreadable(None, "it needs two sides, with == between them")
 
 
-def with_old_values(side):
-    holder = ast.Expression(side)
-    for node in ast.walk(holder):
-        for field, child in ast.iter_fields(node):
+def counter_named_by(node):
+    """The text of a name or a field, as the report writes it."""
+    if field := field_of(node):
+        return field.text()
+    return node.id if isinstance(node, ast.Name) else None
+
+
+def with_counters_named(side):
+    root = ast.Expression(side)
+    for node in ast.walk(root):
+        for place, child in ast.iter_fields(node):
             match child:
-                case ast.Call(func=ast.Name(id="old"), args=[ast.Name(id=name)], keywords=[]):
-                    setattr(node, field, ast.Name(f"old({name})", ast.Load()))
-    return expression(holder.body)
+                case ast.Call(func=ast.Name(id="old"), args=[inner], keywords=[]) if name := counter_named_by(inner):
+                    setattr(node, place, ast.Name(f"old({name})", ast.Load()))
+                case ast.Attribute() | ast.Subscript() if name := counter_named_by(child):
+                    setattr(node, place, ast.Name(name, ast.Load()))
+    return expression(root.body)

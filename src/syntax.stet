@@ -17,6 +17,9 @@ pub type Origin =
   | sum(List<Origin>)     // If one part is a number, the others have to be, or it raises.
   | either(List<Origin>)  // It may be like any of its parts, as `a or b` and `a * b` may.
 
+// What happens to a field, other than by an assignment to it.
+pub type Effect = | loses(field: Text)
+
 // An expression's parts are evaluated in order, before it is.
 pub type Expression =
   | number(Number)
@@ -24,6 +27,8 @@ pub type Expression =
   | nothing  // None
   | unknown  // Any other literal, or a value about which nothing is known.
   | variable(Text)
+  | field(name: Text, is_key: Bool)  // Unlike a variable, it may raise a KeyError or the like.
+  | affecting(Expression, after: List<Effect>)
   | arithmetic(first: Expression, rest: List<Operation>)   // This goes from left to right.
   | bind(target: Text, value: Expression, origin: Origin)  // target := value
   | choice(condition: Expression, yes: Expression, no: Expression)
@@ -32,7 +37,11 @@ pub type Expression =
   | logic(List<Expression>)     // A comparison, `and`, `or` or `not`.
   | opaque(List<Expression>)    // This may run any code, as a call does.
 
-pub type Target = variable(Text, Origin) | unpack(List<Target>) | other(Expression)
+pub type Target =
+  | variable(Text, Origin)
+  | unpack(List<Target>)
+  | other(Expression)
+  | around(before: Expression, Target, after: List<Effect>)
 
 pub type Question = condition | next_item | pattern
 
@@ -74,6 +83,7 @@ pub type Kind =
 
 pub data Name {
   text: Text,
+  is_field: Bool,      // Its text is such as self.counted or totals["counted"].
   is_input: Bool,      // It has a value on entry, as a parameter or a global does.
   is_shared: Bool,     // Other code may assign it while the routine is running.
   seems_object: Bool,  // Somewhere it's used as a list, a string or the like.

@@ -26,6 +26,10 @@ pub fn Variables.named(self, name: Str) -> Variable {
   @find(name) else panic("a routine lists every name that it uses")
 }
 
+pub fn Variables.details(self, name: Str) -> Name {
+  @name_of(@named(name)) else panic("a name's variable has that name")
+}
+
 // Where its name is among the routine's, or none if it isn't a name's current value.
 pub fn Variables.position(self, variable: Variable) -> Size? {
   if @name_of(variable) is none { none } else { variable - 1 - @names.size }

@@ -5,7 +5,9 @@ from fractions import Fraction
 from stet import Expression, Number, Operation, Operator, Origin, Target
 
 from .decimals import MAX_EXPONENT, exact_value
+from .effects import effects_of
 from .meanings import is_call_of
+from .members import member_of
 from .objects import makes_object
 from .origins import origin_given_to
 from .scopes import bound_names, children, name_bound_by, walk
@@ -23,14 +25,24 @@ def number(value):
     return Expression.number(Number(exact.numerator, exact.denominator))
 
 
+def affecting(value, effects):
+    return Expression.affecting(value, effects) if effects else value
+
+
+def running(nodes, first=()):
+    """Evaluates `first`, and then runs any code, which does to fields what the nodes do."""
+    effects = effects_of(nodes)
+    return Expression.opaque([*first, Expression.affecting(Expression.unknown, effects)] if effects else list(first))
+
+
 def opaque(*nodes):
     """Runs any code, and leaves anything in each name that the nodes may bind, which includes what it held."""
-    origins = {}
-    for node in walk(nodes):
+    origins, every = {}, list(walk(nodes))
+    for node in every:
         if name := name_bound_by(node):
             origins.setdefault(name, [Origin.variable(name)]).append(origin_given_to(node))
     binds = [Expression.bind(name, Expression.unknown, Origin.either(given)) for name, given in origins.items()]
-    return Expression.opaque(binds)
+    return running(every, binds)
 
 
 def arithmetic(node):
@@ -56,6 +68,8 @@ def expression(node):
             return Expression.unknown
         case ast.Name():
             return Expression.variable(node.id)
+        case ast.Attribute() | ast.Subscript() if hasattr(node, "field"):
+            return Expression.field(node.field, member_of(node).is_key)
         case ast.BinOp() if type(node.op) in OPERATORS:
             return arithmetic(node)
         case ast.BinOp(ast.Constant(int(base)), ast.Pow(), ast.Constant(int(power))) if power <= MAX_EXPONENT:
@@ -69,7 +83,8 @@ def expression(node):
         case ast.UnaryOp(op=ast.USub()):
             return arithmetic(ast.BinOp(ast.Constant(0), ast.Sub(), node.operand))
         case ast.NamedExpr():
-            return Expression.bind(node.target.id, expression(node.value), origin_given_to(node.target))
+            bound = Expression.bind(node.target.id, expression(node.value), origin_given_to(node.target))
+            return affecting(bound, effects_of([node.target]))
         case ast.IfExp():
             return Expression.choice(*map(expression, [node.test, node.body, node.orelse]))
         case ast.Tuple() | ast.List() if is_sequence(node):
@@ -85,7 +100,7 @@ def expression(node):
             return Expression.logic(parts(node))
         # These evaluate every part in order, so a := in them always happens.
         case ast.Call() | ast.BinOp() | ast.Subscript() | ast.Attribute() if bound_names([node]):
-            return Expression.opaque(parts(node))
+            return running([node], parts(node))
     return opaque(node)
 
 
@@ -104,10 +119,19 @@ def parts(node):
     return [expression(child) for child in children(node) if isinstance(child, (ast.expr, ast.keyword))]
 
 
+def around(before, inner, after):
+    return Target.around(before, inner, after) if after or before != Expression.unknown else inner
+
+
 def target(node):
     match node:
         case ast.Name():
-            return Target.variable(node.id, origin_given_to(node))
+            return around(Expression.unknown, Target.variable(node.id, origin_given_to(node)), effects_of([node]))
+        case ast.Attribute() | ast.Subscript() if hasattr(node, "field"):
+            # Setting a key can fail as arithmetic can, but not for lack of that key.
+            reach = Expression.variable(node.field) if member_of(node).is_key else expression(node)
+            effects = effects_of([node], spared=[node.field, *node.equal_fields])
+            return around(reach, Target.variable(node.field, origin_given_to(node)), effects)
         case ast.Tuple() | ast.List():
             return Target.unpack([target(item) for item in node.elts])
     return Target.other(opaque(node))

@@ -5,11 +5,12 @@ NAME_FIELDS = ["id", "arg", "name", "asname", "rest"]
 
 
 def spell_out_private_names(tree):
-    """Gives a variable its long spelling throughout, if the file uses both."""
+    """Gives a variable or an attribute its long spelling throughout, if the file uses both."""
     classes = [node for node in ast.walk(tree) if isinstance(node, ast.ClassDef)]
     if not classes:
         return
     spelled = {getattr(node, field, None) for node in ast.walk(tree) for field in NAME_FIELDS}
+    attributes = {node.attr for node in ast.walk(tree) if isinstance(node, ast.Attribute)}
 
     # An inner class comes first, since its body isn't private to the outer one.
     done = set()
@@ -20,6 +21,8 @@ def spell_out_private_names(tree):
             for field in NAME_FIELDS:
                 if name := getattr(node, field, None):
                     setattr(node, field, spelling(name, owner, spelled))
+            if isinstance(node, ast.Attribute):
+                node.attr = spelling(node.attr, owner, attributes)
             if isinstance(node, (ast.Global, ast.Nonlocal)):
                 node.names = [spelling(name, owner, spelled) for name in node.names]
 

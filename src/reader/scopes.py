@@ -76,6 +76,7 @@ class Scope:
         self.globals = self.declared_by(ast.Global)
         self.declared = self.nonlocals | self.globals
         self.locals = {*self.parameters, *bound_names(self.body)} - self.declared
+        self.fields = {}  # Those that are counters, by their texts.
         self.inner = [Scope(each, self) for each in self.nodes if isinstance(each, SCOPES)]
 
     def declared_by(self, statement):
@@ -110,4 +111,5 @@ class Scope:
         return list(dict.fromkeys([*self.parameters, *filter(None, used)]))
 
     def is_input(self, name):
+        name = self.fields[name].holder if name in self.fields else name
         return self.parent is not None and (name in self.parameters or name not in self.locals)

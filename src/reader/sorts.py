@@ -67,7 +67,7 @@ class FileSorts:
         is_paused = any(pauses(each) for each in scope.with_ancestors() if each.parent)
         by_call = self.by_anyone if is_paused else self.by_others
         sorts = {}
-        for name in scope.names():
+        for name in [*scope.names(), *scope.fields]:
             variable = (scope.owner_of(name), name)
             on_entry = self.by_anyone.get(variable, Sort.unknown) if scope.is_input(name) else Sort.unknown
             sorts[name] = (parameters.get(name, on_entry), by_call.get(variable, Sort.unknown))

@@ -1,13 +1,16 @@
 """Statements, of which Python's many kinds become a few."""
 import ast
+from copy import copy
 
-from stet import Arm, Attempt, Expression, Handler, Kind, Question, Raised, Statement
+from stet import Arm, Attempt, Effect, Expression, Handler, Kind, Question, Raised, Statement
 
+from .effects import effects_of
 from .exceptions import builtin_exception, class_name, class_names, is_plain_raise, named_by, raised_classes
-from .expressions import assigned_value, expression, opaque, target
+from .expressions import affecting, assigned_value, expression, opaque, running, target
+from .fields import name_of
 from .meanings import builtin, is_call_of, meaning
 from .origins import UNKNOWN
-from .scopes import bound_names, walk
+from .scopes import name_bound_by, walk
 
 # What Python's own types raise from arithmetic, a comparison or the reading of a name.
 SLIPS = (TypeError, UnboundLocalError, ZeroDivisionError, OverflowError)
@@ -34,8 +37,24 @@ def evaluate(value):
     return Kind.assign([], value)
 
 
-def forget(line, names):
-    return [Statement(line, evaluate(Expression.bind(name, Expression.unknown, UNKNOWN))) for name in names]
+def forget(line, node):
+    """Gives an unknown value to the name that an except clause or a pattern binds, if there is one."""
+    name = name_bound_by(node)
+    bound = name and affecting(Expression.bind(name, Expression.unknown, UNKNOWN), effects_of([node]))
+    return [Statement(line, evaluate(bound))] if name else []
+
+
+def is_followed_in_place(node):
+    """Python finds the holder before it evaluates the right side of a +=, which may give it another object."""
+    if not hasattr(node.target, "field"):
+        return False
+    return Effect.loses(node.target.field) not in effects_of(walk([node.value]))
+
+
+def as_read(target):
+    read = copy(target)
+    read.ctx, read.losses = ast.Load(), []
+    return read
 
 
 def steps(node):
@@ -44,6 +63,9 @@ def steps(node):
             return [Kind.assign([target(each) for each in node.targets], assigned_value(node.value))]
         case ast.AugAssign(target=ast.Name()):
             value = ast.BinOp(node.target, node.op, node.value)
+            return [Kind.assign([target(node.target)], expression(value))]
+        case ast.AugAssign() if is_followed_in_place(node):
+            value = ast.BinOp(as_read(node.target), node.op, node.value)
             return [Kind.assign([target(node.target)], expression(value))]
         case ast.AnnAssign():
             assigned = [Kind.assign([target(node.target)], expression(node.value))] if node.value else []
@@ -60,7 +82,7 @@ def steps(node):
             return [Kind.repeat(arm, block(node.orelse))]
         case ast.For() | ast.AsyncFor():
             item = Statement(node.lineno, Kind.assign([target(node.target)], Expression.unknown))
-            arm = Arm(node.lineno, Question.next_item, opaque(), [item, *block(node.body)])
+            arm = Arm(node.lineno, Question.next_item, running([node]), [item, *block(node.body)])
             return [evaluate(expression(node.iter)), Kind.repeat(arm, block(node.orelse))]
         case ast.Match():
             return [evaluate(expression(node.subject)), Kind.branch(list(map(case_arm, node.cases)), [])]
@@ -85,13 +107,13 @@ def steps(node):
             return [try_statement(node)]
         case ast.With() | ast.AsyncWith():
             return [statement.kind for statement in with_items(node.lineno, node.items, block(node.body))]
-    # What's left doesn't branch: def, class, import, del, any other assert, and += on an attribute or an item.
+    # What's left doesn't branch: def, class, import, del, any other assert, and any other += on an attribute or an item.
     return [evaluate(opaque(node))]
 
 
 def annotation(node):
     """What an annotated assignment evaluates apart from its value, if that could matter."""
-    others = [] if isinstance(node.target, ast.Name) else [opaque(node.target)]
+    others = [] if name_of(node.target) else [opaque(node.target)]
     if getattr(node, "is_at_top_level", False) and not builtin(meaning(node.annotation)):
         others.append(expression(node.annotation))
     return list(map(evaluate, others))
@@ -109,7 +131,7 @@ def if_chain(node):
 def case_arm(case):
     line = case.pattern.lineno
     if isinstance(case.pattern, ast.MatchAs) and not case.pattern.pattern and not case.guard:
-        capture = forget(line, bound_names([case.pattern]))
+        capture = forget(line, case.pattern)
         return Arm(line, Question.pattern, Expression.truth(True), capture + block(case.body))
     # A case may capture names even if it doesn't match in the end.
     return Arm(line, Question.pattern, opaque(*filter(None, [case.pattern, case.guard])), block(case.body))
@@ -127,7 +149,7 @@ def except_clause(node):
     body = block(node.body)
     if node.name:
         # Python deletes the name as the clause ends.
-        unbind = forget(node.lineno, [node.name])
+        unbind = forget(node.lineno, node)
         body = [*unbind, Statement(node.lineno, Kind.protect(body, unbind))]
     if not node.type:
         return any_handler(node.lineno, body)._replace(is_bare=True)
@@ -162,8 +184,8 @@ def group_clause(handler, later=()):
 
 
 def with_items(line, items, body):
-    hook = Statement(line, evaluate(opaque()))  # __enter__ or __exit__
     for item in reversed(items):
+        hook = Statement(line, evaluate(running([item])))  # __enter__ or __exit__
         if item.optional_vars:
             body = [Statement(line, Kind.assign([target(item.optional_vars)], Expression.unknown)), *body]
         # Only a file is known never to swallow an exception.

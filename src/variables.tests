@@ -1,0 +1,112 @@
+// Fields, which are variables of a routine just as its names are.
+import ./expectation { Expectation }
+import ./report { Request, report }
+import ./syntax { Python }
+
+fn report_on(source: Str, routine: Str, expected: [Str] = []) -> List<Text> {
+  request = Request {
+    routines: [routine],
+    expectations: expected.map(each => Expectation.parse(each)),
+  }
+
+  report(Python.parse_script(source), request).text
+    .lines()
+    .filter_map(line => "{try line.strip_prefix("    ")}")
+}
+
+// The equations at all the exits of a routine.
+fn found_in(source: Str, routine: Str = "f") -> Text {
+  report_on(source, routine).filter(line => line != "no equations").join(", ")
+}
+
+fn function(body: Str) -> Text { "def f(a, b, n):\n " + body.replace("\n", "\n ") + "\n" }
+
+// The same, for the body of a function, in a file that may have more.
+fn found(body: Str, elsewhere: Str = "") -> Text { found_in(function(body) + elsewhere) }
+
+test "a field is a counter if the file gives one of that name a number, or adds to one" {
+  shown =
+    each("c.x = 0", "c.x = -1.5", "y, c.x = g(), 2", "c.x: int = 0", "c.x -= n", "c['x'] += n")
+  expect found("m = a.x + b['x']", "def h(c): {shown}") == `m == a.x + b["x"]`
+  not_shown = each("c.x = n", "c.x = True", "c.x *= 2", "c.d.x = 0", "c[0]['x'] += 1", "x = 0")
+  expect found("m = a.x + 1; k = b['x'] + 1", "def h(c): {not_shown}") == ""
+}
+
+test "a deeper field or a property isn't a counter" {
+  expect found("m = b.c.x + 1; a.x = 0") == "a.x == 0"
+  property = each(
+    "class C:\n @property\n def x(self): return 5",
+    "class C: x = property(get, put)",
+    "class Capped:\n def __set__(self, owner, value): pass\nclass C: x = Capped()",
+  )
+  expect found("a.x = 0; a.y = 1", property) == "a.y == 1"
+}
+
+test "a field that the file's own hook may stand in for isn't a counter" {
+  body = "a.x = 0; b['x'] = 1"
+  expect not found(body, "class C:\n def __setattr__(self, name, value): pass").contains("a.x")
+  expect found("b['x'] = 1; a.x = 0", "class C:\n def __setitem__(self, key, value): pass")
+    == "a.x == 0"
+}
+
+test "a private attribute is the same as its long spelling" {
+  source = "class C:\n def f(self, other): self.__x = 1; other._C__x = 2"
+  expect found_in(source, "C.f") == "other._C__x == 2"
+}
+
+test "fields are ordered among the names, and have old values if their holders do" {
+  expect found("a.x += 1; m = a.x; b['y'] = m; b['y'] -= 2")
+    == `a.x == old(a.x) + 1, m == old(a.x) + 1, old(a.x) == b["y"] + 1`
+  expect found("c = g(); c.x += 1; m = c.x") == "m == c.x"
+  expect found("G.x += n") == "G.x == old(G.x) + n"
+}
+
+test "an equation may name a field with either quote" {
+  source = function(`a["it's = \"x\"\n"] += 1; b.x += 2`)
+  equation = each(`a["it's = \"x\"\n"] = old(a['it\'s = "x"\x0a']) + 1`, "b.x = old(b . x) + 2")
+  expect report_on(source, "f", [equation]) == [
+    `a["it's = \"x\"\n"] == old(a["it's = \"x\"\n"]) + 1`,
+    "b.x == old(b.x) + 2",
+    "holds: {equation}",
+  ]
+}
+
+test "assigning a field makes those of the same name unknown" {
+  statement = each("b.x = n * n", "del b.x", "for b.x in n: pass", "b.x //= 2")
+  expect not found("a.x = 1\n{statement}").contains("a.x")
+  expect found("a.x = 1; a['x'] = 2; a.y = 3; b.x = 4") == `a["x"] == 2, a.y == 3, b.x == 4`
+  expect found("a.x, b.x = 1, 2") == "b.x == 2"
+}
+
+test "fields that one statement gives the same value are equal, even if they may be one" {
+  expect found("a.x = b.x = 0") == "a.x == 0, b.x == 0"
+  expect found("a.x = m = b.x = n * n", "c.x = 0") == "m == a.x, b.x == a.x"
+  expect found("a.x, a.x = b.x, m = 1, 2") == "b.x == 1, m == 2"
+}
+
+test "giving a holder another value makes its fields unknown" {
+  statement = each(
+    "a = b",
+    "a, _ = b, 0; del _",
+    "(a := b)",
+    "n and (a := b)",
+    "del a",
+    "import a",
+    "match n:\n case a: pass",
+    "try: raise E\nexcept E as a: pass",
+    "a.x += 1 if (a := b) else 1",
+  )
+  expect found("a.x = 1\n{statement}") == ""
+}
+
+test "a field may be missing or refuse a value, until it's been given a number" {
+  (field, error) =
+    each(("a.x", "AttributeError"), ("a['x']", "KeyError"), ("a['x']", "LookupError"))
+  body = "m = 0\ntry: {field} += 1; m = 1\nexcept "
+  expect not found(body + each(error, "Exception", "TypeError", "Mine") + ": pass")
+    .contains("m == 1")
+  expect found(body + "ValueError: pass").contains("m == 1")
+  expect found("{field} = 0; {body}Exception: pass").contains("m == 1")
+  expect not found("k = a.x + 1; m = 0\ntry: a.x = 0; m = 1\nexcept AttributeError: pass")
+    .contains("m")
+}
