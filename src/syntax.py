@@ -11,7 +11,7 @@ from reader.decimals import parse_keeping_digits
 from reader.effects import mark_effects
 from reader.exceptions import mark_raises
 from reader.expressions import expression
-from reader.fields import mark_fields, names_and_fields
+from reader.fields import mark_fields, names_and_fields, object_fields
 from reader.meanings import mark_meanings
 from reader.members import counter_members, field_of
 from reader.objects import object_names, object_variables
@@ -71,7 +71,9 @@ def parse_script(source):
             mark_effects(scope)
         mark_origins(top)
         sharing, objects = Sharing(top), object_variables(top)
-        sorts = FileSorts(top, sharing.is_reflective)
+        if counters:
+            objects |= object_fields(top)
+        sorts = FileSorts(top, sharing.is_reflective, counters)
         lines = text.removesuffix("\n").split("\n")
         scopes = filter(is_routine, top.with_descendants())
         return shallow(Script(lines, [routine(scope, sharing, objects, sorts, len(lines)) for scope in scopes]))

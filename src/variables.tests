@@ -110,3 +110,36 @@ test "a field may be missing or refuse a value, until it's been given a number" 
   expect not found("k = a.x + 1; m = 0\ntry: a.x = 0; m = 1\nexcept AttributeError: pass")
     .contains("m")
 }
+
+test "a field that any part of the file makes a list isn't a counter" {
+  elsewhere = each(
+    "def h(c): c.x = []",
+    "def h(c): c.d.x += [1]",
+    "def h(c, rows: list): c.x = rows",
+    "class C: x = []",
+    "class C: x: list[int]",
+  )
+  expect found("seen = a.x; a.x += n", elsewhere) == ""
+  expect found("seen = a['x']; a['x'] += n", each("g(\{'x': []})", "g(dict(x=''))")) == ""
+  expect found("seen = a.x; a.x += n; len(seen)") == ""
+  expect found("seen = a.x; a.x += n", "def h(c): c['x'] = []")
+    == "seen == old(a.x), a.x == old(a.x) + n"
+}
+
+test "nor is a key of a dictionary that's filled with lists" {
+  filled = each("G = defaultdict(list)", "def h(kind): G[kind] = []")
+  expect found("seen = G['x']; G['x'] += n", "from collections import defaultdict\n{filled}") == ""
+}
+
+test "a field is in no equation while it may hold a list" {
+  given = each("a.x = []", "b.x = []", "rows = []; a.x = rows", "if n: a.x = ''")
+  expect found("a.x = 0\n{given}\nseen = a.x; a.x += n") == ""
+  expect found("a.x = []; a.x = len(a.x); m = a.x + 1", "c.x = 0") == "m == a.x + 1"
+}
+
+test "a field that the file only gives numbers stays one, whatever is added to it" {
+  body = "size = n or ''; a.x += size; a.y += size; m = a.x - a.y + 1"
+  expect found(body, "def h(c): c.x = c.y = 0")
+    == "old(a.x) + a.y == old(a.y) + a.x, old(a.y) + m == old(a.x) + 1"
+  expect found(body) == "old(a.y) + m == old(a.x) + 1"
+}

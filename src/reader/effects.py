@@ -3,16 +3,12 @@ import ast
 
 from stet import Effect
 
-from .members import member_of
+from .members import is_changed, member_of
 from .scopes import name_bound_by
 
 # Each of these may run other code.
 RUNNERS = (ast.Call, ast.Attribute, ast.Subscript, ast.For, ast.AsyncFor, ast.comprehension, ast.withitem)
 RUNNERS += (ast.Yield, ast.YieldFrom, ast.Await, ast.ClassDef)
-
-
-def is_changed(node):
-    return isinstance(getattr(node, "ctx", None), (ast.Store, ast.Del))
 
 
 def losses_at(node, fields):

@@ -1,8 +1,10 @@
 """The fields that are counters in each scope. From here on, one is a name whose text is such as `self.counted`."""
 import ast
 
-from .members import field_of, given_by
-from .scopes import name_bound_by
+from .meanings import is_call_of, meanings
+from .members import Member, entries_of, field_of, given_by, member_of
+from .objects import MAKERS, made_objects, makes_object
+from .scopes import name_bound_by, name_of
 
 
 def mark_fields(scope, counters):
@@ -26,12 +28,37 @@ def mark_equal_fields(pairs):
             values.clear()
 
 
-def name_of(node):
-    """The name or the field that a node stands for, if it's either."""
-    return node.id if isinstance(node, ast.Name) else getattr(node, "field", None)
-
-
 def names_and_fields(scope):
     """All that it uses, in order of appearance."""
     used = (name_of(node) or name_bound_by(node) for node in scope.nodes)
     return list(dict.fromkeys([*scope.parameters, *filter(None, used)]))
+
+
+def filled_with_objects(node):
+    """The names whose every key may hold an object, as after `rows[kind] = []` or `rows = defaultdict(list)`."""
+    names = [target.value for target in made_objects(node) if member_of(target) == Member(True, None)]
+    for target, value in given_by(node):
+        if is_call_of(value, "collections.defaultdict") and value.args and meanings(value.args[0]) & set(MAKERS):
+            names.append(target)
+    return [name.id for name in names if isinstance(name, ast.Name)]
+
+
+def members_made_objects(node, scope):
+    made = made_objects(node)
+    members = [member for member, value in entries_of(node) if makes_object(value)] + list(map(member_of, made))
+    if isinstance(scope.node, ast.ClassDef):
+        members += [Member(False, each.id) for each in made if isinstance(each, ast.Name)]
+    return members
+
+
+def object_fields(top):
+    """The fields that any part of the file makes an object, each as the scope that has it and its text."""
+    nodes = [(node, scope) for scope in top.with_descendants() for node in scope.nodes]
+    members = {member for node, scope in nodes for member in members_made_objects(node, scope)}
+    holders = {scope.variable_of(name) for node, scope in nodes for name in filled_with_objects(node)}
+    return {
+        (scope, text)
+        for scope in top.with_descendants()
+        for text, (holder, member) in scope.fields.items()
+        if member in members or (member.is_key and scope.variable_of(holder) in holders)
+    }

@@ -3,7 +3,7 @@ import ast
 from typing import NamedTuple
 
 from .exceptions import ancestors
-from .meanings import meanings
+from .meanings import is_call_of, meanings
 from .objects import paired
 from .scopes import FUNCTIONS, name_bound_by
 
@@ -50,6 +50,21 @@ def field_of(node):
     member = member_of(node)
     is_field = member and member.name is not None and isinstance(node.value, ast.Name)
     return Field(node.value.id, member) if is_field else None
+
+
+def is_changed(node):
+    return isinstance(getattr(node, "ctx", None), (ast.Store, ast.Del))
+
+
+def entries_of(node):
+    """The member and the value of each entry of `{"a": 0}` or `dict(a=0)`. That of a `**` may be any."""
+    match node:
+        case ast.Dict():
+            keys = [member_of(ast.Subscript(node, key)) for key in node.keys]
+            return list(zip(keys, node.values))
+        case ast.Call() if is_call_of(node, "builtins.dict"):
+            return [(Member(True, each.arg), each.value) for each in node.keywords]
+    return []
 
 
 def is_literal_number(node):

@@ -2,6 +2,7 @@
 import ast
 
 from .meanings import may_be_call_of, meanings
+from .scopes import name_of
 
 DISPLAYS = (ast.List, ast.Tuple, ast.Set, ast.Dict, ast.ListComp, ast.SetComp, ast.DictComp, ast.JoinedStr)
 MAKERS = [f"builtins.{name}" for name in "list tuple set frozenset dict str bytes bytearray sorted".split()]
@@ -84,7 +85,7 @@ def object_parameters(args):
 
 def names_found_by(find, scope):
     found = {each for node in scope.nodes for each in find(node)}
-    return {node.id for node in scope.nodes if node in found and isinstance(node, ast.Name)}
+    return {name_of(node) for node in scope.nodes if node in found} - {None}
 
 
 def object_variables(top):
@@ -98,4 +99,5 @@ def object_variables(top):
 
 def object_names(scope, variables):
     made = {name for name in scope.names() if (scope.owner_of(name), name) in variables}
+    made |= {field for field in scope.fields if (scope, field) in variables}
     return made | names_found_by(used_as_objects, scope)

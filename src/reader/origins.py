@@ -4,6 +4,7 @@ import ast
 from stet import Origin, Sort
 
 from .meanings import is_call_of, meaning
+from .members import entries_of
 from .objects import is_object_type, makes_object, object_parameters, paired
 
 NUMBER, UNKNOWN, OBJECT = map(Origin.known, [Sort.number, Sort.unknown, Sort.object])
@@ -33,6 +34,8 @@ def origin(node, own_nodes):
     match node:
         case ast.Name() if node in own_nodes:
             return Origin.variable(node.id)
+        case ast.Attribute() | ast.Subscript() if hasattr(node, "field"):
+            return Origin.variable(node.field)
         case ast.NamedExpr(value=inner) | ast.UnaryOp(ast.UAdd() | ast.USub(), inner):
             return origin(inner, own_nodes)
         case ast.IfExp():
@@ -76,6 +79,8 @@ def mark_origins(top):
         for node in scope.nodes:
             for target, given in origins_given_by(node, own_nodes):
                 target.origin = given
+            for _, value in entries_of(node):
+                value.origin_as_entry = origin(value, own_nodes)
 
 
 def origin_given_to(node):

@@ -42,6 +42,11 @@ def name_bound_by(node):
     return None
 
 
+def name_of(node):
+    """The name or the field that a node stands for, if it's either."""
+    return node.id if isinstance(node, ast.Name) else getattr(node, "field", None)
+
+
 def bound_names(nodes):
     return list(dict.fromkeys(filter(None, map(name_bound_by, walk(nodes)))))
 
@@ -100,6 +105,10 @@ class Scope:
                 if name in scope.globals:
                     break
         return scopes[-1]
+
+    def variable_of(self, name):
+        """A name's scope and text. Any holder may be any other, so for a field it's only the member."""
+        return (None, self.fields[name].member) if name in self.fields else (self.owner_of(name), name)
 
     def full_name(self):
         if self.parent.parent is None:

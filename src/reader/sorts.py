@@ -1,9 +1,11 @@
 """What a routine may find in a name that other code has assigned: on entry, and after a call."""
+import ast
 from collections import defaultdict
 
 from stet import Origin, Sort
 
-from .origins import origin_given_to, parameter_sorts
+from .members import Member, entries_of, is_changed, member_of
+from .origins import NUMBER, origin_given_to, parameter_sorts
 from .scopes import bound_names, name_bound_by
 from .sharing import generators, pauses
 
@@ -31,22 +33,36 @@ def givings_in(scope):
     return [((scope.owner_of(name), name), scope, origin) for name, origin in given]
 
 
-class FileSorts:
-    """Allows for all that the file gives to each variable, in any order. A variable is a scope and a name."""
+def member_givings_in(scope, counters):
+    given = [(member_of(node), origin_given_to(node)) for node in scope.nodes if is_changed(node)]
+    given += [(member, value.origin_as_entry) for node in scope.nodes for member, value in entries_of(node)]
+    if isinstance(scope.node, ast.ClassDef):
+        given += [(Member(False, name), origin) for (_, name), _, origin in givings_in(scope)]
+    return [((None, member), scope, origin) for member, origin in given if member in counters]
 
-    def __init__(self, top, is_reflective):
+
+class FileSorts:
+    """Allows for all that the file gives to each variable, in any order."""
+
+    def __init__(self, top, is_reflective, counters):
         scopes = list(top.with_descendants())
         givings = [giving for scope in scopes for giving in givings_in(scope)]
+        member_givings = [giving for scope in scopes for giving in member_givings_in(scope, counters)] if counters else []
         delayed = {(scope, name) for scope in scopes for name in bound_names(generators(scope))}
 
         # Each variable is taken for a number until something shows otherwise.
         start = Sort.unknown if is_reflective else Sort.number
         self.by_anyone = {variable: start for variable, _, _ in givings}
+
+        # An object may come from another file, so it takes more than a += to show that its field is a number.
+        self.by_anyone |= {variable: Sort.unknown for variable, _, _ in member_givings}
+        self.by_anyone |= {variable: start for variable, _, origin in member_givings if origin == NUMBER}
+        givings += member_givings
         self.by_others = {}  # This leaves out what the variable's own scope gives it as that runs.
         readers, waiting = defaultdict(set), list(range(len(givings)))
 
         def read(name):
-            source = (scope.owner_of(name), name)
+            source = scope.variable_of(name)
             readers[source].add(index)
             return self.by_anyone.get(source, Sort.unknown)
 
@@ -68,7 +84,8 @@ class FileSorts:
         by_call = self.by_anyone if is_paused else self.by_others
         sorts = {}
         for name in [*scope.names(), *scope.fields]:
-            variable = (scope.owner_of(name), name)
+            variable = scope.variable_of(name)
             on_entry = self.by_anyone.get(variable, Sort.unknown) if scope.is_input(name) else Sort.unknown
-            sorts[name] = (parameters.get(name, on_entry), by_call.get(variable, Sort.unknown))
+            after_call = (self.by_anyone if name in scope.fields else by_call).get(variable, Sort.unknown)
+            sorts[name] = (parameters.get(name, on_entry), after_call)
         return sorts

@@ -7,10 +7,9 @@ from stet import Arm, Attempt, Effect, Expression, Handler, Kind, Question, Rais
 from .effects import effects_of
 from .exceptions import builtin_exception, class_name, class_names, is_plain_raise, named_by, raised_classes
 from .expressions import affecting, assigned_value, expression, opaque, running, target
-from .fields import name_of
 from .meanings import builtin, is_call_of, meaning
 from .origins import UNKNOWN
-from .scopes import name_bound_by, walk
+from .scopes import name_bound_by, name_of, walk
 
 # What Python's own types raise from arithmetic, a comparison or the reading of a name.
 SLIPS = (TypeError, UnboundLocalError, ZeroDivisionError, OverflowError)
