@@ -3,7 +3,7 @@
 part lower_expressions, lower_jumps
 
 import ./flow { Action, Edge, Event, Flow, Node, entry }
-import ./form { Variable }
+import ./form { Variable, whole }
 import ./linear { Linear }
 import ./objects { find_objects, forget_objects }
 import ./slips { Slips, remove_impossible_slips }

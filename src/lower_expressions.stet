@@ -148,6 +148,10 @@ fn Builder.affect(edit self, effects: [Effect]) {
   for effect in effects {
     match effect {
       :loses(field) => @lose(@variables.details(field))
+      :zeroes(field) => {
+        zero = Linear.fraction(whole(0), whole(1))
+        @store(:variable(field, :known(:number)), :linear(zero), [@at, @at])
+      }
     }
   }
 }

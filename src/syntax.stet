@@ -18,7 +18,7 @@ pub type Origin =
   | either(List<Origin>)  // It may be like any of its parts, as `a or b` and `a * b` may.
 
 // What happens to a field, other than by an assignment to it.
-pub type Effect = | loses(field: Text)
+pub type Effect = loses(field: Text) | zeroes(field: Text)
 
 // An expression's parts are evaluated in order, before it is.
 pub type Expression =

@@ -143,3 +143,41 @@ test "a field that the file only gives numbers stays one, whatever is added to i
     == "old(a.x) + a.y == old(a.y) + a.x, old(a.y) + m == old(a.x) + 1"
   expect found(body) == "old(a.y) + m == old(a.x) + 1"
 }
+
+const imports = "from collections import Counter, defaultdict\n"
+
+test "a dictionary that's written out sets its keys, in the order that they appear" {
+  given = each(
+    `t = {"y": n, "x": 0}`,
+    `t: dict[str, int] = {"y": n, 1: 2, "name": "", "x": 0}`,
+    `t = dict(y=n, x=0)`,
+    `t = {"z": 0, **a, "y": n, "x": 0}`,
+    `t = {"z": 0, b: 1, "y": 5, "x": 0, "y": n}`,
+    `t, _ = {"y": n, "x": 0}, None`,
+  )
+  expect found(given + `; t["x"] += 1; t["z"] += 1`, "c.y = 0") == `t["y"] == n, t["x"] == 1`
+  expect found(`t = u = {"x": 1}`) == `t["x"] == 1, u["x"] == 1`
+}
+
+test "its values are all taken before any key changes" {
+  expect found(`t = {"x": 1, "y": 2}; t = {"x": t["y"], "y": t["x"]}`) == `t["x"] == 2, t["y"] == 1`
+}
+
+test "a dictionary that's unpacked gives its keys, and not its values" {
+  expect found(`k, m = t = {"x": 1}`) == ""
+  expect found(`k, t, m = *a, {"x": 1}, *b`, "c.x = 0") == ""
+}
+
+test "Counter() and defaultdict(int) set every key to 0" {
+  given = each("Counter()", "defaultdict(int)")
+  expect found(`t = ` + given + `; t["x"] += 2; t["y"] -= 1`, imports)
+    == `t["x"] == 2, t["y"] + 1 == 0`
+}
+
+test "any other value makes its fields unknown" {
+  given =
+    each("Counter(b)", "defaultdict(float)", "defaultdict(int, b)", "dict(b)", "\{}", "b", "g()")
+  expect found(`a["x"] = 1; a = ` + given + `; a["x"] += 1`, imports) == ""
+  expect found(`a = Counter(); a["x"] += 1`, "from mine import Counter") == ""
+  expect found(`a = Counter(); a.x += 1`, imports) == ""
+}

@@ -2,12 +2,12 @@
 import ast
 from fractions import Fraction
 
-from stet import Expression, Number, Operation, Operator, Origin, Target
+from stet import Effect, Expression, Number, Operation, Operator, Origin, Target
 
 from .decimals import MAX_EXPONENT, exact_value
 from .effects import effects_of
 from .meanings import is_call_of
-from .members import member_of
+from .members import member_of, settled_entries
 from .objects import makes_object
 from .origins import origin_given_to
 from .scopes import bound_names, children, name_bound_by, walk
@@ -110,9 +110,18 @@ def is_sequence(node):
 
 def assigned_value(node):
     """The right side of an assignment, with its strings, lists and the like marked."""
+    if hasattr(node, "sets_fields"):
+        return dictionary(node)
     if is_sequence(node):
         return Expression.sequence([assigned_value(item) for item in node.elts])
     return Expression.object(expression(node)) if makes_object(node) else expression(node)
+
+
+def dictionary(node):
+    """`totals = {"a": x, "b": y}` is followed as if it were `totals, totals["a"], totals["b"] = {}, x, y`."""
+    entries, earlier = settled_entries(node)
+    itself = Expression.object(opaque(*earlier) if earlier else Expression.unknown)
+    return Expression.sequence([itself, *(assigned_value(value) for _, value in entries)])
 
 
 def parts(node):
@@ -123,10 +132,19 @@ def around(before, inner, after):
     return Target.around(before, inner, after) if after or before != Expression.unknown else inner
 
 
+def name_target(node):
+    entries, zeroed = getattr(node, "entries", []), getattr(node, "zeroed", [])
+    effects = effects_of([node], spared={*zeroed, *(field for field, _ in entries)}) + list(map(Effect.zeroes, zeroed))
+    itself = around(Expression.unknown, Target.variable(node.id, origin_given_to(node)), effects)
+    unused = Target.other(Expression.unknown)
+    keys = [Target.variable(field, value.origin_as_entry) if field else unused for field, value in entries]
+    return Target.unpack([itself, *keys]) if keys else itself
+
+
 def target(node):
     match node:
         case ast.Name():
-            return around(Expression.unknown, Target.variable(node.id, origin_given_to(node)), effects_of([node]))
+            return name_target(node)
         case ast.Attribute() | ast.Subscript() if hasattr(node, "field"):
             # Setting a key can fail as arithmetic can, but not for lack of that key.
             reach = Expression.variable(node.field) if member_of(node).is_key else expression(node)

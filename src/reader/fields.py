@@ -2,7 +2,7 @@
 import ast
 
 from .meanings import is_call_of, meanings
-from .members import Member, entries_of, field_of, given_by, member_of
+from .members import Field, Member, entries_of, field_of, given_by, is_all_zeros, member_of, settled_entries
 from .objects import MAKERS, made_objects, makes_object
 from .scopes import name_bound_by, name_of
 
@@ -13,8 +13,31 @@ def mark_fields(scope, counters):
         if (field := field_of(node)) and field.member in counters and node.value in own_nodes:
             node.field, node.equal_fields = field.text(), []
             scope.fields[node.field] = field
-    for node in scope.nodes:
-        mark_equal_fields(given_by(node))
+    assignments = list(filter(None, map(given_by, scope.nodes)))
+    for pairs in assignments:
+        mark_equal_fields(pairs)
+        mark_entries(pairs, scope, counters)
+    for target, value in (pair for pairs in assignments for pair in pairs):
+        if isinstance(target, ast.Name) and is_all_zeros(value):
+            target.zeroed = [text for text, (holder, member) in scope.fields.items() if holder == target.id and member.is_key]
+
+
+def mark_entries(pairs, scope, counters):
+    """Gives a name that's assigned a dictionary its `entries`. Each has a field, or None, and a value."""
+    unpacked = [value for target, value in pairs if isinstance(target, (ast.Tuple, ast.List))]
+    for target, value in pairs:
+        if not isinstance(target, ast.Name) or not entries_of(value) or value in unpacked:
+            continue
+        entries, _ = settled_entries(value)
+        if not any(member in counters for member, _ in entries):
+            continue
+        value.sets_fields, target.entries = True, []
+        for member, item in entries:
+            text = Field(target.id, member).text() if member in counters else None
+            target.entries.append((text, item))
+            if text:
+                scope.fields[text] = Field(target.id, member)
+                item.given_to = [*getattr(item, "given_to", []), text]
 
 
 def mark_equal_fields(pairs):
@@ -30,7 +53,7 @@ def mark_equal_fields(pairs):
 
 def names_and_fields(scope):
     """All that it uses, in order of appearance."""
-    used = (name_of(node) or name_bound_by(node) for node in scope.nodes)
+    used = (name for node in scope.nodes for name in [*getattr(node, "given_to", []), name_of(node) or name_bound_by(node)])
     return list(dict.fromkeys([*scope.parameters, *filter(None, used)]))
 
 

@@ -3,7 +3,7 @@ import ast
 from typing import NamedTuple
 
 from .exceptions import ancestors
-from .meanings import is_call_of, meanings
+from .meanings import is_call_of, meaning, meanings
 from .objects import paired
 from .scopes import FUNCTIONS, name_bound_by
 
@@ -67,6 +67,24 @@ def entries_of(node):
     return []
 
 
+def settled_entries(node):
+    """The entries that no later one may replace, and the parts of the dictionary that come before them."""
+    entries = entries_of(node)
+    keys = node.keys if isinstance(node, ast.Dict) else [each.arg and ast.Constant(each.arg) for each in node.keywords]
+    start = max((at + 1 for at, key in enumerate(keys) if not isinstance(key, ast.Constant)), default=0)
+    earlier = [*getattr(node, "args", []), *filter(None, keys[:start]), *(value for _, value in entries[:start])]
+    return entries[start:], earlier
+
+
+def is_all_zeros(node):
+    match node:
+        case ast.Call(args=[], keywords=[]):
+            return is_call_of(node, "collections.Counter")
+        case ast.Call(args=[default], keywords=[]):
+            return is_call_of(node, "collections.defaultdict") and meaning(default) == "builtins.int"
+    return False
+
+
 def is_literal_number(node):
     match node:
         case ast.UnaryOp(op=ast.UAdd() | ast.USub()):
@@ -77,6 +95,8 @@ def is_literal_number(node):
 def given_by(node):
     """Each target of an assignment, with its part of the value."""
     match node:
+        case ast.Assign(value=ast.Tuple() | ast.List()) if any(isinstance(each, ast.Starred) for each in ast.walk(node.value)):
+            return [(target, node.value) for target in node.targets]
         case ast.Assign():
             return [pair for target in node.targets for pair in paired(target, node.value)]
         case ast.AnnAssign() if node.value:
@@ -89,7 +109,9 @@ def counted_by(node):
     targets = [target for target, value in given_by(node) if is_literal_number(value)]
     if isinstance(node, ast.AugAssign) and isinstance(node.op, (ast.Add, ast.Sub)):
         targets.append(node.target)
-    return [field.member for target in targets if (field := field_of(target))]
+    entries = [entry for target, value in given_by(node) if isinstance(target, ast.Name) for entry in entries_of(value)]
+    keys = [member for member, value in entries if member and member.name is not None and is_literal_number(value)]
+    return keys + [field.member for target in targets if (field := field_of(target))]
 
 
 def defined_in(owner):

@@ -67,7 +67,8 @@ def steps(node):
             value = ast.BinOp(as_read(node.target), node.op, node.value)
             return [Kind.assign([target(node.target)], expression(value))]
         case ast.AnnAssign():
-            assigned = [Kind.assign([target(node.target)], expression(node.value))] if node.value else []
+            value_of = assigned_value if hasattr(node.target, "entries") else expression
+            assigned = [Kind.assign([target(node.target)], value_of(node.value))] if node.value else []
             return assigned + annotation(node)
         case ast.Expr() if is_call_of(node.value, "sys.exit", "builtins.exit", "builtins.quit"):
             raised = Raised(class_names("builtins.SystemExit"), is_exact=False)
