@@ -7,7 +7,9 @@ from importlib.util import decode_source
 
 from stet import Name, Routine, Script, Sides, Unreadable
 
+from reader.calls import Code
 from reader.decimals import parse_keeping_digits
+from reader.deeds import Deeds
 from reader.effects import mark_effects
 from reader.exceptions import mark_raises
 from reader.expressions import expression
@@ -66,9 +68,8 @@ def parse_script(source):
         top = Scope(tree)
         mark_meanings(top)
         counters = counter_members(top)
-        for scope in top.with_descendants() if counters else []:
-            mark_fields(scope, counters)
-            mark_effects(scope)
+        if counters:
+            follow_fields(top, counters)
         mark_origins(top)
         sharing, objects = Sharing(top), object_variables(top)
         if counters:
@@ -77,6 +78,14 @@ def parse_script(source):
         lines = text.removesuffix("\n").split("\n")
         scopes = filter(is_routine, top.with_descendants())
         return shallow(Script(lines, [routine(scope, sharing, objects, sorts, len(lines)) for scope in scopes]))
+
+
+def follow_fields(top, counters):
+    deeds = Deeds(top, Code(top))
+    for scope in filter(is_routine, top.with_descendants()):
+        mark_fields(scope, counters)
+        if scope.fields:
+            mark_effects(scope, deeds)
 
 
 def decode(source):

@@ -181,3 +181,61 @@ test "any other value makes its fields unknown" {
   expect found(`a = Counter(); a["x"] += 1`, "from mine import Counter") == ""
   expect found(`a = Counter(); a.x += 1`, imports) == ""
 }
+
+const bump = "def bump(c): c.x += 1\n"
+
+test "a call loses the fields that its code may assign, however indirectly" {
+  elsewhere = each(
+    "def g(c): c.x = 5",
+    "def g(c): h(c)\ndef h(c): g(c); del c.x",
+    "def g(c): c.inner.x -= 1",
+    "def g(c): c.relay()\nclass C:\n def relay(self): bump(self)",
+    "def g(c): return c.total\nclass C:\n @property\n def total(self): bump(self)",
+    "class Base:\n def __init__(self, c): bump(c)\nclass g(Base): pass",
+    "def g(c):\n def inner(): bump(c)\n inner()",
+  )
+  expect found("a.x = a.y = 0; g(b)", bump + elsewhere) == "a.y == 0"
+  expect found("a['x'] = a['y'] = a.y = 0; g(b)", "def g(c): c[K] = 1") == "a.y == 0"
+  expect found("G.x = a.y = 0; g()", "def g():\n global G; G = None") == "a.y == 0"
+}
+
+test "a helper that can't change a field loses nothing" {
+  elsewhere =
+    each("def g(c): return c.x", "def g(c): c.z += 1; c['x'] = 1", "def g(c): h(c)\ndef h(c): g(c)")
+  expect found("a.x = 0; g(a)", bump + elsewhere) == "a.x == 0"
+}
+
+test "a method of self is one that its class, a base or a subclass has" {
+  (others, is_lost) = each(
+    ("class Sub(C):\n def check(self): self.x += 1", true),
+    ("class Mixin:\n def check(self): self.x += 1\nclass Sub(Mixin, C): pass", true),
+    ("Alias = C\nclass Sub(Alias):\n def check(self): self.x += 1", true),
+    ("class Other:\n def check(self): self.x += 1", false),
+    ("class Sub(C):\n def check(self, other): self.x += 1", false),
+  )
+  source = "class C:\n def check(self): pass\n def f(self): self.x = 0; self.check()\n{others}"
+  expect found_in(source, "C.f") == if is_lost { "" } else { "self.x == 0" }
+}
+
+test "super() runs a base's method, and not its own" {
+  source = "class B:\n def f(self): self.y += 1\nclass C(B):\n def f(self): self.x = self.y = 0; super().f()"
+  expect found_in(source, "C.f") == "self.x == 0"
+}
+
+test "a property's setter only runs when it's assigned" {
+  elsewhere = """
+    class C:
+        @property
+        def total(self): return self.x
+        @total.setter
+        def total(self, value): self.x = value
+    """
+  expect found("a.x = 0; n = b.total", elsewhere) == "a.x == 0"
+  expect found("a.x = 0; b.total {each("=", "+=")} n", elsewhere) == ""
+}
+
+test "any code may run while a routine is paused" {
+  expect found("a.x = m = 0; " + each("yield", "yield from b")) == "m == 0"
+  pause = each("await b", "async for _ in b: pass", "async with b: a.x = 0", "[1 async for _ in b]")
+  expect found_in("async " + function("a.x = m = 0\n{pause}")) == "m == 0"
+}

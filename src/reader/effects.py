@@ -1,31 +1,27 @@
 """Which of a routine's fields each of its nodes makes unknown."""
-import ast
-
 from stet import Effect
 
-from .members import is_changed, member_of
+from .deeds import ANYTHING, Rebinding, assignments_by, is_pause
 from .scopes import name_bound_by
 
-# Each of these may run other code.
-RUNNERS = (ast.Call, ast.Attribute, ast.Subscript, ast.For, ast.AsyncFor, ast.comprehension, ast.withitem)
-RUNNERS += (ast.Yield, ast.YieldFrom, ast.Await, ast.ClassDef)
 
+def mark_effects(scope, deeds):
+    threats = {}  # The deeds that may change each field.
+    for text, (holder, member) in scope.fields.items():
+        any_member = member._replace(name=None)
+        threats[text] = deeds.leading_to(ANYTHING, member, any_member, Rebinding(scope.variable_of(holder)))
 
-def losses_at(node, fields):
-    if isinstance(node, RUNNERS) and not hasattr(node, "field"):
-        return list(fields)
-    if is_changed(node) and (member := member_of(node)):
-        # Its holder may be the same object as any other.
-        return [text for text, field in fields.items() if member.covers(field.member)]
-    if name := name_bound_by(node):
-        return [text for text, field in fields.items() if field.holder == name]
-    return []
-
-
-def mark_effects(scope):
-    if scope.fields:
-        for node in scope.nodes:
-            node.losses = losses_at(node, scope.fields)
+    for node in scope.nodes:
+        bound, assigned = name_bound_by(node), [member for member, _ in assignments_by(node)]
+        if bound or assigned or node.deeds or is_pause(node):
+            node.losses = [
+                text
+                for text, (holder, member) in scope.fields.items()
+                if holder == bound
+                or is_pause(node)
+                or any(each.covers(member) for each in assigned)
+                or not threats[text].isdisjoint(node.deeds)
+            ]
 
 
 def effects_of(nodes, spared=()):

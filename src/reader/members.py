@@ -126,13 +126,17 @@ def makes_property(node):
     return "builtins.property" in origins or any(DESCRIPTOR_HOOKS & defined_in(each) for each in classes)
 
 
-def properties_in(scope):
-    """A method with any decorator may be one."""
+def properties_made_in(scope):
+    """Those of a class that come from `property(…)` or a descriptor."""
     if not isinstance(scope.node, ast.ClassDef):
         return []
-    made = [target for node in scope.nodes for target, value in given_by(node) if makes_property(value)]
-    decorated = [node for node in scope.nodes if isinstance(node, FUNCTIONS) and node.decorator_list]
-    return [name_bound_by(node) for node in made + decorated]
+    return [name_bound_by(target) for node in scope.nodes for target, value in given_by(node) if makes_property(value)]
+
+
+def properties_in(scope):
+    """A method with any decorator may be one."""
+    methods = [each.node for each in scope.inner if isinstance(scope.node, ast.ClassDef) and isinstance(each.node, FUNCTIONS)]
+    return properties_made_in(scope) + [method.name for method in methods if method.decorator_list]
 
 
 def counter_members(top):

@@ -1,0 +1,148 @@
+"""Which of the file's functions a call or an attribute may run."""
+import ast
+from collections import defaultdict
+from functools import cache
+from typing import NamedTuple
+
+from .exceptions import ancestors
+from .meanings import builtin, is_call_of, meaning, meanings
+from .scopes import FUNCTIONS, Scope, bound_names
+
+CONSTRUCTORS = ["__new__", "__init__", "__post_init__"]
+EMPTY_BASES = {"builtins.object", "abc.ABC"}
+
+# A function with one of these decorators is still called as it's written.
+TRANSPARENT = {"builtins.staticmethod", "builtins.classmethod", "abc.abstractmethod", "typing.override", "typing.final"}
+TRANSPARENT |= {"functools.cache", "functools.lru_cache", "contextlib.contextmanager", "contextlib.asynccontextmanager"}
+
+GETTERS = {"builtins.property", "functools.cached_property", "getter"}
+ACCESSORS = {"setter": ast.Store, "deleter": ast.Del}
+
+
+class Callee(NamedTuple):
+    function: Scope
+    arguments: list  # Each is a parameter's name and a node.
+
+
+def decorators(function):
+    """What each one means. That of `@total.setter` is "setter"."""
+    named = [each.func if isinstance(each, ast.Call) else each for each in function.node.decorator_list]
+    return {meaning(each) or getattr(each, "attr", None) for each in named}
+
+
+def is_wrapped(function):
+    """Whether a decorator that we know nothing about was handed it, and stands in for it."""
+    return bool(decorators(function) - TRANSPARENT - GETTERS - set(ACCESSORS))
+
+
+def is_plain(function):
+    return decorators(function) <= TRANSPARENT
+
+
+def is_imported(node):
+    """Whether it's a builtin, a constant, an import or an attribute of one."""
+    while isinstance(node, ast.Attribute):
+        node = node.value
+    origin = meaning(node)
+    is_import = isinstance(origin, str) and not origin.startswith("builtins.")
+    return is_import or builtin(origin) is not None or isinstance(node, ast.Constant)
+
+
+def arguments_for(function, call, skipped):
+    """Pairs the call's arguments with the parameters after the first `skipped`, or returns None if they don't fit."""
+    args, values = function.node.args, [*call.args, *(each.value for each in call.keywords)]
+    if any(isinstance(each, ast.Starred) for each in call.args) or any(each.arg is None for each in call.keywords):
+        return [(name, value) for name in function.parameters[skipped:] for value in values]
+    positional = [each.arg for each in [*args.posonlyargs, *args.args]]
+    rest, more = args.vararg and args.vararg.arg, args.kwarg and args.kwarg.arg
+    pairs = list(zip(positional[skipped:] + [rest] * len(call.args), call.args))
+    pairs += [(each.arg if each.arg in function.parameters else more, each.value) for each in call.keywords]
+    given, required = {name for name, _ in pairs}, positional[skipped : len(positional) - len(args.defaults)]
+    return pairs if None not in given and given.issuperset(required) else None
+
+
+def mark_selves(method):
+    """Marks each `self` and `super()` in a method with its class."""
+    if not method.parameters or "builtins.staticmethod" in decorators(method):
+        return
+    name, scopes = method.parameters[0], list(method.with_descendants())
+    users = [scope for scope in scopes if scope.owner_of(name) is method]
+    is_rebound = any(name in bound_names(scope.body) for scope in users)
+    for node in (node for scope in users for node in scope.nodes):
+        if isinstance(node, ast.Name) and node.id == name and not is_rebound:
+            node.instance_of = method.parent.node
+        elif is_call_of(node, "builtins.super"):
+            node.instance_of = method.parent.node
+
+
+class Code:
+    def __init__(self, top):
+        self.scopes = {scope.node: scope for scope in top.with_descendants()}
+        self.classes = [node for node in self.scopes if isinstance(node, ast.ClassDef)]
+        self.methods = defaultdict(list)
+        for owner in self.classes:
+            for method in self.methods_in(owner):
+                self.methods[method.node.name].append(method)
+                mark_selves(method)
+        self.lineage, self.family = cache(self.lineage), cache(self.family)
+
+    def methods_in(self, owner):
+        return [scope for scope in self.scopes[owner].inner if isinstance(scope.node, FUNCTIONS)]
+
+    def lineage(self, owner):
+        """The class, and what its bases mean. One that's unknown may be any class."""
+        found = {owner}.union(*(ancestors(base, meanings) for base in owner.bases))
+        bases = [base for each in found if isinstance(each, ast.ClassDef) for base in each.bases]
+        is_unknown = any(None in meanings(base) and not is_imported(getattr(base, "value", base)) for base in bases)
+        return found | {None, *self.classes} if is_unknown else found
+
+    def family(self, owner):
+        """The classes whose methods one of its instances may have."""
+        return set().union(*(self.lineage(each) for each in self.classes if owner in self.lineage(each)))
+
+    def methods_of(self, receiver, names):
+        found = [method for name in names for method in self.methods.get(name, [])]
+        if not found or is_imported(receiver):
+            return []
+        if owner := getattr(receiver, "instance_of", None):
+            is_super = isinstance(receiver, ast.Call)
+            return [each for each in found if each.parent.node in self.family(owner) and not (is_super and each.parent.node is owner)]
+        if isinstance(owner := meaning(receiver), ast.ClassDef):
+            return [each for each in found if each.parent.node in self.lineage(owner)]
+        return found
+
+    def constructors(self, owner):
+        return [each for name in CONSTRUCTORS for each in self.methods.get(name, []) if each.parent.node in self.lineage(owner)]
+
+    def accessors(self, node):
+        """The properties that an attribute may run. A += reads it before it sets it."""
+        found = [each for each in self.methods_of(node.value, [node.attr]) if not is_plain(each)]
+        return [each for each in found if all(isinstance(node.ctx, ACCESSORS[kind]) for kind in decorators(each) & set(ACCESSORS))]
+
+    def callees(self, call):
+        """The file's functions that it may run, and whether it may run other code."""
+        if isinstance(call.func, ast.Attribute):
+            return self.method_callees(call)
+        if is_call_of(call, "builtins.super"):
+            return [], False
+        found, is_other = [], False
+        for origin in meanings(call.func):
+            if isinstance(origin, ast.ClassDef):
+                functions, skipped = self.constructors(origin), 1
+                is_other |= not any(each.node.name == "__init__" for each in functions)
+            else:
+                functions, skipped = [self.scopes[origin]] if isinstance(origin, FUNCTIONS) else [], 0
+                is_other |= not functions
+            found += [Callee(each, arguments_for(each, call, skipped) or []) for each in functions]
+        return found, is_other or not all(is_plain(each.function) for each in found)
+
+    def method_callees(self, call):
+        receiver, found = call.func.value, []
+        for method in self.methods_of(receiver, [call.func.attr]):
+            is_on_class = isinstance(meaning(receiver), ast.ClassDef) and "builtins.classmethod" not in decorators(method)
+            skipped = 0 if is_on_class or "builtins.staticmethod" in decorators(method) else 1
+            if (arguments := arguments_for(method, call, skipped)) is not None:
+                found.append(Callee(method, arguments))
+        if not found and is_call_of(receiver, "builtins.super") and hasattr(receiver, "instance_of"):
+            return [], bool(self.lineage(receiver.instance_of) - EMPTY_BASES - set(self.classes))
+        return found, not found or not all(is_plain(each.function) for each in found)
