@@ -8,6 +8,7 @@ from importlib.util import decode_source
 from stet import Name, Routine, Script, Sides, Unreadable
 
 from reader.calls import Code
+from reader.copies import Copies
 from reader.decimals import parse_keeping_digits
 from reader.deeds import Deeds
 from reader.effects import mark_effects
@@ -81,7 +82,8 @@ def parse_script(source):
 
 
 def follow_fields(top, counters):
-    deeds = Deeds(top, Code(top))
+    code = Code(top)
+    deeds = Deeds(code, Copies(code), counters)
     for scope in filter(is_routine, top.with_descendants()):
         mark_fields(scope, counters)
         if scope.fields:

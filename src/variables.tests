@@ -239,3 +239,120 @@ test "any code may run while a routine is paused" {
   pause = each("await b", "async for _ in b: pass", "async with b: a.x = 0", "[1 async for _ in b]")
   expect found_in("async " + function("a.x = m = 0\n{pause}")) == "m == 0"
 }
+
+const outside = "from store import log, save, store\n"
+
+test "code outside the file changes no field unless it's handed the holder" {
+  call = each(
+    "log('started')",
+    "log(n, a.x, a.name)",
+    "a.rows.append(n)",
+    "for item in a.rows: log(item)",
+    "print(a, len(a), a.get(n), a.items(), a.keys(), a.values(), f'\{a}')",
+    "for key, value in a.items(): log(key, value)",
+    "with open(n) as file: log(file)",
+    "note(n)",
+  )
+  elsewhere = "{outside}{bump}def note(c): log(c)"
+  expect found("a.x = 0; a['y'] = 1\n{call}", elsewhere) == `a.x == 0, a["y"] == 1`
+}
+
+test "all of a holder's fields are lost when it or a copy is handed over" {
+  call = each(
+    "save(a)",
+    "save(to=a)",
+    "save([n, \{'t': a}])",
+    "save(*(a,))",
+    "a.flush()",
+    "n(a)",
+    "sorted(a)",
+    "same = n or a; save(same)",
+    "k, same = 1, a; del k; save(same)",
+    "for same in [a]: save(same)",
+    "n.inner = a; save(n)",
+    "n.inner = a; save(n.inner)",
+    "save(a.__dict__)",
+    "vars(a)[n] = 1; a.clear()",
+    "clear = a.clear; clear()",
+    "same = a; same |= n",
+    "with a: pass",
+    "flush(a)",
+    "flush(*[a])",
+    "save(ident(a))",
+    "[save(each) for each in [a]]",
+    "n.write(a)",
+    "store.write(a)",
+  )
+  elsewhere = "def flush(c): save(c)\ndef ident(c): return c\nclass C:\n def write(self, c): pass"
+  expect found("a.x = 0; a['y'] = 1\n{call}", outside + elsewhere) == ""
+}
+
+test "a copy may have been made before the fields were set" {
+  (copied, call) = each(
+    ("box = []; box.append(a)", "save(box)"),
+    ("a = n.totals", "save(n)"),
+    ("a = n.totals", "save(n.totals)"),
+    ("a = n[0]", "save(n)"),
+    ("a = n.get(0)", "save(n)"),
+    ("later = partial(save, a)", "later()"),
+    ("rows = walk(a)", "for _ in rows: pass"),
+    ("a = G", "flush()"),
+    ("def later(): save(a)", "later()"),
+  )
+  expect found("{copied}\na.x = 0\n{call}", "{outside}def flush(): save(G)") == ""
+}
+
+test "a holder that's handed over may be another holder too" {
+  expect found("a.x = 0; b.y = 1; n['z'] = 2; save(b)", outside) == `n["z"] == 2`
+  change = each("b.clear()", "b.update(n)", "b.pop(n)", "b.setdefault('x', 0)", "b |= \{'x': 1}")
+  expect found("a['x'] = 0; {change}") == ""
+  expect found("a['x'] = 0; b.pop(); b.pop(0); b[0] = 1") == `a["x"] == 0`
+  expect found("a.x = 0; " + each("setattr(b, n, 1)", "b.__dict__['x'] = 1")) == ""
+}
+
+test "a function that's passed around runs wherever it may be called" {
+  (before, after) = each(
+    ("later = bump", "later(n)"),
+    ("later = lambda: bump(n)", "later()"),
+    ("n.hook = bump", "n.hook(0)"),
+    ("later = \{1: bump}", "later[1](0)"),
+    ("later = b.relay", "later()"),
+    ("register(bump)", "log(0)"),
+    ("later = map(bump, n)", "for _ in later: pass"),
+    ("later = (bump(each) for each in n)", "sum(later)"),
+    ("later = stream(n)", "next(later)"),
+    ("later = stream(n)", "_, _ = later"),
+    ("later = stream(n)", "0 in later"),
+    ("later = enumerate(stream(n))", "for _ in later: pass"),
+    ("later = soon(n)", "run(later)"),
+    ("later = managed(n)", "with later: pass"),
+    ("pass", "with C(): pass"),
+    ("pass", "print(n)"),
+    ("pass", "for _ in n: pass"),
+  )
+  elsewhere = """
+    from contextlib import contextmanager
+    def stream(c): bump(c); yield
+    async def soon(c): bump(c)
+    @contextmanager
+    def managed(c): yield; bump(c)
+    class C:
+        def relay(self): self.x += 1
+        def __exit__(self, *_): self.x += 1
+    """
+  special = "\n    def __str__(self): self.x += 1\n    def __next__(self): self.x += 1"
+  source = bump + elsewhere + if before == "pass" { special[..] } else { "" }
+  expect found("{before}\na.x = a.y = 0\n{after}", source) == "a.y == 0"
+}
+
+test "but not at a call that it's never passed to" {
+  elsewhere = """
+    def stream(c): bump(c); yield
+    async def soon(c): bump(c)
+    def main(c):
+        later = bump
+        for _ in stream(c): later(c)
+        run(soon(c))
+    """
+  expect found("a.x = 0\nfor item in n: log(item)", bump + elsewhere) == "a.x == 0"
+}

@@ -1,17 +1,37 @@
 """What each node may do that could change a field, and all that this may lead to in other code.
 
-A deed is a Member that's assigned, a Rebinding, a Scope that runs, or ANYTHING.
+A deed is a Member that's assigned, a Rebinding, a Scope that runs, a Place that's handed to code
+outside the file, a Turn or CALLBACKS.
 """
 import ast
 from collections import defaultdict
 from functools import cache
 from typing import NamedTuple
 
-from .members import is_changed, member_of, properties_made_in
-from .scopes import name_bound_by
+from .calls import CONSTRUCTORS, is_imported, is_wrapped
+from .copies import ANY_KEY_SETTERS, KEY_SETTERS, NAMESPACE, Place, inputs_of, reachable
+from .meanings import builtin, is_call_of, meaning
+from .members import DESCRIPTOR_HOOKS, HOOKS, Member, is_all_zeros, is_changed, is_literal_number, member_of, properties_made_in
+from .objects import DISPLAYS
+from .scopes import name_bound_by, walk
 
-ANYTHING = "anything"
+# The functions that code outside the file has been handed at any time, and may have kept.
+CALLBACKS = "callbacks"
+
+READERS = {"get", "items", "keys", "values"}
 PAUSES = (ast.Yield, ast.YieldFrom, ast.Await, ast.AsyncFor)
+
+# These run nothing but the methods of what they're handed.
+PLAIN_CALLS = [f"builtins.{name}" for name in "abs bool float int range repr round str type".split()]
+CLASS_TESTS = ["builtins.isinstance", "builtins.issubclass"]
+
+# Methods that Python calls by itself.
+TO_TEXT = ["__str__", "__repr__", "__format__"]
+TO_ITEMS = ["__iter__", "__aiter__", "__reversed__", "__contains__", "__getitem__", "__len__"]
+TO_NEXT = ["__next__", "__anext__"]
+TO_VALUES = [*TO_TEXT, *TO_ITEMS, *TO_NEXT, "__int__", "__float__", "__index__", "__bool__", "__hash__"]
+AROUND_WITH = ["__enter__", "__exit__", "__aenter__", "__aexit__"]
+IN_PLACE = [f"__i{name}__" for name in "add sub mul truediv floordiv mod pow and or xor lshift rshift".split()]
 
 
 class Rebinding(NamedTuple):
@@ -20,39 +40,56 @@ class Rebinding(NamedTuple):
     variable: tuple
 
 
-def reachable(starts, onward):
-    found, waiting = set(starts), list(starts)
-    for each in waiting:
-        new = set(onward(each)) - found
-        found |= new
-        waiting += new
-    return found
+class Turn(NamedTuple):
+    """What's in a place is asked for its next item."""
 
-
-def assignments_by(node):
-    """Each member that it assigns, with the node of its holder."""
-    targets = ast.walk(node.target) if isinstance(node, ast.comprehension) else [node]
-    return [(member, each.value) for each in targets if is_changed(each) and (member := member_of(each))]
+    place: Place
 
 
 def is_pause(node):
     return isinstance(node, PAUSES) or getattr(node, "is_async", False)
 
 
+def is_reader(call):
+    is_method = isinstance(call.func, ast.Attribute) and call.func.attr in READERS
+    return is_method or is_call_of(call, "builtins.print", "builtins.len")
+
+
+def members_assigned_by(node):
+    """Each one comes with the node of its holder."""
+    match node:
+        case ast.comprehension():
+            return [pair for each in ast.walk(node.target) for pair in members_assigned_by(each)]
+        case ast.Attribute() | ast.Subscript() if is_changed(node):
+            return [(member_of(node), node.value)]
+        case ast.AugAssign(op=ast.BitOr(), value=ast.Dict() | ast.DictComp()):
+            return [(Member(True, None), node.target)]
+        case ast.Call(args=[holder, name, *_]) if is_call_of(node, "builtins.setattr", "builtins.delattr"):
+            return [(Member(False, name.value if isinstance(name, ast.Constant) else None), holder)]
+        case ast.Call(func=ast.Attribute(holder, method)) if not is_imported(holder) and not hasattr(holder, "instance_of"):
+            if method in KEY_SETTERS and node.args:
+                return [(member_of(ast.Subscript(holder, node.args[0])), holder)]
+            return [(Member(True, None), holder)] if method in ANY_KEY_SETTERS else []
+    return []
+
+
 class Deeds:
-    def __init__(self, top, code):
-        self.code, self.causes = code, defaultdict(list)
-        self.made_properties = {name for scope in top.with_descendants() for name in properties_made_in(scope)}
-        for scope in top.with_descendants():
-            for node in scope.nodes:
-                if isinstance(node, ast.AsyncWith):
-                    for item in node.items:
-                        item.is_async = True
-                node.deeds = self.deeds_of(node)
-                deeds = [*node.deeds, *(member for member, _ in assignments_by(node))]
-                if (name := name_bound_by(node)) in scope.declared:
-                    deeds.append(Rebinding(scope.variable_of(name)))
-                self.add(scope, deeds)
+    def __init__(self, code, copies, counters):
+        self.code, self.copies = code, copies
+        self.causes, self.kept = defaultdict(list), []
+        scopes = code.scopes.values()
+        nodes = [node for scope in scopes for node in scope.nodes]
+        self.made_properties = {name for scope in scopes for name in properties_made_in(scope)}
+        self.stored = {node.attr for node in nodes if isinstance(node, ast.Attribute) and is_changed(node)}
+        self.holders = self.holders_among(nodes, counters)
+        for node in nodes:
+            if isinstance(node, ast.AsyncWith):
+                for item in node.items:
+                    item.is_async = True
+            node.deeds, node.assignments = self.deeds_of(node), self.assignments_by(node)
+        for scope in scopes:
+            self.add_scope(scope)
+        self.add_places()
         self.leading_to = cache(self.leading_to)
 
     def add(self, cause, deeds):
@@ -61,17 +98,149 @@ class Deeds:
 
     def leading_to(self, *deeds):
         """These deeds, and all that may lead to one of them."""
-        return reachable(deeds, lambda deed: self.causes.get(deed, []))
+        return reachable(deeds, lambda deed: self.causes.get(deed, ()))
+
+    def holders_among(self, nodes, counters):
+        """The places that a counter is found in, and the attributes that those were copied from."""
+        places = {self.copies.place(node.value) for node in nodes if member_of(node) in counters}
+        places |= {self.copies.place(node) for node in nodes if isinstance(node, ast.Dict) or is_all_zeros(node)}
+        return places | {each for place in places for each in self.copies.sources.get(place, ()) if each.kind == "attribute"}
+
+    def add_scope(self, scope):
+        for node in scope.nodes:
+            self.add(scope, [*node.deeds, *(member for member, _ in node.assignments)])
+            if name_bound_by(node) in scope.declared:
+                self.add(scope, [Rebinding(node.variable)])
+            if isinstance(node, ast.GeneratorExp):
+                for inner in walk([node]):
+                    members = [member for member, _ in getattr(inner, "assignments", [])]
+                    rebindings = [Rebinding(inner.variable)] if name_bound_by(inner) else []
+                    self.add(Place("code", node), [*getattr(inner, "deeds", []), *members, *rebindings])
+        if isinstance(scope.node, ast.ClassDef):
+            self.add(Place("code", scope.node), self.code.constructors(scope.node))
+            methods = [each for owner in self.code.family(scope.node) & set(self.code.classes) for each in self.code.methods_in(owner)]
+            self.add(Place("instance", scope.node), [each for each in methods if each.node.name not in CONSTRUCTORS])
+        else:
+            self.add(Place("code", scope.node), [scope])
+            self.add(Place("paused", scope.node), [scope])
+            self.kept.append(Place("result", scope))
+
+    def add_places(self):
+        for place in {*self.copies.sources, *self.copies.contents}:
+            self.add(place, self.copies.onward(place))
+            self.add(Turn(place), [each if each.kind in ("code", "paused") else Turn(each) for each in self.copies.sources.get(place, ())])
+
+        # A coroutine only goes on where it's handed over or something is awaited.
+        kept = reachable(self.kept, self.copies.onward)
+        self.add(CALLBACKS, [each for each in kept if each.kind == "code" or each.kind == "paused" and isinstance(each.which, ast.FunctionDef)])
+
+    def assignments_by(self, node):
+        found = [(member, holder) for member, holder in members_assigned_by(node) if member]
+        in_namespace = [member for member, holder in found if member.is_key and self.may_be(holder, {NAMESPACE})]
+        return found + [(member._replace(is_key=False), None) for member in in_namespace]
+
+    def may_be(self, node, places):
+        return not self.copies.may_be(self.copies.place(node)).isdisjoint(places)
+
+    def on(self, receiver, methods):
+        """Runs the methods on the receiver, which is handed over wherever they hand over `self`."""
+        for method in methods:
+            self.add(Place("instance", method.parent.node), [self.copies.place(receiver)])
+        return methods
+
+    def special(self, receiver, names):
+        return self.on(receiver, self.code.methods_of(receiver, names))
+
+    def is_ours(self, receiver, methods):
+        """Whether something shows that it has the file's methods, and not others of the same names."""
+        if not methods or isinstance(meaning(receiver), ast.ClassDef):
+            return bool(methods)
+        owners = set().union(*(self.code.family(each.parent.node) for each in methods))
+        return self.copies.place(receiver) in self.holders or self.may_be(receiver, {Place("instance", each) for each in owners})
+
+    def handing(self, nodes, is_kept=True):
+        places = [self.copies.place(each) for each in nodes if not isinstance(each, ast.Constant)]
+        self.kept += places if is_kept else []
+        return places + [method for each in nodes for method in self.special(each, TO_VALUES)]
+
+    def iterating(self, node):
+        if isinstance(node, DISPLAYS) or is_call_of(node, "builtins.range"):
+            return []
+        nexts = [method for name in TO_NEXT for method in self.code.methods.get(name, [])]
+        return [Turn(self.copies.place(node)), CALLBACKS, *self.special(node, TO_ITEMS), *nexts]
 
     def deeds_of(self, node):
         match node:
             case ast.Call():
-                callees, is_other = self.code.callees(node)
-                return [each.function for each in callees] + [ANYTHING] * is_other
+                return self.deeds_of_call(node)
+            case ast.Attribute() if node.attr in self.made_properties:
+                hooks = [method for name in DESCRIPTOR_HOOKS for method in self.code.methods.get(name, [])]
+                return [self.copies.place(node), *hooks, *self.handing([node.value])]
             case ast.Attribute():
-                return self.code.accessors(node) + [ANYTHING] * (node.attr in self.made_properties)
+                return self.on(node.value, self.code.accessors(node)) + self.special(node.value, HOOKS[False])
+            case ast.Subscript():
+                return self.special(node.value, HOOKS[True])
+            case ast.MatchClass():
+                return [method for name in node.kwd_attrs for method in self.code.methods.get(name, [])]
+            case ast.FormattedValue():
+                return self.special(node.value, TO_TEXT)
+            case ast.For(iter=source) | ast.comprehension(iter=source) | ast.YieldFrom(value=source):
+                return self.iterating(source)
+            case ast.Starred(ctx=ast.Load()):
+                return self.iterating(node.value)
+            case ast.Tuple(ctx=ast.Store()) | ast.List(ctx=ast.Store()) if self.copies.place(node) in self.copies.sources:
+                return [Turn(self.copies.place(node)), *self.special(node, TO_ITEMS + TO_NEXT)]
+            case ast.Compare():
+                searched = [each for op, each in zip(node.ops, node.comparators) if isinstance(op, (ast.In, ast.NotIn))]
+                return [deed for each in searched for deed in self.iterating(each)]
+            case ast.Await():
+                return [Turn(self.copies.place(node.value))]
+            case ast.withitem(context_expr=manager):
+                methods = self.special(manager, AROUND_WITH)
+                return methods if self.is_ours(manager, methods) else [*methods, self.copies.place(manager), CALLBACKS]
+            case ast.AugAssign() if self.may_be(node.target, self.holders):
+                methods = self.special(node.target, IN_PLACE)
+                return [self.copies.place(node.target), *methods] if methods or not is_literal_number(node.value) else []
+            case ast.Raise() if isinstance(meaning(node.exc), ast.ClassDef):
+                return self.code.constructors(meaning(node.exc))
             case ast.ClassDef():
-                return [self.code.scopes[node], ANYTHING]
-            case ast.For() | ast.comprehension() | ast.withitem():
-                return [ANYTHING]
+                return [self.code.scopes[node], *self.handing(node.decorator_list)]
+            case ast.FunctionDef() | ast.AsyncFunctionDef() if is_wrapped(self.code.scopes[node]):
+                self.kept.append(Place("code", node))
+                return [CALLBACKS, *self.handing(node.decorator_list)]
         return []
+
+    def deeds_of_call(self, call):
+        callees, is_other = self.code.callees(call)
+        functions, inputs = [each.function for each in callees], inputs_of(call)
+        receiver = call.func.value if isinstance(call.func, ast.Attribute) else None
+        deeds = self.on(receiver, functions) if receiver else functions
+        if is_reader(call):
+            names = TO_TEXT + ["write", "flush"] * any(each.arg == "file" for each in call.keywords)
+            names = names if is_call_of(call, "builtins.print") else ["__len__"] * (not receiver)
+            return deeds + [method for each in inputs for method in self.special(each, names)]
+        if is_all_zeros(call) or is_call_of(call, "builtins.dict") and not call.args:
+            return []
+        if is_call_of(call, *PLAIN_CALLS, *CLASS_TESTS):
+            return self.handing(inputs[:1] if is_call_of(call, *CLASS_TESTS) else inputs, is_kept=False)
+        if not is_other:
+            is_sure = not receiver or not functions or self.is_ours(receiver, functions)
+            return deeds if is_sure else [*deeds, CALLBACKS, *self.handing(inputs)]
+
+        # What self has in an attribute isn't handed self.
+        is_stored = not functions and hasattr(receiver, "instance_of") and call.func.attr in self.stored
+        handed = inputs if is_stored or not receiver else [receiver, *inputs]
+        deeds = [*deeds, CALLBACKS, self.copies.place(call.func), *self.handing(handed, is_kept=False)]
+        if hasattr(call.func, "instance_of"):
+            deeds += self.code.constructors(call.func.instance_of)  # It may be cls(…).
+        if is_stored or not receiver and meaning(call.func) is None:
+            deeds += self.special(call.func, ["__call__"])
+
+        # What it returns may go on running it, as an iterator does.
+        result, places = self.copies.place(call), list(map(self.copies.place, inputs))
+        if builtin(meaning(call.func)):
+            self.add(Turn(result), map(Turn, places))
+        else:
+            self.add(Turn(result), [result])
+            self.kept += places
+        return deeds

@@ -151,5 +151,6 @@ def target(node):
             effects = effects_of([node], spared=[node.field, *node.equal_fields])
             return around(reach, Target.variable(node.field, origin_given_to(node)), effects)
         case ast.Tuple() | ast.List():
-            return Target.unpack([target(item) for item in node.elts])
+            unpacking = affecting(Expression.unknown, effects_of([node]))
+            return around(unpacking, Target.unpack([target(item) for item in node.elts]), [])
     return Target.other(opaque(node))

@@ -56,16 +56,21 @@ def as_read(target):
     return read
 
 
+def augmented(node, left):
+    assignment = Kind.assign([target(node.target)], expression(ast.BinOp(left, node.op, node.value)))
+
+    # If it's a holder, as in `totals |= more`, the object itself may change.
+    return [assignment, evaluate(running([node]))] if effects_of([node]) else [assignment]
+
+
 def steps(node):
     match node:
         case ast.Assign():
             return [Kind.assign([target(each) for each in node.targets], assigned_value(node.value))]
         case ast.AugAssign(target=ast.Name()):
-            value = ast.BinOp(node.target, node.op, node.value)
-            return [Kind.assign([target(node.target)], expression(value))]
+            return augmented(node, node.target)
         case ast.AugAssign() if is_followed_in_place(node):
-            value = ast.BinOp(as_read(node.target), node.op, node.value)
-            return [Kind.assign([target(node.target)], expression(value))]
+            return augmented(node, as_read(node.target))
         case ast.AnnAssign():
             value_of = assigned_value if hasattr(node.target, "entries") else expression
             assigned = [Kind.assign([target(node.target)], value_of(node.value))] if node.value else []
