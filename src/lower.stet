@@ -6,6 +6,7 @@ import ./flow { Action, Edge, Event, Flow, Node, entry }
 import ./form { Variable, whole }
 import ./linear { Linear }
 import ./objects { find_objects, forget_objects }
+import ./privacy { Mark, Marks, remove_impossible_losses }
 import ./slips { Slips, remove_impossible_slips }
 import ./sorts { Giving, Givings, Sorts }
 import ./syntax {
@@ -37,6 +38,7 @@ type Builder {
   edges: List<Edge> = [],
   slips: Slips = Map(),
   givings: Givings = Map(),
+  marks: Marks = Map(),
   exits: Map<(Int, Ending), Node> = Map(),
   frames: List<Frame> = [],
 }
@@ -51,6 +53,10 @@ pub fn lower(routine: Routine) -> Lowered {
 
   builder.block(routine.body)
   builder.jump(:leave(routine.last_line, :at_end))
+  if not builder.marks.is_empty() {
+    remove_impossible_losses(edit builder.edges, edit builder.givings, builder.marks, body_start)
+  }
+
   builder.set_objects_aside()
   builder.record_inputs()
 

@@ -147,13 +147,23 @@ fn Builder.lose(edit self, name: Name) {
 fn Builder.affect(edit self, effects: [Effect]) {
   for effect in effects {
     match effect {
-      :loses(field) => @lose(@variables.details(field))
+      :loses(field, unless_private) => {
+        @lose(@variables.details(field))
+        if not unless_private.is_empty() { @marks[@at] = :unless_private(unless_private) }
+      }
+      :makes(name) => @mark(:makes(name))
+      :exposes(name) => @mark(:exposes(name))
       :zeroes(field) => {
         zero = Linear.fraction(whole(0), whole(1))
         @store(:variable(field, :known(:number)), :linear(zero), [@at, @at])
       }
     }
   }
+}
+
+fn Builder.mark(edit self, take mark: Mark) {
+  @act(:skip)
+  @marks[@at] = mark
 }
 
 // Reads, tests or computes with a value, which fails if it's not the number that it should be.

@@ -19,6 +19,7 @@ from reader.meanings import mark_meanings
 from reader.members import counter_members, field_of
 from reader.objects import object_names, object_variables
 from reader.origins import mark_origins
+from reader.privacy import Privacy
 from reader.private import spell_out_private_names
 from reader.scopes import FUNCTIONS, Scope
 from reader.sharing import Sharing
@@ -83,11 +84,13 @@ def parse_script(source):
 
 def follow_fields(top, counters):
     code = Code(top)
-    deeds = Deeds(code, Copies(code), counters)
+    copies = Copies(code)
+    privacy = Privacy(code.scopes.values())
+    deeds = Deeds(code, copies, privacy, counters)
     for scope in filter(is_routine, top.with_descendants()):
         mark_fields(scope, counters)
         if scope.fields:
-            mark_effects(scope, deeds)
+            mark_effects(scope, deeds, privacy)
 
 
 def decode(source):

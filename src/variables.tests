@@ -356,3 +356,55 @@ test "but not at a call that it's never passed to" {
     """
   expect found("a.x = 0\nfor item in n: log(item)", bump + elsewhere) == "a.x == 0"
 }
+
+const made = `t = {"x": 0}` + "\n"
+
+test "a dictionary that the routine made is no other holder" {
+  use = each(
+    "pass",
+    "print(t, len(t), t.get(n), f'\{t}', t[n], n in t, \{**t})",
+    "for key in t: log(key)",
+    "if not t: pass",
+  )
+  change =
+    each("a[n] = 1", "a['x'] = n * n", "a.clear()", "reset(a)", "yield", "save(a); a['x'] += n * n")
+  expect found("{made}{use}\n{change}\nm = t", "def reset(c): c[K] = 0") == `t["x"] == 0`
+  expect found("a['x'] = 1; {made}t['x'] += 2; u = \{}; u[n] = 1; u.clear(); u[n] = 2")
+    == `a["x"] == 1, t["x"] == 2`
+  expect found("a['x'] = 1; {made}save(t)") == `a["x"] == 1`
+}
+
+test "it's one once it's been copied, stored or handed on, on any path" {
+  exposure = each(
+    "m = t",
+    "if n: m = t",
+    "m = [t]",
+    "b.inner = t",
+    "m = n or t",
+    "look(t)",
+    "m = lambda: t",
+    "m = (t for _ in n)",
+    "t = m = \{'x': 0}",
+  )
+  elsewhere = "def look(c): return c\ndef reset(c): c[K] = 0"
+  change = each("a[n] = 1", "reset(a)", "yield")
+  expect found("{made}{exposure}\n{change}", elsewhere) == ""
+  expect found("{made}while n: a[n] = 1; t['x'] = 0; m = t; a[n] = 1; m = 0") == ""
+  expect found("{made}{each("reset(t)", "t[n] = 1", "t.clear()", "t.total()")}", elsewhere) == ""
+}
+
+test "a new dictionary is private again" {
+  expect found("t = a; m = t; {made}a[n] = 1") == `t["x"] == 0`
+}
+
+test "a closure or a function can change a dictionary without making it another holder" {
+  expect found("def add(): t['x'] += 1\n{made}add()") == ""
+  expect found("def add(): t['x'] += 1\n{made}a['x'] = 1") == `t["x"] == 0, a["x"] == 1`
+  expect found_in("def add(): t['x'] += 1\n{made}add()", "<script>") == ""
+  expect found("global t\n{made}a['x'] = 1") == `a["x"] == 1`
+}
+
+test "a helper's own dictionary isn't its caller's" {
+  expect found("a['x'] = 0; g()", "def g():\n seen = \{}; seen[K] = 1; seen['x'] = 2")
+    == `a["x"] == 0`
+}

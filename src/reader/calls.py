@@ -9,6 +9,7 @@ from .meanings import builtin, is_call_of, meaning, meanings
 from .scopes import FUNCTIONS, Scope, bound_names
 
 CONSTRUCTORS = ["__new__", "__init__", "__post_init__"]
+READERS = {"get", "items", "keys", "values"}
 EMPTY_BASES = {"builtins.object", "abc.ABC"}
 
 # A function with one of these decorators is still called as it's written.
@@ -48,6 +49,12 @@ def is_imported(node):
     return is_import or builtin(origin) is not None or isinstance(node, ast.Constant)
 
 
+def is_reader(call):
+    """These are taken to change no field."""
+    is_method = isinstance(call.func, ast.Attribute) and call.func.attr in READERS
+    return is_method or is_call_of(call, "builtins.print", "builtins.len")
+
+
 def arguments_for(function, call, skipped):
     """Pairs the call's arguments with the parameters after the first `skipped`, or returns None if they don't fit."""
     args, values = function.node.args, [*call.args, *(each.value for each in call.keywords)]
@@ -67,6 +74,7 @@ def mark_selves(method):
         return
     name, scopes = method.parameters[0], list(method.with_descendants())
     users = [scope for scope in scopes if scope.owner_of(name) is method]
+    method.instance_of = method.parent.node
     is_rebound = any(name in bound_names(scope.body) for scope in users)
     for node in (node for scope in users for node in scope.nodes):
         if isinstance(node, ast.Name) and node.id == name and not is_rebound:

@@ -128,6 +128,8 @@ class Copies:
             self.put(Place("result", scope), scope.node.body)
         if not scope.parameters:
             return
+        if hasattr(scope, "instance_of"):
+            self.copy(Place("variable", (scope, scope.parameters[0])), Place("instance", scope.instance_of))
         args = scope.node.args
         positional = [*args.posonlyargs, *args.args]
         for arg, default in [*zip(reversed(positional), reversed(args.defaults)), *zip(args.kwonlyargs, args.kw_defaults)]:

@@ -8,17 +8,17 @@ from collections import defaultdict
 from functools import cache
 from typing import NamedTuple
 
-from .calls import CONSTRUCTORS, is_imported, is_wrapped
+from .calls import CONSTRUCTORS, is_imported, is_reader, is_wrapped
 from .copies import ANY_KEY_SETTERS, KEY_SETTERS, NAMESPACE, Place, inputs_of, reachable
 from .meanings import builtin, is_call_of, meaning
 from .members import DESCRIPTOR_HOOKS, HOOKS, Member, is_all_zeros, is_changed, is_literal_number, member_of, properties_made_in
 from .objects import DISPLAYS
 from .scopes import name_bound_by, walk
+from .sharing import pauses
 
 # The functions that code outside the file has been handed at any time, and may have kept.
 CALLBACKS = "callbacks"
 
-READERS = {"get", "items", "keys", "values"}
 PAUSES = (ast.Yield, ast.YieldFrom, ast.Await, ast.AsyncFor)
 
 # These run nothing but the methods of what they're handed.
@@ -50,11 +50,6 @@ def is_pause(node):
     return isinstance(node, PAUSES) or getattr(node, "is_async", False)
 
 
-def is_reader(call):
-    is_method = isinstance(call.func, ast.Attribute) and call.func.attr in READERS
-    return is_method or is_call_of(call, "builtins.print", "builtins.len")
-
-
 def members_assigned_by(node):
     """Each one comes with the node of its holder."""
     match node:
@@ -74,8 +69,8 @@ def members_assigned_by(node):
 
 
 class Deeds:
-    def __init__(self, code, copies, counters):
-        self.code, self.copies = code, copies
+    def __init__(self, code, copies, privacy, counters):
+        self.code, self.copies, self.privacy = code, copies, privacy
         self.causes, self.kept = defaultdict(list), []
         scopes = code.scopes.values()
         nodes = [node for scope in scopes for node in scope.nodes]
@@ -107,8 +102,11 @@ class Deeds:
         return places | {each for place in places for each in self.copies.sources.get(place, ()) if each.kind == "attribute"}
 
     def add_scope(self, scope):
+        # What a call makes is none of its caller's holders, unless it pauses in between.
+        own = set() if pauses(scope) else {name for name in scope.locals if (scope, name) in self.privacy.always_made}
+        own_holders = {node for node in scope.nodes if isinstance(node, ast.Name) and node.id in own}
         for node in scope.nodes:
-            self.add(scope, [*node.deeds, *(member for member, _ in node.assignments)])
+            self.add(scope, [*node.deeds, *(member for member, holder in node.assignments if holder not in own_holders)])
             if name_bound_by(node) in scope.declared:
                 self.add(scope, [Rebinding(node.variable)])
             if isinstance(node, ast.GeneratorExp):

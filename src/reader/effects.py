@@ -1,26 +1,48 @@
-"""Which of a routine's fields each of its nodes makes unknown."""
+"""What each of a routine's nodes does to its fields, other than by assigning them."""
 import ast
+from typing import NamedTuple
 
 from stet import Effect
 
 from .copies import Place
 from .deeds import Rebinding, is_pause
+from .privacy import changed_by
 from .scopes import name_bound_by
+
+
+class Excuse(NamedTuple):
+    """A field isn't lost after all if either of these names holds a private dictionary."""
+
+    holder: str | None = None  # The field's own.
+    other: str | None = None  # The one that was changed.
+
+    def shared_with(self, excuse):
+        return Excuse(*(mine if mine == theirs else None for mine, theirs in zip(self, excuse)))
+
+
+def add_loss(losses, field, excuse):
+    losses[field] = excuse.shared_with(losses.get(field, excuse))
 
 
 class Threats:
     """The deeds that may change each of a routine's fields."""
 
-    def __init__(self, scope, deeds):
-        self.fields = scope.fields
+    def __init__(self, scope, deeds, privacy):
+        self.scope, self.own_nodes = scope, set(scope.nodes)
+        self.followed = privacy.followed_in(scope)
+        self.changed_elsewhere = {name for name in self.followed if (scope, name) in privacy.changed_elsewhere}
         self.by_member, self.by_handing, self.by_rebinding = {}, {}, {}
-        places = {node.id: deeds.copies.place(node) for node in scope.nodes if isinstance(node, ast.Name)}
         for holder, member in scope.fields.values():
             variable = scope.variable_of(holder)
-            place = places.get(holder, Place("variable", variable))
             self.by_member[member] = deeds.leading_to(member, member._replace(name=None))
-            self.by_handing[holder] = deeds.leading_to(*deeds.copies.may_be(place))
+            self.by_handing[holder] = deeds.leading_to(*deeds.copies.may_be(Place("variable", variable)))
             self.by_rebinding[holder] = deeds.leading_to(Rebinding(variable))
+
+    def name_of(self, node):
+        return node.id if isinstance(node, ast.Name) and node in self.own_nodes else None
+
+    def if_followed(self, name):
+        return name if name in self.followed else None
 
     def losses_at(self, node):
         def among(threats):
@@ -28,28 +50,50 @@ class Threats:
 
         members, handed = among(self.by_member), among(self.by_handing)
         rebound = among(self.by_rebinding) | {name_bound_by(node)}
+        receiver = self.name_of(changed_by(node))
 
-        # A holder that's handed over may be the same object as any other of its kind.
-        kinds = {member.is_key for holder, member in self.fields.values() if holder in handed}
-        return [
-            text
-            for text, (holder, member) in self.fields.items()
-            if is_pause(node)
-            or holder in rebound
-            or member in members
-            or member.is_key in kinds
-            or any(each.covers(member) for each, _ in node.assignments)
-        ]
+        # Each holder that's changed may be the same object as any other.
+        changes = [(member, self.name_of(holder)) for member, holder in node.assignments]
+        changes += {(member._replace(name=None), holder) for holder, member in self.scope.fields.values() if holder in handed}
+        assigned = changes[: len(node.assignments)]
+
+        losses = {}
+        for text, (holder, member) in self.scope.fields.items():
+            if holder in rebound or any(name == holder and each.covers(member) for each, name in assigned):
+                losses[text] = Excuse()
+            elif holder in handed or member in members or is_pause(node):
+                is_reached = holder in self.changed_elsewhere or (holder == receiver and holder in handed)
+                losses[text] = Excuse() if is_reached else Excuse(self.if_followed(holder))
+            else:
+                for name in (name for each, name in changes if each.covers(member)):
+                    add_loss(losses, text, Excuse(self.if_followed(holder), self.if_followed(name)))
+        return losses
 
 
-def mark_effects(scope, deeds):
-    threats = Threats(scope, deeds)
+def mark_effects(scope, deeds, privacy):
+    threats = Threats(scope, deeds, privacy)
     for node in scope.nodes:
         if node.deeds or node.assignments or name_bound_by(node) or is_pause(node):
             node.losses = threats.losses_at(node)
+        if hasattr(node, "variable") and (name := node.variable[1]) in threats.followed:
+            if node in privacy.exposing:
+                node.exposes = name
+            elif node in privacy.making:
+                node.makes = name
+
+
+def losses_in(nodes):
+    """The fields that these nodes lose in any order, leaving out their parts, each with its excuse."""
+    exposed, bound = {getattr(node, "exposes", None) for node in nodes}, set(map(name_bound_by, nodes))
+    losses = {}
+    for node in nodes:
+        for field, (holder, other) in getattr(node, "losses", {}).items():
+            add_loss(losses, field, Excuse(None if holder in exposed else holder, None if other in bound else other))
+    return losses
 
 
 def effects_of(nodes, spared=()):
-    """What these nodes do, leaving out their parts."""
-    lost = dict.fromkeys(text for node in nodes for text in getattr(node, "losses", []))
-    return [Effect.loses(text) for text in lost if text not in spared]
+    losses = [(field, excuse) for field, excuse in losses_in(nodes).items() if field not in spared]
+    effects = [Effect.loses(field, list(filter(None, excuse))) for field, excuse in losses]
+    effects += map(Effect.exposes, dict.fromkeys(node.exposes for node in nodes if hasattr(node, "exposes")))
+    return effects + [Effect.makes(node.makes) for node in nodes if hasattr(node, "makes")]

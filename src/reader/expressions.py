@@ -66,6 +66,8 @@ def expression(node):
             return Expression.nothing
         case ast.Constant():
             return Expression.unknown
+        case ast.Name(ctx=ast.Load()):
+            return affecting(Expression.variable(node.id), effects_of([node]))
         case ast.Name():
             return Expression.variable(node.id)
         case ast.Attribute() | ast.Subscript() if hasattr(node, "field"):

@@ -2,9 +2,9 @@
 import ast
 from copy import copy
 
-from stet import Arm, Attempt, Effect, Expression, Handler, Kind, Question, Raised, Statement
+from stet import Arm, Attempt, Expression, Handler, Kind, Question, Raised, Statement
 
-from .effects import effects_of
+from .effects import effects_of, losses_in
 from .exceptions import builtin_exception, class_name, class_names, is_plain_raise, named_by, raised_classes
 from .expressions import affecting, assigned_value, expression, opaque, running, target
 from .meanings import builtin, is_call_of, meaning
@@ -47,12 +47,13 @@ def is_followed_in_place(node):
     """Python finds the holder before it evaluates the right side of a +=, which may give it another object."""
     if not hasattr(node.target, "field"):
         return False
-    return Effect.loses(node.target.field) not in effects_of(walk([node.value]))
+    excuse = losses_in(list(walk([node.value]))).get(node.target.field)
+    return not excuse or excuse.holder is not None
 
 
 def as_read(target):
     read = copy(target)
-    read.ctx, read.losses = ast.Load(), []
+    read.ctx, read.losses = ast.Load(), {}
     return read
 
 
