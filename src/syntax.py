@@ -88,7 +88,7 @@ def follow_fields(top, counters):
     privacy = Privacy(code.scopes.values())
     deeds = Deeds(code, copies, privacy, counters)
     for scope in filter(is_routine, top.with_descendants()):
-        mark_fields(scope, counters)
+        mark_fields(scope, counters, deeds)
         if scope.fields:
             mark_effects(scope, deeds, privacy)
 

@@ -408,3 +408,22 @@ test "a helper's own dictionary isn't its caller's" {
   expect found("a['x'] = 0; g()", "def g():\n seen = \{}; seen[K] = 1; seen['x'] = 2")
     == `a["x"] == 0`
 }
+
+test "a hook makes no difference to a holder that can't have it" {
+  hooks = "class Odd:\n def __setattr__(self, name, value): pass\n def __setitem__(self, key, value): pass\n"
+  expect found(made, hooks) == `t["x"] == 0`
+  expect found_in(hooks + "class C:\n def f(self): self.x = 0", "C.f") == "self.x == 0"
+
+  sequence = "class Box:\n def __getitem__(self, at): return self.rows[at]\n"
+  expect found("a['x'] = 0", sequence) == `a["x"] == 0`
+  expect found("a = Box(); a['x'] = 0", sequence) == ""
+  expect found("a['x'] = 0", sequence.replace("self.rows[at]", "g(at)")) == ""
+}
+
+test "a namespace isn't a holder, and code that has one may change any field" {
+  expect found("global m; t = globals(); m = 1; t['m'] = 2") == ""
+  expect found("t = a.__dict__; t['x'] = 1; a.x = 2") == "a.x == 2"
+  change = each("exec(n)", "globals()[n]()", "globals()['G'] = n", "g()", "eval('t.clear()')")
+  expect found("{made}G.x = 0; {change}", "def g(): run = exec; run(K)") == ""
+  expect found("G.x = 0; log(n)", "def g(c): print(vars(c), locals())") == "G.x == 0"
+}

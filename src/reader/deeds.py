@@ -1,7 +1,7 @@
 """What each node may do that could change a field, and all that this may lead to in other code.
 
 A deed is a Member that's assigned, a Rebinding, a Scope that runs, a Place that's handed to code
-outside the file, a Turn or CALLBACKS.
+outside the file, a Turn, CALLBACKS or ANYTHING.
 """
 import ast
 from collections import defaultdict
@@ -9,15 +9,18 @@ from functools import cache
 from typing import NamedTuple
 
 from .calls import CONSTRUCTORS, is_imported, is_reader, is_wrapped
-from .copies import ANY_KEY_SETTERS, KEY_SETTERS, NAMESPACE, Place, inputs_of, reachable
+from .copies import ANY_KEY_SETTERS, KEY_SETTERS, MAX_DEPTH, NAMESPACE, Place, inputs_of, reachable
 from .meanings import builtin, is_call_of, meaning
 from .members import DESCRIPTOR_HOOKS, HOOKS, Member, is_all_zeros, is_changed, is_literal_number, member_of, properties_made_in
 from .objects import DISPLAYS
 from .scopes import name_bound_by, walk
-from .sharing import pauses
+from .sharing import namespaces_among, pauses
 
 # The functions that code outside the file has been handed at any time, and may have kept.
 CALLBACKS = "callbacks"
+
+# With the file's namespace, code can change a holder without naming it.
+ANYTHING = "anything"
 
 PAUSES = (ast.Yield, ast.YieldFrom, ast.Await, ast.AsyncFor)
 
@@ -50,6 +53,12 @@ def is_pause(node):
     return isinstance(node, PAUSES) or getattr(node, "is_async", False)
 
 
+def is_plain_getter(hook):
+    """One that only looks things up, such as a sequence's, is taken not to be a holder's unless something shows it."""
+    changes = [node for node in hook.nodes if isinstance(node, ast.Call) or members_assigned_by(node)]
+    return hook.node.name in ("__getitem__", "__getattr__") and not changes and not hook.declared
+
+
 def members_assigned_by(node):
     """Each one comes with the node of its holder."""
     match node:
@@ -77,11 +86,16 @@ class Deeds:
         self.made_properties = {name for scope in scopes for name in properties_made_in(scope)}
         self.stored = {node.attr for node in nodes if isinstance(node, ast.Attribute) and is_changed(node)}
         self.holders = self.holders_among(nodes, counters)
+        self.namespaces = {copies.place(node)._replace(depth=depth) for node in namespaces_among(nodes) for depth in range(MAX_DEPTH)}
+        for place in self.namespaces:
+            self.add(place, [ANYTHING])
         for node in nodes:
             if isinstance(node, ast.AsyncWith):
                 for item in node.items:
                     item.is_async = True
             node.deeds, node.assignments = self.deeds_of(node), self.assignments_by(node)
+            if self.namespaces and any(holder and self.may_be(holder, self.namespaces) for _, holder in node.assignments):
+                node.deeds.append(ANYTHING)
         for scope in scopes:
             self.add_scope(scope)
         self.add_places()
@@ -140,6 +154,18 @@ class Deeds:
     def may_be(self, node, places):
         return not self.copies.may_be(self.copies.place(node)).isdisjoint(places)
 
+    def stores_plainly(self, holder, is_key):
+        """Whether a name's attributes, or its keys, hold just what they're given."""
+        if holder.variable in self.privacy.always_made:
+            return True
+        if self.may_be(holder, self.namespaces | ({NAMESPACE} if is_key else set())):
+            return False
+        hooks = self.code.methods_of(holder, HOOKS[is_key])
+        return all(is_plain_getter(hook) and not self.may_be(holder, self.instances_with([hook])) for hook in hooks)
+
+    def instances_with(self, methods):
+        return {Place("instance", owner) for method in methods for owner in self.code.family(method.parent.node)}
+
     def on(self, receiver, methods):
         """Runs the methods on the receiver, which is handed over wherever they hand over `self`."""
         for method in methods:
@@ -153,8 +179,7 @@ class Deeds:
         """Whether something shows that it has the file's methods, and not others of the same names."""
         if not methods or isinstance(meaning(receiver), ast.ClassDef):
             return bool(methods)
-        owners = set().union(*(self.code.family(each.parent.node) for each in methods))
-        return self.copies.place(receiver) in self.holders or self.may_be(receiver, {Place("instance", each) for each in owners})
+        return self.copies.place(receiver) in self.holders or self.may_be(receiver, self.instances_with(methods))
 
     def handing(self, nodes, is_kept=True):
         places = [self.copies.place(each) for each in nodes if not isinstance(each, ast.Constant)]

@@ -5,7 +5,7 @@ from typing import NamedTuple
 from stet import Effect
 
 from .copies import Place
-from .deeds import Rebinding, is_pause
+from .deeds import ANYTHING, Rebinding, is_pause
 from .privacy import changed_by
 from .scopes import name_bound_by
 
@@ -36,7 +36,7 @@ class Threats:
             variable = scope.variable_of(holder)
             self.by_member[member] = deeds.leading_to(member, member._replace(name=None))
             self.by_handing[holder] = deeds.leading_to(*deeds.copies.may_be(Place("variable", variable)))
-            self.by_rebinding[holder] = deeds.leading_to(Rebinding(variable))
+            self.by_rebinding[holder] = deeds.leading_to(Rebinding(variable), ANYTHING)
 
     def name_of(self, node):
         return node.id if isinstance(node, ast.Name) and node in self.own_nodes else None

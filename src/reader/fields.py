@@ -7,33 +7,37 @@ from .objects import MAKERS, made_objects, makes_object
 from .scopes import name_bound_by, name_of
 
 
-def mark_fields(scope, counters):
+def mark_fields(scope, counters, deeds):
     own_nodes = set(scope.nodes)
+
+    def is_counter(holder, member):
+        return member in counters and holder in own_nodes and deeds.stores_plainly(holder, member.is_key)
+
     for node in scope.nodes:
-        if (field := field_of(node)) and field.member in counters and node.value in own_nodes:
+        if (field := field_of(node)) and is_counter(node.value, field.member):
             node.field, node.equal_fields = field.text(), []
             scope.fields[node.field] = field
     assignments = list(filter(None, map(given_by, scope.nodes)))
     for pairs in assignments:
         mark_equal_fields(pairs)
-        mark_entries(pairs, scope, counters)
+        mark_entries(pairs, scope, is_counter)
     for target, value in (pair for pairs in assignments for pair in pairs):
         if isinstance(target, ast.Name) and is_all_zeros(value):
             target.zeroed = [text for text, (holder, member) in scope.fields.items() if holder == target.id and member.is_key]
 
 
-def mark_entries(pairs, scope, counters):
+def mark_entries(pairs, scope, is_counter):
     """Gives a name that's assigned a dictionary its `entries`. Each has a field, or None, and a value."""
     unpacked = [value for target, value in pairs if isinstance(target, (ast.Tuple, ast.List))]
     for target, value in pairs:
         if not isinstance(target, ast.Name) or not entries_of(value) or value in unpacked:
             continue
         entries, _ = settled_entries(value)
-        if not any(member in counters for member, _ in entries):
+        if not any(is_counter(target, member) for member, _ in entries):
             continue
         value.sets_fields, target.entries = True, []
         for member, item in entries:
-            text = Field(target.id, member).text() if member in counters else None
+            text = Field(target.id, member).text() if is_counter(target, member) else None
             target.entries.append((text, item))
             if text:
                 scope.fields[text] = Field(target.id, member)

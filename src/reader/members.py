@@ -143,6 +143,4 @@ def counter_members(top):
     scopes = list(top.with_descendants())
     names = {member.name for scope in scopes for node in scope.nodes for member in counted_by(node)}
     properties = {Member(False, name) for scope in scopes for name in properties_in(scope)}
-    methods = {name for scope in scopes if isinstance(scope.node, ast.ClassDef) for name in defined_in(scope.node)}
-    kinds = [is_key for is_key, hooks in HOOKS.items() if not hooks & methods]
-    return {Member(is_key, name) for name in names for is_key in kinds} - properties
+    return {Member(is_key, name) for name in names for is_key in (False, True)} - properties

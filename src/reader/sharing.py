@@ -1,7 +1,7 @@
 """Which of a routine's names other code in the file may assign while the routine is running."""
 import ast
 
-from .meanings import may_be_call_of, meaning
+from .meanings import is_call_of, may_be_call_of, meaning
 from .scopes import FUNCTIONS, bound_names, walk
 
 # With any of these, code can assign a global without naming it.
@@ -16,6 +16,12 @@ def reflects(node):
     if isinstance(node, ast.Attribute) and node.attr in NAMESPACE_ATTRIBUTES:
         return True
     return meaning(node) in REFLECTION or may_be_call_of(node, *REFLECTION)
+
+
+def namespaces_among(nodes):
+    """The nodes that may give the file's own variables. `vars(x)` only gives those of x."""
+    of_objects = {part for node in nodes if is_call_of(node, "builtins.vars") and node.args for part in (node, node.func)}
+    return [node for node in nodes if isinstance(node, ast.expr) and node not in of_objects and reflects(node)]
 
 
 def pauses(scope):
