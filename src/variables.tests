@@ -427,3 +427,10 @@ test "a namespace isn't a holder, and code that has one may change any field" {
   expect found("{made}G.x = 0; {change}", "def g(): run = exec; run(K)") == ""
   expect found("G.x = 0; log(n)", "def g(c): print(vars(c), locals())") == "G.x == 0"
 }
+
+test "a method that hands over self hands over whatever it's run on" {
+  call = each("a.flush()", "later()", "C.flush(a)", "n = a.total")
+  elsewhere = "class C:\n def flush(self): save(self)\n @property\n def total(self): save(self)"
+  before = if call == "later()" { "later = a.flush" } else { "pass" }
+  expect found("{before}; a.x = 0; {call}", elsewhere) == ""
+}

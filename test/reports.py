@@ -23,7 +23,7 @@ def report_on(source, expected=()):
 
     routines = {}
     for line in answer.stdout.splitlines():
-        if found := re.fullmatch(r"(\w+), line \d+", line):
+        if found := re.fullmatch(r"(\S+), line \d+", line):
             exits = routines[found[1]] = {}
         elif found := re.match(r"  at the (end|\w+ on line \d+)", line):
             current = exits[found[1]] = Exit()

@@ -213,6 +213,8 @@ class Copies:
             for name, value in arguments:
                 parameter = Place("variable", (function, name))
                 self.put(self.items(parameter) if name in packed else parameter, value)
+                if hasattr(function, "instance_of") and name == function.parameters[0]:  # As in Center.take(center).
+                    self.contents[Place("instance", function.instance_of)].add(parameter)
             self.copy(result, Place("result", function))
             if pauses(function):
                 self.sources[result].add(Place("paused", function.node))

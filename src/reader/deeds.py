@@ -190,7 +190,7 @@ class Deeds:
         if isinstance(node, DISPLAYS) or is_call_of(node, "builtins.range"):
             return []
         nexts = [method for name in TO_NEXT for method in self.code.methods.get(name, [])]
-        return [Turn(self.copies.place(node)), CALLBACKS, *self.special(node, TO_ITEMS), *nexts]
+        return [Turn(self.copies.place(node)), CALLBACKS, *self.special(node, TO_ITEMS), *self.on(node, nexts)]
 
     def deeds_of(self, node):
         match node:
@@ -200,7 +200,8 @@ class Deeds:
                 hooks = [method for name in DESCRIPTOR_HOOKS for method in self.code.methods.get(name, [])]
                 return [self.copies.place(node), *hooks, *self.handing([node.value])]
             case ast.Attribute():
-                return self.on(node.value, self.code.accessors(node)) + self.special(node.value, HOOKS[False])
+                self.special(node.value, [node.attr])  # A method keeps its receiver, however late it's called.
+                return self.code.accessors(node) + self.special(node.value, HOOKS[False])
             case ast.Subscript():
                 return self.special(node.value, HOOKS[True])
             case ast.MatchClass():
@@ -237,23 +238,22 @@ class Deeds:
         callees, is_other = self.code.callees(call)
         functions, inputs = [each.function for each in callees], inputs_of(call)
         receiver = call.func.value if isinstance(call.func, ast.Attribute) else None
-        deeds = self.on(receiver, functions) if receiver else functions
         if is_reader(call):
             names = TO_TEXT + ["write", "flush"] * any(each.arg == "file" for each in call.keywords)
             names = names if is_call_of(call, "builtins.print") else ["__len__"] * (not receiver)
-            return deeds + [method for each in inputs for method in self.special(each, names)]
+            return functions + [method for each in inputs for method in self.special(each, names)]
         if is_all_zeros(call) or is_call_of(call, "builtins.dict") and not call.args:
             return []
         if is_call_of(call, *PLAIN_CALLS, *CLASS_TESTS):
             return self.handing(inputs[:1] if is_call_of(call, *CLASS_TESTS) else inputs, is_kept=False)
         if not is_other:
             is_sure = not receiver or not functions or self.is_ours(receiver, functions)
-            return deeds if is_sure else [*deeds, CALLBACKS, *self.handing(inputs)]
+            return functions if is_sure else [*functions, CALLBACKS, *self.handing(inputs)]
 
         # What self has in an attribute isn't handed self.
         is_stored = not functions and hasattr(receiver, "instance_of") and call.func.attr in self.stored
         handed = inputs if is_stored or not receiver else [receiver, *inputs]
-        deeds = [*deeds, CALLBACKS, self.copies.place(call.func), *self.handing(handed, is_kept=False)]
+        deeds = [*functions, CALLBACKS, self.copies.place(call.func), *self.handing(handed, is_kept=False)]
         if hasattr(call.func, "instance_of"):
             deeds += self.code.constructors(call.func.instance_of)  # It may be cls(…).
         if is_stored or not receiver and meaning(call.func) is None:
