@@ -1,10 +1,11 @@
 // Finds a path on which an equation fails, and follows the gap between its sides along that path.
 part proofs/drift
 
-import ./equations { counterexample, counterexample_breaks }
+import ./equations { Equations, counterexample, counterexample_breaks, has_no_pivot }
 import ./flow { Action, Edge, Flow, Node, Run, anything, edge_can_be_taken, entry, run_goes_on }
 import ./form {
-  Form, State, Variable, adjusted, adjusted_total, change_one, combine, unit, weight_is_coefficient,
+  Form, State, Variable, adjusted, adjusted_total, change_one, combine, multiplied_total, unit,
+  weight_is_coefficient,
 }
 import ./linear { Linear, cancel, is_given }
 
@@ -13,24 +14,37 @@ import ./linear { Linear, cancel, is_given }
 data Lead { node: Node, form: Form, onward: Onward? }
 data Onward { edge: Size, lead: Size }
 
-// The path goes from the entry to `end`, and some values along it leave a gap there.
-pub spec fn is_drift(flow: Flow, end: Node, gap: Form, path: [Edge]) -> Bool {
-  any run: Run { shows_drift(flow, end, gap, path, run) }
+// The path goes from the entry to `end`, and some values along it leave a gap there, though they
+// satisfy `start` on entry.
+pub spec fn is_drift(flow: Flow, start: Equations, end: Node, gap: Form, path: [Edge]) -> Bool {
+  any run: Run {
+    shows_drift(flow, end, gap, path, run) and start.hold_in(run.start)
+  }
 }
 
 spec fn shows_drift(flow: Flow, end: Node, gap: Form, path: [Edge], run: Run) -> Bool {
   flow.leads_to(end, run) and run.path() == path and gap.at(run.state()) != 0
 }
 
+// No run that satisfies `start` on entry leaves a gap at `end`.
+pub spec fn never_drifts(flow: Flow, start: Equations, end: Node, gap: Form) -> Bool {
+  every run: Run {
+    if flow.leads_to(end, run) and start.hold_in(run.start) { gap.at(run.state()) == 0 }
+  }
+}
+
 // Returns a shortest path from the entry to `end` on which `gap` may not come to zero, if there is
-// one.
+// one. The equations in `start` are taken to hold on entry.
 //
 // It searches backward. A node's leads are kept independent, since a path that breaks a combination
 // of forms also breaks one of them. So a node has at most one for each variable, and the search
 // ends.
-pub fn find_drift(flow: Flow, end: Node, gap: Form) -> List<Edge>? {
-  claim if result is some(path) { flow.has_path(path, end) and is_drift(flow, end, gap, path) }
-  claim if result is none { flow.always_balances(end, gap) }
+pub fn find_drift(flow: Flow, start: Equations, end: Node, gap: Form) -> List<Edge>? {
+  claim if result is some(path) {
+    flow.has_path(path, end) and is_drift(flow, start, end, gap, path)
+  }
+
+  claim if result is none { never_drifts(flow, start, end, gap) }
 
   incoming = incoming_edges(flow)
   var spans = List.filled(flow.node_count, Span {})
@@ -41,9 +55,12 @@ pub fn find_drift(flow: Flow, end: Node, gap: Form) -> List<Edge>? {
     invariant 0 <= next <= leads.size
       and are_linked(leads, flow, end, gap)
       and are_spanned(leads, spans)
-    invariant are_followed(leads, next, flow)
+    invariant are_followed(leads, next, flow, start)
 
-    if leads[next].node == entry { return path_from(leads, next, flow) }
+    if leads[next].node == entry and not start.implies(leads[next].form) {
+      return path_from(leads, next, flow, start)
+    }
+
     spec lead = leads[next]
     for at, index in incoming[leads[next].node] {
       invariant next < leads.size and leads[next] == lead
@@ -60,7 +77,7 @@ pub fn find_drift(flow: Flow, end: Node, gap: Form) -> List<Edge>? {
         leads.push(Lead { node: edge.from, form, onward: Onward { edge: index, lead: next } })
       }
 
-      proof more_leads_say_more(earlier, leads, next, flow)
+      proof more_leads_say_more(earlier, leads, next, flow, start)
       prove every state: State {
         if are_zero_at(leads, edge.from, state) { needed.at(state) == 0 }
       }
@@ -72,9 +89,9 @@ pub fn find_drift(flow: Flow, end: Node, gap: Form) -> List<Edge>? {
   }
 
   prove every run: Run {
-    if flow.leads_to(end, run) { gap.at(run.state()) == 0 }
+    if flow.leads_to(end, run) and start.hold_in(run.start) { gap.at(run.state()) == 0 }
   } by {
-    leads_stay_zero(leads, flow, run)
+    leads_stay_zero(leads, flow, start, run)
   }
 
   none
@@ -100,17 +117,20 @@ fn lead_before(action: Action, form: Form) -> Form {
   needed
 }
 
-fn path_from(leads: [Lead], start: Size, flow: Flow) -> List<Edge> {
-  proved require start < leads.size and leads[start].node == entry
+fn path_from(leads: [Lead], first: Size, flow: Flow, start: Equations) -> List<Edge> {
+  proved require first < leads.size and leads[first].node == entry
   proved require are_linked(leads, flow, leads[0].node, leads[0].form)
+    and not start.entails(leads[first].form)
   claim flow.has_path(result, leads[0].node)
-    and is_drift(flow, leads[0].node, leads[0].form, result)
+    and is_drift(flow, start, leads[0].node, leads[0].form, result)
 
-  var path = List<Edge>(), at = start
-  spec var run = Run { start: counterexample([], leads[start].form), moves: [] }
-  proof counterexample_breaks([], leads[start].form)
+  var path = List<Edge>(), at = first
+  rest = start.remainder(leads[first].form).form
+  spec var run = Run { start: counterexample(start.rows, rest), moves: [] }
+  proof counterexample_breaks(start.rows, rest)
   while leads[at].onward is some(onward) {
     invariant at < leads.size and shows_drift(flow, leads[at].node, leads[at].form, path, run)
+    invariant start.hold_in(run.start)
     invariant flow.has_path(path, leads[at].node)
 
     proof drift_goes_on(
@@ -121,6 +141,7 @@ fn path_from(leads: [Lead], start: Size, flow: Flow) -> List<Edge> {
       leads[onward.lead].form,
       path,
     )
+    proof start_still_holds(start, run, flow.edges[onward.edge], leads[onward.lead].form)
     spec run = run_breaking(run, flow.edges[onward.edge], leads[onward.lead].form)
     path.push(flow.edges[onward.edge])
     at = onward.lead
@@ -211,6 +232,24 @@ pub fn gaps_along(path: [Edge], gap: Linear) -> List<Linear> {
   }
 
   gaps
+}
+
+// The same gaps for a path that satisfies `start` on entry, without what that makes zero.
+pub fn gaps_from(start: Equations, path: [Edge], gap: Linear) -> List<Linear> {
+  claim result.size == path.size
+  claim every position, amount in result {
+    every history: History {
+      if history.follows(path) and start.hold_in(history.states[0]) {
+        amount.comes_to(
+          history.states[0],
+          gap.numerator.at(history.states[position + 1]),
+          gap.denominator.value(),
+        )
+      }
+    }
+  }
+
+  gaps_along(path, gap).map(amount => start.simplify(amount))
 }
 
 fn take_edge(edit values: Map<Variable, Linear>, path: [Edge], position: Size) {

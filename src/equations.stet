@@ -6,6 +6,7 @@ import ./form {
   Form, State, Term, Variable, adjusted, adjusted_total, combine, multiplied_total, last_is_highest,
   total, unit, weight, weight_is_coefficient, whole,
 }
+import ./linear { Linear, cancel, nonzero_constant }
 
 // Each row is a form that comes to zero. They're in echelon form, so each gives its pivot in terms
 // of lower variables, and they can't contradict each other.
@@ -80,6 +81,38 @@ pub fn Equations.implies(self, form: Form) -> Bool {
   }
 
   @remainder(form).form.is_zero()
+}
+
+// These equations and one more, or none if it contradicts them.
+pub fn Equations.and_zero(self, form: Form) -> Equations? {
+  claim every state: State {
+    if state.of(unit) != 0 {
+      (result is some(more) and more.hold_in(state)) == (@hold_in(state) and form.at(state) == 0)
+    }
+  }
+
+  row = @remainder(form).form
+  if row.is_zero() { return self }
+  if row.is_constant() {
+    proof nonzero_constant(row)
+    return none
+  }
+
+  var rows = copy @rows
+  rows.insert(rows.partition_point(each => each.pivot() < row.pivot()), row)
+  Equations { rows }
+}
+
+// The same amount wherever these equations hold, in terms of the variables that they leave free.
+pub fn Equations.simplify(self, amount: Linear) -> Linear {
+  claim every state: State {
+    if @hold_in(state) {
+      result.comes_to(state, amount.numerator.at(state), amount.denominator.value())
+    }
+  }
+
+  rest = @remainder(amount.numerator)
+  Linear(rest.form, rest.scale.mul(amount.denominator))
 }
 
 // The rows that are only about variables below the limit. They say all that's known of those.

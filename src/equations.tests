@@ -32,3 +32,13 @@ test "an equation follows exactly if every point satisfies it" (
     expect known.implies(form_of(c)) == is_true
   }
 }
+
+test "equations are added one at a time, until one contradicts the rest" {
+  var known = Equations.empty()
+  for form in [form_of([0, 1, 0, -1]), form_of([1, -1, 1]), form_of([2, 0, 2, -2])] {
+    known = known.and_zero(form) else panic("the third follows from the others")
+  }
+
+  expect known.rows.size == 2 and known.implies(form_of([1, 0, 1, -1]))
+  expect known.and_zero(form_of([0, 0, 1, -1])) is none
+}

@@ -1,6 +1,6 @@
 // What holds at each exit of a routine.
 import ./discover { discover }
-import ./drift { find_drift, is_drift }
+import ./drift { find_drift, is_drift, never_drifts }
 import ./equations { Equations, are_zero, follows_from }
 import ./expectation { Expectation }
 import ./flow { Edge, Flow, Run }
@@ -96,27 +96,28 @@ pub fn Findings.judge(self, reached: ReachedExit, expected: Expectation) -> Verd
 
   // A refusal comes with a path to this exit, and a true reason.
   claim if result is :drifts(gap, _) | :names_object(_, gap, _) {
-    expected.gap_in(@lowered.variables) == gap and result.is_justified(@lowered.flow, reached.exit)
+    expected.gap_in(@lowered.variables) == gap
+      and result.is_justified(@lowered.flow, Equations.empty(), reached.exit)
   }
 
   gap = expected.gap_in(@lowered.variables) else return :lacks_counter
   if reached.equations.implies(gap.numerator) { return :holds }
-  refusal(@lowered, reached.exit, gap) else no_drift_found()
+  refusal(@lowered, Equations.empty(), reached.exit, gap) else no_drift_found()
 }
 
 // The path leads from the entry to the exit. Either the sides can differ on it, or else the
 // equation names a possible object, and no path makes them differ as numbers.
-spec fn Verdict.is_justified(self, flow: Flow, exit: Exit) -> Bool {
+spec fn Verdict.is_justified(self, flow: Flow, start: Equations, exit: Exit) -> Bool {
   match self {
     :lacks_counter | :holds => false
     :drifts(gap, path) => {
       end = if object_in(gap, exit) is none { exit.node } else { exit.arrival }
-      flow.has_path(path, end) and is_drift(flow, end, gap.numerator, path)
+      flow.has_path(path, end) and is_drift(flow, start, end, gap.numerator, path)
     }
     :names_object(object, gap, path) => flow.has_path(path, exit.arrival)
       and gap.numerator.mentions(object)
       and exit.objects.has(object)
-      and flow.always_balances(exit.arrival, gap.numerator)
+      and never_drifts(flow, start, exit.arrival, gap.numerator)
   }
 }
 
@@ -125,19 +126,19 @@ fn object_in(gap: Linear, exit: Exit) -> Variable? {
 }
 
 // Why the gap may not be zero at the exit, or none if it always is.
-fn refusal(lowered: Lowered, exit: Exit, gap: Linear) -> Verdict? {
-  claim if result is none { lowered.flow.always_balances(exit.node, gap.numerator) }
+fn refusal(lowered: Lowered, start: Equations, exit: Exit, gap: Linear) -> Verdict? {
+  claim if result is none { never_drifts(lowered.flow, start, exit.node, gap.numerator) }
   claim if result is some(verdict) {
-    verdict.is_justified(lowered.flow, exit)
+    verdict.is_justified(lowered.flow, start, exit)
       and verdict is :drifts(shown, _) | :names_object(_, shown, _)
       and shown == gap
   }
 
   object = object_in(gap, exit)
-    else return :drifts(gap, try find_drift(lowered.flow, exit.node, gap.numerator))
+    else return :drifts(gap, try find_drift(lowered.flow, start, exit.node, gap.numerator))
 
   // Up to the arrival, an object is followed as if it were a number.
-  if find_drift(lowered.flow, exit.arrival, gap.numerator) is some(path) {
+  if find_drift(lowered.flow, start, exit.arrival, gap.numerator) is some(path) {
     return :drifts(gap, path)
   }
 

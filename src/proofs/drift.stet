@@ -76,6 +76,16 @@ proof fn drift_goes_on(flow: Flow, run: Run, edge: Edge, earlier: Form, later: F
   }
 }
 
+// The run's first values are at most written over another denominator.
+proof fn start_still_holds(start: Equations, run: Run, edge: Edge, later: Form) {
+  require start.hold_in(run.start)
+  claim start.hold_in(run_breaking(run, edge, later).start)
+
+  prove every row in start.rows { row.at(run.start.times(edge.action.scale())) == 0 } by {
+    multiplied_total(row, run.start, edge.action.scale())
+  }
+}
+
 spec fn lists_incoming(incoming: [List<Size>], edges: [Edge], count: Int) -> Bool {
   0 <= count <= edges.size
     and (every node, indexes in incoming {
@@ -118,16 +128,22 @@ spec fn is_followed(leads: [Lead], edge: Edge, form: Form) -> Bool {
   }
 }
 
-spec fn are_followed(leads: [Lead], count: Int, flow: Flow) -> Bool {
+spec fn are_followed(leads: [Lead], count: Int, flow: Flow, start: Equations) -> Bool {
   count <= leads.size and every i in 0..count {
-    leads[i].node != entry and every edge in flow.edges {
+    (leads[i].node != entry or start.entails(leads[i].form)) and every edge in flow.edges {
       if edge.to == leads[i].node { is_followed(leads, edge, leads[i].form) }
     }
   }
 }
 
-proof fn more_leads_say_more(earlier: [Lead], leads: [Lead], count: Int, flow: Flow) {
-  require earlier.is_prefix_of(leads), are_followed(earlier, count, flow)
+proof fn more_leads_say_more(
+  earlier: [Lead],
+  leads: [Lead],
+  count: Int,
+  flow: Flow,
+  start: Equations,
+) {
+  require earlier.is_prefix_of(leads), are_followed(earlier, count, flow, start)
   claim every node: Node {
     every state: State {
       if are_zero_at(leads, node, state) { are_zero_at(earlier, node, state) }
@@ -140,16 +156,21 @@ proof fn more_leads_say_more(earlier: [Lead], leads: [Lead], count: Int, flow: F
     }
   }
 
-  claim are_followed(leads, count, flow)
+  claim are_followed(leads, count, flow, start)
 }
 
-proof fn leads_stay_zero(leads: [Lead], flow: Flow, run: Run) {
-  require are_followed(leads, leads.size, flow), flow.leads_to(run.node(), run)
+proof fn leads_stay_zero(leads: [Lead], flow: Flow, start: Equations, run: Run) {
+  require are_followed(leads, leads.size, flow, start),
+    flow.leads_to(run.node(), run),
+    start.hold_in(run.start)
   decreases run.moves.size
   claim are_zero_at(leads, run.node(), run.state())
 
   if run.moves.size > 0 {
-    leads_stay_zero(leads, flow, Run { start: run.start, moves: run.moves[..run.moves.size - 1] })
+    leads_stay_zero(leads, flow, start, Run {
+      start: run.start,
+      moves: run.moves[..run.moves.size - 1],
+    })
   }
 }
 

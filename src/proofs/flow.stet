@@ -71,6 +71,7 @@ pub proof fn run_goes_on(flow: Flow, run: Run, edge: Edge, after: State) {
 // The same run, with its fractions written over another denominator.
 pub spec fn Run.times(self, scale: Int) -> Run {
   decreases @moves.size
+  claim result.start == @start.times(scale)
 
   move = @moves.last() else return Run { start: @start.times(scale), moves: [] }
   Run { start: @start, moves: @moves[..@moves.size - 1] }.times(scale)
