@@ -1,6 +1,7 @@
 // Shows a drift as the lines of the script that lead to it, with the gap after each.
 import unicode
-import ./drift { edges_that_matter, gaps_along, position_of_unknown }
+import ./drift { edges_that_matter, gaps_from, position_of_unknown }
+import ./equations { Equations }
 import ./flow { Edge, Event }
 import ./form { Variable, unit }
 import ./linear { Linear }
@@ -11,8 +12,15 @@ import ./variables { Variables }
 data Row { line: Int, note: Text, position: Size }
 
 // The gap is the equation's left side minus its right, and the path is one on which it isn't zero.
-pub fn explain(path: [Edge], gap: Linear, variables: Variables, source: [Text]) -> List<Text> {
-  gaps = gaps_along(path, gap)
+// The equations in `start` hold on entry.
+pub fn explain(
+  start: Equations,
+  path: [Edge],
+  gap: Linear,
+  variables: Variables,
+  source: [Text],
+) -> List<Text> {
+  gaps = gaps_from(start, path, gap)
   labels = Labels(path, variables)
   rows = table_of(rows_of(path, gap), source, position => {
     if unset_in(gaps[position], variables).is_empty() { labels.text(gaps[position]) } else { "" }

@@ -107,7 +107,7 @@ pub fn Findings.judge(self, reached: ReachedExit, expected: Expectation) -> Verd
 
 // The path leads from the entry to the exit. Either the sides can differ on it, or else the
 // equation names a possible object, and no path makes them differ as numbers.
-spec fn Verdict.is_justified(self, flow: Flow, start: Equations, exit: Exit) -> Bool {
+pub spec fn Verdict.is_justified(self, flow: Flow, start: Equations, exit: Exit) -> Bool {
   match self {
     :lacks_counter | :holds => false
     :drifts(gap, path) => {
@@ -126,7 +126,7 @@ fn object_in(gap: Linear, exit: Exit) -> Variable? {
 }
 
 // Why the gap may not be zero at the exit, or none if it always is.
-fn refusal(lowered: Lowered, start: Equations, exit: Exit, gap: Linear) -> Verdict? {
+pub fn refusal(lowered: Lowered, start: Equations, exit: Exit, gap: Linear) -> Verdict? {
   claim if result is none { never_drifts(lowered.flow, start, exit.node, gap.numerator) }
   claim if result is some(verdict) {
     verdict.is_justified(lowered.flow, start, exit)

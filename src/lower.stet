@@ -43,7 +43,8 @@ type Builder {
   frames: List<Frame> = [],
 }
 
-pub fn lower(routine: Routine) -> Lowered {
+// `taken` has the names in each equation that's taken to be true on entry, if they all have values.
+pub fn lower(routine: Routine, taken: [List<Text>] = []) -> Lowered {
   variables = Variables(routine.names)
   var builder = Builder {
     variables,
@@ -63,7 +64,8 @@ pub fn lower(routine: Routine) -> Lowered {
   var flow = builder.flow()
   var sorts = Sorts(flow, builder.givings, builder.variables)
   if not builder.slips.is_empty() {
-    remove_impossible_slips(edit flow, builder.slips, sorts, builder.variables)
+    numbers = taken.filter(names => builder.variables.are_inputs(names)).flat_map(names => names)
+    remove_impossible_slips(edit flow, builder.slips, sorts, builder.variables, numbers)
     sorts = Sorts(flow, builder.givings, builder.variables)  // There are fewer paths now.
   }
 

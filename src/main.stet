@@ -1,4 +1,5 @@
-// tally-equations [--routine NAME]... [--expect EQUATION]... [--skip-raises] FILE
+// tally-equations [--routine NAME]... [--expect EQUATION]... [--keep EQUATION]... [--skip-raises]
+// FILE
 import cli
 import io
 import system
@@ -7,16 +8,20 @@ import ./report { Report, Request, report }
 import ./syntax { Python }
 
 // Prints the linear equations that hold among the counters of each routine in a Python file,
-// and checks the ones that you expect. It exits with 1 if one of those isn't established.
+// and checks the ones that you expect. It exits with 1 if one of those isn't established or kept.
 data Options {
   file: cli.File,
   routines: List<Text>,  // report only on this one, such as tally, Center.tally or "<script>"
   expected: List<cli.AnyText>,  // such as "received == counted + rejected + set_aside"
+  kept: List<cli.AnyText>,  // one that a routine has to leave true, if it found it so
   skip_raises: Bool,  // leave out the exits by raise and sys.exit
 }
 
 Options is cli.Cli {
-  file as "FILE", routines as "-r --routine NAME", expected as "-e --expect EQUATION"
+  file as "FILE",
+  routines as "-r --routine NAME",
+  expected as "-e --expect EQUATION",
+  kept as "-k --keep EQUATION"
 }
 
 const not_established: u8 = 1
@@ -25,23 +30,33 @@ const lost_output: u8 = 3
 
 type BadInput { message: Text }
 
-fn report_for(options: Options) -> Report {
-  var expectations = List<Expectation>()
-  for text in options.expected.map(each => each.text()) {
-    expectation = Expectation.parse(text) catch e {
-      fail BadInput { message: "can't check `{text}`: {e.message}" }
-    }
+fn parse_all(texts: [cli.AnyText]) -> List<Expectation> {
+  texts.map(each => Expectation.parse(each.text()) catch e {
+    fail BadInput { message: "can't check `{each.text()}`: {e.message}" }
+  })
+}
 
-    expectations.push(expectation)
+fn report_for(options: Options) -> Report {
+  var request = Request {
+    routines: options.routines,
+    expectations: parse_all(options.expected),
+    kept: parse_all(options.kept),
+    skips_raises: options.skip_raises,
   }
 
   source = io.read(options.file.path()) catch e { fail BadInput { message: e.unquoted() } }
-  script = Python.parse_script(source) catch e {
+  script = {
+    if not request.kept.is_empty() {
+      names = request.kept.flat_map(each => copy each.names)
+      request.with_kept_fields = Python.parse_script_with(source, names).routines
+    }
+
+    Python.parse_script(source)
+  } catch e {
     place = if e.line is some(line) { "{options.file}:{line}" } else { "{options.file}" }
     fail BadInput { message: "{place}: {e.message}" }
   }
 
-  request = Request { routines: options.routines, expectations, skips_raises: options.skip_raises }
   report(script, request) catch e { fail BadInput { message: e.message } }
 }
 

@@ -570,3 +570,314 @@ test "a counter stays a number when what's added to it might have been text" {
 
     """
 }
+
+test "methods that keep the books balanced are told so" {
+  source = """
+    class Center:
+        def __init__(self):
+            self.received = self.counted = self.rejected = 0
+
+        def is_valid(self, ballot):
+            return ballot.is_signed
+
+        def take(self, ballot):
+            self.received += 1
+            if self.is_valid(ballot):
+                self.counted += 1
+            else:
+                self.rejected += 1
+
+        def restart(self, is_fresh):
+            if is_fresh:
+                self.received = self.counted = self.rejected = 0
+    """
+  expect run(source, ["--keep", "self.received == self.counted + self.rejected"]) == 0
+  expect Stdout.out == """
+    Center.__init__, line 2
+      at the end, after line 3
+        self.received == 0
+        self.counted == 0
+        self.rejected == 0
+        kept: self.received == self.counted + self.rejected
+
+    Center.is_valid, line 5
+      at the return on line 6
+        no equations
+
+    Center.take, line 8
+      at the end, after line 13
+        self.received == old(self.received) + 1
+        self.counted + self.rejected == old(self.counted) + old(self.rejected) + 1
+        kept: self.received == self.counted + self.rejected
+
+    Center.restart, line 15
+      at the end, after line 17
+        no equations
+        kept: self.received == self.counted + self.rejected
+
+    3 of 3 checks passed
+
+    """
+}
+
+test "a method that unbalances them is shown its path" {
+  source = """
+    class Center:
+        def take(self, ballot):
+            self.received += 1
+            if ballot.is_valid:
+                self.counted += 1
+            elif ballot.is_late:
+                return
+            else:
+                self.rejected += 1
+
+        def void(self):
+            self.rejected += 1
+    """
+  expect run(source, ["-k", "self.received == self.counted + self.rejected"]) == 1
+  expect Stdout.out == """
+    Center.take, line 2
+      at the return on line 7
+        self.received == old(self.received) + 1
+        self.counted == old(self.counted)
+        self.rejected == old(self.rejected)
+        NOT KEPT: self.received == self.counted + self.rejected
+          on this path, the left side ends 1 more than the right
+          line  code                  way    left - right
+             3  self.received += 1           1
+             4  if ballot.is_valid:   false
+             6  elif ballot.is_late:  true
+             7  return
+      at the end, after line 9
+        self.received == old(self.received) + 1
+        self.counted + self.rejected == old(self.counted) + old(self.rejected) + 1
+        kept: self.received == self.counted + self.rejected
+
+    Center.void, line 11
+      at the end, after line 12
+        self.rejected == old(self.rejected) + 1
+        NOT KEPT: self.received == self.counted + self.rejected
+          on this path, the left side ends 1 less than the right
+          line  code                way  left - right
+            12  self.rejected += 1       -1
+
+    2 of 3 checks failed
+
+    """
+}
+
+test "a dictionary that the routine made keeps its counts" {
+  source = """
+    def tally(ballots, votes):
+        totals = \{"received": 0, "counted": 0, "rejected": 0}
+        for ballot in ballots:
+            totals["received"] += 1
+            if ballot.is_valid:
+                votes[ballot.choice] += 1
+                totals['counted'] += 1
+            else:
+                totals["rejected"] += 1
+        print(totals)
+        return totals
+    """
+  expect run(source, ["-e", "totals['received'] - totals['rejected'] == totals['counted']"]) == 0
+  expect Stdout.out == """
+    tally, line 1
+      at the return on line 11
+        totals["received"] == totals["counted"] + totals["rejected"]
+        holds: totals['received'] - totals['rejected'] == totals['counted']
+
+    1 of 1 check passed
+
+    """
+}
+
+test "a Counter that loses a ballot is shown where" {
+  source = """
+    from collections import Counter
+
+    def tally(ballots):
+        totals = Counter()
+        for ballot in ballots:
+            totals["received"] += 1
+            if ballot.is_valid:
+                totals["counted"] += 1
+            elif not ballot.is_late:
+                totals["rejected"] += 1
+        return totals
+    """
+  expect run(source, ["-e", `totals["received"] == totals["counted"] + totals["rejected"]`]) == 1
+  expect Stdout.out == """
+    tally, line 3
+      at the return on line 11
+        no equations
+        NOT ESTABLISHED: totals["received"] == totals["counted"] + totals["rejected"]
+          on this path, the left side ends 1 more than the right
+          line  code                      way            left - right
+             4  totals = Counter()                       0
+             5  for ballot in ballots:    next item
+             6  totals["received"] += 1                  1
+             7  if ballot.is_valid:       false
+             9  elif not ballot.is_late:  false
+             5  for ballot in ballots:    no more items
+            11  return totals
+
+    1 of 1 check failed
+
+    """
+}
+
+test "holders that may be one object lose each other's fields" {
+  source = """
+    def by_attribute(a, b):
+        a.counted = 5
+        a.rejected = 1
+        b.counted = 7
+
+    def by_key(kind):
+        totals = \{"counted": 0}
+        spare = \{"counted": 3}
+        same = totals
+        same[kind] += 1
+        return totals["counted"], spare["counted"]
+    """
+  expect run(source) == 0
+  expect Stdout.out == """
+    by_attribute, line 1
+      at the end, after line 4
+        a.rejected == 1
+        b.counted == 7
+
+    by_key, line 6
+      at the return on line 11
+        spare["counted"] == 3
+
+    """
+}
+
+test "a helper loses what it assigns, and outside code what it's handed" {
+  source = """
+    from store import log, save
+
+    class Center:
+        def bump(self):
+            self.counted += 1
+
+        def relay(self):
+            self.bump()
+
+        def start(self):
+            self.received = self.counted = 0
+            log("started")
+            self.relay()
+
+        def close(self):
+            self.received = self.counted = 0
+            save(self)
+    """
+  expect run(source) == 0
+  expect Stdout.out == """
+    Center.bump, line 4
+      at the end, after line 5
+        self.counted == old(self.counted) + 1
+
+    Center.relay, line 7
+      at the end, after line 8
+        no equations
+
+    Center.start, line 10
+      at the end, after line 13
+        self.received == 0
+
+    Center.close, line 15
+      at the end, after line 17
+        no equations
+
+    """
+}
+
+test "only --keep takes the equations to be true on entry" {
+  source = """
+    def merge(total, part):
+        total.received += part.received
+        total.counted += part.counted
+    """
+  expect run(source, [
+    "-k",
+    "total.received == total.counted",
+    "-k",
+    "part.received == part.counted",
+    "-e",
+    "total.received == total.counted",
+  ]) == 1
+  expect Stdout.out == """
+    merge, line 1
+      at the end, after line 3
+        total.received == old(total.received) + old(part.received)
+        total.counted == old(total.counted) + old(part.counted)
+        NOT ESTABLISHED: total.received == total.counted
+          on this path, left - right ends as old(total.received) + old(part.received) - old(total.counted) - old(part.counted)
+          line  code                             way  left - right
+             2  total.received += part.received       old(total.received) + old(part.received) - old(total.counted)
+             3  total.counted += part.counted         old(total.received) + old(part.received) - old(total.counted) - old(part.counted)
+        kept: total.received == total.counted
+
+    1 of 2 checks failed
+
+    """
+}
+
+test "equations to keep mustn't contradict each other" {
+  source = """
+    class Center:
+        def take(self):
+            self.received += 1
+            self.counted += 1
+    """
+  expect run(source, [
+    "-k",
+    "self.received == self.counted",
+    "-k",
+    "self.received == self.counted + 1",
+  ]) == 2
+  expect Stdout.out == ""
+  expect Log.lines == ["tally-equations: the equations to keep contradict each other"]
+}
+
+test "equations to keep that could never be checked are refused" {
+  source = "def f(a): a.x += 1; m = a.y\ndef g(b): b.y = 0"
+  expect run(source, ["-k", "a.x == old(a.x)"]) == 2
+  expect run(source, ["-k", "a.x == a.y", "-k", "a.x == a.z"]) == 2
+  expect run(source, ["-k", "a.y == 0"]) == 2
+  expect run(source, ["-k", "a.x == b.y"]) == 2
+  expect run(source, ["-k", "a.x == a.y", "-r", "g"]) == 2
+  expect run(source, ["-k", "a.x == a.x + 1"]) == 2
+  expect run(source, ["-k", "a.x == b.y", "-k", "b.y == m", "-k", "m == a.x + 1"]) == 2
+  expect Stdout.out == ""
+  unchecked = "no equation to keep is checked: no routine assigns one of its counters, and has them all and an exit"
+  expect Log.lines.map(line => line.trim_prefix("tally-equations: ")) == [
+    "can't keep `a.x == old(a.x)`: it has to be true on entry too, so it can't use old",
+    "can't keep `a.x == a.z`: no routine has a counter named a.z",
+    unchecked,
+    unchecked,
+    unchecked,
+    "the equations to keep contradict each other",
+    "the equations to keep contradict each other",
+  ]
+  expect run(source, ["-k", "a.x == a.y", "-k", "b.y == 0", "-r", "g"]) == 0
+}
+
+test "a routine that lacks a counter to keep isn't checked" {
+  source = "def f():\n global a, b; a += 1; b += 1\ndef g():\n global a; a += 1\ndef h(): return a"
+  expect run(source, ["-k", "a == b"]) == 0
+  expect Stdout.out.contains("g, line 3\n  not checked, as it has no counter b: a == b\n")
+  expect Stdout.out.ends_with("1 of 1 check passed, and 1 more couldn't be made\n")
+}
+
+test "a top level with only unknown values is checked if nothing else keeps the equation" {
+  function = "def f(a): b = a\n"
+  expect run(function + "a, c = g()", ["-e", "a == a", "-k", "a == c"]) == 1
+  expect Stdout.out.ends_with("1 of 2 checks failed\n")
+  expect run(function + "a, b = g()", ["-k", "a == b"]) == 0
+}

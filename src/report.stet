@@ -1,16 +1,23 @@
 // The text that the command prints.
+import ./equations { Equations }
 import ./expectation { Expectation }
 import ./explain { explain, explain_object }
-import ./findings { Findings, ReachedExit, examine }
-import ./lower { Exit }
+import ./findings { Findings, ReachedExit, Verdict, examine }
+import ./keeping { Keeping, are_contradictory, assigns_counter_of }
+import ./lower { Exit, lower }
 import ./notation { equation_text }
 import ./syntax { Routine, Script }
+import ./variables { Variables }
 
 // With no routines named, it's about all of them.
 pub data Request {
   routines: List<Text>,
   expectations: List<Expectation>,
   skips_raises: Bool = false,
+  kept: List<Expectation> = [],
+  // If there are equations to keep, these are the script's routines again, with those equations'
+  // fields.
+  with_kept_fields: List<Routine> = [],
 }
 
 pub data Report { text: Text, is_all_established: Bool }
@@ -25,18 +32,69 @@ type Writer {
   skipped_count: Int = 0,
 }
 
+// `kept` has the equations to keep whose counters the routine assigns. If there are any, it has a
+// `keeping`.
+data Examined {
+  routine: Routine,
+  findings: Findings,
+  expectations: List<Expectation>,
+  kept: List<Expectation> = [],
+  keeping: Keeping? = none,
+}
+
+table Promise | met: Str | broken: Str {
+  expected    | "holds"  | "NOT ESTABLISHED"
+  kept        | "kept"   | "NOT KEPT"
+}
+
 pub fn report(script: Script, request: Request) -> Report {
+  refuse_if_meaningless(request)
   examined = examine_chosen(script, request)
   for expectation in request.expectations { refuse_if_unchecked(expectation, examined) }
+  if not request.kept.is_empty()
+      and not examined.any(each => each.kept.any(kept => each.checks_keeping(kept))) {
+    fail BadRequest {
+      message: "no equation to keep is checked: no routine assigns one of its counters, and has them all and an exit",
+    }
+  }
 
   var writer = Writer { source: script.lines }
-  for (routine, findings) in examined { writer.section(routine, findings, request.expectations) }
+  for each in examined { writer.section(each) }
   if examined.is_empty() { writer.line(0, "no routines") }
   writer.summary()
   Report { text: writer.text, is_all_established: writer.failed_count == 0 }
 }
 
-fn examine_chosen(script: Script, request: Request) -> List<(Routine, Findings)> {
+// Refuses equations to keep that could make no sense in any routine.
+fn refuse_if_meaningless(request: Request) {
+  if request.kept.first_where(each => each.names.any(name => name.starts_with("old(")))
+      is some(kept) {
+    fail BadRequest {
+      message: "can't keep `{kept.text}`: it has to be true on entry too, so it can't use old",
+    }
+  }
+
+  if are_contradictory(request.kept) {
+    fail BadRequest { message: "the equations to keep contradict each other" }
+  }
+
+  for kept in request.kept {
+    for name in kept.names {
+      if not request.with_kept_fields.any(routine => has_counter(routine, name)) {
+        fail BadRequest {
+          message: "can't keep `{kept.text}`: no routine has a counter named {name}",
+        }
+      }
+    }
+  }
+}
+
+fn has_counter(routine: Routine, name: Str) -> Bool {
+  routine.names.any(each => each.text == name)
+    and lower(routine).variables.find_counter(name) is not none
+}
+
+fn examine_chosen(script: Script, request: Request) -> List<Examined> {
   names = request.routines
   for name in names {
     if not script.routines.any(routine => routine.name == name) {
@@ -44,27 +102,52 @@ fn examine_chosen(script: Script, request: Request) -> List<(Routine, Findings)>
     }
   }
 
-  var examined = List<(Routine, Findings)>()
-  for routine in script.routines {
+  var examined = List<Examined>()
+  for position, routine in script.routines {
     if not names.is_empty() and not names.has(routine.name) { continue }
-    var findings = examine(routine)
-    if request.skips_raises { findings.skip_raises() }
-    examined.push((routine, findings))
+    var each = Examined { routine, findings: examine(routine), expectations: request.expectations }
+    if request.skips_raises { each.findings.skip_raises() }
+    if not request.kept.is_empty() {
+      each.prepare_to_keep(request.with_kept_fields[position], request.kept)
+    }
+
+    examined.push(each)
   }
 
   // A file's top level is often nothing but imports, definitions and calls.
   if names.is_empty() and functions_check_all(examined, request.expectations) {
-    examined.retain(((routine, findings)) => not routine.is_top_level or findings.does_arithmetic())
+    top = examined.find_where(each => each.routine.is_top_level)
+      else panic("a file has a top level")
+    if examined[top].findings.does_arithmetic() { return examined }
+    if examined[top].kept.any(kept => is_only_kept_at_top_level(examined, kept)) {
+      examined[top].expectations = []  // Without --keep, they wouldn't be checked there.
+    } else {
+      _ = examined.remove(top)
+    }
   }
 
   examined
 }
 
-fn functions_check_all(examined: [(Routine, Findings)], expectations: [Expectation]) -> Bool {
+fn Examined.prepare_to_keep(edit self, with_fields: Routine, equations: [Expectation]) {
+  @kept = equations.filter(each => assigns_counter_of(with_fields, each))
+  if not @kept.is_empty() { @keeping = Keeping(with_fields, equations) }
+}
+
+fn Examined.checks_keeping(self, kept: Expectation) -> Bool {
+  @keeping is some(keeping)
+    and @kept.any(each => each.text == kept.text)
+    and kept.missing_from(keeping.lowered.variables).is_empty()
+    and not @findings.exits.is_empty()
+}
+
+fn is_only_kept_at_top_level(examined: [Examined], kept: Expectation) -> Bool {
+  examined.all(each => each.checks_keeping(kept) == each.routine.is_top_level)
+}
+
+fn functions_check_all(examined: [Examined], expectations: [Expectation]) -> Bool {
   expectations.all(expectation => {
-    examined.any(
-      ((routine, findings)) => not routine.is_top_level and can_check(findings, expectation)
-    )
+    examined.any(each => not each.routine.is_top_level and can_check(each.findings, expectation))
   })
 }
 
@@ -73,11 +156,11 @@ fn can_check(findings: Findings, expectation: Expectation) -> Bool {
 }
 
 // A misspelled counter mustn't look like success.
-fn refuse_if_unchecked(expectation: Expectation, examined: [(Routine, Findings)]) {
+fn refuse_if_unchecked(expectation: Expectation, examined: [Examined]) {
   var nowhere = copy expectation.names
-  for (_, findings) in examined {
-    if can_check(findings, expectation) { return }
-    missing = expectation.missing_from(findings.lowered.variables)
+  for each in examined {
+    if can_check(each.findings, expectation) { return }
+    missing = expectation.missing_from(each.findings.lowered.variables)
     nowhere.retain(name => missing.has(name))
   }
 
@@ -91,22 +174,40 @@ fn refuse_if_unchecked(expectation: Expectation, examined: [(Routine, Findings)]
 
 fn Writer.line(edit self, depth: Size, text: Str) { @text.add("{"  ".repeat(depth)}{text}\n") }
 
-fn Writer.section(edit self, routine: Routine, findings: Findings, expectations: [Expectation]) {
+fn Writer.section(edit self, examined: Examined) {
+  findings = examined.findings
   if not @text.is_empty() { @line(0, "") }
-  @line(0, "{routine.name}, line {routine.line}")
-  for expectation in expectations {
-    // A routine with none of the counters has nothing to do with the equation.
-    missing = expectation.missing_from(findings.lowered.variables)
-    if 0 < missing.size < expectation.names.size {
-      @skipped_count += 1
-      @line(1, "not checked, as it has no counter {missing[0]}: {expectation.text}")
-    }
+  @line(0, "{examined.routine.name}, line {examined.routine.line}")
+  for expectation in examined.expectations {
+    @skip_if_lacking(expectation, findings.lowered.variables)
+  }
+
+  if examined.keeping is some(keeping) {
+    for kept in examined.kept { @skip_if_lacking(kept, keeping.lowered.variables) }
   }
 
   if findings.exits.is_empty() { @line(1, "no exit is reached") }
   for reached in findings.exits {
     @equations(findings, reached)
-    for expectation in expectations { @verdict(findings, reached, expectation) }
+    for expectation in examined.expectations {
+      verdict = findings.judge(reached, expectation)
+      @verdict(:expected, expectation, verdict, findings.lowered.variables, Equations.empty())
+    }
+
+    keeping = examined.keeping else continue
+    for kept in examined.kept {
+      verdict = keeping.judge(keeping.exit_like(reached.exit), kept)
+      @verdict(:kept, kept, verdict, keeping.lowered.variables, keeping.start)
+    }
+  }
+}
+
+fn Writer.skip_if_lacking(edit self, expectation: Expectation, variables: Variables) {
+  // A routine with none of the counters has nothing to do with the equation.
+  missing = expectation.missing_from(variables)
+  if 0 < missing.size < expectation.names.size {
+    @skipped_count += 1
+    @line(1, "not checked, as it has no counter {missing[0]}: {expectation.text}")
   }
 }
 
@@ -127,24 +228,29 @@ fn exit_title(exit: Exit) -> Text {
   }
 }
 
-fn Writer.verdict(edit self, findings: Findings, reached: ReachedExit, expectation: Expectation) {
-  proved require findings.exits.has(reached)
-
-  variables = findings.lowered.variables
-  match findings.judge(reached, expectation) {
+fn Writer.verdict(
+  edit self,
+  promise: Promise,
+  expectation: Expectation,
+  verdict: Verdict,
+  variables: Variables,
+  start: Equations,
+) {
+  match verdict {
     :lacks_counter => return
-    :holds => @line(2, "holds: {expectation.text}")
-    :drifts(gap, path) => @refusal(expectation, explain(path, gap, variables, @source))
+    :holds => @line(2, "{promise.met}: {expectation.text}")
+    :drifts(gap, path) =>
+      @refusal(promise, expectation, explain(start, path, gap, variables, @source))
     :names_object(object, gap, path) =>
-      @refusal(expectation, explain_object(path, gap, variables.label(object), @source))
+      @refusal(promise, expectation, explain_object(path, gap, variables.label(object), @source))
   }
 
   @check_count += 1
 }
 
-fn Writer.refusal(edit self, expectation: Expectation, explanation: [Text]) {
+fn Writer.refusal(edit self, promise: Promise, expectation: Expectation, explanation: [Text]) {
   @failed_count += 1
-  @line(2, "NOT ESTABLISHED: {expectation.text}")
+  @line(2, "{promise.broken}: {expectation.text}")
   for line in explanation { @line(3, line) }
 }
 

@@ -8,8 +8,17 @@ import ./variables { Variables }
 // The edges that are only taken if one of some variables isn't a number, by their positions.
 pub type Slips = Map<Size, List<Variable>>
 
-pub fn remove_impossible_slips(edit flow: Flow, slips: Slips, sorts: Sorts, variables: Variables) {
-  numbers = sure_numbers(flow, slips, sorts, Set.of(variables.those(name => name.is_field)))
+// On entry, `known` names have values, which are numbers unless they may be lists or the like.
+pub fn remove_impossible_slips(
+  edit flow: Flow,
+  slips: Slips,
+  sorts: Sorts,
+  variables: Variables,
+  known: [Text],
+) {
+  on_entry = Set.of(variables.those(name => known.has(name.text) and name.on_entry is not :object))
+  numbers =
+    sure_numbers(flow, slips, sorts, Set.of(variables.those(name => name.is_field)), on_entry)
   var kept = List<Edge>()
   for index, edge in flow.edges {
     if numbers[edge.from] is some(sure) and is_possible(slips, index, sure) { kept.push(edge) }
@@ -29,9 +38,10 @@ fn sure_numbers(
   slips: Slips,
   sorts: Sorts,
   fields: Set<Variable>,
+  take on_entry: Set<Variable>,
 ) -> List<Set<Variable>?> {
   var numbers = List<Set<Variable>?>.filled(flow.node_count, none)
-  numbers[entry] = Set<Variable>()
+  numbers[entry] = on_entry
   loop {
     var is_finished = true
     for index, edge in flow.edges {

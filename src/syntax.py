@@ -14,7 +14,7 @@ from reader.deeds import Deeds
 from reader.effects import mark_effects
 from reader.exceptions import mark_raises
 from reader.expressions import expression
-from reader.fields import mark_fields, names_and_fields, object_fields
+from reader.fields import assigned_in, mark_fields, names_and_fields, object_fields
 from reader.meanings import mark_meanings
 from reader.members import counter_members, field_of
 from reader.objects import object_names, object_variables
@@ -59,6 +59,10 @@ def shallow(value):
 
 
 def parse_script(source):
+    return parse_script_with(source, [])
+
+
+def parse_script_with(source, names):
     with refusing_bad_input():
         text = decode(source)
         tree = parse_keeping_digits(text, "exec")
@@ -71,7 +75,8 @@ def parse_script(source):
         mark_meanings(top)
         counters = counter_members(top)
         if counters:
-            follow_fields(top, counters)
+            extras = [field for name in names if (field := field_of(ast.parse(name, mode="eval").body))]
+            follow_fields(top, counters, extras)
         mark_origins(top)
         sharing, objects = Sharing(top), object_variables(top)
         if counters:
@@ -82,13 +87,13 @@ def parse_script(source):
         return shallow(Script(lines, [routine(scope, sharing, objects, sorts, len(lines)) for scope in scopes]))
 
 
-def follow_fields(top, counters):
+def follow_fields(top, counters, extras):
     code = Code(top)
     copies = Copies(code)
     privacy = Privacy(code.scopes.values())
     deeds = Deeds(code, copies, privacy, counters)
     for scope in filter(is_routine, top.with_descendants()):
-        mark_fields(scope, counters, deeds)
+        mark_fields(scope, counters, extras, deeds)
         if scope.fields:
             mark_effects(scope, deeds, privacy)
 
@@ -110,8 +115,9 @@ def routine(scope, sharing, all_objects, file_sorts, line_count):
     shared = sharing.shared_names(scope)
     objects = object_names(scope, all_objects)
     sorts = file_sorts.of_names(scope)
+    assigned = assigned_in(scope)
     names = [
-        Name(name, name in scope.fields, scope.is_input(name), name in shared, name in objects, *sorts[name])
+        Name(name, name in scope.fields, scope.is_input(name), name in assigned, name in shared, name in objects, *sorts[name])
         for name in names_and_fields(scope)
     ]
     if scope.parent is None:

@@ -89,6 +89,7 @@ pub data Name {
   text: Text,
   is_field: Bool,      // Its text is such as self.counted or totals["counted"].
   is_input: Bool,      // It has a value on entry, as a parameter or a global does.
+  is_assigned: Bool,   // The routine itself assigns it.
   is_shared: Bool,     // Other code may assign it while the routine is running.
   seems_object: Bool,  // Somewhere it's used as a list, a string or the like.
   on_entry: Sort,
@@ -113,5 +114,8 @@ pub data Unreadable { line: Int?, message: Text }
 
 pub port Python {
   parse_script(source: [u8]) readonly -> Script fails Unreadable
+
+  // A routine also has each of the fields among these names that's a counter, if it has the holder.
+  parse_script_with(source: [u8], names: [Text]) readonly -> Script fails Unreadable
   parse_equation(text: Str) readonly -> Sides fails Unreadable
 }

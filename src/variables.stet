@@ -74,6 +74,11 @@ pub fn Variables.find_counter(self, label: Str) -> Variable? {
   if (try @name_of(variable)).is_input { @on_entry(variable) } else { none }
 }
 
+// Whether they're all counters that have values on entry.
+pub fn Variables.are_inputs(self, labels: [Text]) -> Bool {
+  labels.all(label => @find_counter(label) is some(counter) and @name_of(counter)?.is_input == true)
+}
+
 pub fn Variables.first_temporary(self) -> Variable { 1 + 2 * @names.size }
 
 // How the report writes a variable: by its name, or as old(name) for what that held on entry.

@@ -119,3 +119,12 @@ pub proof fn edge_can_be_taken(flow: Flow, run: Run, edge: Edge) {
   run_scales(flow, run, edge.action.scale())
   outcome_is_allowed(edge.action, run.state())
 }
+
+pub proof fn unit_is_kept(flow: Flow, run: Run) {
+  decreases run.moves.size
+  claim if flow.has_run(run) { run.start.of(unit) == run.state().of(unit) }
+
+  if run.moves.size > 0 {
+    unit_is_kept(flow, Run { start: run.start, moves: run.moves[..run.moves.size - 1] })
+  }
+}

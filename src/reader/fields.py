@@ -2,12 +2,13 @@
 import ast
 
 from .meanings import is_call_of, meanings
-from .members import Field, Member, entries_of, field_of, given_by, is_all_zeros, member_of, settled_entries
+from .members import Field, Member, entries_of, field_of, given_by, is_all_zeros, is_changed, member_of, settled_entries
 from .objects import MAKERS, made_objects, makes_object
 from .scopes import name_bound_by, name_of
 
 
-def mark_fields(scope, counters, deeds):
+def mark_fields(scope, counters, extras, deeds):
+    """`extras` are fields that it has even if it never mentions them."""
     own_nodes = set(scope.nodes)
 
     def is_counter(holder, member):
@@ -17,6 +18,10 @@ def mark_fields(scope, counters, deeds):
         if (field := field_of(node)) and is_counter(node.value, field.member):
             node.field, node.equal_fields = field.text(), []
             scope.fields[node.field] = field
+    for field in extras:
+        if field.member in counters and field.holder in scope.names():
+            if deeds.stores_plainly(node_for(field.holder, scope), field.member.is_key):
+                scope.fields[field.text()] = field
     assignments = list(filter(None, map(given_by, scope.nodes)))
     for pairs in assignments:
         mark_equal_fields(pairs)
@@ -24,6 +29,15 @@ def mark_fields(scope, counters, deeds):
     for target, value in (pair for pairs in assignments for pair in pairs):
         if isinstance(target, ast.Name) and is_all_zeros(value):
             target.zeroed = [text for text, (holder, member) in scope.fields.items() if holder == target.id and member.is_key]
+
+
+def node_for(name, scope):
+    """Stands for the name, which may be a parameter that's never used."""
+    node = ast.Name(name)
+    node.variable = scope.variable_of(name)
+    if hasattr(scope, "instance_of") and name == scope.parameters[0]:
+        node.instance_of = scope.instance_of
+    return next((each for each in scope.nodes if isinstance(each, ast.Name) and each.id == name), node)
 
 
 def mark_entries(pairs, scope, is_counter):
@@ -58,7 +72,17 @@ def mark_equal_fields(pairs):
 def names_and_fields(scope):
     """All that it uses, in order of appearance."""
     used = (name for node in scope.nodes for name in [*getattr(node, "given_to", []), name_of(node) or name_bound_by(node)])
-    return list(dict.fromkeys([*scope.parameters, *filter(None, used)]))
+    return list(dict.fromkeys([*scope.parameters, *filter(None, used), *scope.fields]))
+
+
+def assigned_in(scope):
+    """The names and fields that it assigns itself. Making a field unknown in some other way doesn't count."""
+    declared = {node.target for node in scope.nodes if isinstance(node, ast.AnnAssign) and not node.value}
+    names = set()
+    for node in (node for node in scope.nodes if node not in declared):
+        names.add(name_of(node) if is_changed(node) else name_bound_by(node))
+        names.update(getattr(node, "zeroed", []), (field for field, _ in getattr(node, "entries", [])))
+    return names - {None}
 
 
 def filled_with_objects(node):
