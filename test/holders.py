@@ -2,7 +2,7 @@
 """Makes up files whose holders are often one object, and runs their routines in Python.
 
 Helpers, callbacks, properties, generators and code outside the file all change the fields. Each equation that's
-printed or accepted has to be true at its exit.
+printed or accepted has to be true at its exit, and so has one that's kept, if all of those were true on entry.
 
 Usage: holders.py [SEED [FILES]]
 """
@@ -17,6 +17,7 @@ SEED = int(sys.argv[1]) if len(sys.argv) > 1 else 1
 FILES = int(sys.argv[2]) if len(sys.argv) > 2 else 20
 ROUTINES, RUNS = 40, 25
 EXPECTED = ["a.x == a.y", 't["x"] == t["y"]']
+KEPT = ["b.x == b.y", 'u["x"] == u["y"]']
 
 # Each routine shows that these are holders. Code outside the file is assumed not to reach one by any other name.
 INPUTS = ["a.x", "a.y", "b.x", "b.y", 't["x"]', 't["y"]', 'u["x"]', 'u["y"]', 'G["x"]', 'G["y"]']
@@ -155,13 +156,15 @@ def load(source):
     return world
 
 
-def run(world, name):
+def run(world, name, is_balanced):
     """The exit's title, the names there, and what the fields held on entry. It's None if a call raised."""
     things, tables = [world["Center"]() for _ in range(2)], [Counter(), {}, {}]
     for each in things + tables:
         save(each)
     world["G"] = rng.choice(tables)
     inputs = {"a": rng.choice(things), "b": rng.choice(things), "t": rng.choice(tables), "u": rng.choice(tables)}
+    for equation in KEPT if is_balanced else []:
+        exec(equation.replace("==", "="), {}, inputs)
     on_entry = {text: eval(text, world, inputs) for text in INPUTS}
     try:
         return *world[name](**inputs), on_entry
@@ -175,13 +178,13 @@ def is_true(equation, world, names, on_entry):
 
 def check_file():
     source = script()
-    report, world = report_on(source, EXPECTED), load(source)
+    report, world = report_on(source, EXPECTED, KEPT), load(source)
     for name in (f"f{number}" for number in range(ROUTINES)):
-        for _ in range(RUNS):
-            if not (ending := run(world, name)):
+        for is_balanced in rng.choices([False, True], k=RUNS):
+            if not (ending := run(world, name, is_balanced)):
                 continue
             title, names, on_entry = ending
-            for kind in ["printed", "accepted"]:
+            for kind in ["printed", "accepted"] + ["kept"] * is_balanced:
                 for equation in getattr(report[name][title], kind):
                     assert is_true(equation, world, names, on_entry), f"{equation} is false at the {title} of\n{source}"
                     checked[kind] += 1
@@ -190,4 +193,4 @@ def check_file():
 for _ in range(FILES):
     check_file()
 print("checked", ", ".join(f"{count} {kind}" for kind, count in checked.items()))
-assert checked["printed"] > FILES * ROUTINES * RUNS and checked["accepted"] > FILES, "too few equations survive"
+assert checked["printed"] > FILES * ROUTINES * RUNS and min(checked["accepted"], checked["kept"]) > FILES, "too few equations survive"
