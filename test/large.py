@@ -1,13 +1,14 @@
 #!/usr/bin/env python3
 """Runs the built program on routines far larger than anyone writes, each with and without a leak."""
 import os
+import re
 import subprocess
 
 
-def check(lines, equation, exit_code, wanted):
+def check(lines, equation, exit_code, wanted, option="--expect"):
     with open("large.py", "w") as file:
         file.write("def tally(ballots):\n" + "".join(f"    {line}\n" for line in lines))
-    command = [os.environ["PROGRAM"], "large.py", "--expect", equation]
+    command = [os.environ["PROGRAM"], "large.py", option, equation]
     answer = subprocess.run(command, capture_output=True, text=True)
     assert answer.returncode == exit_code and wanted in answer.stdout, answer.stderr or answer.stdout[:2000]
 
@@ -38,3 +39,16 @@ check_both_ways(["received = counted = 0", *sizes * 1400], "received == counted"
 
 copies = ["if ballots: size, kept = kept, size", "if ballots: same = size"]
 check(["size = kept = 0", "if ballots: kept = ''", *copies * 5000, "same = size"], "same == size", 1, "size may be a list")
+
+held = [re.sub(r"\b(received|votes_\d+)", r"ballots.\1", line) for line in [*wide, "    else: votes_0 += 1"]]
+balance = "ballots.received == " + " + ".join(f"ballots.{name}" for name in candidates)
+check_both_ways(held, balance)
+check(held[201:], balance, 0, f"kept: {balance}", "--keep")
+check([*held[201:-1], "    else: ballots.votes_0 += 0"], balance, 1, "the left side ends 1 more than the right", "--keep")
+
+keyed = ["for ballot in ballots:", '    totals["received"] += 1', "    votes[ballot.choice] += 1; log(ballot)"]
+keyed += ['    if ballot: totals["counted"] += 1', '    else: totals["rejected"] += 1']
+balance = 'totals["received"] == totals["counted"] + totals["rejected"]'
+start = 'totals = {"received": 0, "counted": 0, "rejected": 0}'
+check_both_ways([start, *keyed * 2000], balance)
+check([start, *keyed * 2000], balance, 0, f"kept: {balance}", "--keep")
