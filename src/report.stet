@@ -78,20 +78,17 @@ fn refuse_if_meaningless(request: Request) {
     fail BadRequest { message: "the equations to keep contradict each other" }
   }
 
-  for kept in request.kept {
-    for name in kept.names {
-      if not request.with_kept_fields.any(routine => has_counter(routine, name)) {
-        fail BadRequest {
-          message: "can't keep `{kept.text}`: no routine has a counter named {name}",
-        }
-      }
-    }
+  var nowhere = Set.of(request.kept.flat_map(each => copy each.names))
+  for routine in request.with_kept_fields {
+    if not routine.names.any(name => nowhere.has(name.text)) { continue }
+    variables = lower(routine).variables
+    nowhere.retain(name => variables.find_counter(name) is none)
   }
-}
 
-fn has_counter(routine: Routine, name: Str) -> Bool {
-  routine.names.any(each => each.text == name)
-    and lower(routine).variables.find_counter(name) is not none
+  for kept in request.kept {
+    name = kept.names.first_where(each => nowhere.has(each)) else continue
+    fail BadRequest { message: "can't keep `{kept.text}`: no routine has a counter named {name}" }
+  }
 }
 
 fn examine_chosen(script: Script, request: Request) -> List<Examined> {

@@ -32,16 +32,18 @@ class Place(NamedTuple):
     depth: int = 0
 
 
+NOTHING = frozenset()
 NAMESPACE = Place("attribute", "__dict__")
 
 
 def reachable(starts, onward):
+    """`onward` gives a set."""
     found = set(starts)
     waiting = list(found)
     for each in waiting:
-        new = set(onward(each)) - found
-        found |= new
-        waiting += new
+        if new := onward(each) - found:
+            found |= new
+            waiting += new
     return found
 
 
@@ -73,10 +75,10 @@ class Copies:
         self.may_be = cache(self.may_be)
 
     def may_be(self, place):
-        return reachable([place], lambda each: self.sources.get(each, ()))
+        return reachable([place], lambda each: self.sources.get(each, NOTHING))
 
     def onward(self, place):
-        return [*self.sources.get(place, ()), *self.contents.get(place, ())]
+        return self.sources.get(place, NOTHING) | self.contents.get(place, NOTHING)
 
     def place(self, node):
         match node:

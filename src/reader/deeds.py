@@ -9,7 +9,7 @@ from functools import cache
 from typing import NamedTuple
 
 from .calls import CONSTRUCTORS, is_imported, is_reader, is_wrapped
-from .copies import ANY_KEY_SETTERS, KEY_SETTERS, MAX_DEPTH, NAMESPACE, Place, inputs_of, reachable
+from .copies import ANY_KEY_SETTERS, KEY_SETTERS, MAX_DEPTH, NAMESPACE, NOTHING, Place, inputs_of, reachable
 from .meanings import builtin, is_call_of, meaning
 from .members import DESCRIPTOR_HOOKS, HOOKS, Member, is_all_zeros, is_changed, is_literal_number, member_of, properties_made_in
 from .objects import DISPLAYS
@@ -80,7 +80,7 @@ def members_assigned_by(node):
 class Deeds:
     def __init__(self, code, copies, privacy, counters):
         self.code, self.copies, self.privacy = code, copies, privacy
-        self.causes, self.kept = defaultdict(list), []
+        self.causes, self.kept = defaultdict(set), []
         scopes = code.scopes.values()
         nodes = [node for scope in scopes for node in scope.nodes]
         self.made_properties = {name for scope in scopes for name in properties_made_in(scope)}
@@ -103,11 +103,11 @@ class Deeds:
 
     def add(self, cause, deeds):
         for deed in deeds:
-            self.causes[deed].append(cause)
+            self.causes[deed].add(cause)
 
     def leading_to(self, *deeds):
         """These deeds, and all that may lead to one of them."""
-        return reachable(deeds, lambda deed: self.causes.get(deed, ()))
+        return reachable(deeds, lambda deed: self.causes.get(deed, NOTHING))
 
     def holders_among(self, nodes, counters):
         """The places that a counter is found in, and the attributes that those were copied from."""

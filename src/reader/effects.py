@@ -93,6 +93,8 @@ def losses_in(nodes):
 
 
 def effects_of(nodes, spared=()):
+    if not (nodes := [node for node in nodes if hasattr(node, "losses") or hasattr(node, "exposes")]):
+        return []
     losses = [(field, excuse) for field, excuse in losses_in(nodes).items() if field not in spared]
     effects = [Effect.loses(field, list(filter(None, excuse))) for field, excuse in losses]
     effects += map(Effect.exposes, dict.fromkeys(node.exposes for node in nodes if hasattr(node, "exposes")))
