@@ -434,3 +434,17 @@ test "a method that hands over self hands over whatever it's run on" {
   before = if call == "later()" { "later = a.flush" } else { "pass" }
   expect found("{before}; a.x = 0; {call}", elsewhere) == ""
 }
+
+test "an attribute may hide a method" {
+  hiding = each("def hide(self): self.check = self.bump", "class Sub: check = bump")
+  source = "{bump}class C:\n def check(self): pass\n def bump(self): self.x += 1\n {hiding}"
+  expect found_in(source + "\n def f(self): self.x = self.y = 0; self.check()", "C.f")
+    == "self.y == 0"
+}
+
+test "all attributes go with a __dict__" { expect found("a.x = 0; b.__dict__ = n") == "" }
+
+test "a generator may give its closure's holder another object" {
+  source = "def g():\n def f(): t['x'] = 0; next(G)\n yield\n t = None\nG = g()"
+  expect found_in(source, "g.f") == ""
+}

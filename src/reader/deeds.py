@@ -13,7 +13,7 @@ from .copies import ANY_KEY_SETTERS, KEY_SETTERS, MAX_DEPTH, NAMESPACE, NOTHING,
 from .meanings import builtin, is_call_of, meaning
 from .members import DESCRIPTOR_HOOKS, HOOKS, Member, is_all_zeros, is_changed, is_literal_number, member_of, properties_made_in
 from .objects import DISPLAYS
-from .scopes import name_bound_by, walk
+from .scopes import FUNCTIONS, name_bound_by, walk
 from .sharing import namespaces_among, pauses
 
 # The functions that code outside the file has been handed at any time, and may have kept.
@@ -53,6 +53,12 @@ def is_pause(node):
     return isinstance(node, PAUSES) or getattr(node, "is_async", False)
 
 
+def attributes_given_in(scope):
+    """What a class's body binds, apart from its methods."""
+    nodes = scope.nodes if isinstance(scope.node, ast.ClassDef) else []
+    return [name for node in nodes if not isinstance(node, FUNCTIONS) and (name := name_bound_by(node))]
+
+
 def is_plain_getter(hook):
     """One that only looks things up, such as a sequence's, is taken not to be a holder's unless something shows it."""
     changes = [node for node in hook.nodes if isinstance(node, ast.Call) or members_assigned_by(node)]
@@ -64,6 +70,8 @@ def members_assigned_by(node):
     match node:
         case ast.comprehension():
             return [pair for each in ast.walk(node.target) for pair in members_assigned_by(each)]
+        case ast.Attribute(attr="__dict__") if is_changed(node):
+            return [(Member(False, None), node.value)]
         case ast.Attribute() | ast.Subscript() if is_changed(node):
             return [(member_of(node), node.value)]
         case ast.AugAssign(op=ast.BitOr(), value=ast.Dict() | ast.DictComp()):
@@ -85,6 +93,7 @@ class Deeds:
         nodes = [node for scope in scopes for node in scope.nodes]
         self.made_properties = {name for scope in scopes for name in properties_made_in(scope)}
         self.stored = {node.attr for node in nodes if isinstance(node, ast.Attribute) and is_changed(node)}
+        self.stored |= {name for scope in scopes for name in attributes_given_in(scope)}
         self.holders = self.holders_among(nodes, counters)
         self.namespaces = {copies.place(node)._replace(depth=depth) for node in namespaces_among(nodes) for depth in range(MAX_DEPTH)}
         for place in self.namespaces:
@@ -117,11 +126,12 @@ class Deeds:
 
     def add_scope(self, scope):
         # What a call makes is none of its caller's holders, unless it pauses in between.
-        own = set() if pauses(scope) else {name for name in scope.locals if (scope, name) in self.privacy.always_made}
+        is_paused = pauses(scope)
+        own = set() if is_paused else {name for name in scope.locals if (scope, name) in self.privacy.always_made}
         own_holders = {node for node in scope.nodes if isinstance(node, ast.Name) and node.id in own}
         for node in scope.nodes:
             self.add(scope, [*node.deeds, *(member for member, holder in node.assignments if holder not in own_holders)])
-            if name_bound_by(node) in scope.declared:
+            if name_bound_by(node) and (is_paused or name_bound_by(node) in scope.declared):
                 self.add(scope, [Rebinding(node.variable)])
             if isinstance(node, ast.GeneratorExp):
                 for inner in walk([node]):
@@ -247,8 +257,10 @@ class Deeds:
         if is_call_of(call, *PLAIN_CALLS, *CLASS_TESTS):
             return self.handing(inputs[:1] if is_call_of(call, *CLASS_TESTS) else inputs, is_kept=False)
         if not is_other:
-            is_sure = not receiver or not functions or self.is_ours(receiver, functions)
-            return functions if is_sure else [*functions, CALLBACKS, *self.handing(inputs)]
+            # Another object's method may have the same name, and an attribute may hide a method.
+            if receiver and functions and (call.func.attr in self.stored or not self.is_ours(receiver, functions)):
+                return [*functions, CALLBACKS, Place("attribute", call.func.attr), *self.handing(inputs)]
+            return functions
 
         # What self has in an attribute isn't handed self.
         is_stored = not functions and hasattr(receiver, "instance_of") and call.func.attr in self.stored
