@@ -116,10 +116,10 @@ def routine(scope, sharing, all_objects, file_sorts, line_count):
     objects = object_names(scope, all_objects)
     sorts = file_sorts.of_names(scope)
     assigned = assigned_in(scope)
-    names = [
-        Name(name, name in scope.fields, scope.is_input(name), name in assigned, name in shared, name in objects, *sorts[name])
-        for name in names_and_fields(scope)
-    ]
+    names = []
+    for name in names_and_fields(scope):
+        flags = [name in scope.fields, scope.is_input(name), name in assigned, name in shared, name in objects]
+        names.append(Name(name, *flags, *sorts[name]))
     if scope.parent is None:
         return Routine("<script>", True, 1, line_count, names, top_level_block(node.body))
     return Routine(scope.full_name(), False, node.lineno, node.end_lineno, names, block(node.body))

@@ -118,7 +118,8 @@ def script():
     lines = ["from collections import Counter, defaultdict", "from functools import partial", "class Center:"]
     lines += ["    def __init__(self): self.x = self.y = 0; self.inner = Counter()"]
     lines += ["    def step(self):", f"        {helper_line('self', 'G')}"]
-    lines += ["    def stream(self):", "        while True:", f"            {helper_line('self', 'G')}", "            yield"]
+    lines += ["    def stream(self):", "        while True:"]
+    lines += [f"            {helper_line('self', 'G')}", "            yield"]
     lines += ["    @property", "    def total(self):", f"        {helper_line('self', 'G')}", "        return 5"]
     lines += ["    @total.setter", "    def total(self, _):", f"        {helper_line('self', 'G')}"]
     lines += ["def same(table): return table", 'def bump_key(table): table["x"] += 1']
@@ -150,8 +151,9 @@ def load(source):
     def ignore(*_):
         pass
 
-    world = {"coin": lambda: rng.random() < 0.45, "unknown": lambda: rng.randint(0, 99), "kind": lambda: rng.choice("xy")}
-    world |= {"state": state, "save": save, "log": ignore, "print": ignore, "register": lambda hook: world.update(fire=hook)}
+    world = {"coin": lambda: rng.random() < 0.45, "unknown": lambda: rng.randint(0, 99)}
+    world |= {"kind": lambda: rng.choice("xy"), "register": lambda hook: world.update(fire=hook)}
+    world |= {"state": state, "save": save, "log": ignore, "print": ignore}
     exec(source, world)
     return world
 
@@ -193,4 +195,5 @@ def check_file():
 for _ in range(FILES):
     check_file()
 print("checked", ", ".join(f"{count} {kind}" for kind, count in checked.items()))
-assert checked["printed"] > FILES * ROUTINES * RUNS and min(checked["accepted"], checked["kept"]) > FILES, "too few equations survive"
+assert checked["printed"] > FILES * ROUTINES * RUNS, "too few equations survive"
+assert min(checked["accepted"], checked["kept"]) > FILES, "too few equations are accepted"

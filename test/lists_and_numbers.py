@@ -105,7 +105,8 @@ def check_drift(function, title, equation, drift):
         assert ending[0] == title and not turns, f"the drift of {equation} doesn't lead to the {title}"
         # The command doesn't know what a product or an `or` comes to, or how long a list is.
         code = "".join(row.code for row in rows)
-        is_unknown = " or " in code if is_for_list else "<" in drift[0] and re.search(r"\* times| or |len\(|\*= 0", code)
+        unknowns = " or " if is_for_list else r"\* times| or |len\(|\*= 0"
+        is_unknown = (is_for_list or "<" in drift[0]) and re.search(unknowns, code)
         is_broken = has_list(equation, ending[1]) or not (is_for_list or eval(equation, {}, ending[1]))
         assert is_broken or is_unknown, f"{equation} is true on its drift to the {title}"
         checked["drifts"] += 1

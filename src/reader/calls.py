@@ -108,24 +108,30 @@ class Code:
         """The classes whose methods one of its instances may have."""
         return set().union(*(self.lineage(each) for each in self.classes if owner in self.lineage(each)))
 
+    def methods_named(self, names):
+        return [method for name in names for method in self.methods.get(name, [])]
+
     def methods_of(self, receiver, names):
-        found = [method for name in names for method in self.methods.get(name, [])]
+        found = self.methods_named(names)
         if not found or is_imported(receiver):
             return []
         if owner := getattr(receiver, "instance_of", None):
-            is_super = isinstance(receiver, ast.Call)
-            return [each for each in found if each.parent.node in self.family(owner) and not (is_super and each.parent.node is owner)]
-        if isinstance(owner := meaning(receiver), ast.ClassDef):
-            return [each for each in found if each.parent.node in self.lineage(owner)]
-        return found
+            owners = self.family(owner) - {owner} if is_call_of(receiver, "builtins.super") else self.family(owner)
+        elif isinstance(owner := meaning(receiver), ast.ClassDef):
+            owners = self.lineage(owner)
+        else:
+            return found
+        return [each for each in found if each.parent.node in owners]
 
     def constructors(self, owner):
-        return [each for name in CONSTRUCTORS for each in self.methods.get(name, []) if each.parent.node in self.lineage(owner)]
+        return [each for each in self.methods_named(CONSTRUCTORS) if each.parent.node in self.lineage(owner)]
 
     def accessors(self, node):
         """The properties that an attribute may run. A += reads it before it sets it."""
-        found = [each for each in self.methods_of(node.value, [node.attr]) if not is_plain(each)]
-        return [each for each in found if all(isinstance(node.ctx, ACCESSORS[kind]) for kind in decorators(each) & set(ACCESSORS))]
+        def fits(method):
+            return all(isinstance(node.ctx, ACCESSORS[kind]) for kind in decorators(method) & set(ACCESSORS))
+
+        return [each for each in self.methods_of(node.value, [node.attr]) if not is_plain(each) and fits(each)]
 
     def callees(self, call):
         """The file's functions that it may run, and whether it may run other code."""
@@ -147,8 +153,9 @@ class Code:
     def method_callees(self, call):
         receiver, found = call.func.value, []
         for method in self.methods_of(receiver, [call.func.attr]):
-            is_on_class = isinstance(meaning(receiver), ast.ClassDef) and "builtins.classmethod" not in decorators(method)
-            skipped = 0 if is_on_class or "builtins.staticmethod" in decorators(method) else 1
+            kinds = decorators(method)
+            is_on_class = isinstance(meaning(receiver), ast.ClassDef) and "builtins.classmethod" not in kinds
+            skipped = 0 if is_on_class or "builtins.staticmethod" in kinds else 1
             if (arguments := arguments_for(method, call, skipped)) is not None:
                 found.append(Callee(method, arguments))
         if not found and is_call_of(receiver, "builtins.super") and hasattr(receiver, "instance_of"):

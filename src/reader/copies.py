@@ -19,6 +19,7 @@ KEEPERS = {"append", "appendleft", "add", "insert", "put", "setdefault"}
 MERGERS = {"extend", "update"}
 KEY_SETTERS = {"pop", "setdefault", "__setitem__", "__delitem__"}
 ANY_KEY_SETTERS = {"clear", "popitem", "subtract", "update"}
+SETTERS = KEY_SETTERS | ANY_KEY_SETTERS
 
 
 class Place(NamedTuple):
@@ -86,7 +87,7 @@ class Copies:
                 return Place("instance", node.instance_of)
             case ast.Name():
                 return Place("variable", node.variable)
-            case ast.Attribute(ctx=ast.Load()) if node.attr in ANY_KEY_SETTERS | KEY_SETTERS or node.attr in self.code.methods:
+            case ast.Attribute(ctx=ast.Load()) if node.attr in SETTERS or node.attr in self.code.methods:
                 return Place("value", node)
             case ast.Attribute():
                 return Place("attribute", node.attr)
@@ -134,7 +135,8 @@ class Copies:
             self.copy(Place("variable", (scope, scope.parameters[0])), Place("instance", scope.instance_of))
         args = scope.node.args
         positional = [*args.posonlyargs, *args.args]
-        for arg, default in [*zip(reversed(positional), reversed(args.defaults)), *zip(args.kwonlyargs, args.kw_defaults)]:
+        defaults = [*zip(reversed(positional), reversed(args.defaults)), *zip(args.kwonlyargs, args.kw_defaults)]
+        for arg, default in defaults:
             if default:
                 self.put(Place("variable", (scope, arg.arg)), default)
         for arg in positional + args.kwonlyargs:
@@ -197,7 +199,7 @@ class Copies:
     def read_attribute(self, node):
         owner, stored, value = self.place(node.value), Place("attribute", node.attr), self.place(node)
         self.contents[owner].add(stored)
-        if stored == NAMESPACE or node.attr in ANY_KEY_SETTERS | KEY_SETTERS:
+        if stored == NAMESPACE or node.attr in SETTERS:
             self.contents[value].add(owner)
         if value != stored:
             self.copy(value, stored)

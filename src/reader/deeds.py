@@ -11,7 +11,8 @@ from typing import NamedTuple
 from .calls import CONSTRUCTORS, is_imported, is_reader, is_wrapped
 from .copies import ANY_KEY_SETTERS, KEY_SETTERS, MAX_DEPTH, NAMESPACE, NOTHING, Place, inputs_of, reachable
 from .meanings import builtin, is_call_of, meaning
-from .members import DESCRIPTOR_HOOKS, HOOKS, Member, is_all_zeros, is_changed, is_literal_number, member_of, properties_made_in
+from .members import DESCRIPTOR_HOOKS, HOOKS, Member, is_all_zeros, is_changed, is_literal_number, member_of
+from .members import properties_made_in
 from .objects import DISPLAYS
 from .scopes import FUNCTIONS, name_bound_by, walk
 from .sharing import namespaces_among, pauses
@@ -78,7 +79,9 @@ def members_assigned_by(node):
             return [(Member(True, None), node.target)]
         case ast.Call(args=[holder, name, *_]) if is_call_of(node, "builtins.setattr", "builtins.delattr"):
             return [(Member(False, name.value if isinstance(name, ast.Constant) else None), holder)]
-        case ast.Call(func=ast.Attribute(holder, method)) if not is_imported(holder) and not hasattr(holder, "instance_of"):
+        case ast.Call(func=ast.Attribute(holder, method)) if not is_imported(holder):
+            if hasattr(holder, "instance_of"):
+                return []
             if method in KEY_SETTERS and node.args:
                 return [(member_of(ast.Subscript(holder, node.args[0])), holder)]
             return [(Member(True, None), holder)] if method in ANY_KEY_SETTERS else []
@@ -95,7 +98,8 @@ class Deeds:
         self.stored = {node.attr for node in nodes if isinstance(node, ast.Attribute) and is_changed(node)}
         self.stored |= {name for scope in scopes for name in attributes_given_in(scope)}
         self.holders = self.holders_among(nodes, counters)
-        self.namespaces = {copies.place(node)._replace(depth=depth) for node in namespaces_among(nodes) for depth in range(MAX_DEPTH)}
+        roots = map(copies.place, namespaces_among(nodes))
+        self.namespaces = {root._replace(depth=depth) for root in roots for depth in range(MAX_DEPTH)}
         for place in self.namespaces:
             self.add(place, [ANYTHING])
         for node in nodes:
@@ -103,7 +107,7 @@ class Deeds:
                 for item in node.items:
                     item.is_async = True
             node.deeds, node.assignments = self.deeds_of(node), self.assignments_by(node)
-            if self.namespaces and any(holder and self.may_be(holder, self.namespaces) for _, holder in node.assignments):
+            if any(holder and self.may_be(holder, self.namespaces) for _, holder in node.assignments):
                 node.deeds.append(ANYTHING)
         for scope in scopes:
             self.add_scope(scope)
@@ -122,7 +126,8 @@ class Deeds:
         """The places that a counter is found in, and the attributes that those were copied from."""
         places = {self.copies.place(node.value) for node in nodes if member_of(node) in counters}
         places |= {self.copies.place(node) for node in nodes if isinstance(node, ast.Dict) or is_all_zeros(node)}
-        return places | {each for place in places for each in self.copies.sources.get(place, ()) if each.kind == "attribute"}
+        sources = {each for place in places for each in self.copies.sources.get(place, ())}
+        return places | {each for each in sources if each.kind == "attribute"}
 
     def add_scope(self, scope):
         # What a call makes is none of its caller's holders, unless it pauses in between.
@@ -130,7 +135,8 @@ class Deeds:
         own = set() if is_paused else {name for name in scope.locals if (scope, name) in self.privacy.always_made}
         own_holders = {node for node in scope.nodes if isinstance(node, ast.Name) and node.id in own}
         for node in scope.nodes:
-            self.add(scope, [*node.deeds, *(member for member, holder in node.assignments if holder not in own_holders)])
+            self.add(scope, node.deeds)
+            self.add(scope, [member for member, holder in node.assignments if holder not in own_holders])
             if name_bound_by(node) and (is_paused or name_bound_by(node) in scope.declared):
                 self.add(scope, [Rebinding(node.variable)])
             if isinstance(node, ast.GeneratorExp):
@@ -140,7 +146,8 @@ class Deeds:
                     self.add(Place("code", node), [*getattr(inner, "deeds", []), *members, *rebindings])
         if isinstance(scope.node, ast.ClassDef):
             self.add(Place("code", scope.node), self.code.constructors(scope.node))
-            methods = [each for owner in self.code.family(scope.node) & set(self.code.classes) for each in self.code.methods_in(owner)]
+            owners = self.code.family(scope.node).intersection(self.code.classes)
+            methods = [each for owner in owners for each in self.code.methods_in(owner)]
             self.add(Place("instance", scope.node), [each for each in methods if each.node.name not in CONSTRUCTORS])
         else:
             self.add(Place("code", scope.node), [scope])
@@ -150,11 +157,13 @@ class Deeds:
     def add_places(self):
         for place in {*self.copies.sources, *self.copies.contents}:
             self.add(place, self.copies.onward(place))
-            self.add(Turn(place), [each if each.kind in ("code", "paused") else Turn(each) for each in self.copies.sources.get(place, ())])
+            sources = self.copies.sources.get(place, ())
+            self.add(Turn(place), [each if each.kind in ("code", "paused") else Turn(each) for each in sources])
 
         # A coroutine only goes on where it's handed over or something is awaited.
-        kept = reachable(self.kept, self.copies.onward)
-        self.add(CALLBACKS, [each for each in kept if each.kind == "code" or each.kind == "paused" and isinstance(each.which, ast.FunctionDef)])
+        for place in reachable(self.kept, self.copies.onward):
+            if place.kind == "code" or (place.kind == "paused" and isinstance(place.which, ast.FunctionDef)):
+                self.add(CALLBACKS, [place])
 
     def assignments_by(self, node):
         found = [(member, holder) for member, holder in members_assigned_by(node) if member]
@@ -199,7 +208,7 @@ class Deeds:
     def iterating(self, node):
         if isinstance(node, DISPLAYS) or is_call_of(node, "builtins.range"):
             return []
-        nexts = [method for name in TO_NEXT for method in self.code.methods.get(name, [])]
+        nexts = self.code.methods_named(TO_NEXT)
         return [Turn(self.copies.place(node)), CALLBACKS, *self.special(node, TO_ITEMS), *self.on(node, nexts)]
 
     def deeds_of(self, node):
@@ -207,7 +216,7 @@ class Deeds:
             case ast.Call():
                 return self.deeds_of_call(node)
             case ast.Attribute() if node.attr in self.made_properties:
-                hooks = [method for name in DESCRIPTOR_HOOKS for method in self.code.methods.get(name, [])]
+                hooks = self.code.methods_named(DESCRIPTOR_HOOKS)
                 return [self.copies.place(node), *hooks, *self.handing([node.value])]
             case ast.Attribute():
                 self.special(node.value, [node.attr])  # A method keeps its receiver, however late it's called.
@@ -215,14 +224,14 @@ class Deeds:
             case ast.Subscript():
                 return self.special(node.value, HOOKS[True])
             case ast.MatchClass():
-                return [method for name in node.kwd_attrs for method in self.code.methods.get(name, [])]
+                return self.code.methods_named(node.kwd_attrs)
             case ast.FormattedValue():
                 return self.special(node.value, TO_TEXT)
             case ast.For(iter=source) | ast.comprehension(iter=source) | ast.YieldFrom(value=source):
                 return self.iterating(source)
             case ast.Starred(ctx=ast.Load()):
                 return self.iterating(node.value)
-            case ast.Tuple(ctx=ast.Store()) | ast.List(ctx=ast.Store()) if self.copies.place(node) in self.copies.sources:
+            case ast.Tuple() | ast.List() if is_changed(node) and self.copies.place(node) in self.copies.sources:
                 return [Turn(self.copies.place(node)), *self.special(node, TO_ITEMS + TO_NEXT)]
             case ast.Compare():
                 searched = [each for op, each in zip(node.ops, node.comparators) if isinstance(op, (ast.In, ast.NotIn))]
@@ -234,7 +243,8 @@ class Deeds:
                 return methods if self.is_ours(manager, methods) else [*methods, self.copies.place(manager), CALLBACKS]
             case ast.AugAssign() if self.may_be(node.target, self.holders):
                 methods = self.special(node.target, IN_PLACE)
-                return [self.copies.place(node.target), *methods] if methods or not is_literal_number(node.value) else []
+                if methods or not is_literal_number(node.value):
+                    return [self.copies.place(node.target), *methods]
             case ast.Raise() if isinstance(meaning(node.exc), ast.ClassDef):
                 return self.code.constructors(meaning(node.exc))
             case ast.ClassDef():

@@ -46,16 +46,16 @@ class Threats:
 
     def losses_at(self, node):
         def among(threats):
-            return {each for each, deeds in threats.items() if not deeds.isdisjoint(node.deeds)} if node.deeds else set()
+            return {each for each, deeds in threats.items() if node.deeds and not deeds.isdisjoint(node.deeds)}
 
         members, handed = among(self.by_member), among(self.by_handing)
         rebound = among(self.by_rebinding) | {name_bound_by(node)}
         receiver = self.name_of(changed_by(node))
 
         # Each holder that's changed may be the same object as any other.
-        changes = [(member, self.name_of(holder)) for member, holder in node.assignments]
-        changes += {(member._replace(name=None), holder) for holder, member in self.scope.fields.values() if holder in handed}
-        assigned = changes[: len(node.assignments)]
+        assigned = [(member, self.name_of(holder)) for member, holder in node.assignments]
+        reached = {(each._replace(name=None), name) for name, each in self.scope.fields.values() if name in handed}
+        changes = [*assigned, *reached]
 
         losses = {}
         for text, (holder, member) in self.scope.fields.items():

@@ -28,7 +28,8 @@ def mark_fields(scope, counters, extras, deeds):
         mark_entries(pairs, scope, is_counter)
     for target, value in (pair for pairs in assignments for pair in pairs):
         if isinstance(target, ast.Name) and is_all_zeros(value):
-            target.zeroed = [text for text, (holder, member) in scope.fields.items() if holder == target.id and member.is_key]
+            keys = [(text, field.holder) for text, field in scope.fields.items() if field.member.is_key]
+            target.zeroed = [text for text, holder in keys if holder == target.id]
 
 
 def node_for(name, scope):
@@ -71,7 +72,9 @@ def mark_equal_fields(pairs):
 
 def names_and_fields(scope):
     """All that it uses, in order of appearance."""
-    used = (name for node in scope.nodes for name in [*getattr(node, "given_to", []), name_of(node) or name_bound_by(node)])
+    used = []
+    for node in scope.nodes:
+        used += [*getattr(node, "given_to", []), name_of(node) or name_bound_by(node)]
     return list(dict.fromkeys([*scope.parameters, *filter(None, used), *scope.fields]))
 
 

@@ -95,7 +95,7 @@ def is_literal_number(node):
 def given_by(node):
     """Each target of an assignment, with its part of the value."""
     match node:
-        case ast.Assign(value=ast.Tuple() | ast.List()) if any(isinstance(each, ast.Starred) for each in ast.walk(node.value)):
+        case ast.Assign(value=ast.Tuple() | ast.List()) if ast.Starred in map(type, ast.walk(node.value)):
             return [(target, node.value) for target in node.targets]
         case ast.Assign():
             return [pair for target in node.targets for pair in paired(target, node.value)]
@@ -135,7 +135,9 @@ def properties_made_in(scope):
 
 def properties_in(scope):
     """A method with any decorator may be one."""
-    methods = [each.node for each in scope.inner if isinstance(scope.node, ast.ClassDef) and isinstance(each.node, FUNCTIONS)]
+    if not isinstance(scope.node, ast.ClassDef):
+        return []
+    methods = [node for node in scope.nodes if isinstance(node, FUNCTIONS)]
     return properties_made_in(scope) + [method.name for method in methods if method.decorator_list]
 
 

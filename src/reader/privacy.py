@@ -1,4 +1,7 @@
-"""A dictionary that a routine made is private until it's copied, stored or handed on. Stet follows that line by line."""
+"""A dictionary that a routine made is private until it's copied, stored or handed on.
+
+This finds the nodes that change that, and privacy.stet follows them line by line.
+"""
 import ast
 from collections import Counter
 

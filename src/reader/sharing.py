@@ -20,7 +20,8 @@ def reflects(node):
 
 def namespaces_among(nodes):
     """The nodes that may give the file's own variables. `vars(x)` only gives those of x."""
-    of_objects = {part for node in nodes if is_call_of(node, "builtins.vars") and node.args for part in (node, node.func)}
+    calls = [node for node in nodes if is_call_of(node, "builtins.vars") and node.args]
+    of_objects = {*calls, *(call.func for call in calls)}
     return [node for node in nodes if isinstance(node, ast.expr) and node not in of_objects and reflects(node)]
 
 

@@ -47,7 +47,7 @@ class FileSorts:
     def __init__(self, top, is_reflective, counters):
         scopes = list(top.with_descendants())
         givings = [giving for scope in scopes for giving in givings_in(scope)]
-        member_givings = [giving for scope in scopes for giving in member_givings_in(scope, counters)] if counters else []
+        member_givings = [giving for scope in scopes if counters for giving in member_givings_in(scope, counters)]
         delayed = {(scope, name) for scope in scopes for name in bound_names(generators(scope))}
 
         # Each variable is taken for a number until something shows otherwise.

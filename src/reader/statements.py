@@ -113,7 +113,7 @@ def steps(node):
             return [try_statement(node)]
         case ast.With() | ast.AsyncWith():
             return [statement.kind for statement in with_items(node.lineno, node.items, block(node.body))]
-    # What's left doesn't branch: def, class, import, del, any other assert, and any other += on an attribute or an item.
+    # What's left doesn't branch: def, class, import, del, any other assert, and any other +=.
     return [evaluate(opaque(node))]
 
 
