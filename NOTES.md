@@ -3,6 +3,7 @@
 ## Open questions about the spec
 - **Can a name that's no holder be the same object as one?** We take it that it can't, unless the file copies or passes one to the other. So `self.received` keeps its equations across `log(ballot)`, which would be wrong if a caller in another file passed `self` as the ballot and `log` changed it. The alternative loses every field at nearly every call.
 - **Does a routine assign a counter if it only makes it unknown?** We take it that it doesn't. So `--keep` doesn't check one that only has `totals[kind] += 1`, `totals = load()` or a call of a helper. The alternative refuses every routine that calls a balanced method.
+- **Should `same = totals` relate their fields?** The ticket makes `same`'s unknown, so a drift gives `same["n"]` an unknown value of its own, though it's `totals["n"]`. We take rule 8 to be about the values that are followed.
 
 ## Rules that must always hold
 1. An equation that's printed at an exit is true there, whichever way the routine went, and even if it uses one name for a list and for a number, two names hold one object, or a helper changes it.
@@ -40,22 +41,27 @@
 - An equation isn't established at an exit where one of its counters may hold a list. If its sides would differ even as numbers, I'm shown that drift. Otherwise I'm told "size may be a list, a string or the like", with a path that gives the list, and no amounts.
 - `open`, `sys.exit`, `Fraction` and the builtin exceptions are only recognized where their names can't mean anything else, so never in a file that uses `import *`. There, `sys.exit()` is an ordinary call, and not an exit.
 - A comprehension's own variables aren't counters.
-- In class `C`, `__x` is written `_C__x` if the file also spells it that way.
+- In class `C`, a name or an attribute `__x` is written `_C__x` if the file also spells it that way.
 - `True` and `False` aren't numbers. `Fraction(a, b)` is `a / b`, and a power of whole literals is a constant if its exponent is at most 1,000.
-- A global or a captured local that other code in the file may assign meanwhile loses its relationships at every call, attribute, item and turn of a `for`. So do all the outer names of a generator or an async function, and of any routine in a file that can reach its own namespace: by `globals`, `locals`, `vars`, `exec`, `eval`, `import *`, `sys.modules`, `__main__`, `__import__`, `import_module`, `getmodule`, `__globals__`, `f_globals` or `f_locals`.
+- A global or a captured local that other code in the file may assign meanwhile loses its relationships at every call and turn of a `for`, and at every attribute or item that isn't a counter. So do all the outer names of a generator or an async function, and of any routine in a file that can reach its own namespace: by `globals`, `locals`, `vars`, `exec`, `eval`, `import *`, `sys.modules`, `__main__`, `__import__`, `import_module`, `getmodule`, `__globals__`, `f_globals` or `f_locals`.
 - Inside a `try`, any call may raise, and so may arithmetic on a name that might be unset or not a number. A `raise` of a builtin with at most one argument passes by the handlers that name only other builtins. Making any other exception is a call, so any handler may catch it. Any `with` but `with open(…)` may swallow an exception.
 - A file that's nested more deeply than about 80 `if`s is refused with exit code 2. A chain of `elif`s or a long sum isn't nesting.
 
 ### Fields
-- A field is a name, its holder, with one attribute or one literal string key. It's a counter if the file somewhere gives a field of that name a literal number, or uses `+=` or `-=` on one. Deeper ones, and the file's properties, aren't.
+- A field is a name, its holder, with one attribute or one literal string key. It's a counter if the file somewhere gives a field of that name a literal number, or uses `+=` or `-=` on one. Deeper ones, and the file's properties, aren't. An attribute and a key of one name both count, but are different fields. Any decorated method, `property(…)` or descriptor of the file's is a property.
+- Nor is a field a counter if its holder may be a namespace, such as `globals()` or a `__dict__`, or may have one of the file's hooks, such as `__setattr__` or `__getitem__`.
+- A field may hold a list on entry, or once it's unknown, if any part of the file may give one to a field of that name. It's surely a number if the file gives it a literal one, and nothing but numbers.
+- Inside a `try`, using a field may raise an `AttributeError` or a `KeyError`, as well as what arithmetic may, until the routine has given it a number.
 - The rules for counters and lists apply. Fields are ordered among the names by first appearance, and a key is printed in double quotes. If the holder has a value on entry, so has the field.
-- Giving the holder `{"counted": 0}` or the like sets those keys. `Counter()` and `defaultdict(int)` set every key to 0. Any other value makes its fields unknown.
-- Assigning `a.n` makes `b.n` unknown, and assigning `a[key]` makes all keys unknown. But a dictionary that the routine made, and hasn't yet copied, stored or handed on, is no other holder. By rule 7, both are 0 after `a.n = b.n = 0`.
-- A field becomes unknown wherever code in the file that assigns one of that name may run: in a call, however indirect, a property, a `yield` or an `await`.
-- All of a holder's fields become unknown when it, or a copy, is handed to code outside the file. `print`, `len`, `.get`, `.items`, `.keys` and `.values` change none.
+- Giving the holder `{"counted": 0}` or `dict(counted=0)` sets those keys, apart from any that a later `**` or computed key may replace. A key in it counts as an appearance. A `:=` sets none. `Counter()` and `defaultdict(int)` set every key to 0. Any other value makes its fields unknown.
+- Assigning `a.n` makes `b.n` unknown, and assigning `a[key]` makes all keys unknown, as `a.clear()`, `a.update(…)` and the like do. But a dictionary that the routine made, and hasn't yet copied, stored or handed on, is no other holder. By rule 7, both are 0 after `a.n = b.n = 0`.
+- A field becomes unknown wherever code in the file that assigns one of that name may run: in a call, however indirect, a property, a `yield` or an `await`. A call of a method may run any in the file that has its name and fits its arguments, or for `self`, any in a related class. A function that's ever returned, or handed to outside code other than a builtin, may run at nearly any outside call or turn of a `for`. `exec`, `eval` and the like may change any field.
+- All of a holder's fields become unknown when it, or a copy, is handed to code outside the file, even by a helper or inside another object. If it has keys, all keys of holders that may be the same object do too, and likewise for attributes. `print`, `len`, `.get`, `.items`, `.keys` and `.values` change none.
 
 ### --keep
-- An equation is checked at every exit of each routine that assigns one of its counters. A field that the routine doesn't mention still counts, if it has the holder. Any other missing counter means "not checked".
-- On entry, every such equation whose counters all have values is taken to be true. In `__init__`, none is.
+- An equation is checked at every exit of each routine that assigns one of its counters. A field that the routine doesn't mention still counts, if it has the holder. Any other missing counter means "not checked". A dictionary, `Counter()` or `defaultdict(int)` assigns the keys that it sets.
+- On entry, every such equation whose counters all have values is taken to be true. In `__init__`, none is. Its counters are then numbers, unless they may be lists.
+- A drift's amounts are simplified by what was taken to be true, in terms of the counters that appear first.
 - Its verdicts follow those of `--expect`, and count alike in the summary and the exit code.
-- The exit code is 2 if one uses `old` or names a counter that no routine has, if none is checked, or if they contradict each other.
+- The exit code is 2 if one uses `old` or names a counter that no routine has, if none is checked, or if they contradict each other. With `--routine`, any routine in the file may have the counter. One equation that's checked nowhere is allowed if another is checked.
+- A top level that's only listed for `--keep` gets no verdicts of `--expect`.

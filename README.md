@@ -13,7 +13,7 @@ prints
         old(pending) == pending + counted + rejected
         2*old(pending) == 2*pending + sheets
 
-`old(x)` is what a parameter or a global held on entry.
+`old(x)` is what a parameter, a global or a field of one held on entry.
 
     tmp/main examples/results.py --routine tally --expect "received == counted + rejected + set_aside"
 
@@ -37,16 +37,37 @@ prints
 
     1 of 1 check failed
 
+To check that methods leave the books balanced if they found them so,
+
+    tmp/main examples/center.py --routine Center.void --keep "self.received == self.counted + self.rejected"
+
+prints
+
+    Center.void, line 12
+      at the end, after line 13
+        self.rejected == old(self.rejected) + 1
+        NOT KEPT: self.received == self.counted + self.rejected
+          on this path, the left side ends 1 less than the right
+          line  code                way  left - right
+            13  self.rejected += 1       -1
+
+    1 of 1 check failed
+
 | Option | What it does |
 |-|-|
 | `-e`, `--expect EQUATION` | Checks it at every exit of each routine that has all its counters. Write it with `==` or `=`, in any linear arrangement. It can be repeated. |
+| `-k`, `--keep EQUATION` | Checks it at every exit of each routine that assigns one of its counters. Each such equation is taken to be true on entry, except in `__init__`. It can't use `old`. It can be repeated. |
 | `-r`, `--routine NAME` | Reports only on this one, such as `tally`, `Center.tally` or `"<script>"` for the top level. It can be repeated. |
 | `--skip-raises` | Leaves out the exits by `raise` and `sys.exit`. |
 
 It exits with 0 if every check passed, 1 if one failed, 2 for a bad file, option or equation, and 3 if its output was lost.
 
 ## What it follows
-Counters are plain names, so `self.counted` and `totals["counted"]` aren't. Sums, and products and quotients by constants, are carried exactly. Any other value is unknown, including `len(ballots)` and `x // 2`. Counters that one statement gives the same unknown value are equal, as after `received = pending = len(ballots)`, and a drift calls that value `<received from line 2>`, after the leftmost. It follows branches, loops, `match`, `try` and `with`, and takes it that any test may go either way. So an equation that holds only because of what the conditions say isn't established.
+Counters are plain names, and fields such as `self.counted` and `totals["counted"]`. Sums, and products and quotients by constants, are carried exactly. Any other value is unknown, including `len(ballots)` and `x // 2`. Counters that one statement gives the same unknown value are equal, as after `received = pending = len(ballots)`, and a drift calls that value `<received from line 2>`, after the leftmost. It follows branches, loops, `match`, `try` and `with`, and takes it that any test may go either way. So an equation that holds only because of what the conditions say isn't established.
+
+A field is a name, its holder, with one attribute or one literal string key. It's a counter if the file somewhere gives a field of that name a literal number, or uses `+=` or `-=` on one. Two holders may be one object, so assigning `a.n` makes `b.n` unknown, unless one of them is a dictionary that the routine made and hasn't copied, stored or handed on. A field also becomes unknown wherever code in the file that assigns one of that name may run.
+
+**Code outside the file is assumed to change fields only when it's handed the holder or a copy,** as in `save(totals)` or `totals.clear()`. Then all its fields become unknown, and so do those of the routine's other holders that may be the same object. `print`, `len`, `.get`, `.items`, `.keys` and `.values` change none. So you can be told a false equation if outside code keeps a holder and changes it in a later call, or is handed it under a name that nothing in the file connects with it, as `log(ballot)` would be if a caller passed `self` as the ballot.
 
 A name may hold a list or a string at one point, and a number at another. From a line that plainly gives it a list, such as `rejected = []`, until it's given something else, as by `rejected = len(rejected)`, it's in no equation. Nor are its copies, or sums that may be lists too.
 
@@ -56,6 +77,9 @@ It assumes that:
 - Counters hold exact numbers. The rounding of floats is ignored.
 - The script runs with its asserts on, and not under `python -O`. So no path goes on past `assert False`.
 - Operators act as they do on Python's own types, and don't assign counters.
+- A field holds what it's given, unless one of the file's own properties or hooks stands in for it. One that the routine has given a number, or that `--keep` takes to have one, can be assigned without raising.
+- A holder whose method has the name and the parameters of one in the file runs the file's.
+- A function or a generator of the file's only reaches a routine in a way that the file shows, and not because another module fetches it and passes it in.
 - A list isn't changed by the targets of the statement that unpacks it, as in `t = t[0] = a, b = [1, 2]`.
 - No other module or thread assigns this file's variables, or calls a function of the file's that it wasn't handed, while a routine is running.
 - Nor does a signal handler, a `__del__`, or the `finally` of a generator that's dropped, as at a `break`.
@@ -66,16 +90,20 @@ It assumes that:
 A routine is first turned into a graph of assignments, in which any test may go either way, and a counter that may hold a list at an exit is given an unknown value there. These are proved, for any such graph and any numbers:
 - Every equation that's chosen for printing at an exit is true on every path of the graph to it, whatever the inputs and the unknown values are. No exit that a path reaches is missed.
 - No equation is missed: one between the routine's names that's true on every path to an exit follows from those chosen there.
-- An equation's text is true just when the equation is, if each name is read as the variable that it was written for.
+- An equation's text is true just when the equation is, if each name is read as the variable that it was written for. That leaves out a key with a space, a `*` or an `=` in it.
 - Just after a counter is given an unknown value, it's in no equation.
 - Once your equation has been parsed and found to be linear, and a routine has its counters, it's accepted just if its two sides are equal for all values that satisfy the chosen equations. So it's never accepted if a path breaks it.
-- Otherwise, unless it names a counter that may hold a list there, a path from the entry to that exit is always found, and some values along it make the sides differ. The amount that's worked out after each step is exactly the left side minus the right.
+- Once an equation to keep has been parsed, and a routine has its counters, it's kept only if every path that starts with the taken equations true ends with it true. Those are all the ones whose counters have values on entry, and none in `__init__`.
+- The path that's shown for any refusal, by `--expect` or `--keep`, leads from the entry to that exit. If it has amounts, some values along it make the sides differ, and those values satisfy the taken equations on entry. The amount that's worked out after each step is exactly the left side minus the right, from any such start.
+- A path is only shown without amounts if the equation names a counter that's marked as a possible list there, and no path makes its sides differ as numbers.
 - Adding, subtracting, multiplying, dividing and substituting linear expressions is exact.
 
 The proofs begin at the graph and at your equation's syntax tree. They end at an equation's text, a verdict, and a drift's steps and amounts. These are only tested:
 - Python's side, which reads the script, your equation and their numbers. So is that the script is never run, though the parser is also in a sandbox, with no access to your files or the network.
 - That the graph has a path for everything that Python can do, that each nonlinear value becomes an unknown one, and which names are counters. test/against_python.py makes up 600 routines, runs them in Python, and checks each printed equation against the real values. test/lists.py does so for sums of lists and strings.
-- Which counters may hold a list at an exit, and the path that's shown for an equation that names one. test/lists_and_numbers.py makes up 1,500 routines that use the same names for both, and runs them in Python.
+- Which fields are counters, which holders may be one object, and which code may change a field. test/holders.py makes up 800 routines with shared holders, helpers, callbacks and outside code, runs them in Python, and checks each equation that's printed, accepted or kept.
+- Which routines `--keep` checks, which equations contradict each other, and that the rest of the report is the same without it. test/keeping.py runs 1,200 methods from balanced starts, and replays each drift.
+- Which counters may hold a list at an exit, and that a path which gives one its list is found. test/lists_and_numbers.py makes up 1,500 routines that use the same names for both, and runs them in Python.
 - Which raises are exits, and which handler gets one. test/raises.py compares them with Python.
 - That the graph has no needless paths, such as one past `assert False`. test/every_path.py makes up 300 routines whose tests can really go either way, and steers Python down their paths. The report has to list just the exits that are reached, print a basis of all that's true at each, and accept a rearranged equation just where it's true.
 - A drift's text: its lines, its amounts and the names of its unknown values. The same script runs each drift in Python, and checks every row.
@@ -86,7 +114,7 @@ The proofs begin at the graph and at your equation's syntax tree. They end at an
 
 A few facts about the algebra are checked on every call, such as that rows stay in order and that a common factor divides exactly. If one failed, the command would stop without a report.
 
-A routine of 10,000 lines, or one with 200 counters, takes a second or two. A `finally` inside a `finally` multiplies the work, so that ten levels take seconds and over a gigabyte.
+A routine of 10,000 lines, or one with 200 counters, takes a second or two. With fields on most lines it takes about four, and `--keep` doubles that. A `finally` inside a `finally` multiplies the work, so that ten levels take seconds and over a gigabyte.
 
 ## The code
-src/syntax.py and src/reader/ reduce Python's syntax tree to the types in src/syntax.stet. From there, `lower` builds the graph, `sorts` follows the lists in it, `discover` finds its equations (Karr's analysis), `drift` finds a path that breaks one, `findings` gives the verdicts, and `notation`, `explain` and `report` write the text. The lemmas are in src/proofs/.
+src/syntax.py and src/reader/ reduce Python's syntax tree to the types in src/syntax.stet. A field goes there as one more name, with the points at which it becomes unknown. For those, `calls` finds what a call may run, `copies` where an object may get to, `deeds` what all that may lead to, and `effects` which fields it costs. From there, `lower` builds the graph, `privacy` follows the dictionaries that a routine made, `sorts` follows the lists, `discover` finds its equations (Karr's analysis), `drift` finds a path that breaks one, `findings` and `keeping` give the verdicts, and `notation`, `explain` and `report` write the text. The lemmas are in src/proofs/.
