@@ -93,16 +93,16 @@ A routine is first turned into a graph of assignments, in which any test may go 
 - An equation's text is true just when the equation is, if each name is read as the variable that it was written for. That leaves out a key with a space, a `*` or an `=` in it.
 - Just after a counter is given an unknown value, it's in no equation.
 - Once your equation has been parsed and found to be linear, and a routine has its counters, it's accepted just if its two sides are equal for all values that satisfy the chosen equations. So it's never accepted if a path breaks it.
-- Once an equation to keep has been parsed, and a routine has its counters, it's kept only if every path that starts with the taken equations true ends with it true. Those are all the ones whose counters have values on entry, and none in `__init__`.
-- The path that's shown for any refusal, by `--expect` or `--keep`, leads from the entry to that exit. If it has amounts, some values along it make the sides differ, and those values satisfy the taken equations on entry. The amount that's worked out after each step is exactly the left side minus the right, from any such start.
-- A path is only shown without amounts if the equation names a counter that's marked as a possible list there, and no path makes its sides differ as numbers.
+- Once an equation to keep has been parsed, and a routine has its counters, it's kept only if every path that starts with the taken equations true ends with it true. The taken ones are those whose counters are marked as having values on entry.
+- The path that's shown for any refusal, by `--expect` or `--keep`, leads from the entry to that exit. Unless it has the "may be a list" line, some values along it make the sides differ, and those values satisfy the taken equations on entry. The amount that's worked out after each step is exactly the left side minus the right, from any such start.
+- That line is only used if the equation names a counter that's marked as a possible list there, and no path makes its sides differ as numbers.
 - Adding, subtracting, multiplying, dividing and substituting linear expressions is exact.
 
 The proofs begin at the graph and at your equation's syntax tree. They end at an equation's text, a verdict, and a drift's steps and amounts. These are only tested:
 - Python's side, which reads the script, your equation and their numbers. So is that the script is never run, though the parser is also in a sandbox, with no access to your files or the network.
 - That the graph has a path for everything that Python can do, that each nonlinear value becomes an unknown one, and which names are counters. test/against_python.py makes up 600 routines, runs them in Python, and checks each printed equation against the real values. test/lists.py does so for sums of lists and strings.
 - Which fields are counters, which holders may be one object, and which code may change a field. test/holders.py makes up 800 routines with shared holders, helpers, callbacks and outside code, runs them in Python, and checks each equation that's printed, accepted or kept.
-- Which routines `--keep` checks, which equations contradict each other, and that the rest of the report is the same without it. test/keeping.py runs 1,200 methods from balanced starts, and replays each drift.
+- Which routines `--keep` checks, which counters have values on entry, which routine is an `__init__`, which equations contradict each other, and that the rest of the report is the same without it. test/keeping.py runs 1,200 methods from balanced starts, and replays each drift.
 - Which counters may hold a list at an exit, and that a path which gives one its list is found. test/lists_and_numbers.py makes up 1,500 routines that use the same names for both, and runs them in Python.
 - Which raises are exits, and which handler gets one. test/raises.py compares them with Python.
 - That the graph has no needless paths, such as one past `assert False`. test/every_path.py makes up 300 routines whose tests can really go either way, and steers Python down their paths. The report has to list just the exits that are reached, print a basis of all that's true at each, and accept a rearranged equation just where it's true.

@@ -52,6 +52,8 @@ pub fn find_drift(flow: Flow, start: Equations, end: Node, gap: Form) -> List<Ed
 
   var leads: List<Lead> = [Lead { node: end, form: gap, onward: none }], next = 0
   while next < leads.size {
+    // Each lead can break the gap, and those before `next` have been followed back along every
+    // edge.
     invariant 0 <= next <= leads.size
       and are_linked(leads, flow, end, gap)
       and are_spanned(leads, spans)
@@ -130,7 +132,6 @@ fn path_from(leads: [Lead], first: Size, flow: Flow, start: Equations) -> List<E
   proof counterexample_breaks(start.rows, rest)
   while leads[at].onward is some(onward) {
     invariant at < leads.size and shows_drift(flow, leads[at].node, leads[at].form, path, run)
-    invariant start.hold_in(run.start)
     invariant flow.has_path(path, leads[at].node)
 
     proof drift_goes_on(

@@ -6,7 +6,7 @@ import ./form {
   Form, State, Term, Variable, adjusted, adjusted_total, combine, multiplied_total, last_is_highest,
   total, unit, weight, weight_is_coefficient, whole,
 }
-import ./linear { Linear, cancel, nonzero_constant }
+import ./linear { Linear }
 
 // Each row is a form that comes to zero. They're in echelon form, so each gives its pivot in terms
 // of lower variables, and they can't contradict each other.
@@ -93,10 +93,7 @@ pub fn Equations.and_zero(self, form: Form) -> Equations? {
 
   row = @remainder(form).form
   if row.is_zero() { return self }
-  if row.is_constant() {
-    proof nonzero_constant(row)
-    return none
-  }
+  if row.is_constant() { return none }
 
   var rows = copy @rows
   rows.insert(rows.partition_point(each => each.pivot() < row.pivot()), row)

@@ -118,6 +118,7 @@ pub fn Sorts.path_to_object(self, flow: Flow, end: Node, variable: Variable) -> 
   first = Lead { node: end, wanted: Holding { variable, node: end } }
   var steps: List<Step> = [Step { lead: first, onward: none }], seen = Set.of([first]), next = 0
   while next < steps.size {
+    // From each step so far, the flow's edges lead on to the end.
     invariant 0 <= next and lead_to(steps, flow, end)
 
     lead = copy steps[next].lead
@@ -126,12 +127,8 @@ pub fn Sorts.path_to_object(self, flow: Flow, end: Node, variable: Variable) -> 
     }
 
     for index in incoming[lead.node] {
-      invariant next < steps.size and steps[next].lead == lead and lead_to(steps, flow, end)
-
       edge = flow.edges[index]
       for wanted in @wanted_before(edge, lead.wanted) {
-        invariant next < steps.size and steps[next].lead == lead and lead_to(steps, flow, end)
-
         earlier = Lead { node: edge.from, wanted }
         if seen.has(earlier) { continue }
         seen.add(earlier)

@@ -84,7 +84,7 @@ pub proof fn cancel(factor: Int, a: Int, b: Int) {
 
 proof fn nonzero_product(a: Int, b: Int) { claim (a * b != 0) == (a != 0 and b != 0) }
 
-pub proof fn nonzero_constant(form: Form) {
+proof fn nonzero_constant(form: Form) {
   claim every state: State {
     if form.is_constant() and not form.is_zero() and state.of(unit) != 0 { form.at(state) != 0 }
   }
