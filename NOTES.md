@@ -1,9 +1,8 @@
 # Notes
 
 ## Open questions about the spec
-- **Can a name that's no holder be the same object as one?** We take it that it can't, unless the file copies or passes one to the other. So `self.received` keeps its equations across `log(ballot)`, which would be wrong if a caller in another file passed `self` as the ballot and `log` changed it. The alternative loses every field at nearly every call.
-- **Does a routine assign a counter if it only makes it unknown?** We take it that it doesn't. So `--keep` doesn't check one that only has `totals[kind] += 1`, `totals = load()` or a call of a helper. The alternative refuses every routine that calls a balanced method.
-- **Should `same = totals` relate their fields?** The ticket makes `same`'s unknown, so a drift gives `same["n"]` an unknown value of its own, though it's `totals["n"]`. We take rule 8 to be about the values that are followed.
+- **Is `len(batch)` still one value after `batch.pop()`?** The ticket says so, until `batch` is given something else. But then a false equation would be printed, so rule 1 wins: a length is also new wherever the batch may have changed size. That includes `save(batch)`, `batch.seal()`, and `other.append(x)` if both came from outside the file. Such a tally is still refused until it saves the length first. "Lengths" below has the rules.
+- **Can a caller pass in one of the file's own lists as the batch?** We take it that it doesn't, unless the file shows it, as with `log(ballot)`. So `self.history.append(batch)` keeps the length if the file has `self.history = []`, which would be wrong for `center.take(center.history)` in another file. The alternative refuses any method that keeps a record between two readings.
 
 ## Rules that must always hold
 1. An equation that's printed at an exit is true there, whichever way the routine went, and even if it uses one name for a list and for a number, two names hold one object, or a helper changes it.
@@ -12,11 +11,12 @@
 4. When my equation is refused, I'm shown a path to that exit on which its sides differ, and the amount is right. If it's only refused for naming a possible list, the path gives that list, and has no amounts.
 5. No number is ever rounded or overflows.
 6. My script is read, and never run.
-7. Counters that one statement gives the same value are known to be equal. Two calls give unrelated values, even if they're written alike.
-8. A drift never counts one value as two different unknowns.
+7. Counters that one statement gives the same value are known to be equal. Two calls give unrelated values, even if they're written alike, except for two readings of one length.
+8. A drift never counts one value as two different unknowns. But after `same = totals`, each name has fields and a length of its own.
 9. No path that I'm shown goes on past an `assert False`.
 10. An equation is kept only if every run that starts from what was taken to be true ends with it true. Otherwise I'm shown a path from such a start, with the right amount.
 11. The printed equations and the verdicts of `--expect` are the same with and without `--keep`.
+12. A tally that adds a batch's length to both sides of my equation isn't refused just for reading that length twice.
 
 ## Other rules
 - A test may go either way, unless it's `True`, `False` or a number. So the path shown for a drift may be one that no input takes.
@@ -57,9 +57,15 @@
 - Assigning `a.n` makes `b.n` unknown, and assigning `a[key]` makes all keys unknown, as `a.clear()`, `a.update(…)` and the like do. But a dictionary that the routine made, and hasn't yet copied, stored or handed on, is no other holder. By rule 7, both are 0 after `a.n = b.n = 0`.
 - A field becomes unknown wherever code in the file that assigns one of that name may run: in a call, however indirect, a property, a `yield` or an `await`. A call of a method may run any in the file that has its name and fits its arguments, or for `self`, any in a related class. A function that's ever returned, or handed to outside code other than a builtin, may run at nearly any outside call or turn of a `for`. `exec`, `eval` and the like may change any field.
 - All of a holder's fields become unknown when it, or a copy, is handed to code outside the file, even by a helper or inside another object. If it has keys, all keys of holders that may be the same object do too, and likewise for attributes. `print`, `len`, `.get`, `.items`, `.keys` and `.values` change none.
+- A name that's no holder isn't the same object as one, unless the file copies or passes one to the other. So `self.received` keeps its equations across `log(ballot)`.
+
+### Lengths
+- The builtin `len` of a plain name is one value, until the name is given something else or what it holds may change size. It's carried through sums and constant multiples.
+- A length isn't a counter. It's in no printed equation, and an equation of mine that uses `len` is refused with exit code 2.
+- A drift writes it as `<len(batch) from line 3>`, after the line that gave `batch` its value, or the routine's first line if it had that value on entry.
 
 ### --keep
-- An equation is checked at every exit of each routine that assigns one of its counters. A field that the routine doesn't mention still counts, if it has the holder. Any other missing counter means "not checked". A dictionary, `Counter()` or `defaultdict(int)` assigns the keys that it sets.
+- An equation is checked at every exit of each routine that assigns one of its counters. A field that the routine doesn't mention still counts, if it has the holder. Any other missing counter means "not checked". A dictionary, `Counter()` or `defaultdict(int)` assigns the keys that it sets. An assignment to a computed key, such as `totals[kind] += 1`, assigns each of that holder's keys. Calling a helper doesn't assign a counter, and nor does `totals = load()`.
 - On entry, every such equation whose counters all have values is taken to be true. In `__init__`, none is. Its counters are then numbers, unless they may be lists.
 - A drift's amounts are simplified by what was taken to be true, in terms of the counters that appear first.
 - Its verdicts follow those of `--expect`, and count alike in the summary and the exit code.
