@@ -73,3 +73,27 @@ test "an equation isn't kept if it names a possible list" {
   expect verdicts("self.a = 0; self.a = []; self.b = self.a", ["self.a == self.b"])
     == ["self.a may be a list, a string or the like"]
 }
+
+test "an assignment to a computed key assigns each of that holder's keys" {
+  assignment = each(
+    "totals[n] += 1",
+    "totals[n.kind] = 0",
+    "m, totals[f'\{n}'] = 1, 2",
+    "for totals[n] in g(): pass",
+    "del totals[n]",
+  )
+  expect verdicts(assignment, [`totals["a"] == 0`, `totals["b"] == 0`]) == [
+    `left - right ends as <totals["a"] from line 3>`,
+    `left - right ends as <totals["b"] from line 3>`,
+  ]
+
+  // An annotated target is followed twice, once with its value and once with its annotation.
+  expect verdicts("totals[n]: int = 1", [`totals["a"] == 0`])
+    == [`left - right ends as <totals["a"] from line 3, #2>`]
+}
+
+test "a routine that only makes a key unknown in another way isn't checked" {
+  other = each("n[g()] += 1", "totals = g()", "g(totals)", "m = totals[n]", "totals[n]: int")
+  expect verdicts("self.a += 0; {other}", [balance, `totals["a"] == 0`]) == ["kept"]
+  expect verdicts("self.a += 0; totals[n] += 1", [balance, "totals.a == 0"]) == ["kept"]
+}

@@ -881,3 +881,27 @@ test "a top level with only unknown values is checked if nothing else keeps the 
   expect Stdout.out.ends_with("1 of 2 checks failed\n")
   expect run(function + "a, b = g()", ["-k", "a == b"]) == 0
 }
+
+test "a routine that assigns a computed key is checked by --keep" {
+  source = """
+    def start():
+        totals = \{"counted": 0, "lost": 0}
+        return totals
+
+    def record(totals, kind):
+        totals[kind] += 1
+    """
+  expect run(source, ["-r", "record", "-k", `totals["lost"] == 0`]) == 1
+  expect Stdout.out == """
+    record, line 5
+      at the end, after line 6
+        no equations
+        NOT KEPT: totals["lost"] == 0
+          on this path, left - right ends as <totals["lost"] from line 6>
+          line  code               way  left - right
+             6  totals[kind] += 1       <totals["lost"] from line 6>
+
+    1 of 1 check failed
+
+    """
+}

@@ -28,8 +28,11 @@ def mark_fields(scope, counters, extras, deeds):
         mark_entries(pairs, scope, is_counter)
     for target, value in (pair for pairs in assignments for pair in pairs):
         if isinstance(target, ast.Name) and is_all_zeros(value):
-            keys = [(text, field.holder) for text, field in scope.fields.items() if field.member.is_key]
-            target.zeroed = [text for text, holder in keys if holder == target.id]
+            target.zeroed = keys_of(target.id, scope)
+
+
+def keys_of(holder, scope):
+    return [text for text, field in scope.fields.items() if field.holder == holder and field.member.is_key]
 
 
 def node_for(name, scope):
@@ -79,12 +82,14 @@ def names_and_fields(scope):
 
 
 def assigned_in(scope):
-    """The names and fields that it assigns itself. Making a field unknown in some other way doesn't count."""
+    """The names and fields that it assigns itself, or may by a computed key. A helper's or a method's don't count."""
     declared = {node.target for node in scope.nodes if isinstance(node, ast.AnnAssign) and not node.value}
-    names = set()
+    names, own_nodes = set(), set(scope.nodes)
     for node in (node for node in scope.nodes if node not in declared):
         names.add(name_of(node) if is_changed(node) else name_bound_by(node))
         names.update(getattr(node, "zeroed", []), (field for field, _ in getattr(node, "entries", [])))
+        if is_changed(node) and member_of(node) == Member(True, None) and node.value in own_nodes:
+            names.update(keys_of(name_of(node.value), scope))
     return names - {None}
 
 
