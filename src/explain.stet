@@ -12,16 +12,17 @@ import ./variables { Variables }
 data Row { line: Int, note: Text, position: Size }
 
 // The gap is the equation's left side minus its right, and the path is one on which it isn't zero.
-// The equations in `start` hold on entry.
+// The equations in `start` hold on entry, which is at `first_line`.
 pub fn explain(
   start: Equations,
   path: [Edge],
   gap: Linear,
   variables: Variables,
   source: [Text],
+  first_line: Int,
 ) -> List<Text> {
   gaps = gaps_from(start, path, gap)
-  labels = Labels(path, variables)
+  labels = Labels(path, variables, first_line)
   rows = table_of(rows_of(path, gap), source, position => {
     if unset_in(gaps[position], variables).is_empty() { labels.text(gaps[position]) } else { "" }
   })
@@ -79,13 +80,18 @@ table note(event: Event) -> Str {
 }
 
 // The names in a gap that had no value when they were read.
-fn unset_in(gap: Linear, variables: Variables) -> List<Variable> {
-  gap.numerator.variables()
-    .filter(each => variables.name_of(each) is some(name) and not name.is_input)
+fn unset_in(gap: Linear, variables: Variables) -> List<Text> {
+  gap.numerator.variables().filter_map(each => {
+    if variables.measured_by(each) is some(name) and name.is_assigned and not name.is_input {
+      return name.text
+    }
+
+    if variables.name_of(each) is some(name) and not name.is_input { name.text } else { none }
+  })
 }
 
 fn headline(gap: Linear, labels: Labels) -> Text {
-  unset = unset_in(gap, labels.variables).map(each => labels.variables.label(each))
+  unset = unset_in(gap, labels.variables)
   if not unset.is_empty() {
     return "on this path, no value is given to {unset.join(", ")}"
   }
@@ -102,15 +108,21 @@ fn headline(gap: Linear, labels: Labels) -> Text {
 }
 
 // Names the values that a path's gaps are in terms of. `unknowns` is keyed by position in the path.
-type Labels { variables: read Variables, unknowns: Map<Int, Text> }
+type Labels { variables: read Variables, first_line: Int, unknowns: Map<Int, Text> }
 
-fn Labels.new(path: [Edge], variables: Variables) -> Labels {
+fn Labels.new(path: [Edge], variables: Variables, first_line: Int) -> Labels {
   var unknowns = Map<Int, Text>(), uses_of = Map<Text, Int>()
+
+  // The first line may give a name a second length.
+  for input in variables.those(name => name.is_measured and name.is_input) {
+    uses_of.increment(origin_text(variables.length_of(input), variables, first_line))
+  }
+
   for position, edge in path {
     :forget(variable) = edge.action else continue
     line = edge.line else continue
     owner = edge.given_to.first_where(each => not variables.objects.has(each)) else variable
-    label = "{variables.name_of(owner)?.text else "value"} from line {line}"
+    label = origin_text(owner, variables, line)
     uses_of.increment(label)
     unknowns[position] = if uses_of[label] == 1 {
       "<{label}>"
@@ -119,12 +131,19 @@ fn Labels.new(path: [Edge], variables: Variables) -> Labels {
     }
   }
 
-  Labels { variables, unknowns }
+  Labels { variables, first_line, unknowns }
+}
+
+fn origin_text(variable: Variable, variables: Variables, line: Int) -> Text {
+  if variables.measured_by(variable) is some(name) { return "len({name.text}) from line {line}" }
+  "{variables.name_of(variable)?.text else "value"} from line {line}"
 }
 
 fn Labels.text(self, gap: Linear) -> Text {
   linear_text(gap, variable => match @unknowns.get(position_of_unknown(variable)) {
     some(label) => label
+    none if @variables.measured_by(variable) is not none =>
+      "<{origin_text(variable, @variables, @first_line)}>"
     none => @variables.label(@variables.on_entry(variable))
   })
 }

@@ -152,3 +152,27 @@ test "a list that one statement gives to two names is one value" {
   expect explanation("rows = seen = 0\n{given}", "seen == 0")[0]
     == "on this path, left - right ends as <rows from line 3>"
 }
+
+test "a length is named after the line that gave its name a value" {
+  expect explanation("a = len(items)\nitems = g()\nb = 2 * len(items)", "a == b") == [
+    "on this path, left - right ends as <len(items) from line 1> - 2*<len(items) from line 3>",
+    "line  code                way  left - right",
+    "   2  a = len(items)",
+    "   3  items = g()",
+    "   4  b = 2 * len(items)       <len(items) from line 1> - 2*<len(items) from line 3>",
+  ]
+}
+
+test "two lengths that one line gives a name are told apart" {
+  expect explanation("m = g(); a = len(m); m = g(); b = len(m)", "a == b")[0]
+    == "on this path, left - right ends as -<len(m) from line 2, #2> + <len(m) from line 2>"
+
+  script = Python.parse_script("\n\ndef f(m): a = len(m); m = g(); b = len(m)")
+  expect report(script, Request { routines: [], expectations: [Expectation.parse("a == b")] }).text
+    .contains("ends as <len(m) from line 3> - <len(m) from line 3, #2>\n")
+}
+
+test "a name that's unset has no length" {
+  expect explanation("for batch in items: pass\na = len(batch)", "a == 0")[0]
+    == "on this path, no value is given to batch"
+}

@@ -154,6 +154,10 @@ fn no_drift_found() -> never {
   panic("an equation that doesn't follow fails on some path")
 }
 
+// Saving a length doesn't count, unless that leads to an equation.
 pub fn Findings.does_arithmetic(self) -> Bool {
-  @lowered.flow.edges.any(edge => edge.action is :assign(_, _))
+  variables = @lowered.variables
+  @lowered.flow.edges.any(
+    edge => edge.action is :assign(_, value) and not variables.is_just_lengths(value)
+  ) or @exits.any(each => not each.equations.rows_below(variables.first_temporary()).is_empty())
 }

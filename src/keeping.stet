@@ -55,6 +55,7 @@ pub fn are_contradictory(equations: [Expectation]) -> Bool {
     is_assigned: false,
     is_shared: false,
     seems_object: false,
+    is_measured: false,
     on_entry: :number,
     after_call: :number,
   })

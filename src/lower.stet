@@ -49,7 +49,7 @@ pub fn lower(routine: Routine, taken: [List<Text>] = []) -> Lowered {
   var builder = Builder {
     variables,
     shared_names: routine.names.filter(name => name.is_shared),
-    next_temporary: variables.first_temporary(),
+    next_temporary: variables.first_after_lengths(),
   }
 
   builder.block(routine.body)
@@ -97,8 +97,7 @@ fn Builder.forget_after(edit self, node: Node, variables: [Variable]) -> Node {
 }
 
 fn Builder.set_objects_aside(edit self) {
-  @variables.objects =
-    find_objects(@edges, @variables.those(name => name.seems_object), @non_numbers)
+  @variables.objects = find_objects(@edges, @variables, @non_numbers)
   forget_objects(edit @edges, @variables.objects)
 }
 

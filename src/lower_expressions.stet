@@ -54,10 +54,7 @@ fn targets_of_item(targets: [Target], index: Size, size: Size) -> List<Target> {
 
 fn Builder.store(edit self, target: Target, value: Value, read_at: [Node; 2]) {
   match target {
-    :variable(name, origin) => {
-      @set(@variables.named(name), value)
-      @givings[@at] = Giving { origin, read_at }
-    }
+    :variable(name, origin) => @give(name, value, Giving { origin, read_at })
     :other(expression) => { _ = @evaluate(expression) }
     :around(before, inner, after) => {
       _ = @evaluate(before)
@@ -71,6 +68,13 @@ fn Builder.store(edit self, target: Target, value: Value, read_at: [Node; 2]) {
       for each in targets { @store(each, :unknown, read_at) }
     }
   }
+}
+
+fn Builder.give(edit self, name: Str, value: Value, take giving: Giving, targets: [Target] = []) {
+  variable = @variables.named(name)
+  @set(variable, value, targets)
+  @givings[@at] = giving
+  if @variables.details(name).is_measured { @act(:forget(@variables.length_of(variable))) }
 }
 
 // If the value is on its way to several targets, a drift names it after those.
@@ -99,6 +103,10 @@ fn Builder.evaluate(edit self, expression: Expression, targets: [Target] = []) -
       @may_slip_unless_numbers([variable], :missing(is_key))
       :linear(Linear.of(variable))
     }
+    :length(name) => {
+      @may_raise()
+      :linear(Linear.of(@variables.length_of(@variables.named(name))))
+    }
     :affecting(inner, effects) => {
       value = @evaluate(inner, targets)
       @affect(effects)
@@ -112,14 +120,11 @@ fn Builder.evaluate(edit self, expression: Expression, targets: [Target] = []) -
       :object
     }
     :bind(name, value, origin) => {
-      variable = @variables.named(name)
       all_targets = targets + [Target.variable(name, origin)]
       start = @at
       given = @evaluate(value, all_targets)
-      read_at = [start, @at]
-      @set(variable, given, all_targets)
-      @givings[@at] = Giving { origin, read_at }
-      :linear(Linear.of(variable))
+      @give(name, given, Giving { origin, read_at: [start, @at] }, all_targets)
+      :linear(Linear.of(@variables.named(name)))
     }
     :logic(parts) => {
       for value in @evaluate_all(parts) { @operate_on(value) }
@@ -233,7 +238,7 @@ fn Builder.choice(
 // Whether evaluating it may change a variable that an earlier value is in terms of.
 fn may_assign(expression: Expression) -> Bool {
   match expression {
-    :number(_) | :truth(_) | :nothing | :unknown | :variable(_) | :field(_, _) => false
+    :number(_) | :truth(_) | :nothing | :unknown | :variable(_) | :field(_, _) | :length(_) => false
     :bind(_, _, _) | :affecting(_, _) | :opaque(_) => true
     :arithmetic(first, rest) => may_assign(first) or rest.any(each => may_assign(each.operand))
     :choice(condition, yes, no) => may_assign(condition) or may_assign(yes) or may_assign(no)

@@ -227,23 +227,28 @@ test "a real leak after such a start is shown by its own amount" {
     """
 }
 
-test "a drift names a shared value after its leftmost counter" {
+test "a drift names a length that two counters share after its list" {
   expect run(one_start, ["--expect", "pending == counted + rejected"]) == 1
   expect Stdout.out == """
     tally, line 1
       at the return on line 10
         received == pending + counted + rejected
         NOT ESTABLISHED: pending == counted + rejected
-          on this path, left - right ends as <received from line 2>
+          on this path, left - right ends as <len(ballots) from line 1>
           line  code                               way            left - right
              2  received = pending = len(ballots)
-             3  counted = rejected = 0                            <received from line 2>
+             3  counted = rejected = 0                            <len(ballots) from line 1>
              4  for ballot in ballots:             no more items
             10  return counted
 
     1 of 1 check failed
 
     """
+}
+
+test "a drift names any other shared value after its leftmost counter" {
+  expect run(one_start.replace("len(", "size("), ["--expect", "pending == counted + rejected"]) == 1
+  expect Stdout.out.contains("on this path, left - right ends as <received from line 2>\n")
 }
 
 test "counters that share a nonlinear value lose their earlier relationships" {
@@ -339,7 +344,7 @@ test "a comprehension's variable isn't the counter of the same name" {
 
 test "a top level with nothing but unknown values is still checked" {
   expect run("received = len(ballots)\ncounted = count()", ["-e", "received == counted"]) == 1
-  expect Stdout.out.contains("ends as -<counted from line 2> + <received from line 1>")
+  expect Stdout.out.contains("ends as <len(ballots) from line 1> - <counted from line 2>")
 }
 
 test "an equation is only turned away if no routine could check it by name" {
@@ -904,4 +909,166 @@ test "a routine that assigns a computed key is checked by --keep" {
     1 of 1 check failed
 
     """
+}
+
+test "a batch's length is one value, however often it's read" {
+  source = """
+    def tally(batches):
+        received = counted = set_aside = 0
+        for batch in batches:
+            received += len(batch)
+            print("read", len(batch))
+            if batch.is_sealed:
+                counted += len(batch)
+            else:
+                set_aside += len(batch)
+        return counted
+    """
+  expect run(source, ["-e", "received == counted + set_aside"]) == 0
+  expect Stdout.out == """
+    tally, line 1
+      at the return on line 10
+        received == counted + set_aside
+        holds: received == counted + set_aside
+
+    1 of 1 check passed
+
+    """
+}
+
+test "a drift names a length after the line that gave the batch" {
+  source = """
+    def tally(batches):
+        received = counted = set_aside = 0
+        for batch in batches:
+            received += len(batch)
+            if batch.is_late:
+                continue
+            if batch.is_sealed:
+                counted += len(batch)
+            else:
+                set_aside += len(batch)
+        return counted
+    """
+  expect run(source, ["-e", "received == counted + set_aside"]) == 1
+  expect Stdout.out == """
+    tally, line 1
+      at the return on line 11
+        no equations
+        NOT ESTABLISHED: received == counted + set_aside
+          on this path, left - right ends as <len(batch) from line 3>
+          line  code                                way            left - right
+             2  received = counted = set_aside = 0                 0
+             3  for batch in batches:               next item
+             4  received += len(batch)                             <len(batch) from line 3>
+             5  if batch.is_late:                   true
+             6  continue
+             3  for batch in batches:               no more items
+            11  return counted
+
+    1 of 1 check failed
+
+    """
+}
+
+test "--keep takes a length as one value too" {
+  source = """
+    class Center:
+        def __init__(self):
+            self.received = self.counted = self.set_aside = 0
+
+        def take(self, batch):
+            self.received += len(batch)
+            if batch.is_sealed:
+                self.counted += len(batch)
+            else:
+                self.set_aside += len(batch)
+    """
+  expect run(source, ["-r", "Center.take", "-k", "self.received == self.counted + self.set_aside"])
+    == 0
+  expect Stdout.out == """
+    Center.take, line 5
+      at the end, after line 10
+        old(self.received) + self.counted + self.set_aside == old(self.counted) + old(self.set_aside) + self.received
+        kept: self.received == self.counted + self.set_aside
+
+    1 of 1 check passed
+
+    """
+}
+
+test "a length is carried through sums and constant multiples" {
+  source = """
+    def tally(valid, spoiled):
+        received = len(valid) + len(spoiled)
+        counted = len(valid)
+        rejected = len(spoiled)
+        sheets = 2 * len(valid) + 1
+        return received
+    """
+  expect run(source, ["-e", "received == counted + rejected", "-e", "sheets == 2 * counted + 1"])
+    == 0
+  expect Stdout.out == """
+    tally, line 1
+      at the return on line 6
+        received == counted + rejected
+        sheets == 2*counted + 1
+        holds: received == counted + rejected
+        holds: sheets == 2 * counted + 1
+
+    2 of 2 checks passed
+
+    """
+}
+
+test "another batch has another length, and other calls are still unrelated" {
+  source = """
+    def reload(batch):
+        received = len(batch)
+        batch = next_batch()
+        counted = len(batch)
+        return counted
+
+    def two_lists(batch, other):
+        received = len(batch)
+        counted = len(other)
+        return counted
+
+    def weigh(batch):
+        received = size(batch)
+        counted = size(batch)
+        return counted
+    """
+  expect run(source) == 0
+  expect Stdout.out == """
+    reload, line 1
+      at the return on line 5
+        no equations
+
+    two_lists, line 7
+      at the return on line 10
+        no equations
+
+    weigh, line 12
+      at the return on line 15
+        no equations
+
+    """
+}
+
+test "an equation can't use a length" {
+  source = """
+    def tally(ballots):
+        received = len(ballots)
+        return received
+    """
+  expect run(source, ["-e", "received == len(ballots)"]) == 2
+  expect Stdout.out == "" and Log.lines[0].contains("linear")
+}
+
+test "a top level that saves a length is only a routine if that leads to an equation" {
+  source = "def f(a): b = a\nrows = load(); a = len(rows); b = "
+  expect run(source + "f(a)", ["-e", "a == b"]) == 0 and not Stdout.out.contains("<script>")
+  expect run(source + "len(rows)") == 0
+  expect Stdout.out.contains("<script>, line 1\n  at the end, after line 2\n    b == a\n")
 }

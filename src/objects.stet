@@ -3,20 +3,27 @@
 import graph
 import ./flow { Edge }
 import ./form { Variable, unit }
+import ./variables { Variables }
 
 // Names that are assigned from each other hold the same kind of value. They're objects if one of
-// them is among `suspects`, unless one is given a number, as by `x = 0` or `x += 1`. The variables
-// in `non_numbers` link no names: any kind of name may start from None, as in
-// `rows = total = None`, and names that share a list are all suspects already.
+// them seems to be, unless one is given a number, as by `x = 0`, `x += 1` or `x += len(rows)`. The
+// variables in `non_numbers` link no names: any kind of name may start from None, as in
+// `rows = total = None`, and names that share a list all seem to be objects already.
 pub fn find_objects(
   edges: [Edge],
-  suspects: [Variable],
+  variables: Variables,
   non_numbers: Set<Variable>,
 ) -> Set<Variable> {
   var links = Map<Variable, List<Variable>>(), numbers = List<Variable>()
   for edge in edges {
     :assign(target, value) = edge.action else continue
-    if value.numerator.is_zero() or value.numerator.mentions(unit) { numbers.push(target) }
+    if variables.is_just_lengths(value) { continue }  // `rows = len(rows)` is no sign of a counter.
+    if value.numerator.is_zero()
+        or value.numerator.mentions(unit)
+        or not variables.lengths_in(value).is_empty() {
+      numbers.push(target)
+    }
+
     for source in value.numerator.variables() {
       if non_numbers.has(source) { continue }
       links.get_or_insert(target, []).push(source)
@@ -24,6 +31,7 @@ pub fn find_objects(
     }
   }
 
+  suspects = variables.those(name => name.seems_object)
   linked_to(suspects, links).difference(linked_to(numbers, links))
 }
 

@@ -26,6 +26,7 @@ pub data BadRequest { message: Text }
 
 type Writer {
   source: [Text],
+  first_line: Int = 1,  // That of the routine whose section is being written.
   text: Text = "",
   check_count: Int = 0,
   failed_count: Int = 0,
@@ -173,6 +174,7 @@ fn Writer.line(edit self, depth: Size, text: Str) { @text.add("{"  ".repeat(dept
 
 fn Writer.section(edit self, examined: Examined) {
   findings = examined.findings
+  @first_line = examined.routine.line
   if not @text.is_empty() { @line(0, "") }
   @line(0, "{examined.routine.name}, line {examined.routine.line}")
   for expectation in examined.expectations {
@@ -237,7 +239,7 @@ fn Writer.verdict(
     :lacks_counter => return
     :holds => @line(2, "{promise.met}: {expectation.text}")
     :drifts(gap, path) =>
-      @refusal(promise, expectation, explain(start, path, gap, variables, @source))
+      @refusal(promise, expectation, explain(start, path, gap, variables, @source, @first_line))
     :names_object(object, gap, path) =>
       @refusal(promise, expectation, explain_object(path, gap, variables.label(object), @source))
   }

@@ -15,6 +15,7 @@ from reader.effects import mark_effects
 from reader.exceptions import mark_raises
 from reader.expressions import expression
 from reader.fields import assigned_in, mark_fields, names_and_fields, object_fields
+from reader.lengths import mark_lengths
 from reader.meanings import mark_meanings
 from reader.members import counter_members, field_of
 from reader.objects import object_names, object_variables
@@ -78,6 +79,7 @@ def parse_script_with(source, names):
             extras = [field for name in names if (field := field_of(ast.parse(name, mode="eval").body))]
             follow_fields(top, counters, extras)
         mark_origins(top)
+        follow_lengths(top)
         sharing, objects = Sharing(top), object_variables(top)
         if counters:
             objects |= object_fields(top)
@@ -96,6 +98,11 @@ def follow_fields(top, counters, extras):
         mark_fields(scope, counters, extras, deeds)
         if scope.fields:
             mark_effects(scope, deeds, privacy)
+
+
+def follow_lengths(top):
+    for scope in filter(is_routine, top.with_descendants()):
+        mark_lengths(scope)
 
 
 def decode(source):
@@ -119,7 +126,7 @@ def routine(scope, sharing, all_objects, file_sorts, line_count):
     names = []
     for name in names_and_fields(scope):
         flags = [name in scope.fields, scope.is_input(name), name in assigned, name in shared, name in objects]
-        names.append(Name(name, *flags, *sorts[name]))
+        names.append(Name(name, *flags, name in scope.measured, *sorts[name]))
     if scope.parent is None:
         return Routine("<script>", True, 1, line_count, names, top_level_block(node.body))
     return Routine(scope.full_name(), False, node.lineno, node.end_lineno, names, block(node.body))

@@ -32,6 +32,7 @@ pub type Expression =
   | unknown  // Any other literal, or a value about which nothing is known.
   | variable(Text)
   | field(name: Text, is_key: Bool)  // Unlike a variable, it may raise a KeyError or the like.
+  | length(name: Text)               // len(name)
   | affecting(Expression, after: List<Effect>)
   | arithmetic(first: Expression, rest: List<Operation>)   // This goes from left to right.
   | bind(target: Text, value: Expression, origin: Origin)  // target := value
@@ -92,6 +93,7 @@ pub data Name {
   is_assigned: Bool,   // The routine itself assigns it.
   is_shared: Bool,     // Other code may assign it while the routine is running.
   seems_object: Bool,  // Somewhere it's used as a list, a string or the like.
+  is_measured: Bool,   // Its length is followed.
   on_entry: Sort,
   after_call: Sort,  // What other code may give it, if it's shared.
 }

@@ -1,7 +1,9 @@
 // Numbers a routine's variables. After the unit come the values that its names had on entry, then
 // the names themselves, and last the temporaries. An equation gives a later variable in terms of
-// earlier ones, so a temporary only appears in equations that are about temporaries.
+// earlier ones, so a temporary only appears in equations that are about temporaries. The first of
+// those hold the names' lengths.
 import ./form { Variable }
+import ./linear { Linear }
 import ./syntax { Name, Sort }
 
 pub type Variables {
@@ -80,6 +82,33 @@ pub fn Variables.are_inputs(self, labels: [Text]) -> Bool {
 }
 
 pub fn Variables.first_temporary(self) -> Variable { 1 + 2 * @names.size }
+
+// The variable for the length of what a name holds.
+pub fn Variables.length_of(self, variable: Variable) -> Variable {
+  require @name_of(variable) is not none
+
+  // It's no counter, and no other name or passing value has it.
+  claim @first_temporary() <= result < @first_after_lengths()
+  claim @measured_by(result) == @name_of(variable)
+
+  variable + @names.size
+}
+
+// The name whose length it is, or none for any other variable.
+pub fn Variables.measured_by(self, variable: Variable) -> read Name? {
+  @names.get(variable - @first_temporary())
+}
+
+pub fn Variables.first_after_lengths(self) -> Variable { @first_temporary() + @names.size }
+
+pub fn Variables.lengths_in(self, value: Linear) -> List<Variable> {
+  value.numerator.variables().filter(each => @measured_by(each) is not none)
+}
+
+// Whether it's made of lengths, with no other variable, as `2 * len(batch) + 1` is.
+pub fn Variables.is_just_lengths(self, value: Linear) -> Bool {
+  0 < @lengths_in(value).size == value.numerator.variables().size
+}
 
 // How the report writes a variable: by its name, or as old(name) for what that held on entry.
 pub spec fn Variables.spelling(self, variable: Variable) -> [u8] {

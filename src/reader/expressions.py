@@ -72,6 +72,8 @@ def expression(node):
             return Expression.variable(node.id)
         case ast.Attribute() | ast.Subscript() if hasattr(node, "field"):
             return Expression.field(node.field, member_of(node).is_key)
+        case ast.Call() if hasattr(node, "length_of"):
+            return Expression.length(node.length_of)
         case ast.BinOp() if type(node.op) in OPERATORS:
             return arithmetic(node)
         case ast.BinOp(ast.Constant(int(base)), ast.Pow(), ast.Constant(int(power))) if power <= MAX_EXPONENT:
