@@ -571,3 +571,11 @@ test "reading a length runs no code that could assign a global" {
   source = "def f(items):\n global a, b; a = b = 0; a += len(items); b += len(items)\ng(f)"
   expect found_in(source) == "b == a"
 }
+
+test "a length may raise when it's first read, but not once it's been counted" {
+  handler = each("except TypeError: pass", "except KeyError: pass", "finally: return")
+  expect found("a = b = 0\ntry: a += len(items); b += len(items)\n{handler}") == "b == a"
+  expect found("a = b = 0\ntry: a += 1; len(items); b += 1; c = len(items)\n{handler}") == "a == 1"
+  another = "a = b = 0; c = len(items); items = g()\ntry: a += 1; len(items); b += 1\n{handler}"
+  expect found(another) == "a == 1"
+}

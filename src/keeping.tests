@@ -97,3 +97,7 @@ test "a routine that only makes a key unknown in another way isn't checked" {
   expect verdicts("self.a += 0; {other}", [balance, `totals["a"] == 0`]) == ["kept"]
   expect verdicts("self.a += 0; totals[n] += 1", [balance, "totals.a == 0"]) == ["kept"]
 }
+
+test "a length that's read twice in a with is still one value" {
+  expect verdicts("with totals: self.a += len(n); self.b += len(n)", [balance]) == ["kept"]
+}

@@ -104,8 +104,9 @@ fn Builder.evaluate(edit self, expression: Expression, targets: [Target] = []) -
       :linear(Linear.of(variable))
     }
     :length(name) => {
-      @may_raise()
-      :linear(Linear.of(@variables.length_of(@variables.named(name))))
+      length = @variables.length_of(@variables.named(name))
+      @may_slip_unless_numbers([length], :exception)  // It can't fail once it has given a number.
+      :linear(Linear.of(length))
     }
     :affecting(inner, effects) => {
       value = @evaluate(inner, targets)

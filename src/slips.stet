@@ -17,8 +17,7 @@ pub fn remove_impossible_slips(
   known: [Text],
 ) {
   on_entry = Set.of(variables.those(name => known.has(name.text) and name.on_entry is not :object))
-  numbers =
-    sure_numbers(flow, slips, sorts, Set.of(variables.those(name => name.is_field)), on_entry)
+  numbers = sure_numbers(flow, slips, sorts, variables, on_entry)
   var kept = List<Edge>()
   for index, edge in flow.edges {
     if numbers[edge.from] is some(sure) and is_possible(slips, index, sure) { kept.push(edge) }
@@ -37,7 +36,7 @@ fn sure_numbers(
   flow: Flow,
   slips: Slips,
   sorts: Sorts,
-  fields: Set<Variable>,
+  variables: Variables,
   take on_entry: Set<Variable>,
 ) -> List<Set<Variable>?> {
   var numbers = List<Set<Variable>?>.filled(flow.node_count, none)
@@ -47,7 +46,7 @@ fn sure_numbers(
     for index, edge in flow.edges {
       before = numbers[edge.from] else continue
       if not is_possible(slips, index, before) { continue }
-      var sure = numbers_after(edge, before, sorts, fields)
+      var sure = numbers_after(edge, before, sorts, variables)
       if numbers[edge.to] is some(known) {
         if sure.has_all(known) { continue }
         sure = sure.intersection(known)
@@ -65,9 +64,10 @@ fn numbers_after(
   edge: Edge,
   take sure: Set<Variable>,
   sorts: Sorts,
-  fields: Set<Variable>,
+  variables: Variables,
 ) -> Set<Variable> {
   target = edge.action.target() else return sure
+  if edge.action is :assign(_, value) { sure.extend(variables.lengths_in(value)) }
 
   // Whatever was added to a number without raising is a number too. But a field that has only been
   // read may still refuse to be assigned.
@@ -75,7 +75,9 @@ fn numbers_after(
       and not sorts.disguises_object(edge)
       and (value.numerator.is_zero()
         or value.numerator.terms.any(term => term.variable == unit or sure.has(term.variable))) {
-    sure.extend(value.numerator.variables().filter(each => not fields.has(each)))
+    sure.extend(
+      value.numerator.variables().filter(each => variables.name_of(each)?.is_field != true)
+    )
     sure.add(target)
   } else {
     _ = sure.swap_remove(target)
