@@ -159,6 +159,7 @@ fn Builder.affect(edit self, effects: [Effect]) {
       }
       :makes(name) => @mark(:makes(name))
       :exposes(name) => @mark(:exposes(name))
+      :resizes(name) => @act(:forget(@variables.length_of(@variables.named(name))))
       :zeroes(field) => {
         zero = Linear.fraction(whole(0), whole(1))
         @store(:variable(field, :known(:number)), :linear(zero), [@at, @at])

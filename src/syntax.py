@@ -15,7 +15,7 @@ from reader.effects import mark_effects
 from reader.exceptions import mark_raises
 from reader.expressions import expression
 from reader.fields import assigned_in, mark_fields, names_and_fields, object_fields
-from reader.lengths import mark_lengths
+from reader.lengths import follow_lengths
 from reader.meanings import mark_meanings
 from reader.members import counter_members, field_of
 from reader.objects import object_names, object_variables
@@ -79,7 +79,7 @@ def parse_script_with(source, names):
             extras = [field for name in names if (field := field_of(ast.parse(name, mode="eval").body))]
             follow_fields(top, counters, extras)
         mark_origins(top)
-        follow_lengths(top)
+        follow_lengths(top, filter(is_routine, top.with_descendants()))
         sharing, objects = Sharing(top), object_variables(top)
         if counters:
             objects |= object_fields(top)
@@ -98,11 +98,6 @@ def follow_fields(top, counters, extras):
         mark_fields(scope, counters, extras, deeds)
         if scope.fields:
             mark_effects(scope, deeds, privacy)
-
-
-def follow_lengths(top):
-    for scope in filter(is_routine, top.with_descendants()):
-        mark_lengths(scope)
 
 
 def decode(source):

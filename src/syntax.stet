@@ -17,12 +17,13 @@ pub type Origin =
   | sum(List<Origin>)     // If one part is a number, the others have to be, or it raises.
   | either(List<Origin>)  // It may be like any of its parts, as `a or b` and `a * b` may.
 
-// What happens to a field or its holder, other than by an assignment to it.
+// What happens to a field, its holder or a length, other than by an assignment to it.
 pub type Effect =
   | loses(field: Text, unless_private: List<Text>)
   | zeroes(field: Text)
   | makes(name: Text)    // It holds a new dictionary or the like, which is private.
   | exposes(name: Text)  // What it holds may be held elsewhere too.
+  | resizes(name: Text)  // What it holds may have another length.
 
 // An expression's parts are evaluated in order, before it is.
 pub type Expression =

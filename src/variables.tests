@@ -448,3 +448,129 @@ test "a generator may give its closure's holder another object" {
   source = "def g():\n def f(): t['x'] = 0; next(G)\n yield\n t = None\nG = g()"
   expect found_in(source, "g.f") == ""
 }
+
+// Whether the length of `batch` is one value, before and after some lines.
+fn keeps_length(lines: Str, before: Str = "batch = given", elsewhere: Str = "") -> Bool {
+  body = "{before}\nfirst = len(batch)\n{lines}\nsecond = len(batch)".replace("\n", "\n ")
+  source = "from collections import defaultdict\n{elsewhere}\ndef f(given, other, n):\n {body}"
+  report_on(source, "f", ["first == second"]).has("holds: first == second")
+}
+
+fn any_start() -> Str {
+  each(
+    "batch = given",
+    "batch = [n]",
+    "batch = load(n)",
+    "batch = n.batches[0]",
+    "for batch in read_batches(n): pass",
+    "_, batch = n",
+  )
+}
+
+test "a length is new once its batch may have changed size" {
+  change = each(
+    "batch.append(1)",
+    "m = batch.pop()",
+    "del batch[0]",
+    "batch[1:] = []",
+    "batch[g()] = 1",
+    "batch['x'] += 1",
+    "[batch.pop() for _ in g()]",
+    "while batch: batch.remove(g())",
+    "batch.ballots.pop()",
+    "batch.ballots = g()",
+    "batch.seal()",
+    "save(batch)",
+    "save([batch])",
+    "add = batch.append; add(1)",
+    "list(map(save, [batch]))",
+    "sorted([batch], key=save)",
+    "other.count(batch)",
+    "yield",
+    "exec(g())",
+  )
+  expect not keeps_length(change, any_start())
+}
+
+test "it's the same after anything that only looks at the batch, or changes something else" {
+  harmless = each(
+    "print(batch, f'\{batch}', str(batch), ', '.join(batch), 1 in batch, batch[0], batch['x'])",
+    "log(batch.name, len(batch), sum(batch), max(batch), isinstance(batch, list))",
+    "save(sorted(batch, key=g), list(batch), batch[:3], batch.copy(), [*batch])",
+    "batch.sort(key=g); batch.reverse(); batch.count(1)",
+    "batch.is_read = True; batch.tries += 1",
+    "for ballot in batch: record(ballot); ballot.mark(); ballot['seen'] = 1",
+    "for i, ballot in enumerate(batch): record(i, ballot)",
+    "rest = batch[:]; rest.pop(); rest = list(batch); rest.clear()",
+    "done = []; done.append(batch); done.extend(batch); done += batch",
+    "other['x'] += len(batch); other[g()] += 1; other.x += 1; other.last = batch",
+    "other += g(); text = ''; text += f'\{batch}'",
+    "log(other)",
+  )
+  expect keeps_length(harmless, any_start())
+}
+
+test "a copy of a batch may change it" {
+  (before, same) = each(
+    ("batch = given; same = batch", "same"),
+    ("same = batch = []", "same"),
+    ("same = []; batch = same", "same"),
+    ("batch = []; box = [batch]", "box[0]"),
+    ("batch = []; other.rows = batch", "other.rows"),
+    ("batch = []; pair = batch, 1; same, _ = pair", "same"),
+    ("same = []; pair = same, 1; batch, _ = pair", "same"),
+    ("batch = []\nfor i, same in enumerate([batch]): pass", "same"),
+    ("batch = []; same = max(batch, [], key=len)", "same"),
+    ("batch = []; same = \{}.get(1, batch)", "same"),
+    ("batch = []; _, *rest = [1, batch]", "rest[0]"),
+    ("same = \{}; batch = same.keys()", "same"),
+  )
+  change = each("@.append(1)", "@[g()] = 1", "save(@)", "@ += g()", "@ *= 2")
+  expect not keeps_length(change.replace("@", same), before)
+}
+
+test "outside code may return what it's handed" {
+  expect not keeps_length("same.pop()", "batch = []; same = pick(batch)")
+  expect not keeps_length("same.pop()", "same = []; batch = wrap(same)")
+}
+
+test "two lists from outside may be one" {
+  change =
+    each("other.append(1)", "other.rows.clear()", "g().pop()", "del other[0]", "other += [1]")
+  expect not keeps_length(change) and keeps_length(change, "batch = []")
+  expect not keeps_length("save(other)", "batch = given; m = len(other)")
+  expect not keeps_length("other[g()] = 1", "batch = given; batch[g()] = 1")
+}
+
+test "a batch isn't the list that it came from, or another part of its pair" {
+  expect keeps_length("other.append(g())", "batch = other.pop()")
+  expect keeps_length("log(name); totals['x'] += 1", "name, totals, batch = other")
+  expect keeps_length("log(i)", "for i, batch in enumerate(other): pass")
+}
+
+test "a list that the file made is only the batch if the file shows it" {
+  lists = "LOG = []\nclass C:\n def __init__(self): self.history = []"
+  change = each("LOG.append(batch)", "other.history.append(batch)")
+  expect keeps_length(change, elsewhere: lists)
+  expect not keeps_length(change, elsewhere: lists + "\nf(LOG, 1, 2); f(C().history, 1, 2)")
+}
+
+test "a helper changes a length only if it may resize that batch" {
+  helpers = """
+    def drop(rows): rows.pop()
+    def relay(rows): drop(rows)
+    def show(rows):
+     own = []
+     for row in rows: own.append(row); log(row)
+    class Batch(list):
+     def shrink(self): self.pop()
+    """
+  change = each("relay(batch)", "batch.shrink()", "later()", "sum(stream)")
+  before = "batch = []; later = lambda: batch.pop(); stream = (batch.pop() for _ in g())"
+  expect not keeps_length(change, before, helpers)
+  expect keeps_length(each("show(batch)", "relay([1])"), elsewhere: helpers)
+}
+
+test "reading a key adds it to a defaultdict" {
+  expect not keeps_length(each("batch[n]", "m = batch['x']"), "batch = defaultdict(int); n.x = 0")
+}

@@ -1,4 +1,4 @@
-"""What each of a routine's nodes does to its fields, other than by assigning them."""
+"""What each of a routine's nodes does to its fields and lengths, other than by assigning them."""
 import ast
 from typing import NamedTuple
 
@@ -92,7 +92,16 @@ def losses_in(nodes):
     return losses
 
 
+def resizes_by(nodes):
+    names = [name for node in nodes for name in getattr(node, "resizes", ())]
+    return list(map(Effect.resizes, dict.fromkeys(names))) if names else []
+
+
 def effects_of(nodes, spared=()):
+    return effects_on_fields(nodes, spared) + resizes_by(nodes)
+
+
+def effects_on_fields(nodes, spared):
     if not (nodes := [node for node in nodes if hasattr(node, "losses") or hasattr(node, "exposes")]):
         return []
     losses = [(field, excuse) for field, excuse in losses_in(nodes).items() if field not in spared]

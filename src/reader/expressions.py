@@ -5,7 +5,7 @@ from fractions import Fraction
 from stet import Effect, Expression, Number, Operation, Operator, Origin, Target
 
 from .decimals import MAX_EXPONENT, exact_value
-from .effects import effects_of
+from .effects import effects_of, resizes_by
 from .meanings import is_call_of
 from .members import member_of, settled_entries
 from .objects import makes_object
@@ -71,7 +71,9 @@ def expression(node):
         case ast.Name():
             return Expression.variable(node.id)
         case ast.Attribute() | ast.Subscript() if hasattr(node, "field"):
-            return Expression.field(node.field, member_of(node).is_key)
+            # Reading a key adds it to a defaultdict.
+            effects = resizes_by([node]) if isinstance(node.ctx, ast.Load) else []
+            return affecting(Expression.field(node.field, member_of(node).is_key), effects)
         case ast.Call() if hasattr(node, "length_of"):
             return Expression.length(node.length_of)
         case ast.BinOp() if type(node.op) in OPERATORS:

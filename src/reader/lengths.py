@@ -1,10 +1,26 @@
-"""The readings of `len(batch)` that stand for one value, which is a variable of the routine's."""
+"""The readings of `len(batch)` that stand for one value, and the nodes after which it may be another."""
 import ast
+from collections import Counter
 
+from .calls import Code
+from .deeds import is_pause
+from .holdings import Holdings
 from .meanings import is_call_of
+from .privacy import Privacy
+from .resizes import Batch, Resizes
 from .scopes import walk
 
 ASSIGNMENTS = (ast.Assign, ast.AugAssign, ast.AnnAssign, ast.NamedExpr)
+LOOPS = (ast.For, ast.AsyncFor, ast.While)
+
+
+def follow_lengths(top, routines):
+    reread = {scope: names for scope in routines if (names := mark_lengths(scope))}
+    if reread:
+        code = Code(top)
+        resizes = Resizes(code, Holdings(code), Privacy(code.scopes.values()))
+        for scope, names in reread.items():
+            mark_resizes(scope, names, resizes)
 
 
 def readings_in(scope):
@@ -16,11 +32,26 @@ def readings_in(scope):
 
 
 def mark_lengths(scope):
-    """A length that's in no assignment can't reach a counter, so it's left as an ordinary call."""
+    """Returns the names whose lengths may reach a counter twice. For the others, a change of size can't matter."""
     if not (readings := readings_in(scope)):
-        return
+        return []
+
+    # A length that's in no assignment can't reach a counter, so it's left as an ordinary call.
     values = [node.value for node in scope.nodes if isinstance(node, ASSIGNMENTS) and node.value]
-    scope.measured = {readings[node] for node in walk(values) if node in readings}
+    assigned = [node for node in walk(values) if node in readings]
+    scope.measured = set(map(readings.get, assigned))
     for call, name in readings.items():
         if name in scope.measured:
             call.length_of = name
+
+    looped = set(walk([node for node in scope.nodes if isinstance(node, LOOPS)])) if assigned else ()
+    counts = Counter(readings[call] for call in assigned + [call for call in assigned if call in looped])
+    return [name for name, count in counts.items() if count > 1]
+
+
+def mark_resizes(scope, names, resizes):
+    batches = {name: Batch(name, scope, resizes) for name in scope.measured}
+    threats = {name: batches[name].threats(batches.values()) for name in names}
+    for node in scope.nodes:
+        if node.deeds or is_pause(node):
+            node.resizes = [name for name in names if is_pause(node) or not threats[name].isdisjoint(node.deeds)]

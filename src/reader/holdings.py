@@ -1,0 +1,100 @@
+"""Where a list may get to. It's like copies.py, but knows that `sorted(batch)` and `batch[:]` aren't `batch`."""
+import ast
+
+from .copies import MAX_DEPTH, NOTHING, TAKERS, Copies, Place, inputs_of
+from .meanings import is_call_of
+from .objects import MAKERS
+
+
+def builtins(names):
+    return [f"builtins.{name}" for name in names.split()]
+
+
+# None of these changes what it's handed. They're grouped by what their results hold.
+SCALARS = builtins("abs all any bool bytes divmod float format hasattr hash id int isinstance range repr round str type")
+COPIERS = [name for name in MAKERS if name not in SCALARS] + builtins("filter iter reversed sum")
+PAIRERS = builtins("enumerate zip")
+PICKERS = builtins("max min")
+LOOKERS = [*SCALARS, *COPIERS, *PAIRERS, *PICKERS, "builtins.map"]
+
+# Their results' items may be items of items.
+FLATTENERS = ["builtins.dict", "builtins.sum", "collections.OrderedDict", "collections.defaultdict"]
+VIEWS = {"items", "keys", "values"}
+
+
+def is_slice(node):
+    return isinstance(node, ast.Subscript) and isinstance(node.slice, ast.Slice)
+
+
+def method_of(call):
+    return call.func.attr if isinstance(call.func, ast.Attribute) else None
+
+
+def whole(place):
+    return place._replace(depth=0)
+
+
+def below(place):
+    """Its items, their items and so on."""
+    return {place._replace(depth=depth) for depth in range(place.depth + 1, MAX_DEPTH + 1)}
+
+
+class Holdings(Copies):
+    def __init__(self, code):
+        self.outside = set()  # The results of calls, and the like, that may be anything.
+        self.siblings = {}  # For each part of an unpacked value, the other parts.
+        super().__init__(code)
+
+    def place(self, node):
+        return Place("value", node) if is_slice(node) else super().place(node)
+
+    def shown_sources(self, place):
+        """What a place may be, apart from what outside code may have returned."""
+        return NOTHING if whole(place) in self.outside else self.sources.get(place, NOTHING)
+
+    def give(self, target, source):
+        super().give(target, source)
+        if isinstance(target, ast.Starred):  # In `first, *rest = a, b`, it's been paired with its one item.
+            self.copy(self.items(self.place(target)), source)
+        parts = [Place("item", part) for part in target.elts] if isinstance(target, (ast.Tuple, ast.List)) else []
+        for part in parts:
+            self.siblings[part] = [other for other in parts if other != part]
+            if isinstance(part.which, ast.Starred):
+                self.share_items(part, source)
+            else:
+                self.copy(part, self.items(source))
+
+    def read_expression(self, node):
+        super().read_expression(node)
+        if is_slice(node):
+            self.share_items(self.place(node), self.place(node.value))
+            if isinstance(node.ctx, ast.Store):
+                self.share_items(self.place(node.value), self.place(node))
+        elif isinstance(node, (ast.Yield, ast.YieldFrom)):
+            self.outside.add(self.place(node))
+
+    def read_other_call(self, call, result):
+        inputs = [self.place(each) for each in inputs_of(call) if not isinstance(each, ast.Constant)]
+        if is_call_of(call, *COPIERS):
+            for each in inputs:
+                self.share_items(result, each)
+                if is_call_of(call, *FLATTENERS):
+                    self.share_items(result, self.items(each))
+        elif is_call_of(call, *PAIRERS):
+            for each in inputs:
+                self.share_items(self.items(result), each)
+        elif is_call_of(call, *PICKERS):
+            for each in inputs:
+                self.copy(result, self.items(each))
+                if len(call.args) > 1 or each != self.place(call.args[0] if call.args else call):
+                    self.copy(result, each)
+        elif method_of(call) == "copy" and not inputs_of(call):
+            self.share_items(result, self.place(call.func.value))
+        elif not is_call_of(call, *SCALARS):
+            super().read_other_call(call, result)
+            if method_of(call) in VIEWS:
+                self.sources[result].add(self.place(call.func.value))  # It's as long as its dictionary.
+            elif method_of(call) in TAKERS:
+                self.sources[result].update(inputs)  # It may be the default.
+            else:
+                self.outside.add(result)

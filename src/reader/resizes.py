@@ -1,0 +1,197 @@
+"""What each node may do that could change the size of a list or the like, and so its length."""
+import ast
+from collections import defaultdict
+from typing import NamedTuple
+
+from stet import Sort
+
+from .calls import is_imported
+from .copies import KEEPERS, NOTHING, SETTERS, Place, inputs_of, reachable
+from .deeds import ANYTHING, CALLBACKS, IN_PLACE, TO_VALUES, Deeds, Turn
+from .holdings import LOOKERS, below, is_slice, method_of, whole
+from .meanings import is_call_of, may_be_call_of
+from .members import given_by, is_changed
+from .origins import origin_given_to
+from .privacy import is_new
+from .sorts import sort_of
+
+# Methods of Python's own types.
+APPENDERS = {"append", "appendleft", "extend", "extendleft", "insert"}
+RESIZERS = APPENDERS | SETTERS | {"add", "discard", "popleft", "remove"}
+RESIZERS |= {f"{name}_update" for name in ["difference", "intersection", "symmetric_difference"]}
+HARMLESS = {name for name in [*dir(str), *dir(frozenset), "most_common", "reverse", "sort"] if name[0] != "_"}
+
+# What a change may be made to, besides the copies that the file shows.
+ANY_LIST, ANY_DICTIONARY, NO_OTHER = REACHES = "any list", "any dictionary", "no other"
+
+
+class Resize(NamedTuple):
+    place: Place
+    reach: str
+
+
+def is_given_number(target):
+    return sort_of(origin_given_to(target), lambda _: Sort.unknown) == Sort.number
+
+
+def is_collection(node):
+    return is_new(node) and not isinstance(node, ast.JoinedStr) and not is_call_of(node, "builtins.str")
+
+
+class Resizes(Deeds):
+    """Its deeds are those of deeds.py, and Resizes. A builtin that only looks at a list isn't handed it."""
+
+    def __init__(self, code, holdings, privacy):
+        nodes = [node for scope in code.scopes.values() for node in scope.nodes]
+        self.called = {node.func for node in nodes if isinstance(node, ast.Call)}
+        self.given_constants = {
+            target for node in nodes for target, value in given_by(node) if isinstance(value, ast.Constant)
+        }
+        self.defaultdicts = {holdings.place(node) for node in nodes if may_be_call_of(node, "collections.defaultdict")}
+        self.owners = defaultdict(set)  # What an attribute belongs to, and what a class's methods are run on.
+        self.written = set()  # The Resizes that nodes make themselves.
+        super().__init__(code, holdings, privacy, counters=set())
+        self.resizes = reachable(self.written, self.follow)
+
+    def follow(self, resize):
+        """What else it may be a change to."""
+        place, reach = resize
+        found = {Resize(source, reach) for source in self.copies.shown_sources(place)}
+        if place.kind == "instance":
+            found |= {Resize(owner, reach) for owner in self.owners.get(place, ())}
+        elif place.kind == "attribute":
+            found |= {Resize(owner, NO_OTHER) for owner in self.owners.get(whole(place), ())}
+        self.add(resize, found)
+        return found
+
+    def resizing(self, node, reach):
+        self.written.add(resize := Resize(self.copies.place(node), reach))
+        return [resize]
+
+    def on(self, receiver, methods):
+        for method in methods:
+            self.owners[Place("instance", method.parent.node)].add(self.copies.place(receiver))
+        return super().on(receiver, methods)
+
+    def deeds_of(self, node):
+        match node:
+            case ast.AugAssign():
+                reach = ANY_LIST if is_collection(node.value) else NO_OTHER
+                resizes = [] if is_given_number(node.target) else self.resizing(node.target, reach)
+                return resizes + self.special(node.target, IN_PLACE)
+            case ast.Subscript() if is_changed(node):
+                reach = ANY_LIST if is_slice(node) or isinstance(node.ctx, ast.Del) else ANY_DICTIONARY
+                return self.resizing(node.value, reach) + super().deeds_of(node)
+            case ast.Subscript() if self.defaultdicts and self.may_be(node.value, self.defaultdicts):
+                return self.resizing(node.value, ANY_DICTIONARY) + super().deeds_of(node)
+            case ast.Attribute():
+                return self.resizes_by_attribute(node) + super().deeds_of(node)
+        return super().deeds_of(node)
+
+    def resizes_by_attribute(self, node):
+        """An object's length may be that of a list in one of its attributes."""
+        self.owners[Place("attribute", node.attr)].add(self.copies.place(node.value))
+        if node.attr in RESIZERS and node not in self.called:
+            self.add(self.copies.place(node), self.resizing(node.value, ANY_LIST))
+        may_be_list = is_changed(node) and node not in self.given_constants and not is_given_number(node)
+        return self.resizing(node.value, NO_OTHER) if may_be_list else []
+
+    def deeds_of_call(self, call):
+        if is_call_of(call, *LOOKERS):
+            return self.deeds_of_looker(call)
+        if (method := method_of(call)) not in RESIZERS | HARMLESS:
+            return super().deeds_of_call(call)
+        receiver, inputs = call.func.value, inputs_of(call)
+        if is_imported(receiver) and not isinstance(receiver, ast.Constant):
+            return super().deeds_of_call(call)
+
+        methods = [each.function for each in self.code.callees(call)[0]]
+        is_resized = method in RESIZERS and not self.may_be(receiver, self.instances_with(methods))
+        deeds = self.resizing(receiver, ANY_LIST) if is_resized else []
+        if methods:
+            return deeds + super().deeds_of_call(call)
+
+        # Another class's method may have the same name, and `sort` hands the items to its key.
+        places = self.copies.may_be(self.copies.place(receiver))
+        may_be_other = any(self.is_from_outside(each) or each.kind == "instance" for each in places)
+        if call.keywords or (may_be_other and method not in APPENDERS):
+            deeds += [CALLBACKS, self.copies.place(call.func), *self.handing(inputs)]
+        deeds += self.items_of([receiver]) if call.keywords else []
+        return deeds if method in KEEPERS else deeds + self.looking_at(inputs)
+
+    def deeds_of_looker(self, call):
+        takes_function = is_call_of(call, "builtins.map", "builtins.filter", "collections.defaultdict")
+        takes_function |= is_call_of(call, "builtins.iter") and len(call.args) > 1
+        functions = call.args[:takes_function] + [each.value for each in call.keywords if each.arg in ("key", None)]
+        deeds = self.looking_at(inputs_of(call))
+        if functions:
+            deeds += self.handing(functions, is_kept=False) + self.items_of(inputs_of(call))
+        self.add(Turn(self.copies.place(call)), deeds)  # An iterator does all this as it's asked for items.
+        return deeds
+
+    def looking_at(self, nodes):
+        others = [each for each in nodes if not isinstance(each, ast.Constant)]
+        return [deed for each in others for deed in self.iterating(each) + self.special(each, TO_VALUES)]
+
+    def items_of(self, nodes):
+        return [self.copies.items(self.copies.place(each)) for each in nodes]
+
+    def is_from_outside(self, place):
+        """Whether nothing in the file shows what it holds."""
+        if place.kind in ("variable", "attribute"):
+            return whole(place) not in self.copies.sources
+        return place.kind == "item" or whole(place) in self.copies.outside
+
+
+class Batch:
+    """All that one of a routine's names may hold."""
+
+    def __init__(self, name, scope, resizes):
+        self.resizes, self.copies = resizes, resizes.copies
+        self.inputs = {(each, parameter) for each in scope.with_ancestors() for parameter in each.parameters}
+        self.place = place = Place("variable", scope.variable_of(name))
+        self.places = self.copies.may_be(place)
+
+        # Outside code can fetch an attribute or a global, and pass it in.
+        self.is_foreign = place.which[0] is not scope or any(
+            each.kind == "attribute" or self.is_foreign_place(each) for each in self.places
+        )
+
+        # A batch isn't one of its own items, or another part of what it was unpacked from.
+        siblings = {other for each in self.places for other in self.copies.siblings.get(each, ())}
+        self.apart = below(place).union(siblings, *map(below, siblings)) - self.places
+
+        is_holder = any(field.holder == name and field.member.is_key for field in scope.fields.values())
+        keyings = self.leading_to([Resize(each, ANY_DICTIONARY) for each in self.places])
+        self.is_dictionary = is_holder or not keyings.isdisjoint(resizes.written)
+
+    def is_foreign_place(self, place):
+        return self.resizes.is_from_outside(place) or (place.kind == "variable" and place.which in self.inputs)
+
+    def may_be(self, other):
+        return self.is_foreign and other.is_foreign and not (self.apart & other.places or other.apart & self.places)
+
+    def leading_to(self, deeds):
+        # What has a length is no generator, so going through it doesn't run the call that made it.
+        apart = {Turn(self.place), *self.apart, *(Resize(each, reach) for each in self.apart for reach in REACHES)}
+        return reachable(deeds, lambda deed: self.resizes.causes.get(deed, NOTHING) - apart)
+
+    def threats(self, batches):
+        """The deeds that may change its size. `batches` are the routine's others."""
+        places = self.places.union(*(other.places for other in batches if self.may_be(other)))
+        handing = self.leading_to(places)
+
+        # Outside code may return what it's handed, or something that's as long as that.
+        handed = reachable(self.copies.outside.intersection(map(whole, places)), self.copies.onward)
+
+        shown = reachable([self.place], self.copies.shown_sources)
+
+        def is_hit(place, reach):
+            if place in places:
+                return True
+            if reach == NO_OTHER or (reach == ANY_DICTIONARY and not self.is_dictionary) or below(place) & shown:
+                return False
+            is_returned = whole(place) in self.copies.outside and whole(place) in handing
+            return is_returned or place in handed or (self.is_foreign and self.is_foreign_place(place))
+
+        return handing | self.leading_to([ANYTHING, *(each for each in self.resizes.resizes if is_hit(*each))])
