@@ -574,3 +574,38 @@ test "a helper changes a length only if it may resize that batch" {
 test "reading a key adds it to a defaultdict" {
   expect not keeps_length(each("batch[n]", "m = batch['x']"), "batch = defaultdict(int); n.x = 0")
 }
+
+fn class_sized_by(size: Str) -> Text {
+  """
+    class Box:
+     def __init__(self, rows): self.rows = rows; self.size = 0
+     def __len__(self): return {size}
+     def total(self): return self.size + len(self.rows)
+     def put(self, row): self.rows.append(row); self.size += 1
+     def seal(self): self.is_sealed = True
+    """
+}
+
+test "a length that the file's own __len__ gives changes with what that reads" {
+  size = each("self.size + len(self.rows)", "self.total()")
+  box = class_sized_by(size)
+  before = each("rows = []; batch = Box(rows)", "batch = given; rows = batch.rows")
+  change = each("batch.put(1)", "batch.size = 0", "batch.size += 1", "rows.pop()", "save(rows)")
+  expect not keeps_length(change, before, box)
+  expect keeps_length("batch.seal(); log(batch.name); other.x += len(batch)", before, box)
+}
+
+test "one that looks into its items changes with them" {
+  box = class_sized_by(each("sum(len(row) for row in self.rows)", "sum(map(len, self.rows))"))
+  change = each("for row in batch: row.pop()", "save(batch.rows[0])")
+  expect not keeps_length(change, "batch = Box([[1]])", box)
+  expect keeps_length("other.x += len(batch)", "batch = Box([[1]])", box)
+}
+
+test "one that does more than read its object is an ordinary call" {
+  box = each(
+    class_sized_by(each("g()", "self.put(1)", "self.rows.pop()", "SIZE", "sum(1 for _ in self)")),
+    "class Box: __len__ = g",
+  )
+  expect not keeps_length("pass", elsewhere: box)
+}

@@ -9,16 +9,20 @@ from .meanings import is_call_of
 from .privacy import Privacy
 from .resizes import Batch, Resizes
 from .scopes import walk
+from .sizers import Sizers
 
 ASSIGNMENTS = (ast.Assign, ast.AugAssign, ast.AnnAssign, ast.NamedExpr)
 LOOPS = (ast.For, ast.AsyncFor, ast.While)
 
 
 def follow_lengths(top, routines):
+    sizers = Sizers(top)
+    if not sizers.are_steady:
+        return  # Any name may hold such an object, so each reading is an ordinary call.
     reread = {scope: names for scope in routines if (names := mark_lengths(scope))}
     if reread:
         code = Code(top)
-        resizes = Resizes(code, Holdings(code), Privacy(code.scopes.values()))
+        resizes = Resizes(code, Holdings(code), Privacy(code.scopes.values()), sizers)
         for scope, names in reread.items():
             mark_resizes(scope, names, resizes)
 

@@ -41,7 +41,8 @@ def is_collection(node):
 class Resizes(Deeds):
     """Its deeds are those of deeds.py, and Resizes. A builtin that only looks at a list isn't handed it."""
 
-    def __init__(self, code, holdings, privacy):
+    def __init__(self, code, holdings, privacy, sizers):
+        self.sizers = sizers
         nodes = [node for scope in code.scopes.values() for node in scope.nodes]
         self.called = {node.func for node in nodes if isinstance(node, ast.Call)}
         self.given_constants = {
@@ -93,6 +94,8 @@ class Resizes(Deeds):
         self.owners[Place("attribute", node.attr)].add(self.copies.place(node.value))
         if node.attr in RESIZERS and node not in self.called:
             self.add(self.copies.place(node), self.resizing(node.value, ANY_LIST))
+        if is_changed(node) and node.attr in self.sizers.attributes:
+            return self.resizing(node.value, ANY_LIST)
         may_be_list = is_changed(node) and node not in self.given_constants and not is_given_number(node)
         return self.resizing(node.value, NO_OTHER) if may_be_list else []
 
@@ -157,6 +160,14 @@ class Batch:
             each.kind == "attribute" or self.is_foreign_place(each) for each in self.places
         )
 
+        # If it may have one of the file's `__len__`s, it stands for all that those read.
+        is_sized = resizes.sizers.scopes and (self.is_foreign or any(each.kind == "instance" for each in self.places))
+        self.is_deep = is_sized and resizes.sizers.is_deep
+        if is_sized:
+            read = [Place("attribute", each) for each in resizes.sizers.attributes]
+            read += [item for each in [place, *read] for item in below(each)] if self.is_deep else []
+            self.places, self.is_foreign = self.places.union(*map(self.copies.may_be, read)), True
+
         # A batch isn't one of its own items, or another part of what it was unpacked from.
         siblings = {other for each in self.places for other in self.copies.siblings.get(each, ())}
         self.apart = below(place).union(siblings, *map(below, siblings)) - self.places
@@ -187,7 +198,7 @@ class Batch:
         shown = reachable([self.place], self.copies.shown_sources)
 
         def is_hit(place, reach):
-            if place in places:
+            if place in places or self.is_deep:
                 return True
             if reach == NO_OTHER or (reach == ANY_DICTIONARY and not self.is_dictionary) or below(place) & shown:
                 return False
