@@ -15,12 +15,13 @@ data Row { line: Int, note: Text, position: Size }
 // The equations in `start` hold on entry, which is at `first_line`.
 pub fn explain(
   start: Equations,
-  path: [Edge],
+  found: [Edge],
   gap: Linear,
   variables: Variables,
   source: [Text],
   first_line: Int,
 ) -> List<Text> {
+  path = without_unseen_resizes(found, variables)
   gaps = gaps_from(start, path, gap)
   labels = Labels(path, variables, first_line)
   rows = table_of(rows_of(path, gap), source, position => {
@@ -28,6 +29,22 @@ pub fn explain(
   })
 
   [headline(gaps[gaps.size - 1], labels)] + rows
+}
+
+// A change of size makes no second value unless the length was read before it. So after
+// `batch = load(); check(batch)`, the length is still named after the line that gave `batch`.
+fn without_unseen_resizes(path: [Edge], variables: Variables) -> List<Edge> {
+  var shown = copy path, seen = Set<Variable>()
+  for position, edge in path {
+    if edge.action is :assign(_, value) { seen.extend(variables.lengths_in(value)) }
+    :forget(length) = edge.action else continue
+    name = variables.measured_by(length) else continue
+    is_given = position > 0 and path[position - 1].action.target() == variables.named(name.text)
+    if not is_given and not seen.has(length) { shown[position].action = :skip }
+    _ = seen.swap_remove(length)
+  }
+
+  shown
 }
 
 // The path is one that gives a list or the like to a counter, so it has no amounts.

@@ -176,3 +176,15 @@ test "a name that's unset has no length" {
   expect explanation("for batch in items: pass\na = len(batch)", "a == 0")[0]
     == "on this path, no value is given to batch"
 }
+
+test "a length is only named after a change of size if it was read before that" {
+  body = "batch = g()\ncheck(batch)\na = len(batch)\nbatch.pop()\nbatch.pop()\nb = len(batch)"
+  expect explanation(body, "a == b") == [
+    "on this path, left - right ends as -<len(batch) from line 5> + <len(batch) from line 2>",
+    "line  code            way  left - right",
+    "   2  batch = g()",
+    "   4  a = len(batch)",
+    "   5  batch.pop()",
+    "   7  b = len(batch)       -<len(batch) from line 5> + <len(batch) from line 2>",
+  ]
+}
