@@ -548,6 +548,12 @@ test "a batch isn't the list that it came from, or another part of its pair" {
   expect keeps_length("log(i)", "for i, batch in enumerate(other): pass")
 }
 
+test "going through one batch doesn't change another, but a generator may" {
+  expect keeps_length("for row in rows: pass", "batch = load(n); rows = load(n); m = len(rows)")
+  expect keeps_length("list(rows)", "batch = given; rows = []; rows = load(); m = len(rows)")
+  expect not keeps_length("rows = list(rows); m = len(rows)", "batch = []; rows = drain(batch)")
+}
+
 test "a list that the file made is only the batch if the file shows it" {
   lists = "LOG = []\nclass C:\n def __init__(self): self.history = []"
   change = each("LOG.append(batch)", "other.history.append(batch)")

@@ -286,6 +286,9 @@ class Deeds:
         if builtin(meaning(call.func)):
             self.add(Turn(result), map(Turn, places))
         else:
-            self.add(Turn(result), [result])
+            self.add(Turn(result), self.changed_by_turn(result))
             self.kept += places
         return deeds
+
+    def changed_by_turn(self, result):
+        return [result]

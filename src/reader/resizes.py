@@ -1,6 +1,6 @@
 """What each node may do that could change the size of a list or the like, and so its length."""
 import ast
-from collections import defaultdict
+from collections import Counter, defaultdict
 from typing import NamedTuple
 
 from stet import Sort
@@ -13,6 +13,7 @@ from .meanings import is_call_of, may_be_call_of
 from .members import given_by, is_changed
 from .origins import origin_given_to
 from .privacy import is_new
+from .scopes import name_bound_by
 from .sorts import sort_of
 
 # Methods of Python's own types.
@@ -132,6 +133,10 @@ class Resizes(Deeds):
         self.add(Turn(self.copies.place(call)), deeds)  # An iterator does all this as it's asked for items.
         return deeds
 
+    def changed_by_turn(self, result):
+        """Going through a call's result may change what the call was handed, but not the result's own length."""
+        return self.copies.contents.get(result, NOTHING) - below(result)
+
     def looking_at(self, nodes):
         others = [each for each in nodes if not isinstance(each, ast.Constant)]
         return [deed for each in others for deed in self.iterating(each) + self.special(each, TO_VALUES)]
@@ -172,6 +177,11 @@ class Batch:
         siblings = {other for each in self.places for other in self.copies.siblings.get(each, ())}
         self.apart = below(place).union(siblings, *map(below, siblings)) - self.places
 
+        # What has a length is no generator, so going through it doesn't run the call that made it.
+        given = Counter([*scope.parameters, *map(name_bound_by, scope.nodes)])
+        sized = [each for each in scope.measured if each == name or given[each] == 1]
+        self.idle_turns = [Turn(Place("variable", scope.variable_of(each))) for each in sized]
+
         is_holder = any(field.holder == name and field.member.is_key for field in scope.fields.values())
         keyings = self.leading_to([Resize(each, ANY_DICTIONARY) for each in self.places])
         self.is_dictionary = is_holder or not keyings.isdisjoint(resizes.written)
@@ -183,8 +193,7 @@ class Batch:
         return self.is_foreign and other.is_foreign and not (self.apart & other.places or other.apart & self.places)
 
     def leading_to(self, deeds):
-        # What has a length is no generator, so going through it doesn't run the call that made it.
-        apart = {Turn(self.place), *self.apart, *(Resize(each, reach) for each in self.apart for reach in REACHES)}
+        apart = {*self.idle_turns, *self.apart, *(Resize(each, reach) for each in self.apart for reach in REACHES)}
         return reachable(deeds, lambda deed: self.resizes.causes.get(deed, NOTHING) - apart)
 
     def threats(self, batches):
