@@ -572,6 +572,10 @@ test "reading a length runs no code that could assign a global" {
   expect found_in(source) == "b == a"
 }
 
+test "len itself is in no equation, even where calls lose the outer names" {
+  expect found_in("async def f(items):\n a = len(items)\n if a: return\n await g()") == " | "
+}
+
 test "a length may raise when it's first read, but not once it's been counted" {
   handler = each("except TypeError: pass", "except KeyError: pass", "finally: return")
   expect found("a = b = 0\ntry: a += len(items); b += len(items)\n{handler}") == "b == a"

@@ -66,6 +66,8 @@ def used_as_objects(node):
             return [node.value]
         case ast.For() | ast.AsyncFor() | ast.comprehension():
             return [node.iter]
+        case ast.Call() if hasattr(node, "length_of"):
+            return [node.func, *node.args]
         case ast.Call():
             return node.args if may_be_call_of(node, "builtins.len") else [node.func]
         case ast.Compare(ops=[ast.In() | ast.NotIn()]):
