@@ -33,6 +33,16 @@ moves = ["for ballot in ballots:", "    size = moved = ballot.count()", "    rec
 moves += ["    if ballot: counted += 1", "    else: rejected += 1"]
 check_both_ways([*start, *moves * 1700], "received == pending + counted + rejected")
 
+batches = ["for batch in ballots:", "    received += len(batch)", "    done.append(batch); log(batch.name)"]
+batches += ["    if batch.is_sealed: counted += len(batch)", "    else: rejected += len(batch)"]
+start = ["received = counted = rejected = 0", "done = []"]
+check([*start, *batches * 2000], "received == counted + rejected", 0, "holds: ")
+check([*start, *batches * 2000, "    batch.pop(); counted += len(batch)"], "received == counted + rejected", 1, "-<len(batch)")
+
+boxes = [f"box_{number}" for number in range(200)]
+readings = [f"{counter} += len({box}); log(received)" for counter in ["received", "counted"] for box in boxes]
+check(["received = counted = 0", *(f"{box} = load()" for box in boxes), *readings], "received == counted", 0, "holds: ")
+
 sizes = ["for box in ballots:", "    size = box.count()", "    if box.is_blank: size = ''", "    received += size + 1"]
 sizes += ["    counted += size", "    if box: counted += 1", "    else: counted += 1"]
 check_both_ways(["received = counted = 0", *sizes * 1400], "received == counted")
