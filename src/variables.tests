@@ -475,6 +475,7 @@ test "a length is new once its batch may have changed size" {
     "batch[1:] = []",
     "batch[g()] = 1",
     "batch['x'] += 1",
+    "[0 for batch[1] in g()]",
     "[batch.pop() for _ in g()]",
     "while batch: batch.remove(g())",
     "batch.ballots.pop()",
@@ -506,6 +507,7 @@ test "it's the same after anything that only looks at the batch, or changes some
     "other['x'] += len(batch); other[g()] += 1; other.x += 1; other.last = batch",
     "other += g(); text = ''; text += f'\{batch}'",
     "log(other)",
+    "kinds = \{}\nfor ballot in batch: kinds.setdefault(ballot.kind, []).append(ballot)",
   )
   expect keeps_length(harmless, any_start())
 }
@@ -524,6 +526,8 @@ test "a copy of a batch may change it" {
     ("batch = []; same = \{}.get(1, batch)", "same"),
     ("batch = []; _, *rest = [1, batch]", "rest[0]"),
     ("same = \{}; batch = same.keys()", "same"),
+    ("batch = []; box = []; more = [batch]; box += more", "box[0]"),
+    ("batch = []\nmatch [batch]:\n case [same]: pass", "same"),
   )
   change = each("@.append(1)", "@[g()] = 1", "save(@)", "@ += g()", "@ *= 2")
   expect not keeps_length(change.replace("@", same), before)
@@ -532,6 +536,7 @@ test "a copy of a batch may change it" {
 test "outside code may return what it's handed" {
   expect not keeps_length("same.pop()", "batch = []; same = pick(batch)")
   expect not keeps_length("same.pop()", "same = []; batch = wrap(same)")
+  expect not keeps_length("box.rows.pop()", "batch = []; box = Box(rows=batch)")
 }
 
 test "two lists from outside may be one" {
@@ -614,4 +619,15 @@ test "one that does more than read its object is an ordinary call" {
     "class Box: __len__ = g",
   )
   expect not keeps_length("pass", elsewhere: box)
+}
+
+test "a string or a tuple can't change size" {
+  expect keeps_length(
+    "save(batch); yield",
+    each("batch = 'abc'", "batch = tuple(n)", "batch = 1, n"),
+  )
+  expect not keeps_length("save(batch)", "batch = ()\nif n: batch = g()")
+  for (parameter, equations) in [("b: tuple[int]", "y == x"), ("*b", "y == x"), ("b: list", "")] {
+    expect found_in("def f({parameter}): x = len(b); save(b); y = len(b)") == equations
+  }
 }

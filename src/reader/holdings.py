@@ -4,6 +4,7 @@ import ast
 from .copies import MAX_DEPTH, NOTHING, TAKERS, Copies, Place, inputs_of
 from .meanings import is_call_of
 from .objects import MAKERS
+from .scopes import name_bound_by, walk
 
 
 def builtins(names):
@@ -64,6 +65,18 @@ class Holdings(Copies):
             else:
                 self.copy(part, self.items(source))
 
+    def read_statement(self, node, scope):
+        super().read_statement(node, scope)
+        if isinstance(node, ast.AugAssign):
+            self.share_items(self.place(node.target), self.place(node.value))
+        elif isinstance(node, ast.Match):
+            # A pattern may capture any part of its subject.
+            parts = list(walk([case.pattern for case in node.cases]))
+            inner = [Place("attribute", name) for part in parts for name in getattr(part, "kwd_attrs", [])]
+            for part in filter(name_bound_by, parts):
+                for source in [*below(self.place(node.subject)), *inner]:
+                    self.copy(Place("variable", part.variable), source)
+
     def read_expression(self, node):
         super().read_expression(node)
         if is_slice(node):
@@ -86,15 +99,18 @@ class Holdings(Copies):
         elif is_call_of(call, *PICKERS):
             for each in inputs:
                 self.copy(result, self.items(each))
-                if len(call.args) > 1 or each != self.place(call.args[0] if call.args else call):
-                    self.copy(result, each)
+            for each in inputs_of(call)[1 if len(call.args) == 1 else 0 :]:  # Any but the one that it goes through.
+                self.put(result, each)
         elif method_of(call) == "copy" and not inputs_of(call):
             self.share_items(result, self.place(call.func.value))
+        elif method_of(call) in TAKERS:
+            items = self.items(self.place(call.func.value))
+            self.copy(result, items)
+            for default in call.args[1:]:
+                self.put(items if method_of(call) == "setdefault" else result, default)
         elif not is_call_of(call, *SCALARS):
             super().read_other_call(call, result)
             if method_of(call) in VIEWS:
                 self.sources[result].add(self.place(call.func.value))  # It's as long as its dictionary.
-            elif method_of(call) in TAKERS:
-                self.sources[result].update(inputs)  # It may be the default.
             else:
                 self.outside.add(result)

@@ -4,15 +4,17 @@ from collections import Counter
 
 from .calls import Code
 from .deeds import is_pause
-from .holdings import Holdings
-from .meanings import is_call_of
+from .holdings import Holdings, builtins
+from .meanings import is_call_of, meaning
+from .members import given_by
 from .privacy import Privacy
 from .resizes import Batch, Resizes
-from .scopes import walk
+from .scopes import name_bound_by, walk
 from .sizers import Sizers
 
 ASSIGNMENTS = (ast.Assign, ast.AugAssign, ast.AnnAssign, ast.NamedExpr)
 LOOPS = (ast.For, ast.AsyncFor, ast.While)
+FIXED_TYPES = builtins("bytes frozenset range str tuple")
 
 
 def follow_lengths(top, routines):
@@ -50,7 +52,29 @@ def mark_lengths(scope):
 
     looped = set(walk([node for node in scope.nodes if isinstance(node, LOOPS)])) if assigned else ()
     counts = Counter(readings[call] for call in assigned + [call for call in assigned if call in looped])
-    return [name for name, count in counts.items() if count > 1]
+    return [name for name, count in counts.items() if count > 1 and not is_fixed(name, scope)]
+
+
+def is_fixed(name, scope):
+    """Whether it only ever holds a string, a tuple or the like, which can't change size."""
+    if name not in scope.locals or any(name in each.declared for each in scope.with_descendants()):
+        return False
+    if name in scope.parameters and name not in fixed_parameters(scope.node.args):
+        return False
+    fixed = {target for node in scope.nodes for target, value in given_by(node) if makes_fixed(value)}
+    return all(node in fixed for node in scope.nodes if name_bound_by(node) == name)
+
+
+def makes_fixed(node):
+    return isinstance(node, (ast.Constant, ast.JoinedStr, ast.Tuple)) or is_call_of(node, *FIXED_TYPES)
+
+
+def fixed_parameters(args):
+    def is_fixed_type(annotation):
+        return meaning(annotation.value if isinstance(annotation, ast.Subscript) else annotation) in FIXED_TYPES
+
+    shown = [arg for arg in [*args.posonlyargs, *args.args, *args.kwonlyargs] if is_fixed_type(arg.annotation)]
+    return {arg.arg for arg in [*shown, args.vararg] if arg}
 
 
 def mark_resizes(scope, names, resizes):

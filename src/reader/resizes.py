@@ -13,7 +13,7 @@ from .meanings import is_call_of, may_be_call_of
 from .members import given_by, is_changed
 from .origins import origin_given_to
 from .privacy import is_new
-from .scopes import name_bound_by
+from .scopes import Scope, name_bound_by
 from .sorts import sort_of
 
 # Methods of Python's own types.
@@ -86,6 +86,9 @@ class Resizes(Deeds):
                 return self.resizing(node.value, reach) + super().deeds_of(node)
             case ast.Subscript() if self.defaultdicts and self.may_be(node.value, self.defaultdicts):
                 return self.resizing(node.value, ANY_DICTIONARY) + super().deeds_of(node)
+            case ast.comprehension():
+                targets = [each for each in ast.walk(node.target) if isinstance(each, (ast.Subscript, ast.Attribute))]
+                return [deed for each in targets for deed in self.deeds_of(each)] + super().deeds_of(node)
             case ast.Attribute():
                 return self.resizes_by_attribute(node) + super().deeds_of(node)
         return super().deeds_of(node)
@@ -152,39 +155,46 @@ class Resizes(Deeds):
 
 
 class Batch:
-    """All that one of a routine's names may hold."""
+    """All that one of a routine's names may hold. It's foreign if code outside the file may know it."""
 
     def __init__(self, name, scope, resizes):
         self.resizes, self.copies = resizes, resizes.copies
         self.inputs = {(each, parameter) for each in scope.with_ancestors() for parameter in each.parameters}
-        self.place = place = Place("variable", scope.variable_of(name))
-        self.places = self.copies.may_be(place)
-
-        # Outside code can fetch an attribute or a global, and pass it in.
-        self.is_foreign = place.which[0] is not scope or any(
-            each.kind == "attribute" or self.is_foreign_place(each) for each in self.places
-        )
-
-        # If it may have one of the file's `__len__`s, it stands for all that those read.
-        is_sized = resizes.sizers.scopes and (self.is_foreign or any(each.kind == "instance" for each in self.places))
-        self.is_deep = is_sized and resizes.sizers.is_deep
-        if is_sized:
-            read = [Place("attribute", each) for each in resizes.sizers.attributes]
-            read += [item for each in [place, *read] for item in below(each)] if self.is_deep else []
-            self.places, self.is_foreign = self.places.union(*map(self.copies.may_be, read)), True
-
-        # A batch isn't one of its own items, or another part of what it was unpacked from.
-        siblings = {other for each in self.places for other in self.copies.siblings.get(each, ())}
-        self.apart = below(place).union(siblings, *map(below, siblings)) - self.places
+        self.place = Place("variable", scope.variable_of(name))
+        self.places = self.copies.may_be(self.place)
 
         # What has a length is no generator, so going through it doesn't run the call that made it.
         given = Counter([*scope.parameters, *map(name_bound_by, scope.nodes)])
         sized = [each for each in scope.measured if each == name or given[each] == 1]
         self.idle_turns = [Turn(Place("variable", scope.variable_of(each))) for each in sized]
 
+        self.apart = self.places_apart()
+        self.is_foreign = self.place.which[0] is not scope or self.may_be_known_outside()
+        self.is_deep = False
+        if resizes.sizers.scopes and (self.is_foreign or any(each.kind == "instance" for each in self.places)):
+            self.include_what_is_read_by(resizes.sizers)
+
         is_holder = any(field.holder == name and field.member.is_key for field in scope.fields.values())
         keyings = self.leading_to([Resize(each, ANY_DICTIONARY) for each in self.places])
         self.is_dictionary = is_holder or not keyings.isdisjoint(resizes.written)
+
+    def places_apart(self):
+        """A batch isn't one of its own items, or another part of what it was unpacked from."""
+        siblings = {other for each in self.places for other in self.copies.siblings.get(each, ())}
+        return below(self.place).union(siblings, *map(below, siblings)) - self.places
+
+    def may_be_known_outside(self):
+        """Outside code can fetch an attribute, and keep what any function hands it."""
+        if any(each.kind == "attribute" or self.is_foreign_place(each) for each in self.places):
+            return True
+        return any(isinstance(deed, Scope) for deed in self.leading_to(self.places))
+
+    def include_what_is_read_by(self, sizers):
+        """If it may have one of the file's `__len__`s, it stands for all that those read."""
+        read = [Place("attribute", each) for each in sizers.attributes]
+        read += [item for each in [self.place, *read] for item in below(each)] if sizers.is_deep else []
+        self.places = self.places.union(*map(self.copies.may_be, read))
+        self.apart, self.is_foreign, self.is_deep = self.places_apart(), True, sizers.is_deep
 
     def is_foreign_place(self, place):
         return self.resizes.is_from_outside(place) or (place.kind == "variable" and place.which in self.inputs)
@@ -203,13 +213,14 @@ class Batch:
 
         # Outside code may return what it's handed, or something that's as long as that.
         handed = reachable(self.copies.outside.intersection(map(whole, places)), self.copies.onward)
-
         shown = reachable([self.place], self.copies.shown_sources)
 
         def is_hit(place, reach):
             if place in places or self.is_deep:
                 return True
-            if reach == NO_OTHER or (reach == ANY_DICTIONARY and not self.is_dictionary) or below(place) & shown:
+            if reach == NO_OTHER or (reach == ANY_DICTIONARY and not self.is_dictionary):
+                return False
+            if below(place) & shown:  # It's what the batch was taken from.
                 return False
             is_returned = whole(place) in self.copies.outside and whole(place) in handing
             return is_returned or place in handed or (self.is_foreign and self.is_foreign_place(place))
