@@ -507,6 +507,7 @@ test "it's the same after anything that only looks at the batch, or changes some
     "other['x'] += len(batch); other[g()] += 1; other.x += 1; other.last = batch",
     "other += g(); text = ''; text += f'\{batch}'",
     "log(other)",
+    "done = [batch]; rows = []; done += rows; done.extend(rows); save(rows)",
     "kinds = \{}\nfor ballot in batch: kinds.setdefault(ballot.kind, []).append(ballot)",
   )
   expect keeps_length(harmless, any_start())
@@ -518,6 +519,7 @@ test "a copy of a batch may change it" {
     ("same = batch = []", "same"),
     ("same = []; batch = same", "same"),
     ("batch = []; box = [batch]", "box[0]"),
+    ("batch = []; box = []; crate = box; crate.append(batch)", "box[0]"),
     ("batch = []; other.rows = batch", "other.rows"),
     ("batch = []; pair = batch, 1; same, _ = pair", "same"),
     ("same = []; pair = same, 1; batch, _ = pair", "same"),

@@ -38,6 +38,8 @@ def moving():
         f"for _, {name} in enumerate(shelf): pass",
         f"for {name} in sorted(shelf, key=len): pass",
         f"shelf.append({batch})",
+        f"stow(shelf, {batch})",
+        f"shelf += [{batch}][:]",
         f"desk.rows = {batch}",
         f"later = lambda: {batch}.append(1)",
         f"later = {batch}.clear",
@@ -100,7 +102,7 @@ def script(simple, count):
     lines = ["def same(rows): return rows", "def grow(rows): rows.append(1)", "def relay(rows): grow(rows)"]
     lines += ["def show(rows):", "    own = []", "    for row in rows: own.append(row)"]
     if simple is wild:
-        lines += ["def reset():", "    global G", "    G = [1, 2, 3, 4]"]
+        lines += ["def stow(shelf, rows): shelf.insert(len(shelf), rows)", "def reset():", "    global G", "    G = [1, 2, 3, 4]"]
         lines += ["class Desk:", "    def fill(self): self.rows.append(1)"]
     for number in range(count):
         # Outside code is assumed to reach a batch only by a name whose length is used, or a copy of one.

@@ -1,7 +1,7 @@
 """Where a list may get to. It's like copies.py, but knows that `sorted(batch)` and `batch[:]` aren't `batch`."""
 import ast
 
-from .copies import MAX_DEPTH, NOTHING, TAKERS, Copies, Place, inputs_of
+from .copies import KEEPERS, MAX_DEPTH, MERGERS, NOTHING, TAKERS, Copies, Place, inputs_of, reachable
 from .meanings import is_call_of
 from .objects import MAKERS
 from .scopes import name_bound_by, walk
@@ -31,6 +31,18 @@ def method_of(call):
     return call.func.attr if isinstance(call.func, ast.Attribute) else None
 
 
+def filled_by(node):
+    """The part that it may put something in."""
+    match node:
+        case ast.Call() if method_of(node) in KEEPERS | MERGERS:
+            return node.func.value
+        case ast.Subscript(ctx=ast.Store()):
+            return node.value
+        case ast.AugAssign():
+            return node.target
+    return None
+
+
 def whole(place):
     return place._replace(depth=0)
 
@@ -45,6 +57,20 @@ class Holdings(Copies):
         self.outside = set()  # The results of calls, and the like, that may be anything.
         self.siblings = {}  # For each part of an unpacked value, the other parts.
         super().__init__(code)
+        self.fill_originals([node for scope in code.scopes.values() for node in scope.nodes])
+
+    def share_items(self, target, source):
+        while max(target.depth, source.depth) < MAX_DEPTH:
+            target, source = self.items(target), self.items(source)
+            self.sources[target].add(source)
+
+    def fill_originals(self, nodes):
+        """What's put in a list is in each list that it may be, but not in one that it only got items from."""
+        filled, done = {self.place(each) for each in map(filled_by, nodes) if each}, set()
+        while pairs := {(each, place) for place in filled for each in reachable([place], self.shown_sources)} - done:
+            done |= pairs
+            for original, place in pairs:
+                self.share_items(original, place)
 
     def place(self, node):
         return Place("value", node) if is_slice(node) else super().place(node)
