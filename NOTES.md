@@ -1,7 +1,7 @@
 # Notes
 
 ## Open questions about the spec
-- **Is `len(batch)` still one value after `batch.pop()`?** The ticket says so, until `batch` is given something else. But then a false equation would be printed, so rule 1 wins: a length is also new wherever the batch may have changed size. That includes `save(batch)`, `batch.seal()`, and `other.append(x)` if both came from outside the file. Such a tally is still refused until it saves the length first. "Lengths" below has the rules.
+- **Is `len(batch)` still one value after `batch.pop()`?** The ticket says so, until `batch` is given something else. But then a false equation would be printed, so rule 1 wins: a length is also new wherever the batch may have changed size. That includes `save(batch)`, `batch.seal()`, a `yield`, and `other.append(x)` if both came from outside the file. Such a tally is still refused until it saves the length first. "Lengths" below has the rules.
 - **Can a caller pass in one of the file's own lists as the batch?** We take it that it doesn't, unless the file shows it, as with `log(ballot)`. So `self.history.append(batch)` keeps the length if the file has `self.history = []`, which would be wrong for `center.take(center.history)` in another file. The alternative refuses any method that keeps a record between two readings.
 
 ## Rules that must always hold
@@ -31,8 +31,8 @@
 - `a, b = c, d = totals()` leaves `a` and `c` unrelated, since Python unpacks the result twice. They're only known to be equal if the right side has an item for each target, as in `a, b = c, d = g(), h()`. Each name that's captured by a `case`, or bound by a `:=` that may be skipped, gets an unknown of its own too.
 - A routine that has only some of an equation's counters is marked "not checked", which doesn't change the exit code. An equation that's checked nowhere, or isn't linear, is refused with exit code 2.
 - An expected equation can't use `Fraction(1, 3)` or `10**-2`. It's refused with exit code 2, and has to say `1/3` or `0.01`.
-- Every function and method is a routine. The top level is one if it's asked for, makes a linear assignment, or is the only place to check an equation. There `__name__ == "__main__"` is true.
-- A name that's used as a list, a string or another object isn't a counter. Nor is one that's annotated as one, or is given one by a default or anywhere in the file. Nor are those that are assigned to or from it, unless one of them is given a number. Names that share an unknown value count as assigned from each other, but names that share `None` don't.
+- Every function and method is a routine. The top level is one if it's asked for, makes a linear assignment of more than lengths, has an equation, or is the only place to check an equation. There `__name__ == "__main__"` is true.
+- A name that's used as a list, a string or another object isn't a counter. Nor is one that's annotated as one, or is given one by a default or anywhere in the file. Nor are those that are assigned to or from it, unless one of them is given a number, or a sum of a name and a length. Names that share an unknown value count as assigned from each other, but names that share `None` don't.
 - Names that share what's plainly a list, a string or the like, such as `[]`, `[0] * n` or `rows[:]`, are in no equation, but a drift counts it as one value.
 - A counter that's plainly given a list, a string or the like is in no printed equation until it's given something else. One path to the exit is enough. Nor is one that's copied from it meanwhile, or made from it by `+`, `-`, `*`, `%`, `|`, `&`, `^`, `and`, `or` or `if`. An annotation, a default and `*rest` plainly give one too.
 - A sum is a number if any of its terms surely is, so a counter stays one whatever is added to it. A literal number surely is, and so is a quotient, a power, and the result of `len`, `int`, `float`, `round`, `abs` or `Fraction`. So is an unknown value that's annotated as `int`, `float` or `Fraction`, or has been added to a number.
@@ -62,7 +62,13 @@
 ### Lengths
 - The builtin `len` of a plain name is one value, until the name is given something else or what it holds may change size. It's carried through sums and constant multiples.
 - A length isn't a counter. It's in no printed equation, and an equation of mine that uses `len` is refused with exit code 2.
-- A drift writes it as `<len(batch) from line 3>`, after the line that gave `batch` its value, or the routine's first line if it had that value on entry.
+- A drift writes it as `<len(batch) from line 3>`, after the line that gave `batch` its value, or the routine's first line if it had that value on entry. If it was read and then may have changed size, the new length is named after the line that may have changed it. If `batch` is unset, I'm told that no value is given to it.
+- A batch may change size wherever it or a copy is resized, whether by the routine or by code in the file that may run: by a method such as `append` or `pop`, by `+=` or the like, by assigning or deleting an item, or by reading one from what the file shows to be a `defaultdict`. So it may where one of its attributes is resized, or is given anything but a constant or a number.
+- It also may at a `yield` or an `await`, and wherever it's handed to code outside the file, even inside another object or as the receiver of a method. Builtins such as `sum`, `sorted` and `str` don't change it, and nor do methods such as `count` and `sort`. Handing over one of its items, its attributes or a fresh copy such as `batch[:]` doesn't either.
+- A name that's only ever plainly given a string, a tuple or the like, or is a parameter that's annotated as one, can't change size.
+- Two lists that outside code may know may be one, such as two parameters. So `other.append(x)` changes `len(batch)`, and so does `save(other)` if the routine assigns `len(other)` too. `totals[kind] += 1` only does if the file assigns keys of `batch` too. A batch isn't one of its own items, the list that it came from, or another part of the pair that it was unpacked from.
+- If the file has a `__len__`, a length also changes with the attributes that it reads. If any `__len__` does more than read its own object, every `len` in the file is an ordinary call.
+- Reading a length changes no global. Inside a `try` it may raise, until it's been used in an assignment. A name whose length is in no assignment is read by an ordinary call.
 
 ### --keep
 - An equation is checked at every exit of each routine that assigns one of its counters. A field that the routine doesn't mention still counts, if it has the holder. Any other missing counter means "not checked". A dictionary, `Counter()` or `defaultdict(int)` assigns the keys that it sets. An assignment to a computed key, such as `totals[kind] += 1`, assigns each of that holder's keys. Calling a helper doesn't assign a counter, and nor does `totals = load()`.

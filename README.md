@@ -56,14 +56,16 @@ prints
 | Option | What it does |
 |-|-|
 | `-e`, `--expect EQUATION` | Checks it at every exit of each routine that has all its counters. Write it with `==` or `=`, in any linear arrangement. It can be repeated. |
-| `-k`, `--keep EQUATION` | Checks it at every exit of each routine that assigns one of its counters. Each such equation is taken to be true on entry, except in `__init__`. It can't use `old`. It can be repeated. |
+| `-k`, `--keep EQUATION` | Checks it at every exit of each routine that assigns one of its counters, or a computed key of its holder, as `totals[kind] += 1` does. Each such equation is taken to be true on entry, except in `__init__`. It can't use `old`. It can be repeated. |
 | `-r`, `--routine NAME` | Reports only on this one, such as `tally`, `Center.tally` or `"<script>"` for the top level. It can be repeated. |
 | `--skip-raises` | Leaves out the exits by `raise` and `sys.exit`. |
 
 It exits with 0 if every check passed, 1 if one failed, 2 for a bad file, option or equation, and 3 if its output was lost.
 
 ## What it follows
-Counters are plain names, and fields such as `self.counted` and `totals["counted"]`. Sums, and products and quotients by constants, are carried exactly. Any other value is unknown, including `len(ballots)` and `x // 2`. Counters that one statement gives the same unknown value are equal, as after `received = pending = len(ballots)`, and a drift calls that value `<received from line 2>`, after the leftmost. It follows branches, loops, `match`, `try` and `with`, and takes it that any test may go either way. So an equation that holds only because of what the conditions say isn't established.
+Counters are plain names, and fields such as `self.counted` and `totals["counted"]`. Sums, and products and quotients by constants, are carried exactly. So is the length of a plain name. Any other value is unknown, including `box.count()` and `x // 2`. Counters that one statement gives the same unknown value are equal, as after `received = pending = box.count()`, and a drift calls that value `<received from line 2>`, after the leftmost. It follows branches, loops, `match`, `try` and `with`, and takes it that any test may go either way. So an equation that holds only because of what the conditions say isn't established.
+
+`len(batch)` is one value however often it's read, so `received += len(batch)` and `counted += len(batch)` keep the two in step. It's no counter, so it's in no printed equation and can't be in yours. A drift calls it `<len(batch) from line 3>`, after the line that gave `batch` its value. It's a new value once `batch` is given something else, **or may have changed size,** as by `batch.pop()`, through a copy or a helper, or by being handed to outside code, as in `save(batch)`. The drift then shows that line. If you know that it's harmless, save the length before it.
 
 A field is a name, its holder, with one attribute or one literal string key. It's a counter if the file somewhere gives a field of that name a literal number, or uses `+=` or `-=` on one. Two holders may be one object, so assigning `a.n` makes `b.n` unknown, unless one of them is a dictionary that the routine made and hasn't copied, stored or handed on. A field also becomes unknown wherever code in the file that assigns one of that name may run.
 
@@ -80,6 +82,9 @@ It assumes that:
 - A field holds what it's given, unless one of the file's own properties or hooks stands in for it. One that the routine has given a number, or that `--keep` takes to have one, can be assigned without raising.
 - A holder whose method has the name and the parameters of one in the file runs the file's.
 - A function or a generator of the file's only reaches a routine in a way that the file shows, and not because another module fetches it and passes it in.
+- Outside code only resizes a batch while it's handed that batch or a copy, and doesn't put it in another list that it's handed. A method with the name of one of Python's own, such as `append` or `count`, leaves its object's size as that one does.
+- A list that the file made only becomes a routine's batch in a way that the file shows. So you can be told a false equation if a method appends to `self.history`, and another file passes that very list as the batch.
+- Nor is a batch one of its own items, or what `totals[kind] += 1` changes, unless the file shows it. One of an outside class doesn't change size when it's read, when an attribute is given a constant or a number, or when an attribute is handed to outside code.
 - A list isn't changed by the targets of the statement that unpacks it, as in `t = t[0] = a, b = [1, 2]`.
 - No other module or thread assigns this file's variables, or calls a function of the file's that it wasn't handed, while a routine is running.
 - Nor does a signal handler, a `__del__`, or the `finally` of a generator that's dropped, as at a `break`.
@@ -91,6 +96,7 @@ A routine is first turned into a graph of assignments, in which any test may go 
 - Every equation that's chosen for printing at an exit is true on every path of the graph to it, whatever the inputs and the unknown values are. No exit that a path reaches is missed.
 - No equation is missed: one between the routine's names that's true on every path to an exit follows from those chosen there.
 - An equation's text is true just when the equation is, if each name is read as the variable that it was written for. That leaves out a key with a space, a `*` or an `=` in it.
+- A length's variable is none of the routine's names, so it's in no equation that's chosen for printing, and no two names share one.
 - Just after a counter is given an unknown value, it's in no equation.
 - Once your equation has been parsed and found to be linear, and a routine has its counters, it's accepted just if its two sides are equal for all values that satisfy the chosen equations. So it's never accepted if a path breaks it.
 - Once an equation to keep has been parsed, and a routine has its counters, it's kept only if every path that starts with the taken equations true ends with it true. The taken ones are those whose counters are marked as having values on entry.
@@ -102,11 +108,12 @@ The proofs begin at the graph and at your equation's syntax tree. They end at an
 - Python's side, which reads the script, your equation and their numbers. So is that the script is never run, though the parser is also in a sandbox, with no access to your files or the network.
 - That the graph has a path for everything that Python can do, that each nonlinear value becomes an unknown one, and which names are counters. test/against_python.py makes up 600 routines, runs them in Python, and checks each printed equation against the real values. test/lists.py does so for sums of lists and strings.
 - Which fields are counters, which holders may be one object, and which code may change a field. test/holders.py makes up 800 routines with shared holders, helpers, callbacks and outside code, runs them in Python, and checks each equation that's printed, accepted or kept.
+- Which calls are lengths, and where a length becomes a new value. test/lengths.py makes up about 500 routines whose batches are shared and resized, and checks their equations in Python. In 960 more that resize none, each balanced tally has to be accepted, and each drift has to end with the right amount.
 - Which routines `--keep` checks, which counters have values on entry, which routine is an `__init__`, which equations contradict each other, and that the rest of the report is the same without it. test/keeping.py runs 1,200 methods from balanced starts, and replays each drift.
 - Which counters may hold a list at an exit, and that a path which gives one its list is found. test/lists_and_numbers.py makes up 1,500 routines that use the same names for both, and runs them in Python.
 - Which raises are exits, and which handler gets one. test/raises.py compares them with Python.
 - That the graph has no needless paths, such as one past `assert False`. test/every_path.py makes up 300 routines whose tests can really go either way, and steers Python down their paths. The report has to list just the exits that are reached, print a basis of all that's true at each, and accept a rearranged equation just where it's true.
-- A drift's text: its lines, its amounts and the names of its unknown values. The same script runs each drift in Python, and checks every row.
+- A drift's text: its lines, its amounts and the names of its unknown values. The same script runs each drift in Python, and checks every row. Before its amounts are worked out, a change of size is left out of the path if the old length wasn't read. Examples test that.
 - That a value which one statement gives to several counters becomes one unknown value and copies of it, so that they are equal and it has one name in a drift. Made-up assignments are compared with a model.
 - That a linear equation isn't turned away as nonlinear, or for lack of a counter that the routine has.
 - That the searches end, and that a drift's path is a shortest one.
@@ -114,7 +121,7 @@ The proofs begin at the graph and at your equation's syntax tree. They end at an
 
 A few facts about the algebra are checked on every call, such as that rows stay in order and that a common factor divides exactly. If one failed, the command would stop without a report.
 
-A routine of 10,000 lines, or one with 200 counters, takes a second or two. With fields on most lines it takes about four, and `--keep` doubles that. A `finally` inside a `finally` multiplies the work, so that ten levels take seconds and over a gigabyte.
+A routine of 10,000 lines, or one with 200 counters, takes a second or two. With fields or lengths on most lines it takes about four, and `--keep` doubles that. A `finally` inside a `finally` multiplies the work, so that ten levels take seconds and over a gigabyte.
 
 ## The code
-src/syntax.py and src/reader/ reduce Python's syntax tree to the types in src/syntax.stet. A field goes there as one more name, with the points at which it becomes unknown. For those, `calls` finds what a call may run, `copies` where an object may get to, `deeds` what all that may lead to, and `effects` which fields it costs. From there, `lower` builds the graph, `privacy` follows the dictionaries that a routine made, `sorts` follows the lists, `discover` finds its equations (Karr's analysis), `drift` finds a path that breaks one, `findings` and `keeping` give the verdicts, and `notation`, `explain` and `report` write the text. The lemmas are in src/proofs/.
+src/syntax.py and src/reader/ reduce Python's syntax tree to the types in src/syntax.stet. A field goes there as one more name, with the points at which it becomes unknown. For those, `calls` finds what a call may run, `copies` where an object may get to, `deeds` what all that may lead to, and `effects` which fields it costs. `lengths` finds the readings of a length, and `holdings`, `resizes` and `sizers` what may change one. From there, `lower` builds the graph, `privacy` follows the dictionaries that a routine made, `sorts` follows the lists, `discover` finds its equations (Karr's analysis), `drift` finds a path that breaks one, `findings` and `keeping` give the verdicts, and `notation`, `explain` and `report` write the text. The lemmas are in src/proofs/.
