@@ -29,7 +29,7 @@ def moving():
     """Gives a name another batch, or puts one where other code can find it."""
     name, batch = rng.choice("acd"), rng.choice(BATCHES)
     return rng.choice([
-        f"{name} = {rng.choice([batch, '[1, 2]', f'{batch}[:]', f'list({batch})', f'same({batch})', f'pick({batch})'])}",
+        f"{name} = {rng.choice(['@', '[1, 2]', '@[:]', 'list(@)', 'same(@)', 'pick(@)']).replace('@', batch)}",
         f"{name} = {rng.choice(['shelf[-1]', 'max(shelf, key=len)', 'desk.rows', f'{batch} or [1]'])}",
         f"{name} = {batch} if coin() else [3]",
         "c = d = [1]",
@@ -51,8 +51,8 @@ def moving():
 def resizing():
     batch = rng.choice([*BATCHES, "shelf[-1]", "desk.rows"])
     changes = ["@.append(1)", "@.clear()", "del @[:1]", "@[:0] = [1]", "@ += [1]", "@ *= 2", "save(@)", "save([@])"]
-    changes += ["grow(@)", "relay(@)", "later()", "next(stream)", "desk.fill()", "save(shelf)", "list(map(grow, shelf))"]
-    return rng.choice(changes + ["other.append(1)"]).replace("@", batch)
+    changes += ["grow(@)", "relay(@)", "later()", "next(stream)", "desk.fill()", "save(shelf)"]
+    return rng.choice(changes + ["list(map(grow, shelf))", "other.append(1)"]).replace("@", batch)
 
 
 def looking():
@@ -102,7 +102,8 @@ def script(simple, count):
     lines = ["def same(rows): return rows", "def grow(rows): rows.append(1)", "def relay(rows): grow(rows)"]
     lines += ["def show(rows):", "    own = []", "    for row in rows: own.append(row)"]
     if simple is wild:
-        lines += ["def stow(shelf, rows): shelf.insert(len(shelf), rows)", "def reset():", "    global G", "    G = [1, 2, 3, 4]"]
+        lines += ["def stow(shelf, rows): shelf.insert(len(shelf), rows)"]
+        lines += ["def reset():", "    global G", "    G = [1, 2, 3, 4]"]
         lines += ["class Desk:", "    def fill(self): self.rows.append(1)"]
     for number in range(count):
         # Outside code is assumed to reach a batch only by a name whose length is used, or a copy of one.
@@ -148,7 +149,8 @@ def check_wild(count):
             except StopIteration:
                 continue
             for equation in reported.printed + reported.accepted:
-                assert "len" not in equation and eval(equation, {}, names), f"{equation} is false in {name} of\n{source}"
+                assert "len" not in equation, f"{equation} has a length"
+                assert eval(equation, {}, names), f"{equation} is false in {name} of\n{source}"
             checked["accepted equations"] += len(reported.accepted)
 
 
