@@ -92,28 +92,31 @@ It assumes that:
 - Ctrl-C and running out of memory don't strike between two plain statements.
 
 ## What's proved, and what's tested
-A routine is first turned into a graph of assignments, in which any test may go either way, and a counter that may hold a list at an exit is given an unknown value there. These are proved, for any such graph and any numbers:
-- Every equation that's chosen for printing at an exit is true on every path of the graph to it, whatever the inputs and the unknown values are. No exit that a path reaches is missed.
-- No equation is missed: one between the routine's names that's true on every path to an exit follows from those chosen there.
-- An equation's text is true just when the equation is, if each name is read as the variable that it was written for. That leaves out a key with a space, a `*` or an `=` in it.
-- A length's variable is none of the routine's names, so it's in no equation that's chosen for printing, and no two names share one.
-- Just after a counter is given an unknown value, it's in no equation.
-- Once your equation has been parsed and found to be linear, and a routine has its counters, it's accepted just if its two sides are equal for all values that satisfy the chosen equations. So it's never accepted if a path breaks it.
-- Once an equation to keep has been parsed, and a routine has its counters, it's kept only if every path that starts with the taken equations true ends with it true. The taken ones are those whose counters are marked as having values on entry.
-- The path that's shown for any refusal, by `--expect` or `--keep`, leads from the entry to that exit. Unless it has the "may be a list" line, some values along it make the sides differ, and those values satisfy the taken equations on entry. The amount that's worked out after each step is exactly the left side minus the right, from any such start.
-- That line is only used if the equation names a counter that's marked as a possible list there, and no path makes its sides differ as numbers.
+A routine is first turned into a graph of its assignments, in which any test may go either way. A counter that may hold a list at an exit is given an unknown value there. **The proofs are about that graph, and building it is only tested.** So if the graph misses something that your script does, such as a change to a batch or a field, you can still be told a false equation. REVIEWS.md has some known cases. And a path in the graph may be one that no real input takes.
+
+These are proved, for any such graph and any numbers:
+- Every equation that's chosen for printing at an exit is true on every path to it, whatever the inputs and the unknown values are. No exit that a path reaches is missed.
+- No equation is missed. If one between the routine's names is true on every path to an exit, it follows from those chosen there.
+- An equation is written out correctly: its text is true just when it is. The proof leaves out an equation with a space, a `*` or an `=` in one of its keys.
+- A length is kept apart from the counters, and from other names' lengths. It's in no equation that's chosen for printing.
+- A counter that's given an unknown value loses all its old equations.
+- `--expect` accepts your equation just when it follows from the chosen ones, however you arrange it. So it never accepts one that a path breaks.
+- `--keep` says that an equation is kept only if every path from a balanced start leaves it true. A start is balanced if it satisfies each equation to keep whose counters all have values on entry. In `__init__` nothing is assumed, so any start counts.
+- Each refusal comes with a path from the entry to that exit, on which some values make the two sides differ. For `--keep`, those values begin from a balanced start.
+- The one exception is a refusal that says a counter "may be a list". You only get that if your equation names a counter that's marked as a possible list there, and no path makes the sides differ as numbers.
+- The amount after each step of a path is exactly the left side minus the right. But first the path is tidied, by leaving out any change of size whose old length wasn't read. That tidying is only tested.
 - Adding, subtracting, multiplying, dividing and substituting linear expressions is exact.
 
-The proofs begin at the graph and at your equation's syntax tree. They end at an equation's text, a verdict, and a drift's steps and amounts. These are only tested:
+The proofs about your equation apply once it has been parsed and found to be linear, in a routine that has all its counters. They end at the verdict, and at a drift's steps and amounts. These are only tested:
 - Python's side, which reads the script, your equation and their numbers. So is that the script is never run, though the parser is also in a sandbox, with no access to your files or the network.
-- That the graph has a path for everything that Python can do, that each nonlinear value becomes an unknown one, and which names are counters. test/against_python.py makes up 600 routines, runs them in Python, and checks each printed equation against the real values. test/lists.py does so for sums of lists and strings.
+- That the graph has a path for everything that Python can do, that each nonlinear value becomes an unknown one, that `old(x)` has the value from entry, and which names are counters. test/against_python.py makes up 600 routines, runs them in Python, and checks each printed equation against the real values. test/lists.py does so for sums of lists and strings.
 - Which fields are counters, which holders may be one object, and which code may change a field. test/holders.py makes up 800 routines with shared holders, helpers, callbacks and outside code, runs them in Python, and checks each equation that's printed, accepted or kept.
 - Which calls are lengths, and where a length becomes a new value. test/lengths.py makes up about 500 routines whose batches are shared and resized, and checks their equations in Python. In 960 more that resize none, each balanced tally has to be accepted, and each drift has to end with the right amount.
 - Which routines `--keep` checks, which counters have values on entry, which routine is an `__init__`, which equations contradict each other, and that the rest of the report is the same without it. test/keeping.py runs 1,200 methods from balanced starts, and replays each drift.
 - Which counters may hold a list at an exit, and that a path which gives one its list is found. test/lists_and_numbers.py makes up 1,500 routines that use the same names for both, and runs them in Python.
 - Which raises are exits, and which handler gets one. test/raises.py compares them with Python.
 - That the graph has no needless paths, such as one past `assert False`. test/every_path.py makes up 300 routines whose tests can really go either way, and steers Python down their paths. The report has to list just the exits that are reached, print a basis of all that's true at each, and accept a rearranged equation just where it's true.
-- A drift's text: its lines, its amounts and the names of its unknown values. The same script runs each drift in Python, and checks every row. Before its amounts are worked out, a change of size is left out of the path if the old length wasn't read. Examples test that.
+- A drift's text: its lines, its amounts and the names of its unknown values. The same script runs each drift in Python, and checks every row. Examples test the tidying of its path.
 - That a value which one statement gives to several counters becomes one unknown value and copies of it, so that they are equal and it has one name in a drift. Made-up assignments are compared with a model.
 - That a linear equation isn't turned away as nonlinear, or for lack of a counter that the routine has.
 - That the searches end, and that a drift's path is a shortest one.
