@@ -78,6 +78,7 @@ test "an assignment to a computed key assigns each of that holder's keys" {
   assignment = each(
     "totals[n] += 1",
     "totals[n.kind] = 0",
+    "totals[n]: int = 1",
     "m, totals[f'\{n}'] = 1, 2",
     "for totals[n] in g(): pass",
     "del totals[n]",
@@ -86,10 +87,6 @@ test "an assignment to a computed key assigns each of that holder's keys" {
     `left - right ends as <totals["a"] from line 3>`,
     `left - right ends as <totals["b"] from line 3>`,
   ]
-
-  // An annotated target is followed twice, once with its value and once with its annotation.
-  expect verdicts("totals[n]: int = 1", [`totals["a"] == 0`])
-    == [`left - right ends as <totals["a"] from line 3, #2>`]
 }
 
 test "a routine that only makes a key unknown in another way isn't checked" {
