@@ -89,6 +89,15 @@ test "an assignment to a computed key assigns each of that holder's keys" {
   ]
 }
 
+test "an annotation makes no difference to what an assignment does" {
+  target = each("m", "self.a", "n.a", "n.inner.a", "totals['a']", "totals[n]", "n[g(self)]")
+  value = each("1", "n", "g(self, totals)")
+  kept = [balance, `totals["a"] == 0`]
+  start = "self.b += 0; totals['a'] += 0\n"
+  expect verdicts("{start}{target}: int = {value}", kept)
+    == verdicts("{start}{target} = {value}", kept)
+}
+
 test "a routine that only makes a key unknown in another way isn't checked" {
   other = each("n[g()] += 1", "totals = g()", "g(totals)", "m = totals[n]", "totals[n]: int")
   expect verdicts("self.a += 0; {other}", [balance, `totals["a"] == 0`]) == ["kept"]
