@@ -118,8 +118,8 @@ def steps(node):
 
 
 def annotation(node):
-    """What an annotated assignment evaluates apart from its value, if that could matter."""
-    others = [] if name_of(node.target) else [opaque(node.target)]
+    """What an annotated assignment evaluates apart from the assignment, if that could matter."""
+    others = [] if node.value or name_of(node.target) else [opaque(node.target)]
     if getattr(node, "is_at_top_level", False) and not builtin(meaning(node.annotation)):
         others.append(expression(node.annotation))
     return list(map(evaluate, others))
