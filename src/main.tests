@@ -1072,3 +1072,168 @@ test "a top level that saves a length is only a routine if that leads to an equa
   expect run(source + "len(rows)") == 0
   expect Stdout.out.contains("<script>, line 1\n  at the end, after line 2\n    b == a\n")
 }
+
+test "a helper may resize the batches that the file's own __iter__ gives" {
+  source = """
+    class Center:
+        def __init__(self):
+            self.received = self.counted = 0
+            self.boxes = [[1, 2]]
+        def __iter__(self):
+            return iter(self.boxes)
+        def drop_samples(self):
+            for box in self.boxes:
+                box.pop()
+        def take(self):
+            for batch in self:
+                self.received += len(batch)
+                self.drop_samples()
+                self.counted += len(batch)
+    """
+  expect run(source, ["-r", "Center.take", "-k", "self.received == self.counted"]) == 1
+  expect Stdout.out == """
+    Center.take, line 10
+      at the end, after line 14
+        no equations
+        NOT KEPT: self.received == self.counted
+          on this path, left - right ends as -<len(batch) from line 13> + <len(batch) from line 11>
+          line  code                         way            left - right
+            11  for batch in self:           next item      0
+            12  self.received += len(batch)                 <len(batch) from line 11>
+            13  self.drop_samples()
+            14  self.counted += len(batch)                  -<len(batch) from line 13> + <len(batch) from line 11>
+            11  for batch in self:           no more items
+
+    1 of 1 check failed
+
+    """
+}
+
+test "a batch may change size under another name" {
+  source = """
+    def tally(batch, late: list, more):
+        received = len(batch)
+        late += more
+        counted = len(batch)
+        return received, counted
+
+    def retally():
+        pile = [1]
+        table = \{}
+        table.update(late=pile)
+        received = len(pile)
+        table["late"].append(1)
+        counted = len(pile)
+        return received, counted
+    """
+  expect run(source, ["-e", "received == counted"]) == 1
+  expect Stdout.out == """
+    tally, line 1
+      at the return on line 5
+        no equations
+        NOT ESTABLISHED: received == counted
+          on this path, left - right ends as <len(batch) from line 1> - <len(batch) from line 3>
+          line  code                      way  left - right
+             2  received = len(batch)
+             3  late += more
+             4  counted = len(batch)           <len(batch) from line 1> - <len(batch) from line 3>
+             5  return received, counted
+
+    retally, line 7
+      at the return on line 14
+        no equations
+        NOT ESTABLISHED: received == counted
+          on this path, left - right ends as -<len(pile) from line 12> + <len(pile) from line 8>
+          line  code                      way  left - right
+             8  pile = [1]
+            11  received = len(pile)
+            12  table["late"].append(1)
+            13  counted = len(pile)            -<len(pile) from line 12> + <len(pile) from line 8>
+            14  return received, counted
+
+    2 of 2 checks failed
+
+    """
+}
+
+test "outside code may change a holder that it's handed through a copy" {
+  source = """
+    from late import add_late
+
+    def tally():
+        totals = \{"received": 0, "counted": 0}
+        mine = [totals]
+        books = []
+        books += mine
+        for each in books:
+            add_late(each)
+        return totals
+
+    def retally():
+        totals = \{"received": 0, "counted": 0}
+        first, *rest = ["north", totals]
+        add_late(rest[0])
+        return totals
+    """
+  expect run(source, ["-e", `totals["received"] == totals["counted"]`]) == 1
+  expect Stdout.out == """
+    tally, line 3
+      at the return on line 10
+        no equations
+        NOT ESTABLISHED: totals["received"] == totals["counted"]
+          on this path, left - right ends as -<totals["counted"] from line 9> + <totals["received"] from line 9>
+          line  code                                    way            left - right
+             4  totals = \{"received": 0, "counted": 0}                 0
+             8  for each in books:                      next item
+             9  add_late(each)                                         -<totals["counted"] from line 9> + <totals["received"] from line 9>
+             8  for each in books:                      no more items
+            10  return totals
+
+    retally, line 12
+      at the return on line 16
+        no equations
+        NOT ESTABLISHED: totals["received"] == totals["counted"]
+          on this path, left - right ends as -<totals["counted"] from line 15> + <totals["received"] from line 15>
+          line  code                                    way  left - right
+            13  totals = \{"received": 0, "counted": 0}       0
+            15  add_late(rest[0])                            -<totals["counted"] from line 15> + <totals["received"] from line 15>
+            16  return totals
+
+    2 of 2 checks failed
+
+    """
+}
+
+test "outside code may resize a batch that's in a data class" {
+  source = """
+    from dataclasses import dataclass
+    from heapq import heappop
+
+    @dataclass
+    class Box:
+        ballots: list
+
+    def tally(batch):
+        box = Box(batch)
+        received = len(batch)
+        heappop(box.ballots)
+        counted = len(batch)
+        return received, counted
+    """
+  expect run(source, ["-r", "tally", "-e", "received == counted"]) == 1
+  expect Stdout.out == """
+    tally, line 8
+      at the return on line 13
+        no equations
+        NOT ESTABLISHED: received == counted
+          on this path, left - right ends as <len(batch) from line 8> - <len(batch) from line 11>
+          line  code                      way  left - right
+            10  received = len(batch)
+            11  heappop(box.ballots)
+            12  counted = len(batch)           <len(batch) from line 8> - <len(batch) from line 11>
+            13  return received, counted
+
+    1 of 1 check failed
+
+    """
+}
