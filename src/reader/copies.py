@@ -2,54 +2,14 @@
 import ast
 from collections import defaultdict
 from functools import cache
-from typing import NamedTuple
 
 from .calls import is_plain
+from .containers import KEEPERS, MERGERS, SETTERS, TAKERS, inputs_of
 from .meanings import is_call_of, meaning
 from .members import entries_of, given_by
+from .places import MAX_DEPTH, NAMESPACE, NOTHING, Place, reachable
 from .scopes import FUNCTIONS, name_bound_by, walk
 from .sharing import pauses
-
-# Items of items are told apart down to here.
-MAX_DEPTH = 3
-
-# Methods of Python's own containers.
-TAKERS = {"get", "pop", "popleft", "setdefault"}
-KEEPERS = {"append", "appendleft", "add", "insert", "put", "setdefault"}
-MERGERS = {"extend", "update"}
-KEY_SETTERS = {"pop", "setdefault", "__setitem__", "__delitem__"}
-ANY_KEY_SETTERS = {"clear", "popitem", "subtract", "update"}
-SETTERS = KEY_SETTERS | ANY_KEY_SETTERS
-
-
-class Place(NamedTuple):
-    """A variable, an attribute of any object, a node's value, a function's result, some code or a class's instances.
-
-    With a depth of 1, it's that one's items.
-    """
-
-    kind: str
-    which: object
-    depth: int = 0
-
-
-NOTHING = frozenset()
-NAMESPACE = Place("attribute", "__dict__")
-
-
-def reachable(starts, onward):
-    """`onward` gives a set."""
-    found = set(starts)
-    waiting = list(found)
-    for each in waiting:
-        if new := onward(each) - found:
-            found |= new
-            waiting += new
-    return found
-
-
-def inputs_of(call):
-    return [*call.args, *(each.value for each in call.keywords)]
 
 
 def mark_variables(scope):

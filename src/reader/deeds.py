@@ -9,11 +9,12 @@ from functools import cache
 from typing import NamedTuple
 
 from .calls import CONSTRUCTORS, is_imported, is_reader, is_wrapped
-from .copies import ANY_KEY_SETTERS, KEY_SETTERS, MAX_DEPTH, NAMESPACE, NOTHING, Place, inputs_of, reachable
+from .containers import ANY_KEY_SETTERS, KEY_SETTERS, inputs_of
 from .meanings import builtin, is_call_of, meaning
 from .members import DESCRIPTOR_HOOKS, HOOKS, Member, is_all_zeros, is_changed, is_literal_number, member_of
 from .members import properties_made_in
 from .objects import DISPLAYS
+from .places import MAX_DEPTH, NAMESPACE, NOTHING, Place, reachable
 from .scopes import FUNCTIONS, name_bound_by, walk
 from .sharing import namespaces_among, pauses
 

@@ -4,8 +4,8 @@ from typing import NamedTuple
 
 from stet import Effect
 
-from .copies import Place
 from .deeds import ANYTHING, Rebinding, is_pause
+from .places import Place
 from .privacy import changed_by
 from .scopes import name_bound_by
 

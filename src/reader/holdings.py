@@ -1,35 +1,12 @@
 """Where a list may get to. It's like copies.py, but knows that `sorted(batch)` and `batch[:]` aren't `batch`."""
 import ast
 
-from .copies import KEEPERS, MAX_DEPTH, MERGERS, NOTHING, TAKERS, Copies, Place, inputs_of, reachable
+from .containers import COPIERS, FLATTENERS, KEEPERS, MERGERS, PAIRERS, PICKERS, SCALARS, TAKERS, VIEWS
+from .containers import inputs_of, is_slice, method_of
+from .copies import Copies
 from .meanings import is_call_of
-from .objects import MAKERS
+from .places import MAX_DEPTH, NOTHING, Place, below, reachable, whole
 from .scopes import name_bound_by, walk
-
-
-def builtins(names):
-    return [f"builtins.{name}" for name in names.split()]
-
-
-# None of these changes what it's handed. They're grouped by what their results hold.
-SCALARS = builtins("abs all any bool bytes divmod float format hasattr hash id int isinstance range repr round")
-SCALARS += builtins("str type")
-COPIERS = [name for name in MAKERS if name not in SCALARS] + builtins("filter iter reversed sum")
-PAIRERS = builtins("enumerate zip")
-PICKERS = builtins("max min")
-LOOKERS = [*SCALARS, *COPIERS, *PAIRERS, *PICKERS, "builtins.map"]
-
-# Their results' items may be items of items.
-FLATTENERS = ["builtins.dict", "builtins.sum", "collections.OrderedDict", "collections.defaultdict"]
-VIEWS = {"items", "keys", "values"}
-
-
-def is_slice(node):
-    return isinstance(node, ast.Subscript) and isinstance(node.slice, ast.Slice)
-
-
-def method_of(call):
-    return call.func.attr if isinstance(call.func, ast.Attribute) else None
 
 
 def filled_by(node):
@@ -42,15 +19,6 @@ def filled_by(node):
         case ast.AugAssign():
             return node.target
     return None
-
-
-def whole(place):
-    return place._replace(depth=0)
-
-
-def below(place):
-    """Its items, their items and so on."""
-    return {place._replace(depth=depth) for depth in range(place.depth + 1, MAX_DEPTH + 1)}
 
 
 class Holdings(Copies):

@@ -3,8 +3,9 @@ import ast
 from collections import Counter
 
 from .calls import Code
+from .containers import builtins
 from .deeds import is_pause
-from .holdings import Holdings, builtins
+from .holdings import Holdings
 from .meanings import is_call_of, meaning
 from .members import given_by
 from .privacy import Privacy

@@ -6,13 +6,12 @@ from typing import NamedTuple
 from stet import Sort
 
 from .calls import is_imported
-from .copies import KEEPERS, NOTHING, SETTERS, Place, inputs_of, reachable
+from .containers import KEEPERS, LOOKERS, SETTERS, inputs_of, is_collection, is_slice, method_of
 from .deeds import ANYTHING, CALLBACKS, IN_PLACE, TO_VALUES, Deeds, Turn
-from .holdings import LOOKERS, below, is_slice, method_of, whole
 from .meanings import is_call_of, may_be_call_of
 from .members import given_by, is_changed
 from .origins import origin_given_to
-from .privacy import is_new
+from .places import NOTHING, Place, below, reachable, whole
 from .scopes import Scope, name_bound_by
 from .sorts import sort_of
 
@@ -33,10 +32,6 @@ class Resize(NamedTuple):
 
 def is_given_number(target):
     return sort_of(origin_given_to(target), lambda _: Sort.unknown) == Sort.number
-
-
-def is_collection(node):
-    return is_new(node) and not isinstance(node, ast.JoinedStr) and not is_call_of(node, "builtins.str")
 
 
 class Resizes(Deeds):

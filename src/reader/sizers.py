@@ -2,7 +2,7 @@
 import ast
 
 from .calls import is_reader, is_wrapped
-from .holdings import LOOKERS, method_of
+from .containers import LOOKERS, method_of
 from .meanings import builtin, is_call_of, meaning
 from .members import is_changed
 from .scopes import FUNCTIONS, name_bound_by, name_of

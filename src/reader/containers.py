@@ -1,0 +1,47 @@
+"""What Python's own functions and containers do with the objects that they're handed."""
+import ast
+
+from .meanings import is_call_of
+from .objects import MAKERS
+from .privacy import is_new
+
+
+def builtins(names):
+    return [f"builtins.{name}" for name in names.split()]
+
+
+# None of these changes what it's handed. They're grouped by what their results hold.
+SCALARS = builtins("abs all any bool bytes divmod float format hasattr hash id int isinstance range repr round")
+SCALARS += builtins("str type")
+COPIERS = [name for name in MAKERS if name not in SCALARS] + builtins("filter iter reversed sum")
+PAIRERS = builtins("enumerate zip")
+PICKERS = builtins("max min")
+LOOKERS = [*SCALARS, *COPIERS, *PAIRERS, *PICKERS, "builtins.map"]
+
+# Their results' items may be items of items.
+FLATTENERS = ["builtins.dict", "builtins.sum", "collections.OrderedDict", "collections.defaultdict"]
+
+# Methods.
+TAKERS = {"get", "pop", "popleft", "setdefault"}
+KEEPERS = {"append", "appendleft", "add", "insert", "put", "setdefault"}
+MERGERS = {"extend", "update"}
+VIEWS = {"items", "keys", "values"}
+KEY_SETTERS = {"pop", "setdefault", "__setitem__", "__delitem__"}
+ANY_KEY_SETTERS = {"clear", "popitem", "subtract", "update"}
+SETTERS = KEY_SETTERS | ANY_KEY_SETTERS
+
+
+def is_slice(node):
+    return isinstance(node, ast.Subscript) and isinstance(node.slice, ast.Slice)
+
+
+def is_collection(node):
+    return is_new(node) and not isinstance(node, ast.JoinedStr) and not is_call_of(node, "builtins.str")
+
+
+def method_of(call):
+    return call.func.attr if isinstance(call.func, ast.Attribute) else None
+
+
+def inputs_of(call):
+    return [*call.args, *(each.value for each in call.keywords)]

@@ -1,0 +1,40 @@
+"""The places where an object may be."""
+from typing import NamedTuple
+
+# Items of items are told apart down to here.
+MAX_DEPTH = 3
+
+
+class Place(NamedTuple):
+    """A variable, an attribute of any object, a node's value, a function's result, some code or a class's instances.
+
+    With a depth of 1, it's that one's items.
+    """
+
+    kind: str
+    which: object
+    depth: int = 0
+
+
+NOTHING = frozenset()
+NAMESPACE = Place("attribute", "__dict__")
+
+
+def reachable(starts, onward):
+    """`onward` gives a set."""
+    found = set(starts)
+    waiting = list(found)
+    for each in waiting:
+        if new := onward(each) - found:
+            found |= new
+            waiting += new
+    return found
+
+
+def whole(place):
+    return place._replace(depth=0)
+
+
+def below(place):
+    """Its items, their items and so on."""
+    return {place._replace(depth=depth) for depth in range(place.depth + 1, MAX_DEPTH + 1)}
