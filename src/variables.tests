@@ -633,3 +633,24 @@ test "a string or a tuple can't change size" {
     expect found_in("def f({parameter}): x = len(b); save(b); y = len(b)") == equations
   }
 }
+
+test "a += may resize the batch if the file shows a list on either side" {
+  (parameters, change) = each(
+    ("late: list, more", "late += more"),
+    ("late: list[int] | None, more", "late *= more"),
+    ("late: set, more", "late -= more"),
+    ("late, more: list", "late += more"),
+    ("late, more", "late.sort(); late += more"),
+    ("late, more", "rows = list(more); late += rows"),
+    ("piles: dict[str, list], more", "piles['late'] += more"),
+    ("box, late: list, more", "box.late = late; box.late += more"),
+  )
+  body = "x = len(batch); {change}; y = len(batch)\nTOTALS = \{'late': 0}"
+  expect not found_in("def f(batch, {parameters}): {body}").contains("y == x")
+}
+
+test "but not if it's of strings, tuples or numbers" {
+  parameters = each("late: str, more", "late: tuple, more", "late: int, more", "late, more")
+  body = "x = len(batch); late += more; y = len(batch)"
+  expect found_in("def f(batch, {parameters}): {body}").contains("y == x")
+}

@@ -59,6 +59,7 @@ def arguments_for(function, call, skipped):
     """Pairs the call's arguments with the parameters after the first `skipped`, or returns None if they don't fit."""
     args, values = function.node.args, [*call.args, *(each.value for each in call.keywords)]
     if any(isinstance(each, ast.Starred) for each in call.args) or any(each.arg is None for each in call.keywords):
+        values += [ast.Starred(each.value, ast.Load()) for each in call.keywords if each.arg is None]
         return [(name, value) for name in function.parameters[skipped:] for value in values]
     positional = [each.arg for each in [*args.posonlyargs, *args.args]]
     rest, more = args.vararg and args.vararg.arg, args.kwarg and args.kwarg.arg

@@ -16,15 +16,16 @@ SCALARS += builtins("str type")
 COPIERS = [name for name in MAKERS if name not in SCALARS] + builtins("filter iter reversed sum")
 PAIRERS = builtins("enumerate zip")
 PICKERS = builtins("max min")
-LOOKERS = [*SCALARS, *COPIERS, *PAIRERS, *PICKERS, "builtins.map"]
+LOOKERS = [*SCALARS, *COPIERS, *PAIRERS, *PICKERS, *builtins("dict.fromkeys map")]
 
 # Their results' items may be items of items.
 FLATTENERS = ["builtins.dict", "builtins.sum", "collections.OrderedDict", "collections.defaultdict"]
 
 # Methods.
-TAKERS = {"get", "pop", "popleft", "setdefault"}
-KEEPERS = {"append", "appendleft", "add", "insert", "put", "setdefault"}
-MERGERS = {"extend", "update"}
+TAKERS = {"get", "get_nowait", "pop", "popleft", "setdefault", "__getitem__", "__next__"}
+KEEPERS = {"append", "appendleft", "add", "insert", "put", "put_nowait", "setdefault", "__setitem__"}
+MERGERS = {"extend", "extendleft", "update"}
+APPENDERS = {"append", "appendleft", "extend", "extendleft", "insert"}
 VIEWS = {"items", "keys", "values"}
 KEY_SETTERS = {"pop", "setdefault", "__setitem__", "__delitem__"}
 ANY_KEY_SETTERS = {"clear", "popitem", "subtract", "update"}
@@ -41,6 +42,16 @@ def is_collection(node):
 
 def method_of(call):
     return call.func.attr if isinstance(call.func, ast.Attribute) else None
+
+
+def filled_by(node):
+    """The part that it may put something in."""
+    match node:
+        case ast.Call() if method_of(node) in KEEPERS | MERGERS:
+            return node.func.value
+        case ast.Subscript(ctx=ast.Store()):
+            return node.value
+    return None
 
 
 def inputs_of(call):

@@ -4,10 +4,12 @@ from collections import defaultdict
 from functools import cache
 
 from .calls import is_plain
-from .containers import KEEPERS, MERGERS, SETTERS, TAKERS, inputs_of
+from .containers import COPIERS, FLATTENERS, KEEPERS, MERGERS, PAIRERS, PICKERS, SCALARS, SETTERS, TAKERS, VIEWS
+from .containers import KEY_SETTERS, filled_by, inputs_of, method_of
+from .lists import identity, lists_in, scalars_among
 from .meanings import is_call_of, meaning
 from .members import entries_of, given_by
-from .places import MAX_DEPTH, NAMESPACE, NOTHING, Place, reachable
+from .places import MAX_DEPTH, NAMESPACE, NOTHING, Place, below, inverse, reachable, whole
 from .scopes import FUNCTIONS, name_bound_by, walk
 from .sharing import pauses
 
@@ -26,6 +28,8 @@ class Copies:
         self.code = code
         self.sources = defaultdict(set)  # What a place may be.
         self.contents = defaultdict(set)  # What else can be got at from it.
+        self.outside = set()  # The results of calls, and the like, that may be anything.
+        self.unpacked = {}  # For each part of an unpacked value, that value and all the parts.
         for scope in code.scopes.values():
             mark_variables(scope)
         for scope in code.scopes.values():
@@ -33,10 +37,41 @@ class Copies:
             for node in scope.nodes:
                 self.read_statement(node, scope)
                 self.read_expression(node)
+        nodes = [node for scope in code.scopes.values() for node in scope.nodes]
+        self.scalars = scalars_among(nodes)
+        self.plain_lists = {place for scope in code.scopes.values() for place in lists_in(scope, self)}
+        self.filled = {self.place(each) for each in map(filled_by, nodes) if each}
+        self.settle([node for node in nodes if isinstance(node, ast.AugAssign)])
         self.may_be = cache(self.may_be)
+
+    def settle(self, sums):
+        """Adds the copies that depend on others, until there are no more."""
+        size = None
+        while size != (size := sum(map(len, self.sources.values()))):
+            users = inverse(self.sources)
+            self.lists = reachable(self.plain_lists, lambda each: users.get(each, NOTHING))
+            for node in filter(self.may_add_items, sums):
+                self.filled.add(target := self.place(node.target))
+                self.merge(target, self.place(node.value), takes_pairs=isinstance(node.op, ast.BitOr))
+            self.fill_originals()
+
+    def may_add_items(self, node):
+        """Whether a `+=` or the like may go through its right side."""
+        is_scalar = identity(node.target) in self.scalars and self.place(node.target) not in self.lists
+        return not is_scalar and not isinstance(node.value, ast.Constant)
+
+    def fill_originals(self):
+        """What's put in a list is in each list that it may be, but not in one that it only got items from."""
+        for place in reachable(self.filled, self.shown_sources):
+            for original in list(self.shown_sources(place)):
+                self.share_items(original, place)
 
     def may_be(self, place):
         return reachable([place], lambda each: self.sources.get(each, NOTHING))
+
+    def shown_sources(self, place):
+        """What a place may be, apart from what outside code may have returned."""
+        return NOTHING if whole(place) in self.outside else self.sources.get(place, NOTHING)
 
     def onward(self, place):
         return self.sources.get(place, NOTHING) | self.contents.get(place, NOTHING)
@@ -57,6 +92,9 @@ class Copies:
                 return self.items(self.place(node.value))
         return Place("value", node)
 
+    def parameter(self, function, name):
+        return Place("variable", (function, name))
+
     def items(self, place):
         inner = Place(place.kind, place.which, min(place.depth + 1, MAX_DEPTH))
         self.contents[place].add(inner)
@@ -66,11 +104,29 @@ class Copies:
         self.sources[target].add(source)
         self.share_items(target, source)
 
-    def share_items(self, target, source):
-        while max(target.depth, source.depth) < MAX_DEPTH:
+    def levels(self, target, source):
+        """Their items side by side, then the items of those, and so on."""
+        for _ in range(MAX_DEPTH - min(target.depth, source.depth)):
             target, source = self.items(target), self.items(source)
-            self.sources[target].add(source)
-            self.contents[source].add(target)  # What's put in the copy is in the original.
+            yield target, source
+
+    def share_items(self, target, source):
+        for inner, given in self.levels(target, source):
+            self.sources[inner].add(given)
+            self.contents[given].add(inner)  # What's put in the copy is in the original.
+
+    def merge(self, target, source, takes_pairs):
+        self.share_items(target, source)
+        if takes_pairs:
+            self.share_items(target, self.items(source))
+
+    def merge_inputs(self, target, call, takes_pairs):
+        """As `extend` does, or `update` if it takes pairs."""
+        for each in inputs_of(call):
+            if not isinstance(each, ast.Constant):
+                self.merge(target, self.place(each), takes_pairs)
+        for each in call.keywords if takes_pairs else []:
+            self.put(self.items(target), each.value)
 
     def put(self, target, node):
         if not isinstance(node, ast.Constant):
@@ -78,13 +134,16 @@ class Copies:
 
     def give(self, target, source):
         self.copy(self.place(target), source)
-        if isinstance(target, (ast.Tuple, ast.List)):
-            # In `name, center = pair`, the name isn't the center, though each may be an item of the pair.
-            for part in target.elts:
-                self.give(part, item := Place("item", part))
-                self.contents[item].add(self.items(source))
-                self.contents[source].add(item)
-                self.share_items(item, self.items(source))
+        if isinstance(target, ast.Starred):  # In `first, *rest = a, b`, it's been paired with its one item.
+            self.copy(self.items(self.place(target)), source)
+        parts = [Place("item", part) for part in target.elts] if isinstance(target, (ast.Tuple, ast.List)) else []
+        for part in parts:
+            self.give(part.which, part)
+            self.unpacked[part] = (source, parts)
+            if isinstance(part.which, ast.Starred):
+                self.share_items(part, source)
+            else:
+                self.copy(part, self.items(source))
 
     def read_signature(self, scope):
         if isinstance(scope.node, ast.Lambda):
@@ -112,16 +171,12 @@ class Copies:
         match node:
             case ast.NamedExpr():
                 self.put(self.place(node.target), node.value)
-            case ast.AugAssign(value=ast.List() | ast.Dict() | ast.Set() | ast.Tuple()):
-                self.share_items(self.place(node.target), self.place(node.value))
             case ast.For() | ast.AsyncFor() | ast.comprehension():
                 self.give(node.target, self.items(self.place(node.iter)))
             case ast.withitem() if node.optional_vars:
                 self.give(node.optional_vars, self.place(node.context_expr))
             case ast.Match():
-                for part in walk([case.pattern for case in node.cases]):
-                    if name_bound_by(part):
-                        self.put(Place("variable", part.variable), node.subject)
+                self.read_patterns(list(walk([case.pattern for case in node.cases])), self.place(node.subject))
             case ast.Return() if node.value:
                 self.put(Place("result", scope), node.value)
             case ast.Yield() if node.value:
@@ -130,6 +185,13 @@ class Copies:
                 self.put(Place("result", scope), node.value)
             case ast.FunctionDef() | ast.AsyncFunctionDef() | ast.ClassDef():
                 self.sources[Place("variable", node.variable)].add(Place("code", node))
+
+    def read_patterns(self, parts, subject):
+        """A pattern may capture any part of its subject."""
+        inner = [Place("attribute", name) for part in parts for name in getattr(part, "kwd_attrs", [])]
+        for part in filter(name_bound_by, parts):
+            for source in [subject, *below(subject), *inner]:
+                self.copy(Place("variable", part.variable), source)
 
     def read_expression(self, node):
         match node:
@@ -151,6 +213,11 @@ class Copies:
                     self.put(self.items(self.place(node)), each)
             case ast.ListComp(elt=item) | ast.SetComp(elt=item) | ast.GeneratorExp(elt=item) | ast.DictComp(value=item):
                 self.put(self.items(self.place(node)), item)
+            case ast.Dict():
+                for unpacked in (value for key, value in zip(node.keys, node.values) if key is None):
+                    self.share_items(self.place(node), self.place(unpacked))
+            case ast.Yield() | ast.YieldFrom():
+                self.outside.add(self.place(node))
         if isinstance(node, (ast.Lambda, ast.GeneratorExp)):
             self.sources[self.place(node)].add(Place("code", node))
         for _, value in entries_of(node):
@@ -191,25 +258,62 @@ class Copies:
             self.read_other_call(call, result)
 
     def read_other_call(self, call, result):
+        if (method := method_of(call)) in KEEPERS:
+            has_key = method in KEY_SETTERS | {"insert"} and len(call.args) > 1
+            for each in inputs_of(call)[has_key:]:
+                self.put(self.items(self.place(call.func.value)), each)
+        elif method in MERGERS:
+            self.merge_inputs(self.place(call.func.value), call, takes_pairs=method == "update")
+        if self.read_known_call(call, result):
+            self.guess_at_known_call(call, result)
+            return
+        self.guess_at_call(call, result)
+        if method in VIEWS:
+            self.sources[result].add(self.place(call.func.value))  # It's as long as its dictionary.
+        else:
+            self.outside.add(result)
+
+    def read_known_call(self, call, result):
+        """Returns whether it's one of Python's own, whose result holds no more than this finds."""
+        inputs = [self.place(each) for each in inputs_of(call) if not isinstance(each, ast.Constant)]
+        if is_call_of(call, *COPIERS):
+            self.merge_inputs(result, call, takes_pairs=is_call_of(call, *FLATTENERS))
+        elif is_call_of(call, "builtins.dict.fromkeys"):
+            for each in call.args[1:]:
+                self.put(self.items(result), each)
+        elif is_call_of(call, *PAIRERS):
+            for each in inputs:
+                self.share_items(self.items(result), each)
+        elif is_call_of(call, *PICKERS):
+            for each in inputs:
+                self.copy(result, self.items(each))
+            for each in inputs_of(call)[1 if len(call.args) == 1 else 0 :]:  # Any but the one that it goes through.
+                self.put(result, each)
+        elif method_of(call) in ("copy", "popitem") and not inputs_of(call):
+            self.share_items(result, self.place(call.func.value))
+        elif method_of(call) in TAKERS:
+            self.copy(result, self.items(self.place(call.func.value)))
+            for default in call.args[1:]:
+                self.put(result, default)
+        else:
+            return is_call_of(call, *SCALARS)
+        return True
+
+    def guess_at_known_call(self, call, result):
+        """Fields are also lost through a copy that Python makes."""
+        self.guess_at_call(call, result)
+
+    def guess_at_call(self, call, result):
         """It may return what it's handed, or a part of that, or something that holds it."""
         inputs = [self.place(each) for each in inputs_of(call) if not isinstance(each, ast.Constant)]
-        if not isinstance(call.func, ast.Attribute):
-            method, receiver = None, self.place(call.func)
-        else:
-            method, receiver = call.func.attr, self.place(call.func.value)
+        method, receiver = method_of(call), self.place(call.func.value if method_of(call) else call.func)
         for each in inputs:
-            if method in KEEPERS:
-                self.copy(self.items(receiver), each)
-            elif method in MERGERS:
-                self.share_items(receiver, each)
             self.copy(result, self.items(each))
             self.share_items(result, each)
         self.contents[result].update(inputs)
-        if method in TAKERS:
-            self.copy(result, self.items(receiver))
-        elif method == "items":
+        if method == "items":
             self.share_items(self.items(result), receiver)
         elif method == "values":
             self.share_items(result, receiver)
-        elif method != "keys":
+        elif method not in TAKERS | {"keys"}:
             self.contents[result].add(receiver)

@@ -5,7 +5,7 @@ from typing import NamedTuple
 from stet import Effect
 
 from .deeds import ANYTHING, Rebinding, is_pause
-from .places import Place
+from .held import Held
 from .privacy import changed_by
 from .scopes import name_bound_by
 
@@ -35,7 +35,9 @@ class Threats:
         for holder, member in scope.fields.values():
             variable = scope.variable_of(holder)
             self.by_member[member] = deeds.leading_to(member, member._replace(name=None))
-            self.by_handing[holder] = deeds.leading_to(*deeds.copies.may_be(Place("variable", variable)))
+            if holder not in self.by_handing:
+                held = Held(variable, deeds)
+                self.by_handing[holder] = held.handings(held.siblings())
             self.by_rebinding[holder] = deeds.leading_to(Rebinding(variable), ANYTHING)
 
     def name_of(self, node):

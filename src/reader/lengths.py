@@ -3,9 +3,9 @@ import ast
 from collections import Counter
 
 from .calls import Code
-from .containers import builtins
 from .deeds import is_pause
 from .holdings import Holdings
+from .lists import FIXED_TYPES, makes_fixed
 from .meanings import is_call_of, meaning
 from .members import given_by
 from .privacy import Privacy
@@ -15,7 +15,6 @@ from .sizers import Sizers
 
 ASSIGNMENTS = (ast.Assign, ast.AugAssign, ast.AnnAssign, ast.NamedExpr)
 LOOPS = (ast.For, ast.AsyncFor, ast.While)
-FIXED_TYPES = builtins("bytes frozenset range str tuple")
 
 
 def follow_lengths(top, routines):
@@ -64,10 +63,6 @@ def is_fixed(name, scope):
         return False
     fixed = {target for node in scope.nodes for target, value in given_by(node) if makes_fixed(value)}
     return all(node in fixed for node in scope.nodes if name_bound_by(node) == name)
-
-
-def makes_fixed(node):
-    return isinstance(node, (ast.Constant, ast.JoinedStr, ast.Tuple)) or is_call_of(node, *FIXED_TYPES)
 
 
 def fixed_parameters(args):

@@ -1,4 +1,5 @@
 """The places where an object may be."""
+from collections import defaultdict
 from typing import NamedTuple
 
 # Items of items are told apart down to here.
@@ -28,6 +29,14 @@ def reachable(starts, onward):
         if new := onward(each) - found:
             found |= new
             waiting += new
+    return found
+
+
+def inverse(links):
+    found = defaultdict(set)
+    for start, ends in links.items():
+        for end in ends:
+            found[end].add(start)
     return found
 
 

@@ -6,8 +6,10 @@ from typing import NamedTuple
 from stet import Sort
 
 from .calls import is_imported
-from .containers import KEEPERS, LOOKERS, SETTERS, inputs_of, is_collection, is_slice, method_of
+from .containers import APPENDERS, KEEPERS, LOOKERS, SETTERS, inputs_of, is_collection, is_slice, method_of
 from .deeds import ANYTHING, CALLBACKS, IN_PLACE, TO_VALUES, Deeds, Turn
+from .held import Held
+from .lists import identity
 from .meanings import is_call_of, may_be_call_of
 from .members import given_by, is_changed
 from .origins import origin_given_to
@@ -16,7 +18,6 @@ from .scopes import Scope, name_bound_by
 from .sorts import sort_of
 
 # Methods of Python's own types.
-APPENDERS = {"append", "appendleft", "extend", "extendleft", "insert"}
 RESIZERS = APPENDERS | SETTERS | {"add", "discard", "popleft", "remove"}
 RESIZERS |= {f"{name}_update" for name in ["difference", "intersection", "symmetric_difference"]}
 HARMLESS = {name for name in [*dir(str), *dir(frozenset), "most_common", "reverse", "sort"] if name[0] != "_"}
@@ -73,7 +74,7 @@ class Resizes(Deeds):
     def deeds_of(self, node):
         match node:
             case ast.AugAssign():
-                reach = ANY_LIST if is_collection(node.value) else NO_OTHER
+                reach = ANY_LIST if self.is_sum_of_lists(node) else NO_OTHER
                 resizes = [] if is_given_number(node.target) else self.resizing(node.target, reach)
                 return resizes + self.special(node.target, IN_PLACE)
             case ast.Subscript() if is_changed(node):
@@ -87,6 +88,14 @@ class Resizes(Deeds):
             case ast.Attribute():
                 return self.resizes_by_attribute(node) + super().deeds_of(node)
         return super().deeds_of(node)
+
+    def is_sum_of_lists(self, node):
+        """Whether the file shows a list or the like on either side of a `+=`."""
+        copies, target = self.copies, self.copies.place(node.target)
+        if is_collection(node.value) or target in copies.plain_lists:
+            return True
+        is_shown = target in copies.lists or copies.place(node.value) in copies.lists
+        return is_shown and identity(node.target) not in copies.scalars
 
     def resizes_by_attribute(self, node):
         """An object's length may be that of a list in one of its attributes."""
@@ -149,14 +158,12 @@ class Resizes(Deeds):
         return place.kind == "item" or whole(place) in self.copies.outside
 
 
-class Batch:
+class Batch(Held):
     """All that one of a routine's names may hold. It's foreign if code outside the file may know it."""
 
     def __init__(self, name, scope, resizes):
-        self.resizes, self.copies = resizes, resizes.copies
+        super().__init__(scope.variable_of(name), resizes)
         self.inputs = {(each, parameter) for each in scope.with_ancestors() for parameter in each.parameters}
-        self.place = Place("variable", scope.variable_of(name))
-        self.places = self.copies.may_be(self.place)
 
         # What has a length is no generator, so going through it doesn't run the call that made it.
         given = Counter([*scope.parameters, *map(name_bound_by, scope.nodes)])
@@ -170,19 +177,18 @@ class Batch:
             self.include_what_is_read_by(resizes.sizers)
 
         is_holder = any(field.holder == name and field.member.is_key for field in scope.fields.values())
-        keyings = self.leading_to([Resize(each, ANY_DICTIONARY) for each in self.places])
+        keyings = self.leading_to([Resize(each, ANY_DICTIONARY) for each in self.places], self.ruled_out())
         self.is_dictionary = is_holder or not keyings.isdisjoint(resizes.written)
 
     def places_apart(self):
         """A batch isn't one of its own items, or another part of what it was unpacked from."""
-        siblings = {other for each in self.places for other in self.copies.siblings.get(each, ())}
-        return below(self.place).union(siblings, *map(below, siblings)) - self.places
+        return (below(self.place) - self.places) | self.siblings()
 
     def may_be_known_outside(self):
         """Outside code can fetch an attribute, and keep what any function hands it."""
         if any(each.kind == "attribute" or self.is_foreign_place(each) for each in self.places):
             return True
-        return any(isinstance(deed, Scope) for deed in self.leading_to(self.places))
+        return any(isinstance(deed, Scope) for deed in self.handings(self.ruled_out()))
 
     def include_what_is_read_by(self, sizers):
         """If it may have one of the file's `__len__`s, it stands for all that those read."""
@@ -192,32 +198,33 @@ class Batch:
         self.apart, self.is_foreign, self.is_deep = self.places_apart(), True, sizers.is_deep
 
     def is_foreign_place(self, place):
-        return self.resizes.is_from_outside(place) or (place.kind == "variable" and place.which in self.inputs)
+        return self.deeds.is_from_outside(place) or (place.kind == "variable" and place.which in self.inputs)
 
     def may_be(self, other):
         return self.is_foreign and other.is_foreign and not (self.apart & other.places or other.apart & self.places)
 
-    def leading_to(self, deeds):
-        apart = {*self.idle_turns, *self.apart, *(Resize(each, reach) for each in self.apart for reach in REACHES)}
-        return reachable(deeds, lambda deed: self.resizes.causes.get(deed, NOTHING) - apart)
+    def ruled_out(self):
+        """The deeds that can't change it."""
+        return {*self.idle_turns, *self.apart, *(Resize(each, reach) for each in self.apart for reach in REACHES)}
 
     def threats(self, batches):
         """The deeds that may change its size. `batches` are the routine's others."""
         places = self.places.union(*(other.places for other in batches if self.may_be(other)))
-        handing = self.leading_to(places)
+        ruled_out = self.ruled_out()
+        handing = self.handings(ruled_out) | self.leading_to(places - self.places, ruled_out)
 
         # Outside code may return what it's handed, or something that's as long as that.
         handed = reachable(self.copies.outside.intersection(map(whole, places)), self.copies.onward)
-        shown = reachable([self.place], self.copies.shown_sources)
 
         def is_hit(place, reach):
             if place in places or self.is_deep:
                 return True
             if reach == NO_OTHER or (reach == ANY_DICTIONARY and not self.is_dictionary):
                 return False
-            if below(place) & shown:  # It's what the batch was taken from.
+            if below(place) & self.shown:  # It's what the batch was taken from.
                 return False
             is_returned = whole(place) in self.copies.outside and whole(place) in handing
             return is_returned or place in handed or (self.is_foreign and self.is_foreign_place(place))
 
-        return handing | self.leading_to([ANYTHING, *(each for each in self.resizes.resizes if is_hit(*each))])
+        hits = [each for each in self.deeds.resizes if is_hit(*each)]
+        return handing | self.leading_to([ANYTHING, *hits], ruled_out)

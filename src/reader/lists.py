@@ -1,0 +1,68 @@
+"""Which places the file shows to hold a list or the like, and which a number. A `+=` changes a list itself."""
+import ast
+
+from .containers import APPENDERS, builtins, is_collection
+from .meanings import is_call_of, meaning
+from .members import entries_of, given_by, is_literal_number, member_of
+from .objects import TYPES
+
+FIXED_TYPES = [*builtins("bytes frozenset range str tuple"), "typing.FrozenSet", "typing.Tuple"]
+LIST_TYPES = {*TYPES, "typing.Deque", "typing.MutableSequence", "collections.abc.MutableSequence"} - {*FIXED_TYPES}
+
+
+def list_depths(annotation, depth=0):
+    """Those at which it has a list or the like, such as 0 and 1 for `dict[str, list]`."""
+    match annotation:
+        case ast.BinOp():
+            return list_depths(annotation.left, depth) | list_depths(annotation.right, depth)
+        case ast.Tuple():
+            return set().union(*(list_depths(each, depth) for each in annotation.elts))
+        case ast.Subscript() if meaning(annotation.value) in ("typing.Optional", "typing.Union"):
+            return list_depths(annotation.slice, depth)
+        case ast.Subscript():
+            return list_depths(annotation.value, depth) | list_depths(annotation.slice, depth + 1)
+        case ast.Constant(value=str(text)):
+            return {depth} if text.lower().startswith(("list", "set", "dict", "deque")) else set()
+    return {depth} if meaning(annotation) in LIST_TYPES else set()
+
+
+def used_as_lists(node):
+    match node:
+        case ast.For(iter=used) | ast.comprehension(iter=used) | ast.Starred(value=used):
+            return [used]
+        case ast.Attribute() if node.attr in APPENDERS | {"add", "clear", "pop", "remove", "reverse", "sort"}:
+            return [node.value]
+    return node.args if is_call_of(node, "builtins.len") else []
+
+
+def lists_in(scope, copies):
+    """The places where it makes a list or the like, annotates one or uses one."""
+    annotated = [(copies.place(node.target), node.annotation) for node in scope.nodes if isinstance(node, ast.AnnAssign)]
+    if scope.parameters:
+        args = [*scope.node.args.posonlyargs, *scope.node.args.args, *scope.node.args.kwonlyargs]
+        annotated += [(copies.parameter(scope, arg.arg), arg.annotation) for arg in args]
+    found = [place._replace(depth=place.depth + depth) for place, given in annotated for depth in list_depths(given)]
+    made = [node for node in scope.nodes if is_collection(node) and not makes_fixed(node)]
+    used = [each for node in scope.nodes for each in used_as_lists(node) if isinstance(each, (ast.Name, ast.Attribute))]
+    return found + list(map(copies.place, made + used))
+
+
+def makes_fixed(node):
+    return isinstance(node, (ast.Constant, ast.JoinedStr, ast.Tuple)) or is_call_of(node, *FIXED_TYPES)
+
+
+def identity(target):
+    return target.variable if isinstance(target, ast.Name) else member_of(target)
+
+
+def scalars_among(nodes):
+    """The identities of the names and fields that are given a literal number, or names a string, and never a list."""
+    pairs = [(identity(target), target, value) for node in nodes for target, value in given_by(node)]
+    pairs += [(member, None, value) for node in nodes for member, value in entries_of(node)]
+    found = {each for each, _, value in pairs if is_literal_number(value) and getattr(each, "name", each)}
+    found |= {each for each, target, value in pairs if isinstance(target, ast.Name) and is_text(value)}
+    return found - {each for each, _, value in pairs if is_collection(value)}
+
+
+def is_text(node):
+    return isinstance(node, ast.JoinedStr) or isinstance(node, ast.Constant) and isinstance(node.value, str)
