@@ -9,9 +9,10 @@ from .containers import KEY_SETTERS, filled_by, inputs_of, method_of
 from .lists import identity, lists_in, scalars_among
 from .meanings import is_call_of, meaning
 from .members import entries_of, given_by
-from .places import MAX_DEPTH, NAMESPACE, NOTHING, Place, below, inverse, reachable, whole
+from .places import MAX_DEPTH, NAMESPACE, NOTHING, RAISED, SENT, Place, below, inverse, reachable, whole
 from .scopes import FUNCTIONS, name_bound_by, walk
 from .sharing import pauses
+from .unseen import Unseen
 
 
 def mark_variables(scope):
@@ -30,6 +31,9 @@ class Copies:
         self.contents = defaultdict(set)  # What else can be got at from it.
         self.outside = set()  # The results of calls, and the like, that may be anything.
         self.unpacked = {}  # For each part of an unpacked value, that value and all the parts.
+        self.unseen = Unseen()
+        self.opened = set()  # Each is a place whose attributes are read by computed names, and the result.
+        self.stuffed = set()  # Each is a place whose attributes are assigned by computed names, and the value.
         for scope in code.scopes.values():
             mark_variables(scope)
         for scope in code.scopes.values():
@@ -42,6 +46,8 @@ class Copies:
         self.plain_lists = {place for scope in code.scopes.values() for place in lists_in(scope, self)}
         self.filled = {self.place(each) for each in map(filled_by, nodes) if each}
         self.settle([node for node in nodes if isinstance(node, ast.AugAssign)])
+        self.insides = {each for each in self.guesses if each.kind == "inside"}
+        self.unseen_places = self.insides | self.outside
         self.may_be = cache(self.may_be)
 
     def settle(self, sums):
@@ -54,6 +60,20 @@ class Copies:
                 self.filled.add(target := self.place(node.target))
                 self.merge(target, self.place(node.value), takes_pairs=isinstance(node.op, ast.BitOr))
             self.fill_originals()
+        self.hide_computed_attributes()
+        self.guesses = self.unseen.links(users)
+
+    def hide_computed_attributes(self):
+        for owner, result in self.opened:
+            parts = [each for place in self.may_be(owner) for each in self.contents.get(place, ())]
+            self.unseen.hide(result, [each for each in parts if each.kind == "attribute"])
+            self.unseen.expose(result, result)
+            if NAMESPACE in self.may_be(result) and self.items(NAMESPACE) in self.sources:
+                self.stuffed.add((owner, self.items(NAMESPACE)))
+        for owner, value in self.stuffed:
+            for original in self.may_be(owner):
+                self.unseen.hide(original, [value])
+                self.contents[original].add(value)
 
     def may_add_items(self, node):
         """Whether a `+=` or the like may go through its right side."""
@@ -74,7 +94,7 @@ class Copies:
         return NOTHING if whole(place) in self.outside else self.sources.get(place, NOTHING)
 
     def onward(self, place):
-        return self.sources.get(place, NOTHING) | self.contents.get(place, NOTHING)
+        return self.sources.get(place, NOTHING) | self.contents.get(place, NOTHING) | self.guesses.get(place, NOTHING)
 
     def place(self, node):
         match node:
@@ -82,8 +102,8 @@ class Copies:
                 return Place("instance", node.instance_of)
             case ast.Name():
                 return Place("variable", node.variable)
-            case ast.Attribute(ctx=ast.Load()) if node.attr in SETTERS or node.attr in self.code.methods:
-                return Place("value", node)
+            case ast.Attribute(ctx=ast.Load()):
+                return Place("part", (self.place(node.value), node.attr))
             case ast.Attribute():
                 return Place("attribute", node.attr)
             case ast.Subscript(slice=ast.Slice()) | ast.NamedExpr() | ast.Await() | ast.Starred(ctx=ast.Store()):
@@ -177,6 +197,10 @@ class Copies:
                 self.give(node.optional_vars, self.place(node.context_expr))
             case ast.Match():
                 self.read_patterns(list(walk([case.pattern for case in node.cases])), self.place(node.subject))
+            case ast.Raise():
+                self.unseen.hide(RAISED, [self.place(each) for each in [node.exc, node.cause] if each])
+            case ast.ExceptHandler() if node.name:
+                self.unseen.expose(RAISED, Place("variable", node.variable))
             case ast.Return() if node.value:
                 self.put(Place("result", scope), node.value)
             case ast.Yield() if node.value:
@@ -189,9 +213,12 @@ class Copies:
     def read_patterns(self, parts, subject):
         """A pattern may capture any part of its subject."""
         inner = [Place("attribute", name) for part in parts for name in getattr(part, "kwd_attrs", [])]
-        for part in filter(name_bound_by, parts):
+        for captured in (Place("variable", part.variable) for part in parts if name_bound_by(part)):
             for source in [subject, *below(subject), *inner]:
-                self.copy(Place("variable", part.variable), source)
+                self.copy(captured, source)
+                self.unseen.expose(source, captured)
+                if any(isinstance(part, ast.MatchClass) and part.patterns for part in parts):
+                    self.opened.add((source, captured))
 
     def read_expression(self, node):
         match node:
@@ -218,6 +245,7 @@ class Copies:
                     self.share_items(self.place(node), self.place(unpacked))
             case ast.Yield() | ast.YieldFrom():
                 self.outside.add(self.place(node))
+                self.unseen.expose(SENT, self.place(node))
         if isinstance(node, (ast.Lambda, ast.GeneratorExp)):
             self.sources[self.place(node)].add(Place("code", node))
         for _, value in entries_of(node):
@@ -228,8 +256,11 @@ class Copies:
         self.contents[owner].add(stored)
         if stored == NAMESPACE or node.attr in SETTERS:
             self.contents[value].add(owner)
+        if stored == NAMESPACE:
+            self.opened.add((owner, value))
         if value != stored:
             self.copy(value, stored)
+            self.unseen.expose(owner, value)
             for method in self.code.methods_of(node.value, [node.attr]):
                 self.copy(value, Place("code", method.node) if is_plain(method) else Place("result", method))
         elif isinstance(node.ctx, ast.Store):
@@ -251,11 +282,27 @@ class Copies:
                 self.sources[result].add(Place("paused", function.node))
         if isinstance(owner := meaning(call.func), ast.ClassDef):
             self.copy(result, Place("instance", owner))
-        if is_call_of(call, "builtins.vars") and call.args:
-            self.copy(result, NAMESPACE)
-            self.contents[NAMESPACE].add(self.place(call.args[0]))
+        self.read_reflection(call, result)
         if is_other and not is_call_of(call, "builtins.len", "builtins.print"):
             self.read_other_call(call, result)
+
+    def read_reflection(self, call, result):
+        match call.args:
+            case [owner] if is_call_of(call, "builtins.vars"):
+                self.read_attribute(namespace := ast.Attribute(owner, "__dict__", ast.Load()))
+                self.copy(result, self.place(namespace))
+            case [owner, ast.Constant(str(name)), *_] if is_call_of(call, "builtins.getattr"):
+                self.read_attribute(attribute := ast.Attribute(owner, name, ast.Load()))
+                self.copy(result, self.place(attribute))
+            case [owner, *_] if is_call_of(call, "builtins.getattr"):
+                self.opened.add((self.place(owner), result))
+            case [owner, ast.Constant(str(name)), value] if is_call_of(call, "builtins.setattr"):
+                self.read_attribute(attribute := ast.Attribute(owner, name, ast.Store()))
+                self.put(self.place(attribute), value)
+            case [owner, _, value] if is_call_of(call, "builtins.setattr"):
+                self.stuffed.add((self.place(owner), self.place(value)))
+            case [value] if method_of(call) in ("send", "asend"):
+                self.unseen.hide(SENT, [self.place(value)])
 
     def read_other_call(self, call, result):
         if (method := method_of(call)) in KEEPERS:
@@ -272,6 +319,18 @@ class Copies:
             self.sources[result].add(self.place(call.func.value))  # It's as long as its dictionary.
         else:
             self.outside.add(result)
+            self.hide_inputs(call, result)
+
+    def hide_inputs(self, call, result):
+        """Any part of its result may be any part of what it's handed, or of what its receiver was."""
+        inputs = [self.place(each) for each in inputs_of(call) if not isinstance(each, ast.Constant)]
+        if is_call_of(call, "builtins.map"):
+            inputs = inputs[:1] + list(map(self.items, inputs[1:]))
+        elif is_call_of(call, "builtins.getattr"):
+            inputs = inputs[2:]
+        self.unseen.hide(result, inputs)
+        self.unseen.expose(result, result)
+        self.unseen.expose(self.place(call.func.value if method_of(call) else call.func), result)
 
     def read_known_call(self, call, result):
         """Returns whether it's one of Python's own, whose result holds no more than this finds."""
@@ -281,6 +340,10 @@ class Copies:
         elif is_call_of(call, "builtins.dict.fromkeys"):
             for each in call.args[1:]:
                 self.put(self.items(result), each)
+        elif is_call_of(call, "builtins.next") and call.args:
+            self.copy(result, self.items(self.place(call.args[0])))
+            for default in call.args[1:]:
+                self.put(result, default)
         elif is_call_of(call, *PAIRERS):
             for each in inputs:
                 self.share_items(self.items(result), each)
@@ -296,7 +359,7 @@ class Copies:
             for default in call.args[1:]:
                 self.put(result, default)
         else:
-            return is_call_of(call, *SCALARS)
+            return is_call_of(call, *SCALARS) or is_call_of(call, "builtins.vars") and bool(call.args)
         return True
 
     def guess_at_known_call(self, call, result):

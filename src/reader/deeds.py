@@ -14,7 +14,7 @@ from .meanings import builtin, is_call_of, meaning
 from .members import DESCRIPTOR_HOOKS, HOOKS, Member, is_all_zeros, is_changed, is_literal_number, member_of
 from .members import properties_made_in
 from .objects import DISPLAYS
-from .places import MAX_DEPTH, NAMESPACE, NOTHING, Place, reachable
+from .places import MAX_DEPTH, NAMESPACE, NOTHING, Place, as_stored, reachable
 from .scopes import FUNCTIONS, name_bound_by, walk
 from .sharing import namespaces_among, pauses
 
@@ -127,8 +127,8 @@ class Deeds:
         """The places that a counter is found in, and the attributes that those were copied from."""
         places = {self.copies.place(node.value) for node in nodes if member_of(node) in counters}
         places |= {self.copies.place(node) for node in nodes if isinstance(node, ast.Dict) or is_all_zeros(node)}
-        sources = {each for place in places for each in self.copies.sources.get(place, ())}
-        return places | {each for each in sources if each.kind == "attribute"}
+        sources = {as_stored(each) for place in places for each in self.copies.sources.get(place, ())}
+        return {*map(as_stored, places)} | {each for each in sources if each.kind == "attribute"}
 
     def add_scope(self, scope):
         # What a call makes is none of its caller's holders, unless it pauses in between.
@@ -156,7 +156,7 @@ class Deeds:
             self.kept.append(Place("result", scope))
 
     def add_places(self):
-        for place in {*self.copies.sources, *self.copies.contents}:
+        for place in {*self.copies.sources, *self.copies.contents, *self.copies.guesses}:
             self.add(place, self.copies.onward(place))
             sources = self.copies.sources.get(place, ())
             self.add(Turn(place), [each if each.kind in ("code", "paused") else Turn(each) for each in sources])
@@ -199,7 +199,8 @@ class Deeds:
         """Whether something shows that it has the file's methods, and not others of the same names."""
         if not methods or isinstance(meaning(receiver), ast.ClassDef):
             return bool(methods)
-        return self.copies.place(receiver) in self.holders or self.may_be(receiver, self.instances_with(methods))
+        is_holder = as_stored(self.copies.place(receiver)) in self.holders
+        return is_holder or self.may_be(receiver, self.instances_with(methods))
 
     def handing(self, nodes, is_kept=True):
         places = [self.copies.place(each) for each in nodes if not isinstance(each, ast.Constant)]

@@ -2,6 +2,7 @@
 import ast
 
 from .places import NOTHING, Place, below, reachable
+from .unseen import inside
 
 
 class Held:
@@ -32,9 +33,19 @@ class Held:
                 return len(set(found)) < len(found)
         return False
 
-    def leading_to(self, deeds, apart):
+    def swallowed(self):
+        """What went into the objects that it may have come out of unseen, and the items of that."""
+        guesses = self.copies.guesses
+        hosts = [each for place in self.places for each in guesses.get(place, ())]
+        found = reachable(hosts, lambda each: guesses.get(each, NOTHING)) - self.copies.insides
+        return reachable(found, lambda each: self.copies.shown_sources(each) | below(each))
+
+    def leading_to(self, deeds, apart, also_apart=NOTHING):
         """These deeds, and all that may lead to one of them without going through one that's apart."""
-        return reachable(deeds, lambda deed: self.deeds.causes.get(deed, NOTHING) - apart)
+        return reachable(deeds, lambda deed: self.deeds.causes.get(deed, NOTHING) - apart - also_apart)
 
     def handings(self, apart):
-        return self.leading_to(self.places, apart)
+        """One guess isn't piled on another, or all that came from one call would be one object."""
+        found = self.leading_to(self.shown, apart, set(map(inside, self.shown | below(self.place))))
+        found |= self.leading_to(self.places - self.shown, apart, self.copies.insides)
+        return found | self.leading_to(self.swallowed(), apart, self.copies.unseen_places)

@@ -9,7 +9,7 @@ MAX_DEPTH = 3
 class Place(NamedTuple):
     """A variable, an attribute of any object, a node's value, a function's result, some code or a class's instances.
 
-    With a depth of 1, it's that one's items.
+    A part is an attribute as it's read from one other place. With a depth of 1, it's that one's items.
     """
 
     kind: str
@@ -19,6 +19,7 @@ class Place(NamedTuple):
 
 NOTHING = frozenset()
 NAMESPACE = Place("attribute", "__dict__")
+RAISED, SENT = Place("exceptions", None), Place("sent to generators", None)
 
 
 def reachable(starts, onward):
@@ -42,6 +43,11 @@ def inverse(links):
 
 def whole(place):
     return place._replace(depth=0)
+
+
+def as_stored(place):
+    """For a part, the attribute that it's read from."""
+    return Place("attribute", place.which[1], place.depth) if place.kind == "part" else place
 
 
 def below(place):

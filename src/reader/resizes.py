@@ -215,6 +215,7 @@ class Batch(Held):
 
         # Outside code may return what it's handed, or something that's as long as that.
         handed = reachable(self.copies.outside.intersection(map(whole, places)), self.copies.onward)
+        handed |= self.swallowed()
 
         def is_hit(place, reach):
             if place in places or self.is_deep:
@@ -224,6 +225,7 @@ class Batch(Held):
             if below(place) & self.shown:  # It's what the batch was taken from.
                 return False
             is_returned = whole(place) in self.copies.outside and whole(place) in handing
+            is_returned |= not handing.isdisjoint(self.copies.guesses.get(place, ()))
             return is_returned or place in handed or (self.is_foreign and self.is_foreign_place(place))
 
         hits = [each for each in self.deeds.resizes if is_hit(*each)]

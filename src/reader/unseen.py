@@ -1,0 +1,35 @@
+"""What may come back out of an object that we can't see into, such as one that outside code made."""
+from collections import defaultdict
+
+from .places import NOTHING, Place, below, inverse, reachable
+
+
+def inside(place):
+    """All that's hidden in it, however deep."""
+    return Place("inside", place)
+
+
+class Unseen:
+    def __init__(self):
+        self.hidden = defaultdict(set)  # What has gone into each place.
+        self.hosts = defaultdict(set)  # A place may be anything that's hidden in one of its hosts.
+
+    def hide(self, host, places):
+        if places:
+            self.hidden[host].update(places)
+
+    def expose(self, host, place):
+        for each in [place, *below(place)]:
+            self.hosts[each].add(host)
+
+    def links(self, users):
+        """What each place may turn out to be. `users` has the places that each one is copied to."""
+        guests = inverse(self.hosts)
+        links = defaultdict(set, {inside(host): set(places) for host, places in self.hidden.items()})
+        for place in reachable(self.hidden, lambda each: users.get(each, NOTHING) | guests.get(each, NOTHING)):
+            for user in users.get(place, ()):
+                links[inside(user)].add(inside(place))
+            for guest in guests.get(place, ()):
+                links[guest].add(inside(place))
+                links[inside(guest)].add(inside(place))
+        return links
