@@ -6,7 +6,8 @@ from typing import NamedTuple
 
 from .exceptions import ancestors
 from .meanings import builtin, is_call_of, meaning, meanings
-from .scopes import FUNCTIONS, Scope, bound_names
+from .members import is_changed
+from .scopes import FUNCTIONS, Scope, bound_names, name_bound_by
 
 CONSTRUCTORS = ["__new__", "__init__", "__post_init__"]
 READERS = {"get", "items", "keys", "values"}
@@ -55,10 +56,14 @@ def is_reader(call):
     return is_method or is_call_of(call, "builtins.print", "builtins.len")
 
 
+def is_unpacking(call):
+    return any(isinstance(each, ast.Starred) for each in call.args) or any(each.arg is None for each in call.keywords)
+
+
 def arguments_for(function, call, skipped):
     """Pairs the call's arguments with the parameters after the first `skipped`, or returns None if they don't fit."""
     args, values = function.node.args, [*call.args, *(each.value for each in call.keywords)]
-    if any(isinstance(each, ast.Starred) for each in call.args) or any(each.arg is None for each in call.keywords):
+    if is_unpacking(call):
         values += [ast.Starred(each.value, ast.Load()) for each in call.keywords if each.arg is None]
         return [(name, value) for name in function.parameters[skipped:] for value in values]
     positional = [each.arg for each in [*args.posonlyargs, *args.args]]
@@ -84,6 +89,12 @@ def mark_selves(method):
             node.instance_of = method.parent.node
 
 
+def attributes_given_in(scope):
+    """What a class's body binds, apart from its methods."""
+    nodes = scope.nodes if isinstance(scope.node, ast.ClassDef) else []
+    return [name for node in nodes if not isinstance(node, FUNCTIONS) and (name := name_bound_by(node))]
+
+
 class Code:
     def __init__(self, top):
         self.scopes = {scope.node: scope for scope in top.with_descendants()}
@@ -93,6 +104,9 @@ class Code:
             for method in self.methods_in(owner):
                 self.methods[method.node.name].append(method)
                 mark_selves(method)
+        nodes = [node for scope in self.scopes.values() for node in scope.nodes]
+        self.stored = {node.attr for node in nodes if isinstance(node, ast.Attribute) and is_changed(node)}
+        self.stored |= {name for scope in self.scopes.values() for name in attributes_given_in(scope)}
         self.lineage, self.family = cache(self.lineage), cache(self.family)
 
     def methods_in(self, owner):
@@ -124,8 +138,11 @@ class Code:
             return found
         return [each for each in found if each.parent.node in owners]
 
+    def inherited(self, owner, names):
+        return [each for each in self.methods_named(names) if each.parent.node in self.lineage(owner)]
+
     def constructors(self, owner):
-        return [each for each in self.methods_named(CONSTRUCTORS) if each.parent.node in self.lineage(owner)]
+        return self.inherited(owner, CONSTRUCTORS)
 
     def accessors(self, node):
         """The properties that an attribute may run. A += reads it before it sets it."""

@@ -30,6 +30,7 @@ VIEWS = {"items", "keys", "values"}
 KEY_SETTERS = {"pop", "setdefault", "__setitem__", "__delitem__"}
 ANY_KEY_SETTERS = {"clear", "popitem", "subtract", "update"}
 SETTERS = KEY_SETTERS | ANY_KEY_SETTERS
+RESUMERS = {"__next__", "__anext__", "send", "asend", "throw", "close"}
 
 
 def is_slice(node):

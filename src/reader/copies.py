@@ -5,11 +5,12 @@ from functools import cache
 
 from .calls import is_plain
 from .containers import COPIERS, FLATTENERS, KEEPERS, MERGERS, PAIRERS, PICKERS, SCALARS, SETTERS, TAKERS, VIEWS
-from .containers import KEY_SETTERS, filled_by, inputs_of, method_of
+from .containers import KEY_SETTERS, RESUMERS, filled_by, inputs_of, method_of
 from .lists import identity, lists_in, scalars_among
 from .meanings import is_call_of, meaning
 from .members import entries_of, given_by
 from .places import MAX_DEPTH, NAMESPACE, NOTHING, RAISED, SENT, Place, below, inverse, reachable, whole
+from .relays import Relays
 from .scopes import FUNCTIONS, name_bound_by, walk
 from .sharing import pauses
 from .unseen import Unseen
@@ -31,7 +32,7 @@ class Copies:
         self.contents = defaultdict(set)  # What else can be got at from it.
         self.outside = set()  # The results of calls, and the like, that may be anything.
         self.unpacked = {}  # For each part of an unpacked value, that value and all the parts.
-        self.unseen = Unseen()
+        self.unseen, self.relays = Unseen(), Relays(self)
         self.opened = set()  # Each is a place whose attributes are read by computed names, and the result.
         self.stuffed = set()  # Each is a place whose attributes are assigned by computed names, and the value.
         for scope in code.scopes.values():
@@ -53,15 +54,19 @@ class Copies:
     def settle(self, sums):
         """Adds the copies that depend on others, until there are no more."""
         size = None
-        while size != (size := sum(map(len, self.sources.values()))):
+        while size != (size := self.size()):
             users = inverse(self.sources)
             self.lists = reachable(self.plain_lists, lambda each: users.get(each, NOTHING))
             for node in filter(self.may_add_items, sums):
                 self.filled.add(target := self.place(node.target))
                 self.merge(target, self.place(node.value), takes_pairs=isinstance(node.op, ast.BitOr))
             self.fill_originals()
-        self.hide_computed_attributes()
-        self.guesses = self.unseen.links(users)
+            self.hide_computed_attributes()
+            self.guesses = self.unseen.links(users)
+            self.relays.follow(users, inverse(self.guesses))
+
+    def size(self):
+        return sum(len(each) for links in [self.sources, self.unseen.hosts] for each in links.values())
 
     def hide_computed_attributes(self):
         for owner, result in self.opened:
@@ -92,6 +97,11 @@ class Copies:
     def shown_sources(self, place):
         """What a place may be, apart from what outside code may have returned."""
         return NOTHING if whole(place) in self.outside else self.sources.get(place, NOTHING)
+
+    def is_mere_copy(self, place):
+        """Whether it's a variable or a value that's nothing but its sources."""
+        is_unseen = whole(place) in self.outside or place in self.guesses
+        return place.kind in ("variable", "value") and place in self.sources and not is_unseen
 
     def onward(self, place):
         return self.sources.get(place, NOTHING) | self.contents.get(place, NOTHING) | self.guesses.get(place, NOTHING)
@@ -168,6 +178,7 @@ class Copies:
     def read_signature(self, scope):
         if isinstance(scope.node, ast.Lambda):
             self.put(Place("result", scope), scope.node.body)
+        self.contents[Place("code", scope.node)].add(Place("result", scope))
         if not scope.parameters:
             return
         if hasattr(scope, "instance_of"):
@@ -194,7 +205,8 @@ class Copies:
             case ast.For() | ast.AsyncFor() | ast.comprehension():
                 self.give(node.target, self.items(self.place(node.iter)))
             case ast.withitem() if node.optional_vars:
-                self.give(node.optional_vars, self.place(node.context_expr))
+                self.give(node.optional_vars, manager := self.place(node.context_expr))
+                self.give(node.optional_vars, self.items(manager))  # What a @contextmanager yields.
             case ast.Match():
                 self.read_patterns(list(walk([case.pattern for case in node.cases])), self.place(node.subject))
             case ast.Raise():
@@ -254,7 +266,7 @@ class Copies:
     def read_attribute(self, node):
         owner, stored, value = self.place(node.value), Place("attribute", node.attr), self.place(node)
         self.contents[owner].add(stored)
-        if stored == NAMESPACE or node.attr in SETTERS:
+        if stored == NAMESPACE or node.attr in SETTERS or node.attr in RESUMERS:
             self.contents[value].add(owner)
         if stored == NAMESPACE:
             self.opened.add((owner, value))
@@ -271,20 +283,27 @@ class Copies:
     def read_call(self, call):
         result, (callees, is_other) = self.place(call), self.code.callees(call)
         for function, arguments in callees:
-            packed = {each.arg for each in [function.node.args.vararg, function.node.args.kwarg] if each}
-            for name, value in arguments:
-                parameter = Place("variable", (function, name))
-                self.put(self.items(parameter) if name in packed else parameter, value)
-                if hasattr(function, "instance_of") and name == function.parameters[0]:  # As in Center.take(center).
-                    self.contents[Place("instance", function.instance_of)].add(parameter)
-            self.copy(result, Place("result", function))
-            if pauses(function):
-                self.sources[result].add(Place("paused", function.node))
+            self.pass_arguments(function, arguments)
+            self.return_from(function, result)
         if isinstance(owner := meaning(call.func), ast.ClassDef):
             self.copy(result, Place("instance", owner))
         self.read_reflection(call, result)
         if is_other and not is_call_of(call, "builtins.len", "builtins.print"):
+            self.relays.calls.append(call)
             self.read_other_call(call, result)
+
+    def pass_arguments(self, function, arguments):
+        packed = {each.arg for each in [function.node.args.vararg, function.node.args.kwarg] if each}
+        for name, value in arguments:
+            parameter = self.parameter(function, name)
+            self.put(self.items(parameter) if name in packed else parameter, value)
+            if hasattr(function, "instance_of") and name == function.parameters[0]:  # As in Center.take(center).
+                self.contents[Place("instance", function.instance_of)].add(parameter)
+
+    def return_from(self, function, result):
+        self.copy(result, Place("result", function))
+        if pauses(function):
+            self.sources[result].add(Place("paused", function.node))
 
     def read_reflection(self, call, result):
         match call.args:
@@ -337,6 +356,8 @@ class Copies:
         inputs = [self.place(each) for each in inputs_of(call) if not isinstance(each, ast.Constant)]
         if is_call_of(call, *COPIERS):
             self.merge_inputs(result, call, takes_pairs=is_call_of(call, *FLATTENERS))
+            if is_call_of(call, "collections.defaultdict") and call.args:
+                self.relays.factories.append((self.place(call.args[0]), self.items(result)))
         elif is_call_of(call, "builtins.dict.fromkeys"):
             for each in call.args[1:]:
                 self.put(self.items(result), each)

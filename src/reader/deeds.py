@@ -24,6 +24,8 @@ CALLBACKS = "callbacks"
 # With the file's namespace, code can change a holder without naming it.
 ANYTHING = "anything"
 
+CODE = ("code", "paused")
+
 PAUSES = (ast.Yield, ast.YieldFrom, ast.Await, ast.AsyncFor)
 
 # These run nothing but the methods of what they're handed.
@@ -53,12 +55,6 @@ class Turn(NamedTuple):
 
 def is_pause(node):
     return isinstance(node, PAUSES) or getattr(node, "is_async", False)
-
-
-def attributes_given_in(scope):
-    """What a class's body binds, apart from its methods."""
-    nodes = scope.nodes if isinstance(scope.node, ast.ClassDef) else []
-    return [name for node in nodes if not isinstance(node, FUNCTIONS) and (name := name_bound_by(node))]
 
 
 def is_plain_getter(hook):
@@ -96,8 +92,6 @@ class Deeds:
         scopes = code.scopes.values()
         nodes = [node for scope in scopes for node in scope.nodes]
         self.made_properties = {name for scope in scopes for name in properties_made_in(scope)}
-        self.stored = {node.attr for node in nodes if isinstance(node, ast.Attribute) and is_changed(node)}
-        self.stored |= {name for scope in scopes for name in attributes_given_in(scope)}
         self.holders = self.holders_among(nodes, counters)
         roots = map(copies.place, namespaces_among(nodes))
         self.namespaces = {root._replace(depth=depth) for root in roots for depth in range(MAX_DEPTH)}
@@ -159,12 +153,24 @@ class Deeds:
         for place in {*self.copies.sources, *self.copies.contents, *self.copies.guesses}:
             self.add(place, self.copies.onward(place))
             sources = self.copies.sources.get(place, ())
-            self.add(Turn(place), [each if each.kind in ("code", "paused") else Turn(each) for each in sources])
+            self.add(Turn(place), [self.running(each) if each.kind in CODE else Turn(each) for each in sources])
 
         # A coroutine only goes on where it's handed over or something is awaited.
         for place in reachable(self.kept, self.copies.onward):
             if place.kind == "code" or (place.kind == "paused" and isinstance(place.which, ast.FunctionDef)):
-                self.add(CALLBACKS, [place])
+                self.add(CALLBACKS, [self.running(place)])
+
+    def running(self, place):
+        """The deed of running some code. Handing it over is more, as that gives its results away."""
+        return self.code.scopes[place.which] if isinstance(place.which, (*FUNCTIONS, ast.Lambda)) else place
+
+    def calling(self, node):
+        """The deeds of calling its value."""
+        place = self.copies.place(node)
+        sources = self.copies.may_be(place)
+        if all(each.kind == "code" or self.copies.is_mere_copy(each) for each in sources):
+            return [self.running(each) for each in sources if each.kind == "code"]
+        return [place]
 
     def assignments_by(self, node):
         found = [(member, holder) for member, holder in members_assigned_by(node) if member]
@@ -270,14 +276,14 @@ class Deeds:
             return self.handing(inputs[:1] if is_call_of(call, *CLASS_TESTS) else inputs, is_kept=False)
         if not is_other:
             # Another object's method may have the same name, and an attribute may hide a method.
-            if receiver and functions and (call.func.attr in self.stored or not self.is_ours(receiver, functions)):
+            if receiver and functions and (call.func.attr in self.code.stored or not self.is_ours(receiver, functions)):
                 return [*functions, CALLBACKS, Place("attribute", call.func.attr), *self.handing(inputs)]
             return functions
 
         # What self has in an attribute isn't handed self.
-        is_stored = not functions and hasattr(receiver, "instance_of") and call.func.attr in self.stored
+        is_stored = not functions and hasattr(receiver, "instance_of") and call.func.attr in self.code.stored
         handed = inputs if is_stored or not receiver else [receiver, *inputs]
-        deeds = [*functions, CALLBACKS, self.copies.place(call.func), *self.handing(handed, is_kept=False)]
+        deeds = [*functions, CALLBACKS, *self.calling(call.func), *self.handing(handed, is_kept=False)]
         if hasattr(call.func, "instance_of"):
             deeds += self.code.constructors(call.func.instance_of)  # It may be cls(…).
         if is_stored or not receiver and meaning(call.func) is None:

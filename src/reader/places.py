@@ -33,6 +33,11 @@ def reachable(starts, onward):
     return found
 
 
+def spread(starts, onward):
+    """For each place, those of `starts` that lead to it."""
+    return inverse({start: reachable([start], onward) for start in starts})
+
+
 def inverse(links):
     found = defaultdict(set)
     for start, ends in links.items():

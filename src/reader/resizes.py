@@ -136,7 +136,7 @@ class Resizes(Deeds):
         functions = call.args[:takes_function] + [each.value for each in call.keywords if each.arg in ("key", None)]
         deeds = self.looking_at(inputs_of(call))
         if functions:
-            deeds += self.handing(functions, is_kept=False) + self.items_of(inputs_of(call))
+            deeds += [deed for each in functions for deed in self.calling(each)] + self.items_of(inputs_of(call))
         self.add(Turn(self.copies.place(call)), deeds)  # An iterator does all this as it's asked for items.
         return deeds
 

@@ -1,0 +1,112 @@
+"""Calls of functions that have been copied or handed on, as in `get = lambda: batch` and `map(stow, batches)`."""
+import ast
+
+from .calls import arguments_for, is_unpacking
+from .containers import KEEPERS, LOOKERS, MERGERS, TAKERS, inputs_of, method_of
+from .meanings import is_call_of
+from .places import NOTHING, Place, reachable, spread
+
+
+class Relays:
+    def __init__(self, copies):
+        self.copies, self.code = copies, copies.code
+        self.calls = []  # Those that may run something other than a function that they name.
+        self.factories = []  # Each is a function's place, and where its results go.
+
+    def follow(self, users, guessers):
+        """`users` has the places that each one is copied to, and `guessers` those that may turn out to be it."""
+        copies, seeds = self.copies, list(filter(self.is_callable, users))
+        copied = spread(seeds, lambda each: users.get(each, NOTHING))
+        wrapped = spread(seeds, lambda each: users.get(each, NOTHING) | guessers.get(each, NOTHING))
+        for call in self.calls:
+            for function in wrapped.get(called := copies.place(call.func), NOTHING) - {called}:
+                self.call(function, call, is_direct=function in copied.get(called, ()))
+            for node in inputs_of(call):
+                place = copies.place(node)
+                for function in copied.get(place, {place} if self.is_callable(place) else ()):
+                    self.hand(function, node, call)
+        for factory, target in self.factories:
+            for function in wrapped.get(factory, ()):
+                self.give_results(function, target)
+        self.keep_receivers(users)
+
+    def is_callable(self, place):
+        """Whether it's the file's own code, or a container's method."""
+        match place:
+            case Place("code", node, 0):
+                return not isinstance(node, ast.GeneratorExp)
+            case Place("instance", _, 0):
+                return bool(self.scopes_of(place))
+            case Place("part", (_, name), 0):
+                return name in KEEPERS | MERGERS | TAKERS
+        return False
+
+    def scopes_of(self, function):
+        match function:
+            case Place("code", ast.ClassDef() as owner):
+                return self.code.constructors(owner)
+            case Place("code", node):
+                return [self.code.scopes[node]]
+            case Place("instance", owner):
+                return self.code.inherited(owner, ["__call__"])
+        return []
+
+    def call(self, function, call, is_direct):
+        if function.kind == "code" and getattr(function.which, "name", "") == method_of(call):
+            return  # It was found by its name.
+        self.give_results(function, self.copies.place(call))
+        if not is_direct or is_unpacking(call) or function.kind == "part":
+            self.hide_in_parameters(function, call)
+            return
+        for scope in self.scopes_of(function):
+            is_method = isinstance(scope.parent.node, ast.ClassDef)
+            for skipped in {0 if function.which is scope.node else 1, int(is_method)}:  # It may be bound, or not.
+                self.copies.pass_arguments(scope, arguments_for(scope, call, skipped) or [])
+
+    def hand(self, function, node, call):
+        """Outside code may call it with any part of its other inputs, and return its results."""
+        copies, result = self.copies, self.copies.place(call)
+        if not is_call_of(call, *LOOKERS) and method_of(call) != "sort":
+            self.hide_in_parameters(function, call)
+            self.give_results(function, result)
+            self.give_results(function, copies.items(result))
+        elif not is_call_of(call, "builtins.isinstance", "collections.defaultdict"):
+            others = [call.func.value] if method_of(call) == "sort" else call.args
+            for parameter in self.parameters_of(function):
+                for each in (each for each in others if each is not node):
+                    copies.copy(parameter, copies.items(copies.place(each)))
+            if is_call_of(call, "builtins.map", "builtins.iter"):
+                self.give_results(function, copies.items(result))
+
+    def parameters_of(self, function):
+        if function.kind == "part":
+            owner, name = function.which
+            if name not in KEEPERS | MERGERS:
+                return []
+            self.copies.filled.add(owner)
+            return [self.copies.items(owner)]
+        scopes = self.scopes_of(function)
+        names = [(each, name) for each in scopes for name in each.parameters[hasattr(each, "instance_of") :]]
+        return [self.copies.parameter(*each) for each in names]
+
+    def hide_in_parameters(self, function, call):
+        for parameter in self.parameters_of(function):
+            self.copies.unseen.expose(self.copies.place(call), parameter)
+
+    def give_results(self, function, target):
+        if function.kind == "part" and function.which[1] in TAKERS:
+            self.copies.copy(target, self.copies.items(function.which[0]))
+        elif function.kind == "code" and isinstance(function.which, ast.ClassDef):
+            self.copies.copy(target, Place("instance", function.which))
+        for scope in self.scopes_of(function):
+            self.copies.return_from(scope, target)
+
+    def keep_receivers(self, users):
+        """After `flush = totals.flush`, a call of `flush` is handed `totals`."""
+        sources = self.copies.sources
+        called = [self.copies.place(call.func) for call in self.calls]
+        for place in reachable(called, lambda each: sources.get(each, NOTHING)):
+            if place.kind == "part" and place.depth == 0 and place in users:
+                owner, name = place.which
+                if name not in self.code.stored and name not in self.code.methods:
+                    self.copies.contents[place].add(owner)
