@@ -654,3 +654,29 @@ test "but not if it's of strings, tuples or numbers" {
   body = "x = len(batch); late += more; y = len(batch)"
   expect found_in("def f(batch, {parameters}): {body}").contains("y == x")
 }
+
+test "what has a class's methods gives that class's items" {
+  center = """
+    class Center:
+     def __init__(self): self.boxes = [[1]]
+     def __iter__(self): return iter(self.boxes)
+     def __getitem__(self, at): return self.boxes[at]
+     def drop(self): self.boxes[0].pop()
+    """
+  before = each("for batch in other: pass", "batch = other[n]")
+  expect not keeps_length(each("other.drop()", "other.boxes[0].pop()"), before, center)
+  expect keeps_length("n.drop()", before, center)
+}
+
+test "an object's other attributes aren't what it was made with" {
+  box = "from dataclasses import dataclass\n@dataclass\nclass Box:\n name: str\n rows: list"
+  expect keeps_length("log(box.name)", "batch = given; box = Box(n, batch)", box)
+  expect keeps_length("log(n.name)", "batch = given; box = Box(rows=batch); log(box.name)")
+  expect keeps_length("log(info.name)", "batch = load(n); info = describe(n)")
+  expect found("c = load(n); d = load(n); c.x = 0; log(c.name, d.name)") == "c.x == 0"
+}
+
+test "a callback's other arguments aren't its holder" {
+  passed = each("pool.submit(f, G, K, 1)", "HANDLERS = [f]; HANDLERS[0](G, K, 1)")
+  expect found("m = a.x + 1; log(b)", "{passed}\nK.x = 0") == "m == a.x + 1"
+}

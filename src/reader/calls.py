@@ -10,6 +10,7 @@ from .members import is_changed
 from .scopes import FUNCTIONS, Scope, bound_names, name_bound_by
 
 CONSTRUCTORS = ["__new__", "__init__", "__post_init__"]
+IN_PLACE = [f"__i{name}__" for name in "add sub mul truediv floordiv mod pow and or xor lshift rshift".split()]
 READERS = {"get", "items", "keys", "values"}
 EMPTY_BASES = {"builtins.object", "abc.ABC"}
 

@@ -4,6 +4,7 @@ from collections import defaultdict
 from functools import cache
 
 from .calls import is_plain
+from .classes import Classes
 from .containers import COPIERS, FLATTENERS, KEEPERS, MERGERS, PAIRERS, PICKERS, SCALARS, SETTERS, TAKERS, VIEWS
 from .containers import KEY_SETTERS, RESUMERS, filled_by, inputs_of, method_of
 from .lists import identity, lists_in, scalars_among
@@ -37,6 +38,7 @@ class Copies:
         self.stuffed = set()  # Each is a place whose attributes are assigned by computed names, and the value.
         for scope in code.scopes.values():
             mark_variables(scope)
+        self.classes = Classes(self)
         for scope in code.scopes.values():
             self.read_signature(scope)
             for node in scope.nodes:
@@ -58,6 +60,7 @@ class Copies:
             users = inverse(self.sources)
             self.lists = reachable(self.plain_lists, lambda each: users.get(each, NOTHING))
             for node in filter(self.may_add_items, sums):
+                self.classes.read_sum(node)
                 self.filled.add(target := self.place(node.target))
                 self.merge(target, self.place(node.value), takes_pairs=isinstance(node.op, ast.BitOr))
             self.fill_originals()
@@ -207,6 +210,8 @@ class Copies:
             case ast.withitem() if node.optional_vars:
                 self.give(node.optional_vars, manager := self.place(node.context_expr))
                 self.give(node.optional_vars, self.items(manager))  # What a @contextmanager yields.
+                for each in self.classes.entered_by(node.context_expr):
+                    self.give(node.optional_vars, self.place(each))
             case ast.Match():
                 self.read_patterns(list(walk([case.pattern for case in node.cases])), self.place(node.subject))
             case ast.Raise():
@@ -266,6 +271,7 @@ class Copies:
     def read_attribute(self, node):
         owner, stored, value = self.place(node.value), Place("attribute", node.attr), self.place(node)
         self.contents[owner].add(stored)
+        self.classes.read_use(owner, node.attr)
         if stored == NAMESPACE or node.attr in SETTERS or node.attr in RESUMERS:
             self.contents[value].add(owner)
         if stored == NAMESPACE:
@@ -330,6 +336,10 @@ class Copies:
                 self.put(self.items(self.place(call.func.value)), each)
         elif method in MERGERS:
             self.merge_inputs(self.place(call.func.value), call, takes_pairs=method == "update")
+        if self.classes.read_call(call):
+            self.contents[result].update(self.place(each) for each in inputs_of(call))
+            self.guess_at_known_call(call, result)
+            return
         if self.read_known_call(call, result):
             self.guess_at_known_call(call, result)
             return

@@ -8,7 +8,7 @@ from collections import defaultdict
 from functools import cache
 from typing import NamedTuple
 
-from .calls import CONSTRUCTORS, is_imported, is_reader, is_wrapped
+from .calls import CONSTRUCTORS, IN_PLACE, is_imported, is_reader, is_wrapped
 from .containers import ANY_KEY_SETTERS, KEY_SETTERS, inputs_of
 from .meanings import builtin, is_call_of, meaning
 from .members import DESCRIPTOR_HOOKS, HOOKS, Member, is_all_zeros, is_changed, is_literal_number, member_of
@@ -38,7 +38,6 @@ TO_ITEMS = ["__iter__", "__aiter__", "__reversed__", "__contains__", "__getitem_
 TO_NEXT = ["__next__", "__anext__"]
 TO_VALUES = [*TO_TEXT, *TO_ITEMS, *TO_NEXT, "__int__", "__float__", "__index__", "__bool__", "__hash__"]
 AROUND_WITH = ["__enter__", "__exit__", "__aenter__", "__aexit__"]
-IN_PLACE = [f"__i{name}__" for name in "add sub mul truediv floordiv mod pow and or xor lshift rshift".split()]
 
 
 class Rebinding(NamedTuple):

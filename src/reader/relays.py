@@ -55,6 +55,8 @@ class Relays:
         if function.kind == "code" and getattr(function.which, "name", "") == method_of(call):
             return  # It was found by its name.
         self.give_results(function, self.copies.place(call))
+        if isinstance(function.which, ast.ClassDef) and not self.code.inherited(function.which, ["__init__"]):
+            self.copies.classes.fill(function.which, call)
         if not is_direct or is_unpacking(call) or function.kind == "part":
             self.hide_in_parameters(function, call)
             return

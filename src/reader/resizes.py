@@ -5,9 +5,9 @@ from typing import NamedTuple
 
 from stet import Sort
 
-from .calls import is_imported
+from .calls import IN_PLACE, is_imported
 from .containers import APPENDERS, KEEPERS, LOOKERS, SETTERS, inputs_of, is_collection, is_slice, method_of
-from .deeds import ANYTHING, CALLBACKS, IN_PLACE, TO_VALUES, Deeds, Turn
+from .deeds import ANYTHING, CALLBACKS, TO_VALUES, Deeds, Turn
 from .held import Held
 from .lists import identity
 from .meanings import is_call_of, may_be_call_of

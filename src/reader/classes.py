@@ -1,0 +1,131 @@
+"""Where the file's own classes put an object, and give it back, in methods that nobody calls by name."""
+import ast
+
+from .calls import EMPTY_BASES, IN_PLACE, is_plain, is_unpacking
+from .containers import FLATTENERS, inputs_of
+from .meanings import is_call_of, meaning
+from .members import properties_made_in
+from .objects import MAKERS
+from .places import Place
+
+GIVE_AN_ITEM = ["__getitem__", "__missing__", "__next__", "__anext__"]
+GIVE_ITEMS = ["__iter__", "__aiter__", "__reversed__"]
+NAMED_TUPLE = "typing.NamedTuple"
+CONTAINER_NAMES = {*dir(list), *dir(dict), *dir(set)}
+
+# With one of these, a record's arguments may not go to its fields in order.
+REORDERERS = {"ClassVar", "InitVar", "KW_ONLY", "init", "kw_only"}
+
+
+def is_record(owner):
+    """Whether Python writes it an `__init__` that takes its annotated fields."""
+    named = [each.func if isinstance(each, ast.Call) else each for each in owner.decorator_list]
+    return "dataclasses.dataclass" in map(meaning, named) or NAMED_TUPLE in map(meaning, owner.bases)
+
+
+def fields_of(owner):
+    return [node for node in owner.body if isinstance(node, ast.AnnAssign) and isinstance(node.target, ast.Name)]
+
+
+def keeps_order(field):
+    return REORDERERS.isdisjoint(getattr(each, part, None) for each in ast.walk(field) for part in ["id", "attr", "arg"])
+
+
+class Classes:
+    def __init__(self, copies):
+        self.copies, self.code = copies, copies.code
+        self.by_attribute = {}  # The classes that give items, by the names of their methods and what those give from.
+        for owner in self.code.classes:
+            self.read_class(owner, Place("instance", owner))
+
+    def read_class(self, owner, instance):
+        copies, code = self.copies, self.code
+        for base in map(meaning, owner.bases):
+            if isinstance(base, ast.ClassDef):
+                copies.copy(Place("instance", base), instance)
+        copies.contents[instance].update(Place("result", each) for each in code.inherited(owner, code.methods))
+        copies.contents[instance].update(Place("attribute", each.target.id) for each in fields_of(owner))
+        for method in code.inherited(owner, GIVE_AN_ITEM):
+            copies.copy(copies.items(instance), Place("result", method))
+        for method in code.inherited(owner, GIVE_ITEMS):
+            copies.share_items(instance, Place("result", method))
+        for method in code.inherited(owner, ["__setitem__"]):
+            for name in method.parameters[-1:]:
+                copies.copy(copies.parameter(method, name), copies.items(instance))
+        copies.unseen.hide(instance, [Place("result", each) for each in code.inherited(owner, ["__getattr__"])])
+        for name in properties_made_in(code.scopes[owner]):
+            for getter in code.methods_named(["__get__"]):
+                copies.copy(Place("attribute", name), Place("result", getter))
+
+        if givers := code.inherited(owner, GIVE_AN_ITEM + GIVE_ITEMS):
+            names = {node.attr for each in givers for node in each.nodes if isinstance(node, ast.Attribute)}
+            for name in names.union(each.node.name for each in code.methods_in(owner)) - CONTAINER_NAMES:
+                self.by_attribute.setdefault(name, []).append(instance)
+
+    def read_use(self, owner, name):
+        """What has a class's method may be one of its instances, and so give its items."""
+        for instance in self.by_attribute.get(name, []) if owner.kind != "instance" else []:
+            self.copies.share_items(owner, instance)
+
+    def entered_by(self, manager):
+        """What the file's `__enter__`s may give, apart from the manager itself."""
+        methods = self.code.methods_of(manager, ["__enter__", "__aenter__"])
+        given = [node.value for each in methods for node in each.nodes if isinstance(node, ast.Return) and node.value]
+        is_file = is_call_of(manager, "builtins.open")
+        return [each for each in given if not is_file and not hasattr(each, "instance_of")]
+
+    def read_sum(self, node):
+        for method in self.code.methods_of(node.target, IN_PLACE):
+            for name in method.parameters[1:]:
+                self.copies.put(self.copies.parameter(method, name), node.value)
+
+    def read_call(self, call):
+        """For one that may run code outside the file. Returns whether it's sure to do no more than this finds."""
+        if isinstance(owner := meaning(call.func), ast.ClassDef):
+            self.fill(owner, call)
+            return self.is_plain(owner)
+        match call.func:
+            case ast.Attribute(value=maker, attr="__init__") if hasattr(maker, "instance_of"):
+                self.fill(maker.instance_of, call)
+            case ast.Attribute(value=maker, attr="__class__") | ast.Call(ast.Name("type"), [maker]) | maker:
+                family = self.code.family(maker.instance_of) if hasattr(maker, "instance_of") else set()
+                for owner in family.intersection(self.code.classes):  # It may be cls(…) or type(self)(…).
+                    self.copies.relays.call(Place("code", owner), call, is_direct=True)
+        return False
+
+    def outside_bases(self, owner):
+        return self.code.lineage(owner) - EMPTY_BASES - set(self.code.classes)
+
+    def is_plain(self, owner):
+        """Whether nothing but the file, `dataclass` and Python's containers have a hand in making one."""
+        classes = self.code.lineage(owner).intersection(self.code.classes)
+        is_decorated = any(len(each.decorator_list) > is_record(each) or each.keywords for each in classes)
+        is_wrapped = not all(map(is_plain, self.code.constructors(owner)))
+        return self.outside_bases(owner) <= {*MAKERS, NAMED_TUPLE} and not is_decorated and not is_wrapped
+
+    def fill(self, owner, call):
+        """As a constructor that isn't in the file may."""
+        copies, instance, bases = self.copies, Place("instance", owner), self.outside_bases(owner)
+        self.fill_fields(owner, call)
+        if NAMED_TUPLE in bases:
+            for each in inputs_of(call):
+                copies.put(copies.items(instance), each)
+        elif bases:
+            copies.merge_inputs(instance, call, takes_pairs=not bases.isdisjoint(FLATTENERS))
+        if not bases <= {*MAKERS, NAMED_TUPLE}:
+            for each in call.args:
+                copies.put(copies.items(Place("attribute", "args")), each)  # It may be an exception.
+            for each in filter(lambda each: each.arg, call.keywords):
+                copies.put(Place("attribute", each.arg), each.value)
+
+    def fill_fields(self, owner, call):
+        records = [each for each in self.code.lineage(owner) if isinstance(each, ast.ClassDef) and is_record(each)]
+        fields = [node for each in records for node in fields_of(each)]
+        is_in_order = len(records) == 1 and not is_unpacking(call) and all(map(keeps_order, fields))
+        given = [(fields[at : at + 1] if is_in_order else fields, value) for at, value in enumerate(call.args)]
+        for each in call.keywords:
+            named = [field for field in fields if field.target.id == each.arg]
+            given.append((named, each.value) if each.arg else (fields, ast.Starred(each.value, ast.Load())))
+        for targets, value in given:
+            for field in targets:
+                self.copies.put(self.copies.place(field.target), value)
