@@ -1237,3 +1237,79 @@ test "outside code may resize a batch that's in a data class" {
 
     """
 }
+
+test "a batch's ballots may be sorted into a defaultdict's lists" {
+  source = """
+    from collections import defaultdict
+
+    def tally(batches):
+        received = counted = 0
+        by_precinct = defaultdict(list)
+        for batch in batches:
+            received += len(batch)
+            for b in batch:
+                by_precinct[b.precinct].append(b)
+            counted += len(batch)
+        return by_precinct
+    """
+  expect run(source, ["-e", "received == counted"]) == 0
+  expect Stdout.out == """
+    tally, line 3
+      at the return on line 11
+        counted == received
+        holds: received == counted
+
+    1 of 1 check passed
+
+    """
+}
+
+test "a batch's ballots may go into new lists, which may be saved" {
+  source = """
+    from store import save
+
+    def split(batch):
+        good, bad = [], []
+        for b in batch:
+            if b.valid:
+                good.append(b)
+            else:
+                bad.append(b)
+        return good, bad
+
+    def tally(batches):
+        received = counted = rejected = 0
+        for batch in batches:
+            received += len(batch)
+            good, bad = split(batch)
+            counted += len(good)
+            rejected += len(batch) - len(good)
+        return counted
+
+    def tally_one(batch):
+        received = len(batch)
+        valid = []
+        for b in batch:
+            if b.valid:
+                valid.append(b)
+        counted = len(valid)
+        rejected = len(batch) - len(valid)
+        save(valid)
+    """
+  expect run(source, ["-r", "tally", "-r", "tally_one", "-e", "received == counted + rejected"])
+    == 0
+  expect Stdout.out == """
+    tally, line 12
+      at the return on line 19
+        received == counted + rejected
+        holds: received == counted + rejected
+
+    tally_one, line 21
+      at the end, after line 29
+        received == counted + rejected
+        holds: received == counted + rejected
+
+    2 of 2 checks passed
+
+    """
+}
