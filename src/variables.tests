@@ -676,6 +676,11 @@ test "an object's other attributes aren't what it was made with" {
   expect found("c = load(n); d = load(n); c.x = 0; log(c.name, d.name)") == "c.x == 0"
 }
 
+test "two things that outside code was handed together aren't one" {
+  expect found("record(a, b); a.x = 0; log(b)") == "a.x == 0"
+  expect found("same = pick(b); same.append(a); a.x = 0; log(b)") == ""
+}
+
 test "a callback's other arguments aren't its holder" {
   passed = each("pool.submit(f, G, K, 1)", "HANDLERS = [f]; HANDLERS[0](G, K, 1)")
   expect found("m = a.x + 1; log(b)", "{passed}\nK.x = 0") == "m == a.x + 1"

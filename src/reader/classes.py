@@ -83,6 +83,7 @@ class Classes:
         """For one that may run code outside the file. Returns whether it's sure to do no more than this finds."""
         if isinstance(owner := meaning(call.func), ast.ClassDef):
             self.fill(owner, call)
+            self.copies.contents[self.copies.place(call)].update(map(self.copies.place, inputs_of(call)))
             return self.is_plain(owner)
         match call.func:
             case ast.Attribute(value=maker, attr="__init__") if hasattr(maker, "instance_of"):

@@ -27,6 +27,8 @@ def mark_variables(scope):
 
 
 class Copies:
+    is_wary = True  # Whether a copy that Python makes, such as `sorted(totals)`, is taken to hold the original.
+
     def __init__(self, code):
         self.code = code
         self.sources = defaultdict(set)  # What a place may be.
@@ -93,6 +95,9 @@ class Copies:
         for place in reachable(self.filled, self.shown_sources):
             for original in list(self.shown_sources(place)):
                 self.share_items(original, place)
+            if self.is_wary and place in self.outside:  # It may be what the call was handed.
+                for original in self.unseen.hidden.get(place, ()):
+                    self.contents[original].add(self.items(place))
 
     def may_be(self, place):
         return reachable([place], lambda each: self.sources.get(each, NOTHING))
@@ -137,16 +142,10 @@ class Copies:
         self.sources[target].add(source)
         self.share_items(target, source)
 
-    def levels(self, target, source):
-        """Their items side by side, then the items of those, and so on."""
+    def share_items(self, target, source):
         for _ in range(MAX_DEPTH - min(target.depth, source.depth)):
             target, source = self.items(target), self.items(source)
-            yield target, source
-
-    def share_items(self, target, source):
-        for inner, given in self.levels(target, source):
-            self.sources[inner].add(given)
-            self.contents[given].add(inner)  # What's put in the copy is in the original.
+            self.sources[target].add(source)
 
     def merge(self, target, source, takes_pairs):
         self.share_items(target, source)
@@ -336,14 +335,11 @@ class Copies:
                 self.put(self.items(self.place(call.func.value)), each)
         elif method in MERGERS:
             self.merge_inputs(self.place(call.func.value), call, takes_pairs=method == "update")
-        if self.classes.read_call(call):
-            self.contents[result].update(self.place(each) for each in inputs_of(call))
-            self.guess_at_known_call(call, result)
+        is_known = self.classes.read_call(call) or self.read_known_call(call, result)
+        if self.is_wary or not is_known:
+            self.guess_at_call(call, result)
+        if is_known:
             return
-        if self.read_known_call(call, result):
-            self.guess_at_known_call(call, result)
-            return
-        self.guess_at_call(call, result)
         if method in VIEWS:
             self.sources[result].add(self.place(call.func.value))  # It's as long as its dictionary.
         else:
@@ -392,10 +388,6 @@ class Copies:
         else:
             return is_call_of(call, *SCALARS) or is_call_of(call, "builtins.vars") and bool(call.args)
         return True
-
-    def guess_at_known_call(self, call, result):
-        """Fields are also lost through a copy that Python makes."""
-        self.guess_at_call(call, result)
 
     def guess_at_call(self, call, result):
         """It may return what it's handed, or a part of that, or something that holds it."""

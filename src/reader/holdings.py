@@ -7,12 +7,10 @@ from .places import Place
 
 
 class Holdings(Copies):
+    is_wary = False
+
     def place(self, node):
         return Place("value", node) if is_slice(node) else super().place(node)
-
-    def share_items(self, target, source):
-        for inner, given in self.levels(target, source):
-            self.sources[inner].add(given)
 
     def read_expression(self, node):
         super().read_expression(node)
@@ -20,6 +18,3 @@ class Holdings(Copies):
             self.share_items(self.place(node), self.place(node.value))
             if isinstance(node.ctx, ast.Store):
                 self.share_items(self.place(node.value), self.place(node))
-
-    def guess_at_known_call(self, call, result):
-        pass
