@@ -10,6 +10,7 @@ from .containers import KEY_SETTERS, RESUMERS, filled_by, inputs_of, method_of
 from .lists import identity, lists_in, scalars_among
 from .meanings import is_call_of, meaning
 from .members import entries_of, given_by
+from .objects import MAKERS
 from .places import MAX_DEPTH, NAMESPACE, NOTHING, RAISED, SENT, Place, below, inverse, reachable, whole
 from .relays import Relays
 from .scopes import FUNCTIONS, name_bound_by, walk
@@ -154,11 +155,12 @@ class Copies:
 
     def merge_inputs(self, target, call, takes_pairs):
         """As `extend` does, or `update` if it takes pairs."""
+        named = [each.value for each in call.keywords if each.arg and takes_pairs]
         for each in inputs_of(call):
-            if not isinstance(each, ast.Constant):
+            if each in named:
+                self.put(self.items(target), each)
+            elif not isinstance(each, ast.Constant):
                 self.merge(target, self.place(each), takes_pairs)
-        for each in call.keywords if takes_pairs else []:
-            self.put(self.items(target), each.value)
 
     def put(self, target, node):
         if not isinstance(node, ast.Constant):
@@ -360,10 +362,14 @@ class Copies:
     def read_known_call(self, call, result):
         """Returns whether it's one of Python's own, whose result holds no more than this finds."""
         inputs = [self.place(each) for each in inputs_of(call) if not isinstance(each, ast.Constant)]
-        if is_call_of(call, *COPIERS):
+        if is_call_of(call, "collections.defaultdict") and call.args:
+            self.read_factory(self.items(result), call.args[0])
+            self.merge_inputs(result, ast.Call(call.func, call.args[1:], call.keywords), takes_pairs=True)
+        elif is_call_of(call, "dataclasses.field"):
+            for each in call.keywords:
+                (self.read_factory if each.arg == "default_factory" else self.put)(result, each.value)
+        elif is_call_of(call, *COPIERS):
             self.merge_inputs(result, call, takes_pairs=is_call_of(call, *FLATTENERS))
-            if is_call_of(call, "collections.defaultdict") and call.args:
-                self.relays.factories.append((self.place(call.args[0]), self.items(result)))
         elif is_call_of(call, "builtins.dict.fromkeys"):
             for each in call.args[1:]:
                 self.put(self.items(result), each)
@@ -388,6 +394,20 @@ class Copies:
         else:
             return is_call_of(call, *SCALARS) or is_call_of(call, "builtins.vars") and bool(call.args)
         return True
+
+    def read_factory(self, target, factory):
+        """Gives the target whatever a function of no arguments may make."""
+        match factory:
+            case ast.Call(args=[maker, inner]) if is_call_of(factory, "functools.partial"):
+                if meaning(maker) == "collections.defaultdict":
+                    return self.read_factory(self.items(target), inner)
+        self.relays.factories.append((self.place(factory), target))
+        is_method = isinstance(factory, ast.Attribute) and self.code.methods_of(factory.value, [factory.attr])
+        is_defined = isinstance(meaning(factory), (*FUNCTIONS, ast.ClassDef)) or isinstance(factory, ast.Lambda)
+        if not is_method and not is_defined and meaning(factory) not in MAKERS + SCALARS:
+            self.outside.add(made := Place("made by", factory))
+            self.copy(target, made)
+            self.contents[made].add(self.place(factory))
 
     def guess_at_call(self, call, result):
         """It may return what it's handed, or a part of that, or something that holds it."""

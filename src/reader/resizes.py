@@ -155,11 +155,11 @@ class Resizes(Deeds):
         """Whether nothing in the file shows what it holds."""
         if place.kind in ("variable", "attribute"):
             return whole(place) not in self.copies.sources
-        return place.kind == "item" or whole(place) in self.copies.outside
+        return whole(place) in self.copies.outside
 
 
 class Batch(Held):
-    """All that one of a routine's names may hold. It's foreign if code outside the file may know it."""
+    """All that one of a routine's names may hold. It's foreign if it may have come from code outside the file."""
 
     def __init__(self, name, scope, resizes):
         super().__init__(scope.variable_of(name), resizes)
@@ -171,7 +171,7 @@ class Batch(Held):
         self.idle_turns = [Turn(Place("variable", scope.variable_of(each))) for each in sized]
 
         self.apart = self.places_apart()
-        self.is_foreign = self.place.which[0] is not scope or self.may_be_known_outside()
+        self.is_foreign = self.place.which[0] is not scope or self.may_come_from_outside()
         self.is_deep = False
         if resizes.sizers.scopes and (self.is_foreign or any(each.kind == "instance" for each in self.places)):
             self.include_what_is_read_by(resizes.sizers)
@@ -184,11 +184,9 @@ class Batch(Held):
         """A batch isn't one of its own items, or another part of what it was unpacked from."""
         return (below(self.place) - self.places) | self.siblings()
 
-    def may_be_known_outside(self):
-        """Outside code can fetch an attribute, and keep what any function hands it."""
-        if any(each.kind == "attribute" or self.is_foreign_place(each) for each in self.places):
-            return True
-        return any(isinstance(deed, Scope) for deed in self.handings(self.ruled_out()))
+    def may_come_from_outside(self):
+        """Outside code can assign an attribute."""
+        return any(each.kind == "attribute" or self.is_foreign_place(each) for each in self.places)
 
     def include_what_is_read_by(self, sizers):
         """If it may have one of the file's `__len__`s, it stands for all that those read."""
@@ -209,13 +207,19 @@ class Batch(Held):
 
     def threats(self, batches):
         """The deeds that may change its size. `batches` are the routine's others."""
-        places = self.places.union(*(other.places for other in batches if self.may_be(other)))
+        others = [other.places for other in batches if self.may_be(other)]
+        places = self.places.union(*(filter(self.is_foreign_place, each) for each in others))
         ruled_out = self.ruled_out()
-        handing = self.handings(ruled_out) | self.leading_to(places - self.places, ruled_out)
+        handing = self.handings(ruled_out)
+
+        # Outside code may keep a list that the routine made, but can't have passed it in.
+        is_given_away = any(isinstance(deed, Scope) for deed in handing)
+        handing |= self.leading_to(places - self.places, ruled_out)
 
         # Outside code may return what it's handed, or something that's as long as that.
-        handed = reachable(self.copies.outside.intersection(map(whole, places)), self.copies.onward)
-        handed |= self.swallowed()
+        results = self.copies.outside.intersection(map(whole, places))
+        inputs = [each for result in results for each in self.deeds.changed_by_turn(result)]
+        handed = results | reachable(inputs, self.copies.onward) | self.swallowed()
 
         def is_hit(place, reach):
             if place in places or self.is_deep:
@@ -226,7 +230,9 @@ class Batch(Held):
                 return False
             is_returned = whole(place) in self.copies.outside and whole(place) in handing
             is_returned |= not handing.isdisjoint(self.copies.guesses.get(place, ()))
-            return is_returned or place in handed or (self.is_foreign and self.is_foreign_place(place))
+            is_parameter = place.kind == "variable" and place.which in self.inputs and place.depth == 0
+            may_be_foreign = self.is_foreign or (is_given_away and not is_parameter)
+            return is_returned or place in handed or (may_be_foreign and self.is_foreign_place(place))
 
         hits = [each for each in self.deeds.resizes if is_hit(*each)]
         return handing | self.leading_to([ANYTHING, *hits], ruled_out)
