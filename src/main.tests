@@ -1313,3 +1313,55 @@ test "a batch's ballots may go into new lists, which may be saved" {
 
     """
 }
+
+test "a += runs the file's own generator" {
+  source = """
+    class Center:
+        def __init__(self, lines):
+            self.received = self.counted = 0
+            self.pile = []
+            self.feed = self.scan(lines)
+        def scan(self, lines):
+            for line in lines:
+                self.received += 1
+                yield line
+        def drain(self):
+            self.pile += self.feed
+            self.received += 1
+            self.counted += 1
+    """
+  expect run(source, ["-r", "Center.drain", "-k", "self.received == self.counted"]) == 1
+  expect Stdout.out == """
+    Center.drain, line 10
+      at the end, after line 13
+        self.counted == old(self.counted) + 1
+        NOT KEPT: self.received == self.counted
+          on this path, left - right ends as -old(self.received) + <self.received from line 11>
+          line  code                    way  left - right
+            11  self.pile += self.feed       -old(self.received) + <self.received from line 11>
+            12  self.received += 1           -old(self.received) + <self.received from line 11> + 1
+            13  self.counted += 1            -old(self.received) + <self.received from line 11>
+
+    1 of 1 check failed
+
+    """
+}
+
+test "reading a missing box runs the method that makes it" {
+  source = """
+    from collections import defaultdict
+    class Center:
+        def __init__(self):
+            self.received = self.counted = 0
+            self.boxes = defaultdict(self.open_box)
+        def open_box(self):
+            self.received += 1
+            return []
+        def take(self, precinct):
+            self.received += 1
+            box = self.boxes[precinct]
+            self.counted += 1
+    """
+  expect run(source, ["-r", "Center.take", "-k", "self.received == self.counted"]) == 1
+  expect Stdout.out.contains("ends as -old(self.received) + <self.received from line 11> - 1\n")
+}
