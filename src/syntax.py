@@ -74,13 +74,13 @@ def parse_script_with(source, names):
         spell_out_private_names(tree)
         top = Scope(tree)
         mark_meanings(top)
-        counters = counter_members(top)
-        if counters:
+        counters, sharing = counter_members(top), Sharing(top)
+        if counters or sharing.may_share_names():
             extras = [field for name in names if (field := field_of(ast.parse(name, mode="eval").body))]
             follow_fields(top, counters, extras)
         mark_origins(top)
         follow_lengths(top, filter(is_routine, top.with_descendants()))
-        sharing, objects = Sharing(top), object_variables(top)
+        objects = object_variables(top)
         if counters:
             objects |= object_fields(top)
         sorts = FileSorts(top, sharing.is_reflective, counters)
@@ -94,6 +94,7 @@ def follow_fields(top, counters, extras):
     copies = Copies(code)
     privacy = Privacy(code.scopes.values())
     deeds = Deeds(code, copies, privacy, counters)
+    deeds.mark_rebinders()
     for scope in filter(is_routine, top.with_descendants()):
         mark_fields(scope, counters, extras, deeds)
         if scope.fields:

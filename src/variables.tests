@@ -685,3 +685,37 @@ test "a callback's other arguments aren't its holder" {
   passed = each("pool.submit(f, G, K, 1)", "HANDLERS = [f]; HANDLERS[0](G, K, 1)")
   expect found("m = a.x + 1; log(b)", "{passed}\nK.x = 0") == "m == a.x + 1"
 }
+
+test "a += or a key only wakes code that the file shows to be there" {
+  elsewhere = """
+    from collections import defaultdict
+    def stream(c): bump(c); yield
+    def main(pool): pool.submit(f, G, K, 1); pool.submit(stream, G)
+    """
+  (before, harmless) = each(
+    ("rows = stream(n)", "pile = []; pile += b"),
+    ("size = sum(stream(n))", "b.z += size"),
+    ("size = weigh(stream(n))", "b.y += size"),
+    ("boxes = defaultdict(lambda: bump(n))", "boxes[n] = boxes.get(n), boxes.items()"),
+    ("boxes = defaultdict(list)", "m = boxes[n]"),
+    ("pass", "m = b['x']"),
+  )
+  expect found("{before}\na.x = 0\n{harmless}", "{bump}{elsewhere}\nK.y = 0").contains("a.x == 0")
+}
+
+test "a defaultdict's keys are counters if its factory changes nothing" {
+  body = "t = defaultdict(lambda: 0); t['x'] = 1; t['x'] += n; m = t['x']"
+  expect found(body, imports) == `t["x"] == n + 1, m == n + 1`
+}
+
+test "a defaultdict may grow when it's read, wherever the file makes it" {
+  (before, elsewhere) = each(
+    ("batch = PILES[n]", "PILES = defaultdict(lambda: defaultdict(list))"),
+    ("batch = Piles(list)", "class Piles(defaultdict): pass"),
+    (
+      "batch = Box().piles",
+      "from dataclasses import field\nclass Box: piles: dict = field(default_factory=lambda: defaultdict(list))",
+    ),
+  )
+  expect not keeps_length("batch[n]", before, elsewhere)
+}

@@ -11,6 +11,8 @@ from .scopes import FUNCTIONS, Scope, bound_names, name_bound_by
 
 CONSTRUCTORS = ["__new__", "__init__", "__post_init__"]
 IN_PLACE = [f"__i{name}__" for name in "add sub mul truediv floordiv mod pow and or xor lshift rshift".split()]
+TO_ITEMS = ["__iter__", "__aiter__", "__reversed__", "__contains__", "__getitem__", "__len__"]
+TO_NEXT = ["__next__", "__anext__"]
 READERS = {"get", "items", "keys", "values"}
 EMPTY_BASES = {"builtins.object", "abc.ABC"}
 
@@ -120,6 +122,9 @@ class Code:
         is_unknown = any(None in meanings(base) and not is_imported(getattr(base, "value", base)) for base in bases)
         return found | {None, *self.classes} if is_unknown else found
 
+    def outside_bases(self, owner):
+        return self.lineage(owner) - EMPTY_BASES - set(self.classes)
+
     def family(self, owner):
         """The classes whose methods one of its instances may have."""
         return set().union(*(self.lineage(each) for each in self.classes if owner in self.lineage(each)))
@@ -178,5 +183,5 @@ class Code:
             if (arguments := arguments_for(method, call, skipped)) is not None:
                 found.append(Callee(method, arguments))
         if not found and is_call_of(receiver, "builtins.super") and hasattr(receiver, "instance_of"):
-            return [], bool(self.lineage(receiver.instance_of) - EMPTY_BASES - set(self.classes))
+            return [], bool(self.outside_bases(receiver.instance_of))
         return found, not found or not all(is_plain(each.function) for each in found)

@@ -1,7 +1,7 @@
 """Where the file's own classes put an object, and give it back, in methods that nobody calls by name."""
 import ast
 
-from .calls import EMPTY_BASES, IN_PLACE, is_plain, is_unpacking
+from .calls import IN_PLACE, is_plain, is_unpacking
 from .containers import FLATTENERS, inputs_of
 from .meanings import is_call_of, meaning
 from .members import properties_made_in
@@ -94,19 +94,16 @@ class Classes:
                     self.copies.relays.call(Place("code", owner), call, is_direct=True)
         return False
 
-    def outside_bases(self, owner):
-        return self.code.lineage(owner) - EMPTY_BASES - set(self.code.classes)
-
     def is_plain(self, owner):
         """Whether nothing but the file, `dataclass` and Python's containers have a hand in making one."""
         classes = self.code.lineage(owner).intersection(self.code.classes)
         is_decorated = any(len(each.decorator_list) > is_record(each) or each.keywords for each in classes)
         is_wrapped = not all(map(is_plain, self.code.constructors(owner)))
-        return self.outside_bases(owner) <= {*MAKERS, NAMED_TUPLE} and not is_decorated and not is_wrapped
+        return self.code.outside_bases(owner) <= {*MAKERS, NAMED_TUPLE} and not is_decorated and not is_wrapped
 
     def fill(self, owner, call):
         """As a constructor that isn't in the file may."""
-        copies, instance, bases = self.copies, Place("instance", owner), self.outside_bases(owner)
+        copies, instance, bases = self.copies, Place("instance", owner), self.code.outside_bases(owner)
         self.fill_fields(owner, call)
         if NAMED_TUPLE in bases:
             for each in inputs_of(call):

@@ -1,30 +1,33 @@
 """What each node may do that could change a field, and all that this may lead to in other code.
 
 A deed is a Member that's assigned, a Rebinding, a Scope that runs, a Place that's handed to code
-outside the file, a Turn, CALLBACKS or ANYTHING.
+outside the file, a Turn, CALLBACKS, TASKS or ANYTHING.
 """
 import ast
 from collections import defaultdict
 from functools import cache
 from typing import NamedTuple
 
-from .calls import CONSTRUCTORS, IN_PLACE, is_imported, is_reader, is_wrapped
-from .containers import ANY_KEY_SETTERS, KEY_SETTERS, inputs_of
+from .calls import CONSTRUCTORS, IN_PLACE, TO_ITEMS, TO_NEXT, is_imported, is_reader, is_wrapped
+from .containers import ANY_KEY_SETTERS, KEY_SETTERS, inputs_of, method_of
 from .meanings import builtin, is_call_of, meaning
 from .members import DESCRIPTOR_HOOKS, HOOKS, Member, is_all_zeros, is_changed, is_literal_number, member_of
-from .members import properties_made_in
 from .objects import DISPLAYS
 from .places import MAX_DEPTH, NAMESPACE, NOTHING, Place, as_stored, reachable
-from .scopes import FUNCTIONS, name_bound_by, walk
+from .scopes import name_bound_by, walk
 from .sharing import namespaces_among, pauses
+from .waking import Waking
 
 # The functions that code outside the file has been handed at any time, and may have kept.
 CALLBACKS = "callbacks"
 
+# The coroutines that it has been handed, which go on whenever an event loop runs.
+TASKS = "tasks"
+LOOP_RUNNERS = {"run_forever", "run_until_complete"}
+LOOP_GETTERS = [f"asyncio.{name}" for name in "get_event_loop get_running_loop new_event_loop".split()]
+
 # With the file's namespace, code can change a holder without naming it.
 ANYTHING = "anything"
-
-CODE = ("code", "paused")
 
 PAUSES = (ast.Yield, ast.YieldFrom, ast.Await, ast.AsyncFor)
 
@@ -34,8 +37,6 @@ CLASS_TESTS = ["builtins.isinstance", "builtins.issubclass"]
 
 # Methods that Python calls by itself.
 TO_TEXT = ["__str__", "__repr__", "__format__"]
-TO_ITEMS = ["__iter__", "__aiter__", "__reversed__", "__contains__", "__getitem__", "__len__"]
-TO_NEXT = ["__next__", "__anext__"]
 TO_VALUES = [*TO_TEXT, *TO_ITEMS, *TO_NEXT, "__int__", "__float__", "__index__", "__bool__", "__hash__"]
 AROUND_WITH = ["__enter__", "__exit__", "__aenter__", "__aexit__"]
 
@@ -90,7 +91,7 @@ class Deeds:
         self.causes, self.kept = defaultdict(set), []
         scopes = code.scopes.values()
         nodes = [node for scope in scopes for node in scope.nodes]
-        self.made_properties = {name for scope in scopes for name in properties_made_in(scope)}
+        self.waking = Waking(code, copies, nodes)
         self.holders = self.holders_among(nodes, counters)
         roots = map(copies.place, namespaces_among(nodes))
         self.namespaces = {root._replace(depth=depth) for root in roots for depth in range(MAX_DEPTH)}
@@ -100,7 +101,8 @@ class Deeds:
             if isinstance(node, ast.AsyncWith):
                 for item in node.items:
                     item.is_async = True
-            node.deeds, node.assignments = self.deeds_of(node), self.assignments_by(node)
+            node.woken = self.waking.woken_by(node)
+            node.deeds, node.assignments = self.deeds_of(node) + node.woken, self.assignments_by(node)
             if any(holder and self.may_be(holder, self.namespaces) for _, holder in node.assignments):
                 node.deeds.append(ANYTHING)
         for scope in scopes:
@@ -115,6 +117,13 @@ class Deeds:
     def leading_to(self, *deeds):
         """These deeds, and all that may lead to one of them."""
         return reachable(deeds, lambda deed: self.causes.get(deed, NOTHING))
+
+    def mark_rebinders(self):
+        """Marks the nodes that wake code which may assign a variable that isn't its own."""
+        rebinders = self.leading_to(ANYTHING, *(each for each in self.causes if isinstance(each, Rebinding)))
+        for node in (node for scope in self.code.scopes.values() for node in scope.nodes):
+            if not rebinders.isdisjoint(node.woken):
+                node.runs_code = True
 
     def holders_among(self, nodes, counters):
         """The places that a counter is found in, and the attributes that those were copied from."""
@@ -152,23 +161,21 @@ class Deeds:
         for place in {*self.copies.sources, *self.copies.contents, *self.copies.guesses}:
             self.add(place, self.copies.onward(place))
             sources = self.copies.sources.get(place, ())
-            self.add(Turn(place), [self.running(each) if each.kind in CODE else Turn(each) for each in sources])
+            self.add(Turn(place), map(Turn, sources))
+        for place in self.waking.sleepers:
+            self.add(Turn(place), self.waking.going_through(place))
 
-        # A coroutine only goes on where it's handed over or something is awaited.
         for place in reachable(self.kept, self.copies.onward):
-            if place.kind == "code" or (place.kind == "paused" and isinstance(place.which, ast.FunctionDef)):
-                self.add(CALLBACKS, [self.running(place)])
-
-    def running(self, place):
-        """The deed of running some code. Handing it over is more, as that gives its results away."""
-        return self.code.scopes[place.which] if isinstance(place.which, (*FUNCTIONS, ast.Lambda)) else place
+            if place.kind in ("code", "paused"):
+                is_task = place.kind == "paused" and isinstance(place.which, ast.AsyncFunctionDef)
+                self.add(TASKS if is_task else CALLBACKS, [self.waking.running(place)])
 
     def calling(self, node):
         """The deeds of calling its value."""
         place = self.copies.place(node)
         sources = self.copies.may_be(place)
         if all(each.kind == "code" or self.copies.is_mere_copy(each) for each in sources):
-            return [self.running(each) for each in sources if each.kind == "code"]
+            return [self.waking.running(each) for each in sources if each.kind == "code"]
         return [place]
 
     def assignments_by(self, node):
@@ -222,7 +229,7 @@ class Deeds:
         match node:
             case ast.Call():
                 return self.deeds_of_call(node)
-            case ast.Attribute() if node.attr in self.made_properties:
+            case ast.Attribute() if node.attr in self.waking.made_properties:
                 hooks = self.code.methods_named(DESCRIPTOR_HOOKS)
                 return [self.copies.place(node), *hooks, *self.handing([node.value])]
             case ast.Attribute():
@@ -230,8 +237,6 @@ class Deeds:
                 return self.code.accessors(node) + self.special(node.value, HOOKS[False])
             case ast.Subscript():
                 return self.special(node.value, HOOKS[True])
-            case ast.MatchClass():
-                return self.code.methods_named(node.kwd_attrs)
             case ast.FormattedValue():
                 return self.special(node.value, TO_TEXT)
             case ast.For(iter=source) | ast.comprehension(iter=source) | ast.YieldFrom(value=source):
@@ -283,6 +288,10 @@ class Deeds:
         is_stored = not functions and hasattr(receiver, "instance_of") and call.func.attr in self.code.stored
         handed = inputs if is_stored or not receiver else [receiver, *inputs]
         deeds = [*functions, CALLBACKS, *self.calling(call.func), *self.handing(handed, is_kept=False)]
+        if method_of(call) in LOOP_RUNNERS:
+            deeds.append(TASKS)
+        elif is_call_of(call, *LOOP_GETTERS):
+            self.add(self.copies.place(call), [TASKS])
         if hasattr(call.func, "instance_of"):
             deeds += self.code.constructors(call.func.instance_of)  # It may be cls(…).
         if is_stored or not receiver and meaning(call.func) is None:

@@ -46,6 +46,10 @@ class Threats:
     def if_followed(self, name):
         return name if name in self.followed else None
 
+    def includes_any(self, deeds):
+        every = [*self.by_member.values(), *self.by_handing.values()] if deeds else []
+        return any(not threats.isdisjoint(deeds) for threats in every)
+
     def losses_at(self, node):
         def among(threats):
             return {each for each, deeds in threats.items() if node.deeds and not deeds.isdisjoint(node.deeds)}
@@ -77,6 +81,8 @@ def mark_effects(scope, deeds, privacy):
     for node in scope.nodes:
         if node.deeds or node.assignments or name_bound_by(node) or is_pause(node):
             node.losses = threats.losses_at(node)
+        if hasattr(node, "field") and threats.includes_any(node.woken):
+            node.runs_code = True
         if hasattr(node, "variable") and (name := node.variable[1]) in threats.followed:
             if node in privacy.exposing:
                 node.exposes = name

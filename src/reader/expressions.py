@@ -70,7 +70,7 @@ def expression(node):
             return affecting(Expression.variable(node.id), effects_of([node]))
         case ast.Name():
             return Expression.variable(node.id)
-        case ast.Attribute() | ast.Subscript() if hasattr(node, "field"):
+        case ast.Attribute() | ast.Subscript() if hasattr(node, "field") and not hasattr(node, "runs_code"):
             # Reading a key adds it to a defaultdict.
             effects = resizes_by([node]) if isinstance(node.ctx, ast.Load) else []
             return affecting(Expression.field(node.field, member_of(node).is_key), effects)

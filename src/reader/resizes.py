@@ -46,6 +46,8 @@ class Resizes(Deeds):
             target for node in nodes for target, value in given_by(node) if isinstance(value, ast.Constant)
         }
         self.defaultdicts = {holdings.place(node) for node in nodes if may_be_call_of(node, "collections.defaultdict")}
+        subclasses = [each for each in code.classes if "collections.defaultdict" in code.lineage(each)]
+        self.defaultdicts |= {Place("instance", each) for each in subclasses}
         self.owners = defaultdict(set)  # What an attribute belongs to, and what a class's methods are run on.
         self.written = set()  # The Resizes that nodes make themselves.
         super().__init__(code, holdings, privacy, counters=set())

@@ -73,6 +73,9 @@ class Sharing:
                 anytime.append(scope)
         self.written_anytime = self.written_by(anytime).union(*(bound_names(generators(scope)) for scope in scopes))
 
+    def may_share_names(self):
+        return self.is_reflective or bool(self.written_anytime) or any(self.writes.values())
+
     def called_by(self, scope):
         return [callee for name in self.mentions[scope] for callee in self.by_name.get(name, [])]
 

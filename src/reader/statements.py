@@ -45,7 +45,7 @@ def forget(line, node):
 
 def is_followed_in_place(node):
     """Python finds the holder before it evaluates the right side of a +=, which may give it another object."""
-    if not hasattr(node.target, "field"):
+    if not hasattr(node.target, "field") or hasattr(node.target, "runs_code"):
         return False
     excuse = losses_in(list(walk([node.value]))).get(node.target.field)
     return not excuse or excuse.holder is not None
@@ -60,8 +60,9 @@ def as_read(target):
 def augmented(node, left):
     assignment = Kind.assign([target(node.target)], expression(ast.BinOp(left, node.op, node.value)))
 
-    # If it's a holder, as in `totals |= more`, the object itself may change.
-    return [assignment, evaluate(running([node]))] if effects_of([node]) else [assignment]
+    # If it's a holder, as in `totals |= more`, the object itself may change. A list runs a generator that it's given.
+    is_more = effects_of([node]) or hasattr(node, "runs_code")
+    return [assignment, evaluate(running([node]))] if is_more else [assignment]
 
 
 def steps(node):
