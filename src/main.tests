@@ -1365,3 +1365,56 @@ test "reading a missing box runs the method that makes it" {
   expect run(source, ["-r", "Center.take", "-k", "self.received == self.counted"]) == 1
   expect Stdout.out.contains("ends as -old(self.received) + <self.received from line 11> - 1\n")
 }
+
+test "headings with the counters' names don't hide a routine from --keep" {
+  source = """
+    HEADINGS = \{"received": "Received", "counted": "Counted"}
+
+    def start():
+        totals = \{"received": 0, "counted": 0}
+        return totals
+
+    def take(totals, n):
+        totals["received"] += n
+
+    def take_and_count(totals, n):
+        totals["received"] += n
+        totals["counted"] += n
+
+    def bump(totals, kind):
+        totals[kind] += 1
+    """
+  expect run(source, ["-k", `totals["received"] == totals["counted"]`]) == 1
+  expect Stdout.out == """
+    start, line 3
+      at the return on line 5
+        totals["received"] == 0
+        totals["counted"] == 0
+        kept: totals["received"] == totals["counted"]
+
+    take, line 7
+      at the end, after line 8
+        totals["received"] == old(totals["received"]) + n
+        NOT KEPT: totals["received"] == totals["counted"]
+          on this path, left - right ends as n
+          line  code                     way  left - right
+             8  totals["received"] += n       n
+
+    take_and_count, line 10
+      at the end, after line 12
+        totals["received"] == old(totals["received"]) + n
+        totals["counted"] == old(totals["counted"]) + n
+        kept: totals["received"] == totals["counted"]
+
+    bump, line 14
+      at the end, after line 15
+        no equations
+        NOT KEPT: totals["received"] == totals["counted"]
+          on this path, left - right ends as -<totals["counted"] from line 15> + <totals["received"] from line 15>
+          line  code               way  left - right
+            15  totals[kind] += 1       -<totals["counted"] from line 15> + <totals["received"] from line 15>
+
+    2 of 4 checks failed
+
+    """
+}
