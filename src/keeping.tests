@@ -107,3 +107,107 @@ test "a routine that only makes a key unknown in another way isn't checked" {
 test "a length that's read twice in a with is still one value" {
   expect verdicts("with totals: self.a += len(n); self.b += len(n)", [balance]) == ["kept"]
 }
+
+// The lines about each routine that's listed, in a file that also has one which keeps the equation.
+fn sections(source: Str, holder: Str, skips_raises: Bool = false) -> List<Text> {
+  equation = if holder == "self" { "self.a == self.b" } else { `totals["a"] == totals["b"]` }
+  kept = Expectation.parse(equation)
+  whole = """
+    {source}
+    from collections import Counter
+    def start(): totals = \{"a": 0, "b": 0}
+    class Start:
+     def start(self): self.a = self.b = 0
+    """
+  request = Request {
+    routines: [],
+    expectations: [],
+    skips_raises,
+    kept: [kept],
+    with_kept_fields: Python.parse_script_with(whole, kept.names).routines,
+  }
+
+  report(Python.parse_script(whole), request).text.split_text("\n\n").map(each => "{each}")
+}
+
+fn any_assignment() -> Str {
+  each(
+    "totals['a'] += n",
+    "totals['a'] = g()",
+    "totals['a'] = []",
+    "totals['a'] = totals['b'] = ''",
+    "totals[n] += 1",
+    "del totals['b']",
+    "for totals['a'] in n: pass",
+    "[0 for totals['a'] in n]",
+    "with n as totals['a']: pass",
+    "totals = \{'a': g(), 'b': g()}",
+    "totals = dict(a='A', b='B')",
+    "totals = Counter()",
+  )
+}
+
+test "a routine that assigns one of the equation's fields gets a verdict, or is marked" {
+  elsewhere = each(
+    "",
+    "HEADINGS = \{'a': 'A', 'b': 'B'}",
+    "PILES = \{'a': [], 'b': []}",
+    "class Ballot:\n def __getitem__(self, race): return self.marks.get(race)",
+  )
+  assignment = any_assignment()
+  (title, code) = each(
+    ("f,", "def f(totals, n):\n {assignment}"),
+    ("f,", "def f(totals, n):\n while True:\n  {assignment}"),
+    ("f,", "def f(totals, n):\n {assignment}\n raise SystemExit"),
+    ("<script>,", "{assignment}"),
+  )
+  listed = sections("{code}\n{elsewhere}", "totals", skips_raises: true)
+  section = listed.first_where(each => each.starts_with(title)) else ""
+  expect ["kept: ", "NOT KEPT: ", "not checked, "].any(word => section.contains(word))
+}
+
+test "so does a method whose class has a hook or a list" {
+  member = each("def __setattr__(self, name, value): pass", "a = b = []", "a = b = ''")
+  listed = sections("class C:\n def f(self, n): self.a += n\n {member}", "self")
+  expect listed.any(each => each.starts_with("C.f, line 2\n  not checked, as it has no counter"))
+  expect listed.last()?.contains("1 more couldn't be made") == true
+}
+
+test "strings that the file doesn't put in my holder make no difference to the report" {
+  text = each("'A'", "f'\{n} A'", "str(n)", "'%d' % n", "n + '!'", "'A' if n else None", "LABEL")
+  (holder, code, labels) = each(
+    ("totals", "totals['a'] += n", "HEADINGS = \{'a': @, 'b': @}"),
+    ("totals", "totals[n] += 1", "def labels(n): return dict(a=@, b=@)"),
+    ("totals", "totals['b'] = n.count()", "def label(row, n): row['a'] = row['b'] = @"),
+    ("totals", "totals['a'] += n", "H = \{'a': @, 'b': @}; f(None, dict.fromkeys(H, 0), 1)"),
+    ("totals", "totals['a'] += n", "H = \{'a': @}; f(None, \{kind: 0 for kind in H}, 1)"),
+    ("self", "self.a += n", "class Sign:\n def show(self, n): self.a = self.b = @; self.a += n"),
+    ("self", "self.a += n", "class Sign:\n a = b = @"),
+    ("self", "self.a += n", "class Sign:\n a: str\n def show(self, b: str): self.b = b"),
+  )
+  source = "def f(self, totals, n): {code}\nLABEL = 'A'\n"
+  about_f = sections(source, holder).filter(each => each.starts_with("f,"))
+  expect sections(source + labels.replace("@", text), holder).filter(each => each.starts_with("f,"))
+    == about_f
+}
+
+test "but they do if it does" {
+  (holder, shown) = each(
+    ("totals", "f(None, HEADINGS, 1)"),
+    ("totals", "f(None, dict(HEADINGS), 1)"),
+    ("totals", "f(None, \{**HEADINGS}, 1)"),
+    ("totals", "t = \{}; t['a'] = HEADINGS['a']; f(None, t, 1)"),
+    ("totals", "def label(row): row['a'] = 'A'\nt = \{}; label(t); f(None, t, 1)"),
+    ("self", "f(Sign(), None, 1)"),
+    ("self", "class Big(Sign): pass\nf(Big(), None, 1)"),
+    ("self", "def dress(c, sign: Sign): c.a = sign.a\nc = g(); dress(c, Sign()); f(c, None, 1)"),
+  )
+  source = """
+    def f(self, totals, n): self.a += n; totals['a'] += n
+    HEADINGS = \{'a': 'A', 'b': 'B'}
+    class Sign:
+     def __init__(self): self.a = self.b = 'A'
+    {shown}
+    """
+  expect sections(source, holder).any(each => each.starts_with("f, line 1\n  not checked, "))
+}
