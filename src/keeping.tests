@@ -142,6 +142,7 @@ fn any_assignment() -> Str {
     "[0 for totals['a'] in n]",
     "with n as totals['a']: pass",
     "totals = \{'a': g(), 'b': g()}",
+    "totals = \{'a': 0, **n}",
     "totals = dict(a='A', b='B')",
     "totals = Counter()",
   )

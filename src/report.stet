@@ -33,13 +33,14 @@ type Writer {
   skipped_count: Int = 0,
 }
 
-// `kept` has the equations to keep whose counters the routine assigns. If there are any, it has a
-// `keeping`.
+// `kept` has the equations to keep whose counters or fields the routine assigns. If there are any,
+// it has a `keeping`.
 data Examined {
   routine: Routine,
   findings: Findings,
   expectations: List<Expectation>,
   kept: List<Expectation> = [],
+  assigned_fields: List<Text> = [],
   keeping: Keeping? = none,
 }
 
@@ -117,7 +118,8 @@ fn examine_chosen(script: Script, request: Request) -> List<Examined> {
     top = examined.find_where(each => each.routine.is_top_level)
       else panic("a file has a top level")
     if examined[top].findings.does_arithmetic() { return examined }
-    if examined[top].kept.any(kept => is_only_kept_at_top_level(examined, kept)) {
+    if not examined[top].assigned_fields.is_empty()
+        or examined[top].kept.any(kept => is_only_kept_at_top_level(examined, kept)) {
       examined[top].expectations = []  // Without --keep, they wouldn't be checked there.
     } else {
       _ = examined.remove(top)
@@ -128,8 +130,13 @@ fn examine_chosen(script: Script, request: Request) -> List<Examined> {
 }
 
 fn Examined.prepare_to_keep(edit self, with_fields: Routine, equations: [Expectation]) {
-  @kept = equations.filter(each => assigns_counter_of(with_fields, each))
+  @assigned_fields = with_fields.assigned_fields
+  @kept = equations.filter(each => @assigns_field_of(each) or assigns_counter_of(with_fields, each))
   if not @kept.is_empty() { @keeping = Keeping(with_fields, equations) }
+}
+
+fn Examined.assigns_field_of(self, kept: Expectation) -> Bool {
+  @assigned_fields.any(field => kept.names.has(field))
 }
 
 fn Examined.checks_keeping(self, kept: Expectation) -> Bool {
@@ -182,7 +189,13 @@ fn Writer.section(edit self, examined: Examined) {
   }
 
   if examined.keeping is some(keeping) {
-    for kept in examined.kept { @skip_if_lacking(kept, keeping.lowered.variables) }
+    for kept in examined.kept {
+      if examined.assigns_field_of(kept) {
+        @skip_unless_checkable(kept, keeping.lowered.variables, findings)
+      } else {
+        @skip_if_lacking(kept, keeping.lowered.variables)
+      }
+    }
   }
 
   if findings.exits.is_empty() { @line(1, "no exit is reached") }
@@ -205,9 +218,26 @@ fn Writer.skip_if_lacking(edit self, expectation: Expectation, variables: Variab
   // A routine with none of the counters has nothing to do with the equation.
   missing = expectation.missing_from(variables)
   if 0 < missing.size < expectation.names.size {
-    @skipped_count += 1
-    @line(1, "not checked, as it has no counter {missing[0]}: {expectation.text}")
+    @skip(expectation, "it has no counter {missing[0]}")
   }
+}
+
+fn Writer.skip_unless_checkable(
+  edit self,
+  kept: Expectation,
+  variables: Variables,
+  findings: Findings,
+) {
+  if kept.missing_from(variables).first() is some(name) {
+    @skip(kept, "it has no counter {name}")
+  } else if findings.exits.is_empty() {
+    @skip(kept, "no exit is reached")
+  }
+}
+
+fn Writer.skip(edit self, expectation: Expectation, reason: Str) {
+  @skipped_count += 1
+  @line(1, "not checked, as {reason}: {expectation.text}")
 }
 
 fn Writer.equations(edit self, findings: Findings, reached: ReachedExit) {

@@ -14,7 +14,7 @@ from reader.deeds import Deeds
 from reader.effects import mark_effects
 from reader.exceptions import mark_raises
 from reader.expressions import expression
-from reader.fields import assigned_in, mark_fields, names_and_fields, object_fields
+from reader.fields import assigned_in, fields_assigned_in, mark_fields, names_and_fields, object_fields
 from reader.lengths import follow_lengths
 from reader.meanings import mark_meanings
 from reader.members import counter_members, field_of
@@ -75,8 +75,8 @@ def parse_script_with(source, names):
         top = Scope(tree)
         mark_meanings(top)
         counters, sharing = counter_members(top), Sharing(top)
+        extras = [field for name in names if (field := field_of(ast.parse(name, mode="eval").body))]
         if counters or sharing.may_share_names():
-            extras = [field for name in names if (field := field_of(ast.parse(name, mode="eval").body))]
             follow_fields(top, counters, extras)
         mark_origins(top)
         follow_lengths(top, filter(is_routine, top.with_descendants()))
@@ -86,7 +86,8 @@ def parse_script_with(source, names):
         sorts = FileSorts(top, sharing.is_reflective, counters)
         lines = text.removesuffix("\n").split("\n")
         scopes = filter(is_routine, top.with_descendants())
-        return shallow(Script(lines, [routine(scope, sharing, objects, sorts, len(lines)) for scope in scopes]))
+        routines = [routine(scope, sharing, objects, sorts, len(lines), extras) for scope in scopes]
+        return shallow(Script(lines, routines))
 
 
 def follow_fields(top, counters, extras):
@@ -112,7 +113,7 @@ def is_routine(scope):
     return scope.parent is None or isinstance(scope.node, FUNCTIONS)
 
 
-def routine(scope, sharing, all_objects, file_sorts, line_count):
+def routine(scope, sharing, all_objects, file_sorts, line_count, extras):
     node = scope.node
     mark_raises(scope)
     shared = sharing.shared_names(scope)
@@ -123,9 +124,10 @@ def routine(scope, sharing, all_objects, file_sorts, line_count):
     for name in names_and_fields(scope):
         flags = [name in scope.fields, scope.is_input(name), name in assigned, name in shared, name in objects]
         names.append(Name(name, *flags, name in scope.measured, *sorts[name]))
+    fields = fields_assigned_in(scope, extras) if extras else []
     if scope.parent is None:
-        return Routine("<script>", True, 1, line_count, names, top_level_block(node.body))
-    return Routine(scope.full_name(), False, node.lineno, node.end_lineno, names, block(node.body))
+        return Routine("<script>", True, 1, line_count, names, fields, top_level_block(node.body))
+    return Routine(scope.full_name(), False, node.lineno, node.end_lineno, names, fields, block(node.body))
 
 
 def parse_equation(text):

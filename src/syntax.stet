@@ -105,6 +105,8 @@ pub data Routine {
   line: Int,
   last_line: Int,
   names: List<Name>,  // All that the body uses, in order of appearance.
+  // Of the fields that were asked for, those that it assigns, even if they aren't counters.
+  assigned_fields: List<Text>,
   body: List<Statement>,
 }
 

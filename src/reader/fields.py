@@ -93,6 +93,18 @@ def assigned_in(scope):
     return names - {None}
 
 
+def fields_assigned_in(scope, wanted):
+    """Those of these fields that it assigns, whether or not they're counters."""
+    declared = {node.target for node in scope.nodes if isinstance(node, ast.AnnAssign) and not node.value}
+    targets = [each for node in scope.nodes if isinstance(node, ast.comprehension) for each in ast.walk(node.target)]
+    changed = [node for node in scope.nodes + targets if is_changed(node) and node not in declared and member_of(node)]
+    assigned = {(node.value.id, member_of(node)) for node in changed if isinstance(node.value, ast.Name)}
+    for target, value in (pair for node in scope.nodes for pair in given_by(node) if isinstance(pair[0], ast.Name)):
+        members = [member for member, _ in entries_of(value) if member and member.name is not None]
+        assigned.update((target.id, member) for member in members + [Member(True, None)] * is_all_zeros(value))
+    return [each.text() for each in wanted if {each, (each.holder, each.member._replace(name=None))} & assigned]
+
+
 def filled_with_objects(node):
     """The names whose every key may hold an object, as after `rows[kind] = []` or `rows = defaultdict(list)`."""
     names = [target.value for target in made_objects(node) if member_of(target) == Member(True, None)]
