@@ -15,6 +15,7 @@ from reader.effects import mark_effects
 from reader.exceptions import mark_raises
 from reader.expressions import expression
 from reader.fields import assigned_in, fields_assigned_in, mark_fields, names_and_fields, object_fields
+from reader.labels import Labels
 from reader.lengths import follow_lengths
 from reader.meanings import mark_meanings
 from reader.members import counter_members, field_of
@@ -82,6 +83,7 @@ def parse_script_with(source, names):
         follow_lengths(top, filter(is_routine, top.with_descendants()))
         objects = object_variables(top)
         if counters:
+            Labels(top, counters).mark()
             objects |= object_fields(top)
         sorts = FileSorts(top, sharing.is_reflective, counters)
         lines = text.removesuffix("\n").split("\n")

@@ -120,7 +120,7 @@ test "a field that any part of the file makes a list isn't a counter" {
     "class C: x: list[int]",
   )
   expect found("seen = a.x; a.x += n", elsewhere) == ""
-  expect found("seen = a['x']; a['x'] += n", each("g(\{'x': []})", "g(dict(x=''))")) == ""
+  expect found("seen = a['x']; a['x'] += n", each("g(\{'x': []})", "g(dict(x=[]))")) == ""
   expect found("seen = a.x; a.x += n; len(seen)") == ""
   expect found("seen = a.x; a.x += n", "def h(c): c['x'] = []")
     == "seen == old(a.x), a.x == old(a.x) + n"

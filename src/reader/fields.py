@@ -2,7 +2,8 @@
 import ast
 
 from .meanings import is_call_of, meanings
-from .members import Field, Member, entries_of, field_of, given_by, is_all_zeros, is_changed, member_of, settled_entries
+from .members import Field, Member, entries_of, field_of, given_by, is_all_zeros, is_changed, is_label, member_of
+from .members import settled_entries
 from .objects import MAKERS, made_objects, makes_object
 from .scopes import name_bound_by, name_of
 
@@ -115,8 +116,9 @@ def filled_with_objects(node):
 
 
 def members_made_objects(node, scope):
-    made = made_objects(node)
-    members = [member for member, value in entries_of(node) if makes_object(value)] + list(map(member_of, made))
+    made = [each for each in made_objects(node) if not is_label(each)]
+    members = [member for member, value in entries_of(node) if makes_object(value) and not is_label(value)]
+    members += map(member_of, made)
     if isinstance(scope.node, ast.ClassDef):
         members += [Member(False, each.id) for each in made if isinstance(each, ast.Name)]
     return members
@@ -131,5 +133,5 @@ def object_fields(top):
         (scope, text)
         for scope in top.with_descendants()
         for text, (holder, member) in scope.fields.items()
-        if member in members or (member.is_key and scope.variable_of(holder) in holders)
+        if member in members or scope.labelled.get(text) or (member.is_key and scope.variable_of(holder) in holders)
     }

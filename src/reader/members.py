@@ -56,6 +56,11 @@ def is_changed(node):
     return isinstance(getattr(node, "ctx", None), (ast.Store, ast.Del))
 
 
+def is_label(node):
+    """Whether labels.py has found that this target, or this entry's value, gives a field a string."""
+    return hasattr(node, "is_label")
+
+
 def entries_of(node):
     """The member and the value of each entry of `{"a": 0}` or `dict(a=0)`. That of a `**` may be any."""
     match node:

@@ -77,11 +77,15 @@ def used_as_objects(node):
     return []
 
 
-def object_parameters(args):
+def defaults_of(args):
+    """Each plain parameter, with its default or None."""
     positional = [*args.posonlyargs, *args.args]
     defaults = [None] * (len(positional) - len(args.defaults)) + args.defaults + args.kw_defaults
-    pairs = zip(positional + args.kwonlyargs, defaults)
-    shown = [arg for arg, default in pairs if is_object_type(arg.annotation) or makes_object(default)]
+    return zip(positional + args.kwonlyargs, defaults)
+
+
+def object_parameters(args):
+    shown = [arg for arg, default in defaults_of(args) if is_object_type(arg.annotation) or makes_object(default)]
     return {arg.arg for arg in [*shown, args.vararg, args.kwarg] if arg}
 
 

@@ -4,7 +4,7 @@ from collections import defaultdict
 
 from stet import Origin, Sort
 
-from .members import Member, entries_of, is_changed, member_of
+from .members import Member, entries_of, is_changed, is_label, member_of
 from .origins import NUMBER, origin_given_to, parameter_sorts
 from .scopes import bound_names, name_bound_by
 from .sharing import generators, pauses
@@ -34,10 +34,12 @@ def givings_in(scope):
 
 
 def member_givings_in(scope, counters):
-    given = [(member_of(node), origin_given_to(node)) for node in scope.nodes if is_changed(node)]
-    given += [(member, value.origin_as_entry) for node in scope.nodes for member, value in entries_of(node)]
+    nodes = [node for node in scope.nodes if not is_label(node)]
+    given = [(member_of(node), origin_given_to(node)) for node in nodes if is_changed(node)]
+    entries = [entry for node in scope.nodes for entry in entries_of(node)]
+    given += [(member, value.origin_as_entry) for member, value in entries if not is_label(value)]
     if isinstance(scope.node, ast.ClassDef):
-        given += [(Member(False, name), origin) for (_, name), _, origin in givings_in(scope)]
+        given += [(Member(False, name), origin_given_to(node)) for node in nodes if (name := name_bound_by(node))]
     return [((None, member), scope, origin) for member, origin in given if member in counters]
 
 
@@ -62,6 +64,8 @@ class FileSorts:
         readers, waiting = defaultdict(set), list(range(len(givings)))
 
         def read(name):
+            if name in scope.labelled:
+                return Sort.object
             source = scope.variable_of(name)
             readers[source].add(index)
             return self.by_anyone.get(source, Sort.unknown)
@@ -88,4 +92,6 @@ class FileSorts:
             on_entry = self.by_anyone.get(variable, Sort.unknown) if scope.is_input(name) else Sort.unknown
             after_call = (self.by_anyone if name in scope.fields else by_call).get(variable, Sort.unknown)
             sorts[name] = (parameters.get(name, on_entry), after_call)
+        for name in scope.labelled:
+            sorts[name] = (Sort.object if scope.is_input(name) else Sort.unknown, Sort.object)
         return sorts

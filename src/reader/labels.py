@@ -1,0 +1,114 @@
+"""Strings that are given to fields with the counters' names. They're only in the holders where the file shows them."""
+import ast
+from collections import defaultdict
+
+from .calls import Code
+from .holdings import Holdings
+from .meanings import is_call_of, meanings
+from .members import Member, entries_of, given_by, is_label, member_of
+from .objects import TYPES, defaults_of, makes_object
+from .places import Place, reachable
+from .scopes import name_bound_by, name_of
+
+TEXT_TYPES = {"builtins.str", "builtins.bytes"}
+
+
+def is_text_type(annotation):
+    types = {each for node in (ast.walk(annotation) if annotation else []) for each in meanings(node) if each in TYPES}
+    return bool(types) and types <= TEXT_TYPES
+
+
+def is_plain_text(node):
+    while isinstance(node, ast.BinOp):
+        if is_plain_text(node.right):
+            return True
+        node = node.left
+    is_literal = isinstance(node, ast.Constant) and isinstance(node.value, (str, bytes))
+    return is_literal or isinstance(node, ast.JoinedStr) or is_call_of(node, *TEXT_TYPES)
+
+
+def pairs_in(node):
+    """Each target that it gives a value or a type, with that."""
+    match node:
+        case ast.AnnAssign() if is_text_type(node.annotation):
+            return [(node.target, ast.Constant(""))]
+        case ast.AugAssign():
+            return [(node.target, ast.BinOp(node.target, node.op, node.value))]
+    return given_by(node)
+
+
+class Labels:
+    def __init__(self, top, counters):
+        self.scopes, self.counters, self.variables = list(top.with_descendants()), counters, set()
+        self.variables = self.text_variables()
+        self.holders = defaultdict(set)  # For each member, the places where it's given a string.
+        self.plain_holders = defaultdict(set)  # Those where that's written out, and doesn't come from a name.
+        self.copies = None
+
+    def text_variables(self):
+        """Those that are only ever given strings."""
+        verdicts = defaultdict(list)
+        for scope in self.scopes:
+            given = {target: value for node in scope.nodes for target, value in pairs_in(node)}
+            for node in filter(name_bound_by, scope.nodes):
+                verdicts[scope.variable_of(name_bound_by(node))].append(self.is_text(given.get(node), scope))
+            for arg, default in defaults_of(scope.node.args) if scope.parameters else []:
+                verdicts[scope, arg.arg].append(is_text_type(arg.annotation) or self.is_text(default, scope))
+        return {variable for variable, each in verdicts.items() if all(each)}
+
+    def is_text(self, node, scope):
+        """Whether it may be a string, and nothing shows that it may be a list or the like."""
+        match node:
+            case ast.Name():
+                return scope.variable_of(node.id) in self.variables
+            case ast.IfExp() | ast.BoolOp():
+                choices = node.values if isinstance(node, ast.BoolOp) else [node.body, node.orelse]
+                others = [each for each in choices if not self.is_text(each, scope)]
+                return len(others) < len(choices) and not any(map(makes_object, others))
+        return is_plain_text(node) or name_of(node) in scope.labelled
+
+    def new_labels_in(self, scope):
+        """Each is the node that stands for the giving, its member, the holder or its class, and whether it's plain."""
+        for node in scope.nodes:
+            given = [(value, member, node, value) for member, value in entries_of(node)]
+            for target, value in pairs_in(node):
+                if not isinstance(target, ast.Name):
+                    given.append((target, member_of(target), getattr(target, "value", None), value))
+                elif isinstance(scope.node, ast.ClassDef):
+                    given.append((target, Member(False, target.id), scope.node, value))
+            for giving, member, holder, value in given:
+                if member in self.counters and not is_label(giving):
+                    is_added_to = isinstance(value, ast.BinOp) and name_of(giving) in scope.labelled
+                    if self.is_text(value, scope) or (is_added_to and not makes_object(value)):
+                        yield giving, member, holder, makes_object(value) or scope.labelled.get(name_of(value))
+
+    def originals(self, place):
+        return reachable([place], self.copies.shown_sources)
+
+    def places_given(self, member, holder):
+        if isinstance(holder, ast.ClassDef):
+            return {Place("code", holder), *self.originals(Place("instance", holder))}
+        originals = self.originals(self.copies.place(holder))
+        return set(map(self.copies.items, originals)) if member.is_key else originals
+
+    def mark(self):
+        """A field that has a string may pass it on to another."""
+        while labels := [each for scope in self.scopes for each in self.new_labels_in(scope)]:
+            self.copies = self.copies or Holdings(Code(self.scopes[0]))
+            for giving, member, holder, is_plain in labels:
+                giving.is_label = True
+                places = self.places_given(member, holder)
+                self.holders[member] |= places
+                self.plain_holders[member] |= places if is_plain else set()
+            for scope in self.scopes:
+                self.mark_fields(scope)
+
+    def mark_fields(self, scope):
+        for text, (holder, member) in scope.fields.items():
+            if member in self.holders:
+                place = Place("variable", scope.variable_of(holder))
+
+                # A copy of a dictionary has its keys too.
+                originals = self.originals(self.copies.items(place) if member.is_key else place)
+                if not originals.isdisjoint(self.holders[member]):
+                    scope.labelled[text] = not originals.isdisjoint(self.plain_holders[member])
