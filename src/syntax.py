@@ -21,6 +21,7 @@ from reader.meanings import mark_meanings
 from reader.members import counter_members, field_of
 from reader.objects import object_names, object_variables
 from reader.origins import mark_origins
+from reader.places import forget_places
 from reader.privacy import Privacy
 from reader.private import spell_out_private_names
 from reader.scopes import FUNCTIONS, Scope
@@ -65,6 +66,7 @@ def parse_script(source):
 
 
 def parse_script_with(source, names):
+    forget_places()
     with refusing_bad_input():
         text = decode(source)
         tree = parse_keeping_digits(text, "exec")
@@ -77,7 +79,7 @@ def parse_script_with(source, names):
         mark_meanings(top)
         counters, sharing = counter_members(top), Sharing(top)
         extras = [field for name in names if (field := field_of(ast.parse(name, mode="eval").body))]
-        if counters or sharing.may_share_names():
+        if counters or sharing.may_be_written_unnamed():
             follow_fields(top, counters, extras)
         mark_origins(top)
         follow_lengths(top, filter(is_routine, top.with_descendants()))

@@ -88,6 +88,9 @@ class Classes:
         match call.func:
             case ast.Attribute(value=maker, attr="__init__") if hasattr(maker, "instance_of"):
                 self.fill(maker.instance_of, call)
+            case ast.Attribute(attr="__new__") if call.args and hasattr(call.args[0], "instance_of"):
+                self.copies.copy(self.copies.place(call), self.copies.place(call.args[0]))
+                return True
             case ast.Attribute(value=maker, attr="__class__") | ast.Call(ast.Name("type"), [maker]) | maker:
                 family = self.code.family(maker.instance_of) if hasattr(maker, "instance_of") else set()
                 for owner in family.intersection(self.code.classes):  # It may be cls(…) or type(self)(…).

@@ -11,7 +11,7 @@ from .lists import identity, lists_in, scalars_among
 from .meanings import is_call_of, meaning
 from .members import entries_of, given_by
 from .objects import MAKERS
-from .places import MAX_DEPTH, NAMESPACE, NOTHING, RAISED, SENT, Place, below, inverse, reachable, whole
+from .places import NAMESPACE, NOTHING, RAISED, SENT, Place, below, reachable, whole
 from .relays import Relays
 from .scopes import FUNCTIONS, name_bound_by, walk
 from .sharing import pauses
@@ -33,6 +33,8 @@ class Copies:
     def __init__(self, code):
         self.code = code
         self.sources = defaultdict(set)  # What a place may be.
+        self.users = defaultdict(set)  # What may be it.
+        self.sharing = set()  # The pairs whose items have been shared.
         self.contents = defaultdict(set)  # What else can be got at from it.
         self.outside = set()  # The results of calls, and the like, that may be anything.
         self.unpacked = {}  # For each part of an unpacked value, that value and all the parts.
@@ -59,20 +61,17 @@ class Copies:
     def settle(self, sums):
         """Adds the copies that depend on others, until there are no more."""
         size = None
-        while size != (size := self.size()):
-            users = inverse(self.sources)
-            self.lists = reachable(self.plain_lists, lambda each: users.get(each, NOTHING))
+        while size != (size := sum(map(len, self.sources.values()))):
+            self.lists = reachable(self.plain_lists, self.users.get)
             for node in filter(self.may_add_items, sums):
                 self.classes.read_sum(node)
                 self.filled.add(target := self.place(node.target))
                 self.merge(target, self.place(node.value), takes_pairs=isinstance(node.op, ast.BitOr))
+            self.relays.follow()
             self.fill_originals()
-            self.hide_computed_attributes()
-            self.guesses = self.unseen.links(users)
-            self.relays.follow(users, inverse(self.guesses))
-
-    def size(self):
-        return sum(len(each) for links in [self.sources, self.unseen.hosts] for each in links.values())
+        self.relays.keep_receivers()
+        self.hide_computed_attributes()
+        self.guesses = self.unseen.links(self.users)
 
     def hide_computed_attributes(self):
         for owner, result in self.opened:
@@ -101,7 +100,7 @@ class Copies:
                     self.contents[original].add(self.items(place))
 
     def may_be(self, place):
-        return reachable([place], lambda each: self.sources.get(each, NOTHING))
+        return reachable([place], self.sources.get)
 
     def shown_sources(self, place):
         """What a place may be, apart from what outside code may have returned."""
@@ -135,18 +134,23 @@ class Copies:
         return Place("variable", (function, name))
 
     def items(self, place):
-        inner = Place(place.kind, place.which, min(place.depth + 1, MAX_DEPTH))
+        inner = place.at_depth(place.depth + 1)
         self.contents[place].add(inner)
         return inner
 
-    def copy(self, target, source):
+    def link(self, target, source):
         self.sources[target].add(source)
+        self.users[source].add(target)
+
+    def copy(self, target, source):
+        self.link(target, source)
         self.share_items(target, source)
 
     def share_items(self, target, source):
-        for _ in range(MAX_DEPTH - min(target.depth, source.depth)):
+        while (target, source) not in self.sharing:
+            self.sharing.add((target, source))
             target, source = self.items(target), self.items(source)
-            self.sources[target].add(source)
+            self.link(target, source)
 
     def merge(self, target, source, takes_pairs):
         self.share_items(target, source)
@@ -226,7 +230,7 @@ class Copies:
             case ast.YieldFrom():
                 self.put(Place("result", scope), node.value)
             case ast.FunctionDef() | ast.AsyncFunctionDef() | ast.ClassDef():
-                self.sources[Place("variable", node.variable)].add(Place("code", node))
+                self.link(Place("variable", node.variable), Place("code", node))
 
     def read_patterns(self, parts, subject):
         """A pattern may capture any part of its subject."""
@@ -265,7 +269,7 @@ class Copies:
                 self.outside.add(self.place(node))
                 self.unseen.expose(SENT, self.place(node))
         if isinstance(node, (ast.Lambda, ast.GeneratorExp)):
-            self.sources[self.place(node)].add(Place("code", node))
+            self.link(self.place(node), Place("code", node))
         for _, value in entries_of(node):
             self.put(self.items(self.place(node)), value)
 
@@ -310,7 +314,7 @@ class Copies:
     def return_from(self, function, result):
         self.copy(result, Place("result", function))
         if pauses(function):
-            self.sources[result].add(Place("paused", function.node))
+            self.link(result, Place("paused", function.node))
 
     def read_reflection(self, call, result):
         match call.args:
@@ -343,7 +347,7 @@ class Copies:
         if is_known:
             return
         if method in VIEWS:
-            self.sources[result].add(self.place(call.func.value))  # It's as long as its dictionary.
+            self.link(result, self.place(call.func.value))  # It's as long as its dictionary.
         else:
             self.outside.add(result)
             self.hide_inputs(call, result)

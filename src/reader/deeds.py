@@ -13,7 +13,7 @@ from .containers import ANY_KEY_SETTERS, KEY_SETTERS, inputs_of, method_of
 from .meanings import builtin, is_call_of, meaning
 from .members import DESCRIPTOR_HOOKS, HOOKS, Member, is_all_zeros, is_changed, is_literal_number, member_of
 from .objects import DISPLAYS
-from .places import MAX_DEPTH, NAMESPACE, NOTHING, Place, as_stored, reachable
+from .places import MAX_DEPTH, NAMESPACE, Place, as_stored, reachable
 from .scopes import name_bound_by, walk
 from .sharing import namespaces_among, pauses
 from .waking import Waking
@@ -94,7 +94,7 @@ class Deeds:
         self.waking = Waking(code, copies, nodes)
         self.holders = self.holders_among(nodes, counters)
         roots = map(copies.place, namespaces_among(nodes))
-        self.namespaces = {root._replace(depth=depth) for root in roots for depth in range(MAX_DEPTH)}
+        self.namespaces = {root.at_depth(depth) for root in roots for depth in range(MAX_DEPTH)}
         for place in self.namespaces:
             self.add(place, [ANYTHING])
         for node in nodes:
@@ -116,7 +116,7 @@ class Deeds:
 
     def leading_to(self, *deeds):
         """These deeds, and all that may lead to one of them."""
-        return reachable(deeds, lambda deed: self.causes.get(deed, NOTHING))
+        return reachable(deeds, self.causes.get)
 
     def mark_rebinders(self):
         """Marks the nodes that wake code which may assign a variable that isn't its own."""
@@ -162,8 +162,6 @@ class Deeds:
             self.add(place, self.copies.onward(place))
             sources = self.copies.sources.get(place, ())
             self.add(Turn(place), map(Turn, sources))
-        for place in self.waking.sleepers:
-            self.add(Turn(place), self.waking.going_through(place))
 
         for place in reachable(self.kept, self.copies.onward):
             if place.kind in ("code", "paused"):
@@ -219,11 +217,15 @@ class Deeds:
         self.kept += places if is_kept else []
         return places + [method for each in nodes for method in self.special(each, TO_VALUES)]
 
+    def turn(self, node):
+        self.add(turn := Turn(self.copies.place(node)), self.waking.going_through(turn.place))
+        return turn
+
     def iterating(self, node):
         if isinstance(node, DISPLAYS) or is_call_of(node, "builtins.range"):
             return []
         nexts = self.code.methods_named(TO_NEXT)
-        return [Turn(self.copies.place(node)), CALLBACKS, *self.special(node, TO_ITEMS), *self.on(node, nexts)]
+        return [self.turn(node), CALLBACKS, *self.special(node, TO_ITEMS), *self.on(node, nexts)]
 
     def deeds_of(self, node):
         match node:
@@ -244,12 +246,12 @@ class Deeds:
             case ast.Starred(ctx=ast.Load()):
                 return self.iterating(node.value)
             case ast.Tuple() | ast.List() if is_changed(node) and self.copies.place(node) in self.copies.sources:
-                return [Turn(self.copies.place(node)), *self.special(node, TO_ITEMS + TO_NEXT)]
+                return [self.turn(node), *self.special(node, TO_ITEMS + TO_NEXT)]
             case ast.Compare():
                 searched = [each for op, each in zip(node.ops, node.comparators) if isinstance(op, (ast.In, ast.NotIn))]
                 return [deed for each in searched for deed in self.iterating(each)]
             case ast.Await():
-                return [Turn(self.copies.place(node.value))]
+                return [self.turn(node.value)]
             case ast.withitem(context_expr=manager):
                 methods = self.special(manager, AROUND_WITH)
                 return methods if self.is_ours(manager, methods) else [*methods, self.copies.place(manager), CALLBACKS]

@@ -1,7 +1,7 @@
 """What one of a routine's names may hold, and the deeds that may hand that to code outside the file."""
 import ast
 
-from .places import NOTHING, Place, below, reachable
+from .places import Place, below, reachable
 from .unseen import inside
 
 
@@ -37,15 +37,18 @@ class Held:
         """What went into the objects that it may have come out of unseen, and the items of that."""
         guesses = self.copies.guesses
         hosts = [each for place in self.places for each in guesses.get(place, ())]
-        found = reachable(hosts, lambda each: guesses.get(each, NOTHING)) - self.copies.insides
+        found = reachable(hosts, guesses.get) - self.copies.insides
         return reachable(found, lambda each: self.copies.shown_sources(each) | below(each))
 
-    def leading_to(self, deeds, apart, also_apart=NOTHING):
+    def leading_to(self, deeds, apart):
         """These deeds, and all that may lead to one of them without going through one that's apart."""
-        return reachable(deeds, lambda deed: self.deeds.causes.get(deed, NOTHING) - apart - also_apart)
+        return reachable(deeds, self.deeds.causes.get, apart)
 
     def handings(self, apart):
         """One guess isn't piled on another, or all that came from one call would be one object."""
-        found = self.leading_to(self.shown, apart, set(map(inside, self.shown | below(self.place))))
-        found |= self.leading_to(self.places - self.shown, apart, self.copies.insides)
-        return found | self.leading_to(self.swallowed(), apart, self.copies.unseen_places)
+        found = self.leading_to(self.shown, apart.union(map(inside, self.shown | below(self.place))))
+        if guessed := self.places - found:
+            found |= self.leading_to(guessed, apart | found | self.copies.insides)
+        if swallowed := self.swallowed() - found:
+            found |= self.leading_to(swallowed, apart | found | self.copies.unseen_places)
+        return found

@@ -41,7 +41,7 @@ def lists_in(scope, copies):
     if scope.parameters:
         args = [*scope.node.args.posonlyargs, *scope.node.args.args, *scope.node.args.kwonlyargs]
         annotated += [(copies.parameter(scope, arg.arg), arg.annotation) for arg in args]
-    found = [place._replace(depth=place.depth + depth) for place, given in annotated for depth in list_depths(given)]
+    found = [place.at_depth(place.depth + depth) for place, given in annotated for depth in list_depths(given)]
     made = [node for node in scope.nodes if is_collection(node) and not makes_fixed(node)]
     used = [each for node in scope.nodes for each in used_as_lists(node) if isinstance(each, (ast.Name, ast.Attribute))]
     return found + list(map(copies.place, made + used))

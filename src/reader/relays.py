@@ -4,7 +4,7 @@ import ast
 from .calls import arguments_for, is_unpacking
 from .containers import KEEPERS, LOOKERS, MERGERS, TAKERS, inputs_of, method_of
 from .meanings import is_call_of
-from .places import NOTHING, Place, reachable, spread
+from .places import NOTHING, Place, inverse, reachable, spread
 
 
 class Relays:
@@ -12,23 +12,27 @@ class Relays:
         self.copies, self.code = copies, copies.code
         self.calls = []  # Those that may run something other than a function that they name.
         self.factories = []  # Each is a function's place, and where its results go.
+        self.done = set()
 
-    def follow(self, users, guessers):
-        """`users` has the places that each one is copied to, and `guessers` those that may turn out to be it."""
-        copies, seeds = self.copies, list(filter(self.is_callable, users))
-        copied = spread(seeds, lambda each: users.get(each, NOTHING))
-        wrapped = spread(seeds, lambda each: users.get(each, NOTHING) | guessers.get(each, NOTHING))
+    def follow(self):
+        copies, users = self.copies, self.copies.users
+        starts = {each: [each] for each in users if self.is_callable(each)}
+        copied, wrapped = spread(starts, users), spread(starts, users, inverse(copies.unseen.hidden))
         for call in self.calls:
-            for function in wrapped.get(called := copies.place(call.func), NOTHING) - {called}:
-                self.call(function, call, is_direct=function in copied.get(called, ()))
+            for function in wrapped(called := copies.place(call.func)) - {called}:
+                self.once(self.call, function, call, function in copied(called))
             for node in inputs_of(call):
                 place = copies.place(node)
-                for function in copied.get(place, {place} if self.is_callable(place) else ()):
-                    self.hand(function, node, call)
+                for function in copied(place) | ({place} if self.is_callable(place) else NOTHING):
+                    self.once(self.hand, function, node, call)
         for factory, target in self.factories:
-            for function in wrapped.get(factory, ()):
-                self.give_results(function, target)
-        self.keep_receivers(users)
+            for function in wrapped(factory):
+                self.once(self.give_results, function, target)
+
+    def once(self, step, *arguments):
+        if (step, arguments) not in self.done:
+            self.done.add((step, arguments))
+            step(*arguments)
 
     def is_callable(self, place):
         """Whether it's the file's own code, or a container's method."""
@@ -103,12 +107,11 @@ class Relays:
         for scope in self.scopes_of(function):
             self.copies.return_from(scope, target)
 
-    def keep_receivers(self, users):
+    def keep_receivers(self):
         """After `flush = totals.flush`, a call of `flush` is handed `totals`."""
-        sources = self.copies.sources
         called = [self.copies.place(call.func) for call in self.calls]
-        for place in reachable(called, lambda each: sources.get(each, NOTHING)):
-            if place.kind == "part" and place.depth == 0 and place in users:
+        for place in reachable(called, self.copies.sources.get):
+            if place.kind == "part" and place.depth == 0 and place in self.copies.users:
                 owner, name = place.which
                 if name not in self.code.stored and name not in self.code.methods:
                     self.copies.contents[place].add(owner)

@@ -5,6 +5,9 @@ FUNCTIONS = (ast.FunctionDef, ast.AsyncFunctionDef)
 SCOPES = (*FUNCTIONS, ast.Lambda, ast.ClassDef)
 COMPREHENSIONS = (ast.ListComp, ast.SetComp, ast.DictComp, ast.GeneratorExp)
 
+# These only say what their parent does, and are nearly half of all nodes.
+SIGNS = (ast.expr_context, ast.operator, ast.boolop, ast.unaryop, ast.cmpop)
+
 
 def body_of(scope):
     return [scope.body] if isinstance(scope, ast.Lambda) else scope.body
@@ -15,7 +18,7 @@ def children(node):
     if isinstance(node, ast.comprehension):
         return [node.iter, *node.ifs]
     inner = set(body_of(node)) if isinstance(node, SCOPES) else ()
-    return [child for child in ast.iter_child_nodes(node) if child not in inner]
+    return [child for child in ast.iter_child_nodes(node) if child not in inner and not isinstance(child, SIGNS)]
 
 
 def walk(nodes):
@@ -72,6 +75,7 @@ class Scope:
         self.parent = parent
         self.body = body_of(node)
         self.nodes = own_nodes(self.body)
+        self.yields = any(isinstance(each, (ast.Yield, ast.YieldFrom)) for each in self.nodes)
         self.parameters = []
         if hasattr(node, "args"):
             args = node.args

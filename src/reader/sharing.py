@@ -26,9 +26,7 @@ def namespaces_among(nodes):
 
 
 def pauses(scope):
-    return isinstance(scope.node, ast.AsyncFunctionDef) or any(
-        isinstance(node, (ast.Yield, ast.YieldFrom)) for node in scope.nodes
-    )
+    return isinstance(scope.node, ast.AsyncFunctionDef) or scope.yields
 
 
 def generators(scope):
@@ -73,8 +71,9 @@ class Sharing:
                 anytime.append(scope)
         self.written_anytime = self.written_by(anytime).union(*(bound_names(generators(scope)) for scope in scopes))
 
-    def may_share_names(self):
-        return self.is_reflective or bool(self.written_anytime) or any(self.writes.values())
+    def may_be_written_unnamed(self):
+        """Whether a variable may be assigned by code that isn't just called by its name."""
+        return self.is_reflective or bool(self.written_anytime)
 
     def called_by(self, scope):
         return [callee for name in self.mentions[scope] for callee in self.by_name.get(name, [])]

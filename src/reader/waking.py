@@ -7,7 +7,7 @@ from .containers import is_slice, method_of
 from .meanings import is_call_of, meaning
 from .members import DESCRIPTOR_HOOKS, HOOKS, properties_made_in
 from .objects import MAKERS
-from .places import NOTHING, Place, inverse, reachable
+from .places import Place, inverse, spread
 from .scopes import FUNCTIONS
 
 # These do their work as they're asked for items.
@@ -29,23 +29,19 @@ class Waking:
         self.sleepers = self.find_sleepers(self.wrappers_among(nodes))
 
     def find_sleepers(self, wrappers):
-        """For each place, the functions, generators and iterable instances that it may be or wrap."""
-        users, guessers = inverse(self.copies.sources), inverse(self.copies.guesses)
-        starts = [each for each in users if each.kind in ("code", "paused") and each.depth == 0]
-        starts += [Place("instance", each) for each in self.code.classes if self.code.inherited(each, TO_CONTENTS)]
+        """Returns a function that gives the functions, generators and iterable instances that a place may be or wrap."""
+        users = self.copies.users
+        code = [each for each in users if each.kind in ("code", "paused") and each.depth == 0]
+        iterables = [Place("instance", each) for each in self.code.classes if self.code.inherited(each, TO_CONTENTS)]
+        starts = defaultdict(set, {each: {each} for each in code + iterables if not is_function(each)})
 
-        def onward(place):
-            return users.get(place, NOTHING) | wrappers.get(place, NOTHING) | guessers.get(place, NOTHING)
-
-        def reached_by(start):
-            if not is_function(start):
-                return reachable([start], onward)
-
-            # The other things that outside code was handed with a function don't wrap it.
-            copies = reachable([start], lambda each: users.get(each, NOTHING))
-            return copies | reachable([it for each in copies for it in wrappers.get(each, ())], onward)
-
-        return inverse({start: reached_by(start) for start in starts})
+        # A function only goes on inside what wraps it, and not into the other things that were handed over with it.
+        copied = spread({each: [each] for each in code if is_function(each)}, users)
+        for place, results in wrappers.items():
+            for result in results if copied(place) else ():
+                starts[result] |= copied(place)
+        wrapped = spread(starts, users, wrappers, inverse(self.copies.guesses))
+        return lambda place: copied(place) | wrapped(place)
 
     def wrappers_among(self, nodes):
         """The iterators, defaultdicts and outside objects that each place is handed to."""
@@ -80,12 +76,12 @@ class Waking:
         return self.code.scopes[place.which] if isinstance(place.which, (*FUNCTIONS, ast.Lambda)) else place
 
     def going_through(self, place):
-        found = self.sleepers.get(place, ())
+        found = self.sleepers(place)
         methods = [each for it in found if it.kind == "instance" for each in self.code.inherited(it.which, TO_CONTENTS)]
         return methods + [self.running(each) for each in found if each.kind != "instance"]
 
     def functions_in(self, node):
-        return [self.running(each) for each in self.sleepers.get(self.copies.place(node), ()) if is_function(each)]
+        return [self.running(each) for each in self.sleepers(self.copies.place(node)) if is_function(each)]
 
     def woken_by(self, node):
         place = self.copies.place
