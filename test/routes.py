@@ -2,8 +2,7 @@
 """Sends a batch or a holder down each route by which a file can give it a second name, and runs that in Python.
 
 A routine counts by one of the two names, and changes the object by the other. Python has to show that the count is
-off, and nothing false may be printed or accepted. Without the change, the count has to be accepted, apart from that of
-a key in a file with its own `__setitem__`, which isn't a counter.
+off, and nothing false may be printed or accepted. Without the change, the count has to be accepted.
 """
 import itertools
 import re
@@ -19,6 +18,7 @@ from functools import partial
 from queue import Queue
 from types import SimpleNamespace
 from typing import NamedTuple
+class Center: pass
 """
 
 # Each route is some lines that take `it`, and then an expression for the same object.
@@ -32,6 +32,7 @@ books = []; add = books.append; add(it) => books[0]
 books = [it]; take = books.pop => take()
 books = deque(); books.extendleft([it]) => books[0]
 books = Queue(); books.put_nowait(it) => books.get_nowait()
+books = []; list.append(books, it) => books[0]
 books = [it].copy() => books[0]
 books = copy.copy([it]) => books[0]
 books = [[[[[it]]]]] => books[0][0][0][0][0]
@@ -62,11 +63,15 @@ table = OrderedDict(late=it) => table["late"]
 table = defaultdict(list, late=it) => table["late"]
 table = defaultdict(lambda: it) => table["late"]
 table = {"late": it} => table.popitem()[1]
+table = OrderedDict(late=it) => table.popitem(last=False)[1]
 table = {"late": it} => list(table.items())[0][1]
 table = {"late": it} => next(iter(table.values()))
 table = {} => table.get("late", it)
 table = [] => max(table, default=it)
 table = iter([]) => next(table, it)
+table = {it: 1} => next(iter(table))
+table = {}; table[it] = 1 => list(table.keys())[0]
+table = {each: 1 for each in [it]} => list(table.items())[0][0]
 match [1, it]:|    case [_, last]: pass => last
 match [1, it]:|    case [_, *rest]: pass => rest[0]
 match {"late": it}:|    case {"late": last}: pass => last
@@ -109,6 +114,8 @@ SHELF = []|def helper(name, each): SHELF.append(each) :: partial(helper, 1)(it) 
 def helper(rows): return rows :: more = {"rows": it} => helper(**more)
 def helper(*rest): return rest[1] :: pass => helper(1, it)
 def helper(each): return each, each :: it, last = helper(it) => last
+def inner(each):|    return each|    yield|def helper(each): yield (yield from inner(each)) :: pass => next(helper(it))
+def helper():|    return it|    yield|try: next(helper())|except StopIteration as end: last = end.value => last
 def helper(each): yield from [each] :: books = helper(it) => next(books)
 SHELF = []|def helper():|    while True: SHELF.append((yield)) :: sink = helper(); next(sink); sink.send(it) => SHELF[0]
 @contextmanager|def helper(each): yield each :: with helper(it) as last: pass => last
@@ -125,6 +132,8 @@ CLASSES = f"""
 @dataclass|class Box:|    name: str = field(init=False)|    rows: list :: box = Box(it) => box.rows
 class Box(NamedTuple):|    rows: list :: box = Box(it) => box.rows
 class Box(NamedTuple):|    rows: list :: box = Box(it) => box[0]
+class Box(NamedTuple):|    rows: list :: table = Box(it)._asdict() => table["rows"]
+class Box(namedtuple("Base", "rows")):|    def get_it(self): return self.rows :: box = Box(it) => box.get_it()
 class Box(list):|    def get_it(self): return self[0] :: box = Box([it]) => box.get_it()
 class Box(list):|    def __init__(self, each): super().__init__([each]) :: box = Box(it) => box[0]
 class Box(list):|    def put_it(self, each): self.append(each) :: box = Box(); box.put_it(it) => box[0]
@@ -141,6 +150,10 @@ class Box(Exception): pass :: try: raise Box(it)|except Box as error: last = err
 {KEEPER}def __setitem__(self, at, each): self.rows = each :: box = Box([]); box[0] = it => box.rows
 {KEEPER}def __iadd__(self, each): self.rows = each; return self :: box = Box([]); box += it => box.rows
 {KEEPER}def __enter__(self): return self.rows|    def __exit__(self, *_): pass :: with Box(it) as last: pass => last
+{KEEPER}def __enter__(self): return self.rows|    def __exit__(self, *_): pass :: box = Box(it) => ExitStack().enter_context(box)
+SHELF = []|class Box:|    def __setattr__(self, name, each): SHELF.append(each) :: Box().rows = it => SHELF[-1]
+{KEEPER}inner = property(None, __init__) :: box = Box([]); box.inner = it => box.rows
+class Base:|    def __set__(self, box, each): box.rows = each|{KEEPER}inner = Base() :: box = Box([]); box.inner = it => box.rows
 {KEEPER}def __call__(self): return self.rows :: box = Box(it) => box()
 {KEEPER}def __call__(self, each): self.rows = each :: box = Box([]); box(it) => box.rows
 {KEEPER}def __getattr__(self, name): return self.rows :: box = Box(it) => box.inner
@@ -157,7 +170,11 @@ class Base:|    def __iter__(self): yield self.rows|{KEEPER.replace("Box", "Box(
 KINDS = [
     ("[1]", "x = len(@)", "y = len(@)", ["@.append(1)", "save(@)"]),
     ('{"n": 0}', 'x = @["n"] = 0', 'y = @["n"]', ['@["n"] += 1', "save(@)"]),
+    ("Center()", "x = @.n = 0", "y = @.n", ["@.n += 1", "save(@)"]),
 ]
+
+# In a file with one of these, that kind of field may not be a counter.
+HOOKS = {"[": [], "{": ["def __setitem__"], "C": ["def __setattr__"]}
 
 
 def save(handed):
@@ -165,7 +182,7 @@ def save(handed):
     if isinstance(handed, list):
         handed.append(1)
     else:
-        handed["n"] += 1
+        (handed if isinstance(handed, dict) else vars(handed))["n"] += 1
 
 
 def variants(route):
@@ -173,6 +190,8 @@ def variants(route):
     top, _, rest = route.rpartition(" :: ")
     setup, same = (re.sub(r"(?<! )\|", "\n", each) for each in rest.split(" => "))
     for (made, before, after, changes), is_given, is_reversed in itertools.product(KINDS, [False, True], [False, True]):
+        if re.search(r"\{(it|each):|table\[it\]", setup) and (made != "Center()" or is_given and is_reversed):
+            continue  # Only an object can be a key, and the file has to show that it's one.
         start = f"it = {'given' if is_given else made}\n{setup}" + f"\nsame = {same}" * is_reversed
         counted, other = ("same", "it") if is_reversed else ("it", same)
         for change in [*changes, "pass"]:
@@ -192,12 +211,12 @@ def faults_in(route):
     report, world = report_on(source, ["x == y"]), {"save": save}
     exec("import sys\ndef locals_now(): return sys._getframe(1).f_locals\n" + source, world)
     for number, (_, body, made) in enumerate(cases):
-        names, (reported,) = world[f"f{number}"](eval(made)), report[f"f{number}"].values()
+        names, (reported,) = world[f"f{number}"](eval(made, world)), report[f"f{number}"].values()
         is_changed = body.splitlines()[-3] != "pass"
         assert (names["x"] != names["y"]) == is_changed, f"this route gives another object: {route}"
         if not all(eval(each, {}, names) for each in reported.printed + reported.accepted if "old(" not in each):
             yield "a false equation is printed for " + "; ".join(body.splitlines()[:-1])
-        elif not is_changed and not reported.accepted and not ("def __setitem__" in route and "n" in eval(made)):
+        elif not is_changed and not reported.accepted and not any(hook in route for hook in HOOKS[made[0]]):
             yield "a balanced count is refused for " + "; ".join(body.splitlines()[:-1])
 
 
