@@ -4,9 +4,10 @@ import ast
 from .calls import IN_PLACE, is_plain, is_unpacking
 from .containers import FLATTENERS, inputs_of
 from .meanings import is_call_of, meaning
-from .members import properties_made_in
+from .members import given_by, makes_property
 from .objects import MAKERS
 from .places import Place
+from .scopes import name_bound_by
 
 GIVE_AN_ITEM = ["__getitem__", "__missing__", "__next__", "__anext__"]
 GIVE_ITEMS = ["__iter__", "__aiter__", "__reversed__"]
@@ -53,14 +54,23 @@ class Classes:
             for name in method.parameters[-1:]:
                 copies.copy(copies.parameter(method, name), copies.items(instance))
         copies.unseen.hide(instance, [Place("result", each) for each in code.inherited(owner, ["__getattr__"])])
-        for name in properties_made_in(code.scopes[owner]):
-            for getter in code.methods_named(["__get__"]):
-                copies.copy(Place("attribute", name), Place("result", getter))
+        for target, value in (pair for node in code.scopes[owner].nodes for pair in given_by(node)):
+            if makes_property(value):
+                self.read_property(Place("attribute", name_bound_by(target)), copies.place(value))
 
         if givers := code.inherited(owner, GIVE_AN_ITEM + GIVE_ITEMS):
             names = {node.attr for each in givers for node in each.nodes if isinstance(node, ast.Attribute)}
             for name in names.union(each.node.name for each in code.methods_in(owner)) - CONTAINER_NAMES:
                 self.by_attribute.setdefault(name, []).append(instance)
+
+    def read_property(self, attribute, maker):
+        """What it's assigned goes to the functions that it was made with, or to a descriptor's."""
+        self.copies.unseen.hide(maker, [attribute])
+        for getter in self.code.methods_named(["__get__"]):
+            self.copies.copy(attribute, Place("result", getter))
+        for setter in self.code.methods_named(["__set__"]):
+            for name in setter.parameters[-1:]:
+                self.copies.copy(self.copies.parameter(setter, name), attribute)
 
     def read_use(self, owner, name):
         """What has a class's method may be one of its instances, and so give its items."""
@@ -114,10 +124,18 @@ class Classes:
         elif bases:
             copies.merge_inputs(instance, call, takes_pairs=not bases.isdisjoint(FLATTENERS))
         if not bases <= {*MAKERS, NAMED_TUPLE}:
-            for each in call.args:
-                copies.put(copies.items(Place("attribute", "args")), each)  # It may be an exception.
-            for each in filter(lambda each: each.arg, call.keywords):
-                copies.put(Place("attribute", each.arg), each.value)
+            self.fill_inherited(owner, call)
+
+    def fill_inherited(self, owner, call):
+        """An outside base may keep its arguments in any attribute that the file doesn't assign."""
+        copies, host = self.copies, Place("inherited by", owner)
+        copies.unseen.hide(host, list(map(copies.place, inputs_of(call))))
+        for each in call.args:
+            copies.put(copies.items(Place("attribute", "args")), each)  # It may be an exception.
+        nodes = [node for method in self.code.methods_in(owner) for node in method.nodes]
+        for node in (node for node in nodes if isinstance(node, ast.Attribute) and hasattr(node.value, "instance_of")):
+            if node.attr not in self.code.stored and node.attr not in self.code.methods:
+                copies.unseen.expose(host, copies.place(node))
 
     def fill_fields(self, owner, call):
         records = [each for each in self.code.lineage(owner) if isinstance(each, ast.ClassDef) and is_record(each)]

@@ -1,7 +1,7 @@
 """What Python's own functions and containers do with the objects that they're handed."""
 import ast
 
-from .meanings import is_call_of
+from .meanings import is_call_of, meaning
 from .objects import MAKERS
 from .privacy import is_new
 
@@ -24,7 +24,7 @@ FLATTENERS = ["builtins.dict", "builtins.sum", "collections.OrderedDict", "colle
 # Methods.
 TAKERS = {"get", "get_nowait", "pop", "popleft", "setdefault", "__getitem__", "__next__"}
 KEEPERS = {"append", "appendleft", "add", "insert", "put", "put_nowait", "setdefault", "__setitem__"}
-MERGERS = {"extend", "extendleft", "update"}
+MERGERS = {"extend", "extendleft", "update", "__iadd__"}
 APPENDERS = {"append", "appendleft", "extend", "extendleft", "insert"}
 VIEWS = {"items", "keys", "values"}
 KEY_SETTERS = {"pop", "setdefault", "__setitem__", "__delitem__"}
@@ -45,14 +45,35 @@ def method_of(call):
     return call.func.attr if isinstance(call.func, ast.Attribute) else None
 
 
+def as_bound(call):
+    """`list.append(rows, x)` is `rows.append(x)`."""
+    if method_of(call) and meaning(call.func.value) in MAKERS and call.args:
+        return ast.Call(ast.Attribute(call.args[0], call.func.attr, ast.Load()), call.args[1:], call.keywords)
+    return call
+
+
 def filled_by(node):
     """The part that it may put something in."""
     match node:
         case ast.Call() if method_of(node) in KEEPERS | MERGERS:
-            return node.func.value
+            return as_bound(node).func.value
         case ast.Subscript(ctx=ast.Store()):
             return node.value
     return None
+
+
+def keys_given_by(node):
+    """Each key that it puts in a dictionary, with that dictionary."""
+    match node:
+        case ast.Dict():
+            return [(key, node) for key in node.keys if key]
+        case ast.DictComp():
+            return [(node.key, node)]
+        case ast.Subscript(ctx=ast.Store()):
+            return [(node.slice, node.value)]
+        case ast.Call(args=[key, *_]) if method_of(node) == "setdefault":
+            return [(key, node.func.value)]
+    return []
 
 
 def inputs_of(call):

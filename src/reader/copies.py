@@ -6,10 +6,10 @@ from functools import cache
 from .calls import is_plain
 from .classes import Classes
 from .containers import COPIERS, FLATTENERS, KEEPERS, MERGERS, PAIRERS, PICKERS, SCALARS, SETTERS, TAKERS, VIEWS
-from .containers import KEY_SETTERS, RESUMERS, filled_by, inputs_of, method_of
+from .containers import KEY_SETTERS, RESUMERS, as_bound, filled_by, inputs_of, keys_given_by, method_of
 from .lists import identity, lists_in, scalars_among
 from .meanings import is_call_of, meaning
-from .members import entries_of, given_by
+from .members import entries_of, given_by, is_changed
 from .objects import MAKERS
 from .places import NAMESPACE, NOTHING, RAISED, SENT, Place, below, reachable, whole
 from .relays import Relays
@@ -53,10 +53,23 @@ class Copies:
         self.scalars = scalars_among(nodes)
         self.plain_lists = {place for scope in code.scopes.values() for place in lists_in(scope, self)}
         self.filled = {self.place(each) for each in map(filled_by, nodes) if each}
+        self.read_keys(nodes)
         self.settle([node for node in nodes if isinstance(node, ast.AugAssign)])
         self.insides = {each for each in self.guesses if each.kind == "inside"}
         self.unseen_places = self.insides | self.outside
         self.may_be = cache(self.may_be)
+
+    def read_keys(self, nodes):
+        """Going through a dictionary gives its keys. Those that may be holders are followed as its items."""
+        holders = [self.place(node.value) for node in nodes if isinstance(node, ast.Attribute) and is_changed(node)]
+        holders += [Place("instance", each) for each in self.code.classes]
+        holders = reachable(holders, self.users.get, barred=self.unpacked)
+        views = [node for node in nodes if isinstance(node, ast.Call) and method_of(node) == "keys"]
+        for key, dictionary in (pair for node in nodes for pair in keys_given_by(node)):
+            if self.place(key) in holders:
+                same = reachable(self.may_be(self.place(dictionary)), self.users.get) if views else ()
+                for each in [dictionary, *(view for view in views if self.place(view.func.value) in same)]:
+                    self.put(self.items(self.place(each)), key)
 
     def settle(self, sums):
         """Adds the copies that depend on others, until there are no more."""
@@ -225,6 +238,8 @@ class Copies:
                 self.unseen.expose(RAISED, Place("variable", node.variable))
             case ast.Return() if node.value:
                 self.put(Place("result", scope), node.value)
+                if scope.yields:  # It's in the StopIteration, and so is the value of a `yield from`.
+                    self.unseen.hide(RAISED, [self.place(node.value)])
             case ast.Yield() if node.value:
                 self.put(self.items(Place("result", scope)), node.value)
             case ast.YieldFrom():
@@ -267,7 +282,7 @@ class Copies:
                     self.share_items(self.place(node), self.place(unpacked))
             case ast.Yield() | ast.YieldFrom():
                 self.outside.add(self.place(node))
-                self.unseen.expose(SENT, self.place(node))
+                self.unseen.expose(SENT if isinstance(node, ast.Yield) else RAISED, self.place(node))
         if isinstance(node, (ast.Lambda, ast.GeneratorExp)):
             self.link(self.place(node), Place("code", node))
         for _, value in entries_of(node):
@@ -287,8 +302,8 @@ class Copies:
             for method in self.code.methods_of(node.value, [node.attr]):
                 self.copy(value, Place("code", method.node) if is_plain(method) else Place("result", method))
         elif isinstance(node.ctx, ast.Store):
-            for setter in self.code.accessors(node):
-                for name in setter.parameters[1:]:
+            for setter in self.code.accessors(node) + self.code.methods_of(node.value, ["__setattr__"]):
+                for name in setter.parameters[1:][-1:]:
                     self.copy(Place("variable", (setter, name)), stored)
 
     def read_call(self, call):
@@ -331,16 +346,14 @@ class Copies:
                 self.put(self.place(attribute), value)
             case [owner, _, value] if is_call_of(call, "builtins.setattr"):
                 self.stuffed.add((self.place(owner), self.place(value)))
+            case [] if method_of(call) == "_asdict":
+                self.opened.add((self.place(call.func.value), result))
             case [value] if method_of(call) in ("send", "asend"):
                 self.unseen.hide(SENT, [self.place(value)])
 
     def read_other_call(self, call, result):
-        if (method := method_of(call)) in KEEPERS:
-            has_key = method in KEY_SETTERS | {"insert"} and len(call.args) > 1
-            for each in inputs_of(call)[has_key:]:
-                self.put(self.items(self.place(call.func.value)), each)
-        elif method in MERGERS:
-            self.merge_inputs(self.place(call.func.value), call, takes_pairs=method == "update")
+        if (method := method_of(call)) in KEEPERS | MERGERS:
+            self.read_filling(as_bound(call), method)
         is_known = self.classes.read_call(call) or self.read_known_call(call, result)
         if self.is_wary or not is_known:
             self.guess_at_call(call, result)
@@ -362,6 +375,14 @@ class Copies:
         self.unseen.hide(result, inputs)
         self.unseen.expose(result, result)
         self.unseen.expose(self.place(call.func.value if method_of(call) else call.func), result)
+
+    def read_filling(self, call, method):
+        receiver = self.place(call.func.value)
+        if method in MERGERS:
+            return self.merge_inputs(receiver, call, takes_pairs=method == "update")
+        has_key = method in KEY_SETTERS | {"insert"} and len(call.args) > 1
+        for each in inputs_of(call)[has_key:]:
+            self.put(self.items(receiver), each)
 
     def read_known_call(self, call, result):
         """Returns whether it's one of Python's own, whose result holds no more than this finds."""
@@ -389,7 +410,7 @@ class Copies:
                 self.copy(result, self.items(each))
             for each in inputs_of(call)[1 if len(call.args) == 1 else 0 :]:  # Any but the one that it goes through.
                 self.put(result, each)
-        elif method_of(call) in ("copy", "popitem") and not inputs_of(call):
+        elif method_of(call) == "popitem" or method_of(call) == "copy" and not inputs_of(call):
             self.share_items(result, self.place(call.func.value))
         elif method_of(call) in TAKERS:
             self.copy(result, self.items(self.place(call.func.value)))

@@ -34,11 +34,15 @@ class Held:
         return False
 
     def swallowed(self):
-        """What went into the objects that it may have come out of unseen, and the items of that."""
+        """What went into the objects that it may have come out of unseen, and the items and results of that."""
         guesses = self.copies.guesses
         hosts = [each for place in self.places for each in guesses.get(place, ())]
         found = reachable(hosts, guesses.get) - self.copies.insides
-        return reachable(found, lambda each: self.copies.shown_sources(each) | below(each))
+        return reachable(found, self.given_up_by)
+
+    def given_up_by(self, place):
+        results = [each for each in self.copies.contents.get(place, ()) if each.kind == "result"]
+        return [*self.copies.shown_sources(place), *below(place), *results]
 
     def leading_to(self, deeds, apart):
         """These deeds, and all that may lead to one of them without going through one that's apart."""

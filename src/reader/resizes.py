@@ -221,13 +221,15 @@ class Batch(Held):
         # Outside code may return what it's handed, or something that's as long as that.
         results = self.copies.outside.intersection(map(whole, places))
         inputs = [each for result in results for each in self.deeds.changed_by_turn(result)]
-        handed = results | reachable(inputs, self.copies.onward) | self.swallowed()
+        handed, swallowed = results | reachable(inputs, self.copies.onward), self.swallowed()
 
         def is_hit(place, reach):
             if place in places or self.is_deep:
                 return True
             if reach == NO_OTHER or (reach == ANY_DICTIONARY and not self.is_dictionary):
                 return False
+            if place in swallowed:
+                return True
             if below(place) & self.shown:  # It's what the batch was taken from.
                 return False
             is_returned = whole(place) in self.copies.outside and whole(place) in handing
