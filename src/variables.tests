@@ -673,6 +673,7 @@ test "an object's other attributes aren't what it was made with" {
   expect keeps_length("log(box.name)", "batch = given; box = Box(n, batch)", box)
   expect keeps_length("log(n.name)", "batch = given; box = Box(rows=batch); log(box.name)")
   expect keeps_length("log(info.name)", "batch = load(n); info = describe(n)")
+  expect keeps_length("log(n)", "for box in load(n): batch = box.rows")
   expect found("c = load(n); d = load(n); c.x = 0; log(c.name, d.name)") == "c.x == 0"
 }
 

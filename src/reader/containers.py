@@ -45,6 +45,12 @@ def method_of(call):
     return call.func.attr if isinstance(call.func, ast.Attribute) else None
 
 
+def is_constructor(call):
+    """Whether it has a class's name, or is one of Python's own that keep their arguments as attributes."""
+    name = method_of(call) or getattr(call.func, "id", "")
+    return name[:1].isupper() or name == "_replace" or is_call_of(call, "dataclasses.replace", "functools.partial")
+
+
 def as_bound(call):
     """`list.append(rows, x)` is `rows.append(x)`."""
     if method_of(call) and meaning(call.func.value) in MAKERS and call.args:

@@ -6,7 +6,7 @@ from functools import cache
 from .calls import is_plain
 from .classes import Classes
 from .containers import COPIERS, FLATTENERS, KEEPERS, MERGERS, PAIRERS, PICKERS, SCALARS, SETTERS, TAKERS, VIEWS
-from .containers import KEY_SETTERS, RESUMERS, as_bound, filled_by, inputs_of, keys_given_by, method_of
+from .containers import KEY_SETTERS, RESUMERS, as_bound, filled_by, inputs_of, is_constructor, keys_given_by, method_of
 from .lists import identity, lists_in, scalars_among
 from .meanings import is_call_of, meaning
 from .members import entries_of, given_by, is_changed
@@ -63,10 +63,10 @@ class Copies:
         """Going through a dictionary gives its keys. Those that may be holders are followed as its items."""
         holders = [self.place(node.value) for node in nodes if isinstance(node, ast.Attribute) and is_changed(node)]
         holders += [Place("instance", each) for each in self.code.classes]
-        holders = reachable(holders, self.users.get, barred=self.unpacked)
+        self.holders = reachable(holders, self.users.get, barred=self.unpacked)
         views = [node for node in nodes if isinstance(node, ast.Call) and method_of(node) == "keys"]
         for key, dictionary in (pair for node in nodes for pair in keys_given_by(node)):
-            if self.place(key) in holders:
+            if self.place(key) in self.holders:
                 same = reachable(self.may_be(self.place(dictionary)), self.users.get) if views else ()
                 for each in [dictionary, *(view for view in views if self.place(view.func.value) in same)]:
                     self.put(self.items(self.place(each)), key)
@@ -118,6 +118,10 @@ class Copies:
     def shown_sources(self, place):
         """What a place may be, apart from what outside code may have returned."""
         return NOTHING if whole(place) in self.outside else self.sources.get(place, NOTHING)
+
+    def is_object(self, place):
+        """Whether the file shows it to be a list, a holder or the like."""
+        return place in self.lists or place in self.holders or place in self.filled
 
     def is_mere_copy(self, place):
         """Whether it's a variable or a value that's nothing but its sources."""
@@ -372,6 +376,8 @@ class Copies:
             inputs = inputs[:1] + list(map(self.items, inputs[1:]))
         elif is_call_of(call, "builtins.getattr"):
             inputs = inputs[2:]
+        if not is_constructor(call):
+            self.unseen.readers.add(result)
         self.unseen.hide(result, inputs)
         self.unseen.expose(result, result)
         self.unseen.expose(self.place(call.func.value if method_of(call) else call.func), result)

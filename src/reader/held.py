@@ -35,10 +35,16 @@ class Held:
 
     def swallowed(self):
         """What went into the objects that it may have come out of unseen, and the items and results of that."""
-        guesses = self.copies.guesses
-        hosts = [each for place in self.places for each in guesses.get(place, ())]
-        found = reachable(hosts, guesses.get) - self.copies.insides
-        return reachable(found, self.given_up_by)
+        copies = self.copies
+
+        def onward(place):
+            found = copies.guesses.get(place, ())
+            if place.kind == "inside" and place.which in copies.unseen.readers:
+                return [each for each in found if each.kind == "inside" or copies.is_object(each)]
+            return found
+
+        hosts = [each for place in self.places for each in copies.guesses.get(place, ())]
+        return reachable(reachable(hosts, onward) - copies.insides, self.given_up_by)
 
     def given_up_by(self, place):
         results = [each for each in self.copies.contents.get(place, ()) if each.kind == "result"]

@@ -96,6 +96,7 @@ class Relays:
         return [self.copies.parameter(*each) for each in names]
 
     def hide_in_parameters(self, function, call):
+        self.copies.unseen.readers.discard(self.copies.place(call))
         for parameter in self.parameters_of(function):
             self.copies.unseen.expose(self.copies.place(call), parameter)
 

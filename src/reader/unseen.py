@@ -14,6 +14,10 @@ class Unseen:
         self.hidden = defaultdict(set)  # What has gone into each place.
         self.hosts = defaultdict(set)  # A place may be anything that's hidden in one of its hosts.
 
+        # The results of plain functions, such as `load(path)`. A batch that's taken from one isn't `path`, unless
+        # something shows that to be a list or a holder.
+        self.readers = set()
+
     def hide(self, host, places):
         if places:
             self.hidden[host].update(places)
