@@ -38,6 +38,8 @@ class Pile(list): pass
 class Desk:
     def __init__(self): self.tray = []; self.trays = defaultdict(list); self.bins = defaultdict(self.new_bin)
     def new_bin(self): return []
+    def __iter__(self): return iter(self.tray)
+    def file(self, b): self.tray.append(b)
 
 BY_PRECINCT = defaultdict(list)
 """
@@ -84,6 +86,8 @@ by = defaultdict(partial(defaultdict, list)) => for b in batch: by[b.precinct][0
 pass => for b in batch: BY_PRECINCT[b.precinct].append(b) => BY_PRECINCT[0]
 piles = Piles([]) => for b in batch: piles.good.append(b); piles.bad.append(b) => piles.bad
 desk = Desk() => for b in batch: desk.tray.append(b) => desk.tray
+desk = Desk() => for b in batch: desk.file(b) => desk.tray
+desk = Desk(); log(batch.tray if not batch else 0) => for b in batch: desk.file(b) => desk.tray[:]
 desk = Desk() => for b in batch: desk.trays[b.precinct].append(b) => desk.trays[0]
 desk = Desk() => for b in batch: desk.bins[b.precinct].append(b) => desk.bins[0]
 """

@@ -13,7 +13,7 @@ from .lists import identity
 from .meanings import is_call_of, may_be_call_of
 from .members import given_by, is_changed
 from .origins import origin_given_to
-from .places import NOTHING, Place, below, reachable, whole
+from .places import NOTHING, Place, as_stored, below, reachable, whole
 from .scopes import Scope, name_bound_by
 from .sorts import sort_of
 
@@ -57,12 +57,19 @@ class Resizes(Deeds):
         """What else it may be a change to."""
         place, reach = resize
         found = {Resize(source, reach) for source in self.copies.shown_sources(place)}
-        if place.kind == "instance":
+        if place.kind == "instance" and self.may_have_length(place):
             found |= {Resize(owner, reach) for owner in self.owners.get(place, ())}
-        elif place.kind == "attribute":
-            found |= {Resize(owner, NO_OTHER) for owner in self.owners.get(whole(place), ())}
+        elif place.kind == "part" and self.may_have_length(place.which[0]):
+            found |= {Resize(owner, NO_OTHER) for owner in self.owners.get(whole(as_stored(place)), ())}
         self.add(resize, found)
         return found
+
+    def may_have_length(self, place):
+        """One of the file's own objects only has one by a `__len__` or an outside base."""
+        if place.kind != "instance" or place.depth:
+            return True
+        family = self.code.family(place.which).intersection(self.code.classes)
+        return any(self.code.inherited(each, ["__len__"]) or self.code.outside_bases(each) for each in family)
 
     def resizing(self, node, reach):
         self.written.add(resize := Resize(self.copies.place(node), reach))
