@@ -95,14 +95,16 @@ desk = Desk() => for b in batch: desk.bins[b.precinct].append(b) => desk.bins[0]
 STARTS = ["batch = given[0]", "for batch in given: pass", "_, batch = 1, load()", "batch = load(given[0])"]
 
 # What's done with one of the lists between the readings, and after them.
-USES = [("pass", "pass"), ("pass", "save(own)"), ("save(own)", "pass"), ("own.append(batch[0]); own.pop()", "save(own)")]
+USES = [("pass", "pass"), ("pass", "save(own)"), ("save(own)", "pass")]
+USES += [("own.append(batch[0]); own.pop()", "save(own)")]
 
 
 def bodies(way):
     make, fill, own = way.split(" => ")
     for start, (between, after) in itertools.product(STARTS, USES):
         lines = [start, make, "received = len(batch)", fill, f"own = {own}", between]
-        yield [*lines, "counted = len(own)", "rejected = len(batch) - len(own)", after, "return received, counted, rejected"]
+        lines += ["counted = len(own)", "rejected = len(batch) - len(own)", after]
+        yield [*lines, "return received, counted, rejected"]
 
 
 def faults_in(way):

@@ -29,7 +29,8 @@ def fields_of(owner):
 
 
 def keeps_order(field):
-    return REORDERERS.isdisjoint(getattr(each, part, None) for each in ast.walk(field) for part in ["id", "attr", "arg"])
+    words = [getattr(each, part, None) for each in ast.walk(field) for part in ["id", "attr", "arg"]]
+    return REORDERERS.isdisjoint(words)
 
 
 class Classes:

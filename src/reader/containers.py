@@ -13,7 +13,8 @@ def builtins(names):
 # None of these changes what it's handed. They're grouped by what their results hold.
 SCALARS = builtins("abs all any bool bytes divmod float format hasattr hash id int isinstance range repr round")
 SCALARS += builtins("str type")
-COPIERS = [name for name in MAKERS if name not in SCALARS] + builtins("filter iter reversed sum") + ["copy.copy", "copy.deepcopy"]
+COPIERS = [name for name in MAKERS if name not in SCALARS] + builtins("filter iter reversed sum")
+COPIERS += ["copy.copy", "copy.deepcopy"]
 PAIRERS = builtins("enumerate zip")
 PICKERS = builtins("max min")
 LOOKERS = [*SCALARS, *COPIERS, *PAIRERS, *PICKERS, *builtins("dict.fromkeys map")]

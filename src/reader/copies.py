@@ -5,12 +5,12 @@ from functools import cache
 
 from .calls import is_plain
 from .classes import Classes
-from .containers import COPIERS, FLATTENERS, KEEPERS, MERGERS, PAIRERS, PICKERS, SCALARS, SETTERS, TAKERS, VIEWS
-from .containers import KEY_SETTERS, RESUMERS, as_bound, filled_by, inputs_of, is_constructor, keys_given_by, method_of
+from .containers import RESUMERS, SETTERS, filled_by, inputs_of, keys_given_by, method_of
 from .lists import identity, lists_in, scalars_among
 from .meanings import is_call_of, meaning
 from .members import entries_of, given_by, is_changed
-from .objects import MAKERS
+from .objects import defaults_of
+from .others import OtherCalls
 from .places import NAMESPACE, NOTHING, RAISED, SENT, Place, below, reachable, whole
 from .relays import Relays
 from .scopes import FUNCTIONS, name_bound_by, walk
@@ -38,7 +38,7 @@ class Copies:
         self.contents = defaultdict(set)  # What else can be got at from it.
         self.outside = set()  # The results of calls, and the like, that may be anything.
         self.unpacked = {}  # For each part of an unpacked value, that value and all the parts.
-        self.unseen, self.relays = Unseen(), Relays(self)
+        self.unseen, self.relays, self.others = Unseen(), Relays(self), OtherCalls(self)
         self.opened = set()  # Each is a place whose attributes are read by computed names, and the result.
         self.stuffed = set()  # Each is a place whose attributes are assigned by computed names, and the value.
         for scope in code.scopes.values():
@@ -208,13 +208,9 @@ class Copies:
             return
         if hasattr(scope, "instance_of"):
             self.copy(Place("variable", (scope, scope.parameters[0])), Place("instance", scope.instance_of))
-        args = scope.node.args
-        positional = [*args.posonlyargs, *args.args]
-        defaults = [*zip(reversed(positional), reversed(args.defaults)), *zip(args.kwonlyargs, args.kw_defaults)]
-        for arg, default in defaults:
+        for arg, default in defaults_of(scope.node.args):
             if default:
-                self.put(Place("variable", (scope, arg.arg)), default)
-        for arg in positional + args.kwonlyargs:
+                self.put(self.parameter(scope, arg.arg), default)
             if isinstance(owner := meaning(arg.annotation), ast.ClassDef):
                 self.copy(Place("variable", (scope, arg.arg)), Place("instance", owner))
 
@@ -317,10 +313,10 @@ class Copies:
             self.return_from(function, result)
         if isinstance(owner := meaning(call.func), ast.ClassDef):
             self.copy(result, Place("instance", owner))
-        self.read_reflection(call, result)
+        self.others.read_reflection(call, result)
         if is_other and not is_call_of(call, "builtins.len", "builtins.print"):
             self.relays.calls.append(call)
-            self.read_other_call(call, result)
+            self.others.read(call, result)
 
     def pass_arguments(self, function, arguments):
         packed = {each.arg for each in [function.node.args.vararg, function.node.args.kwarg] if each}
@@ -334,123 +330,3 @@ class Copies:
         self.copy(result, Place("result", function))
         if pauses(function):
             self.link(result, Place("paused", function.node))
-
-    def read_reflection(self, call, result):
-        match call.args:
-            case [owner] if is_call_of(call, "builtins.vars"):
-                self.read_attribute(namespace := ast.Attribute(owner, "__dict__", ast.Load()))
-                self.copy(result, self.place(namespace))
-            case [owner, ast.Constant(str(name)), *_] if is_call_of(call, "builtins.getattr"):
-                self.read_attribute(attribute := ast.Attribute(owner, name, ast.Load()))
-                self.copy(result, self.place(attribute))
-            case [owner, *_] if is_call_of(call, "builtins.getattr"):
-                self.opened.add((self.place(owner), result))
-            case [owner, ast.Constant(str(name)), value] if is_call_of(call, "builtins.setattr"):
-                self.read_attribute(attribute := ast.Attribute(owner, name, ast.Store()))
-                self.put(self.place(attribute), value)
-            case [owner, _, value] if is_call_of(call, "builtins.setattr"):
-                self.stuffed.add((self.place(owner), self.place(value)))
-            case [] if method_of(call) == "_asdict":
-                self.opened.add((self.place(call.func.value), result))
-            case [value] if method_of(call) in ("send", "asend"):
-                self.unseen.hide(SENT, [self.place(value)])
-
-    def read_other_call(self, call, result):
-        if (method := method_of(call)) in KEEPERS | MERGERS:
-            self.read_filling(as_bound(call), method)
-        is_known = self.classes.read_call(call) or self.read_known_call(call, result)
-        if self.is_wary or not is_known:
-            self.guess_at_call(call, result)
-        if is_known:
-            return
-        if method in VIEWS:
-            self.link(result, self.place(call.func.value))  # It's as long as its dictionary.
-        else:
-            self.outside.add(result)
-            self.hide_inputs(call, result)
-
-    def hide_inputs(self, call, result):
-        """Any part of its result may be any part of what it's handed, or of what its receiver was."""
-        inputs = [self.place(each) for each in inputs_of(call) if not isinstance(each, ast.Constant)]
-        if is_call_of(call, "builtins.map"):
-            inputs = inputs[:1] + list(map(self.items, inputs[1:]))
-        elif is_call_of(call, "builtins.getattr"):
-            inputs = inputs[2:]
-        if not is_constructor(call):
-            self.unseen.readers.add(result)
-        self.unseen.hide(result, inputs)
-        self.unseen.expose(result, result)
-        self.unseen.expose(self.place(call.func.value if method_of(call) else call.func), result)
-
-    def read_filling(self, call, method):
-        receiver = self.place(call.func.value)
-        if method in MERGERS:
-            return self.merge_inputs(receiver, call, takes_pairs=method == "update")
-        has_key = method in KEY_SETTERS | {"insert"} and len(call.args) > 1
-        for each in inputs_of(call)[has_key:]:
-            self.put(self.items(receiver), each)
-
-    def read_known_call(self, call, result):
-        """Returns whether it's one of Python's own, whose result holds no more than this finds."""
-        inputs = [self.place(each) for each in inputs_of(call) if not isinstance(each, ast.Constant)]
-        if is_call_of(call, "collections.defaultdict") and call.args:
-            self.read_factory(self.items(result), call.args[0])
-            self.merge_inputs(result, ast.Call(call.func, call.args[1:], call.keywords), takes_pairs=True)
-        elif is_call_of(call, "dataclasses.field"):
-            for each in call.keywords:
-                (self.read_factory if each.arg == "default_factory" else self.put)(result, each.value)
-        elif is_call_of(call, *COPIERS):
-            self.merge_inputs(result, call, takes_pairs=is_call_of(call, *FLATTENERS))
-        elif is_call_of(call, "builtins.dict.fromkeys"):
-            for each in call.args[1:]:
-                self.put(self.items(result), each)
-        elif is_call_of(call, "builtins.next") and call.args:
-            self.copy(result, self.items(self.place(call.args[0])))
-            for default in call.args[1:]:
-                self.put(result, default)
-        elif is_call_of(call, *PAIRERS):
-            for each in inputs:
-                self.share_items(self.items(result), each)
-        elif is_call_of(call, *PICKERS):
-            for each in inputs:
-                self.copy(result, self.items(each))
-            for each in inputs_of(call)[1 if len(call.args) == 1 else 0 :]:  # Any but the one that it goes through.
-                self.put(result, each)
-        elif method_of(call) == "popitem" or method_of(call) == "copy" and not inputs_of(call):
-            self.share_items(result, self.place(call.func.value))
-        elif method_of(call) in TAKERS:
-            self.copy(result, self.items(self.place(call.func.value)))
-            for default in call.args[1:]:
-                self.put(result, default)
-        else:
-            return is_call_of(call, *SCALARS) or is_call_of(call, "builtins.vars") and bool(call.args)
-        return True
-
-    def read_factory(self, target, factory):
-        """Gives the target whatever a function of no arguments may make."""
-        match factory:
-            case ast.Call(args=[maker, inner]) if is_call_of(factory, "functools.partial"):
-                if meaning(maker) == "collections.defaultdict":
-                    return self.read_factory(self.items(target), inner)
-        self.relays.factories.append((self.place(factory), target))
-        is_method = isinstance(factory, ast.Attribute) and self.code.methods_of(factory.value, [factory.attr])
-        is_defined = isinstance(meaning(factory), (*FUNCTIONS, ast.ClassDef)) or isinstance(factory, ast.Lambda)
-        if not is_method and not is_defined and meaning(factory) not in MAKERS + SCALARS:
-            self.outside.add(made := Place("made by", factory))
-            self.copy(target, made)
-            self.contents[made].add(self.place(factory))
-
-    def guess_at_call(self, call, result):
-        """It may return what it's handed, or a part of that, or something that holds it."""
-        inputs = [self.place(each) for each in inputs_of(call) if not isinstance(each, ast.Constant)]
-        method, receiver = method_of(call), self.place(call.func.value if method_of(call) else call.func)
-        for each in inputs:
-            self.copy(result, self.items(each))
-            self.share_items(result, each)
-        self.contents[result].update(inputs)
-        if method == "items":
-            self.share_items(self.items(result), receiver)
-        elif method == "values":
-            self.share_items(result, receiver)
-        elif method not in TAKERS | {"keys"}:
-            self.contents[result].add(receiver)

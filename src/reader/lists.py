@@ -4,10 +4,10 @@ import ast
 from .containers import APPENDERS, builtins, is_collection
 from .meanings import is_call_of, meaning
 from .members import entries_of, given_by, is_literal_number, member_of
-from .objects import TYPES
+from .objects import TYPES, defaults_of
 
 FIXED_TYPES = [*builtins("bytes frozenset range str tuple"), "typing.FrozenSet", "typing.Tuple"]
-LIST_TYPES = {*TYPES, "typing.Deque", "typing.MutableSequence", "collections.abc.MutableSequence"} - {*FIXED_TYPES}
+LIST_TYPES = {*TYPES, "typing.MutableSequence", "collections.abc.MutableSequence"} - {*FIXED_TYPES}
 
 
 def list_depths(annotation, depth=0):
@@ -37,10 +37,10 @@ def used_as_lists(node):
 
 def lists_in(scope, copies):
     """The places where it makes a list or the like, annotates one or uses one."""
-    annotated = [(copies.place(node.target), node.annotation) for node in scope.nodes if isinstance(node, ast.AnnAssign)]
+    declarations = [node for node in scope.nodes if isinstance(node, ast.AnnAssign)]
+    annotated = [(copies.place(node.target), node.annotation) for node in declarations]
     if scope.parameters:
-        args = [*scope.node.args.posonlyargs, *scope.node.args.args, *scope.node.args.kwonlyargs]
-        annotated += [(copies.parameter(scope, arg.arg), arg.annotation) for arg in args]
+        annotated += [(copies.parameter(scope, arg.arg), arg.annotation) for arg, _ in defaults_of(scope.node.args)]
     found = [place.at_depth(place.depth + depth) for place, given in annotated for depth in list_depths(given)]
     made = [node for node in scope.nodes if is_collection(node) and not makes_fixed(node)]
     used = [each for node in scope.nodes for each in used_as_lists(node) if isinstance(each, (ast.Name, ast.Attribute))]

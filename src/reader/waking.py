@@ -29,7 +29,7 @@ class Waking:
         self.sleepers = self.find_sleepers(self.wrappers_among(nodes))
 
     def find_sleepers(self, wrappers):
-        """Returns a function that gives the functions, generators and iterable instances that a place may be or wrap."""
+        """Returns what gives the functions, generators and iterable instances that a place may be or wrap."""
         users = self.copies.users
         code = [each for each in users if each.kind in ("code", "paused") and each.depth == 0]
         iterables = [Place("instance", each) for each in self.code.classes if self.code.inherited(each, TO_CONTENTS)]
@@ -111,7 +111,8 @@ class Waking:
         code, found = self.code, []
         for instance in self.borrowers and self.borrowers & self.copies.may_be(self.copies.place(receiver)):
             if not code.inherited(owner := instance.which, [name]):
-                is_collection = all(str(each).startswith(("collections.", "typing.")) for each in code.outside_bases(owner))
+                bases = code.outside_bases(owner)
+                is_collection = all(str(each).startswith(("collections.", "typing.")) for each in bases)
                 found += code.inherited(owner, TO_CONTENTS if is_collection else code.methods.keys() - {*CONSTRUCTORS})
         return found
 
