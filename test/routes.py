@@ -81,6 +81,7 @@ OUTSIDE_OBJECTS = """
 box = SimpleNamespace(rows=it) => box.rows
 box = SimpleNamespace(inner=SimpleNamespace(rows=[it])) => box.inner.rows[0]
 box = SimpleNamespace(rows=it); unrelated = SimpleNamespace(); unrelated.rows = [] => box.rows
+box = copy.copy(SimpleNamespace(rows=it)) => box.rows
 box = SimpleNamespace(); setattr(box, "rows", it) => box.rows
 box = SimpleNamespace(); crate = box; name = "rows"; setattr(crate, name, it) => box.rows
 box = SimpleNamespace(); box.rows = it => getattr(box, "rows")

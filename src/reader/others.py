@@ -84,6 +84,8 @@ class OtherCalls:
                 (self.read_factory if each.arg == "default_factory" else copies.put)(result, each.value)
         elif is_call_of(call, *COPIERS):
             copies.merge_inputs(result, call, takes_pairs=is_call_of(call, *FLATTENERS))
+            for each in inputs if is_call_of(call, "copy.copy") else []:
+                copies.unseen.expose(each, result)  # It has the same attributes.
         elif is_call_of(call, "builtins.dict.fromkeys"):
             for each in call.args[1:]:
                 copies.put(copies.items(result), each)
