@@ -103,6 +103,7 @@ def script(simple, count):
     lines += ["def show(rows):", "    own = []", "    for row in rows: own.append(row)"]
     if simple is wild:
         lines += ["def stow(shelf, rows): shelf.insert(len(shelf), rows)"]
+        lines += ["G = fresh()"]  # A list that only the file makes isn't taken to be one that a caller passes in.
         lines += ["def reset():", "    global G", "    G = [1, 2, 3, 4]"]
         lines += ["class Desk:", "    def fill(self): self.rows.append(1)"]
     for number in range(count):
