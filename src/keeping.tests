@@ -183,6 +183,8 @@ test "strings that the file doesn't put in my holder make no difference to the r
     ("totals", "totals['a'] += n", "H = \{'a': @, 'b': @}; f(None, dict.fromkeys(H, 0), 1)"),
     ("totals", "totals['a'] += n", "H = \{'a': @}; f(None, \{kind: 0 for kind in H}, 1)"),
     ("self", "self.a += n", "class Sign:\n def show(self, n): self.a = self.b = @; self.a += n"),
+    ("totals", "totals['a'] += n", "H = \{'a': @}; f(None, dict(zip(H, [0, 0])), 1)"),
+    ("totals", "totals['a'] += n", "def new(n): return \{'a': @}, \{}\nH, t = new(1); f(0, t, 1)"),
     ("self", "self.a += n", "class Sign:\n a = b = @"),
     ("self", "self.a += n", "class Sign:\n a: str\n def show(self, b: str): self.b = b"),
   )

@@ -24,6 +24,9 @@ def group(ballots):
     for b in ballots: groups.setdefault(b.precinct, []).append(b)
     return groups
 
+def check(ballots):
+    return ballots, [b for b in ballots if b.valid], ballots[0].precinct
+
 def new_pile(): return []
 def stow(pile, b): pile.append(b)
 def is_valid(b): log(b); return b.valid
@@ -64,6 +67,11 @@ pass => valid = list(map(lambda b: b, batch)) => valid
 pass => valid = sorted(batch, key=lambda b: is_valid(b)) => valid
 pass => valid, bad = split(batch) => valid
 pass => good, bad = split(batch); good.append(batch[0]) => bad
+pass => _, valid, precinct = check(batch) => valid
+by = [[], []] => for precinct, valid in zip(PRECINCTS, by): valid.extend(batch) => valid
+pass => for b, valid in [(b, []) for b in batch]: valid.append(b) => valid
+by = dict((each, []) for each in PRECINCTS) => for b in batch: by[b.precinct].append(b) => by[0]
+by = dict(zip(PRECINCTS, ([], []))) => for b in batch: by[b.precinct].append(b) => by[0]
 pass => pair = split(batch) => pair[0]
 pass => groups = group(batch) => groups[0]
 pass => for precinct, valid in group(batch).items(): pass => valid
@@ -114,7 +122,7 @@ def faults_in(way):
     cases = list(bodies(way))
     source = TOP + "".join(f"def f{at}(given):\n    " + "\n    ".join(lines) + "\n" for at, lines in enumerate(cases))
     report = report_on(source, ["received == counted + rejected"])
-    exec(source, world := {"load": load, "log": id, "save": lambda handed: handed.clear()})
+    exec(source, world := {"PRECINCTS": [0, 1], "load": load, "log": id, "save": lambda handed: handed.clear()})
     for at, lines in enumerate(cases):
         received, counted, rejected = world[f"f{at}"]([load()])
         assert received == counted + rejected, f"this way resizes the batch: {way}"

@@ -37,6 +37,7 @@ books = [it].copy() => books[0]
 books = copy.copy([it]) => books[0]
 books = [[[[[it]]]]] => books[0][0][0][0][0]
 books = sum([[it]], []) => books[0]
+books = sum([(it, 1)], ()) => books[0]
 books = list(zip("a", [it])) => books[0][1]
 books = [each for each in [it]] => books.pop()
 books = [0]; [0 for books[0] in [it]] => books[0]
@@ -58,6 +59,9 @@ piles = {"late": it}; table = dict(**piles) => table["late"]
 table = {"late": it}.copy() => table["late"]
 table = dict([("late", it)]) => table["late"]
 table = dict(zip(["late"], [it])) => table["late"]
+table = dict((name, it) for name in "ab") => table["a"]
+for _, last in zip("a", [it]): pass => last
+for _, last in sorted(enumerate([it])): pass => last
 table = dict.fromkeys(["late"], it) => table["late"]
 table = OrderedDict(late=it) => table["late"]
 table = defaultdict(list, late=it) => table["late"]
@@ -69,6 +73,7 @@ table = {"late": it} => next(iter(table.values()))
 table = {} => table.get("late", it)
 table = [] => max(table, default=it)
 table = iter([]) => next(table, it)
+table = dict([(it, 1)]) => next(iter(table))
 table = {it: 1} => next(iter(table))
 table = {}; table[it] = 1 => list(table.keys())[0]
 table = {each: 1 for each in [it]} => list(table.items())[0][0]
@@ -114,6 +119,8 @@ SHELF = []|def helper(each): SHELF.append(each) :: list(map(helper, [it])) => SH
 SHELF = []|def helper(name, each): SHELF.append(each) :: partial(helper, 1)(it) => SHELF[-1]
 def helper(rows): return rows :: more = {"rows": it} => helper(**more)
 def helper(*rest): return rest[1] :: pass => helper(1, it)
+def helper(each): return (1, []) if each is None else (2, each) :: _, last = helper(it) => last
+def helper(each):|    if each is None: return 1, []|    return 2, each :: _, last = helper(it) => last
 def helper(each): return each, each :: it, last = helper(it) => last
 def inner(each):|    return each|    yield|def helper(each): yield (yield from inner(each)) :: pass => next(helper(it))
 def helper():|    return it|    yield|try: next(helper())|except StopIteration as end: last = end.value => last
@@ -191,7 +198,7 @@ def variants(route):
     top, _, rest = route.rpartition(" :: ")
     setup, same = (re.sub(r"(?<! )\|", "\n", each) for each in rest.split(" => "))
     for (made, before, after, changes), is_given, is_reversed in itertools.product(KINDS, [False, True], [False, True]):
-        if re.search(r"\{(it|each):|table\[it\]", setup) and (made != "Center()" or is_given and is_reversed):
+        if re.search(r"\{(it|each):|table\[it\]|\(it, 1\)\]", setup) and (made != "Center()" or is_given and is_reversed):
             continue  # Only an object can be a key, and the file has to show that it's one.
         start = f"it = {'given' if is_given else made}\n{setup}" + f"\nsame = {same}" * is_reversed
         counted, other = ("same", "it") if is_reversed else ("it", same)

@@ -2,7 +2,7 @@
 import ast
 
 from .calls import IN_PLACE, is_plain, is_unpacking
-from .containers import FLATTENERS, inputs_of
+from .containers import DICTIONARIES, inputs_of
 from .meanings import is_call_of, meaning
 from .members import given_by, makes_property
 from .objects import MAKERS
@@ -123,7 +123,7 @@ class Classes:
             for each in inputs_of(call):
                 copies.put(copies.items(instance), each)
         elif bases:
-            copies.merge_inputs(instance, call, takes_pairs=not bases.isdisjoint(FLATTENERS))
+            copies.merge_inputs(instance, call, takes_pairs=not bases.isdisjoint(DICTIONARIES))
         if not bases <= {*MAKERS, NAMED_TUPLE}:
             self.fill_inherited(owner, call)
 

@@ -19,8 +19,8 @@ PAIRERS = builtins("enumerate zip")
 PICKERS = builtins("max min")
 LOOKERS = [*SCALARS, *COPIERS, *PAIRERS, *PICKERS, *builtins("dict.fromkeys map")]
 
-# Their results' items may be items of items.
-FLATTENERS = ["builtins.dict", "builtins.sum", "collections.OrderedDict", "collections.defaultdict"]
+# These may be made from pairs.
+DICTIONARIES = ["builtins.dict", "collections.OrderedDict", "collections.defaultdict"]
 
 # Methods.
 TAKERS = {"get", "get_nowait", "pop", "popleft", "setdefault", "__getitem__", "__next__"}

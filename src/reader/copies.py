@@ -5,6 +5,7 @@ from functools import cache
 
 from .calls import is_plain
 from .classes import Classes
+from .columns import columns, item_rows_of, rows_of
 from .containers import RESUMERS, SETTERS, filled_by, inputs_of, keys_given_by, method_of
 from .lists import identity, lists_in, scalars_among
 from .meanings import is_call_of, meaning
@@ -38,6 +39,7 @@ class Copies:
         self.contents = defaultdict(set)  # What else can be got at from it.
         self.outside = set()  # The results of calls, and the like, that may be anything.
         self.unpacked = {}  # For each part of an unpacked value, that value and all the parts.
+        self.paired_keys = []  # Each is the first part of a pair, and the dictionary that's made from that.
         self.unseen, self.relays, self.others = Unseen(), Relays(self), OtherCalls(self)
         self.opened = set()  # Each is a place whose attributes are read by computed names, and the result.
         self.stuffed = set()  # Each is a place whose attributes are assigned by computed names, and the value.
@@ -65,11 +67,12 @@ class Copies:
         holders += [Place("instance", each) for each in self.code.classes]
         self.holders = reachable(holders, self.users.get, barred=self.unpacked)
         views = [node for node in nodes if isinstance(node, ast.Call) and method_of(node) == "keys"]
-        for key, dictionary in (pair for node in nodes for pair in keys_given_by(node)):
+        keys = [(key, self.place(dictionary)) for node in nodes for key, dictionary in keys_given_by(node)]
+        for key, dictionary in keys + self.paired_keys:
             if self.place(key) in self.holders:
-                same = reachable(self.may_be(self.place(dictionary)), self.users.get) if views else ()
-                for each in [dictionary, *(view for view in views if self.place(view.func.value) in same)]:
-                    self.put(self.items(self.place(each)), key)
+                same = reachable(self.may_be(dictionary), self.users.get) if views else ()
+                for each in [dictionary, *(self.place(view) for view in views if self.place(view.func.value) in same)]:
+                    self.put(self.items(each), key)
 
     def settle(self, sums):
         """Adds the copies that depend on others, until there are no more."""
@@ -180,6 +183,11 @@ class Copies:
         for each in inputs_of(call):
             if each in named:
                 self.put(self.items(target), each)
+            elif takes_pairs and (pairs := columns(item_rows_of(each, self.code), 2)):
+                self.share_items(target, self.place(each))  # A set keeps the pairs themselves.
+                self.paired_keys += [(key, target) for key in pairs[0]]
+                for value in pairs[1]:
+                    self.put(self.items(target), value)
             elif not isinstance(each, ast.Constant):
                 self.merge(target, self.place(each), takes_pairs)
 
@@ -187,15 +195,20 @@ class Copies:
         if not isinstance(node, ast.Constant):
             self.copy(target, self.place(node))
 
-    def give(self, target, source):
+    def give(self, target, source, rows=None):
+        """`rows` has the parts of each tuple that the source may be, if that's known."""
         self.copy(self.place(target), source)
         if isinstance(target, ast.Starred):  # In `first, *rest = a, b`, it's been paired with its one item.
             self.copy(self.items(self.place(target)), source)
         parts = [Place("item", part) for part in target.elts] if isinstance(target, (ast.Tuple, ast.List)) else []
-        for part in parts:
+        known = columns(rows, len(parts)) if not any(isinstance(each.which, ast.Starred) for each in parts) else None
+        for at, part in enumerate(parts):
             self.give(part.which, part)
             self.unpacked[part] = (source, parts)
-            if isinstance(part.which, ast.Starred):
+            if known:
+                for each in known[at]:
+                    self.put(part, each)
+            elif isinstance(part.which, ast.Starred):
                 self.share_items(part, source)
             else:
                 self.copy(part, self.items(source))
@@ -217,14 +230,15 @@ class Copies:
     def read_statement(self, node, scope):
         for target, value in given_by(node):
             if not isinstance(value, ast.Constant):
-                self.give(target, self.place(value))
+                is_unpacked = isinstance(target, (ast.Tuple, ast.List))
+                self.give(target, self.place(value), rows_of(value, self.code) if is_unpacked else None)
         if isinstance(scope.node, ast.ClassDef) and name_bound_by(node) and not isinstance(node, FUNCTIONS):
             self.copy(Place("attribute", name_bound_by(node)), Place("variable", node.variable))
         match node:
             case ast.NamedExpr():
                 self.put(self.place(node.target), node.value)
             case ast.For() | ast.AsyncFor() | ast.comprehension():
-                self.give(node.target, self.items(self.place(node.iter)))
+                self.give(node.target, self.items(self.place(node.iter)), item_rows_of(node.iter, self.code))
             case ast.withitem() if node.optional_vars:
                 self.give(node.optional_vars, manager := self.place(node.context_expr))
                 self.give(node.optional_vars, self.items(manager))  # What a @contextmanager yields.

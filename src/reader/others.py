@@ -1,7 +1,7 @@
 """Where a call of code outside the file may put what it's handed. Of Python's own functions, that's known."""
 import ast
 
-from .containers import COPIERS, FLATTENERS, KEEPERS, KEY_SETTERS, MERGERS, PAIRERS, PICKERS, SCALARS, TAKERS, VIEWS
+from .containers import COPIERS, DICTIONARIES, KEEPERS, KEY_SETTERS, MERGERS, PAIRERS, PICKERS, SCALARS, TAKERS, VIEWS
 from .containers import as_bound, inputs_of, is_constructor, method_of
 from .meanings import is_call_of, meaning
 from .objects import MAKERS
@@ -82,8 +82,11 @@ class OtherCalls:
         elif is_call_of(call, "dataclasses.field"):
             for each in call.keywords:
                 (self.read_factory if each.arg == "default_factory" else copies.put)(result, each.value)
+        elif is_call_of(call, "builtins.sum"):
+            for each in inputs:
+                copies.merge(result, each, takes_pairs=True)
         elif is_call_of(call, *COPIERS):
-            copies.merge_inputs(result, call, takes_pairs=is_call_of(call, *FLATTENERS))
+            copies.merge_inputs(result, call, takes_pairs=is_call_of(call, *DICTIONARIES))
             for each in inputs if is_call_of(call, "copy.copy") else []:
                 copies.unseen.expose(each, result)  # It has the same attributes.
         elif is_call_of(call, "builtins.dict.fromkeys"):
