@@ -1,12 +1,9 @@
-import ./expectation { Expectation }
-import ./report { Request, report }
-import ./syntax { Python }
+import ./tests/helpers { below_exits, function, report_on }
 
 // What's printed below the refusal of an equation, in a function with this body.
 fn explanation(body: Str, equation: Str) -> List<Text> {
-  script = Python.parse_script("def f(n, items):\n " + body.replace("\n", "\n "))
-  request = Request { routines: ["f"], expectations: [Expectation.parse(equation)] }
-  report(script, request).text.lines().filter_map(line => "{try line.strip_prefix("      ")}")
+  below_exits(report_on(function("n, items", body), ["f"], [equation]))
+    .filter_map(line => "{try line.strip_prefix("  ")}")
 }
 
 test "the path has each turn, and only the assignments that matter" {
@@ -167,8 +164,7 @@ test "two lengths that one line gives a name are told apart" {
   expect explanation("m = g(); a = len(m); m = g(); b = len(m)", "a == b")[0]
     == "on this path, left - right ends as -<len(m) from line 2, #2> + <len(m) from line 2>"
 
-  script = Python.parse_script("\n\ndef f(m): a = len(m); m = g(); b = len(m)")
-  expect report(script, Request { routines: [], expectations: [Expectation.parse("a == b")] }).text
+  expect report_on("\n\ndef f(m): a = len(m); m = g(); b = len(m)", expected: ["a == b"])
     .contains("ends as <len(m) from line 3> - <len(m) from line 3, #2>\n")
 }
 

@@ -1,21 +1,4 @@
-import ./notation { equation_text }
-import ./syntax { Python }
-
-// The equations at each exit of the function `f`, with a bar between one exit and the next.
-fn found_in(source: Str) -> Text {
-  script = Python.parse_script(source)
-  findings =
-    examine(script.routines.first_where(each => each.name == "f") else panic("there's an f"))
-  variables = findings.lowered.variables
-  exits = findings.exits.map(exit => {
-    findings.equations_at(exit).map(row => equation_text(row, variables)).join(", ")
-  })
-
-  exits.join(" | ")
-}
-
-// The same, for the body of a function.
-fn found(body: Str) -> Text { found_in("def f(n, items):\n " + body.replace("\n", "\n ")) }
+import ./tests/helpers { found, found_in }
 
 test "assignments are carried exactly" {
   expect found("a = n + 1; b = 3 * a - n") == "a == n + 1, b == 2*n + 3"

@@ -1,31 +1,14 @@
-import ./report { Request, report }
-import ./syntax { Python }
+import ./tests/helpers { below_exits, block, report_on, verdicts_in }
 
 // The report on a method with this body, in a class whose counters are a, b and c.
-fn report_on(body: Str, kept: [Str], method: Str = "f") -> List<Text> {
-  source = "class C:\n def {method}(self, n, totals):\n  "
-    + body.replace("\n", "\n  ")
-    + "\n def clear(self): self.a = self.b = self.c = 0\nfrom collections import Counter"
-  equations = kept.map(text => Expectation.parse(text))
-  request = Request {
-    routines: ["C.{method}"],
-    expectations: [],
-    kept: equations,
-    with_kept_fields: Python.parse_script_with(
-      source,
-      equations.flat_map(each => copy each.names),
-    ).routines,
-  }
-
-  report(Python.parse_script(source), request).text.lines().map(line => "{line.trim()}")
+fn report_on_method(body: Str, kept: List<Text>, name: Str = "f") -> Text {
+  methods =
+    block("def {name}(self, n, totals)", body) + "def clear(self): self.a = self.b = self.c = 0"
+  report_on(block("class C", methods) + "from collections import Counter", ["C.{name}"], kept: kept)
 }
 
-// For each verdict, "kept" or else what its drift ends as.
-fn verdicts(body: Str, kept: [Str], method: Str = "f") -> List<Text> {
-  report_on(body, kept, method).filter_map(line => {
-    if line.starts_with("kept: ") { return "kept" }
-    "{try line.strip_prefix("on this path, ")}"
-  })
+fn verdicts(body: Str, kept: List<Text>, name: Str = "f") -> List<Text> {
+  verdicts_in(report_on_method(body, kept, name))
 }
 
 const balance = "self.a == self.b + self.c"
@@ -58,8 +41,8 @@ test "a field that's never mentioned is followed like any other, but isn't print
   expect verdicts("self.a += 1; self.b += 1; n.c = 5", [balance])
     == ["left - right ends as old(self.a) - old(self.b) - <self.c from line 3>"]
 
-  lines = report_on(`totals = Counter(); totals["a"] += 0`, [`totals["b"] == totals["c"]`])
-  expect lines[2..4] == [`totals["a"] == 0`, `kept: totals["b"] == totals["c"]`]
+  printed = report_on_method(`totals = Counter(); totals["a"] += 0`, [`totals["b"] == totals["c"]`])
+  expect below_exits(printed)[..2] == [`totals["a"] == 0`, `kept: totals["b"] == totals["c"]`]
 }
 
 test "a counter that's taken to have a value can't make += raise" {
@@ -92,7 +75,7 @@ test "an assignment to a computed key assigns each of that holder's keys" {
 test "an annotation makes no difference to what an assignment does" {
   target = each("m", "self.a", "n.a", "n.inner.a", "totals['a']", "totals[n]", "n[g(self)]")
   value = each("1", "n", "g(self, totals)")
-  kept = [balance, `totals["a"] == 0`]
+  kept: List<Text> = [balance, `totals["a"] == 0`]
   start = "self.b += 0; totals['a'] += 0\n"
   expect verdicts("{start}{target}: int = {value}", kept)
     == verdicts("{start}{target} = {value}", kept)
@@ -111,7 +94,6 @@ test "a length that's read twice in a with is still one value" {
 // The lines about each routine that's listed, in a file that also has one which keeps the equation.
 fn sections(source: Str, holder: Str, skips_raises: Bool = false) -> List<Text> {
   equation = if holder == "self" { "self.a == self.b" } else { `totals["a"] == totals["b"]` }
-  kept = Expectation.parse(equation)
   whole = """
     {source}
     from collections import Counter
@@ -119,15 +101,8 @@ fn sections(source: Str, holder: Str, skips_raises: Bool = false) -> List<Text> 
     class Start:
      def start(self): self.a = self.b = 0
     """
-  request = Request {
-    routines: [],
-    expectations: [],
-    skips_raises,
-    kept: [kept],
-    with_kept_fields: Python.parse_script_with(whole, kept.names).routines,
-  }
-
-  report(Python.parse_script(whole), request).text.split_text("\n\n").map(each => "{each}")
+  printed = report_on(whole, kept: [equation], skips_raises: skips_raises)
+  printed.split_text("\n\n").map(each => "{each}")
 }
 
 fn any_assignment() -> Str {

@@ -1,8 +1,6 @@
 // Makes up assignments that give unknown values to counters, and compares the report with a model
 // that only keeps track of which value each counter was given last.
-import ./expectation { Expectation }
-import ./report { Request, report }
-import ./syntax { Python }
+import ./tests/helpers { function, report_on, verdicts_in }
 
 type Counter = a | b | c | d
 
@@ -62,14 +60,10 @@ fn Assignment.given(self, part: Size) -> List<Counter> {
   @targets.filter_map(places => places[part]) + @parts[part].bound
 }
 
-// For each equation, "holds" or else the amount of its drift. The assignment is on line 3.
-fn verdicts(assignment: Assignment, equations: [Text]) -> List<Text> {
-  script = Python.parse_script("def f(n):\n a = b = c = d = n\n {assignment.code()}")
-  expectations = equations.map(text => Expectation.parse(text))
-  report(script, Request { routines: ["f"], expectations }).text.lines().filter_map(line => {
-    if line.starts_with("    holds: ") { return "holds" }
-    "{try line.strip_prefix("      on this path, left - right ends as ")}"
-  })
+// The assignment is on line 3.
+fn verdicts(assignment: Assignment, equations: List<Text>) -> List<Text> {
+  source = function("n", "a = b = c = d = n\n{assignment.code()}")
+  verdicts_in(report_on(source, ["f"], equations))
 }
 
 test "counters are known to be equal exactly if they hold one value" (assignment: Assignment) {
@@ -94,6 +88,8 @@ test "each value has one name in a drift, after its leftmost counter" (assignmen
     }
 
     given = assignment.given(assignment.held_by(x) else continue)
-    if Set.of(given).size > 1 { expect names[i].starts_with("<{given[0]} from line 3") }
+    if Set.of(given).size > 1 {
+      expect names[i].starts_with("left - right ends as <{given[0]} from line 3")
+    }
   }
 }
