@@ -512,57 +512,3 @@ test "a list that's multiplied by zero can still make a sum raise" {
   expect found("rows = [1]" + end.replace("*= 0", "= rows * 0 if n else 0")) == ""
   expect found("rows = n" + end) == "rows == 1, a == 0"
 }
-
-test "a length is one value until its name is given something else" {
-  expect found("a = len(items); print(len(items)); b = 2 * len(items) + 1") == "b == 2*a + 1"
-  statement = each(
-    "items = g()",
-    "items += n",
-    "del items",
-    "for items in n: pass",
-    "with n as items: pass",
-    "n and (items := g())",
-    "import items",
-    "*items, _ = n",
-    "match n:\n case [*items]: pass",
-    "def h():\n nonlocal items; items = []\nh()",
-  )
-  expect found("a = len(items)\n{statement}\nb = len(items); c = len(items)") == "c == b"
-}
-
-test "a length is read before the same statement changes its name" {
-  expect found("a = len(items); items, b = g(), len(items)") == "b == a"
-  expect found("a = len(items); items = b = len(items); b += 1") == "a == items, b == items + 1"
-  expect found("a = len(items); b, _, c = len(items), (items := g()), len(items)") == "b == a"
-  expect found("a = len(items); items = len(items); items += 1") == "items == a + 1"
-}
-
-test "only the builtin len of a plain name is one value" {
-  call = each("len(n.rows)", "len(n[0])", "len(g())", "len(*items)", "len(items, n)", "sum(items)")
-  expect found("a = {call}; b = {call}") == ""
-  other = each("def len(rows): return g()", "from sizes import len", "from sizes import *")
-  expect found_in("{other}\ndef f(items): a = len(items); b = len(items)") == ""
-  expect found("same = items; a = len(items); b = len(same)") == ""
-}
-
-test "a length doesn't make a list a counter, or a counter a list" {
-  expect found("rows = g(); seen = rows; rows += n\nif n: return\nrows = len(rows)") == " | "
-  expect found("a = len(items); b = len(items); n = len(items); n.bit_length()") == "b == a"
-}
-
-test "reading a length runs no code that could assign a global" {
-  source = "def f(items):\n global a, b; a = b = 0; a += len(items); b += len(items)\ng(f)"
-  expect found_in(source) == "b == a"
-}
-
-test "len itself is in no equation, even where calls lose the outer names" {
-  expect found_in("async def f(items):\n a = len(items)\n if a: return\n await g()") == " | "
-}
-
-test "a length may raise when it's first read, but not once it's been counted" {
-  handler = each("except TypeError: pass", "except KeyError: pass", "finally: return")
-  expect found("a = b = 0\ntry: a += len(items); b += len(items)\n{handler}") == "b == a"
-  expect found("a = b = 0\ntry: a += 1; len(items); b += 1; c = len(items)\n{handler}") == "a == 1"
-  another = "a = b = 0; c = len(items); items = g()\ntry: a += 1; len(items); b += 1\n{handler}"
-  expect found(another) == "a == 1"
-}

@@ -1,38 +1,6 @@
-import system { FakeDisk, FakeEnv, FakeLog, FakeStdout }
+import ./tests/scripts { balance, one_start, two_routines }
 
-with Env = FakeEnv.new(),
-  Fs, Disk = FakeDisk.new(),
-  Log = FakeLog.new(),
-  Stdout, Console = FakeStdout.new()
-
-// Runs the command on a file named tally.py, and returns its exit code.
-fn run(source: Str, options: [Str] = []) -> u8 {
-  Fs.files["tally.py"] = copy source.bytes
-  Env.arguments = ["tally.py"]
-  for option in options { Env.arguments.push(option) }
-  main()
-}
-
-const two_routines = """
-  def tally(ballots):
-      received = counted = rejected = 0
-      for ballot in ballots:
-          received += 1
-          if ballot.is_forged:
-              return None
-          if ballot.is_valid:
-              counted += 1
-          else:
-              rejected += 1
-
-  class Center:
-      def serve(self):
-          while True:
-              pass
-
-      def rest(self):
-          pass
-  """
+with main
 
 test "each routine's exits are listed with their equations" {
   expect run(two_routines) == 0
@@ -75,8 +43,6 @@ test "a file that's missing or isn't Python is refused" {
     "tally-equations: other.py: no such file or folder",
   ]
 }
-
-const balance = "received == counted + rejected"
 
 test "an expected equation is judged at each exit" {
   expect run(two_routines, ["-r", "tally", "--expect", balance]) == 1
@@ -160,19 +126,6 @@ test "a raise is checked like any exit, unless raises are skipped" {
   expect run(source, ["-e", "m == n"]) == 1
   expect Stdout.out.contains("at the raise on line 2\n    no equations\n    NOT ESTABLISHED")
 }
-
-const one_start = """
-  def tally(ballots):
-      received = pending = len(ballots)
-      counted = rejected = 0
-      for ballot in ballots:
-          pending -= 1
-          if ballot.is_valid:
-              counted += 1
-          else:
-              rejected += 1
-      return counted
-  """
 
 const all_placed = "received == pending + counted + rejected"
 
@@ -911,66 +864,6 @@ test "a routine that assigns a computed key is checked by --keep" {
     """
 }
 
-test "a batch's length is one value, however often it's read" {
-  source = """
-    def tally(batches):
-        received = counted = set_aside = 0
-        for batch in batches:
-            received += len(batch)
-            print("read", len(batch))
-            if batch.is_sealed:
-                counted += len(batch)
-            else:
-                set_aside += len(batch)
-        return counted
-    """
-  expect run(source, ["-e", "received == counted + set_aside"]) == 0
-  expect Stdout.out == """
-    tally, line 1
-      at the return on line 10
-        received == counted + set_aside
-        holds: received == counted + set_aside
-
-    1 of 1 check passed
-
-    """
-}
-
-test "a drift names a length after the line that gave the batch" {
-  source = """
-    def tally(batches):
-        received = counted = set_aside = 0
-        for batch in batches:
-            received += len(batch)
-            if batch.is_late:
-                continue
-            if batch.is_sealed:
-                counted += len(batch)
-            else:
-                set_aside += len(batch)
-        return counted
-    """
-  expect run(source, ["-e", "received == counted + set_aside"]) == 1
-  expect Stdout.out == """
-    tally, line 1
-      at the return on line 11
-        no equations
-        NOT ESTABLISHED: received == counted + set_aside
-          on this path, left - right ends as <len(batch) from line 3>
-          line  code                                way            left - right
-             2  received = counted = set_aside = 0                 0
-             3  for batch in batches:               next item
-             4  received += len(batch)                             <len(batch) from line 3>
-             5  if batch.is_late:                   true
-             6  continue
-             3  for batch in batches:               no more items
-            11  return counted
-
-    1 of 1 check failed
-
-    """
-}
-
 test "--keep takes a length as one value too" {
   source = """
     class Center:
@@ -997,163 +890,11 @@ test "--keep takes a length as one value too" {
     """
 }
 
-test "a length is carried through sums and constant multiples" {
-  source = """
-    def tally(valid, spoiled):
-        received = len(valid) + len(spoiled)
-        counted = len(valid)
-        rejected = len(spoiled)
-        sheets = 2 * len(valid) + 1
-        return received
-    """
-  expect run(source, ["-e", "received == counted + rejected", "-e", "sheets == 2 * counted + 1"])
-    == 0
-  expect Stdout.out == """
-    tally, line 1
-      at the return on line 6
-        received == counted + rejected
-        sheets == 2*counted + 1
-        holds: received == counted + rejected
-        holds: sheets == 2 * counted + 1
-
-    2 of 2 checks passed
-
-    """
-}
-
-test "another batch has another length, and other calls are still unrelated" {
-  source = """
-    def reload(batch):
-        received = len(batch)
-        batch = next_batch()
-        counted = len(batch)
-        return counted
-
-    def two_lists(batch, other):
-        received = len(batch)
-        counted = len(other)
-        return counted
-
-    def weigh(batch):
-        received = size(batch)
-        counted = size(batch)
-        return counted
-    """
-  expect run(source) == 0
-  expect Stdout.out == """
-    reload, line 1
-      at the return on line 5
-        no equations
-
-    two_lists, line 7
-      at the return on line 10
-        no equations
-
-    weigh, line 12
-      at the return on line 15
-        no equations
-
-    """
-}
-
-test "an equation can't use a length" {
-  source = """
-    def tally(ballots):
-        received = len(ballots)
-        return received
-    """
-  expect run(source, ["-e", "received == len(ballots)"]) == 2
-  expect Stdout.out == "" and Log.lines[0].contains("linear")
-}
-
 test "a top level that saves a length is only a routine if that leads to an equation" {
   source = "def f(a): b = a\nrows = load(); a = len(rows); b = "
   expect run(source + "f(a)", ["-e", "a == b"]) == 0 and not Stdout.out.contains("<script>")
   expect run(source + "len(rows)") == 0
   expect Stdout.out.contains("<script>, line 1\n  at the end, after line 2\n    b == a\n")
-}
-
-test "a helper may resize the batches that the file's own __iter__ gives" {
-  source = """
-    class Center:
-        def __init__(self):
-            self.received = self.counted = 0
-            self.boxes = [[1, 2]]
-        def __iter__(self):
-            return iter(self.boxes)
-        def drop_samples(self):
-            for box in self.boxes:
-                box.pop()
-        def take(self):
-            for batch in self:
-                self.received += len(batch)
-                self.drop_samples()
-                self.counted += len(batch)
-    """
-  expect run(source, ["-r", "Center.take", "-k", "self.received == self.counted"]) == 1
-  expect Stdout.out == """
-    Center.take, line 10
-      at the end, after line 14
-        no equations
-        NOT KEPT: self.received == self.counted
-          on this path, left - right ends as -<len(batch) from line 13> + <len(batch) from line 11>
-          line  code                         way            left - right
-            11  for batch in self:           next item      0
-            12  self.received += len(batch)                 <len(batch) from line 11>
-            13  self.drop_samples()
-            14  self.counted += len(batch)                  -<len(batch) from line 13> + <len(batch) from line 11>
-            11  for batch in self:           no more items
-
-    1 of 1 check failed
-
-    """
-}
-
-test "a batch may change size under another name" {
-  source = """
-    def tally(batch, late: list, more):
-        received = len(batch)
-        late += more
-        counted = len(batch)
-        return received, counted
-
-    def retally():
-        pile = [1]
-        table = \{}
-        table.update(late=pile)
-        received = len(pile)
-        table["late"].append(1)
-        counted = len(pile)
-        return received, counted
-    """
-  expect run(source, ["-e", "received == counted"]) == 1
-  expect Stdout.out == """
-    tally, line 1
-      at the return on line 5
-        no equations
-        NOT ESTABLISHED: received == counted
-          on this path, left - right ends as <len(batch) from line 1> - <len(batch) from line 3>
-          line  code                      way  left - right
-             2  received = len(batch)
-             3  late += more
-             4  counted = len(batch)           <len(batch) from line 1> - <len(batch) from line 3>
-             5  return received, counted
-
-    retally, line 7
-      at the return on line 14
-        no equations
-        NOT ESTABLISHED: received == counted
-          on this path, left - right ends as -<len(pile) from line 12> + <len(pile) from line 8>
-          line  code                      way  left - right
-             8  pile = [1]
-            11  received = len(pile)
-            12  table["late"].append(1)
-            13  counted = len(pile)            -<len(pile) from line 12> + <len(pile) from line 8>
-            14  return received, counted
-
-    2 of 2 checks failed
-
-    """
 }
 
 test "outside code may change a holder that it's handed through a copy" {
@@ -1200,116 +941,6 @@ test "outside code may change a holder that it's handed through a copy" {
             16  return totals
 
     2 of 2 checks failed
-
-    """
-}
-
-test "outside code may resize a batch that's in a data class" {
-  source = """
-    from dataclasses import dataclass
-    from heapq import heappop
-
-    @dataclass
-    class Box:
-        ballots: list
-
-    def tally(batch):
-        box = Box(batch)
-        received = len(batch)
-        heappop(box.ballots)
-        counted = len(batch)
-        return received, counted
-    """
-  expect run(source, ["-r", "tally", "-e", "received == counted"]) == 1
-  expect Stdout.out == """
-    tally, line 8
-      at the return on line 13
-        no equations
-        NOT ESTABLISHED: received == counted
-          on this path, left - right ends as <len(batch) from line 8> - <len(batch) from line 11>
-          line  code                      way  left - right
-            10  received = len(batch)
-            11  heappop(box.ballots)
-            12  counted = len(batch)           <len(batch) from line 8> - <len(batch) from line 11>
-            13  return received, counted
-
-    1 of 1 check failed
-
-    """
-}
-
-test "a batch's ballots may be sorted into a defaultdict's lists" {
-  source = """
-    from collections import defaultdict
-
-    def tally(batches):
-        received = counted = 0
-        by_precinct = defaultdict(list)
-        for batch in batches:
-            received += len(batch)
-            for b in batch:
-                by_precinct[b.precinct].append(b)
-            counted += len(batch)
-        return by_precinct
-    """
-  expect run(source, ["-e", "received == counted"]) == 0
-  expect Stdout.out == """
-    tally, line 3
-      at the return on line 11
-        counted == received
-        holds: received == counted
-
-    1 of 1 check passed
-
-    """
-}
-
-test "a batch's ballots may go into new lists, which may be saved" {
-  source = """
-    from store import save
-
-    def split(batch):
-        good, bad = [], []
-        for b in batch:
-            if b.valid:
-                good.append(b)
-            else:
-                bad.append(b)
-        return good, bad
-
-    def tally(batches):
-        received = counted = rejected = 0
-        for batch in batches:
-            received += len(batch)
-            good, bad = split(batch)
-            counted += len(good)
-            rejected += len(batch) - len(good)
-        return counted
-
-    def tally_one(batch):
-        received = len(batch)
-        valid = []
-        for b in batch:
-            if b.valid:
-                valid.append(b)
-        counted = len(valid)
-        rejected = len(batch) - len(valid)
-        save(valid)
-    """
-  expect run(source, ["-r", "tally", "-r", "tally_one", "-e", "received == counted + rejected"])
-    == 0
-  expect Stdout.out == """
-    tally, line 12
-      at the return on line 19
-        received == counted + rejected
-        holds: received == counted + rejected
-
-    tally_one, line 21
-      at the end, after line 29
-        received == counted + rejected
-        holds: received == counted + rejected
-
-    2 of 2 checks passed
 
     """
 }

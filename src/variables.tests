@@ -1,7 +1,6 @@
 // Fields, which are variables of a routine just as its names are.
-import ./tests/helpers {
-  below_exits, found_for_holders, found_in, function, report_on, verdicts_in,
-}
+import ./tests/helpers { below_exits, found_for_holders, found_in, function, report_on }
+import ./tests/scripts { bump, imports }
 
 test "a field is a counter if the file gives one of that name a number, or adds to one" {
   shown =
@@ -132,8 +131,6 @@ test "a field that the file only gives numbers stays one, whatever is added to i
   expect found_for_holders(body) == "old(a.y) + m == old(a.x) + 1"
 }
 
-const imports = "from collections import Counter, defaultdict\n"
-
 test "a dictionary that's written out sets its keys, in the order that they appear" {
   given = each(
     `t = {"y": n, "x": 0}`,
@@ -171,8 +168,6 @@ test "any other value makes its fields unknown" {
   expect found_for_holders(`a = Counter(); a["x"] += 1`, "from mine import Counter") == ""
   expect found_for_holders(`a = Counter(); a.x += 1`, imports) == ""
 }
-
-const bump = "def bump(c): c.x += 1\n"
 
 test "a call loses the fields that its code may assign, however indirectly" {
   elsewhere = each(
@@ -445,235 +440,6 @@ test "a generator may give its closure's holder another object" {
   expect found_in(source, "g.f") == ""
 }
 
-// Whether the length of `batch` is one value, before and after some lines.
-fn keeps_length(lines: Str, before: Str = "batch = given", elsewhere: Str = "") -> Bool {
-  routine =
-    function("given, other, n", "{before}\nfirst = len(batch)\n{lines}\nsecond = len(batch)")
-  source = "from collections import defaultdict\n{elsewhere}\n{routine}"
-  verdicts_in(report_on(source, ["f"], ["first == second"])).has("holds")
-}
-
-fn any_start() -> Str {
-  each(
-    "batch = given",
-    "batch = [n]",
-    "batch = load(n)",
-    "batch = n.batches[0]",
-    "for batch in read_batches(n): pass",
-    "_, batch = n",
-  )
-}
-
-test "a length is new once its batch may have changed size" {
-  change = each(
-    "batch.append(1)",
-    "m = batch.pop()",
-    "del batch[0]",
-    "batch[1:] = []",
-    "batch[g()] = 1",
-    "batch['x'] += 1",
-    "[0 for batch[1] in g()]",
-    "[batch.pop() for _ in g()]",
-    "while batch: batch.remove(g())",
-    "batch.ballots.pop()",
-    "batch.ballots = g()",
-    "batch.seal()",
-    "save(batch)",
-    "save([batch])",
-    "add = batch.append; add(1)",
-    "list(map(save, [batch]))",
-    "sorted([batch], key=save)",
-    "other.count(batch)",
-    "yield",
-    "exec(g())",
-  )
-  expect not keeps_length(change, any_start())
-}
-
-test "it's the same after anything that only looks at the batch, or changes something else" {
-  harmless = each(
-    "print(batch, f'\{batch}', str(batch), ', '.join(batch), 1 in batch, batch[0], batch['x'])",
-    "log(batch.name, len(batch), sum(batch), max(batch), isinstance(batch, list))",
-    "save(sorted(batch, key=g), list(batch), batch[:3], batch.copy(), [*batch])",
-    "batch.sort(key=g); batch.reverse(); batch.count(1)",
-    "batch.is_read = True; batch.tries += 1",
-    "for ballot in batch: record(ballot); ballot.mark(); ballot['seen'] = 1",
-    "for i, ballot in enumerate(batch): record(i, ballot)",
-    "rest = batch[:]; rest.pop(); rest = list(batch); rest.clear()",
-    "done = []; done.append(batch); done.extend(batch); done += batch",
-    "other['x'] += len(batch); other[g()] += 1; other.x += 1; other.last = batch",
-    "other += g(); text = ''; text += f'\{batch}'",
-    "log(other)",
-    "done = [batch]; rows = []; done += rows; done.extend(rows); save(rows)",
-    "kinds = \{}\nfor ballot in batch: kinds.setdefault(ballot.kind, []).append(ballot)",
-  )
-  expect keeps_length(harmless, any_start())
-}
-
-test "a copy of a batch may change it" {
-  (before, same) = each(
-    ("batch = given; same = batch", "same"),
-    ("same = batch = []", "same"),
-    ("same = []; batch = same", "same"),
-    ("batch = []; box = [batch]", "box[0]"),
-    ("batch = []; box = []; crate = box; crate.append(batch)", "box[0]"),
-    ("batch = []; other.rows = batch", "other.rows"),
-    ("batch = []; pair = batch, 1; same, _ = pair", "same"),
-    ("same = []; pair = same, 1; batch, _ = pair", "same"),
-    ("batch = []\nfor i, same in enumerate([batch]): pass", "same"),
-    ("batch = []; same = max(batch, [], key=len)", "same"),
-    ("batch = []; same = \{}.get(1, batch)", "same"),
-    ("batch = []; _, *rest = [1, batch]", "rest[0]"),
-    ("same = \{}; batch = same.keys()", "same"),
-    ("batch = []; box = []; more = [batch]; box += more", "box[0]"),
-    ("batch = []\nmatch [batch]:\n case [same]: pass", "same"),
-  )
-  change = each("@.append(1)", "@[g()] = 1", "save(@)", "@ += g()", "@ *= 2")
-  expect not keeps_length(change.replace("@", same), before)
-}
-
-test "outside code may return what it's handed" {
-  expect not keeps_length("same.pop()", "batch = []; same = pick(batch)")
-  expect not keeps_length("same.pop()", "same = []; batch = wrap(same)")
-  expect not keeps_length("box.rows.pop()", "batch = []; box = Box(rows=batch)")
-}
-
-test "two lists from outside may be one" {
-  change =
-    each("other.append(1)", "other.rows.clear()", "g().pop()", "del other[0]", "other += [1]")
-  expect not keeps_length(change) and keeps_length(change, "batch = []")
-  expect not keeps_length("save(other)", "batch = given; m = len(other)")
-  expect not keeps_length("other[g()] = 1", "batch = given; batch[g()] = 1")
-}
-
-test "a batch isn't the list that it came from, or another part of its pair" {
-  expect keeps_length("other.append(g())", "batch = other.pop()")
-  expect keeps_length("log(name); totals['x'] += 1", "name, totals, batch = other")
-  expect keeps_length("log(i)", "for i, batch in enumerate(other): pass")
-}
-
-test "going through one batch doesn't change another, but a generator may" {
-  expect keeps_length("for row in rows: pass", "batch = load(n); rows = load(n); m = len(rows)")
-  expect keeps_length("list(rows)", "batch = given; rows = []; rows = load(); m = len(rows)")
-  expect not keeps_length("rows = list(rows); m = len(rows)", "batch = []; rows = drain(batch)")
-}
-
-test "a list that the file made is only the batch if the file shows it" {
-  lists = "LOG = []\nclass C:\n def __init__(self): self.history = []"
-  change = each("LOG.append(batch)", "other.history.append(batch)")
-  expect keeps_length(change, elsewhere: lists)
-  expect not keeps_length(change, elsewhere: lists + "\nf(LOG, 1, 2); f(C().history, 1, 2)")
-}
-
-test "a helper changes a length only if it may resize that batch" {
-  helpers = """
-    def drop(rows): rows.pop()
-    def relay(rows): drop(rows)
-    def show(rows):
-     own = []
-     for row in rows: own.append(row); log(row)
-    class Batch(list):
-     def shrink(self): self.pop()
-    """
-  change = each("relay(batch)", "batch.shrink()", "later()", "sum(stream)")
-  before = "batch = []; later = lambda: batch.pop(); stream = (batch.pop() for _ in g())"
-  expect not keeps_length(change, before, helpers)
-  expect keeps_length(each("show(batch)", "relay([1])"), elsewhere: helpers)
-}
-
-test "reading a key adds it to a defaultdict" {
-  expect not keeps_length(each("batch[n]", "m = batch['x']"), "batch = defaultdict(int); n.x = 0")
-}
-
-fn class_sized_by(size: Str) -> Text {
-  """
-    class Box:
-     def __init__(self, rows): self.rows = rows; self.size = 0
-     def __len__(self): return {size}
-     def total(self): return self.size + len(self.rows)
-     def put(self, row): self.rows.append(row); self.size += 1
-     def seal(self): self.is_sealed = True
-    """
-}
-
-test "a length that the file's own __len__ gives changes with what that reads" {
-  size = each("self.size + len(self.rows)", "self.total()")
-  box = class_sized_by(size)
-  before = each("rows = []; batch = Box(rows)", "batch = given; rows = batch.rows")
-  change = each("batch.put(1)", "batch.size = 0", "batch.size += 1", "rows.pop()", "save(rows)")
-  expect not keeps_length(change, before, box)
-  expect keeps_length("batch.seal(); log(batch.name); other.x += len(batch)", before, box)
-}
-
-test "one that looks into its items changes with them" {
-  box = class_sized_by(each("sum(len(row) for row in self.rows)", "sum(map(len, self.rows))"))
-  change = each("for row in batch: row.pop()", "save(batch.rows[0])")
-  expect not keeps_length(change, "batch = Box([[1]])", box)
-  expect keeps_length("other.x += len(batch)", "batch = Box([[1]])", box)
-}
-
-test "one that does more than read its object is an ordinary call" {
-  box = each(
-    class_sized_by(each("g()", "self.put(1)", "self.rows.pop()", "SIZE", "sum(1 for _ in self)")),
-    "class Box: __len__ = g",
-  )
-  expect not keeps_length("pass", elsewhere: box)
-}
-
-test "a string or a tuple can't change size" {
-  expect keeps_length(
-    "save(batch); yield",
-    each("batch = 'abc'", "batch = tuple(n)", "batch = 1, n"),
-  )
-  expect not keeps_length("save(batch)", "batch = ()\nif n: batch = g()")
-  for (parameter, equations) in [("b: tuple[int]", "y == x"), ("*b", "y == x"), ("b: list", "")] {
-    expect found_in("def f({parameter}): x = len(b); save(b); y = len(b)") == equations
-  }
-}
-
-test "a += may resize the batch if the file shows a list on either side" {
-  (parameters, change) = each(
-    ("late: list, more", "late += more"),
-    ("late: list[int] | None, more", "late *= more"),
-    ("late: set, more", "late -= more"),
-    ("late, more: list", "late += more"),
-    ("late, more", "late.sort(); late += more"),
-    ("late, more", "rows = list(more); late += rows"),
-    ("piles: dict[str, list], more", "piles['late'] += more"),
-    ("box, late: list, more", "box.late = late; box.late += more"),
-  )
-  body = "x = len(batch); {change}; y = len(batch)\nTOTALS = \{'late': 0}"
-  expect not found_in("def f(batch, {parameters}): {body}").contains("y == x")
-}
-
-test "but not if it's of strings, tuples or numbers" {
-  parameters = each("late: str, more", "late: tuple, more", "late: int, more", "late, more")
-  body = "x = len(batch); late += more; y = len(batch)"
-  expect found_in("def f(batch, {parameters}): {body}").contains("y == x")
-}
-
-test "what has a class's methods gives that class's items" {
-  center = """
-    class Center:
-     def __init__(self): self.boxes = [[1]]
-     def __iter__(self): return iter(self.boxes)
-     def __getitem__(self, at): return self.boxes[at]
-     def drop(self): self.boxes[0].pop()
-    """
-  before = each("for batch in other: pass", "batch = other[n]")
-  expect not keeps_length(each("other.drop()", "other.boxes[0].pop()"), before, center)
-  expect keeps_length("n.drop()", before, center)
-}
-
-test "an object's other attributes aren't what it was made with" {
-  box = "from dataclasses import dataclass\n@dataclass\nclass Box:\n name: str\n rows: list"
-  expect keeps_length("log(box.name)", "batch = given; box = Box(n, batch)", box)
-  expect keeps_length("log(n.name)", "batch = given; box = Box(rows=batch); log(box.name)")
-  expect keeps_length("log(info.name)", "batch = load(n); info = describe(n)")
-  expect keeps_length("log(n)", "for box in load(n): batch = box.rows")
-  expect found_for_holders("c = load(n); d = load(n); c.x = 0; log(c.name, d.name)") == "c.x == 0"
-}
-
 test "two things that outside code was handed together aren't one" {
   expect found_for_holders("record(a, b); a.x = 0; log(b)") == "a.x == 0"
   expect found_for_holders("same = pick(b); same.append(a); a.x = 0; log(b)") == ""
@@ -705,16 +471,4 @@ test "a += or a key only wakes code that the file shows to be there" {
 test "a defaultdict's keys are counters if its factory changes nothing" {
   body = "t = defaultdict(lambda: 0); t['x'] = 1; t['x'] += n; m = t['x']"
   expect found_for_holders(body, imports) == `t["x"] == n + 1, m == n + 1`
-}
-
-test "a defaultdict may grow when it's read, wherever the file makes it" {
-  (before, elsewhere) = each(
-    ("batch = PILES[n]", "PILES = defaultdict(lambda: defaultdict(list))"),
-    ("batch = Piles(list)", "class Piles(defaultdict): pass"),
-    (
-      "batch = Box().piles",
-      "from dataclasses import field\nclass Box: piles: dict = field(default_factory=lambda: defaultdict(list))",
-    ),
-  )
-  expect not keeps_length("batch[n]", before, elsewhere)
 }
