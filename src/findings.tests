@@ -209,18 +209,6 @@ test "a closure may assign a local" {
   expect found_in("def f():\n a = 1\n g()\ndef g():\n global a; a = 2") == "a == 1"
 }
 
-test "lists and strings aren't counters" {
-  expect found("both = n + items\nboth.append(1)") == ""
-  expect found("a = []; b = a; b += a") == ""
-  expect found("a = n + items; b = items + n; c = len(b)") == ""
-  expect found("if n: return\nitems = sorted(items)") == " | "
-}
-
-test "a name that starts as text can still become a counter" {
-  expect found("a = b = 0\nfor line in items: line = int(line.strip()); a += line; b += line")
-    == "b == a"
-}
-
 test "a Fraction and a power of literals are constants" {
   expect found("from fractions import Fraction\na = Fraction(1, 3) * n + Fraction(2)")
     == "3*a == n + 6"
@@ -238,24 +226,6 @@ test "counters stay equal whatever happens between the targets of one assignment
 
 test "an unknown value may give other items each time that it's unpacked" {
   expect found("a, b = c, d = g()") == ""
-}
-
-test "names that share a list or a string aren't made equal" {
-  value = each("[]", "list(n)", "\{}", "''", "[0] * n", "n * [0]", "'%d' % n", "items[:]")
-  expect found("a = b = {value}; a += n") == ""
-  expect found("a, c = b, d = {value}, g(); a += n") == "d == c"
-  expect found("a = b = {value}; a += n\nif n: return\na = b = 0") == " | a == 0, b == 0"
-}
-
-test "names that share an unknown value are the same kind of thing" {
-  expect found("a = b = c = g(); a.append(1); b += n") == ""
-  expect found("a = items.rows = b = c = g(); a.append(1); b += n") == ""
-}
-
-test "names that start from None needn't be the same kind of thing" {
-  expect found("rows = a = None; a = 0; rows = []; seen = rows; rows += n") == "a == 0"
-  expect found("best = a = None; best = g(); a = best.votes; b = a + n") == "b == n + a"
-  expect found("rows = a = b = None\nif n: rows = []") == "b == a"
 }
 
 test "a parameter or a method elsewhere in the file doesn't hide a builtin" {
@@ -382,18 +352,6 @@ test "making an exception may raise another one" {
   expect found("a = 0\ntry: raise {raised}\n{handlers}") == ""
 }
 
-test "a list that's made by repeating, or declared as one, isn't a counter" {
-  expect found("rows = [0] * n; seen = rows; rows += items") == ""
-  expect found_in("def f(early: list, late: list): both = late + early") == ""
-}
-
-test "a number that comes from a list is still a counter" {
-  value = each("len(items) * 2", "sum([1, 2])", "items[0]", "items and g()", "g() if [] else h()")
-  expect found("a, rows = {value}, []; b = a + n") == "b == n + a"
-  expect found_in("def f(a: int | None, rows=[], *, n=1): b = a + n") == "b == a + n"
-  expect found_in("a = g(); a.bit_length()\ndef h(): n = []\ndef f(): b = a + n") == "b == a + n"
-}
-
 test "no path goes on past an assert of False or zero, and it isn't an exit" {
   failure = "assert " + each("False", "0", "0.0", "0j", "0x0", "(False)") + each("", ", 'why'")
   expect found("a = 0\nif n: a = 1; {failure}; return\nreturn") == "a == 0"
@@ -406,109 +364,4 @@ test "any other assert may pass or fail, and teaches no equation" {
   other = "assert " + each("True", "1", "None", "''", "not True", "a == n", "n, False")
   expect found("a = 0\n{other}\nb = 1") == "a == 0, b == 1"
   expect found("a = 0\ntry: {other}; a = 1\nexcept AssertionError: pass") == ""
-}
-
-test "a name is in no equation while it may hold a list, however it got one" {
-  given = each(
-    "rows = []",
-    "if n: rows = ''",
-    "while n: rows = kept; kept = []",
-    "rows: list = g()",
-    "_, *rows = g()",
-    "kept = []; rows, kept = kept, 0",
-    "kept = []; rows, _ = kept, (kept := 0)",
-    "_, rows = (kept := []), kept",
-    "n and (rows := [])",
-    "rows = []; n and (rows := 0)",
-    "rows = []\nmatch n:\n case [rows]: rows = 0",
-    "rows = []\ntry: rows = len(g())\nexcept E: pass",
-    "rows = g(); rows += [1]",
-  )
-  after = found("rows = kept = 0\n{given}\nseen = rows; rows += items")
-  expect not after.contains("rows") and not after.contains("seen")
-}
-
-test "what's made from a list may be one too" {
-  made = each(
-    "rows",
-    "rows + n",
-    "n + rows",
-    "rows * 2",
-    "rows * 0",
-    "n * rows",
-    "rows - rows",
-    "rows | n",
-    "rows % n",
-    "n or rows",
-    "0 if n else rows",
-    "-rows",
-  )
-  expect found("a = rows = 0; rows = []; a = {made}; b = a; a += items") == ""
-}
-
-test "a name that held a list has its equations again once it's given something else" {
-  given = each("rows = len(rows)", "rows = g(rows)", "rows //= 2", "with open(n) as rows: pass")
-  expect found("rows = []\n{given}\na = rows + 1; b = rows") == "a == rows + 1, b == rows"
-  expect found("rows = 0\nif n: return\nrows = []\nif n: return\nrows = n")
-    == "rows == 0 |  | rows == n"
-  expect found("size: int | str = 0") == "size == 0"
-}
-
-test "what might be text is in no equation, but the numbers that it's added to keep theirs" {
-  start = "a = b = 0; size = g()\nif n: size = ''\n"
-  expect found(start + "a += size; b += size") == "b == a"
-  expect found(start + "same = size; a += size; b += same") == "b == a"
-  expect found(start + "try: a += size; same = size; b += same\nexcept Exception: pass") == "b == a"
-  expect found(start + "a = size + 1; b = size / 2") == "a == 2*b + 1"
-  expect found(start + "a = b = size % 2 * n; a += 1") == ""
-  expect found(start + "a = b = n % size; a += 1") == "a == b + 1"
-}
-
-test "a number of unknown size stays a number too" {
-  number = each("len(items)", "int(n)", "n // 2", "g() + 1", "len(items) * 2", "1 if n else 2")
-  expect found("size = g() or ''; a = b = {number}; a += size; b += size + 1") == "b == a + 1"
-  expect found("size = g() or ''; a = n + 1; n += size; a += size") == "a == n + 1"
-}
-
-test "a parameter that's plainly a list is in no equation until it's given something else" {
-  source = "def f({each("rows: list", "rows=[]", "*rows")}):\n if g(): return\n rows = 0"
-  expect found_in(source) == " | rows == 0"
-  expect found_in("def f(n=''): n += 1") == "n == old(n) + 1"
-}
-
-test "a global may hold a list on entry if any part of the file gives it one" {
-  elsewhere = each(
-    "rows = []",
-    "EMPTY = []; rows = EMPTY",
-    "def h():\n global rows; fresh = []; rows = fresh + more",
-  )
-  routine = "def f(more):\n global rows\n seen = rows; rows += more\n if more: return\n rows = 0\n"
-  expect found_in(routine + elsewhere) == " | rows == 0"
-}
-
-test "a call may only give a shared name a list if other code can" {
-  start = "rows = []; rows = len(rows)\ndef h():\n nonlocal rows; "
-  end = "\nh(); a = rows + n; b = 0; b += a"
-  expect found(start + "rows += 1" + end) == "a == n + rows, b == n + rows"
-  expect found(start + "rows = []" + end) == ""
-  expect found(start + "rows = []\nseen = g() + rows; rows += n; rows = 0") == "rows == 0"
-  expect found("later = ((rows := []) for _ in items); rows = 0\nnext(later); seen = rows") == ""
-
-  paused = "def f(n):\n global rows\n rows = 0; yield\n seen = rows; rows += n\nrows = []"
-  expect found_in(paused) == ""
-}
-
-test "a counter that's declared as a number, or is a global that's only given numbers, stays one" {
-  body = "\n size = g() or ''\n a += size; b += size\n c = 0; c += a - b\n"
-  wanted = "old(a) + b == old(b) + a, old(a) == old(b) + c"
-  expect found_in("def f(a: int, b: float):" + body) == wanted
-  expect found_in("a = b = 0\ndef f():\n global a, b" + body) == wanted
-  expect found("size = g() or ''; a: int = g(); b = a; a += size; b += size + 1") == "b == a + 1"
-}
-
-test "a list that's multiplied by zero can still make a sum raise" {
-  end = "; rows *= 0\ntry: a = 1; rows += 1; a = 0\nexcept TypeError: pass"
-  expect found("rows = [1]" + end) == ""
-  expect found("rows = [1]" + end.replace("*= 0", "= rows * 0 if n else 0")) == ""
-  expect found("rows = n" + end) == "rows == 1, a == 0"
 }

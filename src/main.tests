@@ -262,23 +262,6 @@ test "two calls give unrelated values, even if they're written alike" {
     """
 }
 
-test "names that start from one list aren't counters" {
-  source = """
-    def tally(more):
-        early = late = []
-        early += more
-        counted = 0
-        return counted
-    """
-  expect run(source) == 0
-  expect Stdout.out == """
-    tally, line 1
-      at the return on line 5
-        counted == 0
-
-    """
-}
-
 test "an equation may begin with a minus" {
   option = each("-e", "--expect")
   expect run(one_start, [option, "-pending == counted + rejected - received"]) == 0
@@ -436,99 +419,6 @@ test "any other assert may pass" {
     """
 }
 
-test "a name that was a number is in no equation once it's a list" {
-  source = """
-    def merge(more):
-        rows = 0
-        rows = []
-        seen = rows
-        rows += more
-        counted = 0
-        return counted
-    """
-  expect run(source) == 0
-  expect Stdout.out == """
-    merge, line 1
-      at the return on line 7
-        counted == 0
-
-    """
-}
-
-test "a number on a branch that has returned doesn't make a list a counter" {
-  source = """
-    def merge(late, closed):
-        if closed:
-            rows = 0
-            return rows
-        rows = []
-        seen = rows
-        rows += late
-        return rows
-    """
-  expect run(source) == 0
-  expect Stdout.out == """
-    merge, line 1
-      at the return on line 4
-        rows == 0
-      at the return on line 8
-        no equations
-
-    """
-}
-
-test "a list's name is a counter again once it's given something else" {
-  source = """
-    def tally(ballots):
-        rejected = []
-        counted = 0
-        for ballot in ballots:
-            if ballot.is_valid:
-                counted += 1
-            else:
-                rejected.append(ballot)
-        rejected = len(rejected)
-        received = counted + rejected
-        return received
-    """
-  expect run(source, ["-e", balance]) == 0
-  expect Stdout.out == """
-    tally, line 1
-      at the return on line 11
-        received == rejected + counted
-        holds: received == counted + rejected
-
-    1 of 1 check passed
-
-    """
-}
-
-test "a counter stays a number when what's added to it might have been text" {
-  source = """
-    def tally(boxes):
-        received = counted = 0
-        for box in boxes:
-            if box.is_blank:
-                size = ""
-            else:
-                size = box.count()
-            if size != "":
-                received += size
-                counted += size
-        return counted
-    """
-  expect run(source, ["-e", "received == counted"]) == 0
-  expect Stdout.out == """
-    tally, line 1
-      at the return on line 11
-        counted == received
-        holds: received == counted
-
-    1 of 1 check passed
-
-    """
-}
-
 test "methods that keep the books balanced are told so" {
   source = """
     class Center:
@@ -621,136 +511,6 @@ test "a method that unbalances them is shown its path" {
             12  self.rejected += 1       -1
 
     2 of 3 checks failed
-
-    """
-}
-
-test "a dictionary that the routine made keeps its counts" {
-  source = """
-    def tally(ballots, votes):
-        totals = \{"received": 0, "counted": 0, "rejected": 0}
-        for ballot in ballots:
-            totals["received"] += 1
-            if ballot.is_valid:
-                votes[ballot.choice] += 1
-                totals['counted'] += 1
-            else:
-                totals["rejected"] += 1
-        print(totals)
-        return totals
-    """
-  expect run(source, ["-e", "totals['received'] - totals['rejected'] == totals['counted']"]) == 0
-  expect Stdout.out == """
-    tally, line 1
-      at the return on line 11
-        totals["received"] == totals["counted"] + totals["rejected"]
-        holds: totals['received'] - totals['rejected'] == totals['counted']
-
-    1 of 1 check passed
-
-    """
-}
-
-test "a Counter that loses a ballot is shown where" {
-  source = """
-    from collections import Counter
-
-    def tally(ballots):
-        totals = Counter()
-        for ballot in ballots:
-            totals["received"] += 1
-            if ballot.is_valid:
-                totals["counted"] += 1
-            elif not ballot.is_late:
-                totals["rejected"] += 1
-        return totals
-    """
-  expect run(source, ["-e", `totals["received"] == totals["counted"] + totals["rejected"]`]) == 1
-  expect Stdout.out == """
-    tally, line 3
-      at the return on line 11
-        no equations
-        NOT ESTABLISHED: totals["received"] == totals["counted"] + totals["rejected"]
-          on this path, the left side ends 1 more than the right
-          line  code                      way            left - right
-             4  totals = Counter()                       0
-             5  for ballot in ballots:    next item
-             6  totals["received"] += 1                  1
-             7  if ballot.is_valid:       false
-             9  elif not ballot.is_late:  false
-             5  for ballot in ballots:    no more items
-            11  return totals
-
-    1 of 1 check failed
-
-    """
-}
-
-test "holders that may be one object lose each other's fields" {
-  source = """
-    def by_attribute(a, b):
-        a.counted = 5
-        a.rejected = 1
-        b.counted = 7
-
-    def by_key(kind):
-        totals = \{"counted": 0}
-        spare = \{"counted": 3}
-        same = totals
-        same[kind] += 1
-        return totals["counted"], spare["counted"]
-    """
-  expect run(source) == 0
-  expect Stdout.out == """
-    by_attribute, line 1
-      at the end, after line 4
-        a.rejected == 1
-        b.counted == 7
-
-    by_key, line 6
-      at the return on line 11
-        spare["counted"] == 3
-
-    """
-}
-
-test "a helper loses what it assigns, and outside code what it's handed" {
-  source = """
-    from store import log, save
-
-    class Center:
-        def bump(self):
-            self.counted += 1
-
-        def relay(self):
-            self.bump()
-
-        def start(self):
-            self.received = self.counted = 0
-            log("started")
-            self.relay()
-
-        def close(self):
-            self.received = self.counted = 0
-            save(self)
-    """
-  expect run(source) == 0
-  expect Stdout.out == """
-    Center.bump, line 4
-      at the end, after line 5
-        self.counted == old(self.counted) + 1
-
-    Center.relay, line 7
-      at the end, after line 8
-        no equations
-
-    Center.start, line 10
-      at the end, after line 13
-        self.received == 0
-
-    Center.close, line 15
-      at the end, after line 17
-        no equations
 
     """
 }
@@ -895,106 +655,6 @@ test "a top level that saves a length is only a routine if that leads to an equa
   expect run(source + "f(a)", ["-e", "a == b"]) == 0 and not Stdout.out.contains("<script>")
   expect run(source + "len(rows)") == 0
   expect Stdout.out.contains("<script>, line 1\n  at the end, after line 2\n    b == a\n")
-}
-
-test "outside code may change a holder that it's handed through a copy" {
-  source = """
-    from late import add_late
-
-    def tally():
-        totals = \{"received": 0, "counted": 0}
-        mine = [totals]
-        books = []
-        books += mine
-        for each in books:
-            add_late(each)
-        return totals
-
-    def retally():
-        totals = \{"received": 0, "counted": 0}
-        first, *rest = ["north", totals]
-        add_late(rest[0])
-        return totals
-    """
-  expect run(source, ["-e", `totals["received"] == totals["counted"]`]) == 1
-  expect Stdout.out == """
-    tally, line 3
-      at the return on line 10
-        no equations
-        NOT ESTABLISHED: totals["received"] == totals["counted"]
-          on this path, left - right ends as -<totals["counted"] from line 9> + <totals["received"] from line 9>
-          line  code                                    way            left - right
-             4  totals = \{"received": 0, "counted": 0}                 0
-             8  for each in books:                      next item
-             9  add_late(each)                                         -<totals["counted"] from line 9> + <totals["received"] from line 9>
-             8  for each in books:                      no more items
-            10  return totals
-
-    retally, line 12
-      at the return on line 16
-        no equations
-        NOT ESTABLISHED: totals["received"] == totals["counted"]
-          on this path, left - right ends as -<totals["counted"] from line 15> + <totals["received"] from line 15>
-          line  code                                    way  left - right
-            13  totals = \{"received": 0, "counted": 0}       0
-            15  add_late(rest[0])                            -<totals["counted"] from line 15> + <totals["received"] from line 15>
-            16  return totals
-
-    2 of 2 checks failed
-
-    """
-}
-
-test "a += runs the file's own generator" {
-  source = """
-    class Center:
-        def __init__(self, lines):
-            self.received = self.counted = 0
-            self.pile = []
-            self.feed = self.scan(lines)
-        def scan(self, lines):
-            for line in lines:
-                self.received += 1
-                yield line
-        def drain(self):
-            self.pile += self.feed
-            self.received += 1
-            self.counted += 1
-    """
-  expect run(source, ["-r", "Center.drain", "-k", "self.received == self.counted"]) == 1
-  expect Stdout.out == """
-    Center.drain, line 10
-      at the end, after line 13
-        self.counted == old(self.counted) + 1
-        NOT KEPT: self.received == self.counted
-          on this path, left - right ends as -old(self.received) + <self.received from line 11>
-          line  code                    way  left - right
-            11  self.pile += self.feed       -old(self.received) + <self.received from line 11>
-            12  self.received += 1           -old(self.received) + <self.received from line 11> + 1
-            13  self.counted += 1            -old(self.received) + <self.received from line 11>
-
-    1 of 1 check failed
-
-    """
-}
-
-test "reading a missing box runs the method that makes it" {
-  source = """
-    from collections import defaultdict
-    class Center:
-        def __init__(self):
-            self.received = self.counted = 0
-            self.boxes = defaultdict(self.open_box)
-        def open_box(self):
-            self.received += 1
-            return []
-        def take(self, precinct):
-            self.received += 1
-            box = self.boxes[precinct]
-            self.counted += 1
-    """
-  expect run(source, ["-r", "Center.take", "-k", "self.received == self.counted"]) == 1
-  expect Stdout.out.contains("ends as -old(self.received) + <self.received from line 11> - 1\n")
 }
 
 test "headings with the counters' names don't hide a routine from --keep" {

@@ -39,3 +39,5 @@ pub const balance = "received == counted + rejected"
 pub const bump = "def bump(c): c.x += 1\n"
 
 pub const imports = "from collections import Counter, defaultdict\n"
+
+pub const made = `t = {"x": 0}` + "\n"
