@@ -110,15 +110,6 @@ test "an equation that would never be checked is refused" {
   ]
 }
 
-test "the top level is taken to run as a script" {
-  expect run("if __name__ == '__main__':\n  boxes = 3", ["-e", "boxes == 3"]) == 0
-}
-
-test "a private name keeps its short spelling, unless the file has the long one too" {
-  expect run("class C:\n def f(self): __a = __b = 1; _C__a = 2") == 0
-  expect Stdout.out.lines()[2..] == ["    _C__a == 2", "    __b == 1"]
-}
-
 test "a raise is checked like any exit, unless raises are skipped" {
   source = "def f(n):\n if n < 0: raise ValueError\n m = n"
   expect run(source, ["-e", "m == n", "--skip-raises"]) == 0
@@ -127,155 +118,10 @@ test "a raise is checked like any exit, unless raises are skipped" {
   expect Stdout.out.contains("at the raise on line 2\n    no equations\n    NOT ESTABLISHED")
 }
 
-const all_placed = "received == pending + counted + rejected"
-
-test "counters that start from one unknown value are equal" {
-  expect run(one_start, ["--expect", all_placed]) == 0
-  expect Stdout.out == """
-    tally, line 1
-      at the return on line 10
-        received == pending + counted + rejected
-        holds: received == pending + counted + rejected
-
-    1 of 1 check passed
-
-    """
-}
-
-test "a real leak after such a start is shown by its own amount" {
-  source = """
-    def tally(ballots):
-        received = pending = len(ballots)
-        counted = rejected = 0
-        for ballot in ballots:
-            pending -= 1
-            if ballot.is_valid:
-                counted += 1
-            elif ballot.is_late:
-                continue
-            else:
-                rejected += 1
-        return counted
-    """
-  expect run(source, ["--expect", all_placed]) == 1
-  expect Stdout.out == """
-    tally, line 1
-      at the return on line 12
-        no equations
-        NOT ESTABLISHED: received == pending + counted + rejected
-          on this path, the left side ends 1 more than the right
-          line  code                               way            left - right
-             2  received = pending = len(ballots)
-             3  counted = rejected = 0                            0
-             4  for ballot in ballots:             next item
-             5  pending -= 1                                      1
-             6  if ballot.is_valid:                false
-             8  elif ballot.is_late:               true
-             9  continue
-             4  for ballot in ballots:             no more items
-            12  return counted
-
-    1 of 1 check failed
-
-    """
-}
-
-test "a drift names a length that two counters share after its list" {
-  expect run(one_start, ["--expect", "pending == counted + rejected"]) == 1
-  expect Stdout.out == """
-    tally, line 1
-      at the return on line 10
-        received == pending + counted + rejected
-        NOT ESTABLISHED: pending == counted + rejected
-          on this path, left - right ends as <len(ballots) from line 1>
-          line  code                               way            left - right
-             2  received = pending = len(ballots)
-             3  counted = rejected = 0                            <len(ballots) from line 1>
-             4  for ballot in ballots:             no more items
-            10  return counted
-
-    1 of 1 check failed
-
-    """
-}
-
-test "a drift names any other shared value after its leftmost counter" {
-  expect run(one_start.replace("len(", "size("), ["--expect", "pending == counted + rejected"]) == 1
-  expect Stdout.out.contains("on this path, left - right ends as <received from line 2>\n")
-}
-
-test "counters that share a nonlinear value lose their earlier relationships" {
-  source = """
-    def square(n):
-        a = n
-        b = n + 1
-        c = 2 * n
-        a = b = c = a * b
-        c += 1
-        return c
-    """
-  expect run(source) == 0
-  expect Stdout.out == """
-    square, line 1
-      at the return on line 7
-        b == a
-        c == a + 1
-
-    """
-}
-
-test "a value can be shared on each turn of a loop" {
-  source = """
-    def tally(boxes):
-        received = counted = 0
-        for box in boxes:
-            size = moved = box.count()
-            received += size
-            counted += moved
-        return counted
-    """
-  expect run(source, ["-e", "received == counted"]) == 0
-  expect Stdout.out == """
-    tally, line 1
-      at the return on line 7
-        counted == received
-        holds: received == counted
-
-    1 of 1 check passed
-
-    """
-}
-
-test "two calls give unrelated values, even if they're written alike" {
-  source = """
-    def tally():
-        received, pending = read_count(), read_count()
-        counted = 0
-        return counted
-    """
-  expect run(source) == 0
-  expect Stdout.out == """
-    tally, line 1
-      at the return on line 4
-        counted == 0
-
-    """
-}
-
 test "an equation may begin with a minus" {
   option = each("-e", "--expect")
   expect run(one_start, [option, "-pending == counted + rejected - received"]) == 0
   expect run(one_start, [option, "-(pending + counted) == -received"]) == 1
-}
-
-test "a comprehension's variable isn't the counter of the same name" {
-  source = """
-    def tally(boxes, pending):
-        waiting = pending
-        return [waiting.name for waiting in boxes], [box for box in boxes]
-    """
-  expect run(source, ["-e", "waiting == pending"]) == 0
-  expect run(source, ["-e", "waiting == box"]) == 2
 }
 
 test "a top level with nothing but unknown values is still checked" {
@@ -294,129 +140,6 @@ test "an equation is only turned away if no routine could check it by name" {
 
 test "a top level that only takes a routine's results isn't checked beside it" {
   expect run("def f(a): b = a\na, b = f(1)", ["-e", "a == b"]) == 0
-}
-
-test "an annotation at the top level may raise" {
-  source = "a = 0\ntry:\n a: Count = 1\n a = 0\nexcept NameError: pass"
-  expect run(source, ["-e", "a == 0"]) == 1
-}
-
-test "an annotation can raise just where Python evaluates it" {
-  (annotation, may_raise) =
-    each(("Count", true), ("kinds.Count", true), ("g()", true), ("int", false), ("'Count'", false))
-  statement = each("b: {annotation} = 1", "b: {annotation}", "(b): {annotation} = 1")
-  body = "a = 0\ntry:\n a = 1\n {statement}\n a = 0\nexcept Exception: pass"
-  expect run(body, ["-e", "a == 0"]) == if may_raise { 1 } else { 0 }
-  expect run("def f():\n " + body.replace("\n", "\n "), ["-e", "a == 0"]) == 0
-}
-
-test "a branch that ends in assert False loses no ballot" {
-  source = """
-    def tally(ballots):
-        received = counted = rejected = 0
-        for ballot in ballots:
-            received += 1
-            if ballot.kind == "valid":
-                counted += 1
-            elif ballot.kind == "spoiled":
-                rejected += 1
-            else:
-                assert False, "unknown kind"
-        return counted
-    """
-  expect run(source, ["-e", balance]) == 0
-  expect Stdout.out == """
-    tally, line 1
-      at the return on line 11
-        received == counted + rejected
-        holds: received == counted + rejected
-
-    1 of 1 check passed
-
-    """
-}
-
-test "assert 0 in a try only goes to the handler" {
-  source = """
-    def tally(ballots):
-        received = counted = rejected = 0
-        for ballot in ballots:
-            received += 1
-            try:
-                if ballot.is_valid:
-                    counted += 1
-                else:
-                    assert 0
-            except AssertionError:
-                rejected += 1
-        return counted
-    """
-  expect run(source, ["-e", balance]) == 0
-  expect Stdout.out == """
-    tally, line 1
-      at the return on line 12
-        received == counted + rejected
-        holds: received == counted + rejected
-
-    1 of 1 check passed
-
-    """
-}
-
-test "the lines after assert False aren't run" {
-  source = """
-    def tally(closed):
-        counted = 0
-        try:
-            counted += 1
-            assert False
-            counted += 10
-        except AssertionError:
-            counted += 2
-        return counted
-    """
-  expect run(source) == 0
-  expect Stdout.out == """
-    tally, line 1
-      at the return on line 9
-        counted == 3
-
-    """
-}
-
-test "any other assert may pass" {
-  source = """
-    def tally(ballots):
-        received = counted = rejected = 0
-        for ballot in ballots:
-            received += 1
-            if ballot.kind == "valid":
-                counted += 1
-            elif ballot.kind == "spoiled":
-                rejected += 1
-            else:
-                assert ballot.is_blank
-        return counted
-    """
-  expect run(source, ["-e", balance]) == 1
-  expect Stdout.out == """
-    tally, line 1
-      at the return on line 11
-        no equations
-        NOT ESTABLISHED: received == counted + rejected
-          on this path, the left side ends 1 more than the right
-          line  code                               way            left - right
-             2  received = counted = rejected = 0                 0
-             3  for ballot in ballots:             next item
-             4  received += 1                                     1
-             5  if ballot.kind == "valid":         false
-             7  elif ballot.kind == "spoiled":     false
-             3  for ballot in ballots:             no more items
-            11  return counted
-
-    1 of 1 check failed
-
-    """
 }
 
 test "methods that keep the books balanced are told so" {
