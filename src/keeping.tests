@@ -1,4 +1,8 @@
+// What --keep takes to be true on entry, which routines it checks, and what it says of them.
+import ./main { run }
 import ./tests/helpers { below_exits, block, report_on, verdicts_in }
+
+with main
 
 // The report on a method with this body, in a class whose counters are a, b and c.
 fn report_on_method(body: Str, kept: List<Text>, name: Str = "f") -> Text {
@@ -188,4 +192,281 @@ test "but they do if it does" {
     {shown}
     """
   expect sections(source, holder).any(each => each.starts_with("f, line 1\n  not checked, "))
+}
+
+test "methods that keep the books balanced are told so" {
+  source = """
+    class Center:
+        def __init__(self):
+            self.received = self.counted = self.rejected = 0
+
+        def is_valid(self, ballot):
+            return ballot.is_signed
+
+        def take(self, ballot):
+            self.received += 1
+            if self.is_valid(ballot):
+                self.counted += 1
+            else:
+                self.rejected += 1
+
+        def restart(self, is_fresh):
+            if is_fresh:
+                self.received = self.counted = self.rejected = 0
+    """
+  expect run(source, ["--keep", "self.received == self.counted + self.rejected"]) == 0
+  expect Stdout.out == """
+    Center.__init__, line 2
+      at the end, after line 3
+        self.received == 0
+        self.counted == 0
+        self.rejected == 0
+        kept: self.received == self.counted + self.rejected
+
+    Center.is_valid, line 5
+      at the return on line 6
+        no equations
+
+    Center.take, line 8
+      at the end, after line 13
+        self.received == old(self.received) + 1
+        self.counted + self.rejected == old(self.counted) + old(self.rejected) + 1
+        kept: self.received == self.counted + self.rejected
+
+    Center.restart, line 15
+      at the end, after line 17
+        no equations
+        kept: self.received == self.counted + self.rejected
+
+    3 of 3 checks passed
+
+    """
+}
+
+test "a method that unbalances them is shown its path" {
+  source = """
+    class Center:
+        def take(self, ballot):
+            self.received += 1
+            if ballot.is_valid:
+                self.counted += 1
+            elif ballot.is_late:
+                return
+            else:
+                self.rejected += 1
+
+        def void(self):
+            self.rejected += 1
+    """
+  expect run(source, ["-k", "self.received == self.counted + self.rejected"]) == 1
+  expect Stdout.out == """
+    Center.take, line 2
+      at the return on line 7
+        self.received == old(self.received) + 1
+        self.counted == old(self.counted)
+        self.rejected == old(self.rejected)
+        NOT KEPT: self.received == self.counted + self.rejected
+          on this path, the left side ends 1 more than the right
+          line  code                  way    left - right
+             3  self.received += 1           1
+             4  if ballot.is_valid:   false
+             6  elif ballot.is_late:  true
+             7  return
+      at the end, after line 9
+        self.received == old(self.received) + 1
+        self.counted + self.rejected == old(self.counted) + old(self.rejected) + 1
+        kept: self.received == self.counted + self.rejected
+
+    Center.void, line 11
+      at the end, after line 12
+        self.rejected == old(self.rejected) + 1
+        NOT KEPT: self.received == self.counted + self.rejected
+          on this path, the left side ends 1 less than the right
+          line  code                way  left - right
+            12  self.rejected += 1       -1
+
+    2 of 3 checks failed
+
+    """
+}
+
+test "only --keep takes the equations to be true on entry" {
+  source = """
+    def merge(total, part):
+        total.received += part.received
+        total.counted += part.counted
+    """
+  expect run(source, [
+    "-k",
+    "total.received == total.counted",
+    "-k",
+    "part.received == part.counted",
+    "-e",
+    "total.received == total.counted",
+  ]) == 1
+  expect Stdout.out == """
+    merge, line 1
+      at the end, after line 3
+        total.received == old(total.received) + old(part.received)
+        total.counted == old(total.counted) + old(part.counted)
+        NOT ESTABLISHED: total.received == total.counted
+          on this path, left - right ends as old(total.received) + old(part.received) - old(total.counted) - old(part.counted)
+          line  code                             way  left - right
+             2  total.received += part.received       old(total.received) + old(part.received) - old(total.counted)
+             3  total.counted += part.counted         old(total.received) + old(part.received) - old(total.counted) - old(part.counted)
+        kept: total.received == total.counted
+
+    1 of 2 checks failed
+
+    """
+}
+
+test "--keep takes a length as one value too" {
+  source = """
+    class Center:
+        def __init__(self):
+            self.received = self.counted = self.set_aside = 0
+
+        def take(self, batch):
+            self.received += len(batch)
+            if batch.is_sealed:
+                self.counted += len(batch)
+            else:
+                self.set_aside += len(batch)
+    """
+  expect run(source, ["-r", "Center.take", "-k", "self.received == self.counted + self.set_aside"])
+    == 0
+  expect Stdout.out == """
+    Center.take, line 5
+      at the end, after line 10
+        old(self.received) + self.counted + self.set_aside == old(self.counted) + old(self.set_aside) + self.received
+        kept: self.received == self.counted + self.set_aside
+
+    1 of 1 check passed
+
+    """
+}
+
+test "a routine that lacks a counter to keep isn't checked" {
+  source = "def f():\n global a, b; a += 1; b += 1\ndef g():\n global a; a += 1\ndef h(): return a"
+  expect run(source, ["-k", "a == b"]) == 0
+  expect Stdout.out.contains("g, line 3\n  not checked, as it has no counter b: a == b\n")
+  expect Stdout.out.ends_with("1 of 1 check passed, and 1 more couldn't be made\n")
+}
+
+test "a routine that assigns a computed key is checked by --keep" {
+  source = """
+    def start():
+        totals = \{"counted": 0, "lost": 0}
+        return totals
+
+    def record(totals, kind):
+        totals[kind] += 1
+    """
+  expect run(source, ["-r", "record", "-k", `totals["lost"] == 0`]) == 1
+  expect Stdout.out == """
+    record, line 5
+      at the end, after line 6
+        no equations
+        NOT KEPT: totals["lost"] == 0
+          on this path, left - right ends as <totals["lost"] from line 6>
+          line  code               way  left - right
+             6  totals[kind] += 1       <totals["lost"] from line 6>
+
+    1 of 1 check failed
+
+    """
+}
+
+test "headings with the counters' names don't hide a routine from --keep" {
+  source = """
+    HEADINGS = \{"received": "Received", "counted": "Counted"}
+
+    def start():
+        totals = \{"received": 0, "counted": 0}
+        return totals
+
+    def take(totals, n):
+        totals["received"] += n
+
+    def take_and_count(totals, n):
+        totals["received"] += n
+        totals["counted"] += n
+
+    def bump(totals, kind):
+        totals[kind] += 1
+    """
+  expect run(source, ["-k", `totals["received"] == totals["counted"]`]) == 1
+  expect Stdout.out == """
+    start, line 3
+      at the return on line 5
+        totals["received"] == 0
+        totals["counted"] == 0
+        kept: totals["received"] == totals["counted"]
+
+    take, line 7
+      at the end, after line 8
+        totals["received"] == old(totals["received"]) + n
+        NOT KEPT: totals["received"] == totals["counted"]
+          on this path, left - right ends as n
+          line  code                     way  left - right
+             8  totals["received"] += n       n
+
+    take_and_count, line 10
+      at the end, after line 12
+        totals["received"] == old(totals["received"]) + n
+        totals["counted"] == old(totals["counted"]) + n
+        kept: totals["received"] == totals["counted"]
+
+    bump, line 14
+      at the end, after line 15
+        no equations
+        NOT KEPT: totals["received"] == totals["counted"]
+          on this path, left - right ends as -<totals["counted"] from line 15> + <totals["received"] from line 15>
+          line  code               way  left - right
+            15  totals[kind] += 1       -<totals["counted"] from line 15> + <totals["received"] from line 15>
+
+    2 of 4 checks failed
+
+    """
+}
+
+test "equations to keep mustn't contradict each other" {
+  source = """
+    class Center:
+        def take(self):
+            self.received += 1
+            self.counted += 1
+    """
+  expect run(source, [
+    "-k",
+    "self.received == self.counted",
+    "-k",
+    "self.received == self.counted + 1",
+  ]) == 2
+  expect Stdout.out == ""
+  expect Log.lines == ["tally-equations: the equations to keep contradict each other"]
+}
+
+test "equations to keep that could never be checked are refused" {
+  source = "def f(a): a.x += 1; m = a.y\ndef g(b): b.y = 0"
+  expect run(source, ["-k", "a.x == old(a.x)"]) == 2
+  expect run(source, ["-k", "a.x == a.y", "-k", "a.x == a.z"]) == 2
+  expect run(source, ["-k", "a.y == 0"]) == 2
+  expect run(source, ["-k", "a.x == b.y"]) == 2
+  expect run(source, ["-k", "a.x == a.y", "-r", "g"]) == 2
+  expect run(source, ["-k", "a.x == a.x + 1"]) == 2
+  expect run(source, ["-k", "a.x == b.y", "-k", "b.y == m", "-k", "m == a.x + 1"]) == 2
+  expect Stdout.out == ""
+  unchecked = "no equation to keep is checked: no routine assigns one of its counters, and has them all and an exit"
+  expect Log.lines.map(line => line.trim_prefix("tally-equations: ")) == [
+    "can't keep `a.x == old(a.x)`: it has to be true on entry too, so it can't use old",
+    "can't keep `a.x == a.z`: no routine has a counter named a.z",
+    unchecked,
+    unchecked,
+    unchecked,
+    "the equations to keep contradict each other",
+    "the equations to keep contradict each other",
+  ]
+  expect run(source, ["-k", "a.x == a.y", "-k", "b.y == 0", "-r", "g"]) == 0
 }
