@@ -1,4 +1,7 @@
+import ./main { run }
 import ./tests/helpers { below_exits, function, report_on }
+
+with main
 
 // What's printed below the refusal of an equation, in a function with this body.
 fn explanation(body: Str, equation: Str) -> List<Text> {
@@ -183,4 +186,39 @@ test "a length is only named after a change of size if it was read before that" 
     "   5  batch.pop()",
     "   7  b = len(batch)       -<len(batch) from line 5> + <len(batch) from line 2>",
   ]
+}
+
+test "a drift through a handler may end with a fraction" {
+  source = """
+    def tally(ballots):
+        received = counted = rejected = 0
+        for ballot in ballots:
+            received += 1
+            try:
+                check(ballot)
+                counted += 1
+            except ValueError:
+                rejected += 0.5
+        return counted
+    """
+  expect run(source, ["-e", "received == counted + rejected"]) == 1
+  expect Stdout.out == """
+    tally, line 1
+      at the return on line 10
+        received == counted + 2*rejected
+        NOT ESTABLISHED: received == counted + rejected
+          on this path, the left side ends 1/2 more than the right
+          line  code                               way            left - right
+             2  received = counted = rejected = 0                 0
+             3  for ballot in ballots:             next item
+             4  received += 1                                     1
+             6  check(ballot)                      raises
+             8  except ValueError:                 catches it
+             9  rejected += 0.5                                   1/2
+             3  for ballot in ballots:             no more items
+            10  return counted
+
+    1 of 1 check failed
+
+    """
 }

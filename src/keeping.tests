@@ -470,3 +470,59 @@ test "equations to keep that could never be checked are refused" {
   ]
   expect run(source, ["-k", "a.x == a.y", "-k", "b.y == 0", "-r", "g"]) == 0
 }
+
+test "a list with a counter's name leaves a routine not checked, which doesn't fail the run" {
+  source = """
+    PILES = \{"received": [], "counted": []}
+
+    def start():
+        totals = \{"received": 0, "counted": 0}
+        return totals
+
+    def take(totals, n):
+        totals["received"] += n
+    """
+  expect run(source, ["-k", `totals["received"] == totals["counted"]`]) == 0
+  expect Stdout.out == """
+    start, line 3
+      at the return on line 5
+        totals["received"] == 0
+        totals["counted"] == 0
+        kept: totals["received"] == totals["counted"]
+
+    take, line 7
+      not checked, as it has no counter totals["received"]: totals["received"] == totals["counted"]
+      at the end, after line 8
+        no equations
+
+    1 of 1 check passed, and 1 more couldn't be made
+
+    """
+}
+
+test "a routine that assigns a field and reaches no exit is marked" {
+  source = """
+    def serve(totals):
+        while True:
+            totals["received"] += 1
+
+    def take(totals):
+        totals["received"] += 1
+        totals["counted"] += 1
+    """
+  expect run(source, ["-k", `totals["received"] == totals["counted"]`]) == 0
+  expect Stdout.out == """
+    serve, line 1
+      not checked, as no exit is reached: totals["received"] == totals["counted"]
+      no exit is reached
+
+    take, line 5
+      at the end, after line 7
+        totals["received"] == old(totals["received"]) + 1
+        totals["counted"] == old(totals["counted"]) + 1
+        kept: totals["received"] == totals["counted"]
+
+    1 of 1 check passed, and 1 more couldn't be made
+
+    """
+}

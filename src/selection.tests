@@ -65,3 +65,39 @@ test "an equation is only turned away if no routine could check it by name" {
   is_checkable = ["<script>", "f"].any(name => run(source, ["-e", "a == b", "-r", name]) != 2)
   expect (run(source, ["-e", "a == b"]) != 2) == is_checkable
 }
+
+test "a top level that's only listed for --keep gets no verdicts of --expect" {
+  source = """
+    def reset(totals):
+        totals["received"] = totals["counted"] = 0
+
+    totals = load()
+    totals["received"] = count()
+    """
+  expect run(source, [
+    "-e",
+    `totals["received"] == totals["counted"]`,
+    "-k",
+    `totals["received"] == totals["counted"]`,
+  ]) == 1
+  expect Stdout.out == """
+    <script>, line 1
+      at the end, after line 5
+        no equations
+        NOT KEPT: totals["received"] == totals["counted"]
+          on this path, left - right ends as <totals["received"] from line 5> - <totals["counted"] from line 4>
+          line  code                          way  left - right
+             4  totals = load()                    -<totals["counted"] from line 4> + <totals["received"] from line 4>
+             5  totals["received"] = count()       <totals["received"] from line 5> - <totals["counted"] from line 4>
+
+    reset, line 1
+      at the end, after line 2
+        totals["received"] == 0
+        totals["counted"] == 0
+        holds: totals["received"] == totals["counted"]
+        kept: totals["received"] == totals["counted"]
+
+    1 of 3 checks failed
+
+    """
+}

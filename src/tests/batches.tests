@@ -437,3 +437,39 @@ test "a batch's ballots may go into new lists, which may be saved" {
 
     """
 }
+
+test "saving a slice leaves a batch's length, even in a file with headings" {
+  source = """
+    HEADINGS = \{"received": "Received", "counted": "Counted"}
+
+    def take(totals, batch):
+        totals["received"] += len(batch)
+        save(batch[:])
+        totals["counted"] += len(batch)
+
+    def sample(totals, batch):
+        totals["received"] += len(batch)
+        batch.pop()
+        totals["counted"] += len(batch)
+    """
+  expect run(source, ["-k", `totals["received"] == totals["counted"]`]) == 1
+  expect Stdout.out == """
+    take, line 3
+      at the end, after line 6
+        old(totals["received"]) + totals["counted"] == old(totals["counted"]) + totals["received"]
+        kept: totals["received"] == totals["counted"]
+
+    sample, line 8
+      at the end, after line 11
+        no equations
+        NOT KEPT: totals["received"] == totals["counted"]
+          on this path, left - right ends as <len(batch) from line 8> - <len(batch) from line 10>
+          line  code                              way  left - right
+             9  totals["received"] += len(batch)       <len(batch) from line 8>
+            10  batch.pop()
+            11  totals["counted"] += len(batch)        <len(batch) from line 8> - <len(batch) from line 10>
+
+    1 of 2 checks failed
+
+    """
+}

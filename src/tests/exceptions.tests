@@ -115,3 +115,32 @@ test "an annotation can raise just where Python evaluates it" {
   expect run(body, ["-e", "a == 0"]) == if may_raise { 1 } else { 0 }
   expect run("def f():\n " + body.replace("\n", "\n "), ["-e", "a == 0"]) == 0
 }
+
+test "sys.exit in a loop goes through the finally block" {
+  source = """
+    import sys
+
+    def close(pending):
+        counted = 0
+        try:
+            while pending:
+                pending -= 1
+                if is_forged():
+                    sys.exit(1)
+                counted += 1
+        finally:
+            sheets = 2 * counted
+        return sheets
+    """
+  expect run(source) == 0
+  expect Stdout.out == """
+    close, line 3
+      at the raise on line 9
+        old(pending) == pending + counted + 1
+        2*old(pending) == 2*pending + sheets + 2
+      at the return on line 13
+        old(pending) == pending + counted
+        2*old(pending) == 2*pending + sheets
+
+    """
+}

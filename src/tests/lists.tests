@@ -298,3 +298,31 @@ test "a field that the file only gives numbers stays one, whatever is added to i
     == "old(a.x) + a.y == old(a.y) + a.x, old(a.y) + m == old(a.x) + 1"
   expect found_for_holders(body) == "old(a.y) + m == old(a.x) + 1"
 }
+
+test "an equation that names a possible string is refused without amounts" {
+  source = """
+    def tally(box):
+        counted = size = 0
+        if box.is_blank:
+            size = ""
+        counted += size
+        return counted
+    """
+  expect run(source, ["-e", "counted == size"]) == 1
+  expect Stdout.out == """
+    tally, line 1
+      at the return on line 6
+        no equations
+        NOT ESTABLISHED: counted == size
+          on this path, size may be a list, a string or the like
+          line  code                way   left - right
+             2  counted = size = 0
+             3  if box.is_blank:    true
+             4  size = ""
+             5  counted += size
+             6  return counted
+
+    1 of 1 check failed
+
+    """
+}

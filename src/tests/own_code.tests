@@ -194,3 +194,26 @@ test "a defaultdict's keys are counters if its factory changes nothing" {
   body = "t = defaultdict(lambda: 0); t['x'] = 1; t['x'] += n; m = t['x']"
   expect found_for_holders(body, imports) == `t["x"] == n + 1, m == n + 1`
 }
+
+test "a += loses the globals that the file's own generator assigns" {
+  source = """
+    def scan(lines):
+        global received
+        for line in lines:
+            received += 1
+            yield line
+
+    def drain(pile: list, lines):
+        global received, counted
+        feed = scan(lines)
+        received = counted = 0
+        pile += feed
+    """
+  expect run(source, ["-r", "drain"]) == 0
+  expect Stdout.out == """
+    drain, line 7
+      at the end, after line 11
+        counted == 0
+
+    """
+}
