@@ -6,14 +6,14 @@ expected equation, which mustn't be accepted at an exit where a run broke it.
 
 Usage: against_python.py [SEED [ROUTINES]]
 """
-import os
 import random
 import re
-import subprocess
 import sys
 from collections import defaultdict
 from contextlib import suppress
 from fractions import Fraction
+
+from reports import report_on
 
 SEED = int(sys.argv[1]) if len(sys.argv) > 1 else 1
 ROUTINES = int(sys.argv[2]) if len(sys.argv) > 2 else 600
@@ -111,15 +111,9 @@ def script():
     return "".join(line.replace("LINE", str(at)) + "\n" for at, line in enumerate(lines, 1))
 
 
-def read_report(text):
-    """The equations that the report prints or accepts, by the line of their exit."""
-    equations = {}
-    for line in text.splitlines():
-        if found := re.fullmatch(r"  at the .* line (\d+)", line):
-            claimed = equations.setdefault(int(found[1]), [])
-        elif found := re.fullmatch(r"    (?:holds: )?([^ :][^:]* == .*)", line):
-            claimed.append(found[1])
-    return equations
+def claims_by_line(exits):
+    """The equations that are printed or accepted at a routine's exits. Each is a return or a raise."""
+    return {int(title.split()[-1]): each.printed + each.accepted for title, each in exits.items()}
 
 
 class Spoiled(Exception):
@@ -161,12 +155,8 @@ def run(function, world):
 
 def main():
     source = script()
-    with open("made_up.py", "w") as file:
-        file.write(source)
-    command = [os.environ["PROGRAM"], "made_up.py", "--expect", EXPECTED]
-    answer = subprocess.run(command, capture_output=True, text=True)
-    assert answer.returncode == 1 and not answer.stderr, answer.stderr
-    equations = read_report(answer.stdout)
+    report = report_on(source, [EXPECTED])
+    assert any(each.refused for exits in report.values() for each in exits.values())
 
     world = {
         "coin": lambda: rng.random() < 0.45,
@@ -182,6 +172,7 @@ def main():
 
     checked = defaultdict(int)
     for number in range(ROUTINES):
+        equations = claims_by_line(report[f"f{number}"])
         for _ in range(RUNS):
             line, state = run(world[f"f{number}"], world)
             if line is None:

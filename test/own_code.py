@@ -5,6 +5,7 @@ The counter is a field, a global or a length. Python has to show that it changed
 """
 import re
 
+from one_liners import as_lines
 from reports import report_on
 
 TOP = """
@@ -76,6 +77,7 @@ PROPERTY = "@property|def size(self): self.count()"
 LOOP = "self.loop = asyncio.new_event_loop(); "
 RUN_LOOP = "self.loop.run_until_complete(asyncio.sleep(0))"
 
+# A way gives code for some of the words in capitals in TOP. In it, a `|` with no space before it is a line break.
 WAYS = [dict(READY=f"pile = []; feed = {feed}", RUN="pile += feed") for feed in FEEDS]
 WAYS += [dict(START=f"self.feed = {feed}", RUN=drain) for feed in [FEEDS[0], FEEDS[-1]] for drain in DRAINS]
 WAYS += [dict(START=f"self.boxes = defaultdict({factory})", RUN=lookup) for factory in FACTORIES for lookup in LOOKUPS]
@@ -114,8 +116,8 @@ def script(way, counter):
     parts = dict(BASE="", START="pass", MORE="", READY="pass", COUNTER=counter, COUNT=COUNTERS[counter]) | way
 
     def fill(found):
-        lines = re.sub(r"(?<! )\|", "\n" + found[1], parts[found[2]])
-        return found[1] + lines
+        indent, word = found.groups()
+        return indent + as_lines(parts[word], indent)
 
     return re.sub(r"( *)\b(BASE|START|MORE|READY|RUN|COUNTER|COUNT)\b", fill, TOP)
 

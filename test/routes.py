@@ -7,6 +7,7 @@ off, and nothing false may be printed or accepted. Without the change, the count
 import itertools
 import re
 
+from one_liners import as_lines
 from reports import report_on
 
 IMPORTS = """
@@ -21,7 +22,8 @@ from typing import NamedTuple
 class Center: pass
 """
 
-# Each route is some lines that take `it`, and then an expression for the same object.
+# A route is written `TOP :: LINES => SAME`. LINES take `it`, and SAME is then an expression for that object. TOP goes
+# at the file's top level, and may be left out. In each part, a `|` with no space before it is a line break.
 CONTAINERS = """
 mine = [it]; books = []; books += mine => books[0]
 mine = [it]; books = [] + mine => books[0]
@@ -105,7 +107,6 @@ with nullcontext(it) as last: pass => last
 match SimpleNamespace(rows=it):|    case SimpleNamespace(rows=last): pass => last
 """
 
-# What comes before `::` is at the file's top level.
 FUNCTIONS = """
 get = lambda: it => get()
 get = lambda each: [each]; books = get(it) => books[0]
@@ -196,7 +197,7 @@ def save(handed):
 def variants(route):
     """Each is the lines at the top level, a routine's body, and its argument."""
     top, _, rest = route.rpartition(" :: ")
-    setup, same = (re.sub(r"(?<! )\|", "\n", each) for each in rest.split(" => "))
+    setup, same = map(as_lines, rest.split(" => "))
     for (made, before, after, changes), is_given, is_reversed in itertools.product(KINDS, [False, True], [False, True]):
         if re.search(r"\{(it|each):|table\[it\]|\(it, 1\)\]", setup) and (made != "Center()" or is_given and is_reversed):
             continue  # Only an object can be a key, and the file has to show that it's one.
@@ -204,7 +205,7 @@ def variants(route):
         counted, other = ("same", "it") if is_reversed else ("it", same)
         for change in [*changes, "pass"]:
             lines = [start, before.replace("@", counted), change.replace("@", other), after.replace("@", counted)]
-            yield top.replace("|", "\n"), "\n".join([*lines, "return locals_now()"]), made
+            yield as_lines(top), "\n".join([*lines, "return locals_now()"]), made
 
 
 def routine(number, top, body):
