@@ -12,7 +12,7 @@ const source = """
   """
 
 fn is_accepted(text: Str) -> Bool {
-  findings = examine(Python.parse_script(source).routines[1])
+  findings = examine(Python.parse_script(source, []).readings[1].routine)
   gap = Expectation.parse(text).gap_in(findings.lowered.variables)
     else panic("it has those counters")
   findings.exits[0].equations.implies(gap.numerator)

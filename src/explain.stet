@@ -99,9 +99,7 @@ table note(event: Event) -> Str {
 // The names in a gap that had no value when they were read.
 fn unset_in(gap: Linear, variables: Variables) -> List<Text> {
   gap.numerator.variables().filter_map(each => {
-    if variables.measured_by(each) is some(name) and name.is_assigned and not name.is_input {
-      return name.text
-    }
+    if variables.measured_by(each) is some(name) and name.is_unset_on_entry { return name.text }
 
     if variables.name_of(each) is some(name) and not name.is_input { name.text } else { none }
   })

@@ -52,7 +52,7 @@ pub fn are_contradictory(equations: [Expectation]) -> Bool {
     text,
     is_field: false,
     is_input: true,
-    is_assigned: false,
+    is_unset_on_entry: false,
     is_shared: false,
     seems_object: false,
     is_measured: false,
@@ -86,10 +86,6 @@ pub fn Keeping.new(routine: Routine, equations: [Expectation]) -> Keeping {
 
 fn is_constructor(routine: Routine) -> Bool {
   routine.name == "__init__" or routine.name.ends_with(".__init__")
-}
-
-pub fn assigns_counter_of(routine: Routine, equation: Expectation) -> Bool {
-  routine.names.any(name => name.is_assigned and equation.names.has(name.text))
 }
 
 // The exit that stands for one which was found without the equations' own fields.

@@ -3,8 +3,10 @@
 import cli
 import io
 import system
+import ./answer { answer }
 import ./expectation { Expectation }
-import ./report { Report, Request, report }
+import ./report { Report }
+import ./request { Request }
 import ./syntax { Python }
 
 // Prints the linear equations that hold among the counters of each routine in a Python file,
@@ -37,7 +39,7 @@ fn parse_all(texts: [cli.AnyText]) -> List<Expectation> {
 }
 
 fn report_for(options: Options) -> Report {
-  var request = Request {
+  request = Request {
     routines: options.routines,
     expectations: parse_all(options.expected),
     kept: parse_all(options.kept),
@@ -45,19 +47,12 @@ fn report_for(options: Options) -> Report {
   }
 
   source = io.read(options.file.path()) catch e { fail BadInput { message: e.unquoted() } }
-  script = {
-    if not request.kept.is_empty() {
-      names = request.kept.flat_map(each => copy each.names)
-      request.with_kept_fields = Python.parse_script_with(source, names).routines
-    }
-
-    Python.parse_script(source)
-  } catch e {
+  script = Python.parse_script(source, request.kept_names()) catch e {
     place = if e.line is some(line) { "{options.file}:{line}" } else { "{options.file}" }
     fail BadInput { message: "{place}: {e.message}" }
   }
 
-  report(script, request) catch e { fail BadInput { message: e.message } }
+  answer(script, request) catch e { fail BadInput { message: e.message } }
 }
 
 fn complain(exit_code: u8, message: Str) -> u8 {
@@ -66,10 +61,10 @@ fn complain(exit_code: u8, message: Str) -> u8 {
 
 fn main() -> u8 {
   options = cli.read<Options>("tally-equations") catch e { return cli.report(e) }
-  answer = report_for(options) catch e { return complain(bad_input, e.message) }
-  io.write_stdout(answer.text) catch e {
+  report = report_for(options) catch e { return complain(bad_input, e.message) }
+  io.write_stdout(report.text) catch e {
     return complain(lost_output, "the output is incomplete: {e}")
   }
 
-  if answer.is_all_established { 0 } else { not_established }
+  if report.is_all_established { 0 } else { not_established }
 }

@@ -5,8 +5,9 @@ import warnings
 from contextlib import contextmanager
 from importlib.util import decode_source
 
-from stet import Name, Routine, Script, Sides, Unreadable
+from stet import Assigned, ForKeeping, Name, Reading, Routine, Script, Sides, Unreadable
 
+from reader.assigned import assigned_among, names_assigned_in
 from reader.calls import Code
 from reader.copies import Copies
 from reader.decimals import parse_keeping_digits
@@ -14,11 +15,11 @@ from reader.deeds import Deeds
 from reader.effects import mark_effects
 from reader.exceptions import mark_raises
 from reader.expressions import expression
-from reader.fields import assigned_in, fields_assigned_in, mark_fields, names_and_fields, object_fields
+from reader.fields import mark_fields, names_and_fields, object_fields
 from reader.labels import Labels
 from reader.lengths import follow_lengths
 from reader.meanings import mark_meanings
-from reader.members import counter_members, field_of
+from reader.members import Field, counter_members, field_of
 from reader.objects import object_names, object_variables
 from reader.origins import mark_origins
 from reader.places import forget_places
@@ -50,48 +51,57 @@ def refusing_bad_input():
         raise Unreadable(None, "it's nested too deeply") from None
 
 
-def shallow(value):
+def shallow(value, max_depth=MAX_DEPTH):
     """Returns the value, if it's not too deep to pass to Stet."""
     level = [value]
-    for _ in range(MAX_DEPTH):
+    for _ in range(max_depth):
         fields = [getattr(each, name) for each in level for name in getattr(each, "__match_args__", ())]
         level = [item for field in fields for item in (field if isinstance(field, list) else [field])]
-    if level:
-        raise RecursionError
-    return value
+        if not level:
+            return value
+    raise RecursionError
 
 
-def parse_script(source):
-    return parse_script_with(source, [])
-
-
-def parse_script_with(source, names):
-    forget_places()
+def parse_script(source, kept_names):
     with refusing_bad_input():
         text = decode(source)
-        tree = parse_keeping_digits(text, "exec")
-
-        # The parser alone accepts a break outside a loop, and the like. The code is thrown away.
-        compile(text, "script", "exec", dont_inherit=True)
-
-        spell_out_private_names(tree)
-        top = Scope(tree)
-        mark_meanings(top)
-        counters, sharing = counter_members(top), Sharing(top)
-        extras = [field for name in names if (field := field_of(ast.parse(name, mode="eval").body))]
-        if counters or sharing.may_be_written_unnamed():
-            follow_fields(top, counters, extras)
-        mark_origins(top)
-        follow_lengths(top, filter(is_routine, top.with_descendants()))
-        objects = object_variables(top)
-        if counters:
-            Labels(top, counters).mark()
-            objects |= object_fields(top)
-        sorts = FileSorts(top, sharing.is_reflective, counters)
         lines = text.removesuffix("\n").split("\n")
-        scopes = filter(is_routine, top.with_descendants())
-        routines = [routine(scope, sharing, objects, sorts, len(lines), extras) for scope in scopes]
-        return shallow(Script(lines, routines))
+        plain = [routine for _, routine in routines_in(text, len(lines), [])]
+        if not kept_names:
+            return Script(lines, [Reading(routine, None) for routine in plain])
+        kept = [field_of(ast.parse(name, mode="eval").body) or name for name in kept_names]
+        with_fields = routines_in(text, len(lines), [each for each in kept if isinstance(each, Field)])
+        for_keeping = [ForKeeping(routine, assigned(kept, scope)) for scope, routine in with_fields]
+        return Script(lines, list(map(Reading, plain, for_keeping)))
+
+
+def assigned(kept, scope):
+    found = assigned_among(kept, scope)
+    return [Assigned(each.text(), True) if isinstance(each, Field) else Assigned(each, False) for each in found]
+
+
+def routines_in(text, line_count, extras):
+    forget_places()
+    tree = parse_keeping_digits(text, "exec")
+
+    # The parser alone accepts a break outside a loop, and the like. The code is thrown away.
+    compile(text, "script", "exec", dont_inherit=True)
+
+    spell_out_private_names(tree)
+    top = Scope(tree)
+    mark_meanings(top)
+    counters, sharing = counter_members(top), Sharing(top)
+    if counters or sharing.may_be_written_unnamed():
+        follow_fields(top, counters, extras)
+    mark_origins(top)
+    follow_lengths(top, filter(is_routine, top.with_descendants()))
+    objects = object_variables(top)
+    if counters:
+        Labels(top, counters).mark()
+        objects |= object_fields(top)
+    sorts = FileSorts(top, sharing.is_reflective, counters)
+    scopes = filter(is_routine, top.with_descendants())
+    return [(each, shallow(routine(each, sharing, objects, sorts, line_count), MAX_DEPTH - 1)) for each in scopes]
 
 
 def follow_fields(top, counters, extras):
@@ -117,21 +127,21 @@ def is_routine(scope):
     return scope.parent is None or isinstance(scope.node, FUNCTIONS)
 
 
-def routine(scope, sharing, all_objects, file_sorts, line_count, extras):
+def routine(scope, sharing, all_objects, file_sorts, line_count):
     node = scope.node
     mark_raises(scope)
     shared = sharing.shared_names(scope)
     objects = object_names(scope, all_objects)
     sorts = file_sorts.of_names(scope)
-    assigned = assigned_in(scope)
+    assigned = names_assigned_in(scope)
     names = []
     for name in names_and_fields(scope):
-        flags = [name in scope.fields, scope.is_input(name), name in assigned, name in shared, name in objects]
+        is_unset = name in assigned and not scope.is_input(name)
+        flags = [name in scope.fields, scope.is_input(name), is_unset, name in shared, name in objects]
         names.append(Name(name, *flags, name in scope.measured, *sorts[name]))
-    fields = fields_assigned_in(scope, extras) if extras else []
     if scope.parent is None:
-        return Routine("<script>", True, 1, line_count, names, fields, top_level_block(node.body))
-    return Routine(scope.full_name(), False, node.lineno, node.end_lineno, names, fields, block(node.body))
+        return Routine("<script>", True, 1, line_count, names, top_level_block(node.body))
+    return Routine(scope.full_name(), False, node.lineno, node.end_lineno, names, block(node.body))
 
 
 def parse_equation(text):

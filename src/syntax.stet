@@ -89,12 +89,12 @@ pub type Kind =
 
 pub data Name {
   text: Text,
-  is_field: Bool,      // Its text is such as self.counted or totals["counted"].
-  is_input: Bool,      // It has a value on entry, as a parameter or a global does.
-  is_assigned: Bool,   // The routine itself assigns it.
-  is_shared: Bool,     // Other code may assign it while the routine is running.
-  seems_object: Bool,  // Somewhere it's used as a list, a string or the like.
-  is_measured: Bool,   // Its length is followed.
+  is_field: Bool,           // Its text is such as self.counted or totals["counted"].
+  is_input: Bool,           // It has a value on entry, as a parameter or a global does.
+  is_unset_on_entry: Bool,  // It's a plain name, and no input, and the routine itself binds it.
+  is_shared: Bool,          // Other code may assign it while the routine is running.
+  seems_object: Bool,       // Somewhere it's used as a list, a string or the like.
+  is_measured: Bool,        // Its length is followed.
   on_entry: Sort,
   after_call: Sort,  // What other code may give it, if it's shared.
 }
@@ -105,12 +105,22 @@ pub data Routine {
   line: Int,
   last_line: Int,
   names: List<Name>,  // All that the body uses, in order of appearance.
-  // Of the fields that were asked for, those that it assigns, even if they aren't counters.
-  assigned_fields: List<Text>,
   body: List<Statement>,
 }
 
-pub data Script { lines: List<Text>, routines: List<Routine> }
+// A name or a field in an equation to keep, which a routine assigns. It may not be a counter.
+pub data Assigned { text: Text, is_field: Bool }
+
+// A routine as --keep needs it. It also has each counter among the fields to keep whose holder it
+// has, even one that it never mentions.
+pub data ForKeeping { routine: Routine, assigned: List<Assigned> }
+
+// Those extra fields would show in the equations that are printed, which mustn't depend on --keep.
+// So if there are names to keep, each routine is read both without them and with them.
+pub data Reading { routine: Routine, for_keeping: ForKeeping? }
+
+// The first reading is of the top level.
+pub data Script { lines: List<Text>, readings: List<Reading> }
 
 // In an equation, `old(x)` is a variable whose name is just that.
 pub data Sides { left: Expression, right: Expression }
@@ -118,9 +128,6 @@ pub data Sides { left: Expression, right: Expression }
 pub data Unreadable { line: Int?, message: Text }
 
 pub port Python {
-  parse_script(source: [u8]) readonly -> Script fails Unreadable
-
-  // A routine also has each of the fields among these names that's a counter, if it has the holder.
-  parse_script_with(source: [u8], names: [Text]) readonly -> Script fails Unreadable
+  parse_script(source: [u8], kept_names: [Text]) readonly -> Script fails Unreadable
   parse_equation(text: Str) readonly -> Sides fails Unreadable
 }

@@ -1,7 +1,9 @@
 import ./form { whole }
 
+fn parse(source: [u8]) -> Script { Python.parse_script(source, []) }
+
 fn top_level(source: Str) -> List<Kind> {
-  Python.parse_script(source).routines[0].body.map(statement => statement.kind)
+  parse(source).readings[0].routine.body.map(statement => statement.kind)
 }
 
 fn number(numerator: Int, denominator: Int) -> Expression {
@@ -27,7 +29,7 @@ test "functions, methods and nested functions are routines" {
             def inner(): hidden = 1
             counted = received - SPOILED
     """
-  routines = Python.parse_script(source).routines
+  routines = parse(source).readings.map(each => each.routine)
   expect routines.map(routine => routine.name) == ["<script>", "Center.tally", "Center.tally.inner"]
   expect routines[1].names.map(name => name.text)
     == ["self", "received", "inner", "counted", "SPOILED"]
@@ -36,15 +38,15 @@ test "functions, methods and nested functions are routines" {
 
 test "a file's own encoding and line endings are respected" {
   source = concat(["# coding: latin-1\r\nre", [0xe7], "us = 1\r\n"])
-  expect Python.parse_script(source).lines == ["# coding: latin-1", "reçus = 1"]
+  expect parse(source).lines == ["# coding: latin-1", "reçus = 1"]
 }
 
 test "what Python wouldn't run is refused" {
-  expect Python.parse_script("x = 1\nx +") fails Unreadable { line: 2, message: "invalid syntax" }
-  expect Python.parse_script("break") fails Unreadable { line: 1, message: "'break' outside loop" }
-  expect Python.parse_script(concat(["x = 1\n\n\ny = '", [0xff], "'"])) fails Unreadable { .. }
-  expect Python.parse_script(concat(["x = 1", [0]])) fails Unreadable { .. }
-  expect Python.parse_script("x = " + "-".repeat(100_000) + "1") fails Unreadable { .. }
+  expect parse("x = 1\nx +") fails Unreadable { line: 2, message: "invalid syntax" }
+  expect parse("break") fails Unreadable { line: 1, message: "'break' outside loop" }
+  expect parse(concat(["x = 1\n\n\ny = '", [0xff], "'"])) fails Unreadable { .. }
+  expect parse(concat(["x = 1", [0]])) fails Unreadable { .. }
+  expect parse("x = " + "-".repeat(100_000) + "1") fails Unreadable { .. }
 }
 
 fn nested_ifs(depth: Size) -> Text {
@@ -54,20 +56,17 @@ fn nested_ifs(depth: Size) -> Text {
 }
 
 test "what's nested too deeply to pass to Stet is refused" {
-  expect Python.parse_script(nested_ifs(80)) succeeds
-  expect Python.parse_script(nested_ifs(97)) fails Unreadable {
-    message: "it's nested too deeply",
-    ..,
-  }
+  expect parse(nested_ifs(80)) succeeds
+  expect parse(nested_ifs(97)) fails Unreadable { message: "it's nested too deeply", .. }
 
   for depth in 115..135 {
     sum = "(1 + ".repeat(depth) + "n" + ")".repeat(depth)
-    _ = Python.parse_script("a = {sum}") catch e { expect e.message == "it's nested too deeply" }
+    _ = parse("a = {sum}") catch e { expect e.message == "it's nested too deeply" }
     _ = Python.parse_equation("a == {sum}") catch e { expect e.message == "it's nested too deeply" }
   }
 }
 
 test "a long sum isn't deep" {
-  expect Python.parse_script("a = n" + " + n".repeat(1500)) succeeds
+  expect parse("a = n" + " + n".repeat(1500)) succeeds
   expect Python.parse_equation("a == n" + " + old(n)".repeat(1500)) succeeds
 }

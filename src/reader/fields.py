@@ -2,7 +2,7 @@
 import ast
 
 from .meanings import is_call_of, meanings
-from .members import Field, Member, entries_of, field_of, given_by, is_all_zeros, is_changed, is_label, member_of
+from .members import Field, Member, entries_of, field_of, given_by, is_all_zeros, is_label, member_of
 from .members import settled_entries
 from .objects import MAKERS, made_objects, makes_object
 from .scopes import name_bound_by, name_of
@@ -80,30 +80,6 @@ def names_and_fields(scope):
     for node in scope.nodes:
         used += [*getattr(node, "given_to", []), name_of(node) or name_bound_by(node)]
     return list(dict.fromkeys([*scope.parameters, *filter(None, used), *scope.fields]))
-
-
-def assigned_in(scope):
-    """The names and fields that it assigns itself, or may by a computed key. A helper's or a method's don't count."""
-    declared = {node.target for node in scope.nodes if isinstance(node, ast.AnnAssign) and not node.value}
-    names, own_nodes = set(), set(scope.nodes)
-    for node in (node for node in scope.nodes if node not in declared):
-        names.add(name_of(node) if is_changed(node) else name_bound_by(node))
-        names.update(getattr(node, "zeroed", []), (field for field, _ in getattr(node, "entries", [])))
-        if is_changed(node) and member_of(node) == Member(True, None) and node.value in own_nodes:
-            names.update(keys_of(name_of(node.value), scope))
-    return names - {None}
-
-
-def fields_assigned_in(scope, wanted):
-    """Those of these fields that it assigns, whether or not they're counters."""
-    declared = {node.target for node in scope.nodes if isinstance(node, ast.AnnAssign) and not node.value}
-    targets = [each for node in scope.nodes if isinstance(node, ast.comprehension) for each in ast.walk(node.target)]
-    changed = [node for node in scope.nodes + targets if is_changed(node) and node not in declared and member_of(node)]
-    assigned = {(node.value.id, member_of(node)) for node in changed if isinstance(node.value, ast.Name)}
-    for target, value in (pair for node in scope.nodes for pair in given_by(node) if isinstance(pair[0], ast.Name)):
-        members = [member for member, _ in entries_of(value) if member and member.name is not None]
-        assigned.update((target.id, member) for member in members + [Member(True, None)] * is_all_zeros(value))
-    return [each.text() for each in wanted if {each, (each.holder, each.member._replace(name=None))} & assigned]
 
 
 def filled_with_objects(node):

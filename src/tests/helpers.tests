@@ -1,6 +1,7 @@
 // Wraps a few lines of Python in a function, and reads the report on it.
+import ../answer { answer }
 import ../expectation { Expectation }
-import ../report { Request, report }
+import ../request { Request }
 import ../syntax { Python }
 
 // A compound statement, such as a def or a class. Its body is indented by one space.
@@ -17,19 +18,14 @@ pub fn report_on(
   kept: List<Text> = [],
   skips_raises: Bool = false,
 ) -> Text {
-  var request = Request {
+  request = Request {
     routines,
     expectations: expected.map(text => Expectation.parse(text)),
     kept: kept.map(text => Expectation.parse(text)),
     skips_raises,
   }
 
-  if not kept.is_empty() {
-    names = request.kept.flat_map(each => copy each.names)
-    request.with_kept_fields = Python.parse_script_with(source, names).routines
-  }
-
-  report(Python.parse_script(source), request).text
+  answer(Python.parse_script(source, request.kept_names()), request).text
 }
 
 // A report's lines below its exits: the equations, the verdicts and the drifts.
