@@ -5,9 +5,9 @@ from .calls import IN_PLACE, is_plain, is_unpacking
 from .containers import DICTIONARIES, inputs_of
 from .meanings import is_call_of, meaning
 from .members import given_by, makes_property
-from .objects import MAKERS
 from .places import Place
 from .scopes import name_bound_by
+from .shapes import MAKERS
 
 GIVE_AN_ITEM = ["__getitem__", "__missing__", "__next__", "__anext__"]
 GIVE_ITEMS = ["__iter__", "__aiter__", "__reversed__"]

@@ -2,8 +2,7 @@
 import ast
 
 from .meanings import is_call_of, meaning
-from .objects import MAKERS
-from .privacy import is_new
+from .shapes import MAKERS
 
 
 def builtins(names):
@@ -32,14 +31,6 @@ KEY_SETTERS = {"pop", "setdefault", "__setitem__", "__delitem__"}
 ANY_KEY_SETTERS = {"clear", "popitem", "subtract", "update"}
 SETTERS = KEY_SETTERS | ANY_KEY_SETTERS
 RESUMERS = {"__next__", "__anext__", "send", "asend", "throw", "close"}
-
-
-def is_slice(node):
-    return isinstance(node, ast.Subscript) and isinstance(node.slice, ast.Slice)
-
-
-def is_collection(node):
-    return is_new(node) and not isinstance(node, ast.JoinedStr) and not is_call_of(node, "builtins.str")
 
 
 def method_of(call):

@@ -12,9 +12,9 @@ from .calls import CONSTRUCTORS, IN_PLACE, TO_ITEMS, TO_NEXT, is_imported, is_re
 from .containers import ANY_KEY_SETTERS, KEY_SETTERS, inputs_of, method_of
 from .meanings import builtin, is_call_of, meaning
 from .members import DESCRIPTOR_HOOKS, HOOKS, Member, is_all_zeros, is_changed, is_literal_number, member_of
-from .objects import DISPLAYS
 from .places import MAX_DEPTH, NAMESPACE, Place, as_stored, reachable
 from .scopes import name_bound_by, walk
+from .shapes import DISPLAYS
 from .sharing import namespaces_among, pauses
 from .waking import Waking
 

@@ -8,9 +8,9 @@ from .decimals import MAX_EXPONENT, exact_value
 from .effects import effects_of, resizes_by
 from .meanings import is_call_of
 from .members import member_of, settled_entries
-from .objects import makes_object
 from .origins import origin_given_to
 from .scopes import bound_names, children, name_bound_by, walk
+from .shapes import may_make_object
 
 OPERATORS = {
     ast.Add: Operator.add,
@@ -120,7 +120,7 @@ def assigned_value(node):
         return dictionary(node)
     if is_sequence(node):
         return Expression.sequence([assigned_value(item) for item in node.elts])
-    return Expression.object(expression(node)) if makes_object(node) else expression(node)
+    return Expression.object(expression(node)) if may_make_object(node) else expression(node)
 
 
 def dictionary(node):

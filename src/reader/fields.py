@@ -2,10 +2,10 @@
 import ast
 
 from .meanings import is_call_of, meanings
-from .members import Field, Member, entries_of, field_of, given_by, is_all_zeros, is_label, member_of
-from .members import settled_entries
-from .objects import MAKERS, made_objects, makes_object
+from .members import Field, Member, entries_of, field_of, given_by, is_all_zeros, is_label, member_of, settled_entries
+from .objects import made_objects
 from .scopes import name_bound_by, name_of
+from .shapes import MAKERS, may_make_object
 
 
 def mark_fields(scope, counters, extras, deeds):
@@ -93,7 +93,7 @@ def filled_with_objects(node):
 
 def members_made_objects(node, scope):
     made = [each for each in made_objects(node) if not is_label(each)]
-    members = [member for member, value in entries_of(node) if makes_object(value) and not is_label(value)]
+    members = [member for member, value in entries_of(node) if may_make_object(value) and not is_label(value)]
     members += map(member_of, made)
     if isinstance(scope.node, ast.ClassDef):
         members += [Member(False, each.id) for each in made if isinstance(each, ast.Name)]

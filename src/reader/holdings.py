@@ -1,9 +1,9 @@
 """Where a list may get to. It's like copies.py, but knows that `sorted(batch)` and `batch[:]` aren't `batch`."""
 import ast
 
-from .containers import is_slice
 from .copies import Copies
 from .places import Place
+from .shapes import is_slice
 
 
 class Holdings(Copies):

@@ -4,27 +4,11 @@ from collections import defaultdict
 
 from .calls import Code
 from .holdings import Holdings
-from .meanings import is_call_of, meanings
 from .members import Member, entries_of, given_by, is_label, member_of
-from .objects import TYPES, defaults_of, makes_object
+from .objects import defaults_of
 from .places import Place, reachable
 from .scopes import name_bound_by, name_of
-
-TEXT_TYPES = {"builtins.str", "builtins.bytes"}
-
-
-def is_text_type(annotation):
-    types = {each for node in (ast.walk(annotation) if annotation else []) for each in meanings(node) if each in TYPES}
-    return bool(types) and types <= TEXT_TYPES
-
-
-def is_plain_text(node):
-    while isinstance(node, ast.BinOp):
-        if is_plain_text(node.right):
-            return True
-        node = node.left
-    is_literal = isinstance(node, ast.Constant) and isinstance(node.value, (str, bytes))
-    return is_literal or isinstance(node, ast.JoinedStr) or is_call_of(node, *TEXT_TYPES)
+from .shapes import is_text_type, may_make_object, may_make_text
 
 
 def pairs_in(node):
@@ -51,21 +35,21 @@ class Labels:
         for scope in self.scopes:
             given = {target: value for node in scope.nodes for target, value in pairs_in(node)}
             for node in filter(name_bound_by, scope.nodes):
-                verdicts[scope.variable_of(name_bound_by(node))].append(self.is_text(given.get(node), scope))
+                verdicts[scope.variable_of(name_bound_by(node))].append(self.may_be_label(given.get(node), scope))
             for arg, default in defaults_of(scope.node.args) if scope.parameters else []:
-                verdicts[scope, arg.arg].append(is_text_type(arg.annotation) or self.is_text(default, scope))
+                verdicts[scope, arg.arg].append(is_text_type(arg.annotation) or self.may_be_label(default, scope))
         return {variable for variable, each in verdicts.items() if all(each)}
 
-    def is_text(self, node, scope):
+    def may_be_label(self, node, scope):
         """Whether it may be a string, and nothing shows that it may be a list or the like."""
         match node:
             case ast.Name():
                 return scope.variable_of(node.id) in self.variables
             case ast.IfExp() | ast.BoolOp():
                 choices = node.values if isinstance(node, ast.BoolOp) else [node.body, node.orelse]
-                others = [each for each in choices if not self.is_text(each, scope)]
-                return len(others) < len(choices) and not any(map(makes_object, others))
-        return is_plain_text(node) or name_of(node) in scope.labelled
+                others = [each for each in choices if not self.may_be_label(each, scope)]
+                return len(others) < len(choices) and not any(map(may_make_object, others))
+        return may_make_text(node) or name_of(node) in scope.labelled
 
     def new_labels_in(self, scope):
         """Each is the node that stands for the giving, its member, the holder or its class, and whether it's plain."""
@@ -79,8 +63,8 @@ class Labels:
             for giving, member, holder, value in given:
                 if member in self.counters and not is_label(giving):
                     is_added_to = isinstance(value, ast.BinOp) and name_of(giving) in scope.labelled
-                    if self.is_text(value, scope) or (is_added_to and not makes_object(value)):
-                        yield giving, member, holder, makes_object(value) or scope.labelled.get(name_of(value))
+                    if self.may_be_label(value, scope) or (is_added_to and not may_make_object(value)):
+                        yield giving, member, holder, may_make_object(value) or scope.labelled.get(name_of(value))
 
     def originals(self, place):
         return reachable([place], self.copies.shown_sources)

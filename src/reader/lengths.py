@@ -5,12 +5,12 @@ from collections import Counter
 from .calls import Code
 from .deeds import is_pause
 from .holdings import Holdings
-from .lists import FIXED_TYPES, makes_fixed
 from .meanings import is_call_of, meaning
 from .members import given_by
 from .privacy import Privacy
 from .resizes import Batch, Resizes
 from .scopes import name_bound_by, walk
+from .shapes import FIXED_TYPES, shape_of
 from .sizers import Sizers
 
 ASSIGNMENTS = (ast.Assign, ast.AugAssign, ast.AnnAssign, ast.NamedExpr)
@@ -61,7 +61,7 @@ def is_fixed(name, scope):
         return False
     if name in scope.parameters and name not in fixed_parameters(scope.node.args):
         return False
-    fixed = {target for node in scope.nodes for target, value in given_by(node) if makes_fixed(value)}
+    fixed = {target for node in scope.nodes for target, value in given_by(node) if shape_of(value).is_fixed}
     return all(node in fixed for node in scope.nodes if name_bound_by(node) == name)
 
 

@@ -1,13 +1,11 @@
 """Which places the file shows to hold a list or the like, and which a number. A `+=` changes a list itself."""
 import ast
 
-from .containers import APPENDERS, builtins, is_collection
+from .containers import APPENDERS
 from .meanings import is_call_of, meaning
 from .members import entries_of, given_by, is_literal_number, member_of
-from .objects import TYPES, defaults_of
-
-FIXED_TYPES = [*builtins("bytes frozenset range str tuple"), "typing.FrozenSet", "typing.Tuple"]
-LIST_TYPES = {*TYPES, "typing.MutableSequence", "collections.abc.MutableSequence"} - {*FIXED_TYPES}
+from .objects import defaults_of
+from .shapes import LIST, LIST_TYPES, shape_of
 
 
 def list_depths(annotation, depth=0):
@@ -42,13 +40,9 @@ def lists_in(scope, copies):
     if scope.parameters:
         annotated += [(copies.parameter(scope, arg.arg), arg.annotation) for arg, _ in defaults_of(scope.node.args)]
     found = [place.at_depth(place.depth + depth) for place, given in annotated for depth in list_depths(given)]
-    made = [node for node in scope.nodes if is_collection(node) and not makes_fixed(node)]
+    made = [node for node in scope.nodes if shape_of(node) is LIST]
     used = [each for node in scope.nodes for each in used_as_lists(node) if isinstance(each, (ast.Name, ast.Attribute))]
     return found + list(map(copies.place, made + used))
-
-
-def makes_fixed(node):
-    return isinstance(node, (ast.Constant, ast.JoinedStr, ast.Tuple)) or is_call_of(node, *FIXED_TYPES)
 
 
 def identity(target):
@@ -60,9 +54,5 @@ def scalars_among(nodes):
     pairs = [(identity(target), target, value) for node in nodes for target, value in given_by(node)]
     pairs += [(member, None, value) for node in nodes for member, value in entries_of(node)]
     found = {each for each, _, value in pairs if is_literal_number(value) and getattr(each, "name", each)}
-    found |= {each for each, target, value in pairs if isinstance(target, ast.Name) and is_text(value)}
-    return found - {each for each, _, value in pairs if is_collection(value)}
-
-
-def is_text(node):
-    return isinstance(node, ast.JoinedStr) or isinstance(node, ast.Constant) and isinstance(node.value, str)
+    found |= {each for each, target, value in pairs if isinstance(target, ast.Name) and shape_of(value).is_quoted}
+    return found - {each for each, _, value in pairs if shape_of(value).is_collection}

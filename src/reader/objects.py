@@ -1,40 +1,9 @@
 """Which names a routine uses in a way that a number wouldn't be."""
 import ast
 
-from .meanings import may_be_call_of, meanings
+from .meanings import may_be_call_of
 from .scopes import name_of
-
-DISPLAYS = (ast.List, ast.Tuple, ast.Set, ast.Dict, ast.ListComp, ast.SetComp, ast.DictComp, ast.JoinedStr)
-MAKERS = [f"builtins.{name}" for name in "list tuple set frozenset dict str bytes bytearray sorted".split()]
-MAKERS += [f"collections.{name}" for name in "Counter deque defaultdict OrderedDict".split()]
-TYPES = MAKERS + [f"typing.{name}" for name in "List Tuple Set FrozenSet Dict Counter Deque Sequence".split()]
-TYPES += ["collections.abc.Sequence"]
-
-
-def is_object(node):
-    if isinstance(node, ast.Constant):
-        return isinstance(node.value, (str, bytes))
-    return isinstance(node, DISPLAYS) or may_be_call_of(node, *MAKERS)
-
-
-def makes_object(node):
-    """Whether it may be an object, a slice, or computed from one as `[0] * n` is."""
-    while isinstance(node, ast.BinOp):
-        if makes_object(node.right):
-            return True
-        node = node.left
-    match node:
-        case ast.BoolOp():
-            return any(map(makes_object, node.values))
-        case ast.IfExp():
-            return makes_object(node.body) or makes_object(node.orelse)
-        case ast.Subscript(slice=ast.Slice()):
-            return True
-    return is_object(node)
-
-
-def is_object_type(annotation):
-    return annotation and any(not meanings(node).isdisjoint(TYPES) for node in ast.walk(annotation))
+from .shapes import is_object_type, may_be_object_term, may_make_object
 
 
 def paired(target, value):
@@ -46,7 +15,7 @@ def paired(target, value):
 
 
 def given_objects(target, value):
-    return [part for part, given in paired(target, value) if makes_object(given)]
+    return [part for part, given in paired(target, value) if may_make_object(given)]
 
 
 def made_objects(node):
@@ -72,7 +41,7 @@ def used_as_objects(node):
             return node.args if may_be_call_of(node, "builtins.len") else [node.func]
         case ast.Compare(ops=[ast.In() | ast.NotIn()]):
             return node.comparators
-        case ast.BinOp(op=ast.Add()) if is_object(node.left) or is_object(node.right):
+        case ast.BinOp(op=ast.Add()) if may_be_object_term(node.left) or may_be_object_term(node.right):
             return [node.left, node.right]
     return []
 
@@ -85,7 +54,7 @@ def defaults_of(args):
 
 
 def object_parameters(args):
-    shown = [arg for arg, default in defaults_of(args) if is_object_type(arg.annotation) or makes_object(default)]
+    shown = [arg for arg, default in defaults_of(args) if is_object_type(arg.annotation) or may_make_object(default)]
     return {arg.arg for arg in [*shown, args.vararg, args.kwarg] if arg}
 
 

@@ -5,7 +5,8 @@ from stet import Origin, Sort
 
 from .meanings import is_call_of, meaning
 from .members import entries_of
-from .objects import is_object_type, makes_object, object_parameters, paired
+from .objects import object_parameters, paired
+from .shapes import is_object_type, may_make_object
 
 NUMBER, UNKNOWN, OBJECT = map(Origin.known, [Sort.number, Sort.unknown, Sort.object])
 NUMBER_TYPES = ["builtins.int", "builtins.float", "fractions.Fraction"]
@@ -44,7 +45,7 @@ def origin(node, own_nodes):
             return Origin.either(origins(node.values))
         case ast.BinOp() if isinstance(node.op, SUMS):
             return Origin.sum(origins(operands(node, SUMS)))
-        case _ if makes_object(node):
+        case _ if may_make_object(node):
             return OBJECT
         case ast.BinOp() if isinstance(node.op, PRODUCTS):
             return Origin.either(origins(operands(node, PRODUCTS)))

@@ -4,9 +4,9 @@ import ast
 from .containers import COPIERS, DICTIONARIES, KEEPERS, KEY_SETTERS, MERGERS, PAIRERS, PICKERS, SCALARS, TAKERS, VIEWS
 from .containers import as_bound, inputs_of, is_constructor, method_of
 from .meanings import is_call_of, meaning
-from .objects import MAKERS
 from .places import SENT, Place
 from .scopes import FUNCTIONS
+from .shapes import MAKERS
 
 
 class OtherCalls:

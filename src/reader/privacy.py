@@ -6,19 +6,10 @@ import ast
 from collections import Counter
 
 from .calls import is_reader
-from .meanings import is_call_of
 from .members import given_by
-from .objects import DISPLAYS, MAKERS
 from .scopes import name_bound_by, walk
+from .shapes import shape_of
 from .sharing import generators
-
-
-def is_new(node):
-    """Whether it's sure to make a new dictionary, list or the like."""
-    match node:
-        case ast.BinOp(left=ast.List(), op=ast.Mult()):
-            return True
-    return isinstance(node, DISPLAYS) or is_call_of(node, *MAKERS)
 
 
 def read_by(node):
@@ -76,7 +67,7 @@ class Privacy:
 
     def made_by(self, node):
         """The targets that it gives something new. That's only private if no other target gets it."""
-        pairs = [(target, value) for target, value in given_by(node) if is_new(value)]
+        pairs = [(target, value) for target, value in given_by(node) if shape_of(value).is_new]
         shares = Counter(value for _, value in pairs)
         self.making.update(target for target, value in pairs if shares[value] == 1)
         return [target for target, _ in pairs]

@@ -6,7 +6,7 @@ from typing import NamedTuple
 from stet import Sort
 
 from .calls import IN_PLACE, is_imported
-from .containers import APPENDERS, KEEPERS, LOOKERS, SETTERS, inputs_of, is_collection, is_slice, method_of
+from .containers import APPENDERS, KEEPERS, LOOKERS, SETTERS, inputs_of, method_of
 from .deeds import ANYTHING, CALLBACKS, TO_VALUES, Deeds, Turn
 from .held import Held
 from .lists import identity
@@ -15,6 +15,7 @@ from .members import given_by, is_changed
 from .origins import origin_given_to
 from .places import NOTHING, Place, as_stored, below, reachable, whole
 from .scopes import Scope, name_bound_by
+from .shapes import is_slice, shape_of
 from .sorts import sort_of
 
 # Methods of Python's own types.
@@ -101,7 +102,7 @@ class Resizes(Deeds):
     def is_sum_of_lists(self, node):
         """Whether the file shows a list or the like on either side of a `+=`."""
         copies, target = self.copies, self.copies.place(node.target)
-        if is_collection(node.value) or target in copies.plain_lists:
+        if shape_of(node.value).is_collection or target in copies.plain_lists:
             return True
         is_shown = target in copies.lists or copies.place(node.value) in copies.lists
         return is_shown and identity(node.target) not in copies.scalars

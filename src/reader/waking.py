@@ -3,12 +3,12 @@ import ast
 from collections import defaultdict
 
 from .calls import CONSTRUCTORS, READERS, TO_ITEMS, TO_NEXT, is_plain, is_reader
-from .containers import is_slice, method_of
+from .containers import method_of
 from .meanings import is_call_of, meaning
 from .members import DESCRIPTOR_HOOKS, HOOKS, properties_made_in
-from .objects import MAKERS
 from .places import Place, inverse, spread
 from .scopes import FUNCTIONS
+from .shapes import MAKERS, is_slice
 
 # These do their work as they're asked for items.
 LAZY = [f"builtins.{name}" for name in "enumerate filter iter reversed zip".split()]
