@@ -18,13 +18,13 @@ from reader.expressions import expression
 from reader.fields import mark_fields, names_and_fields, object_fields
 from reader.labels import Labels
 from reader.lengths import follow_lengths
+from reader.mangling import spell_out_private_names
 from reader.meanings import mark_meanings
 from reader.members import Field, counter_members, field_of
 from reader.objects import object_names, object_variables
 from reader.origins import mark_origins
 from reader.places import forget_places
 from reader.privacy import Privacy
-from reader.private import spell_out_private_names
 from reader.scopes import FUNCTIONS, Scope
 from reader.sharing import Sharing
 from reader.sorts import FileSorts

@@ -40,7 +40,7 @@ def is_wrapped(function):
     return bool(decorators(function) - TRANSPARENT - GETTERS - set(ACCESSORS))
 
 
-def is_plain(function):
+def is_called_as_written(function):
     return decorators(function) <= TRANSPARENT
 
 
@@ -155,7 +155,8 @@ class Code:
         def fits(method):
             return all(isinstance(node.ctx, ACCESSORS[kind]) for kind in decorators(method) & set(ACCESSORS))
 
-        return [each for each in self.methods_of(node.value, [node.attr]) if not is_plain(each) and fits(each)]
+        methods = self.methods_of(node.value, [node.attr])
+        return [each for each in methods if not is_called_as_written(each) and fits(each)]
 
     def callees(self, call):
         """The file's functions that it may run, and whether it may run other code."""
@@ -172,7 +173,7 @@ class Code:
                 functions, skipped = [self.scopes[origin]] if isinstance(origin, FUNCTIONS) else [], 0
                 is_other |= not functions
             found += [Callee(each, arguments_for(each, call, skipped) or []) for each in functions]
-        return found, is_other or not all(is_plain(each.function) for each in found)
+        return found, is_other or not all(is_called_as_written(each.function) for each in found)
 
     def method_callees(self, call):
         receiver, found = call.func.value, []
@@ -184,4 +185,4 @@ class Code:
                 found.append(Callee(method, arguments))
         if not found and is_call_of(receiver, "builtins.super") and hasattr(receiver, "instance_of"):
             return [], bool(self.outside_bases(receiver.instance_of))
-        return found, not found or not all(is_plain(each.function) for each in found)
+        return found, not found or not all(is_called_as_written(each.function) for each in found)

@@ -1,7 +1,7 @@
 """Where the file's own classes put an object, and give it back, in methods that nobody calls by name."""
 import ast
 
-from .calls import IN_PLACE, is_plain, is_unpacking
+from .calls import IN_PLACE, is_called_as_written, is_unpacking
 from .containers import DICTIONARIES, inputs_of
 from .meanings import is_call_of, meaning
 from .members import given_by, makes_property
@@ -15,7 +15,7 @@ NAMED_TUPLE = "typing.NamedTuple"
 CONTAINER_NAMES = {*dir(list), *dir(dict), *dir(set)}
 
 # With one of these, a record's arguments may not go to its fields in order.
-REORDERERS = {"ClassVar", "InitVar", "KW_ONLY", "init", "kw_only"}
+FIELD_ORDER_BREAKERS = {"ClassVar", "InitVar", "KW_ONLY", "init", "kw_only"}
 
 
 def is_record(owner):
@@ -30,7 +30,7 @@ def fields_of(owner):
 
 def keeps_order(field):
     words = [getattr(each, part, None) for each in ast.walk(field) for part in ["id", "attr", "arg"]]
-    return REORDERERS.isdisjoint(words)
+    return FIELD_ORDER_BREAKERS.isdisjoint(words)
 
 
 class Classes:
@@ -95,7 +95,7 @@ class Classes:
         if isinstance(owner := meaning(call.func), ast.ClassDef):
             self.fill(owner, call)
             self.copies.contents[self.copies.place(call)].update(map(self.copies.place, inputs_of(call)))
-            return self.is_plain(owner)
+            return self.is_made_in_sight(owner)
         match call.func:
             case ast.Attribute(value=maker, attr="__init__") if hasattr(maker, "instance_of"):
                 self.fill(maker.instance_of, call)
@@ -108,11 +108,11 @@ class Classes:
                     self.copies.relays.call(Place("code", owner), call, is_direct=True)
         return False
 
-    def is_plain(self, owner):
+    def is_made_in_sight(self, owner):
         """Whether nothing but the file, `dataclass` and Python's containers have a hand in making one."""
         classes = self.code.lineage(owner).intersection(self.code.classes)
         is_decorated = any(len(each.decorator_list) > is_record(each) or each.keywords for each in classes)
-        is_wrapped = not all(map(is_plain, self.code.constructors(owner)))
+        is_wrapped = not all(map(is_called_as_written, self.code.constructors(owner)))
         return self.code.outside_bases(owner) <= {*MAKERS, NAMED_TUPLE} and not is_decorated and not is_wrapped
 
     def fill(self, owner, call):

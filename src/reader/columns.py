@@ -4,7 +4,8 @@ import ast
 from .meanings import is_call_of, meaning
 from .sharing import pauses
 
-REORDERERS = [f"builtins.{name}" for name in "list reversed sorted tuple".split()]
+# What these return has the same items as their argument.
+ITEM_KEEPERS = [f"builtins.{name}" for name in "list reversed sorted tuple".split()]
 
 
 def item_of(node):
@@ -33,7 +34,7 @@ def rows_of(node, code, depth=0):
 def item_rows_of(node, code):
     """The same, for its items."""
     match node:
-        case ast.Call(args=[inner]) if is_call_of(node, *REORDERERS):
+        case ast.Call(args=[inner]) if is_call_of(node, *ITEM_KEEPERS):
             return item_rows_of(inner, code)
         case ast.Call(args=[inner, *_]) if is_call_of(node, "builtins.enumerate"):
             return [[ast.Constant(0), item_of(inner)]]

@@ -3,7 +3,7 @@ import ast
 from collections import defaultdict
 from functools import cache
 
-from .calls import is_plain
+from .calls import is_called_as_written
 from .classes import Classes
 from .columns import columns, item_rows_of, rows_of
 from .containers import RESUMERS, SETTERS, filled_by, inputs_of, keys_given_by, method_of
@@ -122,7 +122,7 @@ class Copies:
         """What a place may be, apart from what outside code may have returned."""
         return NOTHING if whole(place) in self.outside else self.sources.get(place, NOTHING)
 
-    def is_object(self, place):
+    def is_list_or_holder(self, place):
         """Whether the file shows it to be a list, a holder or the like."""
         return place in self.lists or place in self.holders or place in self.filled
 
@@ -314,7 +314,8 @@ class Copies:
             self.copy(value, stored)
             self.unseen.expose(owner, value)
             for method in self.code.methods_of(node.value, [node.attr]):
-                self.copy(value, Place("code", method.node) if is_plain(method) else Place("result", method))
+                is_method = is_called_as_written(method)  # Otherwise it may be a property.
+                self.copy(value, Place("code", method.node) if is_method else Place("result", method))
         elif isinstance(node.ctx, ast.Store):
             for setter in self.code.accessors(node) + self.code.methods_of(node.value, ["__setattr__"]):
                 for name in setter.parameters[1:][-1:]:

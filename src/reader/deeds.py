@@ -57,7 +57,7 @@ def is_pause(node):
     return isinstance(node, PAUSES) or getattr(node, "is_async", False)
 
 
-def is_plain_getter(hook):
+def only_looks_up(hook):
     """One that only looks things up, such as a sequence's, is taken not to be a holder's unless something shows it."""
     changes = [node for node in hook.nodes if isinstance(node, ast.Call) or members_assigned_by(node)]
     return hook.node.name in ("__getitem__", "__getattr__") and not changes and not hook.declared
@@ -191,7 +191,7 @@ class Deeds:
         if self.may_be(holder, self.namespaces | ({NAMESPACE} if is_key else set())):
             return False
         hooks = self.code.methods_of(holder, HOOKS[is_key])
-        return all(is_plain_getter(hook) and not self.may_be(holder, self.instances_with([hook])) for hook in hooks)
+        return all(only_looks_up(hook) and not self.may_be(holder, self.instances_with([hook])) for hook in hooks)
 
     def instances_with(self, methods):
         return {Place("instance", owner) for method in methods for owner in self.code.family(method.parent.node)}

@@ -40,7 +40,7 @@ class Held:
         def onward(place):
             found = copies.guesses.get(place, ())
             if place.kind == "inside" and place.which in copies.unseen.readers:
-                return [each for each in found if each.kind == "inside" or copies.is_object(each)]
+                return [each for each in found if each.kind == "inside" or copies.is_list_or_holder(each)]
             return found
 
         hosts = [each for place in self.places for each in copies.guesses.get(place, ())]

@@ -26,7 +26,7 @@ class Labels:
         self.scopes, self.counters, self.variables = list(top.with_descendants()), counters, set()
         self.variables = self.text_variables()
         self.holders = defaultdict(set)  # For each member, the places where it's given a string.
-        self.plain_holders = defaultdict(set)  # Those where that's written out, and doesn't come from a name.
+        self.written_holders = defaultdict(set)  # Those where that's written out, and doesn't come from a name.
         self.copies = None
 
     def text_variables(self):
@@ -52,7 +52,7 @@ class Labels:
         return may_make_text(node) or name_of(node) in scope.labelled
 
     def new_labels_in(self, scope):
-        """Each is the node that stands for the giving, its member, the holder or its class, and whether it's plain."""
+        """Each is the node that stands for the giving, its member, the holder or its class, and if it's written out."""
         for node in scope.nodes:
             given = [(value, member, node, value) for member, value in entries_of(node)]
             for target, value in pairs_in(node):
@@ -79,11 +79,11 @@ class Labels:
         """A field that has a string may pass it on to another."""
         while labels := [each for scope in self.scopes for each in self.new_labels_in(scope)]:
             self.copies = self.copies or Holdings(Code(self.scopes[0]))
-            for giving, member, holder, is_plain in labels:
+            for giving, member, holder, is_written_out in labels:
                 giving.is_label = True
                 places = self.places_given(member, holder)
                 self.holders[member] |= places
-                self.plain_holders[member] |= places if is_plain else set()
+                self.written_holders[member] |= places if is_written_out else set()
             for scope in self.scopes:
                 self.mark_fields(scope)
 
@@ -95,4 +95,4 @@ class Labels:
                 # A copy of a dictionary has its keys too.
                 originals = self.originals(self.copies.items(place) if member.is_key else place)
                 if not originals.isdisjoint(self.holders[member]):
-                    scope.labelled[text] = not originals.isdisjoint(self.plain_holders[member])
+                    scope.labelled[text] = not originals.isdisjoint(self.written_holders[member])

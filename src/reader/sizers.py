@@ -41,7 +41,7 @@ class Sizers:
     def only_reads(self, scope):
         owners = {node.value for node in scope.nodes if isinstance(node, ast.Attribute)}
 
-        def is_plain(node):
+        def is_harmless(node):
             match node:
                 case ast.Call():
                     is_known = is_call_of(node, *LOOKERS, "builtins.super") or is_reader(node)
@@ -52,4 +52,4 @@ class Sizers:
                     return node.id in scope.locals or builtin(meaning(node)) is not None
             return not is_changed(node)
 
-        return not is_wrapped(scope) and not scope.inner and all(map(is_plain, scope.nodes))
+        return not is_wrapped(scope) and not scope.inner and all(map(is_harmless, scope.nodes))

@@ -2,7 +2,7 @@
 import ast
 from collections import defaultdict
 
-from .calls import CONSTRUCTORS, READERS, TO_ITEMS, TO_NEXT, is_plain, is_reader
+from .calls import CONSTRUCTORS, READERS, TO_ITEMS, TO_NEXT, is_called_as_written, is_reader
 from .containers import method_of
 from .meanings import is_call_of, meaning
 from .members import DESCRIPTOR_HOOKS, HOOKS, properties_made_in
@@ -122,4 +122,4 @@ class Waking:
         names = {*code.methods, *self.made_properties} if pattern.patterns else set(pattern.kwd_attrs)
         made = [Place("attribute", each) for each in names & self.made_properties]
         hooks = code.methods_named(HOOKS[False] | DESCRIPTOR_HOOKS if made else HOOKS[False])
-        return [*made, *hooks, *(each for each in code.methods_named(names) if not is_plain(each))]
+        return [*made, *hooks, *(each for each in code.methods_named(names) if not is_called_as_written(each))]
