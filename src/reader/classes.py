@@ -5,7 +5,7 @@ from .calls import IN_PLACE, is_called_as_written, is_unpacking
 from .containers import DICTIONARIES, inputs_of
 from .meanings import is_call_of, meaning
 from .members import given_by, makes_property
-from .places import Place
+from .places import Attribute, Definition, InheritedBy, Instance, Result
 from .scopes import name_bound_by
 from .shapes import MAKERS
 
@@ -38,26 +38,26 @@ class Classes:
         self.copies, self.code = copies, copies.code
         self.by_attribute = {}  # The classes that give items, by the names of their methods and what those give from.
         for owner in self.code.classes:
-            self.read_class(owner, Place("instance", owner))
+            self.read_class(owner, Instance(owner))
 
     def read_class(self, owner, instance):
         copies, code = self.copies, self.code
         for base in map(meaning, owner.bases):
             if isinstance(base, ast.ClassDef):
-                copies.copy(Place("instance", base), instance)
-        copies.contents[instance].update(Place("result", each) for each in code.inherited(owner, code.methods))
-        copies.contents[instance].update(Place("attribute", each.target.id) for each in fields_of(owner))
+                copies.copy(Instance(base), instance)
+        copies.contents[instance].update(Result(each) for each in code.inherited(owner, code.methods))
+        copies.contents[instance].update(Attribute(each.target.id) for each in fields_of(owner))
         for method in code.inherited(owner, GIVE_AN_ITEM):
-            copies.copy(copies.items(instance), Place("result", method))
+            copies.copy(copies.items(instance), Result(method))
         for method in code.inherited(owner, GIVE_ITEMS):
-            copies.share_items(instance, Place("result", method))
+            copies.share_items(instance, Result(method))
         for method in code.inherited(owner, ["__setitem__"]):
             for name in method.parameters[-1:]:
                 copies.copy(copies.parameter(method, name), copies.items(instance))
-        copies.unseen.hide(instance, [Place("result", each) for each in code.inherited(owner, ["__getattr__"])])
+        copies.unseen.hide(instance, [Result(each) for each in code.inherited(owner, ["__getattr__"])])
         for target, value in (pair for node in code.scopes[owner].nodes for pair in given_by(node)):
             if makes_property(value):
-                self.read_property(Place("attribute", name_bound_by(target)), copies.place(value))
+                self.read_property(Attribute(name_bound_by(target)), copies.place(value))
 
         if givers := code.inherited(owner, GIVE_AN_ITEM + GIVE_ITEMS):
             names = {node.attr for each in givers for node in each.nodes if isinstance(node, ast.Attribute)}
@@ -68,14 +68,14 @@ class Classes:
         """What it's assigned goes to the functions that it was made with, or to a descriptor's."""
         self.copies.unseen.hide(maker, [attribute])
         for getter in self.code.methods_named(["__get__"]):
-            self.copies.copy(attribute, Place("result", getter))
+            self.copies.copy(attribute, Result(getter))
         for setter in self.code.methods_named(["__set__"]):
             for name in setter.parameters[-1:]:
                 self.copies.copy(self.copies.parameter(setter, name), attribute)
 
     def read_use(self, owner, name):
         """What has a class's method may be one of its instances, and so give its items."""
-        for instance in self.by_attribute.get(name, []) if owner.kind != "instance" else []:
+        for instance in self.by_attribute.get(name, []) if not isinstance(owner, Instance) else []:
             self.copies.share_items(owner, instance)
 
     def entered_by(self, manager):
@@ -105,7 +105,7 @@ class Classes:
             case ast.Attribute(value=maker, attr="__class__") | ast.Call(ast.Name("type"), [maker]) | maker:
                 family = self.code.family(maker.instance_of) if hasattr(maker, "instance_of") else set()
                 for owner in family.intersection(self.code.classes):  # It may be cls(…) or type(self)(…).
-                    self.copies.relays.call(Place("code", owner), call, is_direct=True)
+                    self.copies.relays.call(Definition(owner), call, is_direct=True)
         return False
 
     def is_made_in_sight(self, owner):
@@ -117,7 +117,7 @@ class Classes:
 
     def fill(self, owner, call):
         """As a constructor that isn't in the file may."""
-        copies, instance, bases = self.copies, Place("instance", owner), self.code.outside_bases(owner)
+        copies, instance, bases = self.copies, Instance(owner), self.code.outside_bases(owner)
         self.fill_fields(owner, call)
         if NAMED_TUPLE in bases:
             for each in inputs_of(call):
@@ -129,10 +129,10 @@ class Classes:
 
     def fill_inherited(self, owner, call):
         """An outside base may keep its arguments in any attribute that the file doesn't assign."""
-        copies, host = self.copies, Place("inherited by", owner)
+        copies, host = self.copies, InheritedBy(owner)
         copies.unseen.hide(host, list(map(copies.place, inputs_of(call))))
         for each in call.args:
-            copies.put(copies.items(Place("attribute", "args")), each)  # It may be an exception.
+            copies.put(copies.items(Attribute("args")), each)  # It may be an exception.
         nodes = [node for method in self.code.methods_in(owner) for node in method.nodes]
         for node in (node for node in nodes if isinstance(node, ast.Attribute) and hasattr(node.value, "instance_of")):
             if node.attr not in self.code.stored and node.attr not in self.code.methods:

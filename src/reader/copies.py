@@ -12,7 +12,8 @@ from .meanings import is_call_of, meaning
 from .members import entries_of, given_by, is_changed
 from .objects import defaults_of
 from .others import OtherCalls
-from .places import NAMESPACE, NOTHING, RAISED, SENT, Place, below, reachable, whole
+from .places import NAMESPACE, NOTHING, RAISED, SENT, Attribute, Definition, Inside, Instance, Part, Paused, Result
+from .places import Unpacked, Value, Variable, below, reachable, whole
 from .relays import Relays
 from .scopes import FUNCTIONS, name_bound_by, walk
 from .sharing import pauses
@@ -57,14 +58,14 @@ class Copies:
         self.filled = {self.place(each) for each in map(filled_by, nodes) if each}
         self.read_keys(nodes)
         self.settle([node for node in nodes if isinstance(node, ast.AugAssign)])
-        self.insides = {each for each in self.guesses if each.kind == "inside"}
+        self.insides = {each for each in self.guesses if isinstance(each, Inside)}
         self.unseen_places = self.insides | self.outside
         self.may_be = cache(self.may_be)
 
     def read_keys(self, nodes):
         """Going through a dictionary gives its keys. Those that may be holders are followed as its items."""
         holders = [self.place(node.value) for node in nodes if isinstance(node, ast.Attribute) and is_changed(node)]
-        holders += [Place("instance", each) for each in self.code.classes]
+        holders += [Instance(each) for each in self.code.classes]
         self.holders = reachable(holders, self.users.get, barred=self.unpacked)
         views = [node for node in nodes if isinstance(node, ast.Call) and method_of(node) == "keys"]
         keys = [(key, self.place(dictionary)) for node in nodes for key, dictionary in keys_given_by(node)]
@@ -92,7 +93,7 @@ class Copies:
     def hide_computed_attributes(self):
         for owner, result in self.opened:
             parts = [each for place in self.may_be(owner) for each in self.contents.get(place, ())]
-            self.unseen.hide(result, [each for each in parts if each.kind == "attribute"])
+            self.unseen.hide(result, [each for each in parts if isinstance(each, Attribute)])
             self.unseen.expose(result, result)
             if NAMESPACE in self.may_be(result) and self.items(NAMESPACE) in self.sources:
                 self.stuffed.add((owner, self.items(NAMESPACE)))
@@ -129,7 +130,7 @@ class Copies:
     def is_mere_copy(self, place):
         """Whether it's a variable or a value that's nothing but its sources."""
         is_unseen = whole(place) in self.outside or place in self.guesses
-        return place.kind in ("variable", "value") and place in self.sources and not is_unseen
+        return isinstance(place, (Variable, Value)) and place in self.sources and not is_unseen
 
     def onward(self, place):
         return self.sources.get(place, NOTHING) | self.contents.get(place, NOTHING) | self.guesses.get(place, NOTHING)
@@ -137,21 +138,21 @@ class Copies:
     def place(self, node):
         match node:
             case ast.Name() | ast.Call() if hasattr(node, "instance_of"):
-                return Place("instance", node.instance_of)
+                return Instance(node.instance_of)
             case ast.Name():
-                return Place("variable", node.variable)
+                return Variable(node.variable)
             case ast.Attribute(ctx=ast.Load()):
-                return Place("part", (self.place(node.value), node.attr))
+                return Part((self.place(node.value), node.attr))
             case ast.Attribute():
-                return Place("attribute", node.attr)
+                return Attribute(node.attr)
             case ast.Subscript(slice=ast.Slice()) | ast.NamedExpr() | ast.Await() | ast.Starred(ctx=ast.Store()):
                 return self.place(node.value)
             case ast.Subscript() | ast.Starred():
                 return self.items(self.place(node.value))
-        return Place("value", node)
+        return Value(node)
 
     def parameter(self, function, name):
-        return Place("variable", (function, name))
+        return Variable((function, name))
 
     def items(self, place):
         inner = place.at_depth(place.depth + 1)
@@ -200,7 +201,7 @@ class Copies:
         self.copy(self.place(target), source)
         if isinstance(target, ast.Starred):  # In `first, *rest = a, b`, it's been paired with its one item.
             self.copy(self.items(self.place(target)), source)
-        parts = [Place("item", part) for part in target.elts] if isinstance(target, (ast.Tuple, ast.List)) else []
+        parts = [Unpacked(part) for part in target.elts] if isinstance(target, (ast.Tuple, ast.List)) else []
         known = columns(rows, len(parts)) if not any(isinstance(each.which, ast.Starred) for each in parts) else None
         for at, part in enumerate(parts):
             self.give(part.which, part)
@@ -215,17 +216,17 @@ class Copies:
 
     def read_signature(self, scope):
         if isinstance(scope.node, ast.Lambda):
-            self.put(Place("result", scope), scope.node.body)
-        self.contents[Place("code", scope.node)].add(Place("result", scope))
+            self.put(Result(scope), scope.node.body)
+        self.contents[Definition(scope.node)].add(Result(scope))
         if not scope.parameters:
             return
         if hasattr(scope, "instance_of"):
-            self.copy(Place("variable", (scope, scope.parameters[0])), Place("instance", scope.instance_of))
+            self.copy(Variable((scope, scope.parameters[0])), Instance(scope.instance_of))
         for arg, default in defaults_of(scope.node.args):
             if default:
                 self.put(self.parameter(scope, arg.arg), default)
             if isinstance(owner := meaning(arg.annotation), ast.ClassDef):
-                self.copy(Place("variable", (scope, arg.arg)), Place("instance", owner))
+                self.copy(Variable((scope, arg.arg)), Instance(owner))
 
     def read_statement(self, node, scope):
         for target, value in given_by(node):
@@ -233,7 +234,7 @@ class Copies:
                 is_unpacked = isinstance(target, (ast.Tuple, ast.List))
                 self.give(target, self.place(value), rows_of(value, self.code) if is_unpacked else None)
         if isinstance(scope.node, ast.ClassDef) and name_bound_by(node) and not isinstance(node, FUNCTIONS):
-            self.copy(Place("attribute", name_bound_by(node)), Place("variable", node.variable))
+            self.copy(Attribute(name_bound_by(node)), Variable(node.variable))
         match node:
             case ast.NamedExpr():
                 self.put(self.place(node.target), node.value)
@@ -249,22 +250,22 @@ class Copies:
             case ast.Raise():
                 self.unseen.hide(RAISED, [self.place(each) for each in [node.exc, node.cause] if each])
             case ast.ExceptHandler() if node.name:
-                self.unseen.expose(RAISED, Place("variable", node.variable))
+                self.unseen.expose(RAISED, Variable(node.variable))
             case ast.Return() if node.value:
-                self.put(Place("result", scope), node.value)
+                self.put(Result(scope), node.value)
                 if scope.yields:  # It's in the StopIteration, and so is the value of a `yield from`.
                     self.unseen.hide(RAISED, [self.place(node.value)])
             case ast.Yield() if node.value:
-                self.put(self.items(Place("result", scope)), node.value)
+                self.put(self.items(Result(scope)), node.value)
             case ast.YieldFrom():
-                self.put(Place("result", scope), node.value)
+                self.put(Result(scope), node.value)
             case ast.FunctionDef() | ast.AsyncFunctionDef() | ast.ClassDef():
-                self.link(Place("variable", node.variable), Place("code", node))
+                self.link(Variable(node.variable), Definition(node))
 
     def read_patterns(self, parts, subject):
         """A pattern may capture any part of its subject."""
-        inner = [Place("attribute", name) for part in parts for name in getattr(part, "kwd_attrs", [])]
-        for captured in (Place("variable", part.variable) for part in parts if name_bound_by(part)):
+        inner = [Attribute(name) for part in parts for name in getattr(part, "kwd_attrs", [])]
+        for captured in (Variable(part.variable) for part in parts if name_bound_by(part)):
             for source in [subject, *below(subject), *inner]:
                 self.copy(captured, source)
                 self.unseen.expose(source, captured)
@@ -298,12 +299,12 @@ class Copies:
                 self.outside.add(self.place(node))
                 self.unseen.expose(SENT if isinstance(node, ast.Yield) else RAISED, self.place(node))
         if isinstance(node, (ast.Lambda, ast.GeneratorExp)):
-            self.link(self.place(node), Place("code", node))
+            self.link(self.place(node), Definition(node))
         for _, value in entries_of(node):
             self.put(self.items(self.place(node)), value)
 
     def read_attribute(self, node):
-        owner, stored, value = self.place(node.value), Place("attribute", node.attr), self.place(node)
+        owner, stored, value = self.place(node.value), Attribute(node.attr), self.place(node)
         self.contents[owner].add(stored)
         self.classes.read_use(owner, node.attr)
         if stored == NAMESPACE or node.attr in SETTERS or node.attr in RESUMERS:
@@ -315,11 +316,11 @@ class Copies:
             self.unseen.expose(owner, value)
             for method in self.code.methods_of(node.value, [node.attr]):
                 is_method = is_called_as_written(method)  # Otherwise it may be a property.
-                self.copy(value, Place("code", method.node) if is_method else Place("result", method))
+                self.copy(value, Definition(method.node) if is_method else Result(method))
         elif isinstance(node.ctx, ast.Store):
             for setter in self.code.accessors(node) + self.code.methods_of(node.value, ["__setattr__"]):
                 for name in setter.parameters[1:][-1:]:
-                    self.copy(Place("variable", (setter, name)), stored)
+                    self.copy(Variable((setter, name)), stored)
 
     def read_call(self, call):
         result, (callees, is_other) = self.place(call), self.code.callees(call)
@@ -327,7 +328,7 @@ class Copies:
             self.pass_arguments(function, arguments)
             self.return_from(function, result)
         if isinstance(owner := meaning(call.func), ast.ClassDef):
-            self.copy(result, Place("instance", owner))
+            self.copy(result, Instance(owner))
         self.others.read_reflection(call, result)
         if is_other and not is_call_of(call, "builtins.len", "builtins.print"):
             self.relays.calls.append(call)
@@ -339,9 +340,9 @@ class Copies:
             parameter = self.parameter(function, name)
             self.put(self.items(parameter) if name in packed else parameter, value)
             if hasattr(function, "instance_of") and name == function.parameters[0]:  # As in Center.take(center).
-                self.contents[Place("instance", function.instance_of)].add(parameter)
+                self.contents[Instance(function.instance_of)].add(parameter)
 
     def return_from(self, function, result):
-        self.copy(result, Place("result", function))
+        self.copy(result, Result(function))
         if pauses(function):
-            self.link(result, Place("paused", function.node))
+            self.link(result, Paused(function.node))

@@ -12,7 +12,7 @@ from .calls import CONSTRUCTORS, IN_PLACE, TO_ITEMS, TO_NEXT, is_imported, is_re
 from .containers import ANY_KEY_SETTERS, KEY_SETTERS, inputs_of, method_of
 from .meanings import builtin, is_call_of, meaning
 from .members import DESCRIPTOR_HOOKS, HOOKS, Member, is_all_zeros, is_changed, is_literal_number, member_of
-from .places import MAX_DEPTH, NAMESPACE, Place, as_stored, reachable
+from .places import MAX_DEPTH, NAMESPACE, Attribute, Definition, Instance, Paused, Place, Result, as_stored, reachable
 from .scopes import name_bound_by, walk
 from .shapes import DISPLAYS
 from .sharing import namespaces_among, pauses
@@ -130,7 +130,7 @@ class Deeds:
         places = {self.copies.place(node.value) for node in nodes if member_of(node) in counters}
         places |= {self.copies.place(node) for node in nodes if isinstance(node, ast.Dict) or is_all_zeros(node)}
         sources = {as_stored(each) for place in places for each in self.copies.sources.get(place, ())}
-        return {*map(as_stored, places)} | {each for each in sources if each.kind == "attribute"}
+        return {*map(as_stored, places)} | {each for each in sources if isinstance(each, Attribute)}
 
     def add_scope(self, scope):
         # What a call makes is none of its caller's holders, unless it pauses in between.
@@ -146,16 +146,16 @@ class Deeds:
                 for inner in walk([node]):
                     members = [member for member, _ in getattr(inner, "assignments", [])]
                     rebindings = [Rebinding(inner.variable)] if name_bound_by(inner) else []
-                    self.add(Place("code", node), [*getattr(inner, "deeds", []), *members, *rebindings])
+                    self.add(Definition(node), [*getattr(inner, "deeds", []), *members, *rebindings])
         if isinstance(scope.node, ast.ClassDef):
-            self.add(Place("code", scope.node), self.code.constructors(scope.node))
+            self.add(Definition(scope.node), self.code.constructors(scope.node))
             owners = self.code.family(scope.node).intersection(self.code.classes)
             methods = [each for owner in owners for each in self.code.methods_in(owner)]
-            self.add(Place("instance", scope.node), [each for each in methods if each.node.name not in CONSTRUCTORS])
+            self.add(Instance(scope.node), [each for each in methods if each.node.name not in CONSTRUCTORS])
         else:
-            self.add(Place("code", scope.node), [scope])
-            self.add(Place("paused", scope.node), [scope])
-            self.kept.append(Place("result", scope))
+            self.add(Definition(scope.node), [scope])
+            self.add(Paused(scope.node), [scope])
+            self.kept.append(Result(scope))
 
     def add_places(self):
         for place in {*self.copies.sources, *self.copies.contents, *self.copies.guesses}:
@@ -164,16 +164,16 @@ class Deeds:
             self.add(Turn(place), map(Turn, sources))
 
         for place in reachable(self.kept, self.copies.onward):
-            if place.kind in ("code", "paused"):
-                is_task = place.kind == "paused" and isinstance(place.which, ast.AsyncFunctionDef)
+            if isinstance(place, (Definition, Paused)):
+                is_task = isinstance(place, Paused) and isinstance(place.which, ast.AsyncFunctionDef)
                 self.add(TASKS if is_task else CALLBACKS, [self.waking.running(place)])
 
     def calling(self, node):
         """The deeds of calling its value."""
         place = self.copies.place(node)
         sources = self.copies.may_be(place)
-        if all(each.kind == "code" or self.copies.is_mere_copy(each) for each in sources):
-            return [self.waking.running(each) for each in sources if each.kind == "code"]
+        if all(isinstance(each, Definition) or self.copies.is_mere_copy(each) for each in sources):
+            return [self.waking.running(each) for each in sources if isinstance(each, Definition)]
         return [place]
 
     def assignments_by(self, node):
@@ -194,12 +194,12 @@ class Deeds:
         return all(only_looks_up(hook) and not self.may_be(holder, self.instances_with([hook])) for hook in hooks)
 
     def instances_with(self, methods):
-        return {Place("instance", owner) for method in methods for owner in self.code.family(method.parent.node)}
+        return {Instance(owner) for method in methods for owner in self.code.family(method.parent.node)}
 
     def on(self, receiver, methods):
         """Runs the methods on the receiver, which is handed over wherever they hand over `self`."""
         for method in methods:
-            self.add(Place("instance", method.parent.node), [self.copies.place(receiver)])
+            self.add(Instance(method.parent.node), [self.copies.place(receiver)])
         return methods
 
     def special(self, receiver, names):
@@ -264,7 +264,7 @@ class Deeds:
             case ast.ClassDef():
                 return [self.code.scopes[node], *self.handing(node.decorator_list)]
             case ast.FunctionDef() | ast.AsyncFunctionDef() if is_wrapped(self.code.scopes[node]):
-                self.kept.append(Place("code", node))
+                self.kept.append(Definition(node))
                 return [CALLBACKS, *self.handing(node.decorator_list)]
         return []
 
@@ -283,7 +283,7 @@ class Deeds:
         if not is_other:
             # Another object's method may have the same name, and an attribute may hide a method.
             if receiver and functions and (call.func.attr in self.code.stored or not self.is_ours(receiver, functions)):
-                return [*functions, CALLBACKS, Place("attribute", call.func.attr), *self.handing(inputs)]
+                return [*functions, CALLBACKS, Attribute(call.func.attr), *self.handing(inputs)]
             return functions
 
         # What self has in an attribute isn't handed self.

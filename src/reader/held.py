@@ -1,14 +1,13 @@
 """What one of a routine's names may hold, and the deeds that may hand that to code outside the file."""
 import ast
 
-from .places import Place, below, reachable
-from .unseen import inside
+from .places import Inside, Result, Unpacked, Value, Variable, below, reachable
 
 
 class Held:
     def __init__(self, variable, deeds):
         self.deeds, self.copies = deeds, deeds.copies
-        self.place = Place("variable", variable)
+        self.place = Variable(variable)
         self.places = self.copies.may_be(self.place)
         self.shown = reachable([self.place], self.copies.shown_sources)
 
@@ -22,12 +21,13 @@ class Held:
 
     def has_one_object_twice(self, place):
         def copied_from(each):
-            return {source for source in self.copies.shown_sources(each) if source.depth == 0 and source.kind != "item"}
+            sources = self.copies.shown_sources(each)
+            return {source for source in sources if source.depth == 0 and not isinstance(source, Unpacked)}
 
         match place:
-            case Place("value", ast.BinOp(op=ast.Mult()), 0):
+            case Value(ast.BinOp(op=ast.Mult()), 0):
                 return True
-            case Place("value", ast.Tuple(parts) | ast.List(parts), 0):
+            case Value(ast.Tuple(parts) | ast.List(parts), 0):
                 starts = [each for each in map(self.copies.place, parts) if each.depth == 0]
                 found = [each for start in starts for each in reachable([start], copied_from)]
                 return len(set(found)) < len(found)
@@ -39,15 +39,15 @@ class Held:
 
         def onward(place):
             found = copies.guesses.get(place, ())
-            if place.kind == "inside" and place.which in copies.unseen.readers:
-                return [each for each in found if each.kind == "inside" or copies.is_list_or_holder(each)]
+            if isinstance(place, Inside) and place.which in copies.unseen.readers:
+                return [each for each in found if isinstance(each, Inside) or copies.is_list_or_holder(each)]
             return found
 
         hosts = [each for place in self.places for each in copies.guesses.get(place, ())]
         return reachable(reachable(hosts, onward) - copies.insides, self.given_up_by)
 
     def given_up_by(self, place):
-        results = [each for each in self.copies.contents.get(place, ()) if each.kind == "result"]
+        results = [each for each in self.copies.contents.get(place, ()) if isinstance(each, Result)]
         return [*self.copies.shown_sources(place), *below(place), *results]
 
     def leading_to(self, deeds, apart):
@@ -56,7 +56,7 @@ class Held:
 
     def handings(self, apart):
         """One guess isn't piled on another, or all that came from one call would be one object."""
-        found = self.leading_to(self.shown, apart.union(map(inside, self.shown | below(self.place))))
+        found = self.leading_to(self.shown, apart.union(map(Inside, self.shown | below(self.place))))
         if guessed := self.places - found:
             found |= self.leading_to(guessed, apart | found | self.copies.insides)
         if swallowed := self.swallowed() - found:

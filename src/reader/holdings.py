@@ -2,7 +2,7 @@
 import ast
 
 from .copies import Copies
-from .places import Place
+from .places import Value
 from .shapes import is_slice
 
 
@@ -10,7 +10,7 @@ class Holdings(Copies):
     is_wary = False
 
     def place(self, node):
-        return Place("value", node) if is_slice(node) else super().place(node)
+        return Value(node) if is_slice(node) else super().place(node)
 
     def read_expression(self, node):
         super().read_expression(node)

@@ -6,7 +6,7 @@ from .calls import Code
 from .holdings import Holdings
 from .members import Member, entries_of, given_by, is_label, member_of
 from .objects import defaults_of
-from .places import Place, reachable
+from .places import Definition, Instance, Variable, reachable
 from .scopes import name_bound_by, name_of
 from .shapes import is_text_type, may_make_object, may_make_text
 
@@ -71,7 +71,7 @@ class Labels:
 
     def places_given(self, member, holder):
         if isinstance(holder, ast.ClassDef):
-            return {Place("code", holder), *self.originals(Place("instance", holder))}
+            return {Definition(holder), *self.originals(Instance(holder))}
         originals = self.originals(self.copies.place(holder))
         return set(map(self.copies.items, originals)) if member.is_key else originals
 
@@ -90,7 +90,7 @@ class Labels:
     def mark_fields(self, scope):
         for text, (holder, member) in scope.fields.items():
             if member in self.holders:
-                place = Place("variable", scope.variable_of(holder))
+                place = Variable(scope.variable_of(holder))
 
                 # A copy of a dictionary has its keys too.
                 originals = self.originals(self.copies.items(place) if member.is_key else place)

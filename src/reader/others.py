@@ -4,7 +4,7 @@ import ast
 from .containers import COPIERS, DICTIONARIES, KEEPERS, KEY_SETTERS, MERGERS, PAIRERS, PICKERS, SCALARS, TAKERS, VIEWS
 from .containers import as_bound, inputs_of, is_constructor, method_of
 from .meanings import is_call_of, meaning
-from .places import SENT, Place
+from .places import SENT, MadeBy
 from .scopes import FUNCTIONS
 from .shapes import MAKERS
 
@@ -125,7 +125,7 @@ class OtherCalls:
         is_method = isinstance(factory, ast.Attribute) and copies.code.methods_of(factory.value, [factory.attr])
         is_defined = isinstance(meaning(factory), (*FUNCTIONS, ast.ClassDef)) or isinstance(factory, ast.Lambda)
         if not is_method and not is_defined and meaning(factory) not in MAKERS + SCALARS:
-            copies.outside.add(made := Place("made by", factory))
+            copies.outside.add(made := MadeBy(factory))
             copies.copy(target, made)
             copies.contents[made].add(copies.place(factory))
 

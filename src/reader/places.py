@@ -7,32 +7,115 @@ MAX_DEPTH = 3
 
 
 class Place:
-    """A variable, an attribute of any object, a node's value, a function's result, some code or a class's instances.
+    """Each kind is a subclass, whose comment says what its `which` is.
 
-    A part is an attribute as it's read from one other place. With a depth of 1, it's that one's items.
+    With a `depth` of 1 it stands for the items of what's there, and with 2 for their items.
     """
 
-    __slots__ = __match_args__ = ("kind", "which", "depth")
+    __slots__ = __match_args__ = ("which", "depth")
     known = {}  # Each is made once, so that looking one up is quick.
 
-    def __new__(cls, kind, which, depth=0):
-        if (place := cls.known.get(key := (kind, which, depth))) is None:
-            place = cls.known[key] = object.__new__(cls)
-            place.kind, place.which, place.depth = key
+    def __new__(cls, which, depth=0):
+        if (place := Place.known.get(key := (cls, which, depth))) is None:
+            place = Place.known[key] = object.__new__(cls)
+            place.which, place.depth = which, depth
         return place
 
     def at_depth(self, depth):
-        return Place(self.kind, self.which, min(depth, MAX_DEPTH))
+        return type(self)(self.which, min(depth, MAX_DEPTH))
+
+
+class Variable(Place):
+    """A variable, given as the Scope that owns it and its name."""
+
+    __slots__ = ()
+
+
+class Attribute(Place):
+    """The attribute of this name, in any object."""
+
+    __slots__ = ()
+
+
+class Part(Place):
+    """An attribute as it's read from one object, given as that object's place and the name."""
+
+    __slots__ = ()
+
+
+class Value(Place):
+    """What an expression's node evaluates to."""
+
+    __slots__ = ()
+
+
+class Unpacked(Place):
+    """The piece of an unpacked value that goes to a target, given as that target's node."""
+
+    __slots__ = ()
+
+
+class Result(Place):
+    """What a function's Scope returns. Its items include what that yields."""
+
+    __slots__ = ()
+
+
+class Definition(Place):
+    """A function, a class or a generator expression itself, given as its node."""
+
+    __slots__ = ()
+
+
+class Paused(Place):
+    """A generator or a coroutine that was started from a function's node."""
+
+    __slots__ = ()
+
+
+class Instance(Place):
+    """Any instance of a class's node."""
+
+    __slots__ = ()
+
+
+class Inside(Place):
+    """All that's hidden in another place, however deep. See unseen.py."""
+
+    __slots__ = ()
+
+
+class MadeBy(Place):
+    """What a factory from outside the file makes, given as the node that names the factory."""
+
+    __slots__ = ()
+
+
+class InheritedBy(Place):
+    """What a base from outside the file keeps for the instances of a class's node."""
+
+    __slots__ = ()
+
+
+class Raised(Place):
+    """Any exception. The only one is RAISED."""
+
+    __slots__ = ()
+
+
+class Sent(Place):
+    """Anything that's sent to a generator. The only one is SENT."""
+
+    __slots__ = ()
 
 
 NOTHING = frozenset()
-NAMESPACE = Place("attribute", "__dict__")
-RAISED, SENT = Place("exceptions", None), Place("sent to generators", None)
+NAMESPACE, RAISED, SENT = Attribute("__dict__"), Raised(None), Sent(None)
 
 
 def forget_places():
     """Those of the last file would keep all its nodes in memory."""
-    Place.known = {(each.kind, each.which, 0): each for each in [NAMESPACE, RAISED, SENT]}
+    Place.known = {(type(each), each.which, 0): each for each in [NAMESPACE, RAISED, SENT]}
 
 
 def reachable(starts, onward, barred=NOTHING):
@@ -82,7 +165,7 @@ def whole(place):
 
 def as_stored(place):
     """For a part, the attribute that it's read from."""
-    return Place("attribute", place.which[1], place.depth) if place.kind == "part" else place
+    return Attribute(place.which[1], place.depth) if isinstance(place, Part) else place
 
 
 def below(place):

@@ -4,7 +4,7 @@ import ast
 from .calls import arguments_for, is_unpacking
 from .containers import KEEPERS, LOOKERS, MERGERS, TAKERS, inputs_of, method_of
 from .meanings import is_call_of
-from .places import NOTHING, Place, inverse, reachable, spread
+from .places import NOTHING, Definition, Instance, Part, inverse, reachable, spread
 
 
 class Relays:
@@ -37,31 +37,31 @@ class Relays:
     def is_callable(self, place):
         """Whether it's the file's own code, or a container's method."""
         match place:
-            case Place("code", node, 0):
+            case Definition(node, 0):
                 return not isinstance(node, ast.GeneratorExp)
-            case Place("instance", _, 0):
+            case Instance(_, 0):
                 return bool(self.scopes_of(place))
-            case Place("part", (_, name), 0):
+            case Part((_, name), 0):
                 return name in KEEPERS | MERGERS | TAKERS
         return False
 
     def scopes_of(self, function):
         match function:
-            case Place("code", ast.ClassDef() as owner):
+            case Definition(ast.ClassDef() as owner):
                 return self.code.constructors(owner)
-            case Place("code", node):
+            case Definition(node):
                 return [self.code.scopes[node]]
-            case Place("instance", owner):
+            case Instance(owner):
                 return self.code.inherited(owner, ["__call__"])
         return []
 
     def call(self, function, call, is_direct):
-        if function.kind == "code" and getattr(function.which, "name", "") == method_of(call):
+        if isinstance(function, Definition) and getattr(function.which, "name", "") == method_of(call):
             return  # It was found by its name.
         self.give_results(function, self.copies.place(call))
         if isinstance(function.which, ast.ClassDef) and not self.code.inherited(function.which, ["__init__"]):
             self.copies.classes.fill(function.which, call)
-        if not is_direct or is_unpacking(call) or function.kind == "part":
+        if not is_direct or is_unpacking(call) or isinstance(function, Part):
             self.hide_in_parameters(function, call)
             return
         for scope in self.scopes_of(function):
@@ -85,7 +85,7 @@ class Relays:
                 self.give_results(function, copies.items(result))
 
     def parameters_of(self, function):
-        if function.kind == "part":
+        if isinstance(function, Part):
             owner, name = function.which
             if name not in KEEPERS | MERGERS:
                 return []
@@ -101,10 +101,10 @@ class Relays:
             self.copies.unseen.expose(self.copies.place(call), parameter)
 
     def give_results(self, function, target):
-        if function.kind == "part" and function.which[1] in TAKERS:
+        if isinstance(function, Part) and function.which[1] in TAKERS:
             self.copies.copy(target, self.copies.items(function.which[0]))
-        elif function.kind == "code" and isinstance(function.which, ast.ClassDef):
-            self.copies.copy(target, Place("instance", function.which))
+        elif isinstance(function, Definition) and isinstance(function.which, ast.ClassDef):
+            self.copies.copy(target, Instance(function.which))
         for scope in self.scopes_of(function):
             self.copies.return_from(scope, target)
 
@@ -112,7 +112,7 @@ class Relays:
         """After `flush = totals.flush`, a call of `flush` is handed `totals`."""
         called = [self.copies.place(call.func) for call in self.calls]
         for place in reachable(called, self.copies.sources.get):
-            if place.kind == "part" and place.depth == 0 and place in self.copies.users:
+            if isinstance(place, Part) and place.depth == 0 and place in self.copies.users:
                 owner, name = place.which
                 if name not in self.code.stored and name not in self.code.methods:
                     self.copies.contents[place].add(owner)

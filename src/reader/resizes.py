@@ -13,7 +13,7 @@ from .lists import identity
 from .meanings import is_call_of, may_be_call_of
 from .members import given_by, is_changed
 from .origins import origin_given_to
-from .places import NOTHING, Place, as_stored, below, reachable, whole
+from .places import NOTHING, Attribute, Instance, Part, Place, Variable, as_stored, below, reachable, whole
 from .scopes import Scope, name_bound_by
 from .shapes import is_slice, shape_of
 from .sorts import sort_of
@@ -48,7 +48,7 @@ class Resizes(Deeds):
         }
         self.defaultdicts = {holdings.place(node) for node in nodes if may_be_call_of(node, "collections.defaultdict")}
         subclasses = [each for each in code.classes if "collections.defaultdict" in code.lineage(each)]
-        self.defaultdicts |= {Place("instance", each) for each in subclasses}
+        self.defaultdicts |= {Instance(each) for each in subclasses}
         self.owners = defaultdict(set)  # What an attribute belongs to, and what a class's methods are run on.
         self.written = set()  # The Resizes that nodes make themselves.
         super().__init__(code, holdings, privacy, counters=set())
@@ -58,16 +58,16 @@ class Resizes(Deeds):
         """What else it may be a change to."""
         place, reach = resize
         found = {Resize(source, reach) for source in self.copies.shown_sources(place)}
-        if place.kind == "instance" and self.may_have_length(place):
+        if isinstance(place, Instance) and self.may_have_length(place):
             found |= {Resize(owner, reach) for owner in self.owners.get(place, ())}
-        elif place.kind == "part" and self.may_have_length(place.which[0]):
+        elif isinstance(place, Part) and self.may_have_length(place.which[0]):
             found |= {Resize(owner, NO_OTHER) for owner in self.owners.get(whole(as_stored(place)), ())}
         self.add(resize, found)
         return found
 
     def may_have_length(self, place):
         """One of the file's own objects only has one by a `__len__` or an outside base."""
-        if place.kind != "instance" or place.depth:
+        if not isinstance(place, Instance) or place.depth:
             return True
         family = self.code.family(place.which).intersection(self.code.classes)
         return any(self.code.inherited(each, ["__len__"]) or self.code.outside_bases(each) for each in family)
@@ -78,7 +78,7 @@ class Resizes(Deeds):
 
     def on(self, receiver, methods):
         for method in methods:
-            self.owners[Place("instance", method.parent.node)].add(self.copies.place(receiver))
+            self.owners[Instance(method.parent.node)].add(self.copies.place(receiver))
         return super().on(receiver, methods)
 
     def deeds_of(self, node):
@@ -109,7 +109,7 @@ class Resizes(Deeds):
 
     def resizes_by_attribute(self, node):
         """An object's length may be that of a list in one of its attributes."""
-        self.owners[Place("attribute", node.attr)].add(self.copies.place(node.value))
+        self.owners[Attribute(node.attr)].add(self.copies.place(node.value))
         if node.attr in RESIZERS and node not in self.called:
             self.add(self.copies.place(node), self.resizing(node.value, ANY_LIST))
         if is_changed(node) and node.attr in self.sizers.attributes:
@@ -134,7 +134,7 @@ class Resizes(Deeds):
 
         # Another class's method may have the same name, and `sort` hands the items to its key.
         places = self.copies.may_be(self.copies.place(receiver))
-        may_be_other = any(self.is_from_outside(each) or each.kind == "instance" for each in places)
+        may_be_other = any(self.is_from_outside(each) or isinstance(each, Instance) for each in places)
         if call.keywords or (may_be_other and method not in APPENDERS):
             deeds += [CALLBACKS, self.copies.place(call.func), *self.handing(inputs)]
         deeds += self.items_of([receiver]) if call.keywords else []
@@ -163,7 +163,7 @@ class Resizes(Deeds):
 
     def is_from_outside(self, place):
         """Whether nothing in the file shows what it holds."""
-        if place.kind in ("variable", "attribute"):
+        if isinstance(place, (Variable, Attribute)):
             return whole(place) not in self.copies.sources
         return whole(place) in self.copies.outside
 
@@ -178,12 +178,12 @@ class Batch(Held):
         # What has a length is no generator, so going through it doesn't run the call that made it.
         given = Counter([*scope.parameters, *map(name_bound_by, scope.nodes)])
         sized = [each for each in scope.measured if each == name or given[each] == 1]
-        self.idle_turns = [Turn(Place("variable", scope.variable_of(each))) for each in sized]
+        self.idle_turns = [Turn(Variable(scope.variable_of(each))) for each in sized]
 
         self.apart = self.places_apart()
         self.is_foreign = self.place.which[0] is not scope or self.may_come_from_outside()
         self.is_deep = False
-        if resizes.sizers.scopes and (self.is_foreign or any(each.kind == "instance" for each in self.places)):
+        if resizes.sizers.scopes and (self.is_foreign or any(isinstance(each, Instance) for each in self.places)):
             self.include_what_is_read_by(resizes.sizers)
 
         is_holder = any(field.holder == name and field.member.is_key for field in scope.fields.values())
@@ -196,17 +196,17 @@ class Batch(Held):
 
     def may_come_from_outside(self):
         """Outside code can assign an attribute."""
-        return any(each.kind == "attribute" or self.is_foreign_place(each) for each in self.places)
+        return any(isinstance(each, Attribute) or self.is_foreign_place(each) for each in self.places)
 
     def include_what_is_read_by(self, sizers):
         """If it may have one of the file's `__len__`s, it stands for all that those read."""
-        read = [Place("attribute", each) for each in sizers.attributes]
+        read = [Attribute(each) for each in sizers.attributes]
         read += [item for each in [self.place, *read] for item in below(each)] if sizers.is_deep else []
         self.places = self.places.union(*map(self.copies.may_be, read))
         self.apart, self.is_foreign, self.is_deep = self.places_apart(), True, sizers.is_deep
 
     def is_foreign_place(self, place):
-        return self.deeds.is_from_outside(place) or (place.kind == "variable" and place.which in self.inputs)
+        return self.deeds.is_from_outside(place) or (isinstance(place, Variable) and place.which in self.inputs)
 
     def may_be(self, other):
         return self.is_foreign and other.is_foreign and not (self.apart & other.places or other.apart & self.places)
@@ -242,7 +242,7 @@ class Batch(Held):
                 return False
             is_returned = whole(place) in self.copies.outside and whole(place) in handing
             is_returned |= not handing.isdisjoint(self.copies.guesses.get(place, ()))
-            is_parameter = place.kind == "variable" and place.which in self.inputs and place.depth == 0
+            is_parameter = isinstance(place, Variable) and place.which in self.inputs and place.depth == 0
             may_be_foreign = self.is_foreign or (is_given_away and not is_parameter)
             return is_returned or place in handed or (may_be_foreign and self.is_foreign_place(place))
 

@@ -1,12 +1,7 @@
 """What may come back out of an object that we can't see into, such as one that outside code made."""
 from collections import defaultdict
 
-from .places import NOTHING, Place, below, inverse, reachable
-
-
-def inside(place):
-    """All that's hidden in it, however deep."""
-    return Place("inside", place)
+from .places import NOTHING, Inside, below, inverse, reachable
 
 
 class Unseen:
@@ -29,11 +24,11 @@ class Unseen:
     def links(self, users):
         """What each place may turn out to be. `users` has the places that each one is copied to."""
         guests = inverse(self.hosts)
-        links = defaultdict(set, {inside(host): set(places) for host, places in self.hidden.items()})
+        links = defaultdict(set, {Inside(host): set(places) for host, places in self.hidden.items()})
         for place in reachable(self.hidden, lambda each: users.get(each, NOTHING) | guests.get(each, NOTHING)):
             for user in users.get(place, ()):
-                links[inside(user)].add(inside(place))
+                links[Inside(user)].add(Inside(place))
             for guest in guests.get(place, ()):
-                links[guest].add(inside(place))
-                links[inside(guest)].add(inside(place))
+                links[guest].add(Inside(place))
+                links[Inside(guest)].add(Inside(place))
         return links

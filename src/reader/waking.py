@@ -6,7 +6,7 @@ from .calls import CONSTRUCTORS, READERS, TO_ITEMS, TO_NEXT, is_called_as_writte
 from .containers import method_of
 from .meanings import is_call_of, meaning
 from .members import DESCRIPTOR_HOOKS, HOOKS, properties_made_in
-from .places import Place, inverse, spread
+from .places import Attribute, Definition, Instance, Paused, Result, inverse, spread
 from .scopes import FUNCTIONS
 from .shapes import MAKERS, is_slice
 
@@ -17,7 +17,7 @@ TO_CONTENTS = [*TO_ITEMS, *TO_NEXT, "keys", "__missing__"]
 
 
 def is_function(place):
-    return place.kind == "code" and not isinstance(place.which, ast.GeneratorExp)
+    return isinstance(place, Definition) and not isinstance(place.which, ast.GeneratorExp)
 
 
 class Waking:
@@ -25,14 +25,14 @@ class Waking:
         self.code, self.copies = code, copies
         self.read_targets = {node.target for node in nodes if isinstance(node, ast.AugAssign)}
         self.made_properties = {name for scope in code.scopes.values() for name in properties_made_in(scope)}
-        self.borrowers = {Place("instance", each) for each in code.classes if code.outside_bases(each) - {*MAKERS}}
+        self.borrowers = {Instance(each) for each in code.classes if code.outside_bases(each) - {*MAKERS}}
         self.sleepers = self.find_sleepers(self.wrappers_among(nodes))
 
     def find_sleepers(self, wrappers):
         """Returns what gives the functions, generators and iterable instances that a place may be or wrap."""
         users = self.copies.users
-        code = [each for each in users if each.kind in ("code", "paused") and each.depth == 0]
-        iterables = [Place("instance", each) for each in self.code.classes if self.code.inherited(each, TO_CONTENTS)]
+        code = [each for each in users if isinstance(each, (Definition, Paused)) and each.depth == 0]
+        iterables = [Instance(each) for each in self.code.classes if self.code.inherited(each, TO_CONTENTS)]
         starts = defaultdict(set, {each: {each} for each in code + iterables if not is_function(each)})
 
         # A function only goes on inside what wraps it, and not into the other things that were handed over with it.
@@ -57,19 +57,19 @@ class Waking:
                 for made in self.defaultdicts_set_up_by(node):
                     wrappers[copies.place(node.args[0])].add(made)
             elif isinstance(node, ast.keyword) and node.arg in READERS:
-                wrappers[copies.place(node.value)].add(Place("attribute", node.arg))
+                wrappers[copies.place(node.value)].add(Attribute(node.arg))
             elif isinstance(node, ast.Attribute) and node.attr == "default_factory":
-                wrappers[Place("attribute", node.attr)] |= copies.may_be(copies.place(node.value))
+                wrappers[Attribute(node.attr)] |= copies.may_be(copies.place(node.value))
         for owner in self.code.classes:
             for method in self.code.inherited(owner, TO_ITEMS):
-                wrappers[Place("result", method)].add(Place("instance", owner))
+                wrappers[Result(method)].add(Instance(owner))
         return wrappers
 
     def defaultdicts_set_up_by(self, call):
         """The instances of the file's own subclasses."""
         owner = getattr(call.func.value, "instance_of", None) if method_of(call) == "__init__" else meaning(call.func)
         is_one = isinstance(owner, ast.ClassDef) and "collections.defaultdict" in self.code.lineage(owner)
-        return self.copies.may_be(Place("instance", owner)) if is_one else ()
+        return self.copies.may_be(Instance(owner)) if is_one else ()
 
     def running(self, place):
         """The deed of running some code. Handing it over is more, as that gives its results away."""
@@ -77,8 +77,9 @@ class Waking:
 
     def going_through(self, place):
         found = self.sleepers(place)
-        methods = [each for it in found if it.kind == "instance" for each in self.code.inherited(it.which, TO_CONTENTS)]
-        return methods + [self.running(each) for each in found if each.kind != "instance"]
+        classes = [each.which for each in found if isinstance(each, Instance)]
+        methods = [method for owner in classes for method in self.code.inherited(owner, TO_CONTENTS)]
+        return methods + [self.running(each) for each in found if not isinstance(each, Instance)]
 
     def functions_in(self, node):
         return [self.running(each) for each in self.sleepers(self.copies.place(node)) if is_function(each)]
@@ -120,6 +121,6 @@ class Waking:
         """It reads the attributes that it names, and by position it may read any."""
         code = self.code
         names = {*code.methods, *self.made_properties} if pattern.patterns else set(pattern.kwd_attrs)
-        made = [Place("attribute", each) for each in names & self.made_properties]
+        made = [Attribute(each) for each in names & self.made_properties]
         hooks = code.methods_named(HOOKS[False] | DESCRIPTOR_HOOKS if made else HOOKS[False])
         return [*made, *hooks, *(each for each in code.methods_named(names) if not is_called_as_written(each))]
