@@ -107,7 +107,7 @@ def routines_in(text, line_count, extras):
 def follow_fields(top, counters, extras):
     code = Code(top)
     copies = Copies(code)
-    privacy = Privacy(code.scopes.values())
+    privacy = Privacy(code)
     deeds = Deeds(code, copies, privacy, counters)
     deeds.mark_rebinders()
     for scope in filter(is_routine, top.with_descendants()):

@@ -1,4 +1,4 @@
-"""Which of the file's functions a call or an attribute may run."""
+"""Which variable a name is, and which of the file's functions a call or an attribute may run."""
 import ast
 from collections import defaultdict
 from functools import cache
@@ -7,7 +7,7 @@ from typing import NamedTuple
 from .exceptions import ancestors
 from .meanings import builtin, is_call_of, meaning, meanings
 from .members import is_changed
-from .scopes import FUNCTIONS, Scope, bound_names, name_bound_by
+from .scopes import FUNCTIONS, Scope, bound_names, name_bound_by, walk
 
 CONSTRUCTORS = ["__new__", "__init__", "__post_init__"]
 IN_PLACE = [f"__i{name}__" for name in "add sub mul truediv floordiv mod pow and or xor lshift rshift".split()]
@@ -77,19 +77,30 @@ def arguments_for(function, call, skipped):
     return pairs if None not in given and given.issuperset(required) else None
 
 
-def mark_selves(method):
-    """Marks each `self` and `super()` in a method with its class."""
-    if not method.parameters or "builtins.staticmethod" in decorators(method):
-        return
-    name, scopes = method.parameters[0], list(method.with_descendants())
-    users = [scope for scope in scopes if scope.owner_of(name) is method]
-    method.instance_of = method.parent.node
+def takes_self(scope):
+    """Whether it's a method whose first parameter is an instance, or the class itself."""
+    is_method = isinstance(scope.node, FUNCTIONS) and isinstance(scope.parent.node, ast.ClassDef)
+    return is_method and bool(scope.parameters) and "builtins.staticmethod" not in decorators(scope)
+
+
+def selves_in(method):
+    """Each `self` and `super()`."""
+    name = method.parameters[0]
+    users = [scope for scope in method.with_descendants() if scope.owner_of(name) is method]
     is_rebound = any(name in bound_names(scope.body) for scope in users)
-    for node in (node for scope in users for node in scope.nodes):
-        if isinstance(node, ast.Name) and node.id == name and not is_rebound:
-            node.instance_of = method.parent.node
-        elif is_call_of(node, "builtins.super"):
-            node.instance_of = method.parent.node
+
+    def is_self(node):
+        return isinstance(node, ast.Name) and node.id == name and not is_rebound
+
+    return [node for scope in users for node in scope.nodes if is_self(node) or is_call_of(node, "builtins.super")]
+
+
+def variables_in(scope):
+    """For each node that reads or binds a name. A comprehension's own variables go with the scope that it's in."""
+    own_nodes, nodes = set(scope.nodes), list(walk(scope.body))
+    targets = [each for node in nodes if isinstance(node, ast.comprehension) for each in ast.walk(node.target)]
+    names = {node: node.id if isinstance(node, ast.Name) else name_bound_by(node) for node in nodes + targets}
+    return {node: (scope.owner_of(name) if node in own_nodes else scope, name) for node, name in names.items() if name}
 
 
 def attributes_given_in(scope):
@@ -99,18 +110,36 @@ def attributes_given_in(scope):
 
 
 class Code:
+    """An index of the whole file, for the passes that look from one function into another."""
+
     def __init__(self, top):
         self.scopes = {scope.node: scope for scope in top.with_descendants()}
+        self.nodes = [node for scope in self.scopes.values() for node in scope.nodes]
         self.classes = [node for node in self.scopes if isinstance(node, ast.ClassDef)]
-        self.methods = defaultdict(list)
+        self.variables = {}  # For each node that has a name, the Scope that owns it and the name.
+        self.selves = {}  # For each `self` and `super()`, its class.
+        self.methods = defaultdict(list)  # By their names.
+        for scope in self.scopes.values():
+            self.variables |= variables_in(scope)
         for owner in self.classes:
             for method in self.methods_in(owner):
                 self.methods[method.node.name].append(method)
-                mark_selves(method)
-        nodes = [node for scope in self.scopes.values() for node in scope.nodes]
-        self.stored = {node.attr for node in nodes if isinstance(node, ast.Attribute) and is_changed(node)}
+                if takes_self(method):
+                    self.selves |= dict.fromkeys(selves_in(method), owner)
+
+        # The names of the attributes that the file gives values to, other than by a def.
+        self.stored = {node.attr for node in self.nodes if isinstance(node, ast.Attribute) and is_changed(node)}
         self.stored |= {name for scope in self.scopes.values() for name in attributes_given_in(scope)}
         self.lineage, self.family = cache(self.lineage), cache(self.family)
+
+    def node_for(self, name, scope):
+        """A node that reads the name. If there's none, as for a parameter that's never used, it makes one up."""
+        if found := next((each for each in scope.nodes if isinstance(each, ast.Name) and each.id == name), None):
+            return found
+        self.variables[node := ast.Name(name)] = (scope.owner_of(name), name)
+        if takes_self(scope) and name == scope.parameters[0]:
+            self.selves[node] = scope.parent.node
+        return node
 
     def methods_in(self, owner):
         return [scope for scope in self.scopes[owner].inner if isinstance(scope.node, FUNCTIONS)]
@@ -136,7 +165,7 @@ class Code:
         found = self.methods_named(names)
         if not found or is_imported(receiver):
             return []
-        if owner := getattr(receiver, "instance_of", None):
+        if owner := self.selves.get(receiver):
             owners = self.family(owner) - {owner} if is_call_of(receiver, "builtins.super") else self.family(owner)
         elif isinstance(owner := meaning(receiver), ast.ClassDef):
             owners = self.lineage(owner)
@@ -183,6 +212,6 @@ class Code:
             skipped = 0 if is_on_class or "builtins.staticmethod" in kinds else 1
             if (arguments := arguments_for(method, call, skipped)) is not None:
                 found.append(Callee(method, arguments))
-        if not found and is_call_of(receiver, "builtins.super") and hasattr(receiver, "instance_of"):
-            return [], bool(self.outside_bases(receiver.instance_of))
+        if not found and is_call_of(receiver, "builtins.super") and receiver in self.selves:
+            return [], bool(self.outside_bases(self.selves[receiver]))
         return found, not found or not all(is_called_as_written(each.function) for each in found)

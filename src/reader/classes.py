@@ -83,7 +83,7 @@ class Classes:
         methods = self.code.methods_of(manager, ["__enter__", "__aenter__"])
         given = [node.value for each in methods for node in each.nodes if isinstance(node, ast.Return) and node.value]
         is_file = is_call_of(manager, "builtins.open")
-        return [each for each in given if not is_file and not hasattr(each, "instance_of")]
+        return [each for each in given if not is_file and each not in self.code.selves]
 
     def read_sum(self, node):
         for method in self.code.methods_of(node.target, IN_PLACE):
@@ -97,13 +97,13 @@ class Classes:
             self.copies.contents[self.copies.place(call)].update(map(self.copies.place, inputs_of(call)))
             return self.is_made_in_sight(owner)
         match call.func:
-            case ast.Attribute(value=maker, attr="__init__") if hasattr(maker, "instance_of"):
-                self.fill(maker.instance_of, call)
-            case ast.Attribute(attr="__new__") if call.args and hasattr(call.args[0], "instance_of"):
+            case ast.Attribute(value=maker, attr="__init__") if maker in self.code.selves:
+                self.fill(self.code.selves[maker], call)
+            case ast.Attribute(attr="__new__") if call.args and call.args[0] in self.code.selves:
                 self.copies.copy(self.copies.place(call), self.copies.place(call.args[0]))
                 return True
             case ast.Attribute(value=maker, attr="__class__") | ast.Call(ast.Name("type"), [maker]) | maker:
-                family = self.code.family(maker.instance_of) if hasattr(maker, "instance_of") else set()
+                family = self.code.family(self.code.selves[maker]) if maker in self.code.selves else set()
                 for owner in family.intersection(self.code.classes):  # It may be cls(…) or type(self)(…).
                     self.copies.relays.call(Definition(owner), call, is_direct=True)
         return False
@@ -134,7 +134,7 @@ class Classes:
         for each in call.args:
             copies.put(copies.items(Attribute("args")), each)  # It may be an exception.
         nodes = [node for method in self.code.methods_in(owner) for node in method.nodes]
-        for node in (node for node in nodes if isinstance(node, ast.Attribute) and hasattr(node.value, "instance_of")):
+        for node in (node for node in nodes if isinstance(node, ast.Attribute) and node.value in self.code.selves):
             if node.attr not in self.code.stored and node.attr not in self.code.methods:
                 copies.unseen.expose(host, copies.place(node))
 

@@ -3,7 +3,7 @@ import ast
 from collections import defaultdict
 from functools import cache
 
-from .calls import is_called_as_written
+from .calls import is_called_as_written, takes_self
 from .classes import Classes
 from .columns import columns, item_rows_of, rows_of
 from .containers import RESUMERS, SETTERS, filled_by, inputs_of, keys_given_by, method_of
@@ -18,15 +18,6 @@ from .relays import Relays
 from .scopes import FUNCTIONS, name_bound_by, walk
 from .sharing import pauses
 from .unseen import Unseen
-
-
-def mark_variables(scope):
-    """A comprehension's own variables go with the scope that it's in."""
-    own_nodes, nodes = set(scope.nodes), list(walk(scope.body))
-    targets = [each for node in nodes if isinstance(node, ast.comprehension) for each in ast.walk(node.target)]
-    for node in nodes + targets:
-        if name := node.id if isinstance(node, ast.Name) else name_bound_by(node):
-            node.variable = (scope.owner_of(name) if node in own_nodes else scope, name)
 
 
 class Copies:
@@ -44,16 +35,14 @@ class Copies:
         self.unseen, self.relays, self.others = Unseen(), Relays(self), OtherCalls(self)
         self.opened = set()  # Each is a place whose attributes are read by computed names, and the result.
         self.stuffed = set()  # Each is a place whose attributes are assigned by computed names, and the value.
-        for scope in code.scopes.values():
-            mark_variables(scope)
         self.classes = Classes(self)
         for scope in code.scopes.values():
             self.read_signature(scope)
             for node in scope.nodes:
                 self.read_statement(node, scope)
                 self.read_expression(node)
-        nodes = [node for scope in code.scopes.values() for node in scope.nodes]
-        self.scalars = scalars_among(nodes)
+        nodes = code.nodes
+        self.scalars = scalars_among(code)
         self.plain_lists = {place for scope in code.scopes.values() for place in lists_in(scope, self)}
         self.filled = {self.place(each) for each in map(filled_by, nodes) if each}
         self.read_keys(nodes)
@@ -104,7 +93,7 @@ class Copies:
 
     def may_add_items(self, node):
         """Whether a `+=` or the like may go through its right side."""
-        is_scalar = identity(node.target) in self.scalars and self.place(node.target) not in self.lists
+        is_scalar = identity(node.target, self.code) in self.scalars and self.place(node.target) not in self.lists
         return not is_scalar and not isinstance(node.value, ast.Constant)
 
     def fill_originals(self):
@@ -137,10 +126,10 @@ class Copies:
 
     def place(self, node):
         match node:
-            case ast.Name() | ast.Call() if hasattr(node, "instance_of"):
-                return Instance(node.instance_of)
+            case ast.Name() | ast.Call() if node in self.code.selves:
+                return Instance(self.code.selves[node])
             case ast.Name():
-                return Variable(node.variable)
+                return Variable(self.code.variables[node])
             case ast.Attribute(ctx=ast.Load()):
                 return Part((self.place(node.value), node.attr))
             case ast.Attribute():
@@ -220,8 +209,8 @@ class Copies:
         self.contents[Definition(scope.node)].add(Result(scope))
         if not scope.parameters:
             return
-        if hasattr(scope, "instance_of"):
-            self.copy(Variable((scope, scope.parameters[0])), Instance(scope.instance_of))
+        if takes_self(scope):
+            self.copy(Variable((scope, scope.parameters[0])), Instance(scope.parent.node))
         for arg, default in defaults_of(scope.node.args):
             if default:
                 self.put(self.parameter(scope, arg.arg), default)
@@ -234,7 +223,7 @@ class Copies:
                 is_unpacked = isinstance(target, (ast.Tuple, ast.List))
                 self.give(target, self.place(value), rows_of(value, self.code) if is_unpacked else None)
         if isinstance(scope.node, ast.ClassDef) and name_bound_by(node) and not isinstance(node, FUNCTIONS):
-            self.copy(Attribute(name_bound_by(node)), Variable(node.variable))
+            self.copy(Attribute(name_bound_by(node)), Variable(self.code.variables[node]))
         match node:
             case ast.NamedExpr():
                 self.put(self.place(node.target), node.value)
@@ -250,7 +239,7 @@ class Copies:
             case ast.Raise():
                 self.unseen.hide(RAISED, [self.place(each) for each in [node.exc, node.cause] if each])
             case ast.ExceptHandler() if node.name:
-                self.unseen.expose(RAISED, Variable(node.variable))
+                self.unseen.expose(RAISED, Variable(self.code.variables[node]))
             case ast.Return() if node.value:
                 self.put(Result(scope), node.value)
                 if scope.yields:  # It's in the StopIteration, and so is the value of a `yield from`.
@@ -260,12 +249,12 @@ class Copies:
             case ast.YieldFrom():
                 self.put(Result(scope), node.value)
             case ast.FunctionDef() | ast.AsyncFunctionDef() | ast.ClassDef():
-                self.link(Variable(node.variable), Definition(node))
+                self.link(Variable(self.code.variables[node]), Definition(node))
 
     def read_patterns(self, parts, subject):
         """A pattern may capture any part of its subject."""
         inner = [Attribute(name) for part in parts for name in getattr(part, "kwd_attrs", [])]
-        for captured in (Variable(part.variable) for part in parts if name_bound_by(part)):
+        for captured in (Variable(self.code.variables[part]) for part in parts if name_bound_by(part)):
             for source in [subject, *below(subject), *inner]:
                 self.copy(captured, source)
                 self.unseen.expose(source, captured)
@@ -339,8 +328,8 @@ class Copies:
         for name, value in arguments:
             parameter = self.parameter(function, name)
             self.put(self.items(parameter) if name in packed else parameter, value)
-            if hasattr(function, "instance_of") and name == function.parameters[0]:  # As in Center.take(center).
-                self.contents[Instance(function.instance_of)].add(parameter)
+            if takes_self(function) and name == function.parameters[0]:  # As in Center.take(center).
+                self.contents[Instance(function.parent.node)].add(parameter)
 
     def return_from(self, function, result):
         self.copy(result, Result(function))

@@ -57,17 +57,17 @@ def is_pause(node):
     return isinstance(node, PAUSES) or getattr(node, "is_async", False)
 
 
-def only_looks_up(hook):
+def only_looks_up(hook, code):
     """One that only looks things up, such as a sequence's, is taken not to be a holder's unless something shows it."""
-    changes = [node for node in hook.nodes if isinstance(node, ast.Call) or members_assigned_by(node)]
+    changes = [node for node in hook.nodes if isinstance(node, ast.Call) or members_assigned_by(node, code)]
     return hook.node.name in ("__getitem__", "__getattr__") and not changes and not hook.declared
 
 
-def members_assigned_by(node):
+def members_assigned_by(node, code):
     """Each one comes with the node of its holder."""
     match node:
         case ast.comprehension():
-            return [pair for each in ast.walk(node.target) for pair in members_assigned_by(each)]
+            return [pair for each in ast.walk(node.target) for pair in members_assigned_by(each, code)]
         case ast.Attribute(attr="__dict__") if is_changed(node):
             return [(Member(False, None), node.value)]
         case ast.Attribute() | ast.Subscript() if is_changed(node):
@@ -77,7 +77,7 @@ def members_assigned_by(node):
         case ast.Call(args=[holder, name, *_]) if is_call_of(node, "builtins.setattr", "builtins.delattr"):
             return [(Member(False, name.value if isinstance(name, ast.Constant) else None), holder)]
         case ast.Call(func=ast.Attribute(holder, method)) if not is_imported(holder):
-            if hasattr(holder, "instance_of"):
+            if holder in code.selves:
                 return []
             if method in KEY_SETTERS and node.args:
                 return [(member_of(ast.Subscript(holder, node.args[0])), holder)]
@@ -90,7 +90,7 @@ class Deeds:
         self.code, self.copies, self.privacy = code, copies, privacy
         self.causes, self.kept = defaultdict(set), []
         scopes = code.scopes.values()
-        nodes = [node for scope in scopes for node in scope.nodes]
+        nodes = code.nodes
         self.waking = Waking(code, copies, nodes)
         self.holders = self.holders_among(nodes, counters)
         roots = map(copies.place, namespaces_among(nodes))
@@ -121,7 +121,7 @@ class Deeds:
     def mark_rebinders(self):
         """Marks the nodes that wake code which may assign a variable that isn't its own."""
         rebinders = self.leading_to(ANYTHING, *(each for each in self.causes if isinstance(each, Rebinding)))
-        for node in (node for scope in self.code.scopes.values() for node in scope.nodes):
+        for node in self.code.nodes:
             if not rebinders.isdisjoint(node.woken):
                 node.runs_code = True
 
@@ -141,11 +141,11 @@ class Deeds:
             self.add(scope, node.deeds)
             self.add(scope, [member for member, holder in node.assignments if holder not in own_holders])
             if name_bound_by(node) and (is_paused or name_bound_by(node) in scope.declared):
-                self.add(scope, [Rebinding(node.variable)])
+                self.add(scope, [Rebinding(self.code.variables[node])])
             if isinstance(node, ast.GeneratorExp):
                 for inner in walk([node]):
                     members = [member for member, _ in getattr(inner, "assignments", [])]
-                    rebindings = [Rebinding(inner.variable)] if name_bound_by(inner) else []
+                    rebindings = [Rebinding(self.code.variables[inner])] if name_bound_by(inner) else []
                     self.add(Definition(node), [*getattr(inner, "deeds", []), *members, *rebindings])
         if isinstance(scope.node, ast.ClassDef):
             self.add(Definition(scope.node), self.code.constructors(scope.node))
@@ -177,7 +177,7 @@ class Deeds:
         return [place]
 
     def assignments_by(self, node):
-        found = [(member, holder) for member, holder in members_assigned_by(node) if member]
+        found = [(member, holder) for member, holder in members_assigned_by(node, self.code) if member]
         in_namespace = [member for member, holder in found if member.is_key and self.may_be(holder, {NAMESPACE})]
         return found + [(member._replace(is_key=False), None) for member in in_namespace]
 
@@ -186,12 +186,13 @@ class Deeds:
 
     def stores_plainly(self, holder, is_key):
         """Whether a name's attributes, or its keys, hold just what they're given."""
-        if holder.variable in self.privacy.always_made:
+        if self.code.variables[holder] in self.privacy.always_made:
             return True
         if self.may_be(holder, self.namespaces | ({NAMESPACE} if is_key else set())):
             return False
         hooks = self.code.methods_of(holder, HOOKS[is_key])
-        return all(only_looks_up(hook) and not self.may_be(holder, self.instances_with([hook])) for hook in hooks)
+        may_have_one = bool(hooks) and self.may_be(holder, self.instances_with(hooks))
+        return not may_have_one and all(only_looks_up(hook, self.code) for hook in hooks)
 
     def instances_with(self, methods):
         return {Instance(owner) for method in methods for owner in self.code.family(method.parent.node)}
@@ -287,15 +288,15 @@ class Deeds:
             return functions
 
         # What self has in an attribute isn't handed self.
-        is_stored = not functions and hasattr(receiver, "instance_of") and call.func.attr in self.code.stored
+        is_stored = not functions and receiver in self.code.selves and call.func.attr in self.code.stored
         handed = inputs if is_stored or not receiver else [receiver, *inputs]
         deeds = [*functions, CALLBACKS, *self.calling(call.func), *self.handing(handed, is_kept=False)]
         if method_of(call) in LOOP_RUNNERS:
             deeds.append(TASKS)
         elif is_call_of(call, *LOOP_GETTERS):
             self.add(self.copies.place(call), [TASKS])
-        if hasattr(call.func, "instance_of"):
-            deeds += self.code.constructors(call.func.instance_of)  # It may be cls(…).
+        if call.func in self.code.selves:
+            deeds += self.code.constructors(self.code.selves[call.func])  # It may be cls(…).
         if is_stored or not receiver and meaning(call.func) is None:
             deeds += self.special(call.func, ["__call__"])
 

@@ -83,7 +83,7 @@ def mark_effects(scope, deeds, privacy):
             node.losses = threats.losses_at(node)
         if hasattr(node, "field") and threats.includes_any(node.woken):
             node.runs_code = True
-        if hasattr(node, "variable") and (name := node.variable[1]) in threats.followed:
+        if (variable := deeds.code.variables.get(node)) and (name := variable[1]) in threats.followed:
             if node in privacy.exposing:
                 node.exposes = name
             elif node in privacy.making:

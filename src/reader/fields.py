@@ -21,7 +21,7 @@ def mark_fields(scope, counters, extras, deeds):
             scope.fields[node.field] = field
     for field in extras:
         if field.member in counters and field.holder in scope.names():
-            if deeds.stores_plainly(node_for(field.holder, scope), field.member.is_key):
+            if deeds.stores_plainly(deeds.code.node_for(field.holder, scope), field.member.is_key):
                 scope.fields[field.text()] = field
     assignments = list(filter(None, map(given_by, scope.nodes)))
     for pairs in assignments:
@@ -34,15 +34,6 @@ def mark_fields(scope, counters, extras, deeds):
 
 def keys_of(holder, scope):
     return [text for text, field in scope.fields.items() if field.holder == holder and field.member.is_key]
-
-
-def node_for(name, scope):
-    """Stands for the name, which may be a parameter that's never used."""
-    node = ast.Name(name)
-    node.variable = scope.variable_of(name)
-    if hasattr(scope, "instance_of") and name == scope.parameters[0]:
-        node.instance_of = scope.instance_of
-    return next((each for each in scope.nodes if isinstance(each, ast.Name) and each.id == name), node)
 
 
 def mark_entries(pairs, scope, is_counter):

@@ -24,7 +24,7 @@ def follow_lengths(top, routines):
     reread = {scope: names for scope in routines if (names := mark_lengths(scope))}
     if reread:
         code = Code(top)
-        resizes = Resizes(code, Holdings(code), Privacy(code.scopes.values()), sizers)
+        resizes = Resizes(code, Holdings(code), Privacy(code), sizers)
         for scope, names in reread.items():
             mark_resizes(scope, names, resizes)
 

@@ -45,14 +45,14 @@ def lists_in(scope, copies):
     return found + list(map(copies.place, made + used))
 
 
-def identity(target):
-    return target.variable if isinstance(target, ast.Name) else member_of(target)
+def identity(target, code):
+    return code.variables[target] if isinstance(target, ast.Name) else member_of(target)
 
 
-def scalars_among(nodes):
+def scalars_among(code):
     """The identities of the names and fields that are given a literal number, or names a string, and never a list."""
-    pairs = [(identity(target), target, value) for node in nodes for target, value in given_by(node)]
-    pairs += [(member, None, value) for node in nodes for member, value in entries_of(node)]
+    pairs = [(identity(target, code), target, value) for node in code.nodes for target, value in given_by(node)]
+    pairs += [(member, None, value) for node in code.nodes for member, value in entries_of(node)]
     found = {each for each, _, value in pairs if is_literal_number(value) and getattr(each, "name", each)}
     found |= {each for each, target, value in pairs if isinstance(target, ast.Name) and shape_of(value).is_quoted}
     return found - {each for each, _, value in pairs if shape_of(value).is_collection}

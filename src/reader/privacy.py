@@ -45,7 +45,8 @@ def changed_by(node):
 class Privacy:
     """Its sets are of variables. Code is `elsewhere` if it doesn't run in step with the variable's own scope."""
 
-    def __init__(self, scopes):
+    def __init__(self, code):
+        scopes = code.scopes.values()
         self.exposing, self.making = set(), set()  # These two are of nodes.
         self.exposed_elsewhere, self.changed_elsewhere = set(), set()
         made, others = set(), {(scope, name) for scope in scopes for name in scope.parameters}
@@ -55,14 +56,14 @@ class Privacy:
             delayed = set(walk(generators(scope)))
             new = {target for node in scope.nodes for target in self.made_by(node)}
             for node in scope.nodes:
-                if not hasattr(node, "variable") or node in read:
+                if not (variable := code.variables.get(node)) or node in read:
                     continue
                 if name_bound_by(node):
-                    (made if node in new else others).add(node.variable)
+                    (made if node in new else others).add(variable)
                 if node not in changed and node not in self.making:
                     self.exposing.add(node)
-                if node.variable[0] is not scope or node in delayed:
-                    (self.changed_elsewhere if node in changed else self.exposed_elsewhere).add(node.variable)
+                if variable[0] is not scope or node in delayed:
+                    (self.changed_elsewhere if node in changed else self.exposed_elsewhere).add(variable)
         self.ever_made, self.always_made = made, made - others
 
     def made_by(self, node):

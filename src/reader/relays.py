@@ -1,7 +1,7 @@
 """Calls of functions that have been copied or handed on, as in `get = lambda: batch` and `map(stow, batches)`."""
 import ast
 
-from .calls import arguments_for, is_unpacking
+from .calls import arguments_for, is_unpacking, takes_self
 from .containers import KEEPERS, LOOKERS, MERGERS, TAKERS, inputs_of, method_of
 from .meanings import is_call_of
 from .places import NOTHING, Definition, Instance, Part, inverse, reachable, spread
@@ -92,7 +92,7 @@ class Relays:
             self.copies.filled.add(owner)
             return [self.copies.items(owner)]
         scopes = self.scopes_of(function)
-        names = [(each, name) for each in scopes for name in each.parameters[hasattr(each, "instance_of") :]]
+        names = [(each, name) for each in scopes for name in each.parameters[takes_self(each) :]]
         return [self.copies.parameter(*each) for each in names]
 
     def hide_in_parameters(self, function, call):

@@ -41,7 +41,7 @@ class Resizes(Deeds):
 
     def __init__(self, code, holdings, privacy, sizers):
         self.sizers = sizers
-        nodes = [node for scope in code.scopes.values() for node in scope.nodes]
+        nodes = code.nodes
         self.called = {node.func for node in nodes if isinstance(node, ast.Call)}
         self.given_constants = {
             target for node in nodes for target, value in given_by(node) if isinstance(value, ast.Constant)
@@ -105,7 +105,7 @@ class Resizes(Deeds):
         if shape_of(node.value).is_collection or target in copies.plain_lists:
             return True
         is_shown = target in copies.lists or copies.place(node.value) in copies.lists
-        return is_shown and identity(node.target) not in copies.scalars
+        return is_shown and identity(node.target, self.code) not in copies.scalars
 
     def resizes_by_attribute(self, node):
         """An object's length may be that of a list in one of its attributes."""

@@ -67,7 +67,7 @@ class Waking:
 
     def defaultdicts_set_up_by(self, call):
         """The instances of the file's own subclasses."""
-        owner = getattr(call.func.value, "instance_of", None) if method_of(call) == "__init__" else meaning(call.func)
+        owner = self.code.selves.get(call.func.value) if method_of(call) == "__init__" else meaning(call.func)
         is_one = isinstance(owner, ast.ClassDef) and "collections.defaultdict" in self.code.lineage(owner)
         return self.copies.may_be(Instance(owner)) if is_one else ()
 
