@@ -9,13 +9,14 @@ from stet import Assigned, ForKeeping, Name, Reading, Routine, Script, Sides, Un
 
 from reader.assigned import assigned_among, names_assigned_in
 from reader.calls import Code
-from reader.copies import Copies
+from reader.copies import find_copies
 from reader.decimals import parse_keeping_digits
 from reader.deeds import Deeds
 from reader.effects import mark_effects
 from reader.exceptions import mark_raises
 from reader.expressions import expression
 from reader.fields import mark_fields, names_and_fields, object_fields
+from reader.graph import WARY
 from reader.labels import Labels
 from reader.lengths import follow_lengths
 from reader.mangling import spell_out_private_names
@@ -106,7 +107,7 @@ def routines_in(text, line_count, extras):
 
 def follow_fields(top, counters, extras):
     code = Code(top)
-    copies = Copies(code)
+    copies = find_copies(code, WARY)
     privacy = Privacy(code)
     deeds = Deeds(code, copies, privacy, counters)
     deeds.mark_rebinders()

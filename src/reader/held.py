@@ -39,7 +39,7 @@ class Held:
 
         def onward(place):
             found = copies.guesses.get(place, ())
-            if isinstance(place, Inside) and place.which in copies.unseen.readers:
+            if isinstance(place, Inside) and place.which in copies.readers:
                 return [each for each in found if isinstance(each, Inside) or copies.is_list_or_holder(each)]
             return found
 

@@ -3,7 +3,8 @@ import ast
 from collections import defaultdict
 
 from .calls import Code
-from .holdings import Holdings
+from .copies import find_copies
+from .graph import EXACT
 from .members import Member, entries_of, given_by, is_label, member_of
 from .objects import defaults_of
 from .places import Definition, Instance, Variable, reachable
@@ -78,7 +79,7 @@ class Labels:
     def mark(self):
         """A field that has a string may pass it on to another."""
         while labels := [each for scope in self.scopes for each in self.new_labels_in(scope)]:
-            self.copies = self.copies or Holdings(Code(self.scopes[0]))
+            self.copies = self.copies or find_copies(Code(self.scopes[0]), EXACT)
             for giving, member, holder, is_written_out in labels:
                 giving.is_label = True
                 places = self.places_given(member, holder)

@@ -3,8 +3,9 @@ import ast
 from collections import Counter
 
 from .calls import Code
+from .copies import find_copies
 from .deeds import is_pause
-from .holdings import Holdings
+from .graph import EXACT
 from .meanings import is_call_of, meaning
 from .members import given_by
 from .privacy import Privacy
@@ -24,7 +25,7 @@ def follow_lengths(top, routines):
     reread = {scope: names for scope in routines if (names := mark_lengths(scope))}
     if reread:
         code = Code(top)
-        resizes = Resizes(code, Holdings(code), Privacy(code), sizers)
+        resizes = Resizes(code, find_copies(code, EXACT), Privacy(code), sizers)
         for scope, names in reread.items():
             mark_resizes(scope, names, resizes)
 

@@ -9,13 +9,12 @@ from .calls import IN_PLACE, is_imported
 from .containers import APPENDERS, KEEPERS, LOOKERS, SETTERS, inputs_of, method_of
 from .deeds import ANYTHING, CALLBACKS, TO_VALUES, Deeds, Turn
 from .held import Held
-from .lists import identity
 from .meanings import is_call_of, may_be_call_of
 from .members import given_by, is_changed
 from .origins import origin_given_to
 from .places import NOTHING, Attribute, Instance, Part, Place, Variable, as_stored, below, reachable, whole
 from .scopes import Scope, name_bound_by
-from .shapes import is_slice, shape_of
+from .shapes import is_slice
 from .sorts import sort_of
 
 # Methods of Python's own types.
@@ -39,19 +38,19 @@ def is_given_number(target):
 class Resizes(Deeds):
     """Its deeds are those of deeds.py, and Resizes. A builtin that only looks at a list isn't handed it."""
 
-    def __init__(self, code, holdings, privacy, sizers):
+    def __init__(self, code, copies, privacy, sizers):
         self.sizers = sizers
         nodes = code.nodes
         self.called = {node.func for node in nodes if isinstance(node, ast.Call)}
         self.given_constants = {
             target for node in nodes for target, value in given_by(node) if isinstance(value, ast.Constant)
         }
-        self.defaultdicts = {holdings.place(node) for node in nodes if may_be_call_of(node, "collections.defaultdict")}
+        self.defaultdicts = {copies.place(node) for node in nodes if may_be_call_of(node, "collections.defaultdict")}
         subclasses = [each for each in code.classes if "collections.defaultdict" in code.lineage(each)]
         self.defaultdicts |= {Instance(each) for each in subclasses}
         self.owners = defaultdict(set)  # What an attribute belongs to, and what a class's methods are run on.
         self.written = set()  # The Resizes that nodes make themselves.
-        super().__init__(code, holdings, privacy, counters=set())
+        super().__init__(code, copies, privacy, counters=set())
         self.resizes = reachable(self.written, self.follow)
 
     def follow(self, resize):
@@ -84,7 +83,7 @@ class Resizes(Deeds):
     def deeds_of(self, node):
         match node:
             case ast.AugAssign():
-                reach = ANY_LIST if self.is_sum_of_lists(node) else NO_OTHER
+                reach = ANY_LIST if self.copies.lists.is_sum_of_lists(node) else NO_OTHER
                 resizes = [] if is_given_number(node.target) else self.resizing(node.target, reach)
                 return resizes + self.special(node.target, IN_PLACE)
             case ast.Subscript() if is_changed(node):
@@ -98,14 +97,6 @@ class Resizes(Deeds):
             case ast.Attribute():
                 return self.resizes_by_attribute(node) + super().deeds_of(node)
         return super().deeds_of(node)
-
-    def is_sum_of_lists(self, node):
-        """Whether the file shows a list or the like on either side of a `+=`."""
-        copies, target = self.copies, self.copies.place(node.target)
-        if shape_of(node.value).is_collection or target in copies.plain_lists:
-            return True
-        is_shown = target in copies.lists or copies.place(node.value) in copies.lists
-        return is_shown and identity(node.target, self.code) not in copies.scalars
 
     def resizes_by_attribute(self, node):
         """An object's length may be that of a list in one of its attributes."""

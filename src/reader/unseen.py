@@ -13,6 +13,12 @@ class Unseen:
         # something shows that to be a list or a holder.
         self.readers = set()
 
+    def add_reader(self, result):
+        self.readers.add(result)
+
+    def remove_reader(self, result):
+        self.readers.discard(result)
+
     def hide(self, host, places):
         if places:
             self.hidden[host].update(places)

@@ -47,7 +47,7 @@ class Waking:
         """The iterators, defaultdicts and outside objects that each place is handed to."""
         copies, wrappers = self.copies, defaultdict(set)
         for result in copies.outside:
-            for each in copies.unseen.hidden.get(result, ()):
+            for each in copies.hidden.get(result, ()):
                 wrappers[each].add(result)
         for node in nodes:
             if is_call_of(node, *LAZY, "collections.defaultdict"):
@@ -87,7 +87,7 @@ class Waking:
     def woken_by(self, node):
         place = self.copies.place
         match node:
-            case ast.AugAssign() if self.copies.may_add_items(node):
+            case ast.AugAssign() if self.copies.lists.may_add_items(node):
                 return self.going_through(place(node.value))
             case ast.Subscript(ctx=ast.Store()) if is_slice(node):
                 return self.going_through(place(node))
