@@ -2,6 +2,7 @@
 import ast
 from collections import Counter
 
+from .batches import Batch, SizeThreats
 from .calls import Code
 from .copies import find_copies
 from .deeds import is_pause
@@ -9,7 +10,7 @@ from .graph import EXACT
 from .meanings import is_call_of, meaning
 from .members import given_by
 from .privacy import Privacy
-from .resizes import Batch, Resizes
+from .resizes import Resizes
 from .scopes import name_bound_by, walk
 from .shapes import FIXED_TYPES, shape_of
 from .sizers import Sizers
@@ -76,7 +77,7 @@ def fixed_parameters(args):
 
 def mark_resizes(scope, names, resizes):
     batches = {name: Batch(name, scope, resizes) for name in scope.measured}
-    threats = {name: batches[name].threats(batches.values()) for name in names}
+    threats = {name: SizeThreats(batches[name], batches.values()).deeds() for name in names}
     for node in scope.nodes:
         if node.deeds or is_pause(node):
             node.resizes = [name for name in names if is_pause(node) or not threats[name].isdisjoint(node.deeds)]

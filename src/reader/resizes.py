@@ -1,19 +1,17 @@
 """What each node may do that could change the size of a list or the like, and so its length."""
 import ast
-from collections import Counter, defaultdict
+from collections import defaultdict
 from typing import NamedTuple
 
 from stet import Sort
 
 from .calls import IN_PLACE, is_imported
 from .containers import APPENDERS, KEEPERS, LOOKERS, SETTERS, inputs_of, method_of
-from .deeds import ANYTHING, CALLBACKS, TO_VALUES, Deeds, Turn
-from .held import Held
+from .deeds import CALLBACKS, TO_VALUES, Deeds, Turn
 from .meanings import is_call_of, may_be_call_of
 from .members import given_by, is_changed
 from .origins import origin_given_to
 from .places import NOTHING, Attribute, Instance, Part, Place, Variable, as_stored, below, reachable, whole
-from .scopes import Scope, name_bound_by
 from .shapes import is_slice
 from .sorts import sort_of
 
@@ -22,7 +20,8 @@ RESIZERS = APPENDERS | SETTERS | {"add", "discard", "popleft", "remove"}
 RESIZERS |= {f"{name}_update" for name in ["difference", "intersection", "symmetric_difference"]}
 HARMLESS = {name for name in [*dir(str), *dir(frozenset), "most_common", "reverse", "sort"] if name[0] != "_"}
 
-# What a change may be made to, besides the copies that the file shows.
+# What a change may be made to, besides the copies that the file shows. `rows.pop()` may change any list that `rows`
+# could be, `totals[kind] = 0` only a dictionary, and `late += more` may well be a sum of numbers.
 ANY_LIST, ANY_DICTIONARY, NO_OTHER = REACHES = "any list", "any dictionary", "no other"
 
 
@@ -157,85 +156,3 @@ class Resizes(Deeds):
         if isinstance(place, (Variable, Attribute)):
             return whole(place) not in self.copies.sources
         return whole(place) in self.copies.outside
-
-
-class Batch(Held):
-    """All that one of a routine's names may hold. It's foreign if it may have come from code outside the file."""
-
-    def __init__(self, name, scope, resizes):
-        super().__init__(scope.variable_of(name), resizes)
-        self.inputs = {(each, parameter) for each in scope.with_ancestors() for parameter in each.parameters}
-
-        # What has a length is no generator, so going through it doesn't run the call that made it.
-        given = Counter([*scope.parameters, *map(name_bound_by, scope.nodes)])
-        sized = [each for each in scope.measured if each == name or given[each] == 1]
-        self.idle_turns = [Turn(Variable(scope.variable_of(each))) for each in sized]
-
-        self.apart = self.places_apart()
-        self.is_foreign = self.place.which[0] is not scope or self.may_come_from_outside()
-        self.is_deep = False
-        if resizes.sizers.scopes and (self.is_foreign or any(isinstance(each, Instance) for each in self.places)):
-            self.include_what_is_read_by(resizes.sizers)
-
-        is_holder = any(field.holder == name and field.member.is_key for field in scope.fields.values())
-        keyings = self.leading_to([Resize(each, ANY_DICTIONARY) for each in self.places], self.ruled_out())
-        self.is_dictionary = is_holder or not keyings.isdisjoint(resizes.written)
-
-    def places_apart(self):
-        """A batch isn't one of its own items, or another part of what it was unpacked from."""
-        return (below(self.place) - self.places) | self.siblings()
-
-    def may_come_from_outside(self):
-        """Outside code can assign an attribute."""
-        return any(isinstance(each, Attribute) or self.is_foreign_place(each) for each in self.places)
-
-    def include_what_is_read_by(self, sizers):
-        """If it may have one of the file's `__len__`s, it stands for all that those read."""
-        read = [Attribute(each) for each in sizers.attributes]
-        read += [item for each in [self.place, *read] for item in below(each)] if sizers.is_deep else []
-        self.places = self.places.union(*map(self.copies.may_be, read))
-        self.apart, self.is_foreign, self.is_deep = self.places_apart(), True, sizers.is_deep
-
-    def is_foreign_place(self, place):
-        return self.deeds.is_from_outside(place) or (isinstance(place, Variable) and place.which in self.inputs)
-
-    def may_be(self, other):
-        return self.is_foreign and other.is_foreign and not (self.apart & other.places or other.apart & self.places)
-
-    def ruled_out(self):
-        """The deeds that can't change it."""
-        return {*self.idle_turns, *self.apart, *(Resize(each, reach) for each in self.apart for reach in REACHES)}
-
-    def threats(self, batches):
-        """The deeds that may change its size. `batches` are the routine's others."""
-        others = [other.places for other in batches if self.may_be(other)]
-        places = self.places.union(*(filter(self.is_foreign_place, each) for each in others))
-        ruled_out = self.ruled_out()
-        handing = self.handings(ruled_out)
-
-        # Outside code may keep a list that the routine made, but can't have passed it in.
-        is_given_away = any(isinstance(deed, Scope) for deed in handing)
-        handing |= self.leading_to(places - self.places, ruled_out)
-
-        # Outside code may return what it's handed, or something that's as long as that.
-        results = self.copies.outside.intersection(map(whole, places))
-        inputs = [each for result in results for each in self.deeds.changed_by_turn(result)]
-        handed, swallowed = results | reachable(inputs, self.copies.onward), self.swallowed()
-
-        def is_hit(place, reach):
-            if place in places or self.is_deep:
-                return True
-            if reach == NO_OTHER or (reach == ANY_DICTIONARY and not self.is_dictionary):
-                return False
-            if place in swallowed:
-                return True
-            if below(place) & self.shown:  # It's what the batch was taken from.
-                return False
-            is_returned = whole(place) in self.copies.outside and whole(place) in handing
-            is_returned |= not handing.isdisjoint(self.copies.guesses.get(place, ()))
-            is_parameter = isinstance(place, Variable) and place.which in self.inputs and place.depth == 0
-            may_be_foreign = self.is_foreign or (is_given_away and not is_parameter)
-            return is_returned or place in handed or (may_be_foreign and self.is_foreign_place(place))
-
-        hits = [each for each in self.deeds.resizes if is_hit(*each)]
-        return handing | self.leading_to([ANYTHING, *hits], ruled_out)
