@@ -110,7 +110,8 @@ def follow_fields(top, counters, extras):
     copies = find_copies(code, WARY)
     privacy = Privacy(code)
     deeds = Deeds(code, copies, privacy, counters)
-    deeds.mark_rebinders()
+    for node in deeds.rebinding_wakers:
+        node.runs_code = True
     for scope in filter(is_routine, top.with_descendants()):
         mark_fields(scope, counters, extras, deeds)
         if scope.fields:

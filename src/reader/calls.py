@@ -8,6 +8,7 @@ from .exceptions import ancestors
 from .meanings import builtin, is_call_of, meaning, meanings
 from .members import is_changed
 from .scopes import FUNCTIONS, Scope, bound_names, name_bound_by, walk
+from .sharing import pauses_among
 
 CONSTRUCTORS = ["__new__", "__init__", "__post_init__"]
 IN_PLACE = [f"__i{name}__" for name in "add sub mul truediv floordiv mod pow and or xor lshift rshift".split()]
@@ -116,6 +117,7 @@ class Code:
         self.scopes = {scope.node: scope for scope in top.with_descendants()}
         self.nodes = [node for scope in self.scopes.values() for node in scope.nodes]
         self.classes = [node for node in self.scopes if isinstance(node, ast.ClassDef)]
+        self.pauses = pauses_among(self.nodes)
         self.variables = {}  # For each node that has a name, the Scope that owns it and the name.
         self.selves = {}  # For each `self` and `super()`, its class.
         self.methods = defaultdict(list)  # By their names.

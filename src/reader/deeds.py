@@ -5,7 +5,7 @@ outside the file, a Turn, CALLBACKS, TASKS or ANYTHING.
 """
 import ast
 from collections import defaultdict
-from functools import cache
+from functools import cache, cached_property
 from typing import NamedTuple
 
 from .calls import CONSTRUCTORS, IN_PLACE, TO_ITEMS, TO_NEXT, is_imported, is_reader, is_wrapped
@@ -29,8 +29,6 @@ LOOP_GETTERS = [f"asyncio.{name}" for name in "get_event_loop get_running_loop n
 # With the file's namespace, code can change a holder without naming it.
 ANYTHING = "anything"
 
-PAUSES = (ast.Yield, ast.YieldFrom, ast.Await, ast.AsyncFor)
-
 # These run nothing but the methods of what they're handed.
 PLAIN_CALLS = [f"builtins.{name}" for name in "abs bool float int range repr round str type".split()]
 CLASS_TESTS = ["builtins.isinstance", "builtins.issubclass"]
@@ -51,10 +49,6 @@ class Turn(NamedTuple):
     """What's in a place is asked for its next item."""
 
     place: Place
-
-
-def is_pause(node):
-    return isinstance(node, PAUSES) or getattr(node, "is_async", False)
 
 
 def only_looks_up(hook, code):
@@ -88,8 +82,14 @@ def members_assigned_by(node, code):
 class Deeds:
     def __init__(self, code, copies, privacy, counters):
         self.code, self.copies, self.privacy = code, copies, privacy
-        self.causes, self.kept = defaultdict(set), []
-        scopes = code.scopes.values()
+        self.causes = defaultdict(set)  # What may lead straight to each deed.
+        self.kept = []  # The places that outside code may have kept.
+
+        # These three only have the nodes for which there's something.
+        self.done = {}  # A node's deeds.
+        self.woken = {}  # Those of them that run code which it doesn't name.
+        self.assignments = {}  # The members that it assigns, each with its holder's node or None.
+
         nodes = code.nodes
         self.waking = Waking(code, copies, nodes)
         self.holders = self.holders_among(nodes, counters)
@@ -98,14 +98,8 @@ class Deeds:
         for place in self.namespaces:
             self.add(place, [ANYTHING])
         for node in nodes:
-            if isinstance(node, ast.AsyncWith):
-                for item in node.items:
-                    item.is_async = True
-            node.woken = self.waking.woken_by(node)
-            node.deeds, node.assignments = self.deeds_of(node) + node.woken, self.assignments_by(node)
-            if any(holder and self.may_be(holder, self.namespaces) for _, holder in node.assignments):
-                node.deeds.append(ANYTHING)
-        for scope in scopes:
+            self.add_node(node)
+        for scope in code.scopes.values():
             self.add_scope(scope)
         self.add_places()
         self.leading_to = cache(self.leading_to)
@@ -118,12 +112,22 @@ class Deeds:
         """These deeds, and all that may lead to one of them."""
         return reachable(deeds, self.causes.get)
 
-    def mark_rebinders(self):
-        """Marks the nodes that wake code which may assign a variable that isn't its own."""
+    def add_node(self, node):
+        if woken := self.waking.woken_by(node):
+            self.woken[node] = woken
+        deeds = self.deeds_of(node) + woken
+        if assignments := self.assignments_by(node):
+            self.assignments[node] = assignments
+            if any(holder and self.may_be(holder, self.namespaces) for _, holder in assignments):
+                deeds.append(ANYTHING)
+        if deeds:
+            self.done[node] = deeds
+
+    @cached_property
+    def rebinding_wakers(self):
+        """The nodes that wake code which may assign a variable that isn't its own."""
         rebinders = self.leading_to(ANYTHING, *(each for each in self.causes if isinstance(each, Rebinding)))
-        for node in self.code.nodes:
-            if not rebinders.isdisjoint(node.woken):
-                node.runs_code = True
+        return {node for node, woken in self.woken.items() if not rebinders.isdisjoint(woken)}
 
     def holders_among(self, nodes, counters):
         """The places that a counter is found in, and the attributes that those were copied from."""
@@ -138,15 +142,15 @@ class Deeds:
         own = set() if is_paused else {name for name in scope.locals if (scope, name) in self.privacy.always_made}
         own_holders = {node for node in scope.nodes if isinstance(node, ast.Name) and node.id in own}
         for node in scope.nodes:
-            self.add(scope, node.deeds)
-            self.add(scope, [member for member, holder in node.assignments if holder not in own_holders])
+            self.add(scope, self.done.get(node, ()))
+            self.add(scope, [member for member, holder in self.assignments.get(node, ()) if holder not in own_holders])
             if name_bound_by(node) and (is_paused or name_bound_by(node) in scope.declared):
                 self.add(scope, [Rebinding(self.code.variables[node])])
             if isinstance(node, ast.GeneratorExp):
                 for inner in walk([node]):
-                    members = [member for member, _ in getattr(inner, "assignments", [])]
+                    members = [member for member, _ in self.assignments.get(inner, ())]
                     rebindings = [Rebinding(self.code.variables[inner])] if name_bound_by(inner) else []
-                    self.add(Definition(node), [*getattr(inner, "deeds", []), *members, *rebindings])
+                    self.add(Definition(node), [*self.done.get(inner, ()), *members, *rebindings])
         if isinstance(scope.node, ast.ClassDef):
             self.add(Definition(scope.node), self.code.constructors(scope.node))
             owners = self.code.family(scope.node).intersection(self.code.classes)

@@ -4,7 +4,7 @@ from typing import NamedTuple
 
 from stet import Effect
 
-from .deeds import ANYTHING, Rebinding, is_pause
+from .deeds import ANYTHING, Rebinding
 from .held import Held
 from .privacy import changed_by
 from .scopes import name_bound_by
@@ -28,7 +28,7 @@ class Threats:
     """The deeds that may change each of a routine's fields."""
 
     def __init__(self, scope, deeds, privacy):
-        self.scope, self.own_nodes = scope, set(scope.nodes)
+        self.scope, self.deeds, self.own_nodes = scope, deeds, set(scope.nodes)
         self.followed = privacy.followed_in(scope)
         self.changed_elsewhere = {name for name in self.followed if (scope, name) in privacy.changed_elsewhere}
         self.by_member, self.by_handing, self.by_rebinding = {}, {}, {}
@@ -51,15 +51,17 @@ class Threats:
         return any(not threats.isdisjoint(deeds) for threats in every)
 
     def losses_at(self, node):
+        done, is_pause = self.deeds.done.get(node), node in self.deeds.code.pauses
+
         def among(threats):
-            return {each for each, deeds in threats.items() if node.deeds and not deeds.isdisjoint(node.deeds)}
+            return {each for each, deeds in threats.items() if not deeds.isdisjoint(done)} if done else set()
 
         members, handed = among(self.by_member), among(self.by_handing)
         rebound = among(self.by_rebinding) | {name_bound_by(node)}
         receiver = self.name_of(changed_by(node))
 
         # Each holder that's changed may be the same object as any other.
-        assigned = [(member, self.name_of(holder)) for member, holder in node.assignments]
+        assigned = [(member, self.name_of(holder)) for member, holder in self.deeds.assignments.get(node, ())]
         reached = {(each._replace(name=None), name) for name, each in self.scope.fields.values() if name in handed}
         changes = [*assigned, *reached]
 
@@ -67,7 +69,7 @@ class Threats:
         for text, (holder, member) in self.scope.fields.items():
             if holder in rebound or any(name == holder and each.covers(member) for each, name in assigned):
                 losses[text] = Excuse()
-            elif holder in handed or member in members or is_pause(node):
+            elif holder in handed or member in members or is_pause:
                 is_reached = holder in self.changed_elsewhere or (holder == receiver and holder in handed)
                 losses[text] = Excuse() if is_reached else Excuse(self.if_followed(holder))
             else:
@@ -79,9 +81,9 @@ class Threats:
 def mark_effects(scope, deeds, privacy):
     threats = Threats(scope, deeds, privacy)
     for node in scope.nodes:
-        if node.deeds or node.assignments or name_bound_by(node) or is_pause(node):
+        if node in deeds.done or node in deeds.assignments or name_bound_by(node) or node in deeds.code.pauses:
             node.losses = threats.losses_at(node)
-        if hasattr(node, "field") and threats.includes_any(node.woken):
+        if hasattr(node, "field") and threats.includes_any(deeds.woken.get(node)):
             node.runs_code = True
         if (variable := deeds.code.variables.get(node)) and (name := variable[1]) in threats.followed:
             if node in privacy.exposing:

@@ -5,7 +5,6 @@ from collections import Counter
 from .batches import Batch, SizeThreats
 from .calls import Code
 from .copies import find_copies
-from .deeds import is_pause
 from .graph import EXACT
 from .meanings import is_call_of, meaning
 from .members import given_by
@@ -79,5 +78,7 @@ def mark_resizes(scope, names, resizes):
     batches = {name: Batch(name, scope, resizes) for name in scope.measured}
     threats = {name: SizeThreats(batches[name], batches.values()).deeds() for name in names}
     for node in scope.nodes:
-        if node.deeds or is_pause(node):
-            node.resizes = [name for name in names if is_pause(node) or not threats[name].isdisjoint(node.deeds)]
+        if node in resizes.code.pauses:
+            node.resizes = names
+        elif done := resizes.done.get(node):
+            node.resizes = [name for name in names if not threats[name].isdisjoint(done)]

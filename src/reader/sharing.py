@@ -29,6 +29,13 @@ def pauses(scope):
     return isinstance(scope.node, ast.AsyncFunctionDef) or scope.yields
 
 
+def pauses_among(nodes):
+    """The nodes at which a routine may pause, and so let any other code run."""
+    found = {node for node in nodes if isinstance(node, (ast.Yield, ast.YieldFrom, ast.Await, ast.AsyncFor))}
+    found.update(node for node in nodes if isinstance(node, ast.comprehension) and node.is_async)
+    return found.union(*(node.items for node in nodes if isinstance(node, ast.AsyncWith)))
+
+
 def generators(scope):
     """Its generator expressions, which run whenever someone asks them for an item."""
     return [node for node in scope.nodes if isinstance(node, ast.GeneratorExp)]
