@@ -12,13 +12,12 @@ from reader.calls import Code
 from reader.copies import find_copies
 from reader.decimals import parse_keeping_digits
 from reader.deeds import Deeds
-from reader.effects import mark_effects
-from reader.exceptions import mark_raises
-from reader.expressions import expression
+from reader.effects import Effects, find_effects
+from reader.expressions import Expressions
 from reader.fields import mark_fields, names_and_fields, object_fields
-from reader.graph import WARY
+from reader.graph import EXACT, WARY
 from reader.labels import Labels
-from reader.lengths import follow_lengths
+from reader.lengths import Lengths, find_lengths, find_resized
 from reader.mangling import spell_out_private_names
 from reader.meanings import mark_meanings
 from reader.members import Field, counter_members, field_of
@@ -26,10 +25,12 @@ from reader.objects import object_names, object_variables
 from reader.origins import mark_origins
 from reader.places import forget_places
 from reader.privacy import Privacy
+from reader.resizes import Resizes
 from reader.scopes import FUNCTIONS, Scope
 from reader.sharing import Sharing
+from reader.sizers import Sizers
 from reader.sorts import FileSorts
-from reader.statements import block, top_level_block
+from reader.statements import Statements
 
 # What Python thinks of the script's style is no part of our report.
 warnings.simplefilter("ignore")
@@ -92,30 +93,41 @@ def routines_in(text, line_count, extras):
     top = Scope(tree)
     mark_meanings(top)
     counters, sharing = counter_members(top), Sharing(top)
+    routines = list(filter(is_routine, top.with_descendants()))
     if counters or sharing.may_be_written_unnamed():
-        follow_fields(top, counters, extras)
+        effects = follow_fields(top, routines, counters, extras)
+    else:
+        effects = {scope: Effects() for scope in routines}
     mark_origins(top)
-    follow_lengths(top, filter(is_routine, top.with_descendants()))
+    sizers = Sizers(top)
+    lengths = {scope: find_lengths(scope, sizers) for scope in routines}
+    resized = follow_lengths(top, lengths, sizers)
     objects = object_variables(top)
     if counters:
         Labels(top, counters).mark()
         objects |= object_fields(top)
     sorts = FileSorts(top, sharing.is_reflective, counters)
-    scopes = filter(is_routine, top.with_descendants())
-    return [(each, shallow(routine(each, sharing, objects, sorts, line_count), MAX_DEPTH - 1)) for each in scopes]
+    found = []
+    for scope in routines:
+        statements = Statements(scope, effects[scope], lengths[scope], resized.get(scope, {}))
+        found.append((scope, shallow(routine(scope, statements, sharing, objects, sorts, line_count), MAX_DEPTH - 1)))
+    return found
 
 
-def follow_fields(top, counters, extras):
+def follow_fields(top, routines, counters, extras):
     code = Code(top)
-    copies = find_copies(code, WARY)
-    privacy = Privacy(code)
-    deeds = Deeds(code, copies, privacy, counters)
-    for node in deeds.rebinding_wakers:
-        node.runs_code = True
-    for scope in filter(is_routine, top.with_descendants()):
+    deeds = Deeds(code, find_copies(code, WARY), Privacy(code), counters)
+    for scope in routines:
         mark_fields(scope, counters, extras, deeds)
-        if scope.fields:
-            mark_effects(scope, deeds, privacy)
+    return {scope: find_effects(scope, deeds) for scope in routines}
+
+
+def follow_lengths(top, lengths, sizers):
+    if not any(each.reread for each in lengths.values()):
+        return {}
+    code = Code(top)
+    resizes = Resizes(code, find_copies(code, EXACT), Privacy(code), sizers)
+    return {scope: find_resized(scope, each, resizes) for scope, each in lengths.items() if each.reread}
 
 
 def decode(source):
@@ -129,21 +141,20 @@ def is_routine(scope):
     return scope.parent is None or isinstance(scope.node, FUNCTIONS)
 
 
-def routine(scope, sharing, all_objects, file_sorts, line_count):
+def routine(scope, statements, sharing, all_objects, file_sorts, line_count):
     node = scope.node
-    mark_raises(scope)
     shared = sharing.shared_names(scope)
-    objects = object_names(scope, all_objects)
+    objects = object_names(scope, all_objects, statements.lengths)
     sorts = file_sorts.of_names(scope)
     assigned = names_assigned_in(scope)
     names = []
     for name in names_and_fields(scope):
         is_unset = name in assigned and not scope.is_input(name)
         flags = [name in scope.fields, scope.is_input(name), is_unset, name in shared, name in objects]
-        names.append(Name(name, *flags, name in scope.measured, *sorts[name]))
+        names.append(Name(name, *flags, name in statements.lengths.measured, *sorts[name]))
     if scope.parent is None:
-        return Routine("<script>", True, 1, line_count, names, top_level_block(node.body))
-    return Routine(scope.full_name(), False, node.lineno, node.end_lineno, names, block(node.body))
+        return Routine("<script>", True, 1, line_count, names, statements.block(node.body))
+    return Routine(scope.full_name(), False, node.lineno, node.end_lineno, names, statements.block(node.body))
 
 
 def parse_equation(text):
@@ -171,4 +182,4 @@ def with_counters_named(side):
                     setattr(node, place, ast.Name(f"old({name})", ast.Load()))
                 case ast.Attribute() | ast.Subscript() if name := counter_named_by(child):
                     setattr(node, place, ast.Name(name, ast.Load()))
-    return expression(root.body)
+    return Expressions(Effects(), Lengths(), {}).expression(root.body)

@@ -11,13 +11,13 @@ from .scopes import Scope, name_bound_by
 class Batch(Held):
     """All that one of a routine's names may hold. It's foreign if it may have come from code outside the file."""
 
-    def __init__(self, name, scope, resizes):
+    def __init__(self, name, scope, measured, resizes):
         super().__init__(scope.variable_of(name), resizes)
         self.inputs = {(each, parameter) for each in scope.with_ancestors() for parameter in each.parameters}
 
         # What has a length is no generator, so going through it doesn't run the call that made it.
         given = Counter([*scope.parameters, *map(name_bound_by, scope.nodes)])
-        sized = [each for each in scope.measured if each == name or given[each] == 1]
+        sized = [each for each in measured if each == name or given[each] == 1]
         self.idle_turns = [Turn(Variable(scope.variable_of(each))) for each in sized]
 
         self.apart = self.places_apart()

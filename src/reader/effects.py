@@ -1,4 +1,4 @@
-"""What each of a routine's nodes does to its fields and lengths, other than by assigning them."""
+"""What each of a routine's nodes does to its fields, other than by assigning them."""
 import ast
 from typing import NamedTuple
 
@@ -27,7 +27,8 @@ def add_loss(losses, field, excuse):
 class Threats:
     """The deeds that may change each of a routine's fields."""
 
-    def __init__(self, scope, deeds, privacy):
+    def __init__(self, scope, deeds):
+        privacy = deeds.privacy
         self.scope, self.deeds, self.own_nodes = scope, deeds, set(scope.nodes)
         self.followed = privacy.followed_in(scope)
         self.changed_elsewhere = {name for name in self.followed if (scope, name) in privacy.changed_elsewhere}
@@ -78,43 +79,47 @@ class Threats:
         return losses
 
 
-def mark_effects(scope, deeds, privacy):
-    threats = Threats(scope, deeds, privacy)
+class Effects:
+    def __init__(self):
+        self.losses = {}  # For a node that may lose fields, each of those with its Excuse.
+        self.exposes = {}  # For a node after which a name's dictionary is no longer private, that name.
+        self.makes = {}  # For a node that gives a name a private dictionary, that name.
+        self.wakers = set()  # The nodes that look like a plain `+=` or key, but run code that may change a counter.
+
+    def losses_in(self, nodes):
+        """The fields that these nodes lose in any order, leaving out their parts, each with its excuse."""
+        exposed, bound = set(map(self.exposes.get, nodes)), set(map(name_bound_by, nodes))
+        losses = {}
+        for node in nodes:
+            for field, (holder, other) in self.losses.get(node, {}).items():
+                excuse = Excuse(None if holder in exposed else holder, None if other in bound else other)
+                add_loss(losses, field, excuse)
+        return losses
+
+    def of(self, nodes, spared=()):
+        """As Stet takes them. `spared` has the fields that are being given new values anyway."""
+        if not (nodes := [node for node in nodes if node in self.losses or node in self.exposes]):
+            return []
+        losses = [(field, excuse) for field, excuse in self.losses_in(nodes).items() if field not in spared]
+        effects = [Effect.loses(field, list(filter(None, excuse))) for field, excuse in losses]
+        effects += map(Effect.exposes, dict.fromkeys(self.exposes[node] for node in nodes if node in self.exposes))
+        return effects + [Effect.makes(self.makes[node]) for node in nodes if node in self.makes]
+
+
+def find_effects(scope, deeds):
+    effects = Effects()
+    effects.wakers = deeds.rebinding_wakers.intersection(scope.nodes)
+    if not scope.fields:
+        return effects
+    threats, code, privacy = Threats(scope, deeds), deeds.code, deeds.privacy
     for node in scope.nodes:
-        if node in deeds.done or node in deeds.assignments or name_bound_by(node) or node in deeds.code.pauses:
-            node.losses = threats.losses_at(node)
+        if node in deeds.done or node in deeds.assignments or name_bound_by(node) or node in code.pauses:
+            effects.losses[node] = threats.losses_at(node)
         if hasattr(node, "field") and threats.includes_any(deeds.woken.get(node)):
-            node.runs_code = True
-        if (variable := deeds.code.variables.get(node)) and (name := variable[1]) in threats.followed:
+            effects.wakers.add(node)
+        if node in code.variables and (name := code.variables[node][1]) in threats.followed:
             if node in privacy.exposing:
-                node.exposes = name
+                effects.exposes[node] = name
             elif node in privacy.making:
-                node.makes = name
-
-
-def losses_in(nodes):
-    """The fields that these nodes lose in any order, leaving out their parts, each with its excuse."""
-    exposed, bound = {getattr(node, "exposes", None) for node in nodes}, set(map(name_bound_by, nodes))
-    losses = {}
-    for node in nodes:
-        for field, (holder, other) in getattr(node, "losses", {}).items():
-            add_loss(losses, field, Excuse(None if holder in exposed else holder, None if other in bound else other))
-    return losses
-
-
-def resizes_by(nodes):
-    names = [name for node in nodes for name in getattr(node, "resizes", ())]
-    return list(map(Effect.resizes, dict.fromkeys(names))) if names else []
-
-
-def effects_of(nodes, spared=()):
-    return effects_on_fields(nodes, spared) + resizes_by(nodes)
-
-
-def effects_on_fields(nodes, spared):
-    if not (nodes := [node for node in nodes if hasattr(node, "losses") or hasattr(node, "exposes")]):
-        return []
-    losses = [(field, excuse) for field, excuse in losses_in(nodes).items() if field not in spared]
-    effects = [Effect.loses(field, list(filter(None, excuse))) for field, excuse in losses]
-    effects += map(Effect.exposes, dict.fromkeys(node.exposes for node in nodes if hasattr(node, "exposes")))
-    return effects + [Effect.makes(node.makes) for node in nodes if hasattr(node, "makes")]
+                effects.makes[node] = name
+    return effects

@@ -61,44 +61,51 @@ def caught_by(handler):
     return set.intersection(*map(classes_of, named_by(handler)))
 
 
-def mark_raises(scope):
-    """Tells each raise which except clauses are around it. A finally block counts as None."""
-    for node in scope.nodes:
-        if isinstance(node, ast.Raise):
-            node.handlers, node.may_join_group = [], False
-    for node in scope.nodes:
+class Raise:
+    """A raise statement, with what's around it."""
+
+    def __init__(self, node):
+        self.exc, self.cause = node.exc, node.cause
+        self.handlers = []  # The except clauses that it's in, innermost first. A finally block counts as None.
+        self.may_join_group = False
+
+
+def raises_in(scope):
+    """A Raise for each of its raise statements."""
+    raises = {node: Raise(node) for node in scope.nodes if isinstance(node, ast.Raise)}
+    for node in scope.nodes if raises else []:
         if isinstance(node, (ast.Try, ast.TryStar)):
             for handler, body in [*((each, each.body) for each in node.handlers), (None, node.finalbody)]:
-                for inner in walk(body):
-                    if isinstance(inner, ast.Raise):
-                        inner.handlers.insert(0, handler)
-                        inner.may_join_group |= handler is not None and isinstance(node, ast.TryStar)
+                for inner in filter(None, map(raises.get, walk(body))):
+                    inner.handlers.insert(0, handler)
+                    inner.may_join_group |= handler is not None and isinstance(node, ast.TryStar)
+    return raises
 
 
-def raised_classes(node):
+def raised_classes(raised):
     # What an except* clause raises is put in a group with whatever else is left over.
-    return [BASE_EXCEPTION] if node.may_join_group else sorted(classes_raised_alone(node))
+    return [BASE_EXCEPTION] if raised.may_join_group else sorted(classes_raised_alone(raised))
 
 
-def classes_raised_alone(node):
-    match node.exc:
+def classes_raised_alone(raised):
+    match raised.exc:
         case None:
-            return caught_by(next(iter(node.handlers), None))
+            return caught_by(next(iter(raised.handlers), None))
         case ast.Name(id=name):
-            handler = next((each for each in node.handlers if each and each.name == name), None)
+            handler = next((each for each in raised.handlers if each and each.name == name), None)
             if handler and name not in bound_names(handler.body):
                 return caught_by(handler)
         case ast.Call():
-            return classes_of(node.exc.func)
-    return classes_of(node.exc)
+            return classes_of(raised.exc.func)
+    return classes_of(raised.exc)
 
 
-def is_plain_raise(node):
+def is_plain_raise(raised):
     """Whether it's sure to make just the builtin that it names. `OSError(2, "x")` makes another."""
-    match node.exc:
+    match raised.exc:
         case ast.Call(args=[] | [_], keywords=[]):
-            known = builtin_exception(meaning(node.exc.func))
+            known = builtin_exception(meaning(raised.exc.func))
         case _:
-            known = builtin_exception(meaning(node.exc))
-    has_cause = node.cause and not (isinstance(node.cause, ast.Constant) and node.cause.value is None)
-    return known and not issubclass(known, NEED_ARGUMENTS) and not has_cause and not node.may_join_group
+            known = builtin_exception(meaning(raised.exc))
+    has_cause = raised.cause and not (isinstance(raised.cause, ast.Constant) and raised.cause.value is None)
+    return known and not issubclass(known, NEED_ARGUMENTS) and not has_cause and not raised.may_join_group

@@ -3,31 +3,22 @@ import ast
 from collections import Counter
 
 from .batches import Batch, SizeThreats
-from .calls import Code
-from .copies import find_copies
-from .graph import EXACT
 from .meanings import is_call_of, meaning
 from .members import given_by
-from .privacy import Privacy
-from .resizes import Resizes
 from .scopes import name_bound_by, walk
 from .shapes import FIXED_TYPES, shape_of
-from .sizers import Sizers
 
 ASSIGNMENTS = (ast.Assign, ast.AugAssign, ast.AnnAssign, ast.NamedExpr)
 LOOPS = (ast.For, ast.AsyncFor, ast.While)
 
 
-def follow_lengths(top, routines):
-    sizers = Sizers(top)
-    if not sizers.are_steady:
-        return  # Any name may hold such an object, so each reading is an ordinary call.
-    reread = {scope: names for scope in routines if (names := mark_lengths(scope))}
-    if reread:
-        code = Code(top)
-        resizes = Resizes(code, find_copies(code, EXACT), Privacy(code), sizers)
-        for scope, names in reread.items():
-            mark_resizes(scope, names, resizes)
+class Lengths:
+    """With nothing in it, each `len` in the routine is an ordinary call."""
+
+    def __init__(self):
+        self.measured = set()  # The names whose lengths are followed.
+        self.readings = {}  # For each call of `len` on one of those, the name.
+        self.reread = []  # Those whose lengths may reach a counter twice. For the others, resizing can't matter.
 
 
 def readings_in(scope):
@@ -38,22 +29,23 @@ def readings_in(scope):
     return {call: call.args[0].id for call in plain if call.args[0] in own_nodes}
 
 
-def mark_lengths(scope):
-    """Returns the names whose lengths may reach a counter twice. For the others, a change of size can't matter."""
-    if not (readings := readings_in(scope)):
-        return []
+def find_lengths(scope, sizers):
+    lengths = Lengths()
+
+    # Any name may hold an object whose `__len__` isn't steady.
+    if not sizers.are_steady or not (readings := readings_in(scope)):
+        return lengths
 
     # A length that's in no assignment can't reach a counter, so it's left as an ordinary call.
     values = [node.value for node in scope.nodes if isinstance(node, ASSIGNMENTS) and node.value]
     assigned = [node for node in walk(values) if node in readings]
-    scope.measured = set(map(readings.get, assigned))
-    for call, name in readings.items():
-        if name in scope.measured:
-            call.length_of = name
+    lengths.measured = set(map(readings.get, assigned))
+    lengths.readings = {call: name for call, name in readings.items() if name in lengths.measured}
 
     looped = set(walk([node for node in scope.nodes if isinstance(node, LOOPS)])) if assigned else ()
     counts = Counter(readings[call] for call in assigned + [call for call in assigned if call in looped])
-    return [name for name, count in counts.items() if count > 1 and not is_fixed(name, scope)]
+    lengths.reread = [name for name, count in counts.items() if count > 1 and not is_fixed(name, scope)]
+    return lengths
 
 
 def is_fixed(name, scope):
@@ -74,11 +66,14 @@ def fixed_parameters(args):
     return {arg.arg for arg in [*shown, args.vararg] if arg}
 
 
-def mark_resizes(scope, names, resizes):
-    batches = {name: Batch(name, scope, resizes) for name in scope.measured}
-    threats = {name: SizeThreats(batches[name], batches.values()).deeds() for name in names}
+def find_resized(scope, lengths, resizes):
+    """For each node after which a length that's reread may be another, the names that have those lengths."""
+    batches = {name: Batch(name, scope, lengths.measured, resizes) for name in lengths.measured}
+    threats = {name: SizeThreats(batches[name], batches.values()).deeds() for name in lengths.reread}
+    resized = {}
     for node in scope.nodes:
         if node in resizes.code.pauses:
-            node.resizes = names
+            resized[node] = lengths.reread
         elif done := resizes.done.get(node):
-            node.resizes = [name for name in names if not threats[name].isdisjoint(done)]
+            resized[node] = [name for name in lengths.reread if not threats[name].isdisjoint(done)]
+    return resized

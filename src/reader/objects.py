@@ -29,13 +29,13 @@ def made_objects(node):
     return []
 
 
-def used_as_objects(node):
+def used_as_objects(node, lengths):
     match node:
         case ast.Attribute() | ast.Subscript() | ast.Starred():
             return [node.value]
         case ast.For() | ast.AsyncFor() | ast.comprehension():
             return [node.iter]
-        case ast.Call() if hasattr(node, "length_of"):
+        case ast.Call() if node in lengths.readings:
             return [node.func, *node.args]
         case ast.Call():
             return node.args if may_be_call_of(node, "builtins.len") else [node.func]
@@ -72,7 +72,7 @@ def object_variables(top):
     return variables
 
 
-def object_names(scope, variables):
+def object_names(scope, variables, lengths):
     made = {name for name in scope.names() if (scope.owner_of(name), name) in variables}
     made |= {field for field in scope.fields if (scope, field) in variables}
-    return made | names_found_by(used_as_objects, scope)
+    return made | names_found_by(lambda node: used_as_objects(node, lengths), scope)

@@ -87,7 +87,6 @@ class Scope:
         self.locals = {*self.parameters, *bound_names(self.body)} - self.declared
         self.fields = {}  # Those that are counters, by their texts.
         self.labelled = {}  # The fields that the file may give a string, and whether it plainly does.
-        self.measured = set()  # The names whose lengths are followed.
         self.inner = [Scope(each, self) for each in self.nodes if isinstance(each, SCOPES)]
 
     def declared_by(self, statement):
