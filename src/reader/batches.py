@@ -11,7 +11,7 @@ from .scopes import Scope, name_bound_by
 class Batch(Held):
     """All that one of a routine's names may hold. It's foreign if it may have come from code outside the file."""
 
-    def __init__(self, name, scope, measured, resizes):
+    def __init__(self, name, scope, fields, measured, resizes):
         super().__init__(scope.variable_of(name), resizes)
         self.inputs = {(each, parameter) for each in scope.with_ancestors() for parameter in each.parameters}
 
@@ -26,9 +26,8 @@ class Batch(Held):
         if resizes.sizers.scopes and (self.is_foreign or any(isinstance(each, Instance) for each in self.places)):
             self.include_what_is_read_by(resizes.sizers)
 
-        is_holder = any(field.holder == name and field.member.is_key for field in scope.fields.values())
         keyings = self.leading_to([Resize(each, ANY_DICTIONARY) for each in self.places], self.ruled_out())
-        self.is_dictionary = is_holder or not keyings.isdisjoint(resizes.written)
+        self.is_dictionary = bool(fields.keys_of(name)) or not keyings.isdisjoint(resizes.written)
 
     def places_apart(self):
         """A batch isn't one of its own items, or another part of what it was unpacked from."""

@@ -27,13 +27,13 @@ def add_loss(losses, field, excuse):
 class Threats:
     """The deeds that may change each of a routine's fields."""
 
-    def __init__(self, scope, deeds):
+    def __init__(self, scope, fields, deeds):
         privacy = deeds.privacy
-        self.scope, self.deeds, self.own_nodes = scope, deeds, set(scope.nodes)
-        self.followed = privacy.followed_in(scope)
+        self.fields, self.deeds, self.own_nodes = fields.by_text, deeds, set(scope.nodes)
+        self.followed = privacy.followed_in(scope, fields)
         self.changed_elsewhere = {name for name in self.followed if (scope, name) in privacy.changed_elsewhere}
         self.by_member, self.by_handing, self.by_rebinding = {}, {}, {}
-        for holder, member in scope.fields.values():
+        for holder, member in self.fields.values():
             variable = scope.variable_of(holder)
             self.by_member[member] = deeds.leading_to(member, member._replace(name=None))
             if holder not in self.by_handing:
@@ -63,11 +63,11 @@ class Threats:
 
         # Each holder that's changed may be the same object as any other.
         assigned = [(member, self.name_of(holder)) for member, holder in self.deeds.assignments.get(node, ())]
-        reached = {(each._replace(name=None), name) for name, each in self.scope.fields.values() if name in handed}
+        reached = {(each._replace(name=None), name) for name, each in self.fields.values() if name in handed}
         changes = [*assigned, *reached]
 
         losses = {}
-        for text, (holder, member) in self.scope.fields.items():
+        for text, (holder, member) in self.fields.items():
             if holder in rebound or any(name == holder and each.covers(member) for each, name in assigned):
                 losses[text] = Excuse()
             elif holder in handed or member in members or is_pause:
@@ -106,16 +106,16 @@ class Effects:
         return effects + [Effect.makes(self.makes[node]) for node in nodes if node in self.makes]
 
 
-def find_effects(scope, deeds):
+def find_effects(scope, fields, deeds):
     effects = Effects()
     effects.wakers = deeds.rebinding_wakers.intersection(scope.nodes)
-    if not scope.fields:
+    if not fields.by_text:
         return effects
-    threats, code, privacy = Threats(scope, deeds), deeds.code, deeds.privacy
+    threats, code, privacy = Threats(scope, fields, deeds), deeds.code, deeds.privacy
     for node in scope.nodes:
         if node in deeds.done or node in deeds.assignments or name_bound_by(node) or node in code.pauses:
             effects.losses[node] = threats.losses_at(node)
-        if hasattr(node, "field") and threats.includes_any(deeds.woken.get(node)):
+        if node in fields.texts and threats.includes_any(deeds.woken.get(node)):
             effects.wakers.add(node)
         if node in code.variables and (name := code.variables[node][1]) in threats.followed:
             if node in privacy.exposing:

@@ -7,7 +7,6 @@ from stet import Effect, Expression, Number, Operation, Operator, Origin, Target
 from .decimals import MAX_EXPONENT, exact_value
 from .meanings import is_call_of
 from .members import member_of, settled_entries
-from .origins import origin_given_to
 from .scopes import bound_names, children, name_bound_by, walk
 from .shapes import may_make_object
 
@@ -44,8 +43,9 @@ def around(before, inner, after):
 class Expressions:
     """For one routine, given what the other passes found out about it."""
 
-    def __init__(self, effects, lengths, resized):
-        self.effects, self.lengths, self.resized = effects, lengths, resized
+    def __init__(self, fields, effects, lengths, resized, origins):
+        self.fields, self.effects, self.origins = fields, effects, origins
+        self.lengths, self.resized = lengths, resized
 
     def effects_of(self, nodes, spared=()):
         return self.effects.of(nodes, spared) + self.resizes_by(nodes)
@@ -62,7 +62,7 @@ class Expressions:
         origins, every = {}, list(walk(nodes))
         for node in every:
             if name := name_bound_by(node):
-                origins.setdefault(name, [Origin.variable(name)]).append(origin_given_to(node))
+                origins.setdefault(name, [Origin.variable(name)]).append(self.origins.given_to(node))
         binds = [Expression.bind(name, Expression.unknown, Origin.either(given)) for name, given in origins.items()]
         return running(self.effects_of(every), binds)
 
@@ -99,7 +99,8 @@ class Expressions:
             case ast.UnaryOp(op=ast.USub()):
                 return self.arithmetic(ast.BinOp(ast.Constant(0), ast.Sub(), node.operand))
             case ast.NamedExpr():
-                bound = Expression.bind(node.target.id, self.expression(node.value), origin_given_to(node.target))
+                origin = self.origins.given_to(node.target)
+                bound = Expression.bind(node.target.id, self.expression(node.value), origin)
                 return affecting(bound, self.effects_of([node.target]))
             case ast.IfExp():
                 return Expression.choice(*map(self.expression, [node.test, node.body, node.orelse]))
@@ -131,10 +132,10 @@ class Expressions:
         return [self.expression(child) for child in children(node) if isinstance(child, (ast.expr, ast.keyword))]
 
     def is_plain_field(self, node):
-        return hasattr(node, "field") and node not in self.effects.wakers
+        return node in self.fields.texts and node not in self.effects.wakers
 
     def field(self, node):
-        return Expression.field(node.field, member_of(node).is_key)
+        return Expression.field(self.fields.texts[node], member_of(node).is_key)
 
     def read_field(self, node):
         return affecting(self.field(node), self.resizes_by([node]))  # Reading a key adds it to a defaultdict.
@@ -151,7 +152,7 @@ class Expressions:
 
     def assigned_value(self, node):
         """The right side of an assignment, with its strings, lists and the like marked."""
-        if hasattr(node, "sets_fields"):
+        if node in self.fields.dictionaries:
             return self.dictionary(node)
         if is_sequence(node):
             return Expression.sequence([self.assigned_value(item) for item in node.elts])
@@ -167,21 +168,26 @@ class Expressions:
         match node:
             case ast.Name():
                 return self.name_target(node)
-            case ast.Attribute() | ast.Subscript() if hasattr(node, "field"):
-                # Setting a key can fail as arithmetic can, but not for lack of that key.
-                reach = Expression.variable(node.field) if member_of(node).is_key else self.expression(node)
-                effects = self.effects_of([node], spared=[node.field, *node.equal_fields])
-                return around(reach, Target.variable(node.field, origin_given_to(node)), effects)
+            case ast.Attribute() | ast.Subscript() if node in self.fields.texts:
+                return self.field_target(node)
             case ast.Tuple() | ast.List():
                 unpacking = affecting(Expression.unknown, self.effects_of([node]))
                 return around(unpacking, Target.unpack([self.target(item) for item in node.elts]), [])
         return Target.other(self.opaque(node))
 
+    def field_target(self, node):
+        text = self.fields.texts[node]
+
+        # Setting a key can fail as arithmetic can, but not for lack of that key.
+        reach = Expression.variable(text) if member_of(node).is_key else self.expression(node)
+        effects = self.effects_of([node], spared=[text, *self.fields.equals.get(node, ())])
+        return around(reach, Target.variable(text, self.origins.given_to(node)), effects)
+
     def name_target(self, node):
-        entries, zeroed = getattr(node, "entries", []), getattr(node, "zeroed", [])
+        entries, zeroed = self.fields.entries.get(node, []), self.fields.zeroed.get(node, [])
         effects = self.effects_of([node], spared={*zeroed, *(field for field, _ in entries)})
         effects += map(Effect.zeroes, zeroed)
-        itself = around(Expression.unknown, Target.variable(node.id, origin_given_to(node)), effects)
-        unused = Target.other(Expression.unknown)
-        keys = [Target.variable(field, value.origin_as_entry) if field else unused for field, value in entries]
+        itself = around(Expression.unknown, Target.variable(node.id, self.origins.given_to(node)), effects)
+        unused, origins = Target.other(Expression.unknown), self.origins.of_entries
+        keys = [Target.variable(field, origins[value]) if field else unused for field, value in entries]
         return Target.unpack([itself, *keys]) if keys else itself

@@ -1,43 +1,73 @@
 """The fields that are counters in each scope. From here on, one is a name whose text is such as `self.counted`."""
 import ast
 
-from .meanings import is_call_of, meanings
-from .members import Field, Member, entries_of, field_of, given_by, is_all_zeros, is_label, member_of, settled_entries
-from .objects import made_objects
-from .scopes import name_bound_by, name_of
-from .shapes import MAKERS, may_make_object
+from .members import Field, entries_of, field_of, given_by, is_all_zeros, settled_entries
+from .scopes import name_bound_by
 
 
-def mark_fields(scope, counters, extras, deeds):
+class Fields:
+    """With nothing in it, the scope has no field that's a counter."""
+
+    def __init__(self, scope):
+        self.scope = scope
+        self.by_text = {}  # Each Field.
+        self.texts = {}  # For each node that reads or assigns one, its text.
+        self.equals = {}  # For a target, the fields that its statement has just given the same value.
+
+        # These are about the names that are given new dictionaries.
+        self.entries = {}  # For such a target, each entry's field, or None if that's no counter, and its value's node.
+        self.dictionaries = set()  # The nodes of those dictionaries.
+        self.given_to = {}  # For an entry's value, the fields that get it.
+        self.zeroed = {}  # For a target that's given `Counter()` or the like, the fields that are then 0.
+
+    def name_of(self, node):
+        """The name or the field that a node stands for, if it's either."""
+        return node.id if isinstance(node, ast.Name) else self.texts.get(node)
+
+    def variable_of(self, name):
+        """As the scope has it, for a plain name. Any holder may be any other, so for a field it's only the member."""
+        return (None, self.by_text[name].member) if name in self.by_text else self.scope.variable_of(name)
+
+    def is_input(self, name):
+        return self.scope.is_input(self.by_text[name].holder if name in self.by_text else name)
+
+    def keys_of(self, holder):
+        return [text for text, field in self.by_text.items() if field.holder == holder and field.member.is_key]
+
+    def with_names(self):
+        """All the names and fields that the scope uses, in order of appearance."""
+        used = []
+        for node in self.scope.nodes:
+            used += [*self.given_to.get(node, ()), self.name_of(node) or name_bound_by(node)]
+        return list(dict.fromkeys([*self.scope.parameters, *filter(None, used), *self.by_text]))
+
+
+def find_fields(scope, counters, extras, deeds):
     """`extras` are fields that it has even if it never mentions them."""
-    own_nodes = set(scope.nodes)
+    fields, own_nodes = Fields(scope), set(scope.nodes)
 
     def is_counter(holder, member):
         return member in counters and holder in own_nodes and deeds.stores_plainly(holder, member.is_key)
 
     for node in scope.nodes:
         if (field := field_of(node)) and is_counter(node.value, field.member):
-            node.field, node.equal_fields = field.text(), []
-            scope.fields[node.field] = field
+            fields.texts[node] = text = field.text()
+            fields.by_text[text] = field
     for field in extras:
         if field.member in counters and field.holder in scope.names():
             if deeds.stores_plainly(deeds.code.node_for(field.holder, scope), field.member.is_key):
-                scope.fields[field.text()] = field
+                fields.by_text[field.text()] = field
     assignments = list(filter(None, map(given_by, scope.nodes)))
     for pairs in assignments:
-        mark_equal_fields(pairs)
-        mark_entries(pairs, scope, is_counter)
+        add_equals(fields, pairs)
+        add_entries(fields, pairs, is_counter)
     for target, value in (pair for pairs in assignments for pair in pairs):
         if isinstance(target, ast.Name) and is_all_zeros(value):
-            target.zeroed = keys_of(target.id, scope)
+            fields.zeroed[target] = fields.keys_of(target.id)
+    return fields
 
 
-def keys_of(holder, scope):
-    return [text for text, field in scope.fields.items() if field.holder == holder and field.member.is_key]
-
-
-def mark_entries(pairs, scope, is_counter):
-    """Gives a name that's assigned a dictionary its `entries`. Each has a field, or None, and a value."""
+def add_entries(fields, pairs, is_counter):
     unpacked = [value for target, value in pairs if isinstance(target, (ast.Tuple, ast.List))]
     for target, value in pairs:
         if not isinstance(target, ast.Name) or not entries_of(value) or value in unpacked:
@@ -45,60 +75,22 @@ def mark_entries(pairs, scope, is_counter):
         entries, _ = settled_entries(value)
         if not any(is_counter(target, member) for member, _ in entries):
             continue
-        value.sets_fields, target.entries = True, []
+        fields.dictionaries.add(value)
+        fields.entries[target] = []
         for member, item in entries:
             text = Field(target.id, member).text() if is_counter(target, member) else None
-            target.entries.append((text, item))
+            fields.entries[target].append((text, item))
             if text:
-                scope.fields[text] = Field(target.id, member)
-                item.given_to = [*getattr(item, "given_to", []), text]
+                fields.by_text[text] = Field(target.id, member)
+                fields.given_to.setdefault(item, []).append(text)
 
 
-def mark_equal_fields(pairs):
+def add_equals(fields, pairs):
     """After `a.n = b.n = 0` both are 0, even if `a` is `b`."""
     values = {}
     for target, value in pairs:
-        if hasattr(target, "field"):
-            target.equal_fields = [field for field, given in values.items() if given is value]
-            values[target.field] = value
+        if target in fields.texts:
+            fields.equals[target] = [field for field, given in values.items() if given is value]
+            values[fields.texts[target]] = value
         elif not isinstance(target, ast.Name):
             values.clear()
-
-
-def names_and_fields(scope):
-    """All that it uses, in order of appearance."""
-    used = []
-    for node in scope.nodes:
-        used += [*getattr(node, "given_to", []), name_of(node) or name_bound_by(node)]
-    return list(dict.fromkeys([*scope.parameters, *filter(None, used), *scope.fields]))
-
-
-def filled_with_objects(node):
-    """The names whose every key may hold an object, as after `rows[kind] = []` or `rows = defaultdict(list)`."""
-    names = [target.value for target in made_objects(node) if member_of(target) == Member(True, None)]
-    for target, value in given_by(node):
-        if is_call_of(value, "collections.defaultdict") and value.args and meanings(value.args[0]) & set(MAKERS):
-            names.append(target)
-    return [name.id for name in names if isinstance(name, ast.Name)]
-
-
-def members_made_objects(node, scope):
-    made = [each for each in made_objects(node) if not is_label(each)]
-    members = [member for member, value in entries_of(node) if may_make_object(value) and not is_label(value)]
-    members += map(member_of, made)
-    if isinstance(scope.node, ast.ClassDef):
-        members += [Member(False, each.id) for each in made if isinstance(each, ast.Name)]
-    return members
-
-
-def object_fields(top):
-    """The fields that any part of the file makes an object, each as the scope that has it and its text."""
-    nodes = [(node, scope) for scope in top.with_descendants() for node in scope.nodes]
-    members = {member for node, scope in nodes for member in members_made_objects(node, scope)}
-    holders = {scope.variable_of(name) for node, scope in nodes for name in filled_with_objects(node)}
-    return {
-        (scope, text)
-        for scope in top.with_descendants()
-        for text, (holder, member) in scope.fields.items()
-        if member in members or scope.labelled.get(text) or (member.is_key and scope.variable_of(holder) in holders)
-    }

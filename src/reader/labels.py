@@ -1,14 +1,13 @@
 """Strings that are given to fields with the counters' names. They're only in the holders where the file shows them."""
 import ast
 from collections import defaultdict
+from functools import cached_property
 
-from .calls import Code
 from .copies import find_copies
 from .graph import EXACT
-from .members import Member, entries_of, given_by, is_label, member_of
-from .objects import defaults_of
+from .members import Member, entries_of, given_by, member_of
 from .places import Definition, Instance, Variable, reachable
-from .scopes import name_bound_by, name_of
+from .scopes import defaults_of, name_bound_by
 from .shapes import is_text_type, may_make_object, may_make_text
 
 
@@ -23,12 +22,31 @@ def pairs_in(node):
 
 
 class Labels:
-    def __init__(self, top, counters):
-        self.scopes, self.counters, self.variables = list(top.with_descendants()), counters, set()
-        self.variables = self.text_variables()
+    def __init__(self, scopes):
+        self.givings = set()  # The targets, and the values of entries, that give a field a string.
+
+        # For each scope, the fields that the file may give a string, and whether that's written out.
+        self.fields = {scope: {} for scope in scopes}
+
+
+def find_labels(code, counters, fields):
+    """`fields` has each scope's."""
+    return Search(code, counters, fields).run()
+
+
+class Search:
+    def __init__(self, code, counters, fields):
+        self.code, self.counters, self.fields, self.scopes = code, counters, fields, list(fields)
+        self.found = Labels(self.scopes)
         self.holders = defaultdict(set)  # For each member, the places where it's given a string.
         self.written_holders = defaultdict(set)  # Those where that's written out, and doesn't come from a name.
-        self.copies = None
+        self.variables = set()  # A string that's copied from one name to another isn't followed.
+        self.variables = self.text_variables()
+
+    @cached_property
+    def copies(self):
+        """Most files have no labels, and never need this."""
+        return find_copies(self.code, EXACT)
 
     def text_variables(self):
         """Those that are only ever given strings."""
@@ -50,10 +68,11 @@ class Labels:
                 choices = node.values if isinstance(node, ast.BoolOp) else [node.body, node.orelse]
                 others = [each for each in choices if not self.may_be_label(each, scope)]
                 return len(others) < len(choices) and not any(map(may_make_object, others))
-        return may_make_text(node) or name_of(node) in scope.labelled
+        return may_make_text(node) or self.fields[scope].name_of(node) in self.found.fields[scope]
 
     def new_labels_in(self, scope):
         """Each is the node that stands for the giving, its member, the holder or its class, and if it's written out."""
+        name_of, labelled = self.fields[scope].name_of, self.found.fields[scope]
         for node in scope.nodes:
             given = [(value, member, node, value) for member, value in entries_of(node)]
             for target, value in pairs_in(node):
@@ -62,10 +81,10 @@ class Labels:
                 elif isinstance(scope.node, ast.ClassDef):
                     given.append((target, Member(False, target.id), scope.node, value))
             for giving, member, holder, value in given:
-                if member in self.counters and not is_label(giving):
-                    is_added_to = isinstance(value, ast.BinOp) and name_of(giving) in scope.labelled
+                if member in self.counters and giving not in self.found.givings:
+                    is_added_to = isinstance(value, ast.BinOp) and name_of(giving) in labelled
                     if self.may_be_label(value, scope) or (is_added_to and not may_make_object(value)):
-                        yield giving, member, holder, may_make_object(value) or scope.labelled.get(name_of(value))
+                        yield giving, member, holder, may_make_object(value) or labelled.get(name_of(value))
 
     def originals(self, place):
         return reachable([place], self.copies.shown_sources)
@@ -76,24 +95,24 @@ class Labels:
         originals = self.originals(self.copies.place(holder))
         return set(map(self.copies.items, originals)) if member.is_key else originals
 
-    def mark(self):
+    def run(self):
         """A field that has a string may pass it on to another."""
         while labels := [each for scope in self.scopes for each in self.new_labels_in(scope)]:
-            self.copies = self.copies or find_copies(Code(self.scopes[0]), EXACT)
             for giving, member, holder, is_written_out in labels:
-                giving.is_label = True
+                self.found.givings.add(giving)
                 places = self.places_given(member, holder)
                 self.holders[member] |= places
                 self.written_holders[member] |= places if is_written_out else set()
             for scope in self.scopes:
-                self.mark_fields(scope)
+                self.add_fields(scope)
+        return self.found
 
-    def mark_fields(self, scope):
-        for text, (holder, member) in scope.fields.items():
+    def add_fields(self, scope):
+        for text, (holder, member) in self.fields[scope].by_text.items():
             if member in self.holders:
                 place = Variable(scope.variable_of(holder))
 
                 # A copy of a dictionary has its keys too.
                 originals = self.originals(self.copies.items(place) if member.is_key else place)
                 if not originals.isdisjoint(self.holders[member]):
-                    scope.labelled[text] = not originals.isdisjoint(self.written_holders[member])
+                    self.found.fields[scope][text] = not originals.isdisjoint(self.written_holders[member])

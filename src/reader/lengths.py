@@ -66,9 +66,9 @@ def fixed_parameters(args):
     return {arg.arg for arg in [*shown, args.vararg] if arg}
 
 
-def find_resized(scope, lengths, resizes):
+def find_resized(scope, fields, lengths, resizes):
     """For each node after which a length that's reread may be another, the names that have those lengths."""
-    batches = {name: Batch(name, scope, lengths.measured, resizes) for name in lengths.measured}
+    batches = {name: Batch(name, scope, fields, lengths.measured, resizes) for name in lengths.measured}
     threats = {name: SizeThreats(batches[name], batches.values()).deeds() for name in lengths.reread}
     resized = {}
     for node in scope.nodes:

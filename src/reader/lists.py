@@ -4,8 +4,8 @@ import ast
 from .containers import APPENDERS
 from .meanings import is_call_of, meaning
 from .members import entries_of, given_by, is_literal_number, member_of
-from .objects import defaults_of
 from .places import Variable, reachable
+from .scopes import defaults_of
 from .shapes import LIST, LIST_TYPES, shape_of
 
 

@@ -4,7 +4,6 @@ from typing import NamedTuple
 
 from .exceptions import ancestors
 from .meanings import is_call_of, meaning, meanings
-from .objects import paired
 from .scopes import FUNCTIONS, name_bound_by
 
 # A class with one of these doesn't simply store its attributes, or its keys.
@@ -56,11 +55,6 @@ def is_changed(node):
     return isinstance(getattr(node, "ctx", None), (ast.Store, ast.Del))
 
 
-def is_label(node):
-    """Whether labels.py has found that this target, or this entry's value, gives a field a string."""
-    return hasattr(node, "is_label")
-
-
 def entries_of(node):
     """The member and the value of each entry of `{"a": 0}` or `dict(a=0)`. That of a `**` may be any."""
     match node:
@@ -95,6 +89,14 @@ def is_literal_number(node):
         case ast.UnaryOp(op=ast.UAdd() | ast.USub()):
             return is_literal_number(node.operand)
     return isinstance(node, ast.Constant) and type(node.value) in (int, float)
+
+
+def paired(target, value):
+    """Each part of a target, with the part of the value that it's given."""
+    match target, value:
+        case (ast.Tuple() | ast.List(), ast.Tuple() | ast.List()) if len(target.elts) == len(value.elts):
+            return [part for pair in zip(target.elts, value.elts) for part in paired(*pair)]
+    return [(target, value)]
 
 
 def given_by(node):

@@ -4,8 +4,8 @@ import ast
 from stet import Origin, Sort
 
 from .meanings import is_call_of, meaning
-from .members import entries_of
-from .objects import object_parameters, paired
+from .members import entries_of, paired
+from .objects import object_parameters
 from .shapes import is_object_type, may_make_object
 
 NUMBER, UNKNOWN, OBJECT = map(Origin.known, [Sort.number, Sort.unknown, Sort.object])
@@ -28,17 +28,17 @@ def operands(node, operators):
     return [node, *reversed(found)]
 
 
-def origin(node, own_nodes):
+def origin(node, names):
+    """`names` has the name or the field that each of the scope's own nodes stands for."""
+
     def origins(nodes):
-        return [origin(each, own_nodes) for each in nodes]
+        return [origin(each, names) for each in nodes]
 
     match node:
-        case ast.Name() if node in own_nodes:
-            return Origin.variable(node.id)
-        case ast.Attribute() | ast.Subscript() if hasattr(node, "field"):
-            return Origin.variable(node.field)
+        case _ if node in names:
+            return Origin.variable(names[node])
         case ast.NamedExpr(value=inner) | ast.UnaryOp(ast.UAdd() | ast.USub(), inner):
-            return origin(inner, own_nodes)
+            return origin(inner, names)
         case ast.IfExp():
             return Origin.either(origins([node.body, node.orelse]))
         case ast.BoolOp():
@@ -54,39 +54,42 @@ def origin(node, own_nodes):
     return NUMBER if is_call_of(node, *NUMBER_MAKERS) else UNKNOWN
 
 
-def origins_given_by(node, own_nodes):
+def origins_given_by(node, names):
     """Each target that it gives a value, with that value's origin."""
     match node:
         case ast.Assign():
             pairs = [pair for target in node.targets for pair in paired(target, node.value)]
-            return [(target, origin(value, own_nodes)) for target, value in pairs]
+            return [(target, origin(value, names)) for target, value in pairs]
         case ast.AnnAssign() if is_object_type(node.annotation):
             # It's still a number after `size: int | str = 0`.
-            return [(node.target, Origin.sum([OBJECT, origin(node.value, own_nodes)]))]
-        case ast.AnnAssign() if meaning(node.annotation) in NUMBER_TYPES and origin(node.value, own_nodes) == UNKNOWN:
+            return [(node.target, Origin.sum([OBJECT, origin(node.value, names)]))]
+        case ast.AnnAssign() if meaning(node.annotation) in NUMBER_TYPES and origin(node.value, names) == UNKNOWN:
             return [(node.target, NUMBER)]
         case ast.AnnAssign() | ast.NamedExpr():
-            return [(node.target, origin(node.value, own_nodes))]
+            return [(node.target, origin(node.value, names))]
         case ast.AugAssign():
-            return [(node.target, origin(ast.BinOp(node.target, node.op, node.value), own_nodes))]
+            return [(node.target, origin(ast.BinOp(node.target, node.op, node.value), names))]
         case ast.Starred(ctx=ast.Store()):
             return [(node.value, OBJECT)]
     return []
 
 
-def mark_origins(top):
-    for scope in top.with_descendants():
-        own_nodes = set(scope.nodes)
-        for node in scope.nodes:
-            for target, given in origins_given_by(node, own_nodes):
-                target.origin = given
-            for _, value in entries_of(node):
-                value.origin_as_entry = origin(value, own_nodes)
+class Origins:
+    """For the whole file. `fields` has each scope's."""
 
+    def __init__(self, fields):
+        self.of_targets = {}
+        self.of_entries = {}  # By the node of the value, in a dictionary that's written out.
+        for scope in fields:
+            names = {node: node.id for node in scope.nodes if isinstance(node, ast.Name)} | fields[scope].texts
+            for node in scope.nodes:
+                self.of_targets.update(origins_given_by(node, names))
+                for _, value in entries_of(node):
+                    self.of_entries[value] = origin(value, names)
 
-def origin_given_to(node):
-    """The origin of what a node that binds a name gives it."""
-    return getattr(node, "origin", UNKNOWN)
+    def given_to(self, node):
+        """The origin of what a node that binds a name, or assigns a member, gives it."""
+        return self.of_targets.get(node, UNKNOWN)
 
 
 def parameter_sorts(scope):

@@ -73,8 +73,8 @@ class Privacy:
         self.making.update(target for target, value in pairs if shares[value] == 1)
         return [target for target, _ in pairs]
 
-    def followed_in(self, scope):
+    def followed_in(self, scope, fields):
         """The names whose privacy can matter to its fields. One that's still unset is no other holder either."""
-        holders = {field.holder for field in scope.fields.values()}
+        holders = {field.holder for field in fields.by_text.values()}
         names = {name for name in scope.locals if name in holders or (scope, name) in self.ever_made}
         return {name for name in names if name not in scope.parameters and (scope, name) not in self.exposed_elsewhere}

@@ -10,7 +10,6 @@ from .containers import APPENDERS, KEEPERS, LOOKERS, SETTERS, inputs_of, method_
 from .deeds import CALLBACKS, TO_VALUES, Deeds, Turn
 from .meanings import is_call_of, may_be_call_of
 from .members import given_by, is_changed
-from .origins import origin_given_to
 from .places import NOTHING, Attribute, Instance, Part, Place, Variable, as_stored, below, reachable, whole
 from .shapes import is_slice
 from .sorts import sort_of
@@ -30,15 +29,11 @@ class Resize(NamedTuple):
     reach: str
 
 
-def is_given_number(target):
-    return sort_of(origin_given_to(target), lambda _: Sort.unknown) == Sort.number
-
-
 class Resizes(Deeds):
     """Its deeds are those of deeds.py, and Resizes. A builtin that only looks at a list isn't handed it."""
 
-    def __init__(self, code, copies, privacy, sizers):
-        self.sizers = sizers
+    def __init__(self, code, copies, privacy, sizers, origins):
+        self.sizers, self.origins = sizers, origins
         nodes = code.nodes
         self.called = {node.func for node in nodes if isinstance(node, ast.Call)}
         self.given_constants = {
@@ -70,6 +65,9 @@ class Resizes(Deeds):
         family = self.code.family(place.which).intersection(self.code.classes)
         return any(self.code.inherited(each, ["__len__"]) or self.code.outside_bases(each) for each in family)
 
+    def is_given_number(self, target):
+        return sort_of(self.origins.given_to(target), lambda _: Sort.unknown) == Sort.number
+
     def resizing(self, node, reach):
         self.written.add(resize := Resize(self.copies.place(node), reach))
         return [resize]
@@ -83,7 +81,7 @@ class Resizes(Deeds):
         match node:
             case ast.AugAssign():
                 reach = ANY_LIST if self.copies.lists.is_sum_of_lists(node) else NO_OTHER
-                resizes = [] if is_given_number(node.target) else self.resizing(node.target, reach)
+                resizes = [] if self.is_given_number(node.target) else self.resizing(node.target, reach)
                 return resizes + self.special(node.target, IN_PLACE)
             case ast.Subscript() if is_changed(node):
                 reach = ANY_LIST if is_slice(node) or isinstance(node.ctx, ast.Del) else ANY_DICTIONARY
@@ -104,7 +102,7 @@ class Resizes(Deeds):
             self.add(self.copies.place(node), self.resizing(node.value, ANY_LIST))
         if is_changed(node) and node.attr in self.sizers.attributes:
             return self.resizing(node.value, ANY_LIST)
-        may_be_list = is_changed(node) and node not in self.given_constants and not is_given_number(node)
+        may_be_list = is_changed(node) and node not in self.given_constants and not self.is_given_number(node)
         return self.resizing(node.value, NO_OTHER) if may_be_list else []
 
     def deeds_of_call(self, call):

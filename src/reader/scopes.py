@@ -45,13 +45,15 @@ def name_bound_by(node):
     return None
 
 
-def name_of(node):
-    """The name or the field that a node stands for, if it's either."""
-    return node.id if isinstance(node, ast.Name) else getattr(node, "field", None)
-
-
 def bound_names(nodes):
     return list(dict.fromkeys(filter(None, map(name_bound_by, walk(nodes)))))
+
+
+def defaults_of(args):
+    """Each plain parameter, with its default or None."""
+    positional = [*args.posonlyargs, *args.args]
+    defaults = [None] * (len(positional) - len(args.defaults)) + args.defaults + args.kw_defaults
+    return zip(positional + args.kwonlyargs, defaults)
 
 
 def own_variables(comprehension):
@@ -85,8 +87,6 @@ class Scope:
         self.globals = self.declared_by(ast.Global)
         self.declared = self.nonlocals | self.globals
         self.locals = {*self.parameters, *bound_names(self.body)} - self.declared
-        self.fields = {}  # Those that are counters, by their texts.
-        self.labelled = {}  # The fields that the file may give a string, and whether it plainly does.
         self.inner = [Scope(each, self) for each in self.nodes if isinstance(each, SCOPES)]
 
     def declared_by(self, statement):
@@ -112,8 +112,7 @@ class Scope:
         return scopes[-1]
 
     def variable_of(self, name):
-        """A name's scope and text. Any holder may be any other, so for a field it's only the member."""
-        return (None, self.fields[name].member) if name in self.fields else (self.owner_of(name), name)
+        return self.owner_of(name), name
 
     def full_name(self):
         if self.parent.parent is None:
@@ -125,5 +124,4 @@ class Scope:
         return list(dict.fromkeys([*self.parameters, *filter(None, used)]))
 
     def is_input(self, name):
-        name = self.fields[name].holder if name in self.fields else name
         return self.parent is not None and (name in self.parameters or name not in self.locals)

@@ -5,14 +5,14 @@ from .calls import is_reader, is_wrapped
 from .containers import LOOKERS, method_of
 from .meanings import builtin, is_call_of, meaning
 from .members import is_changed
-from .scopes import FUNCTIONS, name_bound_by, name_of
+from .scopes import FUNCTIONS, name_bound_by
 
 
 def looks_deeper(node, scope):
     """Whether it may look further into its object than `self.size` and `len(self.ballots)` do."""
     match node:
         case ast.Attribute():
-            return name_of(node.value) not in scope.parameters[:1]
+            return not isinstance(node.value, ast.Name) or node.value.id not in scope.parameters[:1]
         case ast.Call():
             return not method_of(node) and not is_call_of(node, "builtins.len")
     return isinstance(node, (ast.For, ast.comprehension, ast.Subscript, ast.Compare, ast.Tuple, ast.List, ast.Match))

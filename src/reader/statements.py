@@ -7,7 +7,7 @@ from .exceptions import builtin_exception, class_name, class_names, is_plain_rai
 from .expressions import Expressions, affecting
 from .meanings import builtin, is_call_of, meaning
 from .origins import UNKNOWN
-from .scopes import name_bound_by, name_of, walk
+from .scopes import name_bound_by, walk
 
 # What Python's own types raise from arithmetic, a comparison or the reading of a name.
 SLIPS = (TypeError, UnboundLocalError, ZeroDivisionError, OverflowError)
@@ -46,9 +46,8 @@ def group_clause(handler, later=()):
 
 
 class Statements(Expressions):
-    def __init__(self, scope, *findings):
-        """The rest of the arguments are those of Expressions."""
-        super().__init__(*findings)
+    def __init__(self, scope, fields, effects, lengths, resized, origins):
+        super().__init__(fields, effects, lengths, resized, origins)
         self.raises, self.is_top_level = raises_in(scope), scope.parent is None
 
         # The file is followed as it goes when it's run as a script, and not imported.
@@ -114,7 +113,7 @@ class Statements(Expressions):
         """Python finds the holder before it evaluates the right side of a +=, which may give it another object."""
         if not self.is_plain_field(node.target):
             return False
-        excuse = self.effects.losses_in(list(walk([node.value]))).get(node.target.field)
+        excuse = self.effects.losses_in(list(walk([node.value]))).get(self.fields.texts[node.target])
         return not excuse or excuse.holder is not None
 
     def augmented(self, node, value):
@@ -127,12 +126,12 @@ class Statements(Expressions):
     def annotated_assignment(self, node):
         if not node.value:
             return []
-        value = self.assigned_value(node.value) if hasattr(node.target, "entries") else self.expression(node.value)
+        value = self.assigned_value(node.value) if node.target in self.fields.entries else self.expression(node.value)
         return [Kind.assign([self.target(node.target)], value)]
 
     def annotation(self, node):
         """What an annotated assignment evaluates apart from the assignment, if that could matter."""
-        others = [] if node.value or name_of(node.target) else [self.opaque(node.target)]
+        others = [] if node.value or self.fields.name_of(node.target) else [self.opaque(node.target)]
         if self.is_top_level and not builtin(meaning(node.annotation)):  # A function doesn't evaluate it.
             others.append(self.expression(node.annotation))
         return list(map(evaluate, others))

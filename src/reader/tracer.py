@@ -6,10 +6,9 @@ from .columns import item_rows_of, rows_of
 from .containers import method_of
 from .meanings import is_call_of, meaning
 from .members import entries_of, given_by
-from .objects import defaults_of
 from .others import OtherCalls
 from .places import RAISED, SENT, Attribute, Definition, Instance, Result, Variable, below
-from .scopes import FUNCTIONS, name_bound_by, walk
+from .scopes import FUNCTIONS, defaults_of, name_bound_by, walk
 
 
 class Tracer:
