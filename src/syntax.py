@@ -53,16 +53,21 @@ def parse_script(source, kept_names):
         text = decode(source)
         lines = text.removesuffix("\n").split("\n")
         file = File(parse(text), len(lines))
-        routines = file.routines(extra_fields=[])
-        for_keeping = read_for_keeping(file, kept_names) if kept_names else {}
-        return Script(lines, [Reading(shallow_routine(routines[each]), for_keeping.get(each)) for each in routines])
+        return Script(lines, readings_for_keeping(file, kept_names) if kept_names else plain_readings(file))
 
 
-def read_for_keeping(file, kept_names):
-    """A ForKeeping for each routine's Scope."""
+def plain_readings(file):
+    (routines,) = file.read([])
+    return [Reading(shallow_routine(routine), None) for routine in routines.values()]
+
+
+def readings_for_keeping(file, kept_names):
     kept = [field_of(ast.parse(name, mode="eval").body) or name for name in kept_names]
-    routines = file.routines(extra_fields=[each for each in kept if isinstance(each, Field)])
-    return {scope: ForKeeping(shallow_routine(routine), assigned(kept, scope)) for scope, routine in routines.items()}
+    plain, with_fields = file.read([], [each for each in kept if isinstance(each, Field)])
+    return [
+        Reading(shallow_routine(plain[scope]), ForKeeping(shallow_routine(with_fields[scope]), assigned(kept, scope)))
+        for scope in plain
+    ]
 
 
 def assigned(kept, scope):

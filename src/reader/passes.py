@@ -70,14 +70,28 @@ class File:
     def privacy(self):
         return Privacy(self.code)
 
-    @cached_property
-    def deeds(self):
-        return Deeds(self.code, find_copies(self.code, WARY), self.privacy, self.counters)
+    def read(self, *extras):
+        """For each list of extra fields, a table of the routines by their Scopes."""
+        return [self.routines(fields, effects) for fields, effects in self.follow_fields(extras)]
 
-    def routines(self, extra_fields):
-        """Each routine's Scope, with its Routine. That also has the extra fields whose holders it has."""
-        fields = self.fields(extra_fields)
-        effects = self.effects(fields)
+    def follow_fields(self, extras):
+        """For each list of extra fields, each scope's Fields and each routine's Effects.
+
+        These are all found first, so that the file's deeds are only found once, and needn't stay in memory.
+        """
+        no_fields = {scope: Fields(scope) for scope in self.scopes}
+
+        # Even with no fields, a `+=` may wake code that assigns a global.
+        if not self.counters and not self.sharing.may_be_written_unnamed():
+            return [(no_fields, {scope: Effects() for scope in self.routine_scopes}) for _ in extras]
+        deeds, found = Deeds(self.code, find_copies(self.code, WARY), self.privacy, self.counters), []
+        for extra in extras:
+            fields = {scope: find_fields(scope, self.counters, extra, deeds) for scope in self.routine_scopes}
+            effects = {scope: find_effects(scope, fields[scope], deeds) for scope in self.routine_scopes}
+            found.append((no_fields | fields, effects))
+        return found
+
+    def routines(self, fields, effects):
         origins = Origins(fields)
         resized = self.resized(fields, origins)
         labels = find_labels(self.code, self.counters, fields) if self.counters else Labels(self.scopes)
@@ -91,19 +105,6 @@ class File:
             statements = Statements(scope, fields[scope], effects[scope], lengths, resized.get(scope, {}), origins)
             routines[scope] = self.routine(scope, names, statements.block(scope.body))
         return routines
-
-    def fields(self, extras):
-        """For every scope. A lambda or a class's body has none."""
-        fields = {scope: Fields(scope) for scope in self.scopes}
-        for scope in self.routine_scopes if self.counters else []:
-            fields[scope] = find_fields(scope, self.counters, extras, self.deeds)
-        return fields
-
-    def effects(self, fields):
-        """Even with no fields, a `+=` may wake code that assigns a global."""
-        if not self.counters and not self.sharing.may_be_written_unnamed():
-            return {scope: Effects() for scope in self.routine_scopes}
-        return {scope: find_effects(scope, fields[scope], self.deeds) for scope in self.routine_scopes}
 
     def resized(self, fields, origins):
         """For the routines that reread a length."""
