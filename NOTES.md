@@ -63,9 +63,9 @@ README.md explains the terms that are used here, such as holder, batch and drift
 ### Lengths
 - A length that a name had on entry is named after the routine's first line. If it was read and then may have changed size, the new length is named after the line that may have changed it.
 - A batch may change size wherever it or a copy is resized, whether by the routine or by code in the file that may run: by a method such as `append` or `pop`, by `+=` or the like, by assigning or deleting an item, or by reading one from what the file shows to be a `defaultdict`. So it may where one of its attributes is resized, or is given anything but a constant or a number.
-- It also may at a `yield` or an `await`, and where outside code is handed it inside another object, or as the receiver of a method. Builtins such as `sum`, `sorted` and `str` don't change it, and nor do methods such as `count` and `sort`. Handing over one of its items or a fresh copy such as `batch[:]` doesn't either.
+- It also may at a `yield` or an `await`, and where outside code is handed it inside another object, or as the receiver of a method. Builtins such as `sum`, `sorted` and `str` don't change it, and nor do methods such as `count` and `sort`. Handing over one of its items, its attributes or a fresh copy such as `batch[:]` doesn't either.
 - A name that's only ever plainly given a string, a tuple or the like, or is a parameter that's annotated as one, can't change size.
-- Two lists that may have come from outside code may be one, such as two parameters. So `other.append(x)` changes `len(batch)`, and so does `save(other)` if the routine assigns `len(other)` too. `other += more` does if the file shows a list on either side: by giving it one, by an annotation, or by a use such as `other.sort()`. `totals[kind] += 1` does if the file assigns keys of `batch` too.
+- Two lists that may have come from outside code may be one, such as two parameters. So `other.append(x)` changes `len(batch)`, and so does `save(other)` if the routine assigns `len(other)` too. `other += more` does if the file shows a list on either side: by giving it one, by an annotation, or by a use such as `other.sort()`. `totals[kind] += 1` only does if the file assigns keys of `batch` too.
 - A batch isn't the list that it was taken from. It may be another part of its pair if the file writes one object in that pair twice.
 - The lists that the file makes include those from a helper, a slice, `copy.copy`, and the factory of a `defaultdict` or a data class.
 - If the file has a `__len__`, a length also changes with the attributes that it reads. If any `__len__` does more than read its own object, every `len` in the file is an ordinary call.
